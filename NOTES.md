@@ -1,0 +1,17 @@
+# Notes
+
+## Open questions about the spec
+- **Which squares are "splittable"?** Here it's any square with a side above 2 pixels. If the worst
+  of them can't be split within the budget, encoding stops, and doesn't go on to a cheaper one.
+- **How do squares cover a picture of any shape?** Here a square may hang over the right or bottom
+  edge, and only its part inside the picture counts.
+- **Is a square of one flat gray allowed?** Here it is, as a mapping that leaves no contrast at all.
+  A picture that's too small to hold a larger square has no other choice.
+
+## Rules that must always hold
+1. Every pixel of my picture is in exactly one square.
+2. My file is never larger than the budget that I gave.
+3. Every mapping reduces contrast.
+4. Decoding ends within a fixed number of rounds, whatever file I was sent.
+5. The next square to be split is always the splittable one with the largest error.
+6. What my friend decodes is what I encoded, and a damaged file is refused without a crash.
