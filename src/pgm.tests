@@ -1,0 +1,36 @@
+test "a picture that's written reads back the same" (first: u8, others: List<u8>) {
+  pixels = [first] + others + others + [first]
+  picture = Picture { width: others.size + 1, height: 2, pixels }
+  expect parse(concat([header(picture), pixels])) == picture
+}
+
+test "comments and blanks may come anywhere in a header" {
+  file = each(
+    "P5 2 1 255 #a",
+    "P5\n# made by hand\n2 # wide\r1\n255\n#a",
+    "P5 2 1 255# white\n#a",
+    "P2 2 1 255\n35\n  97",
+    "P5 2 1 255 #aP5 1 1 255 b",
+  )
+
+  expect parse(file) == Picture { width: 2, height: 1, pixels: [35, 97] }
+}
+
+test "other depths are scaled to 8 bits" {
+  expect parse("P2 3 1 2 0 1 2").pixels == [0, 128, 255]
+  expect parse(concat(["P5 3 1 15 ", [0, 1, 15]])).pixels == [0, 17, 255]
+  expect parse(concat(["P5 3 1 65535 ", [0, 0, 1, 1, 255, 255]])).pixels == [0, 1, 255]
+}
+
+test "a bad file is refused with the reason" {
+  expect parse(each("", "P", "GIF89a")) fails :not_pgm
+  expect parse("P6 1 1 255 abc") fails :in_color
+  expect parse(
+    each("P5", "P5 0 1 255 ", "P5 1 -1 255 a", "P5 1 1 0 a", "P5 1 1 65536 aa")
+  ) fails :bad_header
+  expect parse(
+    each("P5 1 1 255", "P5 2 2 255 abc", "P5 1 2 256 \0\0\0", "P2 2 1 255 7  ")
+  ) fails :cut_short
+  expect parse("P5 9999999999999 9999999999999 255 a") fails :cut_short
+  expect parse(each("P2 1 1 9 10", "P2 1 1 9 x", "P5 1 1 9 a")) fails :bad_pixel
+}
