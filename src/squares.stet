@@ -1,0 +1,78 @@
+// How a picture is divided into squares. It starts as one square, which can be split into quarters,
+// and so on. A square may hang over the right or bottom edge, but always has a pixel inside.
+must not panic
+
+// A file has 16 bits for each side of its picture.
+pub const max_side = 65_535
+
+pub type Side = Int where 1 <= it <= max_side
+pub type Coordinate = Int where 0 <= it < max_side
+
+// A square of level n has a side of 2^n pixels.
+pub type Level = Int where 1 <= it <= 16
+
+pub data Frame { width: Side, height: Side }
+
+// x and y are the square's top left pixel.
+pub data Square { x: Coordinate, y: Coordinate, level: Level }
+
+pub fn Square.side(self) -> Int { 1 << @level }
+
+pub fn Square.is_splittable(self) -> Bool { @level > 1 }
+
+pub spec fn covers(square: Square, x: Int, y: Int) -> Bool {
+  square.x <= x < square.x + (1 << square.level) and square.y <= y < square.y + (1 << square.level)
+}
+
+pub fn Frame.has(self, square: Square) -> Bool { square.x < @width and square.y < @height }
+
+// The smallest square that covers the whole picture.
+pub fn Frame.root(self) -> Square {
+  claim @has(result)
+  claim every x in 0..@width, y in 0..@height { covers(result, x, y) }
+
+  Square { x: 0, y: 0, level: max((max(@width, @height) - 1).bit_width(), 1) }
+}
+
+// The quarters that have a pixel in the picture, in reading order.
+pub fn Frame.quarters(self, square: Square) -> List<Square> {
+  require @has(square), square.is_splittable()
+  claim 1 <= result.size <= 4
+  claim every quarter in result { @has(quarter) and quarter.level == square.level - 1 }
+
+  // Each of the square's pixels is in exactly one quarter, and no other pixel is in any.
+  claim every x in 0..@width, y in 0..@height {
+    result.count(quarter => covers(quarter, x, y)) == Int(covers(square, x, y))
+  }
+
+  level = square.level - 1
+  (right, below) = (square.x + (1 << level), square.y + (1 << level))
+  var quarters: List<Square> = [Square { ..square, level }]
+  if right < @width { quarters.push(Square { x: right, y: square.y, level }) }
+  if below < @height { quarters.push(Square { x: square.x, y: below, level }) }
+  if right < @width and below < @height { quarters.push(Square { x: right, y: below, level }) }
+  quarters
+}
+
+// The width and height of the part of the square that's in the picture.
+pub fn Frame.visible(self, square: Square) -> (Int, Int) {
+  (min(square.side(), @width - square.x), min(square.side(), @height - square.y))
+}
+
+// The sources for one level: the larger squares that its squares may be copied from. A source has
+// twice their side, lies wholly in the picture, and starts at a multiple of their side. The sources
+// are numbered in reading order.
+pub data Sources { level: Level, columns: Coordinate, rows: Coordinate }
+
+pub fn Frame.sources(self, level: Level) -> Sources {
+  Sources { level, columns: max((@width >> level) - 1, 0), rows: max((@height >> level) - 1, 0) }
+}
+
+pub fn Sources.count(self) -> Size { @columns * @rows }
+
+// The top left pixel of a source.
+pub fn Sources.corner(self, source: Size) -> (Int, Int) {
+  require source < @count()
+
+  ((source % @columns) << @level, (source / @columns) << @level)
+}
