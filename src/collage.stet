@@ -1,0 +1,99 @@
+// A picture described in terms of itself: squares that cover it, and a mapping for each.
+must not panic
+
+import ./squares { Frame, Level, Square, covers }
+
+// While it's being worked on, a pixel is held in 64ths of a gray level, as a shade.
+pub const shades_per_gray = 64
+pub const white = 255 * shades_per_gray
+
+pub type Shade = Int where 0 <= it <= white
+
+// The eight ways to rotate and reflect a square. The source is flipped, and then transposed.
+pub data Turn { flips_x: Bool, flips_y: Bool, transposes: Bool }
+
+pub type TurnCode = Int where 0 <= it < 8
+
+pub fn Turn.of(code: TurnCode) -> Turn {
+  claim result.code() == code
+
+  Turn { flips_x: code % 2 == 1, flips_y: code % 4 >= 2, transposes: code >= 4 }
+}
+
+pub fn Turn.code(self) -> TurnCode { Int(@flips_x) + 2 * Int(@flips_y) + 4 * Int(@transposes) }
+
+// How much of its source's contrast a copy keeps, in sixteenths. A negative one swaps light and
+// dark.
+pub type Contrast = Int where -15 <= it <= 15 and it % 2 != 0
+
+// `source` is a number among the `Frame.sources` of the square's level.
+pub data Likeness { source: Size, turn: Turn, contrast: Contrast }
+
+// A square and its mapping. `brightness` is the square's average, as a step from black to white.
+// With no likeness the square is flat, and otherwise it varies around that average as its source
+// does around its own.
+pub data Piece { square: Square, brightness: u8, likeness: Likeness? }
+
+// A small square gets coarser steps, because a wrong brightness spoils fewer pixels.
+pub table brightness_bits(level: Level) -> Int {
+  1..=2 => 6
+  3..=4 => 7
+  else  => 8
+}
+
+fn brightest(level: Level) -> Int { (1 << brightness_bits(level)) - 1 }
+
+pub fn nearest_brightness(level: Level, average: Shade) -> u8 {
+  u8((average * brightest(level) + white / 2) / white)
+}
+
+pub fn Piece.average(self) -> Shade {
+  require @brightness <= brightest(@square.level)
+
+  Int(@brightness) * white / brightest(@square.level)
+}
+
+// What a mapping makes of one pixel of its shrunken source. Past black or white, it stops there.
+pub inline fn map_shade(shade: Shade, from: Shade, contrast: Contrast, to: Shade) -> Shade {
+  (to + (((shade - from) * contrast + 8) >> 4)).clamp(0, white)
+}
+
+// Whatever the mapping, two pixels end up at most 15/16 as far apart as they were, before rounding
+// to a whole shade. Rounding never leaves them farther apart than they began.
+pub proof fn mappings_reduce_contrast(
+  a: Shade,
+  b: Shade,
+  from: Shade,
+  contrast: Contrast,
+  to: Shade,
+) {
+  spec after = (map_shade(a, from, contrast, to) - map_shade(b, from, contrast, to)).abs()
+  claim 16 * after <= 15 * (a - b).abs() + 15
+  claim after <= (a - b).abs()
+}
+
+// Whether a piece's square, brightness and source all exist in a picture of this size.
+pub fn Piece.suits(self, frame: Frame) -> Bool {
+  if not frame.has(@square) or @brightness > brightest(@square.level) { return false }
+  likeness = @likeness else return true
+  likeness.source < frame.sources(@square.level).count()
+}
+
+pub spec fn cover_once(pieces: [Piece], frame: Frame) -> Bool {
+  every x in 0..frame.width, y in 0..frame.height {
+    pieces.count(piece => covers(piece.square, x, y)) == 1
+  }
+}
+
+pub type Collage { pub readonly frame: Frame, pub readonly pieces: List<Piece> }
+  // Every pixel is in exactly one square.
+  claim cover_once(@pieces, @frame)
+  claim every piece in @pieces { piece.suits(@frame) }
+
+pub fn Collage.new(frame: Frame, take pieces: List<Piece>) -> Collage {
+  proved require cover_once(pieces, frame)
+  proved require every piece in pieces { piece.suits(frame) }
+  claim result.frame == frame and result.pieces == old pieces
+
+  Collage { frame, pieces }
+}

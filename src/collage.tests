@@ -1,0 +1,26 @@
+test "every level has pure black and pure white" (level: Level) {
+  square = Square { x: 0, y: 0, level }
+  average = each(0, white)
+  piece = Piece { square, brightness: nearest_brightness(level, average), likeness: none }
+  expect piece.average() == average
+}
+
+test "a brightness is within half a step of the average" (level: Level, average: Shade) {
+  square = Square { x: 0, y: 0, level }
+  piece = Piece { square, brightness: nearest_brightness(level, average), likeness: none }
+  expect (piece.average() - average).abs() <= white / brightest(level) / 2 + 1
+}
+
+test "a mapping scales the distance from the average, and stops at black and white" {
+  expect map_shade(1160, 1000, 15, 5000) == 5150
+  expect map_shade(1160, 1000, -3, 5000) == 4970
+  expect map_shade(white, 0, 15, 5000) == white
+  expect map_shade(white, 0, -15, 5000) == 0
+}
+
+test "a piece can't be copied from outside the picture" {
+  square = Square { x: 0, y: 0, level: 1 }
+  likeness = Likeness { source: 1, turn: Turn.of(0), contrast: 1 }
+  expect Piece { square, brightness: 0, likeness }.suits(Frame { width: 6, height: 4 })
+  expect not Piece { square, brightness: 0, likeness }.suits(Frame { width: 5, height: 4 })
+}
