@@ -1,0 +1,187 @@
+// The file that holds a collage. Every number is written with its highest bit first.
+//
+//   3 bytes    "FC", and the version, which is 1
+//   2 bytes    the width
+//   2 bytes    the height
+//   some bits  the root square, and then zeros up to a whole byte
+//   4 bytes    the CRC-32 of all that came before
+//
+// A square is written as:
+//
+//   1 bit      whether it's split, unless it's too small to be. If it is, its quarters follow.
+//              If not, these do:
+//   6-8 bits   the brightness, by `brightness_bits`
+//   1 bit      whether it has a likeness, unless its level has no sources. If it has:
+//   3 bits     the turn
+//   4 bits     the contrast: 0 for -15, 1 for -13, and so on
+//   some bits  the source, in as few bits as can hold the last of its level
+must not panic
+
+import crc
+import cursor/bits
+import ./collage { Collage, Likeness, Piece, Turn, brightness_bits }
+import ./squares { Frame, Side, Square, Sources, covers }
+
+const signature = "FC\x01"
+const header_size = 7
+const checksum_size = 4
+const turn_bits = 3
+const contrast_bits = 4
+
+pub table Problem | message: LogLine {
+  other_format    | "it isn't a fractal picture that this version can read"
+  damaged         | "it's damaged or incomplete"
+}
+
+// The size of a file whose pieces take this many bits in all.
+pub fn file_size(piece_bits: Size) -> Size { header_size + (piece_bits + 7) / 8 + checksum_size }
+
+// How many bits a piece adds to a file. That doesn't depend on the other pieces, because the bit
+// that says a square is split is charged to the piece in its top left corner.
+pub fn cost(frame: Frame, piece: Piece) -> Size {
+  claim 0 < result <= 64
+
+  sources = frame.sources(piece.square.level)
+  splits_before(frame, piece.square)
+    + Int(piece.square.is_splittable())
+    + brightness_bits(piece.square.level)
+    + Int(sources.count() > 0)
+    + if piece.likeness is none { 0 } else { turn_bits + contrast_bits + source_bits(sources) }
+}
+
+// How many larger squares have the same top left corner.
+fn splits_before(frame: Frame, square: Square) -> Size {
+  claim result < 16
+
+  max(min((square.x | square.y).trailing_zeros(), frame.root().level) - square.level, 0)
+}
+
+fn source_bits(sources: Sources) -> Size {
+  claim result <= 32
+
+  max(sources.count() - 1, 0).bit_width()
+}
+
+pub fn write(picture: Collage) -> List<u8> {
+  claim result.size == file_size(picture.pieces.sum(piece => cost(picture.frame, piece)))
+
+  frame = picture.frame
+  var pieces = copy picture.pieces
+  pieces.sort_by_int(piece => place_in_file(piece.square))
+
+  var output = Output { bytes: copy signature.bytes }
+  output.put(frame.width, 16)
+  output.put(frame.height, 16)
+  for done, piece in pieces {
+    invariant output.bit_count() == 8 * header_size + pieces[..done].sum(each => cost(frame, each))
+
+    write_piece(edit output, frame, piece)
+  }
+
+  var file = output.finish()
+  file.put_be32(crc.crc32(0, file))
+  file
+}
+
+// Interleaves the bits of y and x, which puts all of each quarter before any of the next.
+fn place_in_file(square: Square) -> Int {
+  var place = u32(0)
+  for bit in 0..16 {
+    place |= u32(((square.x >> bit) & 1) + 2 * ((square.y >> bit) & 1)) <<% (2 * bit)
+  }
+
+  place
+}
+
+fn write_piece(edit output: Output, frame: Frame, piece: Piece) {
+  claim output.bit_count() == (old output).bit_count() + cost(frame, piece)
+
+  splits = splits_before(frame, piece.square)
+  output.put((1 << splits) - 1, splits)
+  if piece.square.is_splittable() { output.put(0, 1) }
+  output.put(piece.brightness, brightness_bits(piece.square.level))
+
+  sources = frame.sources(piece.square.level)
+  if sources.count() > 0 { output.put(Int(piece.likeness is not none), 1) }
+  if piece.likeness is some(likeness) {
+    output.put(likeness.turn.code(), turn_bits)
+    output.put((likeness.contrast + 15) / 2, contrast_bits)
+    output.put(likeness.source, source_bits(sources))
+  }
+}
+
+// Like `bits.Writer`, but a claim can count what it has written.
+type Output { bytes: List<u8>, word: u64 = 0, pending: Size = 0 } where pending < 32
+
+spec fn Output.bit_count(self) -> Int { 8 * @bytes.size + @pending }
+
+fn Output.put(edit self, value: Size, width: Size) {
+  require width <= 32
+  claim @bit_count() == (old self).bit_count() + width
+
+  var pending: Int = @pending
+  bits.append(edit @bytes, edit @word, edit pending, u64(value), width)
+  @pending = pending
+}
+
+fn Output.finish(take self) -> List<u8> {
+  claim result.size == ((old self).bit_count() + 7) / 8
+
+  var bytes = take @bytes, word = @word, pending: Int = @pending
+  bits.pad(edit bytes, edit word, edit pending)
+  bytes
+}
+
+pub fn read(file: [u8]) -> Collage {
+  claim terminates
+
+  if not file.starts_with(signature) { fail Problem.other_format }
+  end = file.size - checksum_size
+  if end < header_size or file.be32(end) != crc.crc32(0, file[..end]) { fail Problem.damaged }
+
+  var input = bits.reader(file[signature.size..end])
+  picture = read_collage(edit input) catch _ { fail Problem.damaged }
+  if input.align() != 0 or input.remaining() > 0 { fail Problem.damaged }
+  picture
+}
+
+fn read_collage(edit input: bits.Reader) -> Collage {
+  width = Side.of(input.unsigned(16)) else fail Problem.damaged
+  height = Side.of(input.unsigned(16)) else fail Problem.damaged
+  frame = Frame { width, height }
+
+  var pieces = List<Piece>(), unread: List<Square> = [frame.root()]
+  while unread.pop() is some(square) {
+    invariant every each in unread { frame.has(each) }
+    invariant every piece in pieces { piece.suits(frame) }
+    invariant every x in 0..width, y in 0..height {
+      pieces.count(piece => covers(piece.square, x, y)) + unread.count(each => covers(each, x, y))
+        == 1
+    }
+
+    if square.is_splittable() and input.unsigned(1) == 1 {
+      unread.append(frame.quarters(square).reversed())
+    } else {
+      pieces.push(read_piece(edit input, frame, square))
+    }
+  }
+
+  Collage.new(frame, pieces)
+}
+
+fn read_piece(edit input: bits.Reader, frame: Frame, square: Square) -> Piece {
+  require frame.has(square)
+  claim if succeeds { result.square == square and result.suits(frame) }
+
+  brightness = u8(input.unsigned(brightness_bits(square.level)))
+  sources = frame.sources(square.level)
+  if sources.count() == 0 or input.unsigned(1) == 0 {
+    return Piece { square, brightness, likeness: none }
+  }
+
+  turn = Turn.of(input.unsigned(turn_bits))
+  contrast = 2 * input.unsigned(contrast_bits) - 15
+  source = input.unsigned(source_bits(sources))
+  if source >= sources.count() { fail Problem.damaged }
+  Piece { square, brightness, likeness: Likeness { source, turn, contrast } }
+}

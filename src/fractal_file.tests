@@ -1,0 +1,61 @@
+import ./samples { SmallSide, random_collage }
+
+fn with_checksum(body: [u8]) -> List<u8> { concat([body, crc.crc32(0, body).be_bytes()]) }
+
+test "the format, worked by hand" {
+  likeness = Likeness { source: 0, turn: Turn.of(5), contrast: 13 }
+  pieces = [
+    Piece { square: Square { x: 0, y: 0, level: 1 }, brightness: 63, likeness },
+    Piece { square: Square { x: 2, y: 0, level: 1 }, brightness: 1, likeness: none },
+    Piece { square: Square { x: 0, y: 2, level: 1 }, brightness: 2, likeness: none },
+    Piece { square: Square { x: 2, y: 2, level: 1 }, brightness: 3, likeness: none },
+  ]
+
+  body: [u8] = [0b1_111111_1, 0b101_1110_0, 0b00001_0_00, 0b0010_0_000, 0b011_0_0000]
+  file = with_checksum(concat(["FC", [1, 0, 4, 0, 4], body]))
+  expect write(Collage.new(Frame { width: 4, height: 4 }, pieces.reversed())) == file
+  expect read(file).pieces == pieces
+}
+
+test "a small collage reads back the same" (width: SmallSide, height: SmallSide, seed: u16) {
+  picture = random_collage(Frame { width, height }, seed)
+  expect read(write(picture)).pieces == picture.pieces
+}
+
+test "a collage of any size reads back the same" (frame: Frame, seed: u16) {
+  picture = random_collage(frame, seed)
+  expect read(write(picture)).pieces == picture.pieces
+}
+
+test "a file that's changed in any bit, or cut short anywhere, is refused" {
+  file = write(random_collage(Frame { width: 21, height: 13 }, 1))
+  for at in 0..file.size {
+    reason = if at < 3 { Problem.other_format } else { Problem.damaged }
+    expect refusal(file[..at]) == reason
+    for bit in 0..8 {
+      var changed = copy file
+      changed[at] ^= u8(1) << bit
+      expect refusal(changed) == reason
+    }
+  }
+}
+
+fn refusal(file: [u8]) -> Problem? {
+  _ = read(file) catch problem { return problem }
+  none
+}
+
+// A forger can mend the checksum. What's accepted then has to be a file that `write` could make.
+test "a forged file is refused, or is written back the same" (seed: u16, position: u16, byte: u8) {
+  file = write(random_collage(Frame { width: 21, height: 13 }, seed))
+  var body = copy file[..file.size - checksum_size]
+  body[Int(position) % body.size] = byte
+  picture = read(with_checksum(body)) catch _ { return }
+  expect write(picture) == with_checksum(body)
+}
+
+test "an empty picture, missing bits and spare bits are refused" {
+  expect read(with_checksum(concat([signature, [0, 1, 0, 1, 0]]))).pieces.size == 1
+  tail = each<List<u8>>([0, 0, 0, 1, 0], [0, 1, 0, 1], [0, 1, 0, 1, 1], [0, 1, 0, 1, 0, 0])
+  expect read(with_checksum(concat([signature, tail]))) fails :damaged
+}
