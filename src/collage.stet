@@ -7,7 +7,7 @@ import ./squares { Frame, Level, Square, covers }
 pub const shades_per_gray = 64
 pub const white = 255 * shades_per_gray
 
-pub type Shade = Int where 0 <= it <= white
+pub type Shade = u16 where it <= white
 
 // The eight ways to rotate and reflect a square. The source is flipped, and then transposed.
 pub data Turn { flips_x: Bool, flips_y: Bool, transposes: Bool }
@@ -44,18 +44,18 @@ pub table brightness_bits(level: Level) -> Int {
 fn brightest(level: Level) -> Int { (1 << brightness_bits(level)) - 1 }
 
 pub fn nearest_brightness(level: Level, average: Shade) -> u8 {
-  u8((average * brightest(level) + white / 2) / white)
+  u8((Int(average) * brightest(level) + white / 2) / white)
 }
 
 pub fn Piece.average(self) -> Shade {
   require @brightness <= brightest(@square.level)
 
-  Int(@brightness) * white / brightest(@square.level)
+  u16(Int(@brightness) * white / brightest(@square.level))
 }
 
 // What a mapping makes of one pixel of its shrunken source. Past black or white, it stops there.
 pub inline fn map_shade(shade: Shade, from: Shade, contrast: Contrast, to: Shade) -> Shade {
-  (to + (((shade - from) * contrast + 8) >> 4)).clamp(0, white)
+  u16((i32(to) + (((i32(shade) - i32(from)) * i32(contrast) + 8) >> 4)).clamp(0, white))
 }
 
 // Whatever the mapping, two pixels end up at most 15/16 as far apart as they were, before rounding
@@ -67,9 +67,10 @@ pub proof fn mappings_reduce_contrast(
   contrast: Contrast,
   to: Shade,
 ) {
-  spec after = (map_shade(a, from, contrast, to) - map_shade(b, from, contrast, to)).abs()
-  claim 16 * after <= 15 * (a - b).abs() + 15
-  claim after <= (a - b).abs()
+  spec before = (Int(a) - b).abs()
+  spec after = (Int(map_shade(a, from, contrast, to)) - map_shade(b, from, contrast, to)).abs()
+  claim 16 * after <= 15 * before + 15
+  claim after <= before
 }
 
 // Whether a piece's square, brightness and source all exist in a picture of this size.

@@ -1,6 +1,6 @@
 test "every level has pure black and pure white" (level: Level) {
   square = Square { x: 0, y: 0, level }
-  average = each(0, white)
+  average = u16(each(0, white))
   piece = Piece { square, brightness: nearest_brightness(level, average), likeness: none }
   expect piece.average() == average
 }
@@ -8,7 +8,7 @@ test "every level has pure black and pure white" (level: Level) {
 test "a brightness is within half a step of the average" (level: Level, average: Shade) {
   square = Square { x: 0, y: 0, level }
   piece = Piece { square, brightness: nearest_brightness(level, average), likeness: none }
-  expect (piece.average() - average).abs() <= white / brightest(level) / 2 + 1
+  expect (Int(piece.average()) - average).abs() <= white / brightest(level) / 2 + 1
 }
 
 test "a mapping scales the distance from the average, and stops at black and white" {

@@ -1,0 +1,81 @@
+import ./collage { Likeness, brightness_bits }
+import ./samples { SmallSide, random_collage }
+import ./squares { Frame, Square }
+
+// The decoder in the plainest terms, a pixel at a time and in floating point.
+fn plain_decode(picture: Collage, scale: Int) -> List<F64> {
+  (width, height) = (picture.frame.width * scale, picture.frame.height * scale)
+  var grays = List.filled(width * height, 128.0)
+  for _ in 0..12 {
+    before = copy grays
+    for piece in picture.pieces {
+      (left, top) = (piece.square.x * scale, piece.square.y * scale)
+      side = piece.square.side() * scale
+      var copied = List<(Int, F64)>()
+      for y in top..min(top + side, height) {
+        for x in left..min(left + side, width) {
+          copied.push((y * width + x, source_gray(before, width, piece, side, x - left, y - top)))
+        }
+      }
+
+      average = copied.sum(each => each.1) / F64(copied.size)
+      contrast = F64(piece.likeness?.contrast else 0) / 16.0
+      steps = F64((1 << brightness_bits(piece.square.level)) - 1)
+      brightness = 255.0 * F64(piece.brightness) / steps
+      for (at, gray) in copied {
+        grays[at] = (brightness + contrast * (gray - average)).clamp(0.0, 255.0)
+      }
+    }
+  }
+
+  grays
+}
+
+// The shrunk and turned source's gray, at (x, y) within a square of this side.
+fn source_gray(grays: [F64], width: Int, piece: Piece, side: Int, x: Int, y: Int) -> F64 {
+  Likeness { source, turn, .. } = piece.likeness else return 0.0
+  var (a, b) = if turn.transposes { (y, x) } else { (x, y) }
+  if turn.flips_x { a = side - 1 - a }
+  if turn.flips_y { b = side - 1 - b }
+  columns = width / side - 1
+  at = (source / columns * side + 2 * b) * width + source % columns * side + 2 * a
+  (grays[at] + grays[at + 1] + grays[at + width] + grays[at + width + 1]) / 4.0
+}
+
+fn expect_plain_result(picture: Collage, scale: Int) {
+  decoded = decode(picture, scale)
+  expect decoded.width == picture.frame.width * scale
+  expect decoded.height == picture.frame.height * scale
+  for i, gray in plain_decode(picture, scale) { expect (F64(decoded.pixels[i]) - gray).abs() < 1.0 }
+}
+
+test "it matches the plain decoder" (width: SmallSide, height: SmallSide, seed: u16) {
+  expect_plain_result(random_collage(Frame { width, height }, seed), 1)
+}
+
+test "it matches the plain decoder when enlarging, over several bands" {
+  expect_plain_result(random_collage(Frame { width: 19, height: 45 }, u16(each(0..8))), each(2, 3))
+}
+
+test "a flat square is its brightness all over" {
+  piece = Piece { square: Square { x: 0, y: 0, level: 2 }, brightness: 21, likeness: none }
+  picture = Collage.new(Frame { width: 3, height: 1 }, [piece])
+  expect decode(picture, 1).pixels == [85, 85, 85]
+  expect decode(picture, 5) == Picture { width: 15, height: 5, pixels: List.filled(75, u8(85)) }
+}
+
+test "an enlargement that no list could hold is refused" {
+  picture = random_collage(Frame { width: 9, height: 9 }, 0)
+  expect decode(picture, each(1 << 20, 1 << 40, Int.max_value())) fails TooLarge {}
+}
+
+test "the rounds end even if the picture never settles, and early if it does" {
+  (change, expected) = each((tolerance + 1, 31), (tolerance, 1))
+  var rounds = 0
+  repeat_until_settled(() => {
+    rounds += 1
+    u16(change)
+  })
+
+  expect rounds == expected
+}
