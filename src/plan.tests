@@ -1,0 +1,52 @@
+import ./samples { SmallSide }
+
+// A flat piece with a made-up error. There are few errors, so that ties are common.
+fn made_up_fit(square: Square, seed: u8) -> Fit {
+  error = (square.x * 7 + square.y * 3 + square.level + 1) * Int(seed) % 11
+  Fit { piece: Piece { square, brightness: 0, likeness: none }, error }
+}
+
+test "each split is of the worst square, and keeps the cover and the budget" (
+  width: SmallSide,
+  height: SmallSide,
+  spare_bytes: u8,
+  seed: u8,
+) {
+  (frame, budget) = (Frame { width, height }, 13 + Int(spare_bytes))
+  var plan = Plan.new(frame, budget, made_up_fit(frame.root(), seed))
+  while plan.worst() is some(worst) {
+    for fit in plan.fits.unordered() {
+      expect fit.piece.square.side() == 2 or fit.error <= worst.error
+    }
+
+    quarters = frame.quarters(worst.piece.square).map(square => made_up_fit(square, seed))
+    if not plan.split_worst(quarters) { break }
+    expect not plan.fits.unordered().has(worst)
+  }
+
+  var painted = List.filled(width * height, 0)
+  for piece in plan.collage().pieces {
+    Square { x, y, .. } = piece.square
+    for row in y..min(y + piece.square.side(), height) {
+      for column in x..min(x + piece.square.side(), width) { painted[row * width + column] += 1 }
+    }
+  }
+
+  expect painted.all(times => times == 1)
+  expect fractal_file.write(plan.collage()).size <= budget
+}
+
+test "a split may use the budget's last byte, and no more" {
+  frame = Frame { width: 4, height: 4 }
+  quarters = frame.quarters(frame.root()).map(square => made_up_fit(square, 1))
+
+  // One bit for the split and seven for each quarter make four bytes, and any file has 11 more.
+  budget = each(14, 15)
+  var plan = Plan.new(frame, budget, made_up_fit(frame.root(), 1))
+  expect plan.split_worst(quarters) == (budget == 15)
+}
+
+test "a budget that can't hold one square is refused" {
+  frame = Frame { width: 640, height: 480 }
+  expect Plan.new(frame, 12, made_up_fit(frame.root(), 1)) fails BudgetTooSmall { needed: 13 }
+}
