@@ -1,4 +1,3 @@
-import ./collage { Likeness, brightness_bits }
 import ./samples { SmallSide, random_collage }
 import ./squares { Frame, Square }
 
@@ -9,37 +8,13 @@ fn plain_decode(picture: Collage, scale: Int) -> List<F64> {
   for _ in 0..12 {
     before = copy grays
     for piece in picture.pieces {
-      (left, top) = (piece.square.x * scale, piece.square.y * scale)
-      side = piece.square.side() * scale
-      var copied = List<(Int, F64)>()
-      for y in top..min(top + side, height) {
-        for x in left..min(left + side, width) {
-          copied.push((y * width + x, source_gray(before, width, piece, side, x - left, y - top)))
-        }
-      }
-
-      average = copied.sum(each => each.1) / F64(copied.size)
-      contrast = F64(piece.likeness?.contrast else 0) / 16.0
-      steps = F64((1 << brightness_bits(piece.square.level)) - 1)
-      brightness = 255.0 * F64(piece.brightness) / steps
-      for (at, gray) in copied {
-        grays[at] = (brightness + contrast * (gray - average)).clamp(0.0, 255.0)
+      for (at, gray) in samples.plain_mapping(before, width, height, piece, scale) {
+        grays[at] = gray.clamp(0.0, 255.0)
       }
     }
   }
 
   grays
-}
-
-// The shrunk and turned source's gray, at (x, y) within a square of this side.
-fn source_gray(grays: [F64], width: Int, piece: Piece, side: Int, x: Int, y: Int) -> F64 {
-  Likeness { source, turn, .. } = piece.likeness else return 0.0
-  var (a, b) = if turn.transposes { (y, x) } else { (x, y) }
-  if turn.flips_x { a = side - 1 - a }
-  if turn.flips_y { b = side - 1 - b }
-  columns = width / side - 1
-  at = (source / columns * side + 2 * b) * width + source % columns * side + 2 * a
-  (grays[at] + grays[at + 1] + grays[at + width] + grays[at + width + 1]) / 4.0
 }
 
 fn expect_plain_result(picture: Collage, scale: Int) {

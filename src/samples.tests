@@ -1,6 +1,7 @@
-// Made-up inputs that several modules' tests share.
+// Made-up inputs, and a plain version of a mapping, which several modules' tests share.
 import random
 import ./collage { Collage, Likeness, Piece, Turn, brightness_bits }
+import ./pgm { Picture }
 import ./squares { Frame, Square }
 
 pub type SmallSide = Int where 1 <= it <= 40
@@ -27,4 +28,56 @@ fn add_pieces(edit pieces: List<Piece>, frame: Frame, square: Square, edit rng: 
 
   brightness = u8(rng.below(1 << brightness_bits(square.level)))
   pieces.push(Piece { square, brightness, likeness })
+}
+
+// Something like a photograph: discs of several grays on a graded sky, with a little grain.
+pub fn scene(width: Int, height: Int, seed: u16) -> Picture {
+  var rng = random.new(seed)
+  var pixels = List.filled_by(width * height, i => u8(60 + 120 * (i / width) / height))
+  for _ in 0..9 {
+    (x, y) = (rng.below(width), rng.below(height))
+    (radius, gray) = (1 + rng.below(1 + max(width, height) / 4), rng.below(200))
+    for i, edit pixel in pixels {
+      (across, down) = (i % width - x, i / width - y)
+      if across * across + down * down < radius * radius {
+        pixel = u8(gray + 25 + 25 * across / radius)
+      }
+    }
+  }
+
+  for edit pixel in pixels { pixel += u8(rng.below(4)) }
+  Picture { width, height, pixels }
+}
+
+// What a piece makes of a picture: each pixel's position and new gray, even if it's past white.
+pub fn plain_mapping(
+  grays: [F64],
+  width: Int,
+  height: Int,
+  piece: Piece,
+  scale: Int,
+) -> List<(Int, F64)> {
+  (left, top, side) = (piece.square.x * scale, piece.square.y * scale, piece.square.side() * scale)
+  var copied = List<(Int, F64)>()
+  for y in top..min(top + side, height) {
+    for x in left..min(left + side, width) {
+      copied.push((y * width + x, source_gray(grays, width, piece, side, x - left, y - top)))
+    }
+  }
+
+  average = copied.sum(each => each.1) / F64(copied.size)
+  contrast = F64(piece.likeness?.contrast else 0) / 16.0
+  brightness = 255.0 * F64(piece.brightness) / F64((1 << brightness_bits(piece.square.level)) - 1)
+  copied.map(((at, gray)) => (at, brightness + contrast * (gray - average)))
+}
+
+// The shrunk and turned source's gray, at (x, y) within a square of this side.
+fn source_gray(grays: [F64], width: Int, piece: Piece, side: Int, x: Int, y: Int) -> F64 {
+  Likeness { source, turn, .. } = piece.likeness else return 0.0
+  var (a, b) = if turn.transposes { (y, x) } else { (x, y) }
+  if turn.flips_x { a = side - 1 - a }
+  if turn.flips_y { b = side - 1 - b }
+  columns = width / side - 1
+  at = (source / columns * side + 2 * b) * width + source % columns * side + 2 * a
+  (grays[at] + grays[at + 1] + grays[at + width] + grays[at + width + 1]) / 4.0
 }
