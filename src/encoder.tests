@@ -1,0 +1,55 @@
+import ./decoder
+import ./samples { SmallSide, scene }
+
+fn round_trip(picture: Picture, budget: Int) -> Picture {
+  decoder.decode(fractal_file.read(encode(picture, budget, 5)), 1)
+}
+
+fn mean_squared_error(a: Picture, b: Picture) -> F64 {
+  var total = 0
+  for i, gray in a.pixels { total += (Int(gray) - b.pixels[i]).pow(2) }
+  F64(total) / F64(a.pixels.size)
+}
+
+test "any picture is coded within its budget, and decodes to its own size" (
+  width: SmallSide,
+  height: SmallSide,
+  grays: List<u8>,
+  spare_bytes: u8,
+) {
+  pixels = List.filled_by(width * height, i => grays.get(i % (grays.size + 1)) else 255)
+  budget = 13 + Int(spare_bytes)
+  file = encode(Picture { width, height, pixels }, budget, 1)
+  expect file.size <= budget
+
+  decoded = decoder.decode(fractal_file.read(file), 1)
+  expect decoded.width == width and decoded.height == height
+}
+
+test "the budget is spent, to within one split" {
+  budget = each(13, 50, 200, 700)
+  expect budget - 12 <= encode(scene(64, 50, 1), budget, 5).size <= budget
+}
+
+test "a larger budget gives a better picture" {
+  picture = scene(64, 50, 1)
+  errors =
+    [13, 100, 400, 1600].map(budget => mean_squared_error(picture, round_trip(picture, budget)))
+  for i in 1..errors.size { expect errors[i] < errors[i - 1] / 2.0 }
+  expect errors[3] < 4.0
+}
+
+test "a flat picture takes one square, whatever the budget" {
+  picture = Picture { width: 40, height: 30, pixels: List.filled(1200, u8(77)) }
+  expect encode(picture, 9999, 5).size == 13
+  expect round_trip(picture, 9999) == picture
+}
+
+test "the longest side that a file can record is accepted, and no longer" {
+  longest = Picture { width: 65_535, height: 1, pixels: List.filled(65_535, u8(9)) }
+  expect round_trip(longest, 13) == longest
+
+  (width, height) = each((65_536, 1), (1, 65_536))
+  too_long = Picture { width, height, pixels: List.filled(65_536, u8(9)) }
+  expect encode(too_long, 99, 5) fails TooLarge {}
+}

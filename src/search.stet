@@ -1,0 +1,73 @@
+// Finds the best mapping for each square that the encoder asks about, on all cores.
+import parallel
+import ./fitting { Photo }
+import ./patterns { Catalog, pattern_of }
+import ./plan { Fit }
+import ./squares { Level, Square }
+
+// Each step of effort doubles the number of sources that a square is compared with.
+pub type Effort = Int where 1 <= it <= 9
+
+// `catalogs` is indexed by level, and each is only made once it's needed. `quarters` has the fits
+// that have been found, by the square that they would replace.
+pub type Search {
+  photo: Photo,
+  effort: Effort,
+  catalogs: List<Catalog?>,
+  quarters: Map<Square, List<Fit>>,
+}
+
+pub fn Search.new(take photo: Photo, effort: Effort) -> Search {
+  catalogs = List<Catalog?>.filled(photo.frame.root().level + 1, none)
+  Search { photo, effort, catalogs, quarters: Map() }
+}
+
+pub fn Search.root(edit self) -> Fit {
+  root = @photo.frame.root()
+  @make_catalog(root.level)
+  @best_fit(root)
+}
+
+// The fits for a square's quarters. The encoder wants one square's at a time, which is too little
+// to share among cores. So if they aren't known yet, those of the squares that are `likely_next`
+// are found too. That changes when an answer is found, but never what it is.
+pub fn Search.quarters_of(edit self, square: Square, likely_next: [Fit]) -> List<Fit> {
+  if @quarters.get(square) is some(known) { return known }
+
+  var parents: List<Square> = [square]
+  for fit in likely_next {
+    other = fit.piece.square
+    if other != square and other.is_splittable() and not @quarters.has(other) {
+      parents.push(other)
+    }
+  }
+
+  for parent in parents { @make_catalog(parent.level - 1) }
+  found = parallel.map(parents, parent => {
+    parallel.map(@photo.frame.quarters(parent), quarter => @best_fit(quarter))
+  })
+
+  for i, parent in parents { @quarters[parent] = found[i] }
+  found[0]
+}
+
+fn Search.make_catalog(edit self, level: Level) {
+  if @catalogs[level] is not none { return }
+  @catalogs[level] = Catalog.new(@photo.half, @photo.frame.sources(level))
+}
+
+fn Search.best_fit(self, square: Square) -> Fit {
+  catalog = @catalogs[square.level] else panic("the catalog is made before the search")
+  target = @photo.target(square)
+  pattern = pattern_of(@photo.full, target.area, square.side())
+
+  // A small square's pattern holds all of its pixels, so the scores are nearly right already.
+  shortlist_size = if square.level <= 2 { 4 } else { 8 * @effort }
+  var best = target.flat_fit()
+  for candidate in catalog.shortlist(pattern, 64 << @effort, shortlist_size) {
+    fit = @photo.copied_fit(target, candidate.source, candidate.turn)
+    if fit.error < best.error { best = fit }
+  }
+
+  best
+}
