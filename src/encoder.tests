@@ -39,6 +39,13 @@ test "a larger budget gives a better picture" {
   expect errors[3] < 4.0
 }
 
+test "putting a price on bits leaves less error than always taking the best fit" {
+  frame = Frame { width: 64, height: 50 }
+  var finder = Search.new(Photo.new(frame, scene(64, 50, 1)), 5)
+  expect best_plan(edit finder, frame, 400).error()
+    < spend_budget(edit finder, frame, 400, 0.0).error()
+}
+
 test "a flat picture takes one square, whatever the budget" {
   picture = Picture { width: 40, height: 30, pixels: List.filled(1200, u8(77)) }
   expect encode(picture, 9999, 5).size == 13

@@ -8,13 +8,16 @@ import ./squares { Level, Square }
 // Each step of effort doubles the number of sources that a square is compared with.
 pub type Effort = Int where 1 <= it <= 9
 
-// `catalogs` is indexed by level, and each is only made once it's needed. `quarters` has the fits
-// that have been found, by the square that they would replace.
+// A square's flat fit, and its best fit of all, which takes more bits unless it's the same one.
+pub data Choice { flat: Fit, best: Fit }
+
+// `catalogs` is indexed by level, and each is only made once it's needed. `quarters` has what
+// has been found so far, by the square that they would replace.
 pub type Search {
   photo: Photo,
   effort: Effort,
   catalogs: List<Catalog?>,
-  quarters: Map<Square, List<Fit>>,
+  quarters: Map<Square, List<Choice>>,
 }
 
 pub fn Search.new(take photo: Photo, effort: Effort) -> Search {
@@ -22,16 +25,16 @@ pub fn Search.new(take photo: Photo, effort: Effort) -> Search {
   Search { photo, effort, catalogs, quarters: Map() }
 }
 
-pub fn Search.root(edit self) -> Fit {
+pub fn Search.root(edit self) -> Choice {
   root = @photo.frame.root()
   @make_catalog(root.level)
-  @best_fit(root)
+  @choice(root)
 }
 
-// The fits for a square's quarters. The encoder wants one square's at a time, which is too little
-// to share among cores. So if they aren't known yet, those of the squares that are `likely_next`
-// are found too. That changes when an answer is found, but never what it is.
-pub fn Search.quarters_of(edit self, square: Square, likely_next: [Fit]) -> List<Fit> {
+// The choices for a square's quarters. The encoder wants one square's at a time, which is too
+// little to share among cores. So if they aren't known yet, those of the squares that are
+// `likely_next` are found too. That changes when an answer is found, but never what it is.
+pub fn Search.quarters_of(edit self, square: Square, likely_next: [Fit]) -> List<Choice> {
   if @quarters.get(square) is some(known) { return known }
 
   var parents: List<Square> = [square]
@@ -44,7 +47,7 @@ pub fn Search.quarters_of(edit self, square: Square, likely_next: [Fit]) -> List
 
   for parent in parents { @make_catalog(parent.level - 1) }
   found = parallel.map(parents, parent => {
-    parallel.map(@photo.frame.quarters(parent), quarter => @best_fit(quarter))
+    parallel.map(@photo.frame.quarters(parent), quarter => @choice(quarter))
   })
 
   for i, parent in parents { @quarters[parent] = found[i] }
@@ -56,18 +59,19 @@ fn Search.make_catalog(edit self, level: Level) {
   @catalogs[level] = Catalog.new(@photo.half, @photo.frame.sources(level))
 }
 
-fn Search.best_fit(self, square: Square) -> Fit {
+fn Search.choice(self, square: Square) -> Choice {
   catalog = @catalogs[square.level] else panic("the catalog is made before the search")
   target = @photo.target(square)
   pattern = pattern_of(@photo.full, target.area, square.side())
 
   // A small square's pattern holds all of its pixels, so the scores are nearly right already.
   shortlist_size = if square.level <= 2 { 4 } else { 8 * @effort }
-  var best = target.flat_fit()
+  flat = target.flat_fit()
+  var best = flat
   for candidate in catalog.shortlist(pattern, 64 << @effort, shortlist_size) {
     fit = @photo.copied_fit(target, candidate.source, candidate.turn)
     if fit.error < best.error { best = fit }
   }
 
-  best
+  Choice { flat, best }
 }

@@ -24,9 +24,9 @@ test "the quick search comes within a tenth of trying everything" {
   var search = Search.new(photo, 5), found = 0, least = 0
   for y in 0..61 by 2 << level {
     for x in 0..61 by 2 << level {
-      for fit in search.quarters_of(Square { x, y, level: level + 1 }, []) {
-        found += fit.error
-        least += least_error(photo, fit.piece.square)
+      for choice in search.quarters_of(Square { x, y, level: level + 1 }, []) {
+        found += choice.best.error
+        least += least_error(photo, choice.best.piece.square)
       }
     }
   }
@@ -36,7 +36,7 @@ test "the quick search comes within a tenth of trying everything" {
 
 test "searching ahead doesn't change what's found" {
   var ahead = Search.new(photo_of(32), 1), plain = Search.new(photo_of(32), 1)
-  quarters = ahead.quarters_of(ahead.root().piece.square, [])
+  quarters = ahead.quarters_of(ahead.root().best.piece.square, []).map(choice => choice.best)
   for fit in quarters {
     expect ahead.quarters_of(fit.piece.square, quarters) == plain.quarters_of(fit.piece.square, [])
   }
