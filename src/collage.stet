@@ -34,23 +34,26 @@ pub data Likeness { source: Size, turn: Turn, contrast: Contrast }
 // does around its own.
 pub data Piece { square: Square, brightness: u8, likeness: Likeness? }
 
-// A small square gets coarser steps, because a wrong brightness spoils fewer pixels.
-pub table brightness_bits(level: Level) -> Int {
-  1..=2 => 6
-  3..=4 => 7
-  else  => 8
+// How many bits the smallest squares have for their brightness. Each file has its own.
+pub type Precision = Int where 1 <= it <= 8
+
+// Each larger level gets one bit more, because a wrong brightness spoils four times the pixels.
+pub fn brightness_bits(level: Level, precision: Precision) -> Precision {
+  min(precision + level - 1, 8)
 }
 
-fn brightest(level: Level) -> Int { (1 << brightness_bits(level)) - 1 }
-
-pub fn nearest_brightness(level: Level, average: Shade) -> u8 {
-  u8((Int(average) * brightest(level) + white / 2) / white)
+fn brightest(level: Level, precision: Precision) -> Int {
+  (1 << brightness_bits(level, precision)) - 1
 }
 
-pub fn Piece.average(self) -> Shade {
-  require @brightness <= brightest(@square.level)
+pub fn nearest_brightness(level: Level, precision: Precision, average: Shade) -> u8 {
+  u8((Int(average) * brightest(level, precision) + white / 2) / white)
+}
 
-  u16(Int(@brightness) * white / brightest(@square.level))
+pub fn Piece.average(self, precision: Precision) -> Shade {
+  require @brightness <= brightest(@square.level, precision)
+
+  u16(Int(@brightness) * white / brightest(@square.level, precision))
 }
 
 // What a mapping makes of one pixel of its shrunken source. Past black or white, it stops there.
@@ -73,9 +76,9 @@ pub proof fn mappings_reduce_contrast(
   claim after <= before
 }
 
-// Whether a piece's square, brightness and source all exist in a picture of this size.
-pub fn Piece.suits(self, frame: Frame) -> Bool {
-  if not frame.has(@square) or @brightness > brightest(@square.level) { return false }
+// Whether a piece's square, brightness and source all exist at this size and precision.
+pub fn Piece.suits(self, frame: Frame, precision: Precision) -> Bool {
+  if not frame.has(@square) or @brightness > brightest(@square.level, precision) { return false }
   likeness = @likeness else return true
   likeness.source < frame.sources(@square.level).count()
 }
@@ -86,15 +89,19 @@ pub spec fn cover_once(pieces: [Piece], frame: Frame) -> Bool {
   }
 }
 
-pub type Collage { pub readonly frame: Frame, pub readonly pieces: List<Piece> }
+pub type Collage {
+  pub readonly frame: Frame,
+  pub readonly precision: Precision,
+  pub readonly pieces: List<Piece>,
+}
   // Every pixel is in exactly one square.
   claim cover_once(@pieces, @frame)
-  claim every piece in @pieces { piece.suits(@frame) }
+  claim every piece in @pieces { piece.suits(@frame, @precision) }
 
-pub fn Collage.new(frame: Frame, take pieces: List<Piece>) -> Collage {
+pub fn Collage.new(frame: Frame, precision: Precision, take pieces: List<Piece>) -> Collage {
   proved require cover_once(pieces, frame)
-  proved require every piece in pieces { piece.suits(frame) }
-  claim result.frame == frame and result.pieces == old pieces
+  proved require every piece in pieces { piece.suits(frame, precision) }
+  claim result.frame == frame and result.precision == precision and result.pieces == old pieces
 
-  Collage { frame, pieces }
+  Collage { frame, precision, pieces }
 }

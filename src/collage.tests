@@ -1,14 +1,29 @@
-test "every level has pure black and pure white" (level: Level) {
+test "every level has pure black and pure white" (level: Level, precision: Precision) {
   square = Square { x: 0, y: 0, level }
   average = u16(each(0, white))
-  piece = Piece { square, brightness: nearest_brightness(level, average), likeness: none }
-  expect piece.average() == average
+  piece = Piece {
+    square,
+    brightness: nearest_brightness(level, precision, average),
+    likeness: none,
+  }
+
+  expect piece.average(precision) == average
 }
 
-test "a brightness is within half a step of the average" (level: Level, average: Shade) {
+test "a brightness is within half a step of the average" (
+  level: Level,
+  precision: Precision,
+  average: Shade,
+) {
   square = Square { x: 0, y: 0, level }
-  piece = Piece { square, brightness: nearest_brightness(level, average), likeness: none }
-  expect (Int(piece.average()) - average).abs() <= white / brightest(level) / 2 + 1
+  piece = Piece {
+    square,
+    brightness: nearest_brightness(level, precision, average),
+    likeness: none,
+  }
+
+  expect (Int(piece.average(precision)) - average).abs()
+    <= white / brightest(level, precision) / 2 + 1
 }
 
 test "a mapping scales the distance from the average, and stops at black and white" {
@@ -21,6 +36,6 @@ test "a mapping scales the distance from the average, and stops at black and whi
 test "a piece can't be copied from outside the picture" {
   square = Square { x: 0, y: 0, level: 1 }
   likeness = Likeness { source: 1, turn: Turn.of(0), contrast: 1 }
-  expect Piece { square, brightness: 0, likeness }.suits(Frame { width: 6, height: 4 })
-  expect not Piece { square, brightness: 0, likeness }.suits(Frame { width: 5, height: 4 })
+  expect Piece { square, brightness: 0, likeness }.suits(Frame { width: 6, height: 4 }, 8)
+  expect not Piece { square, brightness: 0, likeness }.suits(Frame { width: 5, height: 4 }, 8)
 }

@@ -115,7 +115,7 @@ simd fn Painter.paint_band(self, number: Int, half: Plane, averages: [Shade]) ->
     piece = @picture.pieces[index]
     (across, down) = @picture.frame.visible(piece.square)
     (left, top, width) = (piece.square.x * @scale, piece.square.y * @scale, across * @scale)
-    (from, to, patch) = (averages[index], piece.average(), @patch(piece))
+    (from, to, patch) = (averages[index], piece.average(@picture.precision), @patch(piece))
 
     for y in max(top, band_top)..min(top + down * @scale, band_top + band_rows) {
       start = (y - band_top) * @width + left

@@ -8,7 +8,9 @@ fn plain_decode(picture: Collage, scale: Int) -> List<F64> {
   for _ in 0..12 {
     before = copy grays
     for piece in picture.pieces {
-      for (at, gray) in samples.plain_mapping(before, width, height, piece, scale) {
+      for (at, gray) in samples.plain_mapping(
+        before, width, height, piece, picture.precision, scale,
+      ) {
         grays[at] = gray.clamp(0.0, 255.0)
       }
     }
@@ -34,7 +36,7 @@ test "it matches the plain decoder when enlarging, over several bands" {
 
 test "a flat square is its brightness all over" {
   piece = Piece { square: Square { x: 0, y: 0, level: 2 }, brightness: 21, likeness: none }
-  picture = Collage.new(Frame { width: 3, height: 1 }, [piece])
+  picture = Collage.new(Frame { width: 3, height: 1 }, 5, [piece])
   expect decode(picture, 1).pixels == [85, 85, 85]
   expect decode(picture, 5) == Picture { width: 15, height: 5, pixels: List.filled(75, u8(85)) }
 }

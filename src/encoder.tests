@@ -43,7 +43,13 @@ test "putting a price on bits leaves less error than always taking the best fit"
   frame = Frame { width: 64, height: 50 }
   var finder = Search.new(Photo.new(frame, scene(64, 50, 1)), 5)
   expect best_plan(edit finder, frame, 400).error()
-    < spend_budget(edit finder, frame, 400, 0.0).error()
+    < spend_budget(edit finder, frame, 400, Thrift { price: 0.0, precision: 8 }).error()
+}
+
+test "with bits to spare, no gray is rounded" {
+  pixels = List.filled_by(32 * 32, i => u8(i / 64 * 16 + i % 32 / 2))
+  picture = Picture { width: 32, height: 32, pixels }
+  expect round_trip(picture, 9999) == picture
 }
 
 test "a flat picture takes one square, whatever the budget" {

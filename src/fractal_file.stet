@@ -3,6 +3,7 @@
 //   3 bytes    "FC", and the version, which is 1
 //   2 bytes    the width
 //   2 bytes    the height
+//   3 bits     the precision, less 1
 //   some bits  the root square, and then zeros up to a whole byte
 //   4 bytes    the CRC-32 of all that came before
 //
@@ -10,7 +11,7 @@
 //
 //   1 bit      whether it's split, unless it's too small to be. If it is, its quarters follow.
 //              If not, these do:
-//   6-8 bits   the brightness, by `brightness_bits`
+//   1-8 bits   the brightness, by `brightness_bits`
 //   1 bit      whether it has a likeness, unless its level has no sources. If it has:
 //   3 bits     the turn
 //   4 bits     the contrast: 0 for -15, 1 for -13, and so on
@@ -19,11 +20,13 @@ must not panic
 
 import crc
 import cursor/bits
-import ./collage { Collage, Likeness, Piece, Turn, brightness_bits }
+import ./collage { Collage, Likeness, Piece, Precision, Turn, brightness_bits }
 import ./squares { Frame, Side, Square, Sources, covers }
 
 const signature = "FC\x01"
-const header_size = 7
+const side_bits = 16
+const precision_bits = 3
+const header_bits = 8 * signature.size + 2 * side_bits + precision_bits
 const checksum_size = 4
 const turn_bits = 3
 const contrast_bits = 4
@@ -34,17 +37,17 @@ pub table Problem | message: LogLine {
 }
 
 // The size of a file whose pieces take this many bits in all.
-pub fn file_size(piece_bits: Size) -> Size { header_size + (piece_bits + 7) / 8 + checksum_size }
+pub fn file_size(piece_bits: Size) -> Size { (header_bits + piece_bits + 7) / 8 + checksum_size }
 
 // How many bits a piece adds to a file. That doesn't depend on the other pieces, because the bit
 // that says a square is split is charged to the piece in its top left corner.
-pub fn cost(frame: Frame, piece: Piece) -> Size {
+pub fn cost(frame: Frame, precision: Precision, piece: Piece) -> Size {
   claim 0 < result <= 64
 
   sources = frame.sources(piece.square.level)
   splits_before(frame, piece.square)
     + Int(piece.square.is_splittable())
-    + brightness_bits(piece.square.level)
+    + brightness_bits(piece.square.level, precision)
     + Int(sources.count() > 0)
     + if piece.likeness is none { 0 } else { turn_bits + contrast_bits + source_bits(sources) }
 }
@@ -63,19 +66,22 @@ fn source_bits(sources: Sources) -> Size {
 }
 
 pub fn write(picture: Collage) -> List<u8> {
-  claim result.size == file_size(picture.pieces.sum(piece => cost(picture.frame, piece)))
+  claim result.size
+    == file_size(picture.pieces.sum(piece => cost(picture.frame, picture.precision, piece)))
 
-  frame = picture.frame
+  (frame, precision) = (picture.frame, picture.precision)
   var pieces = copy picture.pieces
   pieces.sort_by_int(piece => place_in_file(piece.square))
 
   var output = Output { bytes: copy signature.bytes }
-  output.put(frame.width, 16)
-  output.put(frame.height, 16)
+  output.put(frame.width, side_bits)
+  output.put(frame.height, side_bits)
+  output.put(precision - 1, precision_bits)
   for done, piece in pieces {
-    invariant output.bit_count() == 8 * header_size + pieces[..done].sum(each => cost(frame, each))
+    invariant output.bit_count()
+      == header_bits + pieces[..done].sum(each => cost(frame, precision, each))
 
-    write_piece(edit output, frame, piece)
+    write_piece(edit output, frame, precision, piece)
   }
 
   var file = output.finish()
@@ -93,13 +99,13 @@ fn place_in_file(square: Square) -> Int {
   place
 }
 
-fn write_piece(edit output: Output, frame: Frame, piece: Piece) {
-  claim output.bit_count() == (old output).bit_count() + cost(frame, piece)
+fn write_piece(edit output: Output, frame: Frame, precision: Precision, piece: Piece) {
+  claim output.bit_count() == (old output).bit_count() + cost(frame, precision, piece)
 
   splits = splits_before(frame, piece.square)
   output.put((1 << splits) - 1, splits)
   if piece.square.is_splittable() { output.put(0, 1) }
-  output.put(piece.brightness, brightness_bits(piece.square.level))
+  output.put(piece.brightness, brightness_bits(piece.square.level, precision))
 
   sources = frame.sources(piece.square.level)
   if sources.count() > 0 { output.put(Int(piece.likeness is not none), 1) }
@@ -137,7 +143,7 @@ pub fn read(file: [u8]) -> Collage {
 
   if not file.starts_with(signature) { fail Problem.other_format }
   end = file.size - checksum_size
-  if end < header_size or file.be32(end) != crc.crc32(0, file[..end]) { fail Problem.damaged }
+  if end < signature.size or file.be32(end) != crc.crc32(0, file[..end]) { fail Problem.damaged }
 
   var input = bits.reader(file[signature.size..end])
   picture = read_collage(edit input) catch _ { fail Problem.damaged }
@@ -146,14 +152,15 @@ pub fn read(file: [u8]) -> Collage {
 }
 
 fn read_collage(edit input: bits.Reader) -> Collage {
-  width = Side.of(input.unsigned(16)) else fail Problem.damaged
-  height = Side.of(input.unsigned(16)) else fail Problem.damaged
+  width = Side.of(input.unsigned(side_bits)) else fail Problem.damaged
+  height = Side.of(input.unsigned(side_bits)) else fail Problem.damaged
   frame = Frame { width, height }
+  precision = input.unsigned(precision_bits) + 1
 
   var pieces = List<Piece>(), unread: List<Square> = [frame.root()]
   while unread.pop() is some(square) {
     invariant every each in unread { frame.has(each) }
-    invariant every piece in pieces { piece.suits(frame) }
+    invariant every piece in pieces { piece.suits(frame, precision) }
     invariant every x in 0..width, y in 0..height {
       pieces.count(piece => covers(piece.square, x, y)) + unread.count(each => covers(each, x, y))
         == 1
@@ -162,18 +169,23 @@ fn read_collage(edit input: bits.Reader) -> Collage {
     if square.is_splittable() and input.unsigned(1) == 1 {
       unread.append(frame.quarters(square).reversed())
     } else {
-      pieces.push(read_piece(edit input, frame, square))
+      pieces.push(read_piece(edit input, frame, precision, square))
     }
   }
 
-  Collage.new(frame, pieces)
+  Collage.new(frame, precision, pieces)
 }
 
-fn read_piece(edit input: bits.Reader, frame: Frame, square: Square) -> Piece {
+fn read_piece(
+  edit input: bits.Reader,
+  frame: Frame,
+  precision: Precision,
+  square: Square,
+) -> Piece {
   require frame.has(square)
-  claim if succeeds { result.square == square and result.suits(frame) }
+  claim if succeeds { result.square == square and result.suits(frame, precision) }
 
-  brightness = u8(input.unsigned(brightness_bits(square.level)))
+  brightness = u8(input.unsigned(brightness_bits(square.level, precision)))
   sources = frame.sources(square.level)
   if sources.count() == 0 or input.unsigned(1) == 0 {
     return Piece { square, brightness, likeness: none }

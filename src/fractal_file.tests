@@ -11,20 +11,26 @@ test "the format, worked by hand" {
     Piece { square: Square { x: 2, y: 2, level: 1 }, brightness: 3, likeness: none },
   ]
 
-  body: [u8] = [0b1_111111_1, 0b101_1110_0, 0b00001_0_00, 0b0010_0_000, 0b011_0_0000]
+  body: [u8] = [0b101_1_1111, 0b11_1_101_11, 0b10_000001, 0b0_000010_0, 0b000011_0_0]
   file = with_checksum(concat(["FC", [1, 0, 4, 0, 4], body]))
-  expect write(Collage.new(Frame { width: 4, height: 4 }, pieces.reversed())) == file
+  expect write(Collage.new(Frame { width: 4, height: 4 }, 6, pieces.reversed())) == file
   expect read(file).pieces == pieces
+}
+
+fn expect_round_trip(picture: Collage) {
+  back = read(write(picture))
+  expect back.frame == picture.frame and back.precision == picture.precision
+  expect back.pieces == picture.pieces
 }
 
 test "a small collage reads back the same" (width: SmallSide, height: SmallSide, seed: u16) {
   picture = random_collage(Frame { width, height }, seed)
-  expect read(write(picture)).pieces == picture.pieces
+  expect_round_trip(picture)
 }
 
 test "a collage of any size reads back the same" (frame: Frame, seed: u16) {
   picture = random_collage(frame, seed)
-  expect read(write(picture)).pieces == picture.pieces
+  expect_round_trip(picture)
 }
 
 test "a file that's changed in any bit, or cut short anywhere, is refused" {

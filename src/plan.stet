@@ -1,5 +1,5 @@
 // The squares chosen so far, and the one step that changes them: splitting the worst.
-import ./collage { Collage, Piece }
+import ./collage { Collage, Piece, Precision }
 import ./fractal_file { cost, file_size }
 import ./squares { Frame, Square, covers }
 
@@ -9,14 +9,15 @@ pub data Fit { piece: Piece, error: Size }
 
 pub type Plan {
   pub readonly frame: Frame,
+  pub readonly precision: Precision,
   pub readonly budget: Size,
   pub readonly fits: Heap<Fit>,
   bits: Size,
 }
   // Every pixel is in exactly one square.
   claim every x in 0..@frame.width, y in 0..@frame.height { layers(@fits.items(), x, y) == 1 }
-  claim every fit in @fits.items() { fit.piece.suits(@frame) }
-  claim @bits == @fits.items().sum(fit => cost(@frame, fit.piece))
+  claim every fit in @fits.items() { fit.piece.suits(@frame, @precision) }
+  claim @bits == @fits.items().sum(fit => cost(@frame, @precision, fit.piece))
   claim file_size(@bits) <= @budget
   claim is_heap(@fits.items(), goes_before)
 
@@ -35,16 +36,16 @@ fn urgency(fit: Fit) -> Int {
 }
 
 // Starts with one square, which covers the whole picture.
-pub fn Plan.new(frame: Frame, budget: Size, root: Fit) -> Plan {
-  require root.piece.square == frame.root(), root.piece.suits(frame)
-  claim fails == (file_size(cost(frame, root.piece)) > budget)
+pub fn Plan.new(frame: Frame, precision: Precision, budget: Size, root: Fit) -> Plan {
+  require root.piece.square == frame.root(), root.piece.suits(frame, precision)
+  claim fails == (file_size(cost(frame, precision, root.piece)) > budget)
   claim if succeeds { result.frame == frame and result.budget == budget }
 
-  bits = cost(frame, root.piece)
+  bits = cost(frame, precision, root.piece)
   if file_size(bits) > budget { fail BudgetTooSmall { needed: file_size(bits) } }
   var fits = Heap<Fit>()
   fits.push(root, goes_before)
-  Plan { frame, budget, fits, bits }
+  Plan { frame, precision, budget, fits, bits }
 }
 
 // The splittable square with the largest error.
@@ -68,20 +69,23 @@ pub fn Plan.worst(self) -> Fit? {
 pub fn Plan.split_worst(edit self, quarters: [Fit]) -> Bool {
   require @worst() is some(worst)
     and quarters.map(fit => fit.piece.square) == @frame.quarters(worst.piece.square)
-  require every fit in quarters { fit.piece.suits(@frame) }
-  claim @frame == old @frame and @budget == old @budget
+  require every fit in quarters { fit.piece.suits(@frame, @precision) }
+  claim @frame == old @frame and @precision == old @precision and @budget == old @budget
   claim if result and (old self).worst() is some(worst) {
     is_permutation(@fits.items() + [worst], old @fits.items() + quarters)
   }
 
   claim if not result { identical(self, old self) }
   claim if (old self).worst() is some(worst) {
-    added = quarters.sum(fit => cost(@frame, fit.piece)) - cost(@frame, worst.piece)
+    added = quarters.sum(fit => cost(@frame, @precision, fit.piece))
+      - cost(@frame, @precision, worst.piece)
     result == (file_size(old @bits + added) <= @budget)
   }
 
   worst = @worst() else panic("it's required")
-  bits = @bits - cost(@frame, worst.piece) + quarters.sum(fit => cost(@frame, fit.piece))
+  bits = @bits
+    - cost(@frame, @precision, worst.piece)
+    + quarters.sum(fit => cost(@frame, @precision, fit.piece))
   if file_size(bits) > @budget { return false }
 
   spec before = @fits.items()
@@ -110,8 +114,8 @@ pub fn Plan.split_worst(edit self, quarters: [Fit]) -> Bool {
 pub fn Plan.error(self) -> Int { @fits.unordered().sum(fit => fit.error) }
 
 pub fn Plan.collage(self) -> Collage {
-  claim result.frame == @frame
-  claim file_size(result.pieces.sum(piece => cost(@frame, piece))) <= @budget
+  claim result.frame == @frame and result.precision == @precision
+  claim file_size(result.pieces.sum(piece => cost(@frame, @precision, piece))) <= @budget
 
-  Collage.new(@frame, @fits.unordered().map(fit => fit.piece))
+  Collage.new(@frame, @precision, @fits.unordered().map(fit => fit.piece))
 }

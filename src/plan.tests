@@ -13,7 +13,7 @@ test "each split is of the worst square, and keeps the cover and the budget" (
   seed: u8,
 ) {
   (frame, budget) = (Frame { width, height }, 13 + Int(spare_bytes))
-  var plan = Plan.new(frame, budget, made_up_fit(frame.root(), seed))
+  var plan = Plan.new(frame, 6, budget, made_up_fit(frame.root(), seed))
   while plan.worst() is some(worst) {
     for fit in plan.fits.unordered() {
       expect fit.piece.square.side() == 2 or fit.error <= worst.error
@@ -40,13 +40,13 @@ test "a split may use the budget's last byte, and no more" {
   frame = Frame { width: 4, height: 4 }
   quarters = frame.quarters(frame.root()).map(square => made_up_fit(square, 1))
 
-  // One bit for the split and seven for each quarter make four bytes, and any file has 11 more.
+  // The precision's 3 bits, the split's 1 and each quarter's 7 fill 4 bytes. A file has 11 more.
   budget = each(14, 15)
-  var plan = Plan.new(frame, budget, made_up_fit(frame.root(), 1))
+  var plan = Plan.new(frame, 6, budget, made_up_fit(frame.root(), 1))
   expect plan.split_worst(quarters) == (budget == 15)
 }
 
 test "a budget that can't hold one square is refused" {
   frame = Frame { width: 640, height: 480 }
-  expect Plan.new(frame, 12, made_up_fit(frame.root(), 1)) fails BudgetTooSmall { needed: 13 }
+  expect Plan.new(frame, 6, 12, made_up_fit(frame.root(), 1)) fails BudgetTooSmall { needed: 13 }
 }

@@ -1,6 +1,6 @@
 // Made-up inputs, and a plain version of a mapping, which several modules' tests share.
 import random
-import ./collage { Collage, Likeness, Piece, Turn, brightness_bits }
+import ./collage { Collage, Likeness, Piece, Precision, Turn, brightness_bits }
 import ./pgm { Picture }
 import ./squares { Frame, Square }
 
@@ -9,13 +9,23 @@ pub type SmallSide = Int where 1 <= it <= 40
 // A collage whose splits and mappings are all random, with its pieces in the order of a file.
 pub fn random_collage(frame: Frame, seed: u16) -> Collage {
   var rng = random.new(seed), pieces = List<Piece>()
-  add_pieces(edit pieces, frame, frame.root(), edit rng)
-  Collage.new(frame, pieces)
+  precision = 1 + rng.below(8)
+  add_pieces(edit pieces, frame, precision, frame.root(), edit rng)
+  Collage.new(frame, precision, pieces)
 }
 
-fn add_pieces(edit pieces: List<Piece>, frame: Frame, square: Square, edit rng: random.Rng) {
+fn add_pieces(
+  edit pieces: List<Piece>,
+  frame: Frame,
+  precision: Precision,
+  square: Square,
+  edit rng: random.Rng,
+) {
   if square.is_splittable() and pieces.size < 200 and rng.below(square.level + 1) > 0 {
-    for quarter in frame.quarters(square) { add_pieces(edit pieces, frame, quarter, edit rng) }
+    for quarter in frame.quarters(square) {
+      add_pieces(edit pieces, frame, precision, quarter, edit rng)
+    }
+
     return
   }
 
@@ -26,7 +36,7 @@ fn add_pieces(edit pieces: List<Piece>, frame: Frame, square: Square, edit rng: 
     likeness = Likeness { source: rng.below(count), turn, contrast: 2 * rng.below(16) - 15 }
   }
 
-  brightness = u8(rng.below(1 << brightness_bits(square.level)))
+  brightness = u8(rng.below(1 << brightness_bits(square.level, precision)))
   pieces.push(Piece { square, brightness, likeness })
 }
 
@@ -55,6 +65,7 @@ pub fn plain_mapping(
   width: Int,
   height: Int,
   piece: Piece,
+  precision: Precision,
   scale: Int,
 ) -> List<(Int, F64)> {
   (left, top, side) = (piece.square.x * scale, piece.square.y * scale, piece.square.side() * scale)
@@ -67,7 +78,8 @@ pub fn plain_mapping(
 
   average = copied.sum(each => each.1) / F64(copied.size)
   contrast = F64(piece.likeness?.contrast else 0) / 16.0
-  brightness = 255.0 * F64(piece.brightness) / F64((1 << brightness_bits(piece.square.level)) - 1)
+  brightness =
+    255.0 * F64(piece.brightness) / F64((1 << brightness_bits(piece.square.level, precision)) - 1)
   copied.map(((at, gray)) => (at, brightness + contrast * (gray - average)))
 }
 

@@ -1,6 +1,6 @@
 // Finds the best mapping for each square that the encoder asks about, on all cores.
 import parallel
-import ./fitting { Photo }
+import ./fitting { Match, Photo, Target }
 import ./patterns { Catalog, pattern_of }
 import ./plan { Fit }
 import ./squares { Level, Square }
@@ -8,8 +8,8 @@ import ./squares { Level, Square }
 // Each step of effort doubles the number of sources that a square is compared with.
 pub type Effort = Int where 1 <= it <= 9
 
-// A square's flat fit, and its best fit of all, which takes more bits unless it's the same one.
-pub data Choice { flat: Fit, best: Fit }
+// A square, and the best match that was found for it.
+pub data Finding { target: Target, best: Match }
 
 // `catalogs` is indexed by level, and each is only made once it's needed. `quarters` has what
 // has been found so far, by the square that they would replace.
@@ -17,7 +17,7 @@ pub type Search {
   photo: Photo,
   effort: Effort,
   catalogs: List<Catalog?>,
-  quarters: Map<Square, List<Choice>>,
+  quarters: Map<Square, List<Finding>>,
 }
 
 pub fn Search.new(take photo: Photo, effort: Effort) -> Search {
@@ -25,16 +25,16 @@ pub fn Search.new(take photo: Photo, effort: Effort) -> Search {
   Search { photo, effort, catalogs, quarters: Map() }
 }
 
-pub fn Search.root(edit self) -> Choice {
+pub fn Search.root(edit self) -> Finding {
   root = @photo.frame.root()
   @make_catalog(root.level)
-  @choice(root)
+  @find(root)
 }
 
-// The choices for a square's quarters. The encoder wants one square's at a time, which is too
+// The findings for a square's quarters. The encoder wants one square's at a time, which is too
 // little to share among cores. So if they aren't known yet, those of the squares that are
 // `likely_next` are found too. That changes when an answer is found, but never what it is.
-pub fn Search.quarters_of(edit self, square: Square, likely_next: [Fit]) -> List<Choice> {
+pub fn Search.quarters_of(edit self, square: Square, likely_next: [Fit]) -> List<Finding> {
   if @quarters.get(square) is some(known) { return known }
 
   var parents: List<Square> = [square]
@@ -47,7 +47,7 @@ pub fn Search.quarters_of(edit self, square: Square, likely_next: [Fit]) -> List
 
   for parent in parents { @make_catalog(parent.level - 1) }
   found = parallel.map(parents, parent => {
-    parallel.map(@photo.frame.quarters(parent), quarter => @choice(quarter))
+    parallel.map(@photo.frame.quarters(parent), quarter => @find(quarter))
   })
 
   for i, parent in parents { @quarters[parent] = found[i] }
@@ -59,19 +59,18 @@ fn Search.make_catalog(edit self, level: Level) {
   @catalogs[level] = Catalog.new(@photo.half, @photo.frame.sources(level))
 }
 
-fn Search.choice(self, square: Square) -> Choice {
+fn Search.find(self, square: Square) -> Finding {
   catalog = @catalogs[square.level] else panic("the catalog is made before the search")
   target = @photo.target(square)
-  pattern = pattern_of(@photo.full, target.area, square.side())
+  pattern = pattern_of(@photo.full, @photo.area(square), square.side())
 
   // A small square's pattern holds all of its pixels, so the scores are nearly right already.
   shortlist_size = if square.level <= 2 { 4 } else { 8 * @effort }
-  flat = target.flat_fit()
-  var best = flat
+  var best = target.flat()
   for candidate in catalog.shortlist(pattern, 64 << @effort, shortlist_size) {
-    fit = @photo.copied_fit(target, candidate.source, candidate.turn)
-    if fit.error < best.error { best = fit }
+    copied = @photo.copied(target, candidate.source, candidate.turn)
+    if copied.variation_left < best.variation_left { best = copied }
   }
 
-  Choice { flat, best }
+  Finding { target, best }
 }
