@@ -1,7 +1,8 @@
 // Turns a collage into a picture, by starting from flat gray and repeating the mappings.
 //
-// The first round gives each square its average, and each later one doubles the detail. So a
-// picture settles in about as many rounds as its largest square has levels, plus a few.
+// The first round gives each square its average, and each later one doubles the detail. Squares
+// that are copied from each other take longer, as what's left to change only fades with their
+// contrast.
 import parallel
 import ./collage { Collage, Piece, Shade, map_shade, shades_per_gray }
 import ./pgm { Picture }

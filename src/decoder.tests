@@ -5,7 +5,7 @@ import ./squares { Frame, Square }
 fn plain_decode(picture: Collage, scale: Int) -> List<F64> {
   (width, height) = (picture.frame.width * scale, picture.frame.height * scale)
   var grays = List.filled(width * height, 128.0)
-  for _ in 0..12 {
+  for _ in 0..32 {
     before = copy grays
     for piece in picture.pieces {
       for (at, gray) in samples.plain_mapping(

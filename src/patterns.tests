@@ -19,9 +19,9 @@ test "a flat picture has no candidates" {
   expect catalog.shortlist(wanted, 1000, 4).is_empty()
 }
 
-// There are 961 sources, and the search looks at only 128 for each turn.
+// There are 3,721 sources, and the search looks at only 256 for each turn.
 test "a hidden source is found, however it was turned, and even as a negative" {
-  (code, is_negative, source) = (each(0..8), each(false, true), each(0, 500, 960))
+  (code, is_negative, source) = (each(0..8), each(false, true), each(0, 1500, 3720))
   var rng = random.new(7)
   shades: List<Shade> = List.filled_by(64 * 64, _ => u16(rng.below(5000)))
   half = Plane { width: 64, height: 64, shades }
@@ -36,7 +36,7 @@ test "a hidden source is found, however it was turned, and even as a negative" {
     })
   }
 
-  [found] = Catalog.new(half, sources).shortlist(pattern_of(copied, square_of(4), 4), 64, 1)
+  [found] = Catalog.new(half, sources).shortlist(pattern_of(copied, square_of(4), 4), 128, 1)
     else panic("one was asked for")
   expect found.source == source and found.turn == patch.turn and found.score > 0.98
 }

@@ -89,7 +89,9 @@ fn source_gray(grays: [F64], width: Int, piece: Piece, side: Int, x: Int, y: Int
   var (a, b) = if turn.transposes { (y, x) } else { (x, y) }
   if turn.flips_x { a = side - 1 - a }
   if turn.flips_y { b = side - 1 - b }
-  columns = width / side - 1
-  at = (source / columns * side + 2 * b) * width + source % columns * side + 2 * a
+  scale = side / piece.square.side()
+  spacing = max(piece.square.side() / 4, 2) * scale
+  columns = (width - 2 * side) / spacing + 1
+  at = (source / columns * spacing + 2 * b) * width + source % columns * spacing + 2 * a
   (grays[at] + grays[at + 1] + grays[at + width] + grays[at + width + 1]) / 4.0
 }

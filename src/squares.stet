@@ -60,12 +60,17 @@ pub fn Frame.visible(self, square: Square) -> (Int, Int) {
 }
 
 // The sources for one level: the larger squares that its squares may be copied from. A source has
-// twice their side, lies wholly in the picture, and starts at a multiple of their side. The sources
-// are numbered in reading order.
-pub data Sources { level: Level, columns: Coordinate, rows: Coordinate }
+// twice their side and lies wholly in the picture. There's one every `spacing` pixels across and
+// down, and they're numbered in reading order.
+pub data Sources { level: Level, spacing: Side, columns: Coordinate, rows: Coordinate }
 
 pub fn Frame.sources(self, level: Level) -> Sources {
-  Sources { level, columns: max((@width >> level) - 1, 0), rows: max((@height >> level) - 1, 0) }
+  // A quarter of the side, but even, so that a source lines up with the pixels of the half-size
+  // picture.
+  spacing = 1 << max(level - 2, 1)
+  (across, down) = (@width - (2 << level), @height - (2 << level))
+  if across < 0 or down < 0 { return Sources { level, spacing, columns: 0, rows: 0 } }
+  Sources { level, spacing, columns: across / spacing + 1, rows: down / spacing + 1 }
 }
 
 pub fn Sources.count(self) -> Size { @columns * @rows }
@@ -74,5 +79,5 @@ pub fn Sources.count(self) -> Size { @columns * @rows }
 pub fn Sources.corner(self, source: Size) -> (Int, Int) {
   require source < @count()
 
-  ((source % @columns) << @level, (source / @columns) << @level)
+  (source % @columns * @spacing, source / @columns * @spacing)
 }

@@ -20,6 +20,7 @@ test "the last source of each level is the last that fits" (frame: Frame, level:
     expect sources.count() == 0
   } else {
     (x, y) = sources.corner(sources.count() - 1)
-    expect 2 * side <= frame.width - x < 3 * side and 2 * side <= frame.height - y < 3 * side
+    expect 0 <= frame.width - x - 2 * side < max(side / 4, 2)
+    expect 0 <= frame.height - y - 2 * side < max(side / 4, 2)
   }
 }
