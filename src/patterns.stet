@@ -11,6 +11,9 @@ const cells_across = 4
 const cell_count = cells_across * cells_across
 const lanes = 16
 
+// A large catalog doesn't fit in the cache, so its blocks are fetched this far ahead of their use.
+const prefetch_distance = 8
+
 // Patterns are scaled to this length, so that the product of two of them fits in an i16.
 const length: F32 = 127.0
 
@@ -147,7 +150,9 @@ pub simd fn Catalog.shortlist(self, wanted: Pattern, reach: Size, size: Size) ->
     (low, low_end) = @blocks_near(min(key, last_key - key), reach)
     (high, high_end) = @blocks_near(max(key, last_key - key), reach)
     for (first, end) in [(low, low_end), (max(high, low_end), high_end)] {
-      for block in @blocks[first..end] {
+      for at in first..end {
+        if at + prefetch_distance < end { @blocks.prefetch(at + prefetch_distance) }
+        block = @blocks[at]
         scores = score(block, cells, wanted.strength)
         var better = u32(0)
         for lane in 0..lanes {
