@@ -9,6 +9,7 @@ import ./fractal_file
 import ./pgm
 import ./plan
 import ./search { Effort }
+import ./seams
 import ./squares { max_side }
 
 // Codes gray photographs as shrunken copies of their own parts. A file named - is standard input or
@@ -24,6 +25,7 @@ data Encode {
 
 data Decode {
   scale: Scale = 1,  // enlarge the picture this many times
+  smooth: Bool,      // soften the seams between squares
 }
 
 Command is cli.Cli
@@ -66,10 +68,11 @@ fn encode_file(input: cli.FileOrDash, out: cli.FileOrDash, options: Encode) {
 fn decode_file(input: cli.FileOrDash, out: cli.FileOrDash, options: Decode) {
   bytes = read_input(input, out)
   coded = fractal_file.read(bytes) catch problem { fail refused(input, problem.message) }
-  picture = decoder.decode(coded, options.scale) catch _ {
+  var picture = decoder.decode(coded, options.scale) catch _ {
     fail refused(input, "at that scale, the picture is too large to hold")
   }
 
+  if options.smooth { picture = seams.soften(picture, coded, options.scale) }
   write_output(out, pgm.header(picture), picture.pixels)
 }
 

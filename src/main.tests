@@ -27,6 +27,9 @@ test "a photograph is coded within its budget, and decoded at any scale" with sc
     expect saved("back.pgm").starts_with("P5\n24 18\n255\n")
     expect run_command("decode photo.frac large.pgm --scale 3") == CommandResult {}
     expect pgm.parse(saved("large.pgm")).pixels.size == 72 * 54
+    expect run_command("decode photo.frac soft.pgm --scale 3 --smooth") == CommandResult {}
+    expect saved("soft.pgm").size == saved("large.pgm").size
+      and saved("soft.pgm") != saved("large.pgm")
   })
 }
 
