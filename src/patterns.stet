@@ -1,7 +1,6 @@
 // The quick part of the search. Each source is boiled down to a pattern of light and dark, and the
 // sources are sorted by it. A square is only compared with those that sort near its own pattern,
 // and the best few go on a shortlist to be measured exactly.
-import arrays
 import parallel
 import ./collage { Turn }
 import ./planes { Patch, Plane }
@@ -41,10 +40,14 @@ pub simd fn pattern_of(plane: Plane, area: Patch, side: Int) -> Pattern {
     total += averages[cell]
   }
 
-  offsets = arrays.map(averages, average => average - total / F32(cell_count))
-  strength = offsets.sum(offset => offset * offset).sqrt()
+  average = total / F32(cell_count)
+  strength = averages.sum(each => (each - average) * (each - average)).sqrt()
   factor = if strength > 0.0 { length / strength } else { 0.0 }
-  cells = arrays.map(offsets, offset => i8((offset * factor).round().to_int_clamped(-127, 127)))
+  var cells = [i8(0); cell_count]
+  for cell in 0..cell_count {
+    cells[cell] = i8(((averages[cell] - average) * factor).round().to_int_clamped(-127, 127))
+  }
+
   Pattern { cells, strength }
 }
 

@@ -59,6 +59,7 @@ pub fn Plan.worst(self) -> Fit? {
       }
   }
 
+  // The heap puts splittable squares first, and among them the largest error.
   proof heap_root_is_minimum(@fits.items(), goes_before)
   first = try @fits.peek()
   if first.piece.square.is_splittable() { first } else { none }
