@@ -15,3 +15,16 @@
 4. Decoding ends within a fixed number of rounds, whatever file I was sent.
 5. The next square to be split is always the splittable one with the largest error.
 6. What my friend decodes is what I encoded, and a damaged file is refused without a crash.
+
+## Other rules
+- A side of a picture can be at most 65,535 pixels, which is all that a file can record.
+- A PGM may be binary or plain, and of any depth, which is rounded to 8 bits. Only the first picture
+  in a file is read. A color picture is refused.
+- A square's error is the sum of its pixels' squared errors when its mapping is applied to the
+  photograph itself. So of two squares that look equally wrong, the larger is split first.
+- Encoding stops short of the budget once no splittable square has any error.
+- The encoder spends the budget up to three times, with more or fewer flat squares and finer or
+  coarser brightness, and keeps the result with the least error. Rule 5 holds within each try.
+- The same picture and options give the same file, on any number of cores.
+- Decoding stops early, once a round moves no source by more than an eighth of a gray level.
+- An output that would replace the input is refused. Any other existing output is replaced.
