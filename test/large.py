@@ -1,5 +1,6 @@
 #!/usr/bin/env python3
 # Sends a camera-sized picture, and the longest that a file can record, through $PROGRAM.
+import hashlib
 import math
 import os
 import subprocess
@@ -17,7 +18,7 @@ def hills(width, height):
     return b"".join(row[shift : shift + width] for shift in shifts)
 
 
-def check(width, height, budget, most_error):
+def check(width, height, budget, most_error, digest):
     header = b"P5\n%d %d\n255\n" % (width, height)
     pixels = hills(width, height)
     file = run(f"encode - - --budget {budget}", header + pixels)
@@ -33,9 +34,13 @@ def check(width, height, budget, most_error):
     enlarged = run("decode - - --scale 2 --smooth", file)
     assert enlarged.startswith(b"P5\n%d %d\n255\n" % (2 * width, 2 * height))
 
+    # The digests are of what the first, untuned version of the program wrote.
+    found = hashlib.sha256(file + decoded + enlarged).hexdigest()[:16]
+    assert found == digest, found
 
-check(4000, 3000, 60_000, 5)
+
+check(4000, 3000, 60_000, 5, "e6e1dc46ffc29cf6")
 
 # No square over 8 pixels has a source in these, so they need more bytes for each pixel.
-check(65_535, 17, 40_000, 5)
-check(17, 65_535, 40_000, 5)
+check(65_535, 17, 40_000, 5, "30a8c8a5b61b7f6d")
+check(17, 65_535, 40_000, 5, "a8d671b3177193ef")
