@@ -1,8 +1,8 @@
 // Turns a photograph into a file that fits a budget.
 import ./collage { Precision }
-import ./fitting { Photo }
 import ./fractal_file { cost }
 import ./pgm { Picture }
+import ./photos { Photo }
 import ./plan { Fit, Plan }
 import ./search { Effort, Finding, Search }
 import ./squares { Frame, Side }
@@ -16,7 +16,7 @@ const price_divisors = [240.0, 160.0]
 // A side of the picture is more than a file can record.
 pub type TooLarge {}
 
-pub fn encode(picture: Picture, budget: Size, effort: Effort) -> List<u8> {
+pub fn encode(take picture: Picture, budget: Size, effort: Effort) -> List<u8> {
   claim if succeeds { result.size <= budget }
 
   width = Side.of(picture.width) else fail TooLarge {}

@@ -2,23 +2,10 @@
 import ./collage {
   Contrast, Likeness, Piece, Precision, Shade, Turn, nearest_brightness, shades_per_gray, white,
 }
-import ./pgm { Picture }
+import ./overlays { Candidate, Overlay, overlay }
+import ./photos { Photo, shades_per_sum }
 import ./plan { Fit }
-import ./planes { Patch, Plane, source_patch }
-import ./squares { Frame, Square }
-
-// The photograph that's being encoded, at full and at half size.
-pub data Photo { frame: Frame, full: Plane, half: Plane }
-
-pub fn Photo.new(frame: Frame, picture: Picture) -> Photo {
-  require picture.width == frame.width, picture.height == frame.height
-
-  shades: List<Shade> = picture.pixels.map(gray => u16(gray) * shades_per_gray)
-  full = Plane { width: frame.width, height: frame.height, shades }
-  var half = Plane.filled(frame.width / 2, frame.height / 2, 0)
-  full.shrink_into(edit half.shades)
-  Photo { frame, full, half }
-}
+import ./squares { Square }
 
 // A square to find a mapping for. `variation` is the sum of the squared distances of its shades
 // from their average.
@@ -28,49 +15,58 @@ pub type Target { pub readonly square: Square, pixel_count: Size, average: F64, 
 // whatever brightness the square is given.
 pub data Match { likeness: Likeness?, variation_left: F64 }
 
-pub inline fn Photo.area(self, square: Square) -> Patch {
-  (width, height) = @frame.visible(square)
-  Patch { x: square.x, y: square.y, width, height, turn: Turn.of(0) }
-}
-
-// No sum here can wrap, as a picture has under 2^32 pixels and a product of shades is under 2^28.
-pub simd fn Photo.target(self, square: Square) -> Target {
-  (width, height) = @frame.visible(square)
+// No sum here can wrap, as a row has under 2^16 pixels and a product of grays is under 2^16.
+pub simd fn Target.new(photo: Photo, square: Square) -> Target {
+  (width, height) = photo.frame.visible(square)
   var sum = u64(0), sum_of_squares = u64(0)
   for y in square.y..square.y + height {
-    for shade in @full.row(square.x, y, width) {
-      sum +%= u64(shade)
-      sum_of_squares +%= u64(u32(shade) * u32(shade))
+    var row_sum = u32(0), row_squares = u32(0)
+    for gray in photo.row(square.x, y, width) {
+      row_sum +%= u32(gray)
+      row_squares +%= u32(gray) * u32(gray)
     }
+
+    sum += row_sum
+    sum_of_squares += row_squares
   }
 
   pixel_count = width * height
-  average = F64(sum) / F64(pixel_count)
-  Target { square, pixel_count, average, variation: F64(sum_of_squares) - F64(sum) * average }
+  total = F64(sum) * F64(shades_per_gray)
+  average = total / F64(pixel_count)
+  variation = F64(sum_of_squares) * F64(shades_per_gray * shades_per_gray) - total * average
+  Target { square, pixel_count, average, variation }
 }
 
 pub fn Target.flat(self) -> Match { Match { likeness: none, variation_left: @variation } }
 
-// The match that copies one source with one turn, at the contrast that suits it best.
-pub simd fn Photo.copied(self, target: Target, source: Size, turn: Turn) -> Match {
-  area = @area(target.square)
-  patch = source_patch(@frame, target.square, source, turn, 1)
-  var sum = u64(0), sum_of_squares = u64(0), sum_of_products = u64(0)
-  for y in 0..area.height {
-    wanted = @full.row(area.x, area.y + y, area.width)
-    @half.each_turned(patch, y, wanted.size, (x, shade) => {
-      sum +%= u64(shade)
-      sum_of_squares +%= u64(u32(shade) * u32(shade))
-      sum_of_products +%= u64(u32(shade) * u32(wanted[x]))
-    })
+// The best of the candidates, each at the contrast that suits it, unless none beats a flat square.
+// Of several that are as good, it's the first.
+pub fn Target.best_match(self, photo: Photo, candidates: [Candidate]) -> Match {
+  var best = @flat()
+  columns = photo.frame.sources(@square.level).columns
+  for i, sums in overlay(photo, @square, candidates) {
+    (contrast, variation_left) = @copied(sums)
+    if variation_left < best.variation_left {
+      Candidate { column, row, turn } = candidates[i]
+      likeness = Likeness { source: row * columns + column, turn: Turn.of(turn), contrast }
+      best = Match { likeness, variation_left }
+    }
   }
 
-  variation = F64(sum_of_squares) - F64(sum) * F64(sum) / F64(target.pixel_count)
-  agreement = F64(sum_of_products) - F64(sum) * target.average
+  best
+}
+
+// The contrast that suits a source best, and the variation that it leaves.
+inline fn Target.copied(self, sums: Overlay) -> (Contrast, F64) {
+  sum = F64(sums.sum) * F64(shades_per_sum)
+  sum_of_squares = F64(sums.sum_of_squares) * F64(shades_per_sum * shades_per_sum)
+  sum_of_products = F64(sums.sum_of_products) * F64(shades_per_sum * shades_per_gray)
+
+  variation = sum_of_squares - sum * sum / F64(@pixel_count)
+  agreement = sum_of_products - sum * @average
   contrast = nearest_contrast(if variation > 0.0 { agreement / variation } else { 0.0 })
   factor = F64(contrast) / 16.0
-  variation_left = target.variation - factor * (2.0 * agreement - factor * variation)
-  Match { likeness: Likeness { source, turn, contrast }, variation_left }
+  (contrast, @variation - factor * (2.0 * agreement - factor * variation))
 }
 
 // A source that's too faint gets the most contrast that a mapping may have.

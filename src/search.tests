@@ -1,4 +1,3 @@
-import ./collage { Turn }
 import ./samples { scene }
 import ./squares { Frame }
 
@@ -8,15 +7,14 @@ fn photo_of(side: Int) -> Photo {
 
 // Measures every source with every turn.
 fn least_error(photo: Photo, square: Square) -> F64 {
-  target = photo.target(square)
-  var least = target.flat().variation_left
-  for source in 0..photo.frame.sources(square.level).count() {
-    for code in 0..8 {
-      least = min(least, photo.copied(target, source, Turn.of(code)).variation_left)
-    }
-  }
+  sources = photo.frame.sources(square.level)
+  candidates = List.filled_by(8 * sources.count(), i => Candidate {
+    column: u16(i / 8 % sources.columns),
+    row: u16(i / 8 / sources.columns),
+    turn: u8(i % 8),
+  })
 
-  least
+  Target.new(photo, square).best_match(photo, candidates).variation_left
 }
 
 test "the quick search comes within a tenth of trying everything" {

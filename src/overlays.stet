@@ -1,0 +1,203 @@
+// Lays sources over a square, and adds up what's needed to fit them to it.
+//
+// The square is turned to meet its sources, a tile at a time, so that each source is read along its
+// rows whatever its turn.
+import parallel
+import ./collage { Turn, TurnCode }
+import ./photos { Photo }
+import ./squares { Square }
+
+// A source, by its column and row among those of its level, and the code of a turn.
+pub data Candidate { column: u16, row: u16, turn: u8 } where turn < 8
+
+// Sums over the visible part of a square, where a source's pixel is an item of `Photo.half`. None
+// can wrap, as a picture has under 2^32 pixels and no term is over 2^20.
+pub data Overlay { sum: u64 = 0, sum_of_squares: u64 = 0, sum_of_products: u64 = 0 }
+
+const lanes = 32
+
+// A square of this level or more shares its rows of tiles among the cores.
+const shared_level = 8
+
+// Stands for a pixel of a tile that's beyond the picture's edge.
+const unseen: i16 = -1
+
+pub fn overlay(photo: Photo, square: Square, candidates: [Candidate]) -> List<Overlay> {
+  var overlays = List.filled(candidates.size, Overlay {})
+  if candidates.is_empty() { return overlays }
+  tile_rows = photo.frame.visible(square).1.ceil_div(32)
+  match square.level {
+    1 | 2 => add_pixels(photo, square, candidates, edit overlays)
+    3 => add_tiles<8>(photo, square, 0, candidates, edit overlays)
+    4 => add_tiles<16>(photo, square, 0, candidates, edit overlays)
+    _ if square.level < shared_level => for row in 0..tile_rows {
+      add_tiles<32>(photo, square, 32 * row, candidates, edit overlays)
+    }
+    else => return parallel.fold(
+      tile_rows,
+      8,
+      overlays,
+      (edit totals, row) => add_tiles<32>(photo, square, 32 * row, candidates, edit totals),
+      (edit totals, take others) => for i, other in others { totals[i].add(other) },
+    )
+  }
+
+  overlays
+}
+
+inline fn Overlay.add(edit self, other: Overlay) {
+  @sum +%= other.sum
+  @sum_of_squares +%= other.sum_of_squares
+  @sum_of_products +%= other.sum_of_products
+}
+
+// Where in `Photo.half` a candidate has the tile with this side that lands at (x, y) in the square.
+inline fn tile_start(
+  photo: Photo,
+  square: Square,
+  candidate: Candidate,
+  x: Int,
+  y: Int,
+  side: Int,
+) -> Int {
+  turn = Turn.of(candidate.turn)
+  (across, down) = if turn.transposes { (y, x) } else { (x, y) }
+  (last, step) = (square.side() - side, 1 << max(square.level - 3, 0))
+  left = candidate.column * step + if turn.flips_x { last - across } else { across }
+  top = candidate.row * step + if turn.flips_y { last - down } else { down }
+  top * (photo.frame.width / 2) + left
+}
+
+// For a square that's too small to fill a vector.
+fn add_pixels(photo: Photo, square: Square, candidates: [Candidate], edit overlays: [Overlay]) {
+  (width, height) = photo.frame.visible(square)
+  for i, candidate in candidates {
+    start = tile_start(photo, square, candidate, 0, 0, 1)
+    right = tile_start(photo, square, candidate, 1, 0, 1) - start
+    down = tile_start(photo, square, candidate, 0, 1, 1) - start
+    var total = Overlay {}
+    for y in 0..height {
+      for x, gray in photo.row(square.x, square.y + y, width) {
+        pixel = u64(photo.half[start + x * right + y * down])
+        total.add(Overlay {
+          sum: pixel,
+          sum_of_squares: pixel * pixel,
+          sum_of_products: pixel * gray,
+        })
+      }
+    }
+
+    overlays[i] = total
+  }
+}
+
+// Adds the row of n by n tiles that starts `y` pixels down the square.
+simd fn add_tiles<n>(
+  photo: Photo,
+  square: Square,
+  y: Int,
+  candidates: [Candidate],
+  edit overlays: [Overlay],
+) {
+  require overlays.size == candidates.size
+
+  (width, height) = photo.frame.visible(square)
+  stride = photo.frame.width / 2
+  var turned = [[[i16(0); lanes]; n * n / lanes]; 8]
+  for x in 0..width by n {
+    is_whole = x + n <= width and y + n <= height
+    if is_whole {
+      start = (square.y + y) * photo.frame.width + square.x + x
+      grays = photo.grays[start..start + (n - 1) * photo.frame.width + n]
+      for v in 0..n * n / lanes {
+        for r in 0..lanes / n {
+          for k in 0..n {
+            turned[0][v][r * n + k] = grays[(v * (lanes / n) + r) * photo.frame.width + k]
+          }
+        }
+      }
+    } else {
+      turned[0] = [[unseen; lanes]; n * n / lanes]
+      for r in 0..min(n, height - y) {
+        for k, gray in photo.row(square.x + x, square.y + y + r, min(n, width - x)) {
+          turned[0][(r * n + k) / lanes][(r * n + k) % lanes] = gray
+        }
+      }
+    }
+
+    turn_every_way<n>(edit turned)
+    for i, candidate in candidates {
+      start = tile_start(photo, square, candidate, x, y, n)
+      source = photo.half[start..start + (n - 1) * stride + n]
+      overlays[i].add(
+        if is_whole {
+          overlay_tile<n>(source, stride, turned[candidate.turn], false)
+        } else {
+          overlay_tile<n>(source, stride, turned[candidate.turn], true)
+        }
+      )
+    }
+  }
+}
+
+// From the first tile, fills in what each turn's source would have to be to give it.
+inline fn turn_every_way<n>(edit turned: [[[i16; lanes]; n * n / lanes]; 8]) {
+  for v in 0..n * n / lanes {
+    for k in 0..lanes {
+      turned[4][v][k] = turned[0][(k % n * n + v * (lanes / n) + k / n) / lanes][
+        (k % n * n + v * (lanes / n) + k / n) % lanes
+      ]
+    }
+  }
+
+  for code in 0..8 by 4 {
+    for v in 0..n * n / lanes {
+      (row, opposite) = (turned[code][v], n * n / lanes - 1 - v)
+      for k in 0..lanes { turned[code + 1][v][k] = row[k ^ (n - 1)] }
+      for k in 0..lanes { turned[code + 2][opposite][k] = row[k ^ (lanes - n)] }
+      for k in 0..lanes { turned[code + 3][opposite][k] = row[lanes - 1 - k] }
+    }
+  }
+}
+
+// A tile has at most 2^10 pixels, and no term is over 1020², so its sums fit in an i32.
+inline fn overlay_tile<n>(
+  source: [i16],
+  stride: Int,
+  wanted: [[i16; lanes]; n * n / lanes],
+  has_unseen: Bool,
+) -> Overlay {
+  var sums = [i16(0); lanes], squares = [i32(0); 16], products = [i32(0); 16]
+  for v in 0..n * n / lanes {
+    var pixels = [i16(0); lanes]
+    for r in 0..lanes / n {
+      row = source[(v * (lanes / n) + r) * stride..][..n]
+      for k in 0..n { pixels[r * n + k] = row[k] }
+    }
+
+    grays = wanted[v]
+    if has_unseen {
+      for k in 0..lanes {
+        pixels[k] = if grays[k] == unseen { 0 } else { pixels[k] }
+      }
+    }
+
+    for k in 0..lanes { sums[k] +%= pixels[k] }
+    for k in 0..16 { squares[k] +%= pair_product(pixels, pixels, k) }
+    for k in 0..16 { products[k] +%= pair_product(pixels, grays, k) }
+  }
+
+  var pairs = [i32(0); 16]
+  for k in 0..16 { pairs[k] = pair_product(sums, [1; lanes], k) }
+  Overlay { sum: total(pairs), sum_of_squares: total(squares), sum_of_products: total(products) }
+}
+
+inline fn pair_product(a: [i16; lanes], b: [i16; lanes], k: Int) -> i32 {
+  i32(a[2 * k]) *% i32(b[2 * k]) +% i32(a[2 * k + 1]) *% i32(b[2 * k + 1])
+}
+
+inline fn total(row: [i32; 16]) -> u64 {
+  var sum = i32(0)
+  for k in 0..16 { sum +%= row[k] }
+  u64(sum)
+}
