@@ -47,8 +47,13 @@ pub fn Target.best_match(self, photo: Photo, candidates: [Candidate]) -> Match {
   for i, sums in overlay(photo, @square, candidates) {
     (contrast, variation_left) = @copied(sums)
     if variation_left < best.variation_left {
-      Candidate { column, row, turn } = candidates[i]
-      likeness = Likeness { source: row * columns + column, turn: Turn.of(turn), contrast }
+      Candidate { spot, turn } = candidates[i]
+      likeness = Likeness {
+        source: spot.row * columns + spot.column,
+        turn: Turn.of(turn),
+        contrast,
+      }
+
       best = Match { likeness, variation_left }
     }
   }

@@ -1,4 +1,5 @@
 import random
+import ./grids { Spot }
 import ./pgm { Picture }
 import ./plain_search
 import ./samples { SmallSide, scene }
@@ -8,8 +9,7 @@ import ./squares { Frame }
 fn copy_of(photo: Photo, target: Target, source: Size, turn: Turn) -> Match {
   columns = photo.frame.sources(target.square.level).columns
   candidate = Candidate {
-    column: u16(source % columns),
-    row: u16(source / columns),
+    spot: Spot { column: u16(source % columns), row: u16(source / columns) },
     turn: u8(turn.code()),
   }
 

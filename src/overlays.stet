@@ -4,11 +4,12 @@
 // rows whatever its turn.
 import parallel
 import ./collage { Turn, TurnCode }
+import ./grids { Spot }
 import ./photos { Photo }
 import ./squares { Square }
 
-// A source, by its column and row among those of its level, and the code of a turn.
-pub data Candidate { column: u16, row: u16, turn: u8 } where turn < 8
+// A source, and the code of a turn.
+pub data Candidate { spot: Spot, turn: u8 } where turn < 8
 
 // Sums over the visible part of a square, where a source's pixel is an item of `Photo.half`. None
 // can wrap, as a picture has under 2^32 pixels and no term is over 2^20.
@@ -63,8 +64,8 @@ inline fn tile_start(
   turn = Turn.of(candidate.turn)
   (across, down) = if turn.transposes { (y, x) } else { (x, y) }
   (last, step) = (square.side() - side, 1 << max(square.level - 3, 0))
-  left = candidate.column * step + if turn.flips_x { last - across } else { across }
-  top = candidate.row * step + if turn.flips_y { last - down } else { down }
+  left = candidate.spot.column * step + if turn.flips_x { last - across } else { across }
+  top = candidate.spot.row * step + if turn.flips_y { last - down } else { down }
   top * (photo.frame.width / 2) + left
 }
 

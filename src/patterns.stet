@@ -1,73 +1,123 @@
-// The quick part of the search. Each source is boiled down to a pattern of light and dark, and the
-// sources are sorted by it. A square is only compared with those that sort near its own pattern,
-// and the best few go on a shortlist to be measured exactly.
-import parallel
-import ./collage { Turn }
-import ./planes { Patch, Plane }
-import ./squares { Sources }
+// Patterns of light and dark, which are what the quick part of the search compares. They're worked
+// on sixteen at a time, with each in one lane of a vector.
+import ./collage { Turn, shades_per_gray }
+import ./photos { Photo }
+import ./squares { Square }
 
 const cells_across = 4
-const cell_count = cells_across * cells_across
-const lanes = 16
+pub const cell_count = cells_across * cells_across
+pub const lanes = 16
 
-// A large catalog doesn't fit in the cache, so its blocks are fetched this far ahead of their use.
-const prefetch_distance = 8
+// Patterns are scaled to this length, so that a cell fits in a byte.
+pub const length: F32 = 127.0
 
-// Patterns are scaled to this length, so that the product of two of them fits in an i16.
-const length: F32 = 127.0
+// How much lighter each cell of a 4 by 4 grid is than their average.
+pub type Cells = [i8; cell_count]
 
-// How much lighter each cell of a 4 by 4 grid is than their average. `strength` is the length that
-// the pattern had before it was scaled, and is 0 if the cells are all alike.
-pub data Pattern { cells: [i8; cell_count], strength: F32 }
+// `strength` is the length that the pattern had before it was scaled, and is 0 if the cells are all
+// alike.
+pub data Pattern { cells: Cells, strength: F32 }
 
-// The pattern of a square with this side, of which `area` is the visible part. A cell that's beyond
-// the picture's edge repeats the pixels at the edge.
-pub simd fn pattern_of(plane: Plane, area: Patch, side: Int) -> Pattern {
-  var averages = [F32(0); cell_count], total = F32(0)
-  cell_side = max(side / cells_across, 1)
+// Four cells from each lane's pattern, with `bias` added. That's what one instruction multiplies.
+pub type Strip = [u8; 4 * lanes]
+
+pub const bias = 128
+
+// A pattern for each lane, with a strip for each row of cells.
+pub data Patterns { strips: [Strip; cells_across], strengths: [F32; lanes] }
+
+// From the average shade of each cell, in each lane.
+pub inline fn Patterns.new(averages: [[F32; lanes]; cell_count]) -> Patterns {
+  var average = [F32(0); lanes], strengths = [F32(0); lanes], factors = [F32(0); lanes]
   for cell in 0..cell_count {
-    x = min(cell % cells_across * side / cells_across, area.width - 1)
-    y = min(cell / cells_across * side / cells_across, area.height - 1)
-    (width, height) = (min(cell_side, area.width - x), min(cell_side, area.height - y))
-    averages[cell] = F32(
-      if cell_side == 1 {
-        plane.row(area.x + x, area.y + y, 1)[0]
-      } else {
-        plane.average(Patch { ..area, x: area.x + x, y: area.y + y, width, height })
+    for k in 0..lanes { average[k] += averages[cell][k] }
+  }
+
+  for k in 0..lanes { average[k] *= 1.0 / F32(cell_count) }
+  for cell in 0..cell_count {
+    for k in 0..lanes {
+      strengths[k] += (averages[cell][k] - average[k]) * (averages[cell][k] - average[k])
+    }
+  }
+
+  for k in 0..lanes { strengths[k] = strengths[k].sqrt() }
+  for k in 0..lanes {
+    factors[k] = if strengths[k] > 0.0 { length / strengths[k] } else { 0.0 }
+  }
+
+  var strips = [[u8(0); 4 * lanes]; cells_across]
+  for row in 0..cells_across {
+    var words = [u32(0); lanes]
+    for column in 0..cells_across {
+      for k in 0..lanes {
+        scaled = (averages[row * cells_across + column][k] - average[k]) * factors[k]
+        words[k] |= u32(scaled.round().to_int_clamped(-127, 127) + bias) << (8 * column)
       }
-    )
+    }
 
-    total += averages[cell]
+    for k in 0..4 * lanes { strips[row][k] = u8.wrap(words[k / 4] >> (8 * (k % 4))) }
   }
 
-  average = total / F32(cell_count)
-  strength = averages.sum(each => (each - average) * (each - average)).sqrt()
-  factor = if strength > 0.0 { length / strength } else { 0.0 }
-  var cells = [i8(0); cell_count]
+  Patterns { strips, strengths }
+}
+
+// A cell that's beyond the picture's edge repeats the pixels at the edge.
+pub simd fn pattern_of(photo: Photo, square: Square) -> Pattern {
+  (side, (across, down)) = (square.side(), photo.frame.visible(square))
+  cell_side = max(side / cells_across, 1)
+  var averages = [[F32(0); lanes]; cell_count]
   for cell in 0..cell_count {
-    cells[cell] = i8(((averages[cell] - average) * factor).round().to_int_clamped(-127, 127))
+    x = min(cell % cells_across * side / cells_across, across - 1)
+    y = min(cell / cells_across * side / cells_across, down - 1)
+    (width, height) = (min(cell_side, across - x), min(cell_side, down - y))
+    var total = 0
+    for row in y..y + height {
+      var sum = u32(0)
+      for gray in photo.row(square.x + x, square.y + row, width) { sum +%= u32(gray) }
+      total += sum
+    }
+
+    count = width * height
+    averages[cell] = [F32((total * shades_per_gray + count / 2) / count); lanes]
   }
 
-  Pattern { cells, strength }
+  Patterns { strips, strengths } = Patterns.new(averages)
+  var cells = [i8(0); cell_count]
+  for cell in 0..cell_count { cells[cell] = i8(Int(strips[cell / 4][cell % 4]) - bias) }
+  Pattern { cells, strength: strengths[0] }
 }
 
 // The cells that a source would need, to give these once it's turned.
-inline fn before_turning(cells: [i8; cell_count], turn: Turn) -> [i8; cell_count] {
+pub inline fn before_turning(cells: Cells, turn: Turn) -> Cells {
   var source = cells
-  for cell in 0..cell_count {
-    var (x, y) = (cell % cells_across, cell / cells_across)
-    if turn.transposes { (x, y) = (y, x) }
-    if turn.flips_x { x = cells_across - 1 - x }
-    if turn.flips_y { y = cells_across - 1 - y }
-    source[y * cells_across + x] = cells[cell]
+  if turn.transposes {
+    for cell in 0..cell_count { source[cell] = cells[cell % 4 * 4 + cell / 4] }
   }
 
+  if turn.flips_x { source = with_bits_flipped(source, 0b0011) }
+  if turn.flips_y { source = with_bits_flipped(source, 0b1100) }
   source
+}
+
+inline fn with_bits_flipped(cells: Cells, bits: Int) -> Cells {
+  var moved = cells
+  for cell in 0..cell_count { moved[cell] = cells[cell ^ bits] }
+  moved
+}
+
+// Adds to each lane the product of its four cells in the strip with one row of `cells`.
+pub inline fn add_products(edit sums: [i32; lanes], strip: Strip, cells: Cells, row: Int) {
+  for k in 0..lanes {
+    sums[k] +%= i32(strip[4 * k]) *% i32(cells[4 * row])
+      +% i32(strip[4 * k + 1]) *% i32(cells[4 * row + 1])
+      +% i32(strip[4 * k + 2]) *% i32(cells[4 * row + 2])
+      +% i32(strip[4 * k + 3]) *% i32(cells[4 * row + 3])
+  }
 }
 
 // Each row is a way for light and dark to fall on a square, with the broadest first. A pattern's
 // key has a bit for each, which says whether it leans that way or the opposite way.
-const leanings: [[i16; cell_count]; 12] = [
+const leanings: [Cells; 12] = [
   [-3, -1, 1, 3, -3, -1, 1, 3, -3, -1, 1, 3, -3, -1, 1, 3],  // lighter to the right
   [-3, -3, -3, -3, -1, -1, -1, -1, 1, 1, 1, 1, 3, 3, 3, 3],  // lighter below
   [-3, -2, -1, 0, -2, -1, 0, 1, -1, 0, 1, 2, 0, 1, 2, 3],    // along one diagonal
@@ -82,135 +132,51 @@ const leanings: [[i16; cell_count]; 12] = [
   [1, -1, -1, 1, -1, 1, 1, -1, -1, 1, 1, -1, 1, -1, -1, 1],
 ]
 
-const last_key = (1 << leanings.size) - 1
+pub const key_count = 1 << leanings.size
 
-inline fn key_of(cells: [i8; cell_count]) -> Int {
-  var key = 0
-  for leaning in leanings {
-    var product = i16(0)
-    for cell in 0..cell_count { product +%= leaning[cell] *% i16(cells[cell]) }
-    key = 2 * key + Int(product > 0)
-  }
+pub type Key = Int where 0 <= it < key_count
 
-  key
-}
-
-// Sixteen sources, laid out so that each has one lane of a vector. A spare lane has no strength.
-type Block {
-  cells: [[i8; lanes]; cell_count] = [[i8(0); lanes]; cell_count],
-  strengths: [F32; lanes] = [F32(0); lanes],
-  sources: [u32; lanes] = [u32(0); lanes],
-}
-
-// One level's sources, sorted by key. Those with key k are from `starts[k]` to `starts[k + 1]`.
-pub type Catalog { blocks: List<Block>, starts: List<Size> }
-
-type Entry { pattern: Pattern, key: u16 }
-
-// `half` is the photograph at half size. A source with no pattern is no use, and is left out.
-pub fn Catalog.new(half: Plane, sources: Sources) -> Catalog {
-  side = 1 << sources.level
-  entries = parallel.filled_by(sources.count(), source => {
-    (x, y) = sources.corner(source)
-    area = Patch { x: x / 2, y: y / 2, width: side, height: side, turn: Turn.of(0) }
-    pattern = pattern_of(half, area, side)
-    Entry { pattern, key: u16(key_of(pattern.cells)) }
-  })
-
-  // This is a counting sort.
-  var starts = List<Size>.filled(last_key + 2, 0)
-  for entry in entries { starts[entry.key + 1] += Int(entry.pattern.strength > 0.0) }
-  for key in 0..=last_key { starts[key + 1] += starts[key] }
-
-  var blocks = List.filled(starts[last_key + 1].ceil_div(lanes), Block {}), next = copy starts
-  for source, entry in entries {
-    if entry.pattern.strength == 0.0 { continue }
-    lane = next[entry.key] % lanes
-    edit block = blocks[next[entry.key] / lanes]
-    for cell in 0..cell_count { block.cells[cell][lane] = entry.pattern.cells[cell] }
-    block.strengths[lane] = entry.pattern.strength
-    block.sources[lane] = u32(source)
-    next[entry.key] += 1
-  }
-
-  Catalog { blocks, starts }
-}
-
-// `score` is about how much of the square's pattern a copy would account for, from 0 to 1.
-pub data Candidate { source: u32, turn: Turn, score: F32 }
-
-// The most promising candidates, up to `size` of them. For each turn, it looks at the `reach`
-// sources that sort nearest to the pattern, and as many that sort nearest to its negative.
-pub simd fn Catalog.shortlist(self, wanted: Pattern, reach: Size, size: Size) -> List<Candidate> {
-  require size > 0
-
-  var best = Heap<Candidate>(), floor = F32(0)
-  if wanted.strength == 0.0 { return [] }
-  for code in 0..8 {
-    turn = Turn.of(code)
-    cells = before_turning(wanted.cells, turn)
-    key = key_of(cells)
-    (low, low_end) = @blocks_near(min(key, last_key - key), reach)
-    (high, high_end) = @blocks_near(max(key, last_key - key), reach)
-    for (first, end) in [(low, low_end), (max(high, low_end), high_end)] {
-      for at in first..end {
-        if at + prefetch_distance < end { @blocks.prefetch(at + prefetch_distance) }
-        block = @blocks[at]
-        scores = score(block, cells, wanted.strength)
-        var better = u32(0)
-        for lane in 0..lanes {
-          better |= if scores[lane] > floor { u32(1) << lane } else { 0 }
-        }
-
-        while better != 0 {
-          lane = better.trailing_zeros()
-          better &= better - 1
-          candidate = Candidate { source: block.sources[lane], turn, score: scores[lane] }
-          floor = admit(edit best, candidate, size, floor)
-        }
-      }
+// Each leaning adds up to 0, so the bias cancels out.
+pub inline fn Patterns.keys(self) -> [u32; lanes] {
+  var keys = [u32(0); lanes]
+  for i in 0..leanings.size {
+    var products = [i32(0); lanes]
+    for row in 0..cells_across { add_products(edit products, @strips[row], leanings[i], row) }
+    for k in 0..lanes {
+      keys[k] |= if products[k] > 0 { u32(key_count >> (i + 1)) } else { 0 }
     }
   }
 
-  best.into_list()
+  keys
 }
 
-fn Catalog.blocks_near(self, key: Int, reach: Size) -> (Int, Int) {
-  count = min(reach.ceil_div(lanes), @blocks.size)
-  middle = (@starts[key] + @starts[key + 1]) / 2 / lanes
-  first = (middle - count / 2).clamp(0, @blocks.size - count)
-  (first, first + count)
-}
+// The leanings as strips, with the one for each bit of a key in that bit's lane.
+const leaning_strips = strips_of_leanings()
 
-// A perfect copy would scale each source by the cosine between the patterns. But no mapping may
-// raise contrast, so a faint source can't be scaled that far, and scores less.
-inline fn score(block: Block, cells: [i8; cell_count], strength: F32) -> [F32; lanes] {
-  var products = [i16(0); lanes], scores = [F32(0); lanes]
-  for cell in 0..cell_count {
-    for lane in 0..lanes {
-      products[lane] +%= i16(block.cells[cell][lane]) *% i16(cells[cell])
+fn strips_of_leanings() -> [Strip; cells_across] {
+  var strips = [[u8(bias); 4 * lanes]; cells_across]
+  for i, leaning in leanings {
+    for cell, weight in leaning {
+      strips[cell / 4][4 * (leanings.size - 1 - i) + cell % 4] = u8(Int(weight) + bias)
     }
   }
 
-  most_contrast = 15.0 / 16.0 / strength
-  for lane in 0..lanes {
-    cosine = F32(products[lane]).abs() * (1.0 / (length * length))
-    limit = block.strengths[lane] * most_contrast
-    factor = if limit < cosine { limit } else { cosine }
-    scores[lane] = factor * (cosine + cosine - factor)
-  }
-
-  scores
+  strips
 }
 
-// Adds a candidate if it beats `floor`, and returns the score that the next one has to beat.
-fn admit(edit best: Heap<Candidate>, candidate: Candidate, size: Size, floor: F32) -> F32 {
-  if candidate.score <= floor { return floor }
-  if best.size < size {
-    best.push(candidate, (a, b) => a.score < b.score)
-  } else {
-    best.replace_first(candidate, (a, b) => a.score < b.score)
+pub inline fn key_of(cells: Cells) -> Key {
+  var products = [without_bias(cells); lanes], key = u32(0)
+  for row in 0..cells_across { add_products(edit products, leaning_strips[row], cells, row) }
+  for k in 0..lanes {
+    key |= if products[k] > 0 { u32(1) << k } else { 0 }
   }
 
-  if best.size == size and best.peek() is some(weakest) { weakest.score } else { floor }
+  Int(key)
+}
+
+// What to start from, so that the products of these cells with strips leave out the bias.
+pub inline fn without_bias(cells: Cells) -> i32 {
+  var sum = i32(0)
+  for cell in 0..cell_count { sum +%= i32(cells[cell]) }
+  sum *% -bias
 }

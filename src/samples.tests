@@ -2,6 +2,7 @@
 import random
 import ./collage { Collage, Likeness, Piece, Precision, Turn, brightness_bits }
 import ./pgm { Picture }
+import ./photos { Photo }
 import ./squares { Frame, Square }
 
 pub type SmallSide = Int where 1 <= it <= 40
@@ -57,6 +58,21 @@ pub fn scene(width: Int, height: Int, seed: u16) -> Picture {
 
   for edit pixel in pixels { pixel += u8(rng.below(4)) }
   Picture { width, height, pixels }
+}
+
+// A picture that's full of ties: it has a few grays, in a design that nearly repeats.
+pub fn tiling(width: Int, height: Int, seed: u16) -> Picture {
+  var rng = random.new(seed)
+  (across, down) = (2 + rng.below(9), 2 + rng.below(9))
+  design = List.filled_by(across * down, _ => u8(85 * rng.below(4)))
+  var pixels =
+    List.filled_by(width * height, i => design[i / width % down * across + i % width % across])
+  for _ in 0..pixels.size / 50 { pixels[rng.below(pixels.size)] = 128 }
+  Picture { width, height, pixels }
+}
+
+pub fn photo_of(picture: Picture) -> Photo {
+  Photo.new(Frame { width: picture.width, height: picture.height }, picture)
 }
 
 // What a piece makes of a picture: each pixel's position and new gray, even if it's past white.

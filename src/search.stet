@@ -1,12 +1,11 @@
 // Finds the best mapping for each square that the encoder asks about, on all cores.
 import parallel
-import ./collage { Shade, Turn, shades_per_gray }
+import ./catalogs { Catalog }
 import ./fitting { Match, Target }
-import ./overlays { Candidate }
-import ./patterns { Catalog, pattern_of }
+import ./patterns { pattern_of }
 import ./photos { Photo }
 import ./plan { Fit }
-import ./planes { Patch, Plane }
+import ./shortlists { shortlist }
 import ./squares { Level, Square }
 
 // Each step of effort doubles the number of sources that a square is compared with.
@@ -19,8 +18,6 @@ pub data Finding { target: Target, best: Match }
 // has been found so far, by the square that they would replace.
 pub type Search {
   photo: Photo,
-  full: Plane,
-  half: Plane,
   effort: Effort,
   catalogs: List<Catalog?>,
   quarters: Map<Square, List<Finding>>,
@@ -28,11 +25,7 @@ pub type Search {
 
 pub fn Search.new(take photo: Photo, effort: Effort) -> Search {
   catalogs = List<Catalog?>.filled(photo.frame.root().level + 1, none)
-  shades: List<Shade> = photo.grays.map(gray => u16(gray) * shades_per_gray)
-  full = Plane { width: photo.frame.width, height: photo.frame.height, shades }
-  var half = Plane.filled(full.width / 2, full.height / 2, 0)
-  full.shrink_into(edit half.shades)
-  Search { photo, full, half, effort, catalogs, quarters: Map() }
+  Search { photo, effort, catalogs, quarters: Map() }
 }
 
 pub fn Search.root(edit self) -> Finding {
@@ -66,26 +59,16 @@ pub fn Search.quarters_of(edit self, square: Square, likely_next: [Fit]) -> List
 
 fn Search.make_catalog(edit self, level: Level) {
   if @catalogs[level] is not none { return }
-  @catalogs[level] = Catalog.new(@half, @photo.frame.sources(level))
+  @catalogs[level] = Catalog.new(@photo, @photo.frame.sources(level), 64 << @effort)
 }
 
 fn Search.find(self, square: Square) -> Finding {
   catalog = @catalogs[square.level] else panic("the catalog is made before the search")
   target = Target.new(@photo, square)
-  (width, height) = @photo.frame.visible(square)
-  area = Patch { x: square.x, y: square.y, width, height, turn: Turn.of(0) }
-  pattern = pattern_of(@full, area, square.side())
+  pattern = pattern_of(@photo, square)
 
   // A small square's pattern holds all of its pixels, so the scores are nearly right already.
   shortlist_size = if square.level <= 2 { 4 } else { 8 * @effort }
-  columns = @photo.frame.sources(square.level).columns
-  candidates = catalog.shortlist(pattern, 64 << @effort, shortlist_size).map(each => {
-    Candidate {
-      column: u16(Int(each.source) % columns),
-      row: u16(Int(each.source) / columns),
-      turn: u8(each.turn.code()),
-    }
-  })
-
+  candidates = shortlist(catalog, pattern, shortlist_size)
   Finding { target, best: target.best_match(@photo, candidates) }
 }

@@ -1,3 +1,5 @@
+import ./grids { Spot }
+import ./overlays { Candidate }
 import ./samples { scene }
 import ./squares { Frame }
 
@@ -8,10 +10,9 @@ fn photo_of(side: Int) -> Photo {
 // Measures every source with every turn.
 fn least_error(photo: Photo, square: Square) -> F64 {
   sources = photo.frame.sources(square.level)
-  candidates = List.filled_by(8 * sources.count(), i => Candidate {
-    column: u16(i / 8 % sources.columns),
-    row: u16(i / 8 / sources.columns),
-    turn: u8(i % 8),
+  candidates = List.filled_by(8 * sources.count(), i => {
+    spot = Spot { column: u16(i / 8 % sources.columns), row: u16(i / 8 / sources.columns) }
+    Candidate { spot, turn: u8(i % 8) }
   })
 
   Target.new(photo, square).best_match(photo, candidates).variation_left

@@ -1,0 +1,103 @@
+// Scores a catalog's sources against one pattern at one turn. A score is about how much of the
+// pattern a copy would account for, from 0 to 1.
+//
+// Functions here take `rows`, the catalog's `depth`, as a constant.
+import ./catalogs { Span, Tier, depth, kept_cells }
+import ./collage { Turn, TurnCode }
+import ./patterns {
+  Cells, Key, Pattern, Strip, add_products, before_turning, cell_count, key_count, key_of, lanes,
+  length, without_bias,
+}
+import ./squares { Level }
+
+// Rounding can make a pattern longer by 2, so no product of two is more than this.
+const most_product = 129 * 129
+
+// `cells` are those that a source should have, in the order of the catalog's strips. `key` is the
+// lower of their key and their negative's.
+pub data Probe { cells: Cells, offset: i32, most_contrast: F32, key: u16, turn: u8 }
+
+pub inline fn Probe.new(wanted: Pattern, level: Level, code: TurnCode) -> Probe {
+  turned = before_turning(wanted.cells, Turn.of(code))
+  key = key_of(turned)
+  var cells = turned
+  if depth(level) == 1 {
+    cells = [0; cell_count]
+    for i, cell in kept_cells { cells[i] = turned[cell] }
+  }
+
+  Probe {
+    cells,
+    offset: without_bias(cells),
+    most_contrast: 15.0 / 16.0 / wanted.strength,
+    key: u16(min(key, key_count - 1 - key)),
+    turn: u8(code),
+  }
+}
+
+// A probe has two windows, for its pattern and for its negative. If they overlap, the second leaves
+// out what's in the first.
+pub inline fn Probe.window(self, tier: Tier, is_second: Bool) -> Span {
+  first = tier.windows[@key]
+  if not is_second { return first }
+  second = tier.windows[key_count - 1 - @key]
+  Span { start: max(second.start, first.end), end: second.end }
+}
+
+inline fn Probe.products<rows>(self, strips: [Strip], block: Int, start: i32) -> [i32; lanes] {
+  var products = [start; lanes]
+  for row in 0..rows {
+    add_products(edit products, strips[block * rows + row], @cells, row)
+  }
+
+  products
+}
+
+// The scores of a block's sources, or 0 for those outside the window.
+//
+// A perfect copy would scale each source by the cosine between the patterns. But no mapping may
+// raise contrast, so a faint source can't be scaled that far, and scores less.
+pub inline fn Probe.scores<rows>(self, tier: Tier, block: Int, window: Span) -> [F32; lanes] {
+  (products, strengths) = (@products<rows>(tier.strips, block, @offset), tier.strengths[block])
+  (first, size) = (u32(block * lanes) -% window.start, window.end -% window.start)
+  var scores = [F32(0); lanes]
+  for k in 0..lanes {
+    cosine = F32(products[k] *% i32(4 / rows)).abs() * (1.0 / (length * length))
+    limit = strengths[k] * @most_contrast
+    factor = if limit < cosine { limit } else { cosine }
+    score = factor * (cosine + cosine - factor)
+    scores[k] = if first +% u32(k) < size { score } else { 0.0 }
+  }
+
+  scores
+}
+
+// The least product that a source must have with a probe, by either sign, to score enough.
+pub data Bar { product: i32 }
+
+// The bar for scoring `floor` or more, or none if all of the tier is too faint to. It's a little
+// low, to allow for rounding.
+pub inline fn Probe.bar<rows>(self, tier: Tier, floor: F32) -> Bar? {
+  limit = tier.most_strength * @most_contrast
+  cosine = if limit * limit >= floor {
+    floor.sqrt()
+  } else {
+    (floor + limit * limit) / (limit + limit)
+  }
+
+  product = (cosine * (length * length) - 2.0).to_int_clamped(4 / rows, most_product + 1)
+  if product > most_product { none } else { Bar { product: i32(product / (4 / rows)) } }
+}
+
+// Whether any of a block's sources reaches the bar. The products are moved up so that those that
+// fall short run from 0, and then one unsigned comparison tests both signs.
+pub inline fn Probe.reaches<rows>(self, strips: [Strip], block: Int, bar: Bar) -> Bool {
+  products = @products<rows>(strips, block, @offset +% bar.product -% 1)
+  most_short = u32.wrap(2 *% bar.product -% 2)
+  var reached = u32(0)
+  for k in 0..lanes {
+    reached |= if u32.wrap(products[k]) > most_short { u32(1) << k } else { 0 }
+  }
+
+  reached != 0
+}
