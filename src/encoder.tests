@@ -1,5 +1,6 @@
 import ./decoder
-import ./samples { SmallSide, scene }
+import ./plain_encoder
+import ./samples { SmallSide, scene, tiling }
 
 fn round_trip(picture: Picture, budget: Int) -> Picture {
   decoder.decode(fractal_file.read(encode(picture, budget, 5)), 1)
@@ -26,6 +27,25 @@ test "any picture is coded within its budget, and decodes to its own size" (
   expect decoded.width == width and decoded.height == height
 }
 
+test "it writes the same file as the plain encoder" (
+  width: SmallSide,
+  height: SmallSide,
+  seed: u16,
+  has_ties: Bool,
+  spare_bytes: u8,
+  effort: Effort,
+) {
+  picture = if has_ties { tiling(width, height, seed) } else { scene(width, height, seed) }
+  budget = 13 + 2 * Int(spare_bytes)
+  expect encode(picture, budget, effort) == plain_encoder.encode(picture, budget, effort)
+}
+
+test "it writes the same file as the plain encoder for a larger picture" {
+  picture = each(scene(101, 70, 4), tiling(101, 70, 4))
+  (budget, effort) = each((150, 9), (400, 4), (1500, 1))
+  expect encode(picture, budget, effort) == plain_encoder.encode(picture, budget, effort)
+}
+
 test "the budget is spent, to within one split" {
   budget = each(13, 50, 200, 700)
   expect budget - 12 <= encode(scene(64, 50, 1), budget, 5).size <= budget
@@ -42,8 +62,8 @@ test "a larger budget gives a better picture" {
 test "putting a price on bits leaves less error than always taking the best fit" {
   frame = Frame { width: 64, height: 50 }
   var finder = Search.new(Photo.new(frame, scene(64, 50, 1)), 5)
-  expect best_plan(edit finder, frame, 400).error()
-    < spend_budget(edit finder, frame, 400, Thrift { price: 0.0, precision: 8 }).error()
+  free = spend_budget(edit finder, 400, Thrift { price: 0.0, precision: 8 })
+  expect best_plan(edit finder, 400).error() < free.error()
 }
 
 test "with bits to spare, no gray is rounded" {

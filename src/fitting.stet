@@ -39,6 +39,10 @@ pub simd fn Target.new(photo: Photo, square: Square) -> Target {
 
 pub fn Target.flat(self) -> Match { Match { likeness: none, variation_left: @variation } }
 
+// No copy can lower the square's error by more than this. It can only remove the variation, and
+// both errors are rounded.
+pub fn Target.most_gain(self) -> F64 { @variation / F64(shades_per_gray * shades_per_gray) + 2.0 }
+
 // The best of the candidates, each at the contrast that suits it, unless none beats a flat square.
 // Of several that are as good, it's the first.
 pub fn Target.best_match(self, photo: Photo, candidates: [Candidate]) -> Match {

@@ -21,7 +21,7 @@ must not panic
 import crc
 import cursor/bits
 import ./collage { Collage, Likeness, Piece, Precision, Turn, brightness_bits }
-import ./squares { Frame, Side, Square, Sources, covers }
+import ./squares { Frame, Level, Side, Square, Sources, covers }
 
 const signature = "FC\x01"
 const side_bits = 16
@@ -49,7 +49,12 @@ pub fn cost(frame: Frame, precision: Precision, piece: Piece) -> Size {
     + Int(piece.square.is_splittable())
     + brightness_bits(piece.square.level, precision)
     + Int(sources.count() > 0)
-    + if piece.likeness is none { 0 } else { turn_bits + contrast_bits + source_bits(sources) }
+    + if piece.likeness is none { 0 } else { likeness_bits(frame, piece.square.level) }
+}
+
+// How many more bits a piece takes if it isn't flat.
+pub fn likeness_bits(frame: Frame, level: Level) -> Size {
+  turn_bits + contrast_bits + source_bits(frame.sources(level))
 }
 
 // How many larger squares have the same top left corner.

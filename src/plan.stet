@@ -12,7 +12,7 @@ pub type Plan {
   pub readonly precision: Precision,
   pub readonly budget: Size,
   pub readonly fits: Heap<Fit>,
-  bits: Size,
+  pub readonly bits: Size,
 }
   // Every pixel is in exactly one square.
   claim every x in 0..@frame.width, y in 0..@frame.height { layers(@fits.items(), x, y) == 1 }
@@ -111,6 +111,9 @@ pub fn Plan.split_worst(edit self, quarters: [Fit]) -> Bool {
 
   true
 }
+
+// About how many more bits the pieces may take.
+pub fn Plan.bits_left(self) -> Int { 8 * (@budget - file_size(@bits)) }
 
 pub fn Plan.error(self) -> Int { @fits.unordered().sum(fit => fit.error) }
 

@@ -1,11 +1,6 @@
 import ./grids { Spot }
 import ./overlays { Candidate }
-import ./samples { scene }
-import ./squares { Frame }
-
-fn photo_of(side: Int) -> Photo {
-  Photo.new(Frame { width: side, height: side }, scene(side, side, 3))
-}
+import ./samples { photo_of, scene }
 
 // Measures every source with every turn.
 fn least_error(photo: Photo, square: Square) -> F64 {
@@ -19,26 +14,27 @@ fn least_error(photo: Photo, square: Square) -> F64 {
 }
 
 test "the quick search comes within a tenth of trying everything" {
-  (photo, level) = (photo_of(61), each(2, 3, 4))
+  (photo, level) = (photo_of(scene(61, 61, 3)), each(2, 3, 4))
   var search = Search.new(photo, 5), found = 0.0, least = 0.0
   for y in 0..61 by 2 << level {
     for x in 0..61 by 2 << level {
-      for finding in search.quarters_of(Square { x, y, level: level + 1 }, []) {
-        found += finding.best.variation_left
-        least += least_error(photo, finding.target.square)
-      }
+      search.find_quarters([Square { x, y, level: level + 1 }], 0.0)
     }
+  }
+
+  for finding in search.findings[1..] {
+    found += finding.best.variation_left
+    least += least_error(photo, finding.target.square)
   }
 
   expect least <= found <= least * 1.1
 }
 
 test "searching ahead doesn't change what's found" {
-  var ahead = Search.new(photo_of(32), 1), plain = Search.new(photo_of(32), 1)
-  findings = ahead.quarters_of(ahead.root().target.square, [])
-  quarters = findings.map(finding => finding.target.fit(finding.best, 8))
-  for fit in quarters {
-    expect ahead.quarters_of(fit.piece.square, quarters).map(finding => finding.best)
-      == plain.quarters_of(fit.piece.square, []).map(finding => finding.best)
-  }
+  photo = photo_of(scene(32, 32, 3))
+  var ahead = Search.new(photo, 1), plain = Search.new(photo, 1)
+  parents = photo.frame.quarters(photo.frame.root())
+  ahead.find_quarters(parents, 0.0)
+  for parent in parents { plain.find_quarters([parent], 0.0) }
+  expect ahead.findings.map(each => each.best) == plain.findings.map(each => each.best)
 }
