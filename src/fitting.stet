@@ -43,14 +43,17 @@ pub fn Target.flat(self) -> Match { Match { likeness: none, variation_left: @var
 // both errors are rounded.
 pub fn Target.most_gain(self) -> F64 { @variation / F64(shades_per_gray * shades_per_gray) + 2.0 }
 
+// A match, which candidate it's from, and whether a later one is just as good.
+pub data Choice { best: Match, position: Size? = none, is_tied: Bool = false }
+
 // The best of the candidates, each at the contrast that suits it, unless none beats a flat square.
 // Of several that are as good, it's the first.
-pub fn Target.best_match(self, photo: Photo, candidates: [Candidate]) -> Match {
-  var best = @flat()
+pub fn Target.choose(self, photo: Photo, candidates: [Candidate]) -> Choice {
+  var choice = Choice { best: @flat() }
   columns = photo.frame.sources(@square.level).columns
   for i, sums in overlay(photo, @square, candidates) {
     (contrast, variation_left) = @copied(sums)
-    if variation_left < best.variation_left {
+    if variation_left < choice.best.variation_left {
       Candidate { spot, turn } = candidates[i]
       likeness = Likeness {
         source: spot.row * columns + spot.column,
@@ -58,11 +61,13 @@ pub fn Target.best_match(self, photo: Photo, candidates: [Candidate]) -> Match {
         contrast,
       }
 
-      best = Match { likeness, variation_left }
+      choice = Choice { best: Match { likeness, variation_left }, position: i }
+    } else if variation_left == choice.best.variation_left {
+      choice.is_tied = true
     }
   }
 
-  best
+  choice
 }
 
 // The contrast that suits a source best, and the variation that it leaves.

@@ -3,13 +3,18 @@ import parallel
 import ./catalogs { Catalog }
 import ./fitting { Match, Target }
 import ./fractal_file { likeness_bits }
-import ./patterns { pattern_of }
+import ./patterns { Pattern, pattern_of }
 import ./photos { Photo }
 import ./shortlists { shortlist }
 import ./squares { Level, Square }
+import ./sweeps { Contenders, Length, family_of, sweep }
 
 // Each step of effort doubles the number of sources that a square is compared with.
 pub type Effort = Int where 1 <= it <= 9
+
+// How many squares are swept together, unless they're large enough to be a job each.
+const group_size = 8
+const largest_grouped_level = 5
 
 // A square, and the best match that was found for it.
 pub data Finding { target: Target, best: Match }
@@ -64,21 +69,40 @@ pub fn Search.find_quarters(edit self, parents: [Square], price: F64) {
   @find(squares, price)
 }
 
-fn Search.find(edit self, squares: [Square], price: F64) {
-  targets = parallel.map(squares, square => Target.new(@photo, square))
-  var wanted = List<Int>()
-  for target in targets {
-    level = target.square.level
-    if target.most_gain() > price * F64(likeness_bits(@photo.frame, level)) {
-      wanted.push(@findings.size)
-      @make_catalog(level)
-    }
+// A square that needs a search. `at` is its place in `findings`.
+data Query { at: u32, level: u8, family: u16, pattern: Pattern }
 
-    @findings.push(Finding { target, best: target.flat() })
+fn Search.find(edit self, squares: [Square], price: F64) {
+  first = @findings.size
+  @findings.append(parallel.map(squares, square => {
+    target = Target.new(@photo, square)
+    Finding { target, best: target.flat() }
+  }))
+
+  var queries =
+    parallel.filled_by(squares.size, i => @query(first + i, price)).filter_map(each => each)
+  for query in queries { @make_catalog(query.level) }
+
+  // The longest jobs go first.
+  queries.sort_by_int(query => Int(query.family) - (Int(query.level) << 16))
+  var groups = List<[Query]>()
+  for same_level in queries.chunks_by(query => query.level) {
+    size = if same_level[0].level <= largest_grouped_level { group_size } else { 1 }
+    for group in same_level.chunks(size) { groups.push(group) }
   }
 
-  matches = parallel.map(wanted, at => @best_match(@findings[at].target))
-  for i, at in wanted { @findings[at].best = matches[i] }
+  for i, matches in parallel.map(groups, group => @best_matches(group)) {
+    for k, query in groups[i] { @findings[query.at].best = matches[k] }
+  }
+}
+
+fn Search.query(self, at: Int, price: F64) -> Query? {
+  target = @findings[at].target
+  level = target.square.level
+  if target.most_gain() <= price * F64(likeness_bits(@photo.frame, level)) { return none }
+  pattern = pattern_of(@photo, target.square)
+  if pattern.strength == 0.0 { return none }
+  Query { at: u32(at), level: u8(level), family: u16(family_of(pattern)), pattern }
 }
 
 fn Search.make_catalog(edit self, level: Level) {
@@ -86,11 +110,34 @@ fn Search.make_catalog(edit self, level: Level) {
   @layers[level].catalog = Catalog.new(@photo, @photo.frame.sources(level), 64 << @effort)
 }
 
-fn Search.best_match(self, target: Target) -> Match {
-  square = target.square
-  catalog = @layers[square.level].catalog else panic("the catalog is made before the search")
+// The queries are all of one level.
+fn Search.best_matches(self, queries: [Query]) -> List<Match> {
+  level = queries[0].level
+  catalog = @layers[level].catalog else panic("the catalog is made before the search")
 
   // A small square's pattern holds all of its pixels, so the scores are nearly right already.
-  shortlist_size = if square.level <= 2 { 4 } else { 8 * @effort }
-  target.best_match(@photo, shortlist(catalog, pattern_of(@photo, square), shortlist_size))
+  length: Length = if level <= 2 { 4 } else { 8 * @effort }
+
+  // The smallest squares have so few patterns that a sweep would seldom be clear of ties.
+  swept = if level == 1 {
+    List<Contenders?>()
+  } else {
+    sweep(catalog, queries.map(query => query.pattern), length)
+  }
+
+  List.filled_by(queries.size, i => {
+    target = @findings[queries[i].at].target
+    if swept.get(i) is some(some(contenders)) and @clear_winner(target, contenders) is some(best) {
+      return best
+    }
+
+    target.choose(@photo, shortlist(catalog, queries[i].pattern, length)).best
+  })
+}
+
+// The best match on the shortlist, unless that depends on how ties are decided.
+fn Search.clear_winner(self, target: Target, contenders: Contenders) -> Match? {
+  choice = target.choose(@photo, contenders.candidates)
+  position = choice.position else return choice.best
+  if position < contenders.sure and not choice.is_tied { choice.best } else { none }
 }

@@ -10,7 +10,7 @@ fn least_error(photo: Photo, square: Square) -> F64 {
     Candidate { spot, turn: u8(i % 8) }
   })
 
-  Target.new(photo, square).best_match(photo, candidates).variation_left
+  Target.new(photo, square).choose(photo, candidates).best.variation_left
 }
 
 test "the quick search comes within a tenth of trying everything" {
