@@ -13,7 +13,7 @@ import ./sweeps { Contenders, Length, family_of, sweep }
 pub type Effort = Int where 1 <= it <= 9
 
 // How many squares are swept together, unless they're large enough to be a job each.
-const group_size = 8
+const group_size = 24
 const largest_grouped_level = 5
 
 // A square, and the best match that was found for it.

@@ -8,6 +8,7 @@ import ./catalogs { Catalog, Span, Tier }
 import ./overlays { Candidate }
 import ./patterns { Pattern, key_count, lanes }
 import ./probes { Probe }
+import ./squares { Level }
 
 // The longest shortlist that a sweep can find.
 pub const longest = 72
@@ -23,8 +24,6 @@ const top_rows = 6
 // A sweep gives up if ties leave it more than this many blocks or sources in the running.
 const most_contenders = 192
 
-const room = most_contenders + 2 * stretch
-
 // The first `sure` of the candidates are on the shortlist. The others tie for its last places.
 pub data Contenders { candidates: List<Candidate>, sure: Size }
 
@@ -36,54 +35,33 @@ pub simd fn family_of(wanted: Pattern) -> Int {
 }
 
 // One pattern's search so far. At least `length` sources score `floor` or more, unless that's its
-// starting value, and each block that has such a source is among the first `count` of `scores` and
-// `blocks`. `fresh` counts the blocks that have been added since the floor was raised.
+// starting value, and `blocks` has each block with such a source, beside its `scores`. `fresh`
+// counts the blocks that have been added since the floor was raised.
 type Sweep {
   probes: [Probe; 8],
   length: Length,
-  floor: F32,
-  tops: [[F32; lanes]; top_rows],
-  scores: [[F32; lanes]; room],
-  blocks: [Block; room],
-  count: Size,
-  fresh: Size,
-  has_given_up: Bool,
+  floor: F32 = least_score,
+  tops: [[F32; lanes]; top_rows] = [[0.0; lanes]; top_rows],
+  scores: List<[F32; lanes]> = [],
+  blocks: List<Block> = [],
+  fresh: Size = 0,
+  has_given_up: Bool = false,
 }
+
+// A score of 0 doesn't count, and no other is nearly as low as this.
+const least_score: F32 = 1e-20
 
 data Block { number: u32, tier: u8, turn: u8 }
 
 // The contenders for each pattern's shortlist, or none if there are too many ties.
-pub simd fn sweep(catalog: Catalog, wanted: [Pattern], length: Length) -> List<Contenders?> {
+pub fn sweep(catalog: Catalog, wanted: [Pattern], length: Length) -> List<Contenders?> {
   require catalog.level > 1
 
-  var sweeps = List.filled(wanted.size, unstarted)
+  var sweeps = wanted.map(pattern => Sweep.new(catalog.level, pattern, length))
   var spans = List.filled(wanted.size, Span { start: 0, end: 0 })
-  for i, pattern in wanted { sweeps[i].start(catalog, pattern, length) }
   for number, tier in catalog.tiers {
     for window in 0..16 {
-      var block = Int.max_value()
-      for i, edit span in spans {
-        span = sweeps[i].probes[window / 2].window(tier, window % 2 == 1)
-        if span.start < span.end { block = min(block, span.start / lanes) }
-      }
-
-      while block < Int.max_value() {
-        end = block + stretch
-        block = Int.max_value()
-        for i, edit span in spans {
-          if span.start >= span.end { continue }
-          part = Span { start: span.start, end: u32(min(span.end, end * lanes)) }
-          if part.start < part.end {
-            span.start = if sweeps[i].cover(tier, u8(number), window / 2, part) {
-              part.end
-            } else {
-              span.end
-            }
-          }
-
-          if span.start < span.end { block = min(block, span.start / lanes) }
-        }
-      }
+      cover_together(edit sweeps, edit spans, tier, u8(number), window)
     }
   }
 
@@ -92,36 +70,57 @@ pub simd fn sweep(catalog: Catalog, wanted: [Pattern], length: Length) -> List<C
   found
 }
 
-const unstarted = Sweep {
-  probes: [Probe { cells: [0; 16], offset: 0, most_contrast: 0.0, key: 0, turn: 0 }; 8],
-  length: 1,
-  floor: 0.0,
-  tops: [[0.0; lanes]; top_rows],
-  scores: [[0.0; lanes]; room],
-  blocks: [Block { number: 0, tier: 0, turn: 0 }; room],
-  count: 0,
-  fresh: 0,
-  has_given_up: false,
-}
-
 // The probes are put in the order of their keys, so that a family's sweeps keep in step.
-inline fn Sweep.start(edit self, catalog: Catalog, wanted: Pattern, length: Length) {
+simd fn Sweep.new(level: Level, wanted: Pattern, length: Length) -> Sweep {
   require wanted.strength > 0.0
 
-  var probes = copy @probes, ranks = [u16(0); 8]
+  var by_turn = [Probe.new(wanted, level, 0); 8], ranks = [u16(0); 8]
   for code in 0..8 {
-    probes[code] = Probe.new(wanted, catalog.level, code)
-    ranks[code] = probes[code].key *% 8 +% u16(code)
+    by_turn[code] = Probe.new(wanted, level, code)
+    ranks[code] = by_turn[code].key *% 8 +% u16(code)
   }
 
+  var made = Sweep { probes: by_turn, length }
   for code in 0..8 {
-    var before = 0
-    for other in 0..8 { before += Int(ranks[other] < ranks[code]) }
-    @probes[before] = probes[code]
+    made.probes[ranks.count(rank => rank < ranks[code])] = by_turn[code]
   }
 
-  @length = length
-  @floor = F32.from_bits(1 << 23)  // The least normal float, as a score of 0 doesn't count.
+  made.scores.reserve(most_contenders + 2 * stretch)
+  made.blocks.reserve(most_contenders + 2 * stretch)
+  made
+}
+
+// Covers one window of each sweep in one tier, with all of them taking each stretch in turn.
+// `spans` is for what each has left.
+simd fn cover_together(
+  edit sweeps: [Sweep],
+  edit spans: [Span],
+  tier: Tier,
+  tier_number: u8,
+  window: Int,
+) {
+  require spans.size == sweeps.size
+
+  done = u32.max_value()
+  var next = done
+  for i, edit span in spans {
+    span = sweeps[i].probes[window / 2].window(tier, window % 2 == 1)
+    if span.start < span.end { next = min(next, span.start) }
+  }
+
+  while next != done {
+    end = (next / lanes + stretch) * lanes
+    next = done
+    for i, edit span in spans {
+      part = Span { start: span.start, end: min(span.end, end) }
+      if part.start < part.end {
+        goes_on = sweeps[i].cover(tier, tier_number, window / 2, part)
+        span.start = if goes_on { part.end } else { span.end }
+      }
+
+      if span.start < span.end { next = min(next, span.start) }
+    }
+  }
 }
 
 // Scores up to `stretch` blocks. Returns false if there's no point in going on with the tier.
@@ -130,30 +129,30 @@ inline fn Sweep.cover(edit self, tier: Tier, tier_number: u8, which: Int, span: 
   bar = probe.bar<4>(tier, @floor) else return false
   if @has_given_up { return false }
 
-  // Few blocks reach the bar, and nothing says which, so they're listed without a branch.
+  // Few blocks reach the bar, and nothing says which, so they're noted without a branch.
   first = Int(span.start) / lanes
   strips = tier.strips[4 * first..4 * Int(span.end).ceil_div(lanes)]
   var reached = u64(0)
-  for block in reverse 0..strips.size / 4 {
+  for block in 0..strips.size / 4 {
+    tier.strengths.prefetch(first + block)
     reached = reached +% reached +% u64(probe.reaches<4>(strips, block, bar))
   }
 
   if reached == 0 { return true }
-  var tops = @tops, count = @count
+  var tops = @tops
+  @fresh += reached.count_ones()
   while reached != 0 {
-    block = first + masks.first_set_bit(reached)
+    block = first + strips.size / 4 - 1 - masks.first_set_bit(reached)
     reached = masks.clear_first_set_bit(reached)
     scores = probe.scores<4>(tier, block, span)
-    @scores[count] = scores
-    @blocks[count] = Block { number: u32(block), tier: tier_number, turn: probe.turn }
-    count += Int(at_least(scores, @floor) != 0)
+    @scores.push(scores)
+    @blocks.push(Block { number: u32(block), tier: tier_number, turn: probe.turn })
     insert(edit tops, scores)
   }
 
-  @fresh += count - @count
-  (@tops, @count) = (tops, count)
+  @tops = tops
   if 2 * @fresh >= @length { @raise_floor() }
-  if @count > room - stretch { @drop_beaten() }
+  if @blocks.size > most_contenders + stretch { @drop_beaten() }
   true
 }
 
@@ -199,62 +198,72 @@ inline fn Sweep.raise_floor(edit self) {
 
 inline fn Sweep.drop_beaten(edit self) {
   var count = 0
-  for i in 0..@count {
-    scores = @scores[i]
-    @scores[count] = scores
-    @blocks[count] = @blocks[i]
+  for i in 0..@scores.size {
+    (scores, block) = (@scores[i], @blocks[i])
+    (@scores[count], @blocks[count]) = (scores, block)
     count += Int(at_least(scores, @floor) != 0)
   }
 
-  @count = count
+  @scores.truncate(count)
+  @blocks.truncate(count)
   if count > most_contenders { @has_given_up = true }
 }
 
-inline fn Sweep.contenders(edit self, catalog: Catalog) -> Contenders? {
+simd fn Sweep.contenders(edit self, catalog: Catalog) -> Contenders? {
   @raise_floor()
   @drop_beaten()
   if @has_given_up { return none }
 
-  var scores = [F32(0); most_contenders + lanes], candidates = List<Candidate>()
-  candidates.reserve(@count + lanes)
-  for i, block in @blocks[..@count] {
-    var left = u64(at_least(@scores[i], @floor))
+  // A place is a lane of one of `blocks`.
+  var scores = [F32(0); most_contenders + lanes], places = [u16(0); most_contenders + lanes]
+  var count = 0
+  for i, row in @scores {
+    var left = u64(at_least(row, @floor))
     while left != 0 {
       lane = masks.first_set_bit(left)
       left = masks.clear_first_set_bit(left)
-      scores[candidates.size] = @scores[i][lane]
-      spot = catalog.tiers[block.tier].spots[Int(block.number) * lanes + lane]
-      candidates.push(Candidate { spot, turn: block.turn })
+      (scores[count], places[count]) = (row[lane], u16(i * lanes + lane))
+      count += 1
     }
 
-    if candidates.size > most_contenders { return none }
+    if count > most_contenders { return none }
   }
 
-  // The floor may be a little low, so the last place is found by counting.
+  last = last_score(scores, count, @length)
+  var ranked = [u16(0); most_contenders + 1], size = 0
+  for i in 0..count {
+    ranked[size] = places[i]
+    size += Int(scores[i] > last)
+  }
+
+  above_last = size
+  for i in 0..count {
+    ranked[size] = places[i]
+    size += Int(scores[i] == last)
+  }
+
+  candidates = ranked[..size].map(place => {
+    Block { number, tier, turn } = @blocks[place / lanes]
+    Candidate { spot: catalog.tiers[tier].spots[Int(number) * lanes + place % lanes], turn }
+  })
+
+  Contenders { candidates, sure: if size <= @length { size } else { above_last } }
+}
+
+// The score in a shortlist's last place, or 0 if the first `count` scores wouldn't fill it.
+inline fn last_score(scores: [F32; most_contenders + lanes], count: Size, length: Length) -> F32 {
   var last = u32(0)
-  for start in 0..candidates.size by lanes {
+  for start in 0..count by lanes {
     var tried = [F32(0); lanes], places = [i32(0); lanes]
     tried.copy_from(scores[start..start + lanes])
-    for score in scores[..candidates.size] {
+    for score in scores[..count] {
       for k in 0..lanes { places[k] +%= i32(score >= tried[k]) }
     }
 
     for k in 0..lanes {
-      last = max(last, if places[k] >= i32(@length) { tried[k].bits() } else { 0 })
+      last = max(last, if places[k] >= i32(length) { tried[k].bits() } else { 0 })
     }
   }
 
-  var ranked = copy candidates, count = 0
-  for i, candidate in candidates {
-    ranked[count] = candidate
-    count += Int(scores[i] > F32.from_bits(last))
-  }
-
-  ranked.truncate(count)
-  for i, candidate in candidates {
-    if scores[i] == F32.from_bits(last) { ranked.push(candidate) }
-  }
-
-  sure = if ranked.size <= @length { ranked.size } else { count }
-  Contenders { candidates: ranked, sure }
+  F32.from_bits(last)
 }
