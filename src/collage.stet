@@ -24,10 +24,10 @@ pub fn Turn.code(self) -> TurnCode { Int(@flips_x) + 2 * Int(@flips_y) + 4 * Int
 
 // How much of its source's contrast a copy keeps, in sixteenths. A negative one swaps light and
 // dark.
-pub type Contrast = Int where -15 <= it <= 15 and it % 2 != 0
+pub type Contrast = i8 where -15 <= it <= 15 and it % 2 != 0
 
 // `source` is a number among the `Frame.sources` of the square's level.
-pub data Likeness { source: Size, turn: Turn, contrast: Contrast }
+pub data Likeness { source: u32, turn: Turn, contrast: Contrast }
 
 // A square and its mapping. `brightness` is the square's average, as a step from black to white.
 // With no likeness the square is flat, and otherwise it varies around that average as its source

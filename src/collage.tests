@@ -1,5 +1,5 @@
 test "every level has pure black and pure white" (level: Level, precision: Precision) {
-  square = Square { x: 0, y: 0, level }
+  square = Square(0, 0, level)
   average = u16(each(0, white))
   piece = Piece {
     square,
@@ -15,7 +15,7 @@ test "a brightness is within half a step of the average" (
   precision: Precision,
   average: Shade,
 ) {
-  square = Square { x: 0, y: 0, level }
+  square = Square(0, 0, level)
   piece = Piece {
     square,
     brightness: nearest_brightness(level, precision, average),

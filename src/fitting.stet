@@ -9,7 +9,7 @@ import ./squares { Square }
 
 // A square to find a mapping for. `variation` is the sum of the squared distances of its shades
 // from their average.
-pub type Target { pub readonly square: Square, pixel_count: Size, average: F64, variation: F64 }
+pub type Target { pub readonly square: Square, pixel_count: u32, average: F64, variation: F64 }
 
 // A way to paint a target, and how much of its variation that leaves unexplained. It's the same
 // whatever brightness the square is given.
@@ -30,7 +30,7 @@ pub simd fn Target.new(photo: Photo, square: Square) -> Target {
     sum_of_squares += row_squares
   }
 
-  pixel_count = width * height
+  pixel_count = u32(width * height)
   total = F64(sum) * F64(shades_per_gray)
   average = total / F64(pixel_count)
   variation = F64(sum_of_squares) * F64(shades_per_gray * shades_per_gray) - total * average
@@ -56,7 +56,7 @@ pub fn Target.choose(self, photo: Photo, candidates: [Candidate]) -> Choice {
     if variation_left < choice.best.variation_left {
       Candidate { spot, turn } = candidates[i]
       likeness = Likeness {
-        source: spot.row * columns + spot.column,
+        source: u32(spot.row * columns + spot.column),
         turn: Turn.of(turn),
         contrast,
       }
@@ -84,7 +84,9 @@ inline fn Target.copied(self, sums: Overlay) -> (Contrast, F64) {
 }
 
 // A source that's too faint gets the most contrast that a mapping may have.
-fn nearest_contrast(factor: F64) -> Contrast { 2 * (8.0 * factor + 8.0).to_int_clamped(0, 15) - 15 }
+fn nearest_contrast(factor: F64) -> Contrast {
+  i8(2 * (8.0 * factor + 8.0).to_int_clamped(0, 15) - 15)
+}
 
 // Completes a match with the nearest brightness, whose rounding adds to the error.
 pub fn Target.fit(self, found: Match, precision: Precision) -> Fit {

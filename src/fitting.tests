@@ -14,7 +14,7 @@ fn copy_of(photo: Photo, target: Target, source: Size, turn: Turn) -> Match {
   }
 
   (contrast, variation_left) = target.copied(overlay(photo, target.square, [candidate])[0])
-  Match { likeness: Likeness { source, turn, contrast }, variation_left }
+  Match { likeness: Likeness { source: u32(source), turn, contrast }, variation_left }
 }
 
 // The squared error of a piece, from what it makes of each pixel of the photograph.
@@ -68,7 +68,7 @@ test "squares of every size, whole or cut off, are measured exactly as in the pl
   (frame, picture) = (Frame { width, height }, Picture { width, height, pixels })
   (photo, plain) = (Photo.new(frame, picture), plain_search.Photo.new(frame, picture))
   for (x, y) in [(side, 0), (2 * side, side), (0, 2 * side), (2 * side, 2 * side)] {
-    square = Square { x, y, level }
+    square = Square(x, y, level)
     (target, plain_target) = (Target.new(photo, square), plain.target(square))
     expect target.average == plain_target.average and target.flat() == plain_target.flat()
     for code in 0..8 {

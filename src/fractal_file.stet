@@ -61,7 +61,7 @@ pub fn likeness_bits(frame: Frame, level: Level) -> Size {
 fn splits_before(frame: Frame, square: Square) -> Size {
   claim result < 16
 
-  max(min((square.x | square.y).trailing_zeros(), frame.root().level) - square.level, 0)
+  max(min(Int(square.x | square.y).trailing_zeros(), frame.root().level) - square.level, 0)
 }
 
 fn source_bits(sources: Sources) -> Size {
@@ -116,7 +116,7 @@ fn write_piece(edit output: Output, frame: Frame, precision: Precision, piece: P
   if sources.count() > 0 { output.put(Int(piece.likeness is not none), 1) }
   if piece.likeness is some(likeness) {
     output.put(likeness.turn.code(), turn_bits)
-    output.put((likeness.contrast + 15) / 2, contrast_bits)
+    output.put((Int(likeness.contrast) + 15) / 2, contrast_bits)
     output.put(likeness.source, source_bits(sources))
   }
 }
@@ -197,8 +197,8 @@ fn read_piece(
   }
 
   turn = Turn.of(input.unsigned(turn_bits))
-  contrast = 2 * input.unsigned(contrast_bits) - 15
+  contrast = i8(2 * input.unsigned(contrast_bits) - 15)
   source = input.unsigned(source_bits(sources))
   if source >= sources.count() { fail Problem.damaged }
-  Piece { square, brightness, likeness: Likeness { source, turn, contrast } }
+  Piece { square, brightness, likeness: Likeness { source: u32(source), turn, contrast } }
 }

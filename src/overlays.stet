@@ -63,7 +63,7 @@ inline fn tile_start(
 ) -> Int {
   turn = Turn.of(candidate.turn)
   (across, down) = if turn.transposes { (y, x) } else { (x, y) }
-  (last, step) = (square.side() - side, 1 << max(square.level - 3, 0))
+  (last, step) = (square.side() - side, 1 << max(Int(square.level) - 3, 0))
   left = candidate.spot.column * step + if turn.flips_x { last - across } else { across }
   top = candidate.spot.row * step + if turn.flips_y { last - down } else { down }
   top * (photo.frame.width / 2) + left

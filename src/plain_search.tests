@@ -30,7 +30,7 @@ pub fn Photo.area(self, square: Square) -> Patch {
 pub fn Photo.target(self, square: Square) -> Target {
   (width, height) = @frame.visible(square)
   var sum = u64(0), sum_of_squares = u64(0)
-  for y in square.y..square.y + height {
+  for y in Int(square.y)..square.y + height {
     for shade in @full.row(square.x, y, width) {
       sum +%= u64(shade)
       sum_of_squares +%= u64(u32(shade) * u32(shade))
@@ -63,11 +63,13 @@ pub fn Photo.copied(self, target: Target, source: Size, turn: Turn) -> Match {
   contrast = nearest_contrast(if variation > 0.0 { agreement / variation } else { 0.0 })
   factor = F64(contrast) / 16.0
   variation_left = target.variation - factor * (2.0 * agreement - factor * variation)
-  Match { likeness: Likeness { source, turn, contrast }, variation_left }
+  Match { likeness: Likeness { source: u32(source), turn, contrast }, variation_left }
 }
 
 // A source that's too faint gets the most contrast that a mapping may have.
-fn nearest_contrast(factor: F64) -> Contrast { 2 * (8.0 * factor + 8.0).to_int_clamped(0, 15) - 15 }
+fn nearest_contrast(factor: F64) -> Contrast {
+  i8(2 * (8.0 * factor + 8.0).to_int_clamped(0, 15) - 15)
+}
 
 const cells_across = 4
 const cell_count = cells_across * cells_across

@@ -2,7 +2,7 @@ import ./samples { SmallSide }
 
 // A flat piece with a made-up error. There are few errors, so that ties are common.
 fn made_up_fit(square: Square, seed: u8) -> Fit {
-  error = (square.x * 7 + square.y * 3 + square.level + 1) * Int(seed) % 11
+  error = (Int(square.x) * 7 + Int(square.y) * 3 + square.level + 1) * Int(seed) % 11
   Fit { piece: Piece { square, brightness: 0, likeness: none }, error }
 }
 

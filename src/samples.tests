@@ -34,7 +34,11 @@ fn add_pieces(
   var likeness: Likeness? = none
   if count > 0 and rng.below(5) > 0 {
     turn = Turn.of(rng.below(8))
-    likeness = Likeness { source: rng.below(count), turn, contrast: 2 * rng.below(16) - 15 }
+    likeness = Likeness {
+      source: u32(rng.below(count)),
+      turn,
+      contrast: i8(2 * rng.below(16) - 15),
+    }
   }
 
   brightness = u8(rng.below(1 << brightness_bits(square.level, precision)))

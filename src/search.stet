@@ -45,8 +45,8 @@ pub fn Search.first_quarter(self, square: Square) -> Int? {
 }
 
 fn Search.number_of(self, square: Square) -> Int {
-  (square.y >> square.level) * (((@photo.frame.width - 1) >> square.level) + 1)
-    + (square.x >> square.level)
+  (Int(square.y) >> square.level) * (((@photo.frame.width - 1) >> square.level) + 1)
+    + (Int(square.x) >> square.level)
 }
 
 pub fn Search.has_catalog(self, level: Level) -> Bool { @layers[level].catalog is not none }

@@ -17,9 +17,7 @@ test "the quick search comes within a tenth of trying everything" {
   (photo, level) = (photo_of(scene(61, 61, 3)), each(2, 3, 4))
   var search = Search.new(photo, 5), found = 0.0, least = 0.0
   for y in 0..61 by 2 << level {
-    for x in 0..61 by 2 << level {
-      search.find_quarters([Square { x, y, level: level + 1 }], 0.0)
-    }
+    for x in 0..61 by 2 << level { search.find_quarters([Square(x, y, level + 1)], 0.0) }
   }
 
   for finding in search.findings[1..] {

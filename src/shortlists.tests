@@ -53,7 +53,7 @@ test "a shortlist is the plain search's, in the same order" {
   (catalog, plain_catalog) =
     (Catalog.new(photo, sources, reach), plain_search.Catalog.new(plain.half, sources))
   for (x, y, size) in [(0, 0, 4), (64, 32, 40), (128, 64, 4), (32, 64, 8)] {
-    square = Square { x, y, level }
+    square = Square(x, y, level)
     found = shortlist(catalog, pattern_of(photo, square), size)
     expected = plain_catalog.shortlist(
       plain_search.pattern_of(plain.full, plain.area(square), square.side()),

@@ -13,15 +13,21 @@ pub type Level = Int where 1 <= it <= 16
 
 pub data Frame { width: Side, height: Side }
 
-// x and y are the square's top left pixel.
-pub data Square { x: Coordinate, y: Coordinate, level: Level }
+// x and y are the square's top left pixel. The fields are narrow because a picture has so many
+// squares.
+pub data Square { x: u16, y: u16, level: u8 }
+  where x < max_side and y < max_side and 1 <= level <= 16
+
+pub fn Square.new(x: Coordinate, y: Coordinate, level: Level) -> Square {
+  Square { x: u16(x), y: u16(y), level: u8(level) }
+}
 
 pub fn Square.side(self) -> Int { 1 << @level }
 
 pub fn Square.is_splittable(self) -> Bool { @level > 1 }
 
 pub spec fn covers(square: Square, x: Int, y: Int) -> Bool {
-  square.x <= x < square.x + (1 << square.level) and square.y <= y < square.y + (1 << square.level)
+  square.x <= x < square.x + square.side() and square.y <= y < square.y + square.side()
 }
 
 pub fn Frame.has(self, square: Square) -> Bool { square.x < @width and square.y < @height }
@@ -31,7 +37,7 @@ pub fn Frame.root(self) -> Square {
   claim @has(result)
   claim every x in 0..@width, y in 0..@height { covers(result, x, y) }
 
-  Square { x: 0, y: 0, level: max((max(@width, @height) - 1).bit_width(), 1) }
+  Square(0, 0, max((max(@width, @height) - 1).bit_width(), 1))
 }
 
 // The quarters that have a pixel in the picture, in reading order.
@@ -45,12 +51,12 @@ pub fn Frame.quarters(self, square: Square) -> List<Square> {
     result.count(quarter => covers(quarter, x, y)) == Int(covers(square, x, y))
   }
 
-  level = square.level - 1
-  (right, below) = (square.x + (1 << level), square.y + (1 << level))
-  var quarters: List<Square> = [Square { ..square, level }]
-  if right < @width { quarters.push(Square { x: right, y: square.y, level }) }
-  if below < @height { quarters.push(Square { x: square.x, y: below, level }) }
-  if right < @width and below < @height { quarters.push(Square { x: right, y: below, level }) }
+  first = Square { ..square, level: square.level - 1 }
+  (right, below) = (square.x + first.side(), square.y + first.side())
+  var quarters: List<Square> = [first]
+  if right < @width { quarters.push(Square { ..first, x: u16(right) }) }
+  if below < @height { quarters.push(Square { ..first, y: u16(below) }) }
+  if right < @width and below < @height { quarters.push(Square(right, below, first.level)) }
   quarters
 }
 
