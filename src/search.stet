@@ -38,10 +38,10 @@ pub fn Search.new(take photo: Photo, effort: Effort) -> Search {
   search
 }
 
-// Where a square's quarters begin in `findings`, if they've been found.
-pub fn Search.first_quarter(self, square: Square) -> Int? {
+// Where a square's quarters begin and end in `findings`, if they've been found.
+pub fn Search.quarters_of(self, square: Square) -> (Int, Int)? {
   first = try @layers[square.level].first_quarters.get(@number_of(square))
-  if first == 0 { none } else { Int(first) }
+  if first == 0 { none } else { (Int(first), first + @photo.frame.quarter_count(square)) }
 }
 
 fn Search.number_of(self, square: Square) -> Int {

@@ -60,6 +60,11 @@ pub fn Frame.quarters(self, square: Square) -> List<Square> {
   quarters
 }
 
+pub fn Frame.quarter_count(self, square: Square) -> Size {
+  half = square.side() / 2
+  (1 + Int(square.x + half < @width)) * (1 + Int(square.y + half < @height))
+}
+
 // The width and height of the part of the square that's in the picture.
 pub fn Frame.visible(self, square: Square) -> (Int, Int) {
   (min(square.side(), @width - square.x), min(square.side(), @height - square.y))
