@@ -57,8 +57,11 @@ pub fn Piece.average(self, precision: Precision) -> Shade {
 }
 
 // What a mapping makes of one pixel of its shrunken source. Past black or white, it stops there.
+// It rounds to the nearest shade, in a form that's one instruction for a vector of them.
 pub inline fn map_shade(shade: Shade, from: Shade, contrast: Contrast, to: Shade) -> Shade {
-  u16((i32(to) + (((i32(shade) - i32(from)) * i32(contrast) + 8) >> 4)).clamp(0, white))
+  (distance, factor) = (i16(shade) - i16(from), i16(contrast) * 2048)
+  moved = i16((i32(distance) * i32(factor) + 16_384) >> 15)
+  u16((i16(to) + moved).clamp(0, white))
 }
 
 // Whatever the mapping, two pixels end up at most 15/16 as far apart as they were, before rounding

@@ -4,9 +4,10 @@
 // that are copied from each other take longer, as what's left to change only fades with their
 // contrast.
 import parallel
-import ./collage { Collage, Piece, Shade, map_shade, shades_per_gray }
+import ./collage { Collage, Shade, shades_per_gray }
 import ./pgm { Picture }
-import ./planes { Patch, Plane, source_patch }
+import ./strokes { Band, Painting, Scale, Source, Stroke }
+import ./tiles { Plane, Rows, gray_of, margin, paint_flat, paint_grays, paint_shrunk, shrunk_area }
 
 const max_rounds = 32
 const flat_gray = 128 * shades_per_gray
@@ -14,30 +15,48 @@ const flat_gray = 128 * shades_per_gray
 // The picture has settled once a round moves no source by more than this.
 const tolerance = shades_per_gray / 8
 
-// The picture is painted in bands of this many rows, which the cores share out. It has to be even.
-const band_rows = 64
-
-pub type Scale = Int where it >= 1
-
-// The enlarged picture has more pixels than a list can hold.
-pub type TooLarge {}
+// The last two rounds are compared in runs of this many shades.
+const run_size = 1 << 14
 
 pub fn decode(picture: Collage, scale: Scale) -> Picture {
-  painter = Painter.new(picture, scale)
-
-  // A mapping only reads the picture at half size, so that's all that is kept between rounds.
-  var half = Plane.filled(painter.width / 2, painter.height / 2, flat_gray), next = copy half
-  repeat_until_settled(() => {
-    repaint_half(painter, half, edit next)
-    swap(edit half, edit next)
-    largest_change(half.shades, next.shades)
+  painting = Painting.new(picture, scale)
+  half = settle(painting)
+  averages = large_averages(painting, half)
+  (width, band_rows) = (painting.width, painting.band_rows())
+  var pixels = List.filled(width * painting.height, u8(0))
+  pixels.parallel_chunks(band_rows * width, (start, edit grays) => {
+    rows = Rows { top: start / width, bottom: (start + grays.size) / width, stride: width }
+    var band = List.filled(grays.size + 2 * margin, u8(0))
+    paint_result(painting, painting.bands[rows.top / band_rows], half, averages, rows, edit band)
+    grays.copy_from(band[margin..][..grays.size])
   })
 
-  paint_result(painter, half)
+  Picture { width, height: painting.height, pixels }
 }
 
-// Runs all but the last round, which paints the result. A round returns how much it changed.
-fn repeat_until_settled(round: fn() -> u16) {
+// A mapping only reads the picture at half size, so that's all that is kept between rounds.
+fn settle(painting: Painting) -> Plane {
+  var half = Plane.new(painting.width / 2, painting.height / 2)
+  var next = Plane.new(painting.width / 2, painting.height / 2), is_first = true
+  repeat_until_settled(() => {
+    if replace(edit is_first, false) { return first_round(painting, edit half, edit next) }
+    averages = large_averages(painting, half)
+    each_band(
+      painting,
+      edit next,
+      (band, rows, edit shades) => paint_copies(painting, band, half, averages, rows, edit shades),
+    )
+    swap(edit half, edit next)
+    progress_of(half, next)
+  })
+
+  half
+}
+
+type Progress = settled | changing
+
+// Runs all but the last round, which paints the result.
+fn repeat_until_settled(round: fn() -> Progress) {
   claim run_round.calls.size < 32
 
   for _ in 1..max_rounds {
@@ -45,93 +64,170 @@ fn repeat_until_settled(round: fn() -> u16) {
   }
 }
 
-type Progress = settled | changing
+fn run_round(round: fn() -> Progress) -> Progress { round() }
 
-fn run_round(round: fn() -> u16) -> Progress {
-  if round() <= tolerance { :settled } else { :changing }
-}
-
-// `bands` lists the pieces that reach into each band.
-type Painter {
-  picture: read Collage,
-  scale: Scale,
-  width: Size,
-  height: Size,
-  bands: List<List<u32>>,
-}
-
-fn Painter.new(picture: Collage, scale: Scale) -> Painter {
-  width = scale.checked_mul(picture.frame.width) else fail TooLarge {}
-  height = scale.checked_mul(picture.frame.height) else fail TooLarge {}
-  if width > (1 << 46) / height { fail TooLarge {} }
-
-  var bands = List.filled(height.ceil_div(band_rows), List<u32>())
-  for index, piece in picture.pieces {
-    top = piece.square.y * scale
-    bottom = top + picture.frame.visible(piece.square).1 * scale
-    for band in top / band_rows..bottom.ceil_div(band_rows) { bands[band].push(u32(index)) }
-  }
-
-  Painter { picture, scale, width, height, bands }
-}
-
-fn repaint_half(painter: Painter, half: Plane, edit next: Plane) {
-  if next.shades.is_empty() { return }  // A picture that's one pixel thick has no sources.
-
-  averages = painter.source_averages(half)
-  band_size = band_rows / 2 * next.width
-  next.shades.parallel_chunks(band_size, (start, edit shades) => {
-    painter.paint_band(start / band_size, half, averages).shrink_into(edit shades)
+inline fn each_band(
+  painting: Painting,
+  edit plane: Plane,
+  paint: pure fn(Band, Rows, edit [Shade]),
+) {
+  (stride, band_rows) = (plane.stride, painting.band_rows() / 2)
+  plane.shades.parallel_chunks(band_rows * stride, (start, edit shades) => {
+    rows = Rows { top: start / stride, bottom: (start + shades.size) / stride, stride }
+    paint(painting.bands[rows.top / band_rows], rows, edit shades)
   })
 }
 
-fn paint_result(painter: Painter, half: Plane) -> Picture {
-  averages = painter.source_averages(half)
-  band_size = band_rows * painter.width
-  var pixels = List.filled(painter.width * painter.height, u8(0))
-  pixels.parallel_chunks(band_size, (start, edit grays) => {
-    band = painter.paint_band(start / band_size, half, averages)
-    for i, shade in band.shades {
-      grays[i] = u8((shade + shades_per_gray / 2) / shades_per_gray)
+// Any copy of flat gray is flat too, so this round needs no source. A flat stroke never changes
+// again, so it's painted now in both planes.
+fn first_round(painting: Painting, edit half: Plane, edit next: Plane) -> Progress {
+  each_band(
+    painting,
+    edit half,
+    (band, rows, edit shades) => paint_averages(painting, band, true, rows, edit shades),
+  )
+  each_band(
+    painting,
+    edit next,
+    (band, rows, edit shades) => paint_averages(painting, band, false, rows, edit shades),
+  )
+  for y in 0..half.height {
+    row = half.shades.chunk(y, half.stride)[margin..half.stride - margin]
+    if row.any(shade => (Int(shade) - flat_gray).abs() > tolerance) { return :changing }
+  }
+
+  :settled
+}
+
+simd fn paint_averages(
+  painting: Painting,
+  band: Band,
+  with_copies: Bool,
+  rows: Rows,
+  edit shades: [Shade],
+) {
+  copies = if with_copies { band.copies[..] } else { band.copies[..0] }
+  for strokes in [band.flats[..], copies, band.large.map(number => painting.large[number])] {
+    for stroke in strokes {
+      paint_flat<Shade, 16>(shrunk_area(stroke, painting.scale), stroke.shade, rows, edit shades)
+    }
+  }
+}
+
+// The average of each large stroke's source. A flat one has none, and its entry is never read.
+fn large_averages(painting: Painting, half: Plane) -> List<Shade> {
+  parallel.map(painting.large, stroke => large_average(half, stroke, painting.scale))
+}
+
+simd fn large_average(half: Plane, stroke: Stroke, scale: Scale) -> Shade {
+  half.average<32>(stroke, stroke.source else return 0, scale)
+}
+
+// Gives `paint` each of a band's copies, and its source's average if that's known. It fetches each
+// source while the one before is being painted.
+inline fn each_copy(
+  painting: Painting,
+  band: Band,
+  half: Plane,
+  averages: [Shade],
+  paint: fn(Stroke, Source, Shade?),
+) {
+  for i in 0..band.copies.size + band.large.size {
+    if band.copies.get(i + 2) is some(later) { half.prefetch(later, painting.scale) }
+    (stroke, average): (Stroke, Shade?) = if i < band.copies.size {
+      (band.copies[i], none)
+    } else {
+      number = band.large[i - band.copies.size]
+      (painting.large[number], some(averages[number]))
+    }
+
+    if stroke.source is some(source) { paint(stroke, source, average) }
+  }
+}
+
+simd fn paint_copies(
+  painting: Painting,
+  band: Band,
+  half: Plane,
+  averages: [Shade],
+  rows: Rows,
+  edit shades: [Shade],
+) {
+  scale = painting.scale
+  each_copy(painting, band, half, averages, (stroke, source, average) => {
+    side = stroke.square.side() * scale
+    if side <= 8 {
+      paint_shrunk<8>(
+        half,
+        stroke,
+        source,
+        half.average<8>(stroke, source, scale),
+        scale,
+        rows,
+        edit shades,
+      )
+    } else if side <= 16 {
+      paint_shrunk<16>(
+        half,
+        stroke,
+        source,
+        half.average<16>(stroke, source, scale),
+        scale,
+        rows,
+        edit shades,
+      )
+    } else {
+      from = average else half.average<32>(stroke, source, scale)
+      paint_shrunk<32>(half, stroke, source, from, scale, rows, edit shades)
     }
   })
-
-  Picture { width: painter.width, height: painter.height, pixels }
 }
 
-inline fn Painter.patch(self, piece: Piece) -> Patch? {
-  likeness = try piece.likeness
-  source_patch(@picture.frame, piece.square, likeness.source, likeness.turn, @scale)
-}
-
-// The average of each piece's source. A flat piece has none, and its entry is never read.
-fn Painter.source_averages(self, half: Plane) -> List<Shade> {
-  parallel.map(@picture.pieces, piece => half.average(@patch(piece) else return u16(0)))
-}
-
-simd fn Painter.paint_band(self, number: Int, half: Plane, averages: [Shade]) -> Plane {
-  band_top = number * band_rows
-  var band = Plane.filled(@width, min(band_rows, @height - band_top), 0)
-  for index in @bands[number] {
-    piece = @picture.pieces[index]
-    (across, down) = @picture.frame.visible(piece.square)
-    (left, top, width) = (piece.square.x * @scale, piece.square.y * @scale, across * @scale)
-    (from, to, patch) = (averages[index], piece.average(@picture.precision), @patch(piece))
-
-    for y in max(top, band_top)..min(top + down * @scale, band_top + band_rows) {
-      start = (y - band_top) * @width + left
-      edit row = band.shades[start..start + width]
-      if patch is some(source) and piece.likeness is some(likeness) {
-        half.each_turned(source, y - top, row.size, (x, shade) => {
-          row[x] = map_shade(shade, from, likeness.contrast, to)
-        })
-      } else {
-        row.fill(to)
-      }
+simd fn paint_result(
+  painting: Painting,
+  band: Band,
+  half: Plane,
+  averages: [Shade],
+  rows: Rows,
+  edit grays: [u8],
+) {
+  scale = painting.scale
+  large_flats = band.large.map(number => painting.large[number]).filter(each => each.source is none)
+  for strokes in [band.flats[..], large_flats] {
+    for stroke in strokes {
+      paint_flat<u8, 32>(stroke.area(scale), gray_of(stroke.shade), rows, edit grays)
     }
   }
 
-  band
+  each_copy(painting, band, half, averages, (stroke, source, average) => {
+    side = stroke.square.side() * scale
+    if side <= 16 {
+      paint_grays<16>(
+        half,
+        stroke,
+        source,
+        half.average<16>(stroke, source, scale),
+        scale,
+        rows,
+        edit grays,
+      )
+    } else {
+      from = average else half.average<32>(stroke, source, scale)
+      paint_grays<32>(half, stroke, source, from, scale, rows, edit grays)
+    }
+  })
+}
+
+fn progress_of(before: Plane, after: Plane) -> Progress {
+  runs = List.filled_by(before.shades.size.ceil_div(run_size), i => i)
+  moved = parallel.find_where(
+    runs,
+    i => largest_change(
+      before.shades.chunk_up_to(i, run_size),
+      after.shades.chunk_up_to(i, run_size),
+    ) > tolerance,
+  )
+  if moved is none { :settled } else { :changing }
 }
 
 simd fn largest_change(before: [Shade], after: [Shade]) -> u16 {

@@ -1,8 +1,10 @@
+import ./plain_decoder
 import ./samples { SmallSide, random_collage }
 import ./squares { Frame, Square }
+import ./strokes { TooLarge }
 
 // The decoder in the plainest terms, a pixel at a time and in floating point.
-fn plain_decode(picture: Collage, scale: Int) -> List<F64> {
+fn float_decode(picture: Collage, scale: Int) -> List<F64> {
   (width, height) = (picture.frame.width * scale, picture.frame.height * scale)
   var grays = List.filled(width * height, 128.0)
   for _ in 0..32 {
@@ -21,9 +23,10 @@ fn plain_decode(picture: Collage, scale: Int) -> List<F64> {
 
 fn expect_plain_result(picture: Collage, scale: Int) {
   decoded = decode(picture, scale)
+  expect decoded == plain_decoder.decode(picture, scale)
   expect decoded.width == picture.frame.width * scale
   expect decoded.height == picture.frame.height * scale
-  for i, gray in plain_decode(picture, scale) { expect (F64(decoded.pixels[i]) - gray).abs() < 1.0 }
+  for i, gray in float_decode(picture, scale) { expect (F64(decoded.pixels[i]) - gray).abs() < 1.0 }
 }
 
 test "it matches the plain decoder" (width: SmallSide, height: SmallSide, seed: u16) {
@@ -34,8 +37,14 @@ test "it matches the plain decoder when enlarging, over several bands" {
   expect_plain_result(random_collage(Frame { width: 19, height: 45 }, u16(each(0..8))), each(2, 3))
 }
 
+test "it makes the plain decoder's pixels, with squares of several tiles and bands" {
+  (width, height, scale) = each((261, 277, 1), (133, 141, 2), (70, 67, 3), (9, 11, 37))
+  picture = random_collage(Frame { width, height }, u16(each(0..3)))
+  expect decode(picture, scale) == plain_decoder.decode(picture, scale)
+}
+
 test "a flat square is its brightness all over" {
-  piece = Piece { square: Square { x: 0, y: 0, level: 2 }, brightness: 21, likeness: none }
+  piece = collage.Piece { square: Square { x: 0, y: 0, level: 2 }, brightness: 21, likeness: none }
   picture = Collage.new(Frame { width: 3, height: 1 }, 5, [piece])
   expect decode(picture, 1).pixels == [85, 85, 85]
   expect decode(picture, 5) == Picture { width: 15, height: 5, pixels: List.filled(75, u8(85)) }
@@ -47,12 +56,22 @@ test "an enlargement that no list could hold is refused" {
 }
 
 test "the rounds end even if the picture never settles, and early if it does" {
-  (change, expected) = each((tolerance + 1, 31), (tolerance, 1))
+  (progress, expected) = each((Progress.changing, 31), (Progress.settled, 1))
   var rounds = 0
   repeat_until_settled(() => {
     rounds += 1
-    u16(change)
+    progress
   })
 
   expect rounds == expected
+}
+
+test "a picture has settled if no shade moved by more than the tolerance" {
+  before = Plane.new(3000, 9)
+  var after = copy before
+  at = each(0, 20_000, before.shades.size - 1)
+  after.shades[at] = tolerance
+  expect progress_of(before, after) == :settled and progress_of(after, before) == :settled
+  after.shades[at] = tolerance + 1
+  expect progress_of(before, after) == :changing and progress_of(after, before) == :changing
 }

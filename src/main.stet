@@ -3,7 +3,7 @@ import cli
 import io
 import settings
 import system
-import ./decoder { Scale }
+import ./decoder
 import ./encoder
 import ./fractal_file
 import ./pgm
@@ -11,6 +11,7 @@ import ./plan
 import ./search { Effort }
 import ./seams
 import ./squares { max_side }
+import ./strokes { Scale }
 
 // Codes gray photographs as shrunken copies of their own parts. A file named - is standard input or
 // output.

@@ -3,7 +3,7 @@
 import ./collage { Contrast, Likeness, Shade, Turn, shades_per_gray }
 import ./fitting { Match }
 import ./pgm { Picture }
-import ./planes { Patch, Plane, source_patch }
+import ./plain_planes { Patch, Plane, source_patch }
 import ./squares { Frame, Sources, Square }
 
 // The photograph that's being encoded, at full and at half size.

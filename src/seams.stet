@@ -1,8 +1,8 @@
 // Softens the seams between squares in a decoded picture, where a small step in brightness catches
 // the eye. Each square bends its own edges toward its neighbors', and the detail in it is kept.
 import ./collage { Collage }
-import ./decoder { Scale }
 import ./pgm { Picture }
+import ./strokes { Scale }
 
 pub fn soften(decoded: Picture, coded: Collage, scale: Scale) -> Picture {
   require decoded.width == coded.frame.width * scale, decoded.height == coded.frame.height * scale

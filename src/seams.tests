@@ -1,4 +1,5 @@
 import ./collage { Piece }
+import ./decoder
 import ./samples { SmallSide, random_collage }
 import ./squares { Frame, Square }
 

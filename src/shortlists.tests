@@ -3,7 +3,7 @@ import ./collage { Turn }
 import ./patterns { pattern_of }
 import ./pgm { Picture }
 import ./plain_search
-import ./planes { Patch }
+import ./plain_planes { Patch }
 import ./samples { photo_of, scene, tiling }
 import ./squares { Square }
 

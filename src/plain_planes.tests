@@ -1,4 +1,4 @@
-// Pictures of shades, and the shrinking and turning that the encoder and the decoder both do.
+// Pictures of shades, and the shrinking and turning that the plain search and decoder both do.
 import ./collage { Shade, Turn }
 import ./squares { Frame, Square }
 
@@ -8,14 +8,14 @@ pub fn Plane.filled(width: Size, height: Size, shade: Shade) -> Plane {
   Plane { width, height, shades: List.filled(width * height, shade) }
 }
 
-pub inline fn Plane.row(self, x: Int, y: Int, width: Int) -> [Shade] {
+pub fn Plane.row(self, x: Int, y: Int, width: Int) -> [Shade] {
   start = y * @width + x
   @shades[start..start + width]
 }
 
 // Averages each 2 by 2 block into one shade. An odd last row or column is left out, since no source
 // reaches it.
-pub simd fn Plane.shrink_into(self, edit half: [Shade]) {
+pub fn Plane.shrink_into(self, edit half: [Shade]) {
   width = @width / 2
   for y in 0..@height / 2 {
     (upper, lower) = (@row(0, 2 * y, 2 * width), @row(0, 2 * y + 1, 2 * width))
@@ -39,7 +39,7 @@ pub fn source_patch(frame: Frame, square: Square, source: Size, turn: Turn, scal
   Patch { x: x * scale, y: y * scale, width: width * scale, height: height * scale, turn }
 }
 
-pub inline fn Plane.average(self, patch: Patch) -> Shade {
+pub fn Plane.average(self, patch: Patch) -> Shade {
   var total = u64(0)
   for y in patch.y..patch.y + patch.height {
     for shade in @row(patch.x, y, patch.width) { total +%= u64(shade) }
@@ -49,9 +49,8 @@ pub inline fn Plane.average(self, patch: Patch) -> Shade {
   u16((total + count / 2) / count)
 }
 
-// Visits one row of the turned patch, which has `length` shades. Each direction has its own loop,
-// so that the two that run along memory are vectorized.
-pub inline fn Plane.each_turned(self, patch: Patch, row: Int, length: Int, visit: fn(Int, Shade)) {
+// Visits one row of the turned patch, which has `length` shades.
+pub fn Plane.each_turned(self, patch: Patch, row: Int, length: Int, visit: fn(Int, Shade)) {
   Turn { flips_x, flips_y, transposes } = patch.turn
   if transposes {
     x = patch.x + if flips_x { patch.width - 1 - row } else { row }
