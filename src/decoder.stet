@@ -145,7 +145,7 @@ inline fn each_copy(
   }
 }
 
-simd fn paint_copies(
+fn paint_copies(
   painting: Painting,
   band: Band,
   half: Plane,
@@ -157,28 +157,11 @@ simd fn paint_copies(
   each_copy(painting, band, half, averages, (stroke, source, average) => {
     side = stroke.square.side() * scale
     if side <= 8 {
-      paint_shrunk<8>(
-        half,
-        stroke,
-        source,
-        half.average<8>(stroke, source, scale),
-        scale,
-        rows,
-        edit shades,
-      )
+      paint_shrunk<8>(half, stroke, source, average, scale, rows, edit shades)
     } else if side <= 16 {
-      paint_shrunk<16>(
-        half,
-        stroke,
-        source,
-        half.average<16>(stroke, source, scale),
-        scale,
-        rows,
-        edit shades,
-      )
+      paint_shrunk<16>(half, stroke, source, average, scale, rows, edit shades)
     } else {
-      from = average else half.average<32>(stroke, source, scale)
-      paint_shrunk<32>(half, stroke, source, from, scale, rows, edit shades)
+      paint_shrunk<32>(half, stroke, source, average, scale, rows, edit shades)
     }
   })
 }
@@ -200,20 +183,10 @@ simd fn paint_result(
   }
 
   each_copy(painting, band, half, averages, (stroke, source, average) => {
-    side = stroke.square.side() * scale
-    if side <= 16 {
-      paint_grays<16>(
-        half,
-        stroke,
-        source,
-        half.average<16>(stroke, source, scale),
-        scale,
-        rows,
-        edit grays,
-      )
+    if stroke.square.side() * scale <= 16 {
+      paint_grays<16>(half, stroke, source, average, scale, rows, edit grays)
     } else {
-      from = average else half.average<32>(stroke, source, scale)
-      paint_grays<32>(half, stroke, source, from, scale, rows, edit grays)
+      paint_grays<32>(half, stroke, source, average, scale, rows, edit grays)
     }
   })
 }

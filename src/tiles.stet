@@ -151,6 +151,9 @@ inline fn write_tile<T: Plain, n>(
   next: fn() -> [T; n],
 ) {
   var at = start
+
+  // The strokes to the right are coming soon.
+  for y in 0..min(height, n) { out.prefetch(start +% y *% stride +% (4 * n)) }
   if transposes {
     var columns = [[blank; n]; n], rows = [[blank; n]; n]
     for x in 0..min(width, n) { columns[x] = next() }
@@ -177,17 +180,18 @@ pub inline fn shrunk_area(stroke: Stroke, scale: Scale) -> Area {
   Area { left: left / 2, top: top / 2, right: right / 2, bottom: bottom / 2 }
 }
 
-// Paints a copy at half size. `from` is its source's average.
-pub inline fn paint_shrunk<n>(
+// Paints a copy at half size. `average` is its source's, if that's already known.
+pub simd fn paint_shrunk<n>(
   half: Plane,
   stroke: Stroke,
   source: Source,
-  from: Shade,
+  average: Shade?,
   scale: Scale,
   rows: Rows,
   edit out: [Shade],
 ) {
   area = shrunk_area(stroke, scale)
+  from = average else half.average<n>(stroke, source, scale)
   bottom = min(area.bottom, rows.bottom)
   for y in max(area.top, rows.top)..bottom by n / 2 {
     for x in area.left..area.right by n / 2 {
@@ -209,16 +213,17 @@ pub inline fn paint_shrunk<n>(
 }
 
 // Paints a copy at full size.
-pub inline fn paint_grays<n>(
+pub simd fn paint_grays<n>(
   half: Plane,
   stroke: Stroke,
   source: Source,
-  from: Shade,
+  average: Shade?,
   scale: Scale,
   rows: Rows,
   edit out: [u8],
 ) {
   area = stroke.area(scale)
+  from = average else half.average<n>(stroke, source, scale)
   bottom = min(area.bottom, rows.bottom)
   for y in max(area.top, rows.top)..bottom by n {
     for x in area.left..area.right by n {
