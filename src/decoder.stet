@@ -5,7 +5,7 @@
 // contrast.
 import parallel
 import ./collage { Collage, Shade, shades_per_gray }
-import ./pgm { Picture }
+import ./seams { Seams, soften }
 import ./strokes { Band, Painting, Scale, Source, Stroke }
 import ./tiles { Plane, Rows, gray_of, margin, paint_flat, paint_grays, paint_shrunk, shrunk_area }
 
@@ -18,20 +18,68 @@ const tolerance = shades_per_gray / 8
 // The last two rounds are compared in runs of this many shades.
 const run_size = 1 << 14
 
-pub fn decode(picture: Collage, scale: Scale) -> Picture {
+// The result is handed over in batches of about this many pixels, but of at least `least_batch`
+// bands, so that each core has one.
+const batch_size = 1 << 20
+const least_batch = 4
+
+// A picture that has settled. Its last round is painted as it's handed over, so that it's never
+// all in memory. `averages` are those of the large strokes' sources.
+pub type Decoded { pub readonly painting: Painting, half: Plane, averages: List<Shade> }
+
+pub fn decode(take picture: Collage, scale: Scale) -> Decoded {
   painting = Painting.new(picture, scale)
+  _ = take picture
   half = settle(painting)
   averages = large_averages(painting, half)
-  (width, band_rows) = (painting.width, painting.band_rows())
-  var pixels = List.filled(width * painting.height, u8(0))
-  pixels.parallel_chunks(band_rows * width, (start, edit grays) => {
-    rows = Rows { top: start / width, bottom: (start + grays.size) / width, stride: width }
-    var band = List.filled(grays.size + 2 * margin, u8(0))
-    paint_result(painting, painting.bands[rows.top / band_rows], half, averages, rows, edit band)
-    grays.copy_from(band[margin..][..grays.size])
+  Decoded { painting, half, averages }
+}
+
+// Passes the pixels to `add`, in order, some rows at a time.
+pub fn Decoded.hand_over<E>(self, is_smooth: Bool, add: fn([u8]) fails E) {
+  seams = if is_smooth { some(@seams()) } else { none }
+  count = @painting.bands.size
+  batch = max(batch_size / (@painting.width * @painting.band_rows()), least_batch)
+  var canvases = List.filled(min(batch, count), Canvas {})
+  for first in 0..count by batch {
+    canvases.truncate(count - first)
+    canvases.parallel_each((i, edit canvas) => @paint_band(first + i, seams, edit canvas))
+    for canvas in canvases { add(canvas.grays[margin..canvas.grays.size - margin]) }
+  }
+}
+
+// A band's pixels, with a margin at each end, and room for them as they were before softening.
+type Canvas { grays: List<u8> = [], before: List<u8> = [] }
+
+fn Decoded.paint_band(self, number: Int, seams: Seams?, edit canvas: Canvas) {
+  top = number * @painting.band_rows()
+  rows = Rows {
+    top,
+    bottom: min(top + @painting.band_rows(), @painting.height),
+    stride: @painting.width,
+  }
+
+  size = (rows.bottom - top) * rows.stride + 2 * margin
+  canvas.grays.grow_to(size, 0)
+  canvas.grays.truncate(size)
+  @paint_rows(rows, edit canvas.grays)
+  if seams is some(found) {
+    canvas.before.clear()
+    canvas.before.extend(canvas.grays)
+    soften(@painting, found, rows, canvas.before, edit canvas.grays)
+  }
+}
+
+fn Decoded.seams(self) -> Seams {
+  (width, band_rows) = (@painting.width, @painting.band_rows())
+  rows = parallel.filled_by(2 * (@painting.bands.size - 1), i => {
+    top = (i / 2 + 1) * band_rows - 1 + i % 2
+    var grays = List.filled(width + 2 * margin, u8(0))
+    @paint_rows(Rows { top, bottom: top + 1, stride: width }, edit grays)
+    grays
   })
 
-  Picture { width, height: painting.height, pixels }
+  Seams { rows }
 }
 
 // A mapping only reads the picture at half size, so that's all that is kept between rounds.
@@ -166,15 +214,10 @@ fn paint_copies(
   })
 }
 
-simd fn paint_result(
-  painting: Painting,
-  band: Band,
-  half: Plane,
-  averages: [Shade],
-  rows: Rows,
-  edit grays: [u8],
-) {
-  scale = painting.scale
+// The rows have to be in one band.
+simd fn Decoded.paint_rows(self, rows: Rows, edit grays: [u8]) {
+  (painting, half, scale) = (@painting, @half, @painting.scale)
+  band = painting.bands[rows.top / painting.band_rows()]
   large_flats = band.large.map(number => painting.large[number]).filter(each => each.source is none)
   for strokes in [band.flats[..], large_flats] {
     for stroke in strokes {
@@ -182,13 +225,19 @@ simd fn paint_result(
     }
   }
 
-  each_copy(painting, band, half, averages, (stroke, source, average) => {
-    if stroke.square.side() * scale <= 16 {
-      paint_grays<16>(half, stroke, source, average, scale, rows, edit grays)
-    } else {
-      paint_grays<32>(half, stroke, source, average, scale, rows, edit grays)
-    }
-  })
+  each_copy(
+    painting,
+    Band { copies: band.copies.filter(each => rows.meets(each.area(scale))), large: band.large },
+    half,
+    @averages,
+    (stroke, source, average) => {
+      if stroke.square.side() * scale <= 16 {
+        paint_grays<16>(half, stroke, source, average, scale, rows, edit grays)
+      } else {
+        paint_grays<32>(half, stroke, source, average, scale, rows, edit grays)
+      }
+    },
+  )
 }
 
 fn progress_of(before: Plane, after: Plane) -> Progress {

@@ -1,5 +1,6 @@
+import ./pgm { Picture }
 import ./plain_decoder
-import ./samples { SmallSide, random_collage }
+import ./samples { SmallSide, picture_of, random_collage }
 import ./squares { Frame, Square }
 import ./strokes { TooLarge }
 
@@ -22,7 +23,7 @@ fn float_decode(picture: Collage, scale: Int) -> List<F64> {
 }
 
 fn expect_plain_result(picture: Collage, scale: Int) {
-  decoded = decode(picture, scale)
+  decoded = picture_of(picture, scale)
   expect decoded == plain_decoder.decode(picture, scale)
   expect decoded.width == picture.frame.width * scale
   expect decoded.height == picture.frame.height * scale
@@ -40,14 +41,19 @@ test "it matches the plain decoder when enlarging, over several bands" {
 test "it makes the plain decoder's pixels, with squares of several tiles and bands" {
   (width, height, scale) = each((261, 277, 1), (133, 141, 2), (70, 67, 3), (9, 11, 37))
   picture = random_collage(Frame { width, height }, u16(each(0..3)))
-  expect decode(picture, scale) == plain_decoder.decode(picture, scale)
+  expect picture_of(picture, scale) == plain_decoder.decode(picture, scale)
+}
+
+test "a picture of several batches is handed over whole, and in order" {
+  picture = random_collage(Frame { width: 23, height: 41 }, 2)
+  expect picture_of(picture, 50) == plain_decoder.decode(picture, 50)
 }
 
 test "a flat square is its brightness all over" {
   piece = collage.Piece { square: Square { x: 0, y: 0, level: 2 }, brightness: 21, likeness: none }
   picture = Collage.new(Frame { width: 3, height: 1 }, 5, [piece])
-  expect decode(picture, 1).pixels == [85, 85, 85]
-  expect decode(picture, 5) == Picture { width: 15, height: 5, pixels: List.filled(75, u8(85)) }
+  expect picture_of(picture, 1).pixels == [85, 85, 85]
+  expect picture_of(picture, 5) == Picture { width: 15, height: 5, pixels: List.filled(75, u8(85)) }
 }
 
 test "an enlargement that no list could hold is refused" {

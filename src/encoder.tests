@@ -1,9 +1,8 @@
-import ./decoder
 import ./plain_encoder
-import ./samples { SmallSide, scene, tiling }
+import ./samples { SmallSide, picture_of, scene, tiling }
 
 fn round_trip(picture: Picture, budget: Int) -> Picture {
-  decoder.decode(fractal_file.read(encode(picture, budget, 5)), 1)
+  picture_of(fractal_file.read(encode(picture, budget, 5)), 1)
 }
 
 fn mean_squared_error(a: Picture, b: Picture) -> F64 {
@@ -23,7 +22,7 @@ test "any picture is coded within its budget, and decodes to its own size" (
   file = encode(Picture { width, height, pixels }, budget, 1)
   expect file.size <= budget
 
-  decoded = decoder.decode(fractal_file.read(file), 1)
+  decoded = picture_of(fractal_file.read(file), 1)
   expect decoded.width == width and decoded.height == height
 }
 

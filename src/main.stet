@@ -9,7 +9,6 @@ import ./fractal_file
 import ./pgm
 import ./plan
 import ./search { Effort }
-import ./seams
 import ./squares { max_side }
 import ./strokes { Scale }
 
@@ -63,18 +62,20 @@ fn encode_file(input: cli.FileOrDash, out: cli.FileOrDash, options: Encode) {
     })
   }
 
-  write_output(out, "", file)
+  write_output(out, add => add(file))
 }
 
 fn decode_file(input: cli.FileOrDash, out: cli.FileOrDash, options: Decode) {
   bytes = read_input(input, out)
   coded = fractal_file.read(bytes) catch problem { fail refused(input, problem.message) }
-  var picture = decoder.decode(coded, options.scale) catch _ {
+  decoded = decoder.decode(coded, options.scale) catch _ {
     fail refused(input, "at that scale, the picture is too large to hold")
   }
 
-  if options.smooth { picture = seams.soften(picture, coded, options.scale) }
-  write_output(out, pgm.header(picture), picture.pixels)
+  write_output(out, add => {
+    add(pgm.header(decoded.painting.width, decoded.painting.height))
+    decoded.hand_over(options.smooth, add)
+  })
 }
 
 // Coding loses detail, so an output that would replace the input is refused before any work.
@@ -94,13 +95,8 @@ fn read_input(input: cli.FileOrDash, out: cli.FileOrDash) -> List<u8> {
   }
 }
 
-fn write_output(out: cli.FileOrDash, header: [u8], body: [u8]) {
-  io.save_or_print(out.path(), add => {
-    add(header)
-    add(body)
-  }) catch e {
-    fail Failure { exit_code: 3, message: "{e}" }
-  }
+fn write_output(out: cli.FileOrDash, fill: fn(fn([u8]) fails io.Error) fails io.Error) {
+  io.save_or_print(out.path(), fill) catch e { fail Failure { exit_code: 3, message: "{e}" } }
 }
 
 fn main() -> u8 {

@@ -8,7 +8,7 @@ import ./samples
 fn with_tool(steps: fn()) {
   scenarios.run(main, autostart: false, files: [("flat.pgm", "P5 2 1 255 aa")], () => {
     photo = samples.scene(24, 18, 1)
-    write_file("photo.pgm", concat([pgm.header(photo), photo.pixels]))
+    write_file("photo.pgm", concat([pgm.header(photo.width, photo.height), photo.pixels]))
     steps()
   })
 }

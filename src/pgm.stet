@@ -65,7 +65,7 @@ pub fn parse(file: [u8]) -> Picture {
 }
 
 // A binary PGM is this header and then the pixels.
-pub fn header(picture: Picture) -> Text { "P5\n{picture.width} {picture.height}\n255\n" }
+pub fn header(width: Size, height: Size) -> Text { "P5\n{width} {height}\n255\n" }
 
 fn to_gray(sample: Size, white: White) -> u8 {
   if sample > white { fail Problem.bad_pixel }

@@ -1,7 +1,7 @@
 test "a picture that's written reads back the same" (first: u8, others: List<u8>) {
   pixels = [first] + others + others + [first]
   picture = Picture { width: others.size + 1, height: 2, pixels }
-  expect parse(concat([header(picture), pixels])) == picture
+  expect parse(concat([header(picture.width, picture.height), pixels])) == picture
 }
 
 test "comments and blanks may come anywhere in a header" {

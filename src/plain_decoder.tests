@@ -47,3 +47,57 @@ fn paint(picture: Collage, scale: Int, half: Plane) -> Plane {
 
   full
 }
+
+pub fn soften(decoded: Picture, coded: Collage, scale: Int) -> Picture {
+  require decoded.width == coded.frame.width * scale, decoded.height == coded.frame.height * scale
+
+  var pixels = copy decoded.pixels
+  width = decoded.width
+  for piece in coded.pieces {
+    // The smallest squares are all edge, and are only used where the detail is sharp.
+    if piece.square.level == 1 { continue }
+    (across, down) = coded.frame.visible(piece.square)
+    (left, top) = (piece.square.x * scale, piece.square.y * scale)
+    (right, bottom) = (left + across * scale, top + down * scale)
+
+    // A file with coarse brightness had a tight budget, and so has larger errors. They're about the
+    // same in total for every square, and so are smaller for each pixel of a large one.
+    limit = F32(4 * (255 >> coded.precision)) / F32(piece.square.side())
+    reach = piece.square.side() / 4 * scale
+    for y in top..bottom {
+      ramp = Ramp { limit, length: min(reach, right - left) }
+      if left > 0 { ramp.bend(edit pixels, decoded.pixels, y * width + left, 1) }
+      if right < width {
+        ramp.bend(edit pixels, decoded.pixels, y * width + right - 1, -1)
+      }
+    }
+
+    for x in left..right {
+      ramp = Ramp { limit, length: min(reach, bottom - top) }
+      if top > 0 {
+        ramp.bend(edit pixels, decoded.pixels, top * width + x, width)
+      }
+
+      if bottom < decoded.height {
+        ramp.bend(edit pixels, decoded.pixels, (bottom - 1) * width + x, -width)
+      }
+    }
+  }
+
+  Picture { width, height: decoded.height, pixels }
+}
+
+// A step of more than `limit` gray levels is taken to be mostly a real edge in the photograph.
+data Ramp { limit: F32, length: Int }
+
+// `edge` is a square's pixel beside a seam, and adding `inward` moves away from the seam. Nearly
+// half of the step across the seam is made up on this side, fading to nothing over the ramp's
+// length.
+fn Ramp.bend(self, edit pixels: [u8], before: [u8], edge: Int, inward: Int) {
+  step = (F32(before[edge - inward]) - F32(before[edge])).clamp(-@limit, @limit)
+  for i in 0..@length {
+    share = F32(@length - i) / F32(2 * @length + 2)
+    edit pixel = pixels[edge + i * inward]
+    pixel = u8((F32(pixel) + step * share + 0.5).to_int_clamped(0, 255))
+  }
+}

@@ -1,6 +1,7 @@
 // Made-up inputs, and a plain version of a mapping, which several modules' tests share.
 import random
 import ./collage { Collage, Likeness, Piece, Precision, Turn, brightness_bits }
+import ./decoder
 import ./pgm { Picture }
 import ./photos { Photo }
 import ./squares { Frame, Square }
@@ -73,6 +74,14 @@ pub fn tiling(width: Int, height: Int, seed: u16) -> Picture {
     List.filled_by(width * height, i => design[i / width % down * across + i % width % across])
   for _ in 0..pixels.size / 50 { pixels[rng.below(pixels.size)] = 128 }
   Picture { width, height, pixels }
+}
+
+// All of a collage's pixels, from the real decoder.
+pub fn picture_of(coded: Collage, scale: Int, is_smooth: Bool = false) -> Picture {
+  decoded = decoder.decode(coded, scale)
+  var pixels = List<u8>()
+  decoded.hand_over(is_smooth, grays => pixels.extend(grays))
+  Picture { width: decoded.painting.width, height: decoded.painting.height, pixels }
 }
 
 pub fn photo_of(picture: Picture) -> Photo {

@@ -1,6 +1,6 @@
-import ./collage { Piece }
-import ./decoder
-import ./samples { SmallSide, random_collage }
+import ./collage { Collage, Piece }
+import ./plain_decoder
+import ./samples { SmallSide, picture_of, random_collage }
 import ./squares { Frame, Square }
 
 // Two flat squares side by side, of which only one row is in the picture.
@@ -11,7 +11,7 @@ fn softened_pair(left: u8, right: u8) -> List<u8> {
   ]
 
   coded = Collage.new(Frame { width: 16, height: 1 }, 2, pieces)
-  soften(decoder.decode(coded, 1), coded, 1).pixels
+  picture_of(coded, 1, true).pixels
 }
 
 test "a small step becomes a ramp, and a real edge stays sharp" {
@@ -27,8 +27,16 @@ test "any collage can be softened, and one with exact brightness is left alone" 
   is_enlarged: Bool,
 ) {
   (coded, scale) = (random_collage(Frame { width, height }, seed), 1 + Int(is_enlarged))
-  decoded = decoder.decode(coded, scale)
-  softened = soften(decoded, coded, scale)
+  decoded = picture_of(coded, scale)
+  softened = picture_of(coded, scale, true)
+  expect softened == plain_decoder.soften(decoded, coded, scale)
   expect softened.width == decoded.width and softened.height == decoded.height
   if coded.precision == 8 { expect softened == decoded }
+}
+
+test "it's softened as the plain decoder does, with long ramps and across bands" {
+  (width, height, scale) = each((261, 277, 1), (133, 141, 2), (70, 67, 3), (9, 11, 37))
+  coded = random_collage(Frame { width, height }, u16(each(0..3)))
+  expect picture_of(coded, scale, true)
+    == plain_decoder.soften(picture_of(coded, scale), coded, scale)
 }

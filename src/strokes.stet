@@ -23,6 +23,7 @@ pub data Painting {
   width: Size,
   height: Size,
   scale: Scale,
+  precision: Precision,
   band_level: Size,
   bands: List<Band>,
   large: List<Stroke>,
@@ -56,7 +57,7 @@ pub fn Painting.new(picture: Collage, scale: Scale) -> Painting {
     }
   }
 
-  Painting { width, height, scale, band_level, bands, large }
+  Painting { width, height, scale, precision: picture.precision, band_level, bands, large }
 }
 
 fn stroke_of(piece: Piece, frame: Frame, precision: Precision) -> Stroke {

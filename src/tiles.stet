@@ -21,6 +21,8 @@ pub fn Plane.new(width: Size, height: Size) -> Plane {
 // `margin + (y - top) * stride + x`.
 pub data Rows { top: Int, bottom: Int, stride: Size }
 
+pub inline fn Rows.meets(self, area: Area) -> Bool { (area.top < @bottom) & (area.bottom > @top) }
+
 // The part of the half-size picture that lands on the visible part of a stroke.
 inline fn source_area(stroke: Stroke, source: Source, scale: Scale) -> Area {
   (across, down) = if source.turn.transposes {
