@@ -1,5 +1,6 @@
 // The command. This is the only module that reads or writes anything.
 import cli
+import cores
 import io
 import settings
 import system
@@ -66,6 +67,7 @@ fn encode_file(input: cli.FileOrDash, out: cli.FileOrDash, options: Encode) {
 }
 
 fn decode_file(input: cli.FileOrDash, out: cli.FileOrDash, options: Decode) {
+  cores.use_huge_pages()  // The sources are scattered all over the picture.
   bytes = read_input(input, out)
   coded = fractal_file.read(bytes) catch problem { fail refused(input, problem.message) }
   decoded = decoder.decode(coded, options.scale) catch _ {

@@ -105,7 +105,12 @@ simd fn add_tiles<n>(
   (width, height) = photo.frame.visible(square)
   stride = photo.frame.width / 2
   var turned = [[[i16(0); lanes]; n * n / lanes]; 8]
+  var starts = List.filled(candidates.size, 0)
+  ahead = max(32 / n, 1)
   for x in 0..width by n {
+    for i, candidate in candidates { starts[i] = tile_start(photo, square, candidate, x, y, n) }
+    for start in starts.first_items(ahead) { prefetch_tile<n>(photo.half, start, stride) }
+
     is_whole = x + n <= width and y + n <= height
     if is_whole {
       start = (square.y + y) * photo.frame.width + square.x + x
@@ -128,8 +133,8 @@ simd fn add_tiles<n>(
 
     turn_every_way<n>(edit turned)
     for i, candidate in candidates {
-      start = tile_start(photo, square, candidate, x, y, n)
-      source = photo.half[start..start + (n - 1) * stride + n]
+      if i + ahead < starts.size { prefetch_tile<n>(photo.half, starts[i + ahead], stride) }
+      source = photo.half[starts[i]..][..(n - 1) * stride + n]
       overlays[i].add(
         if is_whole {
           overlay_tile<n>(source, stride, turned[candidate.turn], false)
@@ -138,6 +143,13 @@ simd fn add_tiles<n>(
         }
       )
     }
+  }
+}
+
+inline fn prefetch_tile<n>(half: [i16], start: Int, stride: Int) {
+  for row in 0..n {
+    half.prefetch(start +% row *% stride)
+    if n > 8 { half.prefetch(start +% row *% stride +% (n - 1)) }
   }
 }
 

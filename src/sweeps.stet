@@ -66,7 +66,8 @@ pub fn sweep(catalog: Catalog, wanted: [Pattern], length: Length) -> List<Conten
   }
 
   var found = List<Contenders?>()
-  for edit each in sweeps { found.push(each.contenders(catalog)) }
+  for edit each in sweeps { each.finish(catalog) }
+  for each in sweeps { found.push(each.contenders(catalog)) }
   found
 }
 
@@ -209,9 +210,16 @@ inline fn Sweep.drop_beaten(edit self) {
   if count > most_contenders { @has_given_up = true }
 }
 
-simd fn Sweep.contenders(edit self, catalog: Catalog) -> Contenders? {
+// The sources that are left will soon be looked up.
+simd fn Sweep.finish(edit self, catalog: Catalog) {
   @raise_floor()
   @drop_beaten()
+  for block in @blocks {
+    catalog.tiers[block.tier].spots.prefetch(Int(block.number) * lanes)
+  }
+}
+
+simd fn Sweep.contenders(self, catalog: Catalog) -> Contenders? {
   if @has_given_up { return none }
 
   // A place is a lane of one of `blocks`.
