@@ -134,8 +134,14 @@ inline fn Sweep.cover(edit self, tier: Tier, tier_number: u8, which: Int, span: 
   first = Int(span.start) / lanes
   strips = tier.strips[4 * first..4 * Int(span.end).ceil_div(lanes)]
   var reached = u64(0)
-  for block in 0..strips.size / 4 {
-    tier.strengths.prefetch(first + block)
+  for four in 0..strips.size / 16 {
+    part = strips.chunk(four, 16)
+    for block in 0..4 {
+      reached = reached +% reached +% u64(probe.reaches<4>(part, block, bar))
+    }
+  }
+
+  for block in strips.size / 16 * 4..strips.size / 4 {
     reached = reached +% reached +% u64(probe.reaches<4>(strips, block, bar))
   }
 
@@ -152,7 +158,7 @@ inline fn Sweep.cover(edit self, tier: Tier, tier_number: u8, which: Int, span: 
   }
 
   @tops = tops
-  if 2 * @fresh >= @length { @raise_floor() }
+  if @fresh >= @length { @raise_floor() }
   if @blocks.size > most_contenders + stretch { @drop_beaten() }
   true
 }
