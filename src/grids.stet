@@ -1,7 +1,7 @@
 // Works out the patterns of one level's sources. Neighboring sources share their cells, so each
 // cell is averaged once, in a grid that has a point for every source's corner.
 import parallel
-import ./patterns { Patterns, cell_count, lanes }
+import ./patterns { Averages, Patterns, cell_count, lanes }
 import ./photos { Photo, shades_per_sum }
 import ./squares { Level, Sources }
 
@@ -69,54 +69,50 @@ simd fn average_cells(rows: [i16], stride: Size, step: Size, edit averages: [u16
 
 // The patterns of the sixteen sources from this one on. Those past the end of its row are nonsense.
 pub inline fn Grid.patterns_from(self, column: Int, row: Int) -> Patterns {
-  var averages = [[F32(0); lanes]; cell_count]
+  var averages = [[u16(0); lanes]; cell_count]
   for y in 0..4 {
     start = (row + point_of(@level, y)) * @width + column
     for x in 0..4 {
       shades = @shades[start + point_of(@level, x)..][..lanes]
-      for k in 0..lanes { averages[4 * y + x][k] = F32(shades[k]) }
+      for k in 0..lanes { averages[4 * y + x][k] = shades[k] }
     }
   }
 
   Patterns.new(averages)
 }
 
-pub inline fn Grid.patterns_at(self, spots: [Spot]) -> Patterns {
-  require spots.size == lanes
-
-  var averages = [[F32(0); lanes]; cell_count]
-  for y in 0..4 {
-    var runs = [[u16(0); 8]; lanes]
-    for k in 0..lanes {
-      run = @shades[(spots[k].row + point_of(@level, y)) * @width + spots[k].column..][..8]
-      for x in 0..8 { runs[k][x] = run[x] }
-    }
-
-    if @level == 1 {
-      spread(runs, 1, y, edit averages)
-    } else if @level == 2 {
-      spread(runs, 2, y, edit averages)
-    } else {
-      spread(runs, 3, y, edit averages)
-    }
-  }
-
-  Patterns.new(averages)
-}
-
-inline fn spread(
-  runs: [[u16; 8]; lanes],
-  level: Int,
-  y: Int,
-  edit averages: [[F32; lanes]; cell_count],
-) {
-  for x in 0..4 {
-    for k in 0..lanes { averages[4 * y + x][k] = F32(runs[k][point_of(level, x)]) }
+// The cells of each sixteen of the sources.
+pub fn Grid.cells_at(self, spots: [Spot]) -> List<Averages> {
+  match @level {
+    1 => @gather<1>(spots)
+    2 => @gather<2>(spots)
+    else => @gather<3>(spots)
   }
 }
 
-pub inline fn Grid.prefetch(self, spot: Spot) {
-  for y in 0..4 {
-    @shades.prefetch((spot.row + point_of(@level, y)) * @width + spot.column)
+simd fn Grid.gather<level>(self, spots: [Spot]) -> List<Averages> {
+  // A grid has under 2^30 points.
+  starts = spots.map(spot => u32(spot.row) *% u32.wrap(@width) +% u32(spot.column))
+  var blocks = List<Averages>(), averages = [[u16(0); lanes]; cell_count]
+  blocks.reserve(spots.size / lanes)
+  for block in 0..spots.size / lanes {
+    for y in 0..4 {
+      shades = @shades[point_of(level, y) * @width..]
+      for start in starts[(block + 1) * lanes..].first_items(lanes) { shades.prefetch(start) }
+
+      var runs = [[u16(0); 8]; lanes]
+      for k, start in starts.chunk(block, lanes) {
+        run = shades[start..][..8]
+        for x in 0..8 { runs[k][x] = run[x] }
+      }
+
+      for x in 0..4 {
+        for k in 0..lanes { averages[4 * y + x][k] = runs[k][point_of(level, x)] }
+      }
+    }
+
+    blocks.push(averages)
   }
+
+  blocks
 }

@@ -26,8 +26,15 @@ pub const bias = 128
 // A pattern for each lane, with a strip for each row of cells.
 pub data Patterns { strips: [Strip; cells_across], strengths: [F32; lanes] }
 
-// From the average shade of each cell, in each lane.
-pub inline fn Patterns.new(averages: [[F32; lanes]; cell_count]) -> Patterns {
+// The average shade of each cell, in each lane.
+pub type Averages = [[u16; lanes]; cell_count]
+
+pub inline fn Patterns.new(shades: Averages) -> Patterns {
+  var averages = [[F32(0); lanes]; cell_count]
+  for cell in 0..cell_count {
+    for k in 0..lanes { averages[cell][k] = F32(shades[cell][k]) }
+  }
+
   var average = [F32(0); lanes], strengths = [F32(0); lanes], factors = [F32(0); lanes]
   for cell in 0..cell_count {
     for k in 0..lanes { average[k] += averages[cell][k] }
@@ -65,7 +72,7 @@ pub inline fn Patterns.new(averages: [[F32; lanes]; cell_count]) -> Patterns {
 pub simd fn pattern_of(photo: Photo, square: Square) -> Pattern {
   (side, (across, down)) = (square.side(), photo.frame.visible(square))
   cell_side = max(side / cells_across, 1)
-  var averages = [[F32(0); lanes]; cell_count]
+  var averages = [[u16(0); lanes]; cell_count]
   for cell in 0..cell_count {
     x = min(cell % cells_across * side / cells_across, across - 1)
     y = min(cell / cells_across * side / cells_across, down - 1)
@@ -78,7 +85,7 @@ pub simd fn pattern_of(photo: Photo, square: Square) -> Pattern {
     }
 
     count = width * height
-    averages[cell] = [F32((total * shades_per_gray + count / 2) / count); lanes]
+    averages[cell] = [u16((total * shades_per_gray + count / 2) / count); lanes]
   }
 
   Patterns { strips, strengths } = Patterns.new(averages)

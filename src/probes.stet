@@ -2,12 +2,13 @@
 // pattern a copy would account for, from 0 to 1.
 //
 // Functions here take `rows`, the catalog's `depth`, as a constant.
-import ./catalogs { Span, Tier, depth, kept_cells }
+import ./catalogs { Tier, depth, kept_cells }
 import ./collage { Turn, TurnCode }
 import ./patterns {
   Cells, Key, Pattern, Strip, add_products, before_turning, cell_count, key_count, key_of, lanes,
   length, without_bias,
 }
+import ./sorting { Span }
 import ./squares { Level }
 
 // Rounding can make a pattern longer by 2, so no product of two is more than this.

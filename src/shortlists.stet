@@ -3,10 +3,11 @@
 //
 // This is the search that decides ties. It takes the sources in the catalog's order, and that fixes
 // which of equal scores stay on the shortlist, and where.
-import ./catalogs { Catalog, Span, Tier, depth, max_tiers }
+import ./catalogs { Catalog, Tier, depth, max_tiers }
 import ./overlays { Candidate }
 import ./patterns { Pattern, key_of, lanes }
 import ./probes { Probe }
+import ./sorting { Span }
 
 data Scored { candidate: Candidate, score: F32 }
 

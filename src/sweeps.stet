@@ -4,10 +4,11 @@
 // best scores in vectors and not in a heap. And squares with the same windows are swept together,
 // so that each stretch of the catalog is fetched once for all of them.
 import masks
-import ./catalogs { Catalog, Span, Tier }
+import ./catalogs { Catalog, Tier }
 import ./overlays { Candidate }
 import ./patterns { Pattern, key_count, lanes }
 import ./probes { Probe }
+import ./sorting { Span }
 import ./squares { Level }
 
 // The longest shortlist that a sweep can find.
