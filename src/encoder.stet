@@ -22,7 +22,9 @@ pub fn encode(take picture: Picture, budget: Size, effort: Effort) -> List<u8> {
   height = Side.of(picture.height) else fail TooLarge {}
   frame = Frame { width, height }
   var finder = Search.new(Photo.new(frame, picture), effort)
-  fractal_file.write(best_plan(edit finder, budget).collage())
+  best = best_plan(edit finder, budget)
+  _ = take finder
+  fractal_file.write(best.collage())
 }
 
 // The right price is only known once the budget has been spent. So the first plan is made with

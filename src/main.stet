@@ -56,6 +56,7 @@ fn refused(input: cli.FileOrDash, reason: Str) -> Failure {
 fn encode_file(input: cli.FileOrDash, out: cli.FileOrDash, options: Encode) {
   bytes = read_input(input, out)
   picture = pgm.parse(bytes) catch problem { fail refused(input, problem.message) }
+  _ = take bytes
   file = encoder.encode(picture, options.budget.bytes, options.effort) catch e {
     fail refused(input, match e {
       encoder.TooLarge(_) => "a side of it is over {max_side} pixels"

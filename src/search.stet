@@ -27,9 +27,10 @@ pub type Search {
   pub readonly findings: List<Finding>,
 }
 
-// What's kept for one level. Neither part is made until it's needed. For each square in reading
-// order, `first_quarters` has where its quarters are in `findings`, or 0 if they aren't.
-type Layer { catalog: Catalog? = none, first_quarters: List<u32> = [] }
+// What's kept for one level. Nothing is made until it's needed. For each square in reading
+// order, `first_quarters` has where its quarters are in `findings`, or 0 if they aren't. `found`
+// counts the level's squares that have findings.
+type Layer { catalog: Catalog? = none, first_quarters: List<u32> = [], found: Size = 0 }
 
 pub fn Search.new(take photo: Photo, effort: Effort) -> Search {
   root = photo.frame.root()
@@ -49,24 +50,35 @@ fn Search.number_of(self, square: Square) -> Int {
     + (Int(square.x) >> square.level)
 }
 
+fn Search.square_count(self, level: Level) -> Size {
+  @photo.frame.width.ceil_div(1 << level) * @photo.frame.height.ceil_div(1 << level)
+}
+
 pub fn Search.has_catalog(self, level: Level) -> Bool { @layers[level].catalog is not none }
 
 // Finds the quarters of each square. What's found for one never depends on the others.
 //
 // A quarter is left flat without a search if no copy could be worth its bits at this price. So a
 // finding only holds for that price and higher ones.
-pub fn Search.find_quarters(edit self, parents: [Square], price: F64) {
+pub fn Search.find_quarters(edit self, take parents: List<Square>, price: F64) {
+  // Neighbors share rows of the photograph, so they're best read together.
+  parents.sort_by_int(parent => @number_of(parent) * 32 + parent.level)
   var squares = List<Square>()
   for parent in parents {
-    (number, side) = (@number_of(parent), parent.side())
-    count = @photo.frame.width.ceil_div(side) * @photo.frame.height.ceil_div(side)
-    edit firsts = @layers[parent.level].first_quarters
-    if firsts.is_empty() { firsts = List.filled(count, 0) }
-    firsts[number] = u32(@findings.size + squares.size)
+    if @layers[parent.level].first_quarters.is_empty() {
+      @layers[parent.level].first_quarters = List.filled(@square_count(parent.level), 0)
+    }
+
+    number = @number_of(parent)
+    @layers[parent.level].first_quarters[number] = u32(@findings.size + squares.size)
+    @layers[parent.level - 1].found += @photo.frame.quarter_count(parent)
     squares.append(@photo.frame.quarters(parent))
   }
 
   @find(squares, price)
+  for level in 1..@layers.size {
+    if @layers[level].found == @square_count(level) { @layers[level].catalog = none }
+  }
 }
 
 // A square that needs a search. `at` is its place in `findings`.
@@ -74,13 +86,17 @@ data Query { at: u32, level: u8, family: u16, pattern: Pattern }
 
 fn Search.find(edit self, squares: [Square], price: F64) {
   first = @findings.size
-  @findings.append(parallel.map(squares, square => {
-    target = Target.new(@photo, square)
-    Finding { target, best: target.flat() }
-  }))
+  var queries = List<Query>()
+  prepared = parallel.filled_by(squares.size, i => {
+    target = Target.new(@photo, squares[i])
+    (target, @query(target, first + i, price))
+  })
 
-  var queries =
-    parallel.filled_by(squares.size, i => @query(first + i, price)).filter_map(each => each)
+  for (target, query) in take prepared {
+    @findings.push(Finding { target, best: target.flat() })
+    if query is some(needed) { queries.push(needed) }
+  }
+
   for query in queries { @make_catalog(query.level) }
 
   // The longest jobs go first.
@@ -96,8 +112,7 @@ fn Search.find(edit self, squares: [Square], price: F64) {
   }
 }
 
-fn Search.query(self, at: Int, price: F64) -> Query? {
-  target = @findings[at].target
+fn Search.query(self, target: Target, at: Int, price: F64) -> Query? {
   level = target.square.level
   if target.most_gain() <= price * F64(likeness_bits(@photo.frame, level)) { return none }
   pattern = pattern_of(@photo, target.square)
@@ -125,6 +140,7 @@ fn Search.best_matches(self, queries: [Query]) -> List<Match> {
     sweep(catalog, queries.map(query => query.pattern), length)
   }
 
+  for query in queries { @findings.prefetch(query.at) }
   List.filled_by(queries.size, i => {
     target = @findings[queries[i].at].target
     if swept.get(i) is some(some(contenders)) and @clear_winner(target, contenders) is some(best) {
