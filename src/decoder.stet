@@ -19,7 +19,7 @@ const tolerance = shades_per_gray / 8
 const run_size = 1 << 14
 
 // The result is handed over in batches of about this many pixels, but of at least `least_batch`
-// bands, so that each core has one.
+// slices, so that each core has one.
 const batch_size = 1 << 20
 const least_batch = 4
 
@@ -38,31 +38,25 @@ pub fn decode(take picture: Collage, scale: Scale) -> Decoded {
 // Passes the pixels to `add`, in order, some rows at a time.
 pub fn Decoded.hand_over<E>(self, is_smooth: Bool, add: fn([u8]) fails E) {
   seams = if is_smooth { some(@seams()) } else { none }
-  count = @painting.bands.size
-  batch = max(batch_size / (@painting.width * @painting.band_rows()), least_batch)
-  var canvases = List.filled(min(batch, count), Canvas {})
-  for first in 0..count by batch {
-    canvases.truncate(count - first)
-    canvases.parallel_each((i, edit canvas) => @paint_band(first + i, seams, edit canvas))
+  slices = @painting.slices()
+  batch = max(batch_size / (@painting.width * (slices[0].1 - slices[0].0)), least_batch)
+  var canvases = List.filled(min(batch, slices.size), Canvas {})
+  for some_slices in slices.chunks(batch) {
+    canvases.truncate(some_slices.size)
+    canvases.parallel_each((i, edit canvas) => @paint_slice(some_slices[i], seams, edit canvas))
     for canvas in canvases { add(canvas.grays[margin..canvas.grays.size - margin]) }
   }
 }
 
-// A band's pixels, with a margin at each end, and room for them as they were before softening.
+// A slice's pixels, with a margin at each end, and room for them as they were before softening.
 type Canvas { grays: List<u8> = [], before: List<u8> = [] }
 
-fn Decoded.paint_band(self, number: Int, seams: Seams?, edit canvas: Canvas) {
-  top = number * @painting.band_rows()
-  rows = Rows {
-    top,
-    bottom: min(top + @painting.band_rows(), @painting.height),
-    stride: @painting.width,
-  }
-
-  size = (rows.bottom - top) * rows.stride + 2 * margin
+fn Decoded.paint_slice(self, slice: (Int, Int), seams: Seams?, edit canvas: Canvas) {
+  rows = Rows { top: slice.0, bottom: slice.1, stride: @painting.width }
+  size = (rows.bottom - rows.top) * rows.stride + 2 * margin
   canvas.grays.grow_to(size, 0)
   canvas.grays.truncate(size)
-  @paint_rows(rows, edit canvas.grays)
+  @paint_rows(rows, edit canvas.grays[margin..])
   if seams is some(found) {
     canvas.before.clear()
     canvas.before.extend(canvas.grays)
@@ -75,7 +69,7 @@ fn Decoded.seams(self) -> Seams {
   rows = parallel.filled_by(2 * (@painting.bands.size - 1), i => {
     top = (i / 2 + 1) * band_rows - 1 + i % 2
     var grays = List.filled(width + 2 * margin, u8(0))
-    @paint_rows(Rows { top, bottom: top + 1, stride: width }, edit grays)
+    @paint_rows(Rows { top, bottom: top + 1, stride: width }, edit grays[margin..])
     grays
   })
 
@@ -120,7 +114,8 @@ inline fn each_band(
   paint: pure fn(Band, Rows, edit [Shade]),
 ) {
   (stride, band_rows) = (plane.stride, painting.band_rows() / 2)
-  plane.shades.parallel_chunks(band_rows * stride, (start, edit shades) => {
+  edit inside = plane.shades[margin..][..stride * plane.height]
+  inside.parallel_chunks(band_rows * stride, (start, edit shades) => {
     rows = Rows { top: start / stride, bottom: (start + shades.size) / stride, stride }
     paint(painting.bands[rows.top / band_rows], rows, edit shades)
   })
@@ -140,7 +135,7 @@ fn first_round(painting: Painting, edit half: Plane, edit next: Plane) -> Progre
     (band, rows, edit shades) => paint_averages(painting, band, false, rows, edit shades),
   )
   for y in 0..half.height {
-    row = half.shades.chunk(y, half.stride)[margin..half.stride - margin]
+    row = half.shades[margin + y * half.stride..][..half.width]
     if row.any(shade => (Int(shade) - flat_gray).abs() > tolerance) { return :changing }
   }
 

@@ -11,7 +11,7 @@ const lanes = 16
 // The row above and the row below each boundary between bands, from the top, and with margins.
 pub data Seams { rows: List<List<u8>> }
 
-// Softens one band. `before` is a copy of `grays`.
+// Softens one slice. `before` is a copy of `grays`.
 pub simd fn soften(painting: Painting, seams: Seams, rows: Rows, before: [u8], edit grays: [u8]) {
   band = painting.bands[rows.top / painting.band_rows()]
   for strokes in [band.flats[..], band.copies, band.large.map(number => painting.large[number])] {

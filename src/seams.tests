@@ -35,7 +35,7 @@ test "any collage can be softened, and one with exact brightness is left alone" 
 }
 
 test "it's softened as the plain decoder does, with long ramps and across bands" {
-  (width, height, scale) = each((261, 277, 1), (133, 141, 2), (70, 67, 3), (9, 11, 37))
+  (width, height, scale) = each((261, 277, 1), (133, 141, 2), (70, 67, 3), (9, 11, 37), (5, 6, 101))
   coded = random_collage(Frame { width, height }, u16(each(0..3)))
   expect picture_of(coded, scale, true)
     == plain_decoder.soften(picture_of(coded, scale), coded, scale)

@@ -8,7 +8,7 @@ pub type Scale = Int where it >= 1
 // The enlarged picture has more pixels than a list can hold.
 pub type TooLarge {}
 
-// A band has about this many rows of the enlarged picture.
+// A band has up to this many rows of the enlarged picture, unless the smallest square has more.
 const most_band_rows = 96
 
 // `width` and `height` are of the square's visible part, and `shade` is its average.
@@ -17,8 +17,8 @@ pub data Stroke { square: Square, width: u16, height: u16, shade: Shade, source:
 // (x, y) is the top left pixel of a source in the half-size picture, before it's enlarged.
 pub data Source { x: u16, y: u16, turn: Turn, contrast: Contrast }
 
-// A band is as high as a square of `band_level`. So a stroke is either *small*, and lies in one
-// band, or is *large*, and begins and ends where bands do.
+// A band is as high as a square of `band_level`. A stroke that's higher than `most_band_rows` is
+// *large*, and begins and ends where bands do. Any other is *small*, and lies in one band.
 pub data Painting {
   width: Size,
   height: Size,
@@ -44,7 +44,7 @@ pub fn Painting.new(picture: Collage, scale: Scale) -> Painting {
   for piece in picture.pieces {
     stroke = stroke_of(piece, frame, picture.precision)
     first = Int(piece.square.y) >> band_level
-    if piece.square.level > band_level {
+    if piece.square.side() * scale > most_band_rows {
       for edit band in bands[first..][..Int(stroke.height).ceil_div(1 << band_level)] {
         band.large.push(u32(large.size))
       }
@@ -78,6 +78,19 @@ fn stroke_of(piece: Piece, frame: Frame, precision: Precision) -> Stroke {
 
 // How many rows of the enlarged picture a band has, unless it's the last. It's always even.
 pub fn Painting.band_rows(self) -> Size { @scale << @band_level }
+
+// The top and bottom of each *slice*, which is a band, or a part of one that's too high.
+pub fn Painting.slices(self) -> List<(Int, Int)> {
+  var slices = List<(Int, Int)>()
+  for band_top in 0..@height by @band_rows() {
+    bottom = min(band_top + @band_rows(), @height)
+    for top in band_top..bottom by most_band_rows {
+      slices.push((top, min(top + most_band_rows, bottom)))
+    }
+  }
+
+  slices
+}
 
 // The pixels from `left` up to `right`, and from `top` down to `bottom`.
 pub data Area { left: Int, top: Int, right: Int, bottom: Int }

@@ -5,20 +5,20 @@
 import ./collage { Shade, map_shade, shades_per_gray }
 import ./strokes { Area, Scale, Source, Stroke }
 
-// A vector may reach this far past either end of a row, though what's there is never used or
+// A vector may reach this far past either end of a picture, though what's there is never used or
 // changed.
 pub const margin = 32
 
-// The half-size picture. Each row of `stride` shades has a margin at both ends.
-pub data Plane { stride: Size, height: Size, shades: List<Shade> }
+// The half-size picture, between margins. Each row is followed by enough spare shades that a vector
+// can be written anywhere in it without reaching the next.
+pub data Plane { width: Size, height: Size, stride: Size, shades: List<Shade> }
 
 pub fn Plane.new(width: Size, height: Size) -> Plane {
-  stride = width + 2 * margin
-  Plane { stride, height, shades: List.filled(stride * height, 0) }
+  stride = width + margin / 2
+  Plane { width, height, stride, shades: List.filled(stride * height + 2 * margin, 0) }
 }
 
-// Where some rows of a picture are in a slice: pixel (x, y) is at
-// `margin + (y - top) * stride + x`.
+// Where some rows of a picture are in a slice: pixel (x, y) is at `(y - top) * stride + x`.
 pub data Rows { top: Int, bottom: Int, stride: Size }
 
 pub inline fn Rows.meets(self, area: Area) -> Bool { (area.top < @bottom) & (area.bottom > @top) }
@@ -199,7 +199,7 @@ pub simd fn paint_shrunk<n>(
     for x in area.left..area.right by n / 2 {
       var reader =
         Reader.new<n>(half, stroke, source, from, scale, 2 * (x - area.left), 2 * (y - area.top))
-      start = margin + (y - rows.top) * rows.stride + x
+      start = (y - rows.top) * rows.stride + x
       write_tile<Shade, n / 2>(
         edit out,
         start,
@@ -230,7 +230,7 @@ pub simd fn paint_grays<n>(
   for y in max(area.top, rows.top)..bottom by n {
     for x in area.left..area.right by n {
       var reader = Reader.new<n>(half, stroke, source, from, scale, x - area.left, y - area.top)
-      start = margin + (y - rows.top) * rows.stride + x
+      start = (y - rows.top) * rows.stride + x
       write_tile<u8, n>(
         edit out,
         start,
@@ -249,7 +249,7 @@ pub simd fn paint_grays<n>(
 pub inline fn paint_flat<T: Plain, n>(area: Area, value: T, rows: Rows, edit out: [T]) {
   top = max(area.top, rows.top)
   for x in area.left..area.right by n {
-    var at = margin + (top - rows.top) * rows.stride + x
+    var at = (top - rows.top) * rows.stride + x
     for _ in top..min(area.bottom, rows.bottom) {
       store(edit out, at, [value; n], u8(min(area.right - x, n)))
       at += rows.stride
