@@ -7,7 +7,7 @@ import masks
 import ./catalogs { Catalog, Tier }
 import ./overlays { Candidate }
 import ./patterns { Pattern, key_count, lanes }
-import ./probes { Probe }
+import ./probes { Bar, Probe }
 import ./sorting { Span }
 import ./squares { Level }
 
@@ -37,11 +37,13 @@ pub simd fn family_of(wanted: Pattern) -> Int {
 
 // One pattern's search so far. At least `length` sources score `floor` or more, unless that's its
 // starting value, and `blocks` has each block with such a source, beside its `scores`. `fresh`
-// counts the blocks that have been added since the floor was raised.
+// counts the blocks that have been added since the floor was raised. `bar` is for the tier
+// that's being swept, and is none if there's no point in going on with it.
 type Sweep {
   probes: [Probe; 8],
   length: Length,
   floor: F32 = least_score,
+  bar: Bar? = none,
   tops: [[F32; lanes]; top_rows] = [[0.0; lanes]; top_rows],
   scores: List<[F32; lanes]> = [],
   blocks: List<Block> = [],
@@ -59,8 +61,10 @@ pub fn sweep(catalog: Catalog, wanted: [Pattern], length: Length) -> List<Conten
   require catalog.level > 1
 
   var sweeps = wanted.map(pattern => Sweep.new(catalog.level, pattern, length))
-  var spans = List.filled(wanted.size, Span { start: 0, end: 0 })
+  var spans = List.filled(wanted.size, finished)
   for number, tier in catalog.tiers {
+    for edit each in sweeps { each.set_bar(tier) }
+    if sweeps.all(each => each.bar is none) { continue }
     for window in 0..16 {
       cover_together(edit sweeps, edit spans, tier, u8(number), window)
     }
@@ -103,55 +107,94 @@ simd fn cover_together(
 ) {
   require spans.size == sweeps.size
 
-  done = u32.max_value()
+  which = window / 2
   var next = done
   for i, edit span in spans {
-    span = sweeps[i].probes[window / 2].window(tier, window % 2 == 1)
+    span = if sweeps[i].bar is none {
+      finished
+    } else {
+      sweeps[i].probes[which].window(tier, window % 2 == 1)
+    }
+
     if span.start < span.end { next = min(next, span.start) }
   }
 
   while next != done {
     end = (next / lanes + stretch) * lanes
     next = done
-    for i, edit span in spans {
+    var i = 0
+    while i < spans.size {
+      span = spans[i]
       part = Span { start: span.start, end: min(span.end, end) }
+      count = if i + 1 < spans.size and spans[i + 1] == span { 2 } else { 1 }
       if part.start < part.end {
-        goes_on = sweeps[i].cover(tier, tier_number, window / 2, part)
-        span.start = if goes_on { part.end } else { span.end }
+        if count == 2 {
+          cover<2>(edit sweeps[i..i + 2], tier, tier_number, which, part)
+        } else {
+          cover<1>(edit sweeps[i..i + 1], tier, tier_number, which, part)
+        }
+
+        for k in i..i + count {
+          spans[k] = if sweeps[k].bar is none {
+            finished
+          } else {
+            Span { start: part.end, end: span.end }
+          }
+        }
       }
 
-      if span.start < span.end { next = min(next, span.start) }
+      for left in spans[i..i + count] {
+        if left.start < left.end { next = min(next, left.start) }
+      }
+
+      i += count
     }
   }
 }
 
-// Scores up to `stretch` blocks. Returns false if there's no point in going on with the tier.
-inline fn Sweep.cover(edit self, tier: Tier, tier_number: u8, which: Int, span: Span) -> Bool {
-  probe = @probes[which]
-  bar = probe.bar<4>(tier, @floor) else return false
-  if @has_given_up { return false }
+const done = u32.max_value()
+const finished = Span { start: 0, end: 0 }
 
-  // Few blocks reach the bar, and nothing says which, so they're noted without a branch.
-  first = Int(span.start) / lanes
-  strips = tier.strips[4 * first..4 * Int(span.end).ceil_div(lanes)]
-  var reached = u64(0)
-  for four in 0..strips.size / 16 {
-    part = strips.chunk(four, 16)
-    for block in 0..4 {
-      reached = reached +% reached +% u64(probe.reaches<4>(part, block, bar))
+// Covers up to `stretch` blocks for n sweeps, which share the work of loading them. Few blocks
+// reach a bar, and nothing says which, so they're noted without a branch.
+inline fn cover<n>(edit sweeps: [Sweep], tier: Tier, tier_number: u8, which: Int, span: Span) {
+  require sweeps.size == n
+
+  var probes = [sweeps[0].probes[which]; n], bars = [Bar { product: 0 }; n], reached = [u64(0); n]
+  for i in 0..n {
+    probes[i] = sweeps[i].probes[which]
+    bars[i] = sweeps[i].bar else panic("a sweep with no bar has nothing left to cover")
+  }
+
+  end = Int(span.end).ceil_div(lanes)
+  strips = tier.strips[4 * (Int(span.start) / lanes)..4 * end]
+  for block in 0..strips.size / 4 {
+    for i in 0..n {
+      reached[i] = reached[i] +% reached[i] +% u64(probes[i].reaches<4>(strips, block, bars[i]))
     }
   }
 
-  for block in strips.size / 16 * 4..strips.size / 4 {
-    reached = reached +% reached +% u64(probe.reaches<4>(strips, block, bar))
+  for i in 0..n {
+    if reached[i] != 0 {
+      sweeps[i].keep(tier, tier_number, probes[i], span, reached[i])
+    }
   }
+}
 
-  if reached == 0 { return true }
-  var tops = @tops
-  @fresh += reached.count_ones()
-  while reached != 0 {
-    block = first + strips.size / 4 - 1 - masks.first_set_bit(reached)
-    reached = masks.clear_first_set_bit(reached)
+// Scores the blocks that reached the bar. The lowest bit of `reached` is for the span's last block.
+inline fn Sweep.keep(
+  edit self,
+  tier: Tier,
+  tier_number: u8,
+  probe: Probe,
+  span: Span,
+  reached: u64,
+) {
+  last = (Int(span.end) - 1) / lanes
+  var tops = @tops, left = reached
+  while left != 0 {
+    block = last - masks.first_set_bit(left)
+    left = masks.clear_first_set_bit(left)
     scores = probe.scores<4>(tier, block, span)
     @scores.push(scores)
     @blocks.push(Block { number: u32(block), tier: tier_number, turn: probe.turn })
@@ -159,9 +202,16 @@ inline fn Sweep.cover(edit self, tier: Tier, tier_number: u8, which: Int, span: 
   }
 
   @tops = tops
-  if @fresh >= @length { @raise_floor() }
-  if @blocks.size > most_contenders + stretch { @drop_beaten() }
-  true
+  @fresh += reached.count_ones()
+  if @fresh >= @length {
+    @raise_floor()
+    if @blocks.size > most_contenders + stretch { @drop_beaten() }
+    @set_bar(tier)
+  }
+}
+
+inline fn Sweep.set_bar(edit self, tier: Tier) {
+  @bar = if @has_given_up { none } else { @probes[0].bar<4>(tier, @floor) }
 }
 
 inline fn at_least(scores: [F32; lanes], floor: F32) -> u16 {

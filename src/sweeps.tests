@@ -8,8 +8,9 @@ test "the contenders include the shortlist, and the sure ones are on it" {
   photo = photo_of(if has_ties { tiling(131, 94, 5) } else { scene(131, 94, 5) })
   (level, (reach, length)) = (each(2, 3, 5), each((32, 4), (512, 24), (2048, 40), (4096, longest)))
   catalog = Catalog.new(photo, photo.frame.sources(level), reach)
-  patterns =
-    [(0, 0), (64, 32), (0, 0), (128, 64)].map(((x, y)) => pattern_of(photo, Square(x, y, level)))
+  patterns = [(0, 0), (64, 32), (64, 32), (0, 0), (128, 64)].map(
+    ((x, y)) => pattern_of(photo, Square(x, y, level))
+  )
   for i, found in sweep(catalog, patterns, length) {
     expect found is not none or has_ties
     Contenders { candidates, sure } = found else continue
