@@ -1,4 +1,5 @@
 import ./patterns { pattern_of }
+import ./pgm { Picture }
 import ./samples { photo_of, scene, tiling }
 import ./shortlists { shortlist }
 import ./squares { Square }
@@ -19,4 +20,15 @@ test "the contenders include the shortlist, and the sure ones are on it" {
     expect candidates[..sure].all(each => listed.has(each))
     expect has_ties or sure >= listed.size - 2
   }
+}
+
+test "a sweep gives up when a great many sources tie" {
+  stripes = List.filled_by(256 * 128, i => u8(i % 256 / 4 % 2 * 40))
+  photo = photo_of(Picture { width: 256, height: 128, pixels: stripes })
+  catalog = Catalog.new(photo, photo.frame.sources(2), 8192)
+  edge =
+    photo_of(Picture { width: 4, height: 4, pixels: List.filled_by(16, i => u8(i % 4 / 2 * 20)) })
+  wanted = pattern_of(edge, Square(0, 0, 2))
+  expect sweep(catalog, [wanted, wanted, wanted], 4).all(found => found is none)
+  expect shortlist(catalog, wanted, 4).size == 4
 }
