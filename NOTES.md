@@ -25,6 +25,7 @@
 - Encoding stops short of the budget once no splittable square has any error.
 - The encoder spends the budget up to three times, with more or fewer flat squares and finer or
   coarser brightness, and keeps the result with the least error. Rule 5 holds within each try.
-- The same picture and options give the same file, on any number of cores.
+- The same picture and options give the same file, on any number of cores, and with or without
+  AVX-512.
 - Decoding stops early, once a round moves no source by more than an eighth of a gray level.
 - An output that would replace the input is refused. Any other existing output is replaced.

@@ -21,10 +21,21 @@ A file named `-` is standard input or output. The exit code is 1 if the input or
 refused, 2 for a wrong command line or an unreadable file, 3 if the output can't be written, and 102
 if memory is refused. The file's format is at the top of src/fractal_file.stet.
 
-On four cores, a 900 by 277 seascape took 0.1 s to code into 6,190 bytes, at 32.1 dB, where a
-baseline JPEG of that size had 29.7 dB. Twelve megapixels took 9 s and 350 MB to code into 500 kB,
-and 0.2 s to decode. Decoding takes 2 bytes of memory for each pixel that it makes, and even a tiny
-file can describe a huge picture.
+A 900 by 277 seascape was coded into 6,190 bytes at 32.1 dB, where a baseline JPEG of that size had
+29.7 dB.
+
+## Speed
+bench/load.py times a batch of made-up photographs. These are its times for each picture, on four
+shared cores with AVX-512. With only AVX2, the batch takes about half as long again.
+
+| Picture | Encode | At effort 9 | Decode | At `--scale 3 --smooth` |
+|-|-|-|-|-|
+| 1,024 by 768, in 20 to 60 kB | 0.08 s, 28 MB | 0.24 s, 30 MB | 0.01 s | 0.025 s |
+| 4,000 by 3,000, in 200 or 500 kB | 0.9 s, 235 MB | | 0.05 s, 21 MB | 0.25 s, 114 MB |
+
+A drawing that repeats itself exactly takes longer to encode, as its many equal matches have to be
+compared in order. Decoding takes about 1 byte of memory for each pixel that it makes, and even a
+tiny file can describe a huge picture.
 
 ## What's proved
 - **The squares cover the picture exactly once,** after every split and in every file that's
@@ -42,5 +53,7 @@ file can describe a huge picture.
 - A file reads back as it was written, and one with any changed bit or a missing end is refused.
 - The decoder paints each mapping in the right place, as a plain floating-point version does. Its
   indexes and the search's are checked at run time.
+- The encoder writes the same file, and the decoder the same pixels, as the plain versions in
+  src/plain_*.tests, which are the program as it was before it was tuned.
 - The sorted search comes close to trying every source, and a larger budget gives a better picture.
 - The output file is the old one or the new one, whatever fails while it's saved.
