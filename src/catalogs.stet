@@ -83,13 +83,13 @@ fn tier_grades(entries: [Entry], wanted: Int) -> List<(u8, u8)> {
 // The sources with grades from `low` to `high`, and the windows among those. The last block is
 // filled up with spare lanes, which are in no window.
 fn deal(sorted: Sorted, low: u8, high: u8) -> (List<Spot>, List<Span>) {
-  total = sorted.entries.count(entry => entry.grade -% low <= high - low)
+  total = sorted.entries.count(entry => low <= entry.grade <= high)
   var spots = List.filled(total.round_up(lanes) + 1, Spot { column: 0, row: 0 }), count = 0
   var before: List<u32> = [0]
   for block in sorted.entries.chunks(lanes) {
     for entry in block {
       spots[count] = entry.spot
-      count += Int(entry.grade -% low <= high - low)
+      count += Int((low <= entry.grade) & (entry.grade <= high))
     }
 
     before.push(u32(count))
@@ -168,7 +168,7 @@ pub inline fn Tier.cells<rows>(self, index: Int) -> Cells {
       strips[cell / 4][4 * lane + cell % 4]
     }
 
-    cells[cell] = i8.wrap(stored -% bias)
+    cells[cell] = i8(i16(stored) - bias)
   }
 
   cells

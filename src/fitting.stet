@@ -15,15 +15,14 @@ pub type Target { pub readonly square: Square, pixel_count: u32, average: F64, v
 // whatever brightness the square is given.
 pub data Match { likeness: Likeness?, variation_left: F64 }
 
-// No sum here can wrap, as a row has under 2^16 pixels and a product of grays is under 2^16.
 pub simd fn Target.new(photo: Photo, square: Square) -> Target {
   (width, height) = photo.frame.visible(square)
   var sum = u64(0), sum_of_squares = u64(0)
   for y in square.y..square.y + height {
     var row_sum = u32(0), row_squares = u32(0)
     for gray in photo.row(square.x, y, width) {
-      row_sum +%= u32(gray)
-      row_squares +%= u32(gray) * u32(gray)
+      row_sum += u32(gray)
+      row_squares += u32(gray) * u32(gray)
     }
 
     sum += row_sum

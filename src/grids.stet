@@ -2,7 +2,7 @@
 // cell is averaged once, in a grid that has a point for every source's corner.
 import parallel
 import ./patterns { Averages, Patterns, cell_count, lanes }
-import ./photos { Photo, shades_per_sum }
+import ./photos { BlockSum, Photo, shades_per_sum }
 import ./squares { Level, Sources }
 
 // A source, by its column and row among those of its level.
@@ -39,23 +39,22 @@ inline fn point_of(level: Int, cell: Int) -> Int {
 }
 
 // The points are a pixel of the half-size picture apart, and a cell is one pixel or four.
-simd fn average_small_cells(rows: [i16], stride: Size, level: Level, edit averages: [u16]) {
+simd fn average_small_cells(rows: [BlockSum], stride: Size, level: Level, edit averages: [u16]) {
   if level < 3 {
-    for x, sum in rows[..averages.size] { averages[x] = u16.wrap(sum) *% shades_per_sum }
+    for x, sum in rows[..averages.size] { averages[x] = u16(sum) * shades_per_sum }
   } else {
     (upper, lower) = (rows[..averages.size + 1], rows[stride..][..averages.size + 1])
     for x in 0..averages.size {
-      averages[x] =
-        u16.wrap(upper[x] +% upper[x + 1] +% lower[x] +% lower[x + 1]) *% (shades_per_sum / 4)
+      averages[x] = u16(upper[x] + upper[x + 1] + lower[x] + lower[x + 1]) * (shades_per_sum / 4)
     }
   }
 }
 
 // The points are `step` pixels apart, and a cell has twice that side.
-simd fn average_cells(rows: [i16], stride: Size, step: Size, edit averages: [u16]) {
+simd fn average_cells(rows: [BlockSum], stride: Size, step: Size, edit averages: [u16]) {
   var columns = List.filled((averages.size + 1) * step, i32(0))
   for y in 0..2 * step {
-    for x, sum in rows[y * stride..][..columns.size] { columns[x] +%= i32(sum) }
+    for x, sum in rows[y * stride..][..columns.size] { columns[x] += i32(sum) }
   }
 
   shift = 2 * (2 * step).trailing_zeros()
@@ -92,7 +91,7 @@ pub fn Grid.cells_at(self, spots: [Spot]) -> List<Averages> {
 
 simd fn Grid.gather<level>(self, spots: [Spot]) -> List<Averages> {
   // A grid has under 2^30 points.
-  starts = spots.map(spot => u32(spot.row) *% u32.wrap(@width) +% u32(spot.column))
+  starts = spots.map(spot => u32(spot.row) * u32(@width) + u32(spot.column))
   var blocks = List<Averages>(), averages = [[u16(0); lanes]; cell_count]
   blocks.reserve(spots.size / lanes)
   for block in 0..spots.size / lanes {

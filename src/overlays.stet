@@ -5,14 +5,13 @@
 import parallel
 import ./collage { Turn, TurnCode }
 import ./grids { Spot }
-import ./photos { Photo }
+import ./photos { BlockSum, Photo }
 import ./squares { Square }
 
 // A source, and the code of a turn.
 pub data Candidate { spot: Spot, turn: u8 } where turn < 8
 
-// Sums over the visible part of a square, where a source's pixel is an item of `Photo.half`. None
-// can wrap, as a picture has under 2^32 pixels and no term is over 2^20.
+// Sums over the visible part of a square, where a source's pixel is an item of `Photo.half`.
 pub data Overlay { sum: u64 = 0, sum_of_squares: u64 = 0, sum_of_products: u64 = 0 }
 
 const lanes = 32
@@ -22,6 +21,15 @@ const shared_level = 8
 
 // Stands for a pixel of a tile that's beyond the picture's edge.
 const unseen: i16 = -1
+
+// A pixel of a tile is a gray, a `BlockSum` or `unseen`.
+type Pixel = i16 where unseen <= it <= most_pixel
+
+// The sum of two products of pixels.
+type Pair = i32 where -most_pair <= it <= most_pair
+
+const most_pixel = 4 * 255
+const most_pair = 2 * most_pixel * most_pixel
 
 pub fn overlay(photo: Photo, square: Square, candidates: [Candidate]) -> List<Overlay> {
   var overlays = List.filled(candidates.size, Overlay {})
@@ -47,9 +55,9 @@ pub fn overlay(photo: Photo, square: Square, candidates: [Candidate]) -> List<Ov
 }
 
 inline fn Overlay.add(edit self, other: Overlay) {
-  @sum +%= other.sum
-  @sum_of_squares +%= other.sum_of_squares
-  @sum_of_products +%= other.sum_of_products
+  @sum += other.sum
+  @sum_of_squares += other.sum_of_squares
+  @sum_of_products += other.sum_of_products
 }
 
 // Where in `Photo.half` a candidate has the tile with this side that lands at (x, y) in the square.
@@ -104,7 +112,7 @@ simd fn add_tiles<n>(
 
   (width, height) = photo.frame.visible(square)
   stride = photo.frame.width / 2
-  var turned = [[[i16(0); lanes]; n * n / lanes]; 8]
+  var turned: [[[Pixel; lanes]; n * n / lanes]; 8] = [[[0; lanes]; n * n / lanes]; 8]
   var starts = List.filled(candidates.size, 0)
   ahead = max(32 / n, 1)
   for x in 0..width by n {
@@ -146,15 +154,15 @@ simd fn add_tiles<n>(
   }
 }
 
-inline fn prefetch_tile<n>(half: [i16], start: Int, stride: Int) {
+inline fn prefetch_tile<n>(half: [BlockSum], start: Int, stride: Int) {
   for row in 0..n {
-    half.prefetch(start +% row *% stride)
-    if n > 8 { half.prefetch(start +% row *% stride +% (n - 1)) }
+    half.prefetch(start + row * stride)
+    if n > 8 { half.prefetch(start + row * stride + (n - 1)) }
   }
 }
 
 // From the first tile, fills in what each turn's source would have to be to give it.
-inline fn turn_every_way<n>(edit turned: [[[i16; lanes]; n * n / lanes]; 8]) {
+inline fn turn_every_way<n>(edit turned: [[[Pixel; lanes]; n * n / lanes]; 8]) {
   for v in 0..n * n / lanes {
     for k in 0..lanes {
       turned[4][v][k] = turned[0][(k % n * n + v * (lanes / n) + k / n) / lanes][
@@ -173,16 +181,19 @@ inline fn turn_every_way<n>(edit turned: [[[i16; lanes]; n * n / lanes]; 8]) {
   }
 }
 
-// A tile has at most 2^10 pixels, and no term is over 1020², so its sums fit in an i32.
 inline fn overlay_tile<n>(
-  source: [i16],
+  source: [BlockSum],
   stride: Int,
-  wanted: [[i16; lanes]; n * n / lanes],
+  wanted: [[Pixel; lanes]; n * n / lanes],
   has_unseen: Bool,
 ) -> Overlay {
   var sums = [i16(0); lanes], squares = [i32(0); 16], products = [i32(0); 16]
   for v in 0..n * n / lanes {
-    var pixels = [i16(0); lanes]
+    invariant every k in 0..lanes { -v <= sums[k] <= v * most_pixel }
+    invariant every k in 0..16 { -v * most_pair <= squares[k] <= v * most_pair }
+    invariant every k in 0..16 { -v * most_pair <= products[k] <= v * most_pair }
+
+    var pixels: [Pixel; lanes] = [0; lanes]
     for r in 0..lanes / n {
       row = source[(v * (lanes / n) + r) * stride..][..n]
       for k in 0..n { pixels[r * n + k] = row[k] }
@@ -195,22 +206,25 @@ inline fn overlay_tile<n>(
       }
     }
 
-    for k in 0..lanes { sums[k] +%= pixels[k] }
-    for k in 0..16 { squares[k] +%= pair_product(pixels, pixels, k) }
-    for k in 0..16 { products[k] +%= pair_product(pixels, grays, k) }
+    for k in 0..lanes { sums[k] += pixels[k] }
+    var own: [Pair; 16] = [0; 16], mixed: [Pair; 16] = [0; 16]
+    for k in 0..16 { own[k] = pair_product(pixels, pixels, k) }
+    for k in 0..16 { mixed[k] = pair_product(pixels, grays, k) }
+    for k in 0..16 { squares[k] += own[k] }
+    for k in 0..16 { products[k] += mixed[k] }
   }
 
   var pairs = [i32(0); 16]
-  for k in 0..16 { pairs[k] = pair_product(sums, [1; lanes], k) }
+  for k in 0..16 { pairs[k] = i32(sums[2 * k]) + i32(sums[2 * k + 1]) }
   Overlay { sum: total(pairs), sum_of_squares: total(squares), sum_of_products: total(products) }
 }
 
-inline fn pair_product(a: [i16; lanes], b: [i16; lanes], k: Int) -> i32 {
-  i32(a[2 * k]) *% i32(b[2 * k]) +% i32(a[2 * k + 1]) *% i32(b[2 * k + 1])
+inline fn pair_product(a: [Pixel; lanes], b: [Pixel; lanes], k: Int) -> Pair {
+  i32(a[2 * k]) * i32(b[2 * k]) + i32(a[2 * k + 1]) * i32(b[2 * k + 1])
 }
 
 inline fn total(row: [i32; 16]) -> u64 {
-  var sum = i32(0)
-  for k in 0..16 { sum +%= row[k] }
+  var sum = 0
+  for k in 0..16 { sum += row[k] }
   u64(sum)
 }

@@ -80,7 +80,7 @@ pub simd fn pattern_of(photo: Photo, square: Square) -> Pattern {
     var total = 0
     for row in y..y + height {
       var sum = u32(0)
-      for gray in photo.row(square.x + x, square.y + row, width) { sum +%= u32(gray) }
+      for gray in photo.row(square.x + x, square.y + row, width) { sum += u32(gray) }
       total += sum
     }
 
@@ -115,10 +115,10 @@ inline fn with_bits_flipped(cells: Cells, bits: Int) -> Cells {
 // Adds to each lane the product of its four cells in the strip with one row of `cells`.
 pub inline fn add_products(edit sums: [i32; lanes], strip: Strip, cells: Cells, row: Int) {
   for k in 0..lanes {
-    sums[k] +%= i32(strip[4 * k]) *% i32(cells[4 * row])
-      +% i32(strip[4 * k + 1]) *% i32(cells[4 * row + 1])
-      +% i32(strip[4 * k + 2]) *% i32(cells[4 * row + 2])
-      +% i32(strip[4 * k + 3]) *% i32(cells[4 * row + 3])
+    sums[k] += i32(strip[4 * k]) * i32(cells[4 * row])
+      + i32(strip[4 * k + 1]) * i32(cells[4 * row + 1])
+      + i32(strip[4 * k + 2]) * i32(cells[4 * row + 2])
+      + i32(strip[4 * k + 3]) * i32(cells[4 * row + 3])
   }
 }
 
@@ -172,7 +172,7 @@ fn strips_of_leanings() -> [Strip; cells_across] {
 }
 
 pub inline fn key_of(cells: Cells) -> Key {
-  var products = [without_bias(cells); lanes], key = u32(0)
+  var products: [i32; lanes] = [without_bias(cells); lanes], key = u32(0)
   for row in 0..cells_across { add_products(edit products, leaning_strips[row], cells, row) }
   for k in 0..lanes {
     key |= if products[k] > 0 { u32(1) << k } else { 0 }
@@ -181,9 +181,13 @@ pub inline fn key_of(cells: Cells) -> Key {
   Int(key)
 }
 
-// What to start from, so that the products of these cells with strips leave out the bias.
-pub inline fn without_bias(cells: Cells) -> i32 {
+// What to start from, so that the products of some cells with strips leave out the bias.
+pub type Offset = i32 where -most_offset <= it <= most_offset
+
+const most_offset = cell_count * 128 * bias
+
+pub inline fn without_bias(cells: Cells) -> Offset {
   var sum = i32(0)
-  for cell in 0..cell_count { sum +%= i32(cells[cell]) }
-  sum *% -bias
+  for cell in 0..cell_count { sum += i32(cells[cell]) }
+  sum * -bias
 }

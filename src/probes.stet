@@ -5,8 +5,8 @@
 import ./catalogs { Tier, depth, kept_cells }
 import ./collage { Turn, TurnCode }
 import ./patterns {
-  Cells, Key, Pattern, Strip, add_products, before_turning, cell_count, key_count, key_of, lanes,
-  length, without_bias,
+  Cells, Key, Offset, Pattern, Strip, add_products, before_turning, cell_count, key_count, key_of,
+  lanes, length, without_bias,
 }
 import ./sorting { Span }
 import ./squares { Level }
@@ -16,7 +16,7 @@ const most_product = 129 * 129
 
 // `cells` are those that a source should have, in the order of the catalog's strips. `key` is the
 // lower of their key and their negative's.
-pub data Probe { cells: Cells, offset: i32, most_contrast: F32, key: u16, turn: u8 }
+pub data Probe { cells: Cells, offset: Offset, most_contrast: F32, key: u16, turn: u8 }
 
 pub inline fn Probe.new(wanted: Pattern, level: Level, code: TurnCode) -> Probe {
   turned = before_turning(wanted.cells, Turn.of(code))
@@ -60,10 +60,10 @@ inline fn Probe.products<rows>(self, strips: [Strip], block: Int, start: i32) ->
 // raise contrast, so a faint source can't be scaled that far, and scores less.
 pub inline fn Probe.scores<rows>(self, tier: Tier, block: Int, window: Span) -> [F32; lanes] {
   (products, strengths) = (@products<rows>(tier.strips, block, @offset), tier.strengths[block])
-  (first, size) = (u32(block * lanes) -% window.start, window.end -% window.start)
+  (first, size) = (u32(block * lanes) -% window.start, window.end - window.start)
   var scores = [F32(0); lanes]
   for k in 0..lanes {
-    cosine = F32(products[k] *% i32(4 / rows)).abs() * (1.0 / (length * length))
+    cosine = F32(products[k] * i32(4 / rows)).abs() * (1.0 / (length * length))
     limit = strengths[k] * @most_contrast
     factor = if limit < cosine { limit } else { cosine }
     score = factor * (cosine + cosine - factor)
@@ -74,7 +74,7 @@ pub inline fn Probe.scores<rows>(self, tier: Tier, block: Int, window: Span) -> 
 }
 
 // The least product that a source must have with a probe, by either sign, to score enough.
-pub data Bar { product: i32 }
+pub data Bar { product: i32 } where 1 <= product <= most_product
 
 // The bar for scoring `floor` or more, or none if all of the tier is too faint to. It's a little
 // low, to allow for rounding.
@@ -93,8 +93,8 @@ pub inline fn Probe.bar<rows>(self, tier: Tier, floor: F32) -> Bar? {
 // Whether any of a block's sources reaches the bar. The products are moved up so that those that
 // fall short run from 0, and then one unsigned comparison tests both signs.
 pub inline fn Probe.reaches<rows>(self, strips: [Strip], block: Int, bar: Bar) -> Bool {
-  products = @products<rows>(strips, block, @offset +% bar.product -% 1)
-  most_short = u32.wrap(2 *% bar.product -% 2)
+  products = @products<rows>(strips, block, @offset + bar.product - 1)
+  most_short = u32(2 * bar.product - 2)
   var reached = u32(0)
   for k in 0..lanes {
     reached |= if u32.wrap(products[k]) > most_short { u32(1) << k } else { 0 }

@@ -89,7 +89,7 @@ inline fn Ramp.step(self, inside: u8, outside: u8) -> F32 {
 
 // How much of the step is made up this far from the seam.
 inline fn Ramp.share(self, distance: Int) -> F32 {
-  F32(max(@length -% distance, 0)) / F32(2 * @length + 2)
+  F32(max(@length - distance, 0)) / F32(2 * @length + 2)
 }
 
 // Bends a left or a right edge, whose pixel in the first of `count` rows is at `edge`. Adding
@@ -106,7 +106,7 @@ inline fn Ramp.bend_side(
   for done in 0..@length by lanes {
     var shares = [F32(0); lanes], at = edge
     for k in 0..lanes {
-      shares[k] = @share(done +% if inward > 0 { k } else { lanes - 1 - k })
+      shares[k] = @share(done + if inward > 0 { k } else { lanes - 1 - k })
     }
 
     offset = if inward > 0 { done } else { 1 - lanes - done }

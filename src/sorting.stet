@@ -52,7 +52,7 @@ simd fn label_row(grid: Grid, row: Int, edit labels: [Label]) {
     keys = found.keys()
     var made = [u16(0); lanes]
     for k in 0..lanes {
-      made[k] = u16.wrap(keys[k] *% grade_count +% grade_of(found.strengths[k]))
+      made[k] = u16(keys[k] * grade_count + grade_of(found.strengths[k]))
     }
 
     if column + lanes <= labels.size {
@@ -82,9 +82,9 @@ fn key_starts(labels: [Label]) -> List<Int> {
     sort_parts,
     [u32(0); key_count],
     (edit counts, part) => for label in parts[part] {
-      counts[label / grade_count] +%= u32(label % grade_count > 0)
+      counts[label / grade_count] += u32(label % grade_count > 0)
     },
-    (edit counts, take others) => for key in 0..key_count { counts[key] +%= others[key] },
+    (edit counts, take others) => for key in 0..key_count { counts[key] += others[key] },
   )
 
   var starts = List.filled(key_count + 1, 0)

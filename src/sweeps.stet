@@ -19,6 +19,8 @@ pub type Length = Int where 1 <= it <= longest
 // This many blocks fit easily in the fastest cache.
 const stretch = 64
 
+type BlockCount = Int where 0 <= it <= stretch
+
 // How many of each lane's best scores are remembered. It's more than `longest / lanes`.
 const top_rows = 6
 
@@ -83,7 +85,7 @@ simd fn Sweep.new(level: Level, wanted: Pattern, length: Length) -> Sweep {
   var by_turn = [Probe.new(wanted, level, 0); 8], ranks = [u16(0); 8]
   for code in 0..8 {
     by_turn[code] = Probe.new(wanted, level, code)
-    ranks[code] = by_turn[code].key *% 8 +% u16(code)
+    ranks[code] = by_turn[code].key * 8 + u16(code)
   }
 
   var made = Sweep { probes: by_turn, length }
@@ -160,7 +162,7 @@ const finished = Span { start: 0, end: 0 }
 inline fn cover<n>(edit sweeps: [Sweep], tier: Tier, tier_number: u8, which: Int, span: Span) {
   require sweeps.size == n
 
-  var probes = [sweeps[0].probes[which]; n], bars = [Bar { product: 0 }; n], reached = [u64(0); n]
+  var probes = [sweeps[0].probes[which]; n], bars = [Bar { product: 1 }; n], reached = [u64(0); n]
   for i in 0..n {
     probes[i] = sweeps[i].probes[which]
     bars[i] = sweeps[i].bar else panic("a sweep with no bar has nothing left to cover")
@@ -168,9 +170,10 @@ inline fn cover<n>(edit sweeps: [Sweep], tier: Tier, tier_number: u8, which: Int
 
   end = Int(span.end).ceil_div(lanes)
   strips = tier.strips[4 * (Int(span.start) / lanes)..4 * end]
-  for block in 0..strips.size / 4 {
+  count: BlockCount = strips.size / 4
+  for block in 0..count {
     for i in 0..n {
-      reached[i] = reached[i] +% reached[i] +% u64(probes[i].reaches<4>(strips, block, bars[i]))
+      reached[i] |= u64(probes[i].reaches<4>(strips, block, bars[i])) << block
     }
   }
 
@@ -181,7 +184,8 @@ inline fn cover<n>(edit sweeps: [Sweep], tier: Tier, tier_number: u8, which: Int
   }
 }
 
-// Scores the blocks that reached the bar. The lowest bit of `reached` is for the span's last block.
+// Scores the blocks that reached the bar. The lowest bit of `reached` is for the span's first
+// block.
 inline fn Sweep.keep(
   edit self,
   tier: Tier,
@@ -190,10 +194,10 @@ inline fn Sweep.keep(
   span: Span,
   reached: u64,
 ) {
-  last = (Int(span.end) - 1) / lanes
+  first = Int(span.start) / lanes
   var tops = @tops, left = reached
   while left != 0 {
-    block = last - masks.first_set_bit(left)
+    block = first + masks.first_set_bit(left)
     left = masks.clear_first_set_bit(left)
     scores = probe.scores<4>(tier, block, span)
     @scores.push(scores)
@@ -240,15 +244,15 @@ inline fn Sweep.raise_floor(edit self) {
   var even = [i32(0); lanes], odd = [i32(0); lanes]
   for held in @tops[..row + 2] {
     for lane in 0..lanes by 2 {
-      for k in 0..lanes { even[k] +%= i32(held[lane] >= tried[k]) }
-      for k in 0..lanes { odd[k] +%= i32(held[lane + 1] >= tried[k]) }
+      for k in 0..lanes { even[k] += i32(held[lane] >= tried[k]) }
+      for k in 0..lanes { odd[k] += i32(held[lane + 1] >= tried[k]) }
     }
   }
 
   // No score is negative, so their bits are in the same order as they are.
   var floor = @floor.bits()
   for k in 0..lanes {
-    floor = max(floor, if even[k] +% odd[k] >= i32(@length) { tried[k].bits() } else { 0 })
+    floor = max(floor, if even[k] + odd[k] >= i32(@length) { tried[k].bits() } else { 0 })
   }
 
   (@floor, @fresh) = (F32.from_bits(floor), 0)
@@ -322,7 +326,7 @@ inline fn last_score(scores: [F32; most_contenders + lanes], count: Size, length
     var tried = [F32(0); lanes], places = [i32(0); lanes]
     tried.copy_from(scores[start..start + lanes])
     for score in scores[..count] {
-      for k in 0..lanes { places[k] +%= i32(score >= tried[k]) }
+      for k in 0..lanes { places[k] += i32(score >= tried[k]) }
     }
 
     for k in 0..lanes {

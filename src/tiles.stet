@@ -42,8 +42,8 @@ pub inline fn Plane.prefetch(self, stroke: Stroke, scale: Scale) {
   var at = source.y * scale * @stride + source.x * scale + margin
   for _ in 0..min(side, 32) {
     @shades.prefetch(at)
-    @shades.prefetch(at +% min(side, 32) -% 1)
-    at +%= @stride
+    @shades.prefetch(at + min(side, 32) - 1)
+    at += @stride
   }
 }
 
@@ -59,15 +59,15 @@ pub inline fn Plane.average<n>(self, stroke: Stroke, source: Source, scale: Scal
       for _ in 0..min(bottom - y, 32) {
         row = @shades[at..][..n]
         for k in 0..n / 2 {
-          sums[k] +%= i32(i16(row[2 * k])) * weights[2 * k]
-            +% i32(i16(row[2 * k + 1])) * weights[2 * k + 1]
+          sums[k] += i32(i16(row[2 * k])) * weights[2 * k]
+            + i32(i16(row[2 * k + 1])) * weights[2 * k + 1]
         }
 
         at += @stride
       }
 
-      var sum = i32(0)  // It's of at most 2^10 shades, so it can't wrap.
-      for k in 0..n / 2 { sum +%= sums[k] }
+      var sum = i32(0)
+      for k in 0..n / 2 { sum += sums[k] }
       total += sum
     }
   }
@@ -155,7 +155,7 @@ inline fn write_tile<T: Plain, n>(
   var at = start
 
   // The strokes to the right are coming soon.
-  for y in 0..min(height, n) { out.prefetch(start +% y *% stride +% (4 * n)) }
+  for y in 0..min(height, n) { out.prefetch(start + y * stride + 4 * n) }
   if transposes {
     var columns = [[blank; n]; n], rows = [[blank; n]; n]
     for x in 0..min(width, n) { columns[x] = next() }
