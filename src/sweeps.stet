@@ -168,10 +168,11 @@ inline fn cover<n>(edit sweeps: [Sweep], tier: Tier, tier_number: u8, which: Int
     bars[i] = sweeps[i].bar else panic("a sweep with no bar has nothing left to cover")
   }
 
-  end = Int(span.end).ceil_div(lanes)
-  strips = tier.strips[4 * (Int(span.start) / lanes)..4 * end]
+  (first, end) = (Int(span.start) / lanes, Int(span.end).ceil_div(lanes))
+  (strips, strengths) = (tier.strips[4 * first..4 * end], tier.strengths[first..end])
   count: BlockCount = strips.size / 4
   for block in 0..count {
+    strengths.prefetch(block)  // They're needed if it reaches a bar.
     for i in 0..n {
       reached[i] |= u64(probes[i].reaches<4>(strips, block, bars[i])) << block
     }
