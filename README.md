@@ -26,12 +26,12 @@ A 900 by 277 seascape was coded into 6,190 bytes at 32.1 dB, where a baseline JP
 
 ## Speed
 bench/load.py times a batch of made-up photographs. These are its times for each picture, on four
-shared cores with AVX-512. With only AVX2, the batch takes about half as long again.
+shared cores of an AMD EPYC with AVX-512. With only AVX2, the batch takes about a third longer.
 
 | Picture | Encode | At effort 9 | Decode | At `--scale 3 --smooth` |
 |-|-|-|-|-|
-| 1,024 by 768, in 20 to 60 kB | 0.08 s, 28 MB | 0.24 s, 30 MB | 0.01 s | 0.025 s |
-| 4,000 by 3,000, in 200 or 500 kB | 0.9 s, 235 MB | | 0.05 s, 21 MB | 0.25 s, 114 MB |
+| 1,024 by 768, in 20 to 60 kB | 0.04 s, 28 MB | 0.11 s, 30 MB | 0.005 s | 0.013 s |
+| 4,000 by 3,000, in 200 or 500 kB | 0.45 s, 235 MB | | 0.025 s, 21 MB | 0.11 s, 114 MB |
 
 A drawing that repeats itself exactly takes longer to encode, as its many equal matches have to be
 compared in order. Decoding takes about 1 byte of memory for each pixel that it makes, and even a
@@ -54,6 +54,6 @@ tiny file can describe a huge picture.
 - The decoder paints each mapping in the right place, as a plain floating-point version does. Its
   indexes and the search's are checked at run time.
 - The encoder writes the same file, and the decoder the same pixels, as the plain versions in
-  src/plain_*.tests, which are the program as it was before it was tuned.
+  src/plain_*.tests, which work as the program did before it was tuned.
 - The sorted search comes close to trying every source, and a larger budget gives a better picture.
 - The output file is the old one or the new one, whatever fails while it's saved.
