@@ -28,6 +28,11 @@ const least_batch = 4
 pub type Decoded { pub readonly painting: Painting, half: Plane, averages: List<Shade> }
 
 pub fn decode(take picture: Collage, scale: Scale) -> Decoded {
+  // There are at most 31 rounds before the last, and no other way to paint the half-size picture.
+  claim first_round.calls.size + next_round.calls.size <= 31
+  claim never uses each_band except [first_round, next_round]
+  claim never uses paint_shrunk except [next_round]
+
   painting = Painting.new(picture, scale)
   _ = take picture
   half = settle(painting)
@@ -76,37 +81,34 @@ fn Decoded.seams(self) -> Seams {
   Seams { rows }
 }
 
-// A mapping only reads the picture at half size, so that's all that is kept between rounds.
+// Runs all but the last round, which paints the result. A mapping only reads the picture at half
+// size, so that's all that is kept between rounds.
 fn settle(painting: Painting) -> Plane {
   var half = Plane.new(painting.width / 2, painting.height / 2)
-  var next = Plane.new(painting.width / 2, painting.height / 2), is_first = true
-  repeat_until_settled(() => {
-    if replace(edit is_first, false) { return first_round(painting, edit half, edit next) }
-    averages = large_averages(painting, half)
-    each_band(
-      painting,
-      edit next,
-      (band, rows, edit shades) => paint_copies(painting, band, half, averages, rows, edit shades),
-    )
-    swap(edit half, edit next)
-    progress_of(half, next)
-  })
+  var next = Plane.new(painting.width / 2, painting.height / 2)
+  if first_round(painting, edit half, edit next) is :settled { return half }
+  for _ in 2..max_rounds {
+    if next_round(painting, edit half, edit next) is :settled { break }
+  }
 
   half
 }
 
 type Progress = settled | changing
 
-// Runs all but the last round, which paints the result.
-fn repeat_until_settled(round: fn() -> Progress) {
-  claim run_round.calls.size < 32
+// Paints `next` from `half`, and then swaps them.
+fn next_round(painting: Painting, edit half: Plane, edit next: Plane) -> Progress {
+  claim each_band.calls.size <= 1
 
-  for _ in 1..max_rounds {
-    if run_round(round) is :settled { return }
-  }
+  averages = large_averages(painting, half)
+  each_band(
+    painting,
+    edit next,
+    (band, rows, edit shades) => paint_copies(painting, band, half, averages, rows, edit shades),
+  )
+  swap(edit half, edit next)
+  progress_of(half, next)
 }
-
-fn run_round(round: fn() -> Progress) -> Progress { round() }
 
 inline fn each_band(
   painting: Painting,
@@ -124,6 +126,8 @@ inline fn each_band(
 // Any copy of flat gray is flat too, so this round needs no source. A flat stroke never changes
 // again, so it's painted now in both planes.
 fn first_round(painting: Painting, edit half: Plane, edit next: Plane) -> Progress {
+  claim each_band.calls.size <= 2
+
   each_band(
     painting,
     edit half,

@@ -1,3 +1,4 @@
+import ./collage { Likeness, Piece, Turn }
 import ./pgm { Picture }
 import ./plain_decoder
 import ./samples { SmallSide, picture_of, random_collage }
@@ -50,7 +51,7 @@ test "a picture of several batches is handed over whole, and in order" {
 }
 
 test "a flat square is its brightness all over" {
-  piece = collage.Piece { square: Square { x: 0, y: 0, level: 2 }, brightness: 21, likeness: none }
+  piece = Piece { square: Square { x: 0, y: 0, level: 2 }, brightness: 21, likeness: none }
   picture = Collage.new(Frame { width: 3, height: 1 }, 5, [piece])
   expect picture_of(picture, 1).pixels == [85, 85, 85]
   expect picture_of(picture, 5) == Picture { width: 15, height: 5, pixels: List.filled(75, u8(85)) }
@@ -61,15 +62,44 @@ test "an enlargement that no list could hold is refused" {
   expect decode(picture, each(1 << 20, 1 << 40, Int.max_value())) fails TooLarge {}
 }
 
-test "the rounds end even if the picture never settles, and early if it does" {
-  (progress, expected) = each((Progress.changing, 31), (Progress.settled, 1))
-  var rounds = 0
-  repeat_until_settled(() => {
-    rounds += 1
-    progress
-  })
+// Three columns of squares, which all copy the middle of the picture. The outer ones are flipped,
+// so that each round adds to the slope in the middle, and only loses a 16th of what was there.
+fn slow_to_settle(step: u8) -> Collage {
+  var pieces = List<Piece>()
+  for y in [0, 4] {
+    for column, brightness in [u8(116), 116, 116 + step] {
+      likeness = Likeness { source: 1, turn: Turn.of(Int(column != 1)), contrast: 15 }
+      pieces.push(Piece { square: Square(4 * column, y, 2), brightness, likeness })
+    }
+  }
 
-  expect rounds == expected
+  Collage.new(Frame { width: 12, height: 8 }, 8, pieces)
+}
+
+// How far the two middle pixels are from their square's average, after so many rounds.
+fn slope_after(rounds: Int, step: u8) -> F64 {
+  var slope = 0.0
+  for _ in 1..rounds { slope = 15.0 / 16.0 * (slope + F64(step) / 4.0) }
+  slope
+}
+
+fn final_slope(picture: Collage) -> F64 {
+  row = decode(picture, 1).half.shades[margin..]
+  F64(row[3] - row[2]) / 2.0 / F64(shades_per_gray)
+}
+
+test "decoding stops after 31 rounds and the last, even if the picture hasn't settled" {
+  picture = slow_to_settle(24)
+
+  // One round more or less would move it by 0.8.
+  expect (final_slope(picture) - slope_after(31, 24)).abs() < 0.2
+  expect picture_of(picture, 1) == plain_decoder.decode(picture, 1)
+}
+
+test "decoding stops early, at the first round that moves nothing by over an eighth of a gray" {
+  // The second round moves it by 15 shades, and each later one by a 16th less. The 11th's rounds
+  // to 8.
+  expect (final_slope(slow_to_settle(1)) - slope_after(11, 1)).abs() < 0.05
 }
 
 test "a picture has settled if no shade moved by more than the tolerance" {
