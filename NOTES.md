@@ -3,6 +3,11 @@
 ## Open questions about the spec
 - **Which squares are "splittable"?** Here it's any square with a side above 2 pixels. If the worst
   of them can't be split within the budget, encoding stops, and doesn't go on to a cheaper one.
+- **What's a square's "error"?** Here it's the sum of its pixels' squared errors when its mapping is
+  applied to the photograph itself, so of two squares that look equally wrong, the larger is split
+  first. It's measured before the mapping stops at black and white. A square whose mapping goes past
+  either can therefore be split ahead of one that looks worse. Measuring it afterward would take
+  another pass over each square's pixels, and would change the files.
 - **How do squares cover a picture of any shape?** Here a square may hang over the right or bottom
   edge, and only its part inside the picture counts.
 - **Is a square of one flat gray allowed?** Here it is, as a mapping that leaves no contrast at all.
@@ -20,8 +25,6 @@
 - A side of a picture can be at most 65,535 pixels, which is all that a file can record.
 - A PGM may be binary or plain, and of any depth, which is rounded to 8 bits. Only the first picture
   in a file is read. A color picture is refused.
-- A square's error is the sum of its pixels' squared errors when its mapping is applied to the
-  photograph itself. So of two squares that look equally wrong, the larger is split first.
 - Encoding stops short of the budget once no splittable square has any error.
 - The encoder spends the budget up to three times, with more or fewer flat squares and finer or
   coarser brightness, and keeps the result with the least error. Rule 5 holds within each try.

@@ -2,7 +2,7 @@ import random
 import ./grids { Spot }
 import ./pgm { Picture }
 import ./plain_search
-import ./samples { SmallSide, scene }
+import ./samples { SmallSide, plain_error, scene }
 import ./squares { Frame }
 
 // The match that copies one source with one turn, even if a flat square would be better.
@@ -15,13 +15,6 @@ fn copy_of(photo: Photo, target: Target, source: Size, turn: Turn) -> Match {
 
   (contrast, variation_left) = target.copied(overlay(photo, target.square, [candidate])[0])
   Match { likeness: Likeness { source: u32(source), turn, contrast }, variation_left }
-}
-
-// The squared error of a piece, from what it makes of each pixel of the photograph.
-fn plain_error(picture: Picture, piece: Piece, precision: Precision) -> F64 {
-  grays = picture.pixels.map(gray => F64(gray))
-  painted = samples.plain_mapping(grays, picture.width, picture.height, piece, precision, 1)
-  painted.sum(((at, gray)) => (gray - grays[at]).powi(2))
 }
 
 test "a fit's error is the real one, and no other contrast does better" (

@@ -112,6 +112,13 @@ pub fn plain_mapping(
   copied.map(((at, gray)) => (at, brightness + contrast * (gray - average)))
 }
 
+// The squared error of a piece, from what it makes of each pixel of the photograph.
+pub fn plain_error(picture: Picture, piece: Piece, precision: Precision) -> F64 {
+  grays = picture.pixels.map(gray => F64(gray))
+  painted = plain_mapping(grays, picture.width, picture.height, piece, precision, 1)
+  painted.sum(((at, gray)) => (gray - grays[at]).powi(2))
+}
+
 // The shrunk and turned source's gray, at (x, y) within a square of this side.
 fn source_gray(grays: [F64], width: Int, piece: Piece, side: Int, x: Int, y: Int) -> F64 {
   Likeness { source, turn, .. } = piece.likeness else return 0.0
