@@ -1,0 +1,62 @@
+#!/usr/bin/env python3
+# Checks that the files and pictures are the same on any number of cores. Their digests are fixed, so
+# they also have to be the same on every machine that runs this.
+import hashlib
+import math
+import os
+import random
+import subprocess
+
+rng = random.Random(1)
+
+
+def run(cores, arguments, data=b""):
+    return subprocess.run(
+        [os.environ["PROGRAM"], *arguments.split()],
+        input=data,
+        stdout=subprocess.PIPE,
+        env={**os.environ, "STET_CORES": str(cores)},
+        check=True,
+    ).stdout
+
+
+def pgm(width, height, pixels):
+    return b"P5\n%d %d\n255\n" % (width, height) + bytes(pixels)
+
+
+def landscape(width, height):
+    """A smooth sky, over winding bands that have sharp edges and grain."""
+
+    def gray(x, y):
+        if y < height * (0.4 + 0.05 * math.sin(x / 61)):
+            return 240 - 150 * y // height
+        wave = math.sin(x / 23 + 4 * math.sin(y / 37))
+        return int(80 + 50 * wave + 70 * (wave > 0.6)) + rng.randrange(4 + 40 * x // width)
+
+    return pgm(width, height, (gray(x, y) for y in range(height) for x in range(width)))
+
+
+def drawing(width, height):
+    """A design that nearly repeats, so that a great many sources tie."""
+    design = [[85 * rng.randrange(4) for _ in range(7)] for _ in range(10)]
+    pixels = bytearray(design[y % 10][x % 7] for y in range(height) for x in range(width))
+    for _ in range(len(pixels) // 50):
+        pixels[rng.randrange(len(pixels))] = 128
+    return pgm(width, height, pixels)
+
+
+def check(picture, options, digest):
+    for cores in sorted({1, 2, 3, os.cpu_count()}):
+        file = run(cores, f"encode - - {options}", picture)
+        ways = ["", "--smooth", "--scale 3 --smooth"]
+        decoded = b"".join(run(cores, f"decode - - {way}", file) for way in ways)
+        found = hashlib.sha256(file + decoded).hexdigest()[:16]
+        assert found == digest, (options, cores, found)
+
+
+# This has squares that are large enough to be shared among the cores.
+check(landscape(1101, 803), "--budget 12k --effort 9", "7b7b195b2715b152")
+
+# This has many of the smallest squares.
+check(landscape(333, 251), "--budget 30k", "fae2ad8aa2c5be44")
+check(drawing(301, 215), "--budget 6k --effort 7", "d324208ec7902a2d")
