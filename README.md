@@ -55,5 +55,8 @@ tiny file can describe a huge picture.
   indexes and the search's are checked at run time.
 - The encoder writes the same file, and the decoder the same pixels, as the plain versions in
   src/plain_*.tests, which work as the program did before it was tuned.
-- The sorted search comes close to trying every source, and a larger budget gives a better picture.
+- The sorted search comes close to trying every source.
+- A budget that's half as large again gives a better picture, on the samples that were tried. A
+  slightly larger one may not, and has been seen to lose 0.6 dB. The encoder judges its mappings on
+  the photograph and not on what's decoded, and splits the worst square even if that does harm.
 - The output file is the old one or the new one, whatever fails while it's saved.

@@ -50,12 +50,25 @@ test "the budget is spent, to within one split" {
   expect budget - 12 <= encode(scene(64, 50, 1), budget, 5).size <= budget
 }
 
-test "a larger budget gives a better picture" {
+test "a much larger budget gives a far better picture" {
   picture = scene(64, 50, 1)
   errors =
     [13, 100, 400, 1600].map(budget => mean_squared_error(picture, round_trip(picture, budget)))
   for i in 1..errors.size { expect errors[i] < errors[i - 1] / 2.0 }
   expect errors[3] < 4.0
+}
+
+// A few more bytes can do harm, as the first scene's 155 do against its 150. The tries are compared
+// by their errors on the photograph, and two that are level there can decode differently.
+test "a budget that's half as large again gives a better picture" {
+  picture = scene(64, 50, u16(each(1, 2)))
+  budgets = [100, 103, 110, 122, 140, 150, 155, 165, 185, 210, 225]
+  errors = budgets.map(budget => mean_squared_error(picture, round_trip(picture, budget)))
+  for larger in 0..budgets.size {
+    for smaller in 0..larger {
+      if 2 * budgets[larger] >= 3 * budgets[smaller] { expect errors[larger] < errors[smaller] }
+    }
+  }
 }
 
 test "putting a price on bits leaves less error than always taking the best fit" {
