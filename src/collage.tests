@@ -39,3 +39,17 @@ test "a piece can't be copied from outside the picture" {
   expect Piece { square, brightness: 0, likeness }.suits(Frame { width: 6, height: 4 }, 8)
   expect not Piece { square, brightness: 0, likeness }.suits(Frame { width: 5, height: 4 }, 8)
 }
+
+test "a piece has to be a square that splitting can give" {
+  frame = Frame { width: 12, height: 8 }
+  (square, is_possible) = each(
+    (Square(4, 4, 2), true),
+    (Square(0, 0, 4), true),
+    (Square(2, 4, 2), false),
+    (Square(4, 2, 2), false),
+    (Square(0, 0, 5), false),
+    (Square(12, 0, 2), false),
+  )
+
+  expect Piece { square, brightness: 0, likeness: none }.suits(frame, 8) == is_possible
+}

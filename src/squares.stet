@@ -30,14 +30,21 @@ pub spec fn covers(square: Square, x: Int, y: Int) -> Bool {
   square.x <= x < square.x + square.side() and square.y <= y < square.y + square.side()
 }
 
-pub fn Frame.has(self, square: Square) -> Bool { square.x < @width and square.y < @height }
+// Whether splitting the root again and again can give this square. A file can't record any other.
+pub fn Frame.has(self, square: Square) -> Bool {
+  square.x < @width and square.y < @height and square.level <= @root_level() and square.is_on_grid()
+}
+
+pub fn Square.is_on_grid(self) -> Bool { @x % @side() == 0 and @y % @side() == 0 }
+
+pub fn Frame.root_level(self) -> Level { max((max(@width, @height) - 1).bit_width(), 1) }
 
 // The smallest square that covers the whole picture.
 pub fn Frame.root(self) -> Square {
   claim @has(result)
   claim every x in 0..@width, y in 0..@height { covers(result, x, y) }
 
-  Square(0, 0, max((max(@width, @height) - 1).bit_width(), 1))
+  Square(0, 0, @root_level())
 }
 
 // The quarters that have a pixel in the picture, in reading order.
@@ -53,11 +60,20 @@ pub fn Frame.quarters(self, square: Square) -> List<Square> {
 
   first = Square { ..square, level: square.level - 1 }
   (right, below) = (square.x + first.side(), square.y + first.side())
+  proof halves_are_on_grid(square.x, square.level)
+  proof halves_are_on_grid(square.y, square.level)
   var quarters: List<Square> = [first]
   if right < @width { quarters.push(Square { ..first, x: u16(right) }) }
   if below < @height { quarters.push(Square { ..first, y: u16(below) }) }
   if right < @width and below < @height { quarters.push(Square(right, below, first.level)) }
   quarters
+}
+
+proof fn halves_are_on_grid(at: u16, level: Level) {
+  require level > 1, at % (1 << level) == 0
+
+  spec half = 1 << (level - 1)
+  claim at % half == 0 and (at + half) % half == 0 by { cases level }
 }
 
 pub fn Frame.quarter_count(self, square: Square) -> Size {
