@@ -19,14 +19,14 @@
 must not panic
 
 import crc
-import cursor/bits
+import ./bit_fields { Input, Output }
 import ./collage { Collage, Likeness, Piece, Precision, Turn, brightness_bits }
 import ./squares { Frame, Level, Side, Square, Sources, covers }
 
 const signature = "FC\x01"
 const side_bits = 16
 const precision_bits = 3
-const header_bits = 8 * signature.size + 2 * side_bits + precision_bits
+const header_bits = 2 * side_bits + precision_bits
 const checksum_size = 4
 const turn_bits = 3
 const contrast_bits = 4
@@ -37,7 +37,9 @@ pub table Problem | message: LogLine {
 }
 
 // The size of a file whose pieces take this many bits in all.
-pub fn file_size(piece_bits: Size) -> Size { (header_bits + piece_bits + 7) / 8 + checksum_size }
+pub fn file_size(piece_bits: Size) -> Size {
+  signature.size + (header_bits + piece_bits + 7) / 8 + checksum_size
+}
 
 // How many bits a piece adds to a file. That doesn't depend on the other pieces, because the bit
 // that says a square is split is charged to the piece in its top left corner.
@@ -65,7 +67,7 @@ fn splits_before(frame: Frame, square: Square) -> Size {
 }
 
 fn source_bits(sources: Sources) -> Size {
-  claim result <= 32
+  claim result <= 32 and sources.count() <= 1 << result
 
   max(sources.count() - 1, 0).bit_width()
 }
@@ -78,7 +80,7 @@ pub fn write(picture: Collage) -> List<u8> {
   var pieces = copy picture.pieces
   pieces.sort_by_int(piece => place_in_file(piece.square))
 
-  var output = Output { bytes: copy signature.bytes }
+  var output = Output.new()
   output.put(frame.width, side_bits)
   output.put(frame.height, side_bits)
   output.put(precision - 1, precision_bits)
@@ -89,7 +91,7 @@ pub fn write(picture: Collage) -> List<u8> {
     write_piece(edit output, frame, precision, piece)
   }
 
-  var file = output.finish()
+  var file = concat([signature, output.finish()])
   file.put_be32(crc.crc32(0, file))
   file
 }
@@ -105,6 +107,7 @@ fn place_in_file(square: Square) -> Int {
 }
 
 fn write_piece(edit output: Output, frame: Frame, precision: Precision, piece: Piece) {
+  proved require piece.suits(frame, precision)
   claim output.bit_count() == (old output).bit_count() + cost(frame, precision, piece)
 
   splits = splits_before(frame, piece.square)
@@ -121,28 +124,6 @@ fn write_piece(edit output: Output, frame: Frame, precision: Precision, piece: P
   }
 }
 
-// Like `bits.Writer`, but a claim can count what it has written.
-type Output { bytes: List<u8>, word: u64 = 0, pending: Size = 0 } where pending < 32
-
-spec fn Output.bit_count(self) -> Int { 8 * @bytes.size + @pending }
-
-fn Output.put(edit self, value: Size, width: Size) {
-  require width <= 32
-  claim @bit_count() == (old self).bit_count() + width
-
-  var pending: Int = @pending
-  bits.append(edit @bytes, edit @word, edit pending, u64(value), width)
-  @pending = pending
-}
-
-fn Output.finish(take self) -> List<u8> {
-  claim result.size == ((old self).bit_count() + 7) / 8
-
-  var bytes = take @bytes, word = @word, pending: Int = @pending
-  bits.pad(edit bytes, edit word, edit pending)
-  bytes
-}
-
 pub fn read(file: [u8]) -> Collage {
   claim terminates
 
@@ -150,17 +131,17 @@ pub fn read(file: [u8]) -> Collage {
   end = file.size - checksum_size
   if end < signature.size or file.be32(end) != crc.crc32(0, file[..end]) { fail Problem.damaged }
 
-  var input = bits.reader(file[signature.size..end])
+  var input = Input.new(file[signature.size..end])
   picture = read_collage(edit input) catch _ { fail Problem.damaged }
-  if input.align() != 0 or input.remaining() > 0 { fail Problem.damaged }
+  if not input.is_finished() { fail Problem.damaged }
   picture
 }
 
-fn read_collage(edit input: bits.Reader) -> Collage {
-  width = Side.of(input.unsigned(side_bits)) else fail Problem.damaged
-  height = Side.of(input.unsigned(side_bits)) else fail Problem.damaged
+fn read_collage(edit input: Input) -> Collage {
+  width = Side.of(input.next(side_bits)) else fail Problem.damaged
+  height = Side.of(input.next(side_bits)) else fail Problem.damaged
   frame = Frame { width, height }
-  precision = input.unsigned(precision_bits) + 1
+  precision = input.next(precision_bits) + 1
 
   var pieces = List<Piece>(), unread: List<Square> = [frame.root()]
   while unread.pop() is some(square) {
@@ -171,7 +152,7 @@ fn read_collage(edit input: bits.Reader) -> Collage {
         == 1
     }
 
-    if square.is_splittable() and input.unsigned(1) == 1 {
+    if square.is_splittable() and input.next(1) == 1 {
       unread.append(frame.quarters(square).reversed())
     } else {
       pieces.push(read_piece(edit input, frame, precision, square))
@@ -181,24 +162,19 @@ fn read_collage(edit input: bits.Reader) -> Collage {
   Collage.new(frame, precision, pieces)
 }
 
-fn read_piece(
-  edit input: bits.Reader,
-  frame: Frame,
-  precision: Precision,
-  square: Square,
-) -> Piece {
+fn read_piece(edit input: Input, frame: Frame, precision: Precision, square: Square) -> Piece {
   require frame.has(square)
   claim if succeeds { result.square == square and result.suits(frame, precision) }
 
-  brightness = u8(input.unsigned(brightness_bits(square.level, precision)))
+  brightness = u8(input.next(brightness_bits(square.level, precision)))
   sources = frame.sources(square.level)
-  if sources.count() == 0 or input.unsigned(1) == 0 {
+  if sources.count() == 0 or input.next(1) == 0 {
     return Piece { square, brightness, likeness: none }
   }
 
-  turn = Turn.of(input.unsigned(turn_bits))
-  contrast = i8(2 * input.unsigned(contrast_bits) - 15)
-  source = input.unsigned(source_bits(sources))
+  turn = Turn.of(input.next(turn_bits))
+  contrast = i8(2 * input.next(contrast_bits) - 15)
+  source = input.next(source_bits(sources))
   if source >= sources.count() { fail Problem.damaged }
   Piece { square, brightness, likeness: Likeness { source: u32(source), turn, contrast } }
 }
