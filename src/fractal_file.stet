@@ -18,8 +18,10 @@
 //   some bits  the source, in as few bits as can hold the last of its level
 must not panic
 
+part proofs/file_layout
+
 import crc
-import ./bit_fields { Input, Output }
+import ./bit_fields { Input, Output, ends_at, holds }
 import ./collage { Collage, Likeness, Piece, Precision, Turn, brightness_bits }
 import ./squares { Frame, Level, Side, Square, Sources, covers }
 
@@ -46,11 +48,14 @@ pub fn file_size(piece_bits: Size) -> Size {
 pub fn cost(frame: Frame, precision: Precision, piece: Piece) -> Size {
   claim 0 < result <= 64
 
-  sources = frame.sources(piece.square.level)
   splits_before(frame, piece.square)
     + Int(piece.square.is_splittable())
-    + brightness_bits(piece.square.level, precision)
-    + Int(sources.count() > 0)
+    + mapping_bits(frame, precision, piece)
+}
+
+fn mapping_bits(frame: Frame, precision: Precision, piece: Piece) -> Size {
+  brightness_bits(piece.square.level, precision)
+    + Int(frame.sources(piece.square.level).count() > 0)
     + if piece.likeness is none { 0 } else { likeness_bits(frame, piece.square.level) }
 }
 
@@ -75,10 +80,21 @@ fn source_bits(sources: Sources) -> Size {
 pub fn write(picture: Collage) -> List<u8> {
   claim result.size
     == file_size(picture.pieces.sum(piece => cost(picture.frame, picture.precision, piece)))
+  claim is_file_of(result, picture.frame, picture.precision, in_file_order(picture.pieces))
 
-  (frame, precision) = (picture.frame, picture.precision)
-  var pieces = copy picture.pieces
-  pieces.sort_by_int(piece => place_in_file(piece.square))
+  body = write_body(picture.frame, picture.precision, in_file_order(picture.pieces))
+  var file = concat([signature, body])
+  spec checked = file
+  file.put_be32(crc.crc32(0, file))
+  prove file[..file.size - checksum_size] == checked
+  prove file[signature.size..file.size - checksum_size] == body
+  file
+}
+
+fn write_body(frame: Frame, precision: Precision, pieces: [Piece]) -> List<u8> {
+  proved require every piece in pieces { piece.suits(frame, precision) }
+  claim result.size == (header_bits + pieces.sum(piece => cost(frame, precision, piece)) + 7) / 8
+  claim is_body_of(result, frame, precision, pieces)
 
   var output = Output.new()
   output.put(frame.width, side_bits)
@@ -87,13 +103,26 @@ pub fn write(picture: Collage) -> List<u8> {
   for done, piece in pieces {
     invariant output.bit_count()
       == header_bits + pieces[..done].sum(each => cost(frame, precision, each))
+    invariant every body: List<u8> {
+      if output.begins(body)
+          and holds_pieces(body, output.bit_count(), frame, precision, pieces[done..]) {
+        is_body_of(body, frame, precision, pieces)
+      }
+    }
 
+    prove pieces[done..][1..] == pieces[done + 1..]
     write_piece(edit output, frame, precision, piece)
   }
 
-  var file = concat([signature, output.finish()])
-  file.put_be32(crc.crc32(0, file))
-  file
+  output.finish()
+}
+
+pub fn in_file_order(pieces: [Piece]) -> List<Piece> {
+  claim is_permutation(result, pieces) and is_in_file_order(result)
+
+  var sorted = copy pieces
+  sorted.sort_by_int(piece => place_in_file(piece.square))
+  sorted
 }
 
 // Interleaves the bits of y and x, which puts all of each quarter before any of the next.
@@ -109,12 +138,39 @@ fn place_in_file(square: Square) -> Int {
 fn write_piece(edit output: Output, frame: Frame, precision: Precision, piece: Piece) {
   proved require piece.suits(frame, precision)
   claim output.bit_count() == (old output).bit_count() + cost(frame, precision, piece)
+  claim every body: List<u8> {
+    if output.begins(body) {
+      (old output).begins(body)
+        and holds_piece(body, (old output).bit_count(), frame, precision, piece)
+    }
+  }
 
+  spec start = output.bit_count()
   splits = splits_before(frame, piece.square)
-  output.put((1 << splits) - 1, splits)
-  if piece.square.is_splittable() { output.put(0, 1) }
-  output.put(piece.brightness, brightness_bits(piece.square.level, precision))
+  for done in 0..splits {
+    invariant output.bit_count() == start + done
+    invariant every body: List<u8> {
+      if output.begins(body) { (old output).begins(body) and holds_ones(body, start, done) }
+    }
 
+    output.put(1, 1)
+  }
+
+  if piece.square.is_splittable() { output.put(0, 1) }
+  write_mapping(edit output, frame, precision, piece)
+}
+
+fn write_mapping(edit output: Output, frame: Frame, precision: Precision, piece: Piece) {
+  proved require piece.suits(frame, precision)
+  claim output.bit_count() == (old output).bit_count() + mapping_bits(frame, precision, piece)
+  claim every body: List<u8> {
+    if output.begins(body) {
+      (old output).begins(body)
+        and holds_mapping(body, (old output).bit_count(), frame, precision, piece)
+    }
+  }
+
+  output.put(piece.brightness, brightness_bits(piece.square.level, precision))
   sources = frame.sources(piece.square.level)
   if sources.count() > 0 { output.put(Int(piece.likeness is not none), 1) }
   if piece.likeness is some(likeness) {

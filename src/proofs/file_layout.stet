@@ -1,0 +1,78 @@
+// The format, in the words that the writer's and the reader's claims share. A file's *body* is what
+// lies between its signature and its checksum.
+part of fractal_file
+
+spec fn is_file_of(file: [u8], frame: Frame, precision: Precision, pieces: [Piece]) -> Bool {
+  end = file.size - checksum_size
+  signature.size <= end
+    and file.size <= 1 << 48
+    and file.starts_with(signature)
+    and file.be32(end) == crc.crc32(0, file[..end])
+    and is_body_of(file[signature.size..end], frame, precision, pieces)
+}
+
+spec fn is_body_of(body: [u8], frame: Frame, precision: Precision, pieces: [Piece]) -> Bool {
+  holds(body, 0, side_bits, frame.width)
+    and holds(body, side_bits, side_bits, frame.height)
+    and holds(body, 2 * side_bits, precision_bits, precision - 1)
+    and holds_pieces(body, header_bits, frame, precision, pieces)
+}
+
+// Whether the rest of the body is these pieces.
+spec fn holds_pieces(
+  body: [u8],
+  at: Int,
+  frame: Frame,
+  precision: Precision,
+  pieces: [Piece],
+) -> Bool {
+  decreases pieces.size
+
+  if pieces.size == 0 { return ends_at(body, at) }
+  holds_piece(body, at, frame, precision, pieces[0])
+    and holds_pieces(body, at + cost(frame, precision, pieces[0]), frame, precision, pieces[1..])
+}
+
+spec fn holds_piece(body: [u8], at: Int, frame: Frame, precision: Precision, piece: Piece) -> Bool {
+  splits = splits_before(frame, piece.square)
+  holds_ones(body, at, splits)
+    and (not piece.square.is_splittable() or holds(body, at + splits, 1, 0))
+    and holds_mapping(
+      body,
+      at + splits + Int(piece.square.is_splittable()),
+      frame,
+      precision,
+      piece,
+    )
+}
+
+spec fn holds_ones(body: [u8], at: Int, count: Int) -> Bool {
+  every bit in at..at + count { holds(body, bit, 1, 1) }
+}
+
+spec fn holds_mapping(
+  body: [u8],
+  at: Int,
+  frame: Frame,
+  precision: Precision,
+  piece: Piece,
+) -> Bool {
+  sources = frame.sources(piece.square.level)
+  width = brightness_bits(piece.square.level, precision)
+  if not holds(body, at, width, piece.brightness) { return false }
+  if sources.count() == 0 { return piece.likeness is none }
+  likeness = piece.likeness else return holds(body, at + width, 1, 0)
+  start = at + width + 1
+  holds(body, at + width, 1, 1)
+    and holds(body, start, turn_bits, likeness.turn.code())
+    and holds(body, start + turn_bits, contrast_bits, (Int(likeness.contrast) + 15) / 2)
+    and holds(body, start + turn_bits + contrast_bits, source_bits(sources), likeness.source)
+}
+
+spec fn is_in_file_order(pieces: [Piece]) -> Bool {
+  every j in 0..pieces.size {
+    every i in 0..j {
+      place_in_file(pieces[i].square) <= place_in_file(pieces[j].square)
+    }
+  }
+}
