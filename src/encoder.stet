@@ -17,6 +17,11 @@ pub type TooLarge {}
 
 pub fn encode(take picture: Picture, budget: Size, effort: Effort) -> List<u8> {
   claim if succeeds { result.size <= budget }
+  claim if succeeds {
+    fractal_file.read(result) returns back
+      and back.frame.width == (old picture).width
+      and back.frame.height == (old picture).height
+  }
 
   width = Side.of(picture.width) else fail TooLarge {}
   height = Side.of(picture.height) else fail TooLarge {}
@@ -24,13 +29,17 @@ pub fn encode(take picture: Picture, budget: Size, effort: Effort) -> List<u8> {
   var finder = Search.new(Photo.new(frame, picture), effort)
   best = best_plan(edit finder, budget)
   _ = take finder
-  fractal_file.write(best.collage())
+  coded = best.collage()
+  proof fractal_file.reads_back(coded)
+  fractal_file.write(coded)
 }
 
 // The right price is only known once the budget has been spent. So the first plan is made with
 // none, and the others with prices from the worst error that it left.
 fn best_plan(edit finder: Search, budget: Size) -> Plan {
-  claim if succeeds { result.budget == budget }
+  claim if succeeds {
+    result.budget == budget and result.frame == (old finder).photo.frame
+  }
 
   var best = spend_budget(edit finder, budget, Thrift { price: 0.0, precision: 8 })
   left = best.worst()?.error else 0

@@ -18,11 +18,11 @@
 //   some bits  the source, in as few bits as can hold the last of its level
 must not panic
 
-part proofs/file_layout
+part proofs/file_layout, proofs/file_order
 
 import crc
 import ./bit_fields { Input, Output, ends_at, holds }
-import ./collage { Collage, Likeness, Piece, Precision, Turn, brightness_bits }
+import ./collage { Collage, Likeness, Piece, Precision, Turn, brightness_bits, cover_once }
 import ./squares { Frame, Level, Side, Square, Sources, covers }
 
 const signature = "FC\x01"
@@ -180,34 +180,93 @@ fn write_mapping(edit output: Output, frame: Frame, precision: Precision, piece:
   }
 }
 
+// Whatever is written reads back, with the same pieces in the file's order.
+pub proof fn reads_back(picture: Collage) {
+  claim read(write(picture)) returns back
+    and back.frame == picture.frame
+    and back.precision == picture.precision
+    and is_permutation(back.pieces, picture.pieces)
+
+  spec pieces = in_file_order(picture.pieces)
+  prove cover_once(pieces, picture.frame)
+  prove is_recordable(picture.frame, picture.precision, pieces)
+  prove is_file_of(write(picture), picture.frame, picture.precision, pieces)
+}
+
 pub fn read(file: [u8]) -> Collage {
   claim terminates
+  claim every frame: Frame, precision: Precision, pieces: List<Piece> {
+    if is_file_of(file, frame, precision, pieces) and is_recordable(frame, precision, pieces) {
+      succeeds
+        and result.frame == frame
+        and result.precision == precision
+        and result.pieces == pieces
+    }
+  }
 
   if not file.starts_with(signature) { fail Problem.other_format }
   end = file.size - checksum_size
   if end < signature.size or file.be32(end) != crc.crc32(0, file[..end]) { fail Problem.damaged }
-
-  var input = Input.new(file[signature.size..end])
-  picture = read_collage(edit input) catch _ { fail Problem.damaged }
-  if not input.is_finished() { fail Problem.damaged }
-  picture
+  read_body(file[signature.size..end]) catch _ { fail Problem.damaged }
 }
 
-fn read_collage(edit input: Input) -> Collage {
+fn read_body(body: [u8]) -> Collage {
+  claim every frame: Frame, precision: Precision, pieces: List<Piece> {
+    if is_body_of(body, frame, precision, pieces) and is_recordable(frame, precision, pieces) {
+      succeeds
+        and result.frame == frame
+        and result.precision == precision
+        and result.pieces == pieces
+    }
+  }
+
+  var input = Input.new(body)
   width = Side.of(input.next(side_bits)) else fail Problem.damaged
   height = Side.of(input.next(side_bits)) else fail Problem.damaged
-  frame = Frame { width, height }
   precision = input.next(precision_bits) + 1
+  read_pieces(Frame { width, height }, precision, input)
+}
 
-  var pieces = List<Piece>(), unread: List<Square> = [frame.root()]
-  while unread.pop() is some(square) {
+fn read_pieces(frame: Frame, precision: Precision, start: Input) -> Collage {
+  claim if succeeds { result.frame == frame and result.precision == precision }
+  claim every written: List<Piece> {
+    if is_written(start, frame, precision, written) { succeeds and result.pieces == written }
+  }
+
+  var input = start, pieces = List<Piece>(), unread: List<Square> = [frame.root()]
+  prove every written: List<Piece> {
+    if is_written(start, frame, precision, written) {
+      is_in_step(input.stream, input.at, frame, precision, unread, written)
+    }
+  } by {
+    starts_in_step(input.stream, input.at, frame, precision, written)
+  }
+
+  while unread.last() is some(square) {
+    invariant input.stream == start.stream
     invariant every each in unread { frame.has(each) }
     invariant every piece in pieces { piece.suits(frame, precision) }
-    invariant every x in 0..width, y in 0..height {
+    invariant every x in 0..frame.width, y in 0..frame.height {
       pieces.count(piece => covers(piece.square, x, y)) + unread.count(each => covers(each, x, y))
         == 1
     }
 
+    invariant every written: List<Piece> {
+      if is_written(start, frame, precision, written) {
+        pieces.is_prefix_of(written)
+          and is_in_step(input.stream, input.at, frame, precision, unread, written[pieces.size..])
+      }
+    }
+
+    prove every written: List<Piece> {
+      if is_written(start, frame, precision, written) {
+        goes_on(input.stream, input.at, frame, precision, unread, written[pieces.size..])
+      }
+    } by {
+      stays_in_step(input.stream, input.at, frame, precision, unread, written[pieces.size..])
+    }
+
+    unread.pop()
     if square.is_splittable() and input.next(1) == 1 {
       unread.append(frame.quarters(square).reversed())
     } else {
@@ -215,12 +274,33 @@ fn read_collage(edit input: Input) -> Collage {
     }
   }
 
+  prove every written: List<Piece> {
+    if is_written(start, frame, precision, written) {
+      pieces == written and ends_at(input.stream, input.at)
+    }
+  } by {
+    ends_in_step(input.stream, input.at, frame, precision, written[pieces.size..])
+  }
+
+  if not input.is_finished() { fail Problem.damaged }
   Collage.new(frame, precision, pieces)
 }
 
 fn read_piece(edit input: Input, frame: Frame, precision: Precision, square: Square) -> Piece {
   require frame.has(square)
   claim if succeeds { result.square == square and result.suits(frame, precision) }
+  claim input.stream == old input.stream
+  claim if succeeds {
+    input.at == old input.at + mapping_bits(frame, precision, result)
+  }
+
+  claim every piece: Piece {
+    if piece.square == square
+        and piece.suits(frame, precision)
+        and holds_mapping(input.stream, old input.at, frame, precision, piece) {
+      succeeds and result == piece
+    }
+  }
 
   brightness = u8(input.next(brightness_bits(square.level, precision)))
   sources = frame.sources(square.level)

@@ -25,7 +25,11 @@ pub fn Thrift.pick(self, frame: Frame, finding: Finding) -> Fit {
 // Splits the worst square until that would go over the budget, or no split could mend anything.
 // The price can't be lower than one that `finder` has been used with.
 pub fn spend_budget(edit finder: Search, budget: Size, thrift: Thrift) -> Plan {
-  claim if succeeds { result.budget == budget }
+  claim if succeeds {
+    result.budget == budget and result.frame == (old finder).photo.frame
+  }
+
+  claim finder.photo.frame == (old finder).photo.frame
 
   frame = finder.photo.frame
   var picks = parallel.map(finder.findings, finding => thrift.pick(frame, finding))
