@@ -70,7 +70,7 @@ fn Decoded.paint_slice(self, slice: (Int, Int), seams: Seams?, edit canvas: Canv
 }
 
 fn Decoded.seams(self) -> Seams {
-  (width, band_rows) = (@painting.width, @painting.band_rows())
+  (width, band_rows) = (@painting.width, @painting.band_rows)
   rows = parallel.filled_by(2 * (@painting.bands.size - 1), i => {
     top = (i / 2 + 1) * band_rows - 1 + i % 2
     var grays = List.filled(width + 2 * margin, u8(0))
@@ -115,7 +115,7 @@ inline fn each_band(
   edit plane: Plane,
   paint: pure fn(Band, Rows, edit [Shade]),
 ) {
-  (stride, band_rows) = (plane.stride, painting.band_rows() / 2)
+  (stride, band_rows) = (plane.stride, painting.band_rows / 2)
   edit inside = plane.shades[margin..][..stride * plane.height]
   inside.parallel_chunks(band_rows * stride, (start, edit shades) => {
     rows = Rows { top: start / stride, bottom: (start + shades.size) / stride, stride }
@@ -216,7 +216,7 @@ fn paint_copies(
 // The rows have to be in one band.
 simd fn Decoded.paint_rows(self, rows: Rows, edit grays: [u8]) {
   (painting, half, scale) = (@painting, @half, @painting.scale)
-  band = painting.bands[rows.top / painting.band_rows()]
+  band = painting.bands[rows.top / painting.band_rows]
   large_flats = band.large.map(number => painting.large[number]).filter(each => each.source is none)
   for strokes in [band.flats[..], large_flats] {
     for stroke in strokes {

@@ -13,7 +13,7 @@ pub data Seams { rows: List<List<u8>> }
 
 // Softens one slice. `before` is a copy of `grays`.
 pub simd fn soften(painting: Painting, seams: Seams, rows: Rows, before: [u8], edit grays: [u8]) {
-  band = painting.bands[rows.top / painting.band_rows()]
+  band = painting.bands[rows.top / painting.band_rows]
   for strokes in [band.flats[..], band.copies, band.large.map(number => painting.large[number])] {
     for stroke in strokes {
       // The smallest squares are all edge, and are only used where the detail is sharp.
@@ -74,7 +74,7 @@ inline fn rows_around(
     return (before[start - rows.stride..], before[start..])
   }
 
-  boundary = y / painting.band_rows() - 1
+  boundary = y / painting.band_rows - 1
   (seams.rows[2 * boundary][margin..], seams.rows[2 * boundary + 1][margin..])
 }
 

@@ -108,3 +108,16 @@ pub fn Sources.corner(self, source: Size) -> (Int, Int) {
 
   (source % @columns * @spacing, source / @columns * @spacing)
 }
+
+// Every source lies wholly in the picture.
+pub proof fn frame_holds_source(frame: Frame, level: Level, source: Size) {
+  require source < frame.sources(level).count()
+
+  spec sources = frame.sources(level)
+  spec (x, y) = (sources.corner(source).0, sources.corner(source).1)
+  claim 0 <= x and x + (2 << level) <= frame.width and 0 <= y and y + (2 << level) <= frame.height
+
+  prove source / sources.columns < sources.rows
+  mul_monotonic(source % sources.columns, sources.columns - 1, sources.spacing)
+  mul_monotonic(source / sources.columns, sources.rows - 1, sources.spacing)
+}

@@ -1,12 +1,25 @@
 // A collage's pieces, in the form that the decoder paints them from, and sorted into bands of rows
 // that the cores can share out.
+must not panic
+
+part proofs/stroke_places
+
 import ./collage { Collage, Contrast, Piece, Precision, Shade, Turn }
-import ./squares { Frame, Square }
+import ./squares { Coordinate, Frame, Square, frame_holds_source, max_side }
 
 pub type Scale = Int where it >= 1
 
 // The enlarged picture has more pixels than a list can hold.
 pub type TooLarge {}
+
+pub const most_pixels = 1 << 46
+
+// At any larger scale, even one pixel would be too large.
+const most_zoom = 1 << 23
+
+// A scale that has been accepted, and a distance in a picture at that scale.
+pub type Zoom = Int where 1 <= it <= most_zoom
+pub type Extent = Int where 0 <= it <= most_zoom * max_side
 
 // A band has up to this many rows of the enlarged picture, unless the smallest square has more.
 const most_band_rows = 96
@@ -17,53 +30,138 @@ pub data Stroke { square: Square, width: u16, height: u16, shade: Shade, source:
 // (x, y) is the top left pixel of a source in the half-size picture, before it's enlarged.
 pub data Source { x: u16, y: u16, turn: Turn, contrast: Contrast }
 
-// A band is as high as a square of `band_level`. A stroke that's higher than `most_band_rows` is
-// *large*, and begins and ends where bands do. Any other is *small*, and lies in one band.
-pub data Painting {
-  width: Size,
-  height: Size,
-  scale: Scale,
-  precision: Precision,
-  band_level: Size,
-  bands: List<Band>,
-  large: List<Stroke>,
+// Whether the stroke and its source lie in a picture of this size, once they're enlarged.
+pub spec fn Stroke.fits(self, width: Int, height: Int, scale: Zoom) -> Bool {
+  0 < @width <= @square.side()
+    and 0 < @height <= @square.side()
+    and @area(scale).right <= width
+    and @area(scale).bottom <= height
+    and if @source is some(source) {
+      (source.x + @square.side()) * scale <= width / 2
+        and (source.y + @square.side()) * scale <= height / 2
+    }
 }
+
+// A band has `band_rows` rows of the enlarged picture, unless it's the last. A stroke that's higher
+// than `most_band_rows` is *large*, and begins and ends where bands do. Any other is *small*, and
+// lies in one band.
+pub type Painting {
+  pub readonly width: Extent,
+  pub readonly height: Extent,
+  pub readonly scale: Zoom,
+  pub readonly precision: Precision,
+  pub readonly band_rows: Extent,
+  pub readonly bands: List<Band>,
+  pub readonly large: List<Stroke>,
+} where width > 0 and height > 0 and band_rows > 0 and band_rows % 2 == 0
+  claim @width * @height <= most_pixels
+  claim (@bands.size - 1) * @band_rows < @height <= @bands.size * @band_rows
+  claim every stroke in @large {
+    stroke.fits(@width, @height, @scale) and is_large(stroke.area(@scale), @height, @band_rows)
+  }
+  claim every number, band in @bands {
+    is_band(band, number, @width, @height, @scale, @band_rows, @large.size)
+  }
 
 // The small strokes are divided by whether they have a source. `large` has the numbers of the large
 // ones that cross the band.
-pub data Band { flats: List<Stroke> = [], copies: List<Stroke> = [], large: List<u32> = [] }
+pub data Band { flats: List<Stroke> = [], copies: List<Stroke> = [], large: List<Size> = [] }
 
-pub fn Painting.new(picture: Collage, scale: Scale) -> Painting {
+pub spec fn is_band(
+  band: Band,
+  number: Int,
+  width: Int,
+  height: Int,
+  scale: Zoom,
+  band_rows: Int,
+  large_count: Int,
+) -> Bool {
+  (every stroke in band.flats {
+    stroke.fits(width, height, scale) and is_small(stroke.area(scale), number, band_rows)
+  })
+    and (every stroke in band.copies {
+      stroke.fits(width, height, scale) and is_small(stroke.area(scale), number, band_rows)
+    })
+    and every each in band.large { each < large_count }
+}
+
+pub spec fn is_small(area: Area, band: Int, band_rows: Int) -> Bool {
+  band_rows <= most_band_rows
+    and band * band_rows <= area.top
+    and area.bottom <= (band + 1) * band_rows
+}
+
+pub spec fn is_large(area: Area, height: Int, band_rows: Int) -> Bool {
+  band_rows > 0
+    and area.top % band_rows == 0
+    and (area.bottom == height or area.bottom % band_rows == 0)
+}
+
+pub fn Painting.new(picture: Collage, wanted: Scale) -> Painting {
   frame = picture.frame
-  width = scale.checked_mul(frame.width) else fail TooLarge {}
-  height = scale.checked_mul(frame.height) else fail TooLarge {}
-  if width > (1 << 46) / height { fail TooLarge {} }
+  scale = Zoom.of(wanted) else fail TooLarge {}
+  (width, height) = (scale * frame.width, scale * frame.height)
+  if width > most_pixels / height { fail TooLarge {} }
 
-  band_level = max((most_band_rows / scale).bit_width() - 1, 1)
+  band_level = band_level_at(scale)
+  band_rows = scale << band_level
   var bands = List.filled(frame.height.ceil_div(1 << band_level), Band {}), large = List<Stroke>()
+  spec band_count = bands.size
+  proof bands_fill_the_picture(frame.height, scale, band_level)
   for piece in picture.pieces {
+    invariant bands.size == band_count
+    invariant every stroke in large {
+      stroke.fits(width, height, scale) and is_large(stroke.area(scale), height, band_rows)
+    }
+
+    invariant every number, band in bands {
+      is_band(band, number, width, height, scale, band_rows, large.size)
+    }
+
     stroke = stroke_of(piece, frame, picture.precision)
     first = Int(piece.square.y) >> band_level
+    proof stroke_fits(stroke, frame, scale)
     if piece.square.side() * scale > most_band_rows {
-      for edit band in bands[first..][..Int(stroke.height).ceil_div(1 << band_level)] {
-        band.large.push(u32(large.size))
-      }
-
+      proof large_stroke_fills_bands(stroke, frame, scale)
       large.push(stroke)
-    } else if stroke.source is none {
-      bands[first].flats.push(stroke)
+      for crossed in first..first + Int(stroke.height).ceil_div(1 << band_level) {
+        invariant bands.size == band_count
+        invariant every number, band in bands {
+          is_band(band, number, width, height, scale, band_rows, large.size)
+        }
+
+        bands[crossed].large.push(large.size - 1)
+      }
     } else {
-      bands[first].copies.push(stroke)
+      proof small_stroke_is_in_a_band(stroke, frame, scale)
+      if stroke.source is none {
+        bands[first].flats.push(stroke)
+      } else {
+        bands[first].copies.push(stroke)
+      }
     }
   }
 
-  Painting { width, height, scale, precision: picture.precision, band_level, bands, large }
+  Painting { width, height, scale, precision: picture.precision, band_rows, bands, large }
+}
+
+// A band is as high as a square of this level.
+fn band_level_at(scale: Zoom) -> Int {
+  claim 1 <= result <= 6
+  claim scale << result <= most_band_rows or result == 1
+  claim scale << (result + 1) > most_band_rows
+
+  max((most_band_rows / scale).bit_width() - 1, 1)
 }
 
 fn stroke_of(piece: Piece, frame: Frame, precision: Precision) -> Stroke {
+  proved require piece.suits(frame, precision)
+  claim result.square == piece.square and result.suits(frame)
+
   (width, height) = frame.visible(piece.square)
   source = piece.likeness.map(likeness => {
     (x, y) = frame.sources(piece.square.level).corner(likeness.source)
+    proof frame_holds_source(frame, piece.square.level, likeness.source)
     Source { x: u16(x / 2), y: u16(y / 2), turn: likeness.turn, contrast: likeness.contrast }
   })
 
@@ -76,26 +174,44 @@ fn stroke_of(piece: Piece, frame: Frame, precision: Precision) -> Stroke {
   }
 }
 
-// How many rows of the enlarged picture a band has, unless it's the last. It's always even.
-pub fn Painting.band_rows(self) -> Size { @scale << @band_level }
-
 // The top and bottom of each *slice*, which is a band, or a part of one that's too high.
-pub fn Painting.slices(self) -> List<(Int, Int)> {
-  var slices = List<(Int, Int)>()
-  for band_top in 0..@height by @band_rows() {
-    bottom = min(band_top + @band_rows(), @height)
-    for top in band_top..bottom by most_band_rows {
-      slices.push((top, min(top + most_band_rows, bottom)))
+pub fn Painting.slices(self) -> List<(Extent, Extent)> {
+  claim result.size > 0 and every slice in result { @has_slice(slice.0, slice.1) }
+
+  var slices = List<(Extent, Extent)>()
+  for band in 0..@bands.size {
+    invariant (band == 0 or slices.size > 0)
+      and every slice in slices { @has_slice(slice.0, slice.1) }
+
+    var top = band * @band_rows
+    bottom = min(top + @band_rows, @height)
+    while top < bottom {
+      invariant band * @band_rows <= top <= bottom
+      invariant top == band * @band_rows
+        or (slices.size > 0 and (top == bottom or @band_rows > most_band_rows))
+      invariant every slice in slices { @has_slice(slice.0, slice.1) }
+
+      end = min(top + most_band_rows, bottom)
+      prove top / @band_rows == band
+      slices.push((top, end))
+      top = end
     }
   }
 
   slices
 }
 
+pub spec fn Painting.has_slice(self, top: Int, bottom: Int) -> Bool {
+  band_top = top / @band_rows * @band_rows
+  band_bottom = min(band_top + @band_rows, @height)
+  0 <= top < bottom <= band_bottom
+    and (@band_rows > most_band_rows or (top == band_top and bottom == band_bottom))
+}
+
 // The pixels from `left` up to `right`, and from `top` down to `bottom`.
 pub data Area { left: Int, top: Int, right: Int, bottom: Int }
 
-pub inline fn Stroke.area(self, scale: Scale) -> Area {
+pub inline fn Stroke.area(self, scale: Zoom) -> Area {
   (left, top) = (@square.x * scale, @square.y * scale)
   Area { left, top, right: left + @width * scale, bottom: top + @height * scale }
 }

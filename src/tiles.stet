@@ -3,7 +3,7 @@
 // A tile's source is always read along its rows, with each in a vector of n lanes. If it has to be
 // transposed, that's done once it has been mapped and shrunk.
 import ./collage { Shade, map_shade, shades_per_gray }
-import ./strokes { Area, Scale, Source, Stroke }
+import ./strokes { Area, Source, Stroke, Zoom }
 
 // A vector may reach this far past either end of a picture, though what's there is never used or
 // changed.
@@ -24,7 +24,7 @@ pub data Rows { top: Int, bottom: Int, stride: Size }
 pub inline fn Rows.meets(self, area: Area) -> Bool { (area.top < @bottom) & (area.bottom > @top) }
 
 // The part of the half-size picture that lands on the visible part of a stroke.
-inline fn source_area(stroke: Stroke, source: Source, scale: Scale) -> Area {
+inline fn source_area(stroke: Stroke, source: Source, scale: Zoom) -> Area {
   (across, down) = if source.turn.transposes {
     (stroke.height, stroke.width)
   } else {
@@ -36,7 +36,7 @@ inline fn source_area(stroke: Stroke, source: Source, scale: Scale) -> Area {
   Area { left: x * scale, top: y * scale, right: (x + across) * scale, bottom: (y + down) * scale }
 }
 
-pub inline fn Plane.prefetch(self, stroke: Stroke, scale: Scale) {
+pub inline fn Plane.prefetch(self, stroke: Stroke, scale: Zoom) {
   source = stroke.source else return
   side = stroke.square.side() * scale
   var at = source.y * scale * @stride + source.x * scale + margin
@@ -48,7 +48,7 @@ pub inline fn Plane.prefetch(self, stroke: Stroke, scale: Scale) {
 }
 
 // The average shade of a stroke's source.
-pub inline fn Plane.average<n>(self, stroke: Stroke, source: Source, scale: Scale) -> Shade {
+pub inline fn Plane.average<n>(self, stroke: Stroke, source: Source, scale: Zoom) -> Shade {
   Area { left, top, right, bottom } = source_area(stroke, source, scale)
   var total = 0
   for y in top..bottom by 32 {
@@ -85,7 +85,7 @@ inline fn Reader.new<n>(
   stroke: Stroke,
   source: Source,
   from: Shade,
-  scale: Scale,
+  scale: Zoom,
   x: Int,
   y: Int,
 ) -> Reader {
@@ -177,7 +177,7 @@ inline fn write_tile<T: Plain, n>(
 
 // A stroke's area in the half-size picture. An odd last row or column is left out, since no source
 // reaches it.
-pub inline fn shrunk_area(stroke: Stroke, scale: Scale) -> Area {
+pub inline fn shrunk_area(stroke: Stroke, scale: Zoom) -> Area {
   Area { left, top, right, bottom } = stroke.area(scale)
   Area { left: left / 2, top: top / 2, right: right / 2, bottom: bottom / 2 }
 }
@@ -188,7 +188,7 @@ pub simd fn paint_shrunk<n>(
   stroke: Stroke,
   source: Source,
   average: Shade?,
-  scale: Scale,
+  scale: Zoom,
   rows: Rows,
   edit out: [Shade],
 ) {
@@ -220,7 +220,7 @@ pub simd fn paint_grays<n>(
   stroke: Stroke,
   source: Source,
   average: Shade?,
-  scale: Scale,
+  scale: Zoom,
   rows: Rows,
   edit out: [u8],
 ) {
