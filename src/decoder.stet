@@ -3,11 +3,16 @@
 // The first round gives each square its average, and each later one doubles the detail. Squares
 // that are copied from each other take longer, as what's left to change only fades with their
 // contrast.
+must not panic
+
 import parallel
 import ./collage { Collage, Shade, shades_per_gray }
 import ./seams { Seams, soften }
-import ./strokes { Band, Painting, Scale, Source, Stroke }
-import ./tiles { Plane, Rows, gray_of, margin, paint_flat, paint_grays, paint_shrunk, shrunk_area }
+import ./strokes { Band, Extent, Painting, Scale, Source, Stroke, Zoom }
+import ./tiles {
+  Plane, Rows, gray_of, margin, paint_flat, paint_grays, paint_shrunk, row_is_inside, rows_fit,
+  shrunk_area,
+}
 
 const max_rounds = 32
 const flat_gray = 128 * shades_per_gray
@@ -26,12 +31,14 @@ const least_batch = 4
 // A picture that has settled. Its last round is painted as it's handed over, so that it's never
 // all in memory. `averages` are those of the large strokes' sources.
 pub type Decoded { pub readonly painting: Painting, half: Plane, averages: List<Shade> }
+  claim @half.is_half_of(@painting) and @averages.size == @painting.large.size
 
 pub fn decode(take picture: Collage, scale: Scale) -> Decoded {
   // There are at most 31 rounds before the last, and no other way to paint the half-size picture.
   claim first_round.calls.size + next_round.calls.size <= 31
   claim never uses each_band except [first_round, next_round]
   claim never uses paint_shrunk except [next_round]
+  claim terminates
 
   painting = Painting.new(picture, scale)
   _ = take picture
@@ -44,20 +51,27 @@ pub fn decode(take picture: Collage, scale: Scale) -> Decoded {
 pub fn Decoded.hand_over<E>(self, is_smooth: Bool, add: fn([u8]) fails E) {
   seams = if is_smooth { some(@seams()) } else { none }
   slices = @painting.slices()
-  batch = max(batch_size / (@painting.width * (slices[0].1 - slices[0].0)), least_batch)
+  batch = max(batch_size / @painting.width / (slices[0].1 - slices[0].0), least_batch)
   var canvases = List.filled(min(batch, slices.size), Canvas {})
-  for some_slices in slices.chunks(batch) {
-    canvases.truncate(some_slices.size)
-    canvases.parallel_each((i, edit canvas) => @paint_slice(some_slices[i], seams, edit canvas))
-    for canvas in canvases { add(canvas.grays[margin..canvas.grays.size - margin]) }
+  for first in 0..slices.size by batch {
+    canvases.truncate(slices.size - first)
+    canvases.parallel_each((i, edit canvas) => @paint_slice(slices[first + i], seams, edit canvas))
+    for canvas in canvases { add(canvas.pixels()) }
   }
 }
 
 // A slice's pixels, with a margin at each end, and room for them as they were before softening.
-type Canvas { grays: List<u8> = [], before: List<u8> = [] }
+type Canvas { grays: List<u8> = List.filled(2 * margin, 0), before: List<u8> = [] }
+  claim @grays.size >= 2 * margin
 
-fn Decoded.paint_slice(self, slice: (Int, Int), seams: Seams?, edit canvas: Canvas) {
+fn Canvas.pixels(self) -> [u8] { @grays[margin..@grays.size - margin] }
+
+fn Decoded.paint_slice(self, slice: (Extent, Extent), seams: Seams?, edit canvas: Canvas) {
+  proved require @painting.has_slice(slice.0, slice.1)
+  proved require if seams is some(found) { found.suit(@painting) }
+
   rows = Rows { top: slice.0, bottom: slice.1, stride: @painting.width }
+  proof rows_fit(@painting, rows)
   size = (rows.bottom - rows.top) * rows.stride + 2 * margin
   canvas.grays.grow_to(size, 0)
   canvas.grays.truncate(size)
@@ -70,24 +84,34 @@ fn Decoded.paint_slice(self, slice: (Int, Int), seams: Seams?, edit canvas: Canv
 }
 
 fn Decoded.seams(self) -> Seams {
-  (width, band_rows) = (@painting.width, @painting.band_rows)
-  rows = parallel.filled_by(2 * (@painting.bands.size - 1), i => {
-    top = (i / 2 + 1) * band_rows - 1 + i % 2
-    var grays = List.filled(width + 2 * margin, u8(0))
-    @paint_rows(Rows { top, bottom: top + 1, stride: width }, edit grays[margin..])
-    grays
-  })
+  claim result.suit(@painting)
 
-  Seams { rows }
+  Seams { rows: parallel.filled_by(2 * (@painting.bands.size - 1), i => @seam_row(i)) }
+}
+
+fn Decoded.seam_row(self, number: Size) -> List<u8> {
+  proved require number < 2 * (@painting.bands.size - 1)
+  claim result.size == @painting.width + 2 * margin
+
+  proof mul_monotonic(number / 2 + 1, @painting.bands.size - 1, @painting.band_rows)
+  top = (number / 2 + 1) * @painting.band_rows - 1 + number % 2
+  rows = Rows { top, bottom: top + 1, stride: @painting.width }
+  proof rows_fit(@painting, rows)
+  var grays = List.filled(@painting.width + 2 * margin, u8(0))
+  @paint_rows(rows, edit grays[margin..])
+  grays
 }
 
 // Runs all but the last round, which paints the result. A mapping only reads the picture at half
 // size, so that's all that is kept between rounds.
 fn settle(painting: Painting) -> Plane {
-  var half = Plane.new(painting.width / 2, painting.height / 2)
-  var next = Plane.new(painting.width / 2, painting.height / 2)
+  claim result.is_half_of(painting)
+
+  var half = Plane.half_of(painting), next = Plane.half_of(painting)
   if first_round(painting, edit half, edit next) is :settled { return half }
   for _ in 2..max_rounds {
+    invariant half.is_half_of(painting) and next.is_half_of(painting)
+
     if next_round(painting, edit half, edit next) is :settled { break }
   }
 
@@ -98,6 +122,8 @@ type Progress = settled | changing
 
 // Paints `next` from `half`, and then swaps them.
 fn next_round(painting: Painting, edit half: Plane, edit next: Plane) -> Progress {
+  proved require half.is_half_of(painting), next.is_half_of(painting)
+  claim half.is_half_of(painting) and next.is_half_of(painting)
   claim each_band.calls.size <= 1
 
   averages = large_averages(painting, half)
@@ -113,19 +139,52 @@ fn next_round(painting: Painting, edit half: Plane, edit next: Plane) -> Progres
 inline fn each_band(
   painting: Painting,
   edit plane: Plane,
-  paint: pure fn(Band, Rows, edit [Shade]),
+  paint: pure fn(Size, Rows, edit [Shade]),
 ) {
-  (stride, band_rows) = (plane.stride, painting.band_rows / 2)
-  edit inside = plane.shades[margin..][..stride * plane.height]
-  inside.parallel_chunks(band_rows * stride, (start, edit shades) => {
-    rows = Rows { top: start / stride, bottom: (start + shades.size) / stride, stride }
-    paint(painting.bands[rows.top / band_rows], rows, edit shades)
+  (stride, height, band_rows) = (plane.stride, plane.height, painting.band_rows / 2)
+  band_size = half_band_size(painting)
+  edit inside = plane.shades[margin..][..stride * height]
+  parallel.each_index(height.ceil_div(band_rows), number => {
+    rows = half_rows(painting, number)
+    paint(number, rows, edit inside.chunk_up_to(number, band_size))
   })
+}
+
+fn half_band_size(painting: Painting) -> Size {
+  claim result == painting.band_rows / 2 * (painting.width / 2 + margin / 2)
+
+  proof product_grows(
+    painting.width / 2,
+    painting.band_rows / 2,
+    painting.width,
+    painting.band_rows,
+  )
+  painting.band_rows / 2 * (painting.width / 2 + margin / 2)
+}
+
+// A band's rows in the half-size picture.
+fn half_rows(painting: Painting, number: Size) -> Rows {
+  proved require number < (painting.height / 2).ceil_div(painting.band_rows / 2)
+  spec height = painting.height / 2
+  spec band_rows = painting.band_rows / 2
+  spec stride = painting.width / 2 + margin / 2
+  spec size = min(band_rows * stride, stride * height - number * (band_rows * stride))
+  claim number < painting.bands.size and size > 0
+  claim result.fit(size, painting.width / 2, margin / 2)
+
+  top = number * (painting.band_rows / 2)
+  bottom = min(top + painting.band_rows / 2, painting.height / 2)
+  prove top < bottom
+  prove size == (bottom - top) * stride
+  proof product_grows(2 * bottom, 2 * (painting.width / 2), painting.height, painting.width)
+  Rows { top, bottom, stride: painting.width / 2 + margin / 2 }
 }
 
 // Any copy of flat gray is flat too, so this round needs no source. A flat stroke never changes
 // again, so it's painted now in both planes.
 fn first_round(painting: Painting, edit half: Plane, edit next: Plane) -> Progress {
+  proved require half.is_half_of(painting), next.is_half_of(painting)
+  claim half.is_half_of(painting) and next.is_half_of(painting)
   claim each_band.calls.size <= 2
 
   each_band(
@@ -139,6 +198,7 @@ fn first_round(painting: Painting, edit half: Plane, edit next: Plane) -> Progre
     (band, rows, edit shades) => paint_averages(painting, band, false, rows, edit shades),
   )
   for y in 0..half.height {
+    proof row_is_inside(y, half.height, half.stride)
     row = half.shades[margin + y * half.stride..][..half.width]
     if row.any(shade => (Int(shade) - flat_gray).abs() > tolerance) { return :changing }
   }
@@ -148,13 +208,16 @@ fn first_round(painting: Painting, edit half: Plane, edit next: Plane) -> Progre
 
 simd fn paint_averages(
   painting: Painting,
-  band: Band,
+  number: Size,
   with_copies: Bool,
   rows: Rows,
   edit shades: [Shade],
 ) {
+  proved require number < painting.bands.size, rows.fit(shades.size, painting.width / 2, margin / 2)
+
+  band = painting.bands[number]
   copies = if with_copies { band.copies[..] } else { band.copies[..0] }
-  for strokes in [band.flats[..], copies, band.large.map(number => painting.large[number])] {
+  for strokes in [band.flats[..], copies, painting.large_strokes(number)] {
     for stroke in strokes {
       paint_flat<Shade, 16>(shrunk_area(stroke, painting.scale), stroke.shade, rows, edit shades)
     }
@@ -163,83 +226,108 @@ simd fn paint_averages(
 
 // The average of each large stroke's source. A flat one has none, and its entry is never read.
 fn large_averages(painting: Painting, half: Plane) -> List<Shade> {
+  proved require half.is_half_of(painting)
+  claim result.size == painting.large.size
+
   parallel.map(painting.large, stroke => large_average(half, stroke, painting.scale))
 }
 
-simd fn large_average(half: Plane, stroke: Stroke, scale: Scale) -> Shade {
+simd fn large_average(half: Plane, stroke: Stroke, scale: Zoom) -> Shade {
+  proved require if stroke.source is some(source) { half.has_source(stroke, source, scale) }
+
   half.average<32>(stroke, stroke.source else return 0, scale)
-}
-
-// Gives `paint` each of a band's copies, and its source's average if that's known. It fetches each
-// source while the one before is being painted.
-inline fn each_copy(
-  painting: Painting,
-  band: Band,
-  half: Plane,
-  averages: [Shade],
-  paint: fn(Stroke, Source, Shade?),
-) {
-  for i in 0..band.copies.size + band.large.size {
-    if band.copies.get(i + 2) is some(later) { half.prefetch(later, painting.scale) }
-    (stroke, average): (Stroke, Shade?) = if i < band.copies.size {
-      (band.copies[i], none)
-    } else {
-      number = band.large[i - band.copies.size]
-      (painting.large[number], some(averages[number]))
-    }
-
-    if stroke.source is some(source) { paint(stroke, source, average) }
-  }
 }
 
 fn paint_copies(
   painting: Painting,
-  band: Band,
+  number: Size,
   half: Plane,
   averages: [Shade],
   rows: Rows,
   edit shades: [Shade],
 ) {
-  scale = painting.scale
-  each_copy(painting, band, half, averages, (stroke, source, average) => {
-    side = stroke.square.side() * scale
-    if side <= 8 {
-      paint_shrunk<8>(half, stroke, source, average, scale, rows, edit shades)
-    } else if side <= 16 {
-      paint_shrunk<16>(half, stroke, source, average, scale, rows, edit shades)
-    } else {
-      paint_shrunk<32>(half, stroke, source, average, scale, rows, edit shades)
-    }
-  })
+  proved require number < painting.bands.size, rows.fit(shades.size, painting.width / 2, margin / 2)
+  proved require half.is_half_of(painting), averages.size == painting.large.size
+
+  (band, scale) = (painting.bands[number], painting.scale)
+  for i, stroke in band.copies {
+    if band.copies.get(i + 2) is some(later) { half.prefetch(later, scale) }
+    shrink_copy(half, stroke, none, scale, rows, edit shades)
+  }
+
+  for each in band.large {
+    shrink_copy(half, painting.large[each], averages[each], scale, rows, edit shades)
+  }
 }
 
 // The rows have to be in one band.
 simd fn Decoded.paint_rows(self, rows: Rows, edit grays: [u8]) {
+  proved require rows.fit(grays.size, @painting.width, margin)
+  proved require rows.top / @painting.band_rows < @painting.bands.size
+
   (painting, half, scale) = (@painting, @half, @painting.scale)
   band = painting.bands[rows.top / painting.band_rows]
-  large_flats = band.large.map(number => painting.large[number]).filter(each => each.source is none)
-  for strokes in [band.flats[..], large_flats] {
-    for stroke in strokes {
-      paint_flat<u8, 32>(stroke.area(scale), gray_of(stroke.shade), rows, edit grays)
-    }
+  for stroke in band.flats {
+    paint_flat<u8, 32>(stroke.area(scale), gray_of(stroke.shade), rows, edit grays)
   }
 
-  each_copy(
-    painting,
-    Band { copies: band.copies.filter(each => rows.meets(each.area(scale))), large: band.large },
-    half,
-    @averages,
-    (stroke, source, average) => {
-      if stroke.square.side() * scale <= 16 {
-        paint_grays<16>(half, stroke, source, average, scale, rows, edit grays)
-      } else {
-        paint_grays<32>(half, stroke, source, average, scale, rows, edit grays)
-      }
-    },
-  )
+  copies = band.copies.filter(each => rows.meets(each.area(scale)))
+  for i, stroke in copies {
+    if copies.get(i + 2) is some(later) { half.prefetch(later, scale) }
+    paint_stroke(half, stroke, none, scale, rows, edit grays)
+  }
+
+  for each in band.large {
+    paint_stroke(half, painting.large[each], @averages[each], scale, rows, edit grays)
+  }
+}
+
+// Paints a stroke at half size, unless it's flat. `average` is its source's, if that's known.
+inline fn shrink_copy(
+  half: Plane,
+  stroke: Stroke,
+  average: Shade?,
+  scale: Zoom,
+  rows: Rows,
+  edit shades: [Shade],
+) {
+  proved require if stroke.source is some(source) { half.has_source(stroke, source, scale) }
+  proved require rows.fit(shades.size, shrunk_area(stroke, scale).right, margin / 2)
+
+  source = stroke.source else return
+  side = stroke.square.side() * scale
+  if side <= 8 {
+    paint_shrunk<8>(half, stroke, source, average, scale, rows, edit shades)
+  } else if side <= 16 {
+    paint_shrunk<16>(half, stroke, source, average, scale, rows, edit shades)
+  } else {
+    paint_shrunk<32>(half, stroke, source, average, scale, rows, edit shades)
+  }
+}
+
+inline fn paint_stroke(
+  half: Plane,
+  stroke: Stroke,
+  average: Shade?,
+  scale: Zoom,
+  rows: Rows,
+  edit grays: [u8],
+) {
+  proved require if stroke.source is some(source) { half.has_source(stroke, source, scale) }
+  proved require rows.fit(grays.size, stroke.area(scale).right, margin)
+
+  source = stroke.source
+    else return paint_flat<u8, 32>(stroke.area(scale), gray_of(stroke.shade), rows, edit grays)
+  if stroke.square.side() * scale <= 16 {
+    paint_grays<16>(half, stroke, source, average, scale, rows, edit grays)
+  } else {
+    paint_grays<32>(half, stroke, source, average, scale, rows, edit grays)
+  }
 }
 
 fn progress_of(before: Plane, after: Plane) -> Progress {
+  proved require before.shades.size == after.shades.size
+
   runs = List.filled_by(before.shades.size.ceil_div(run_size), i => i)
   moved = parallel.find_where(
     runs,

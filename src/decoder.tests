@@ -103,7 +103,7 @@ test "decoding stops early, at the first round that moves nothing by over an eig
 }
 
 test "a picture has settled if no shade moved by more than the tolerance" {
-  before = Plane.new(3000, 9)
+  before = Plane.half_of(Painting.new(random_collage(Frame { width: 6000, height: 18 }, 0), 1))
   var after = copy before
   at = each(0, 20_000, before.shades.size - 1)
   after.shades[at] = tolerance

@@ -3,25 +3,56 @@
 //
 // Nearly half of the step across a seam is made up on each side, fading to nothing over the length
 // of a ramp. Each bend is rounded, so they have to go in order: left, right, top and bottom.
-import ./strokes { Area, Painting, Stroke }
-import ./tiles { Rows, margin }
+must not panic
+
+import ./strokes { Area, Extent, Painting, Stroke, is_large, is_small, most_pixels }
+import ./tiles { Rows, margin, row_is_inside, rows_fit }
 
 const lanes = 16
 
 // The row above and the row below each boundary between bands, from the top, and with margins.
 pub data Seams { rows: List<List<u8>> }
 
+pub spec fn Seams.suit(self, painting: Painting) -> Bool {
+  @rows.size == 2 * (painting.bands.size - 1)
+    and every row in @rows { row.size == painting.width + 2 * margin }
+}
+
+// Whether a list of this size has the rows, between margins.
+spec fn is_canvas(size: Int, rows: Rows) -> Bool {
+  rows.top < rows.bottom and size == (rows.bottom - rows.top) * rows.stride + 2 * margin
+}
+
+// Whether a seam above row y is inside the rows, or else on a boundary between bands.
+spec fn is_at_hand(painting: Painting, y: Int, rows: Rows) -> Bool {
+  y == 0 or y == painting.height or rows.top < y < rows.bottom or y % painting.band_rows == 0
+}
+
 // Softens one slice. `before` is a copy of `grays`.
 pub simd fn soften(painting: Painting, seams: Seams, rows: Rows, before: [u8], edit grays: [u8]) {
-  band = painting.bands[rows.top / painting.band_rows]
-  for strokes in [band.flats[..], band.copies, band.large.map(number => painting.large[number])] {
+  proved require painting.has_slice(rows.top, rows.bottom), rows.stride == painting.width
+  proved require seams.suit(painting), is_canvas(grays.size, rows), before.size == grays.size
+
+  proof rows_fit(painting, rows)
+  number = rows.top / painting.band_rows
+  band = painting.bands[number]
+  for strokes in [band.flats[..], band.copies, painting.large_strokes(number)] {
     for stroke in strokes {
+      proof seams_are_at_hand(painting, stroke.area(painting.scale), rows)
+
       // The smallest squares are all edge, and are only used where the detail is sharp.
       if stroke.square.level > 1 {
         soften_stroke(painting, seams, stroke, rows, before, edit grays)
       }
     }
   }
+}
+
+proof fn seams_are_at_hand(painting: Painting, area: Area, rows: Rows) {
+  require painting.has_slice(rows.top, rows.bottom), area.top < area.bottom <= painting.height
+  require is_small(area, rows.top / painting.band_rows, painting.band_rows)
+    or is_large(area, painting.height, painting.band_rows)
+  claim is_at_hand(painting, area.top, rows) and is_at_hand(painting, area.bottom, rows)
 }
 
 simd fn soften_stroke(
@@ -32,6 +63,12 @@ simd fn soften_stroke(
   before: [u8],
   edit grays: [u8],
 ) {
+  proved require stroke.fits(painting.width, painting.height, painting.scale)
+  proved require is_at_hand(painting, stroke.area(painting.scale).top, rows)
+  proved require is_at_hand(painting, stroke.area(painting.scale).bottom, rows)
+  proved require rows.stride == painting.width, seams.suit(painting)
+  proved require is_canvas(grays.size, rows), before.size == grays.size
+
   // A file with coarse brightness had a tight budget, and so has larger errors. They're about the
   // same in total for every square, and so are smaller for each pixel of a large one.
   limit = F32(4 * (255 >> painting.precision)) / F32(stroke.square.side())
@@ -40,13 +77,12 @@ simd fn soften_stroke(
 
   across = Ramp { limit, length: min(reach, area.right - area.left) }
   (first, end) = (max(area.top, rows.top), min(area.bottom, rows.bottom))
-  start = margin + (first - rows.top) * rows.stride
   if area.left > 0 {
-    across.bend_side(start + area.left, 1, end - first, rows, before, edit grays)
+    across.bend_side(area.left, 1, first, end, rows, before, edit grays)
   }
 
   if area.right < painting.width {
-    across.bend_side(start + area.right - 1, -1, end - first, rows, before, edit grays)
+    across.bend_side(area.right - 1, -1, first, end, rows, before, edit grays)
   }
 
   down = Ramp { limit, length: min(reach, area.bottom - area.top) }
@@ -69,17 +105,23 @@ inline fn rows_around(
   rows: Rows,
   before: [u8],
 ) -> ([u8], [u8]) {
+  proved require 0 < y < painting.height, is_at_hand(painting, y, rows)
+  proved require rows.stride == painting.width, seams.suit(painting), is_canvas(before.size, rows)
+  claim result.0.size >= painting.width + margin and result.1.size >= painting.width + margin
+
   if rows.top < y < rows.bottom {
+    proof row_is_inside(y - 1 - rows.top, rows.bottom - 1 - rows.top, rows.stride)
     start = margin + (y - rows.top) * rows.stride
     return (before[start - rows.stride..], before[start..])
   }
 
+  prove 1 <= y / painting.band_rows < painting.bands.size
   boundary = y / painting.band_rows - 1
   (seams.rows[2 * boundary][margin..], seams.rows[2 * boundary + 1][margin..])
 }
 
 // A step of more than `limit` gray levels is taken to be mostly a real edge in the photograph.
-data Ramp { limit: F32, length: Int }
+data Ramp { limit: F32, length: Extent }
 
 inline fn Ramp.step(self, inside: u8, outside: u8) -> F32 {
   step = F32(i32(outside) - i32(inside))
@@ -92,31 +134,37 @@ inline fn Ramp.share(self, distance: Int) -> F32 {
   F32(max(@length - distance, 0)) / F32(2 * @length + 2)
 }
 
-// Bends a left or a right edge, whose pixel in the first of `count` rows is at `edge`. Adding
-// `inward` moves away from the seam.
+// Bends a left or a right edge, which is in column `edge`, in the rows from `first` up to `end`.
+// Adding `inward` moves away from the seam.
 inline fn Ramp.bend_side(
   self,
   edge: Int,
   inward: Int,
-  count: Int,
+  first: Int,
+  end: Int,
   rows: Rows,
   before: [u8],
   edit grays: [u8],
 ) {
+  proved require 0 <= edge < rows.stride, rows.top <= first, end <= rows.bottom
+  proved require inward == 1 or inward == -1, -1 <= edge + inward * @length <= rows.stride
+  proved require is_canvas(grays.size, rows), before.size == grays.size
+
   for done in 0..@length by lanes {
-    var shares = [F32(0); lanes], at = edge
+    var shares = [F32(0); lanes]
     for k in 0..lanes {
       shares[k] = @share(done + if inward > 0 { k } else { lanes - 1 - k })
     }
 
     offset = if inward > 0 { done } else { 1 - lanes - done }
-    for _ in 0..count {
+    for y in first..end {
+      proof row_is_inside(y - rows.top, rows.bottom - rows.top, rows.stride)
+      at = margin + (y - rows.top) * rows.stride + edge
       bend(
         edit grays[at + offset..][..lanes],
         [@step(before[at], before[at - inward]); lanes],
         shares,
       )
-      at += rows.stride
     }
   }
 }
@@ -132,6 +180,10 @@ inline fn Ramp.bend_row(
   rows: Rows,
   edit grays: [u8],
 ) {
+  proved require 0 <= area.left, area.right <= rows.stride, is_canvas(grays.size, rows)
+  proved require 0 <= edge <= most_pixels, inward == 1 or inward == -1
+  proved require inside.size >= area.right + lanes, outside.size >= area.right + lanes
+
   (first, end) = if inward > 0 { (edge, edge + @length) } else { (edge + 1 - @length, edge + 1) }
   if first >= rows.bottom or end <= rows.top { return }
   for x in area.left..area.right by lanes {
@@ -144,6 +196,7 @@ inline fn Ramp.bend_row(
     }
 
     for y in max(first, rows.top)..min(end, rows.bottom) {
+      proof row_is_inside(y - rows.top, rows.bottom - rows.top, rows.stride)
       at = margin + (y - rows.top) * rows.stride + x
       bend(edit grays[at..][..lanes], steps, [@share((y - edge) * inward); lanes])
     }

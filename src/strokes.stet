@@ -54,7 +54,7 @@ pub type Painting {
   pub readonly bands: List<Band>,
   pub readonly large: List<Stroke>,
 } where width > 0 and height > 0 and band_rows > 0 and band_rows % 2 == 0
-  claim @width * @height <= most_pixels
+  claim @width * @height <= most_pixels and @width * @band_rows <= 64 * most_pixels
   claim (@bands.size - 1) * @band_rows < @height <= @bands.size * @band_rows
   claim every stroke in @large {
     stroke.fits(@width, @height, @scale) and is_large(stroke.area(@scale), @height, @band_rows)
@@ -108,6 +108,7 @@ pub fn Painting.new(picture: Collage, wanted: Scale) -> Painting {
   var bands = List.filled(frame.height.ceil_div(1 << band_level), Band {}), large = List<Stroke>()
   spec band_count = bands.size
   proof bands_fill_the_picture(frame.height, scale, band_level)
+  proof mul_monotonic(band_rows, 64 * height, width)
   for piece in picture.pieces {
     invariant bands.size == band_count
     invariant every stroke in large {
@@ -172,6 +173,16 @@ fn stroke_of(piece: Piece, frame: Frame, precision: Precision) -> Stroke {
     shade: piece.average(precision),
     source,
   }
+}
+
+// The large strokes that cross a band.
+pub fn Painting.large_strokes(self, band: Size) -> List<Stroke> {
+  proved require band < @bands.size
+  claim every stroke in result {
+    stroke.fits(@width, @height, @scale) and is_large(stroke.area(@scale), @height, @band_rows)
+  }
+
+  @bands[band].large.map(number => @large[number])
 }
 
 // The top and bottom of each *slice*, which is a band, or a part of one that's too high.

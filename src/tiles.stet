@@ -2,8 +2,10 @@
 //
 // A tile's source is always read along its rows, with each in a vector of n lanes. If it has to be
 // transposed, that's done once it has been mapped and shrunk.
-import ./collage { Shade, map_shade, shades_per_gray }
-import ./strokes { Area, Source, Stroke, Zoom }
+must not panic
+
+import ./collage { Shade, map_shade, shades_per_gray, white }
+import ./strokes { Area, Extent, Painting, Source, Stroke, Zoom, most_pixels }
 
 // A vector may reach this far past either end of a picture, though what's there is never used or
 // changed.
@@ -11,20 +13,65 @@ pub const margin = 32
 
 // The half-size picture, between margins. Each row is followed by enough spare shades that a vector
 // can be written anywhere in it without reaching the next.
-pub data Plane { width: Size, height: Size, stride: Size, shades: List<Shade> }
+pub data Plane { width: Extent, height: Extent, stride: Size, shades: List<Shade> }
+  where stride == width + margin / 2 and shades.size == stride * height + 2 * margin
 
-pub fn Plane.new(width: Size, height: Size) -> Plane {
+pub fn Plane.half_of(painting: Painting) -> Plane {
+  claim result.is_half_of(painting)
+
+  (width, height) = (painting.width / 2, painting.height / 2)
+  proof product_grows(2 * width, 2 * height, painting.width, painting.height)
   stride = width + margin / 2
   Plane { width, height, stride, shades: List.filled(stride * height + 2 * margin, 0) }
 }
 
+pub spec fn Plane.is_half_of(self, painting: Painting) -> Bool {
+  @width == painting.width / 2
+    and @height == painting.height / 2
+    and @width * @height <= most_pixels
+}
+
 // Where some rows of a picture are in a slice: pixel (x, y) is at `(y - top) * stride + x`.
-pub data Rows { top: Int, bottom: Int, stride: Size }
+pub data Rows { top: Extent, bottom: Extent, stride: Size }
+
+// Whether a slice of this size has the first `width` pixels of each row, and after them room for a
+// vector of n lanes.
+pub spec fn Rows.fit(self, size: Int, width: Int, n: Int) -> Bool {
+  @top < @bottom
+    and 0 <= width <= @stride
+    and (@bottom - @top - 1) * @stride + width + n <= size
+    and @bottom * @stride <= 2 * most_pixels
+}
+
+// Rows of the enlarged picture fit in a slice that ends with a margin.
+pub proof fn rows_fit(painting: Painting, rows: Rows) {
+  require rows.top < rows.bottom <= painting.height, rows.stride == painting.width
+
+  spec size = (rows.bottom - rows.top) * rows.stride
+  claim 0 < size <= most_pixels and rows.fit(size + margin, painting.width, margin)
+  claim rows.top / painting.band_rows < painting.bands.size
+
+  mul_monotonic(rows.bottom, painting.height, painting.width)
+}
+
+// Whether the plane has all of a stroke's source, and the stroke isn't empty or out of range.
+pub spec fn Plane.has_source(self, stroke: Stroke, source: Source, scale: Zoom) -> Bool {
+  0 < stroke.width <= stroke.square.side()
+    and 0 < stroke.height <= stroke.square.side()
+    and (source.x + stroke.square.side()) * scale <= @width
+    and (source.y + stroke.square.side()) * scale <= @height
+    and @width * @height <= most_pixels
+}
 
 pub inline fn Rows.meets(self, area: Area) -> Bool { (area.top < @bottom) & (area.bottom > @top) }
 
 // The part of the half-size picture that lands on the visible part of a stroke.
 inline fn source_area(stroke: Stroke, source: Source, scale: Zoom) -> Area {
+  claim if 0 < stroke.width <= stroke.square.side() and 0 < stroke.height <= stroke.square.side() {
+    0 <= result.left < result.right <= (source.x + stroke.square.side()) * scale
+      and 0 <= result.top < result.bottom <= (source.y + stroke.square.side()) * scale
+  }
+
   (across, down) = if source.turn.transposes {
     (stroke.height, stroke.width)
   } else {
@@ -37,10 +84,16 @@ inline fn source_area(stroke: Stroke, source: Source, scale: Zoom) -> Area {
 }
 
 pub inline fn Plane.prefetch(self, stroke: Stroke, scale: Zoom) {
+  proved require if stroke.source is some(source) { @has_source(stroke, source, scale) }
+
   source = stroke.source else return
+  proof row_is_inside(source.y * scale, @height, @stride)
   side = stroke.square.side() * scale
   var at = source.y * scale * @stride + source.x * scale + margin
-  for _ in 0..min(side, 32) {
+  spec start = at
+  for row in 0..min(side, 32) {
+    invariant at == start + row * @stride
+
     @shades.prefetch(at)
     @shades.prefetch(at + min(side, 32) - 1)
     at += @stride
@@ -49,81 +102,169 @@ pub inline fn Plane.prefetch(self, stroke: Stroke, scale: Zoom) {
 
 // The average shade of a stroke's source.
 pub inline fn Plane.average<n>(self, stroke: Stroke, source: Source, scale: Zoom) -> Shade {
+  proved require @has_source(stroke, source, scale)
+
   Area { left, top, right, bottom } = source_area(stroke, source, scale)
-  var total = 0
-  for y in top..bottom by 32 {
-    for x in left..right by n {
-      var weights = [i16(0); n], sums = [i32(0); n / 2], at = margin + y * @stride + x
-      width = i16(min(right - x, n))
-      for k in 0..n { weights[k] = i16(i16(k) < width) }
-      for _ in 0..min(bottom - y, 32) {
-        row = @shades[at..][..n]
-        for k in 0..n / 2 {
-          sums[k] += i32(i16(row[2 * k])) * weights[2 * k]
-            + i32(i16(row[2 * k + 1])) * weights[2 * k + 1]
-        }
+  proof product_grows(right - left, bottom - top, @width, @height)
+  var total = 0, y = top
+  while y < bottom {
+    invariant top <= y <= bottom and 0 <= total <= white * (right - left) * (y - top)
 
-        at += @stride
-      }
+    height = min(bottom - y, 32)
+    proof product_grows(right - left, y + height - top, @width, @height)
+    var x = left
+    while x < right {
+      invariant left <= x <= right
+      invariant 0 <= total <= white * ((right - left) * (y - top) + (x - left) * height)
 
-      var sum = i32(0)
-      for k in 0..n / 2 { sum += sums[k] }
-      total += sum
+      width = min(right - x, n)
+      proof mul_monotonic(x + width - left, right - left, height)
+      total += @tile_total<n>(x, y, width, height)
+      x += width
     }
+
+    y += height
   }
 
-  count = u64((right - left) * (bottom - top))
-  u16((u64(total) + count / 2) / count)
+  count = (right - left) * (bottom - top)
+  u16((u64(total) + u64(count) / 2) / u64(count))
+}
+
+inline fn Plane.tile_total<n>(self, x: Int, y: Int, width: Int, height: Int) -> i32 {
+  proved require 0 < width <= n, 0 < height <= 32
+  proved require 0 <= x, x + width <= @width, 0 <= y, y + height <= @height
+  claim 0 <= result <= white * width * height
+
+  proof row_is_inside(y, @height, @stride)
+  var weights = [i16(0); n], sums = [i32(0); n / 2], at = margin + y * @stride + x
+  for k in 0..n { weights[k] = i16(i16(k) < i16(width)) }
+  for done in 0..height {
+    invariant at == margin + (y + done) * @stride + x
+    invariant every k in 0..n / 2 { 0 <= sums[k] <= pair_limit(k, width, white * done) }
+
+    proof row_is_inside(y + done, @height, @stride)
+    row = @shades[at..][..n]
+    for k in 0..n / 2 {
+      sums[k] += i32(i16(row[2 * k])) * weights[2 * k]
+        + i32(i16(row[2 * k + 1])) * weights[2 * k + 1]
+    }
+
+    at += @stride
+  }
+
+  var sum = i32(0)
+  for k in 0..n / 2 {
+    invariant 0 <= sum <= white * height * min(2 * k, width)
+
+    sum += sums[k]
+  }
+
+  sum
+}
+
+// The most that lanes 2k and 2k + 1 can add up to, if only those below `width` count.
+spec fn pair_limit(k: Int, width: Int, most: Int) -> Int {
+  if 2 * k + 1 < width { 2 * most } else if 2 * k < width { most } else { 0 }
+}
+
+pub proof fn row_is_inside(row: Int, count: Int, stride: Int) {
+  require 0 <= row < count, 0 <= stride
+  claim 0 <= row * stride <= (count - 1) * stride
+}
+
+// A stroke's mapping, at the scale that's being painted. Its source has its top left pixel at
+// (left, top) in the half-size picture.
+data Mapping { left: Extent, top: Extent, side: Size, source: Source, from: Shade, to: Shade }
+
+inline fn Mapping.new(stroke: Stroke, source: Source, from: Shade, scale: Zoom) -> Mapping {
+  (left, top, side) = (source.x * scale, source.y * scale, stroke.square.side() * scale)
+  Mapping { left, top, side, source, from, to: stroke.shade }
+}
+
+spec fn Mapping.is_in(self, half: Plane) -> Bool {
+  @left + @side <= half.width and @top + @side <= half.height
 }
 
 // Reads and maps the rows of one tile's source, in the order that its turn wants them.
-data Reader { at: Int, step: Int, source: Source, from: Shade, to: Shade }
+data Reader { at: Int, step: Int, mapping: Mapping }
 
-// For the tile that's (x, y) from the stroke's top left pixel.
-inline fn Reader.new<n>(
+// For the tile that's `across` and `down` from the corner of the flipped source.
+inline fn Reader.new<n>(half: Plane, mapping: Mapping, across: Int, down: Int) -> Reader {
+  proved require mapping.is_in(half), 0 <= across < mapping.side, 0 <= down < mapping.side
+  claim result.mapping == mapping and result.starts_at(half, n, across, down)
+
+  (side, turn) = (mapping.side, mapping.source.turn)
+  column = mapping.left + if turn.flips_x { side - n - across } else { across }
+  row = mapping.top + if turn.flips_y { side - 1 - down } else { down }
+  step = if turn.flips_y { -half.stride } else { half.stride }
+  proof row_is_inside(row, half.height, half.stride)
+  Reader { at: margin + row * half.stride + column, step, mapping }
+}
+
+spec fn Reader.starts_at(self, half: Plane, n: Int, across: Int, down: Int) -> Bool {
+  column = min(@mapping.column(across), @mapping.column(across + n - 1))
+  @at == margin + @mapping.row(down) * half.stride + column
+    and @step == if @mapping.source.turn.flips_y { -half.stride } else { half.stride }
+}
+
+spec fn Mapping.column(self, across: Int) -> Int {
+  @left + if @source.turn.flips_x { @side - 1 - across } else { across }
+}
+
+spec fn Mapping.row(self, down: Int) -> Int {
+  @top + if @source.turn.flips_y { @side - 1 - down } else { down }
+}
+
+// Whether the first `count` rows are in the plane.
+spec fn Reader.can_read(self, half: Plane, n: Int, count: Int) -> Bool {
+  0 <= @at <= half.shades.size - n and 0 <= @at + (count - 1) * @step <= half.shades.size - n
+}
+
+proof fn reader_stays_inside(
+  reader: Reader,
   half: Plane,
-  stroke: Stroke,
-  source: Source,
-  from: Shade,
-  scale: Zoom,
-  x: Int,
-  y: Int,
-) -> Reader {
-  (across, down) = if source.turn.transposes { (y, x) } else { (x, y) }
-  side = stroke.square.side() * scale
-  column = source.x * scale + if source.turn.flips_x { side - n - across } else { across }
-  row = source.y * scale + if source.turn.flips_y { side - 1 - down } else { down }
-  step = if source.turn.flips_y { -half.stride } else { half.stride }
-  Reader { at: margin + row * half.stride + column, step, source, from, to: stroke.shade }
+  n: Int,
+  across: Int,
+  down: Int,
+  count: Int,
+) {
+  require reader.mapping.is_in(half), reader.starts_at(half, n, across, down), 0 < n <= margin
+  require 0 <= across < reader.mapping.side, 0 <= down, 0 < count <= reader.mapping.side - down
+  claim reader.can_read(half, n, count)
+
+  row_is_inside(reader.mapping.row(down), half.height, half.stride)
+  row_is_inside(reader.mapping.row(down + count - 1), half.height, half.stride)
 }
 
 // The row is not yet flipped.
-inline fn Reader.next<n>(edit self, half: Plane) -> [Shade; n] {
-  row = half.shades[@at..][..n]
+inline fn Reader.mapped<n>(self, half: Plane, line: Int) -> [Shade; n] {
+  row = half.shades[@at + line * @step..][..n]
   var mapped: [Shade; n] = [0; n]
-  for k in 0..n { mapped[k] = map_shade(row[k], @from, @source.contrast, @to) }
-  @at += @step
+  for k in 0..n {
+    mapped[k] = map_shade(row[k], @mapping.from, @mapping.source.contrast, @mapping.to)
+  }
+
   mapped
 }
 
-// Averages each 2 by 2 block of the next two rows.
-inline fn Reader.next_shrunk<n>(edit self, half: Plane) -> [Shade; n / 2] {
-  upper = @next<n>(half)
-  lower = @next<n>(half)
+// Averages each 2 by 2 block of a pair of rows.
+inline fn Reader.shrunk<n>(self, half: Plane, pair: Int) -> [Shade; n / 2] {
+  upper = @mapped<n>(half, 2 * pair)
+  lower = @mapped<n>(half, 2 * pair + 1)
   var sums = [u16(0); n], shrunk: [Shade; n / 2] = [0; n / 2]
   for k in 0..n { sums[k] = upper[k] + lower[k] }
   for k in 0..n / 2 {
     shrunk[k] = u16((u32(sums[2 * k]) + u32(sums[2 * k + 1]) + 2) / 4)
   }
 
-  if @source.turn.flips_x { reversed(shrunk) } else { shrunk }
+  if @mapping.source.turn.flips_x { reversed(shrunk) } else { shrunk }
 }
 
-inline fn Reader.next_grays<n>(edit self, half: Plane) -> [u8; n] {
-  shades = @next<n>(half)
+inline fn Reader.grays<n>(self, half: Plane, line: Int) -> [u8; n] {
+  shades = @mapped<n>(half, line)
   var grays = [u8(0); n]
   for k in 0..n { grays[k] = gray_of(shades[k]) }
-  if @source.turn.flips_x { reversed(grays) } else { grays }
+  if @mapping.source.turn.flips_x { reversed(grays) } else { grays }
 }
 
 pub inline fn gray_of(shade: Shade) -> u8 { u8((shade + shades_per_gray / 2) / shades_per_gray) }
@@ -134,45 +275,57 @@ inline fn reversed<T: Plain, n>(row: [T; n]) -> [T; n] {
   flipped
 }
 
-inline fn store<T: Plain, n>(edit out: [T], at: Int, row: [T; n], width: u8) {
-  edit part = out[at..][..n]
+// Writes the first `width` items of a row, from (x, y) on.
+inline fn store<T: Plain, n>(edit out: [T], rows: Rows, x: Int, y: Int, row: [T; n], width: u8) {
+  proved require rows.fit(out.size, x + width, n), 0 <= x, rows.top <= y < rows.bottom
+
+  proof row_is_inside(y - rows.top, rows.bottom - rows.top, rows.stride)
+  edit part = out[(y - rows.top) * rows.stride + x..][..n]
   for k in 0..n {
     part[k] = if u8(k) < width { row[k] } else { part[k] }
   }
 }
 
-// Writes up to n by n pixels at `start`. `next` gives their rows, or their columns if `transposes`.
+// Writes a tile of up to n by n pixels. `line` gives its rows, or its columns if `transposes`.
 inline fn write_tile<T: Plain, n>(
   edit out: [T],
-  start: Int,
-  stride: Size,
-  width: Int,
-  height: Int,
+  rows: Rows,
+  tile: Area,
   blank: T,
   transposes: Bool,
-  next: fn() -> [T; n],
+  line: pure fn(Int) -> [T; n],
 ) {
-  var at = start
+  proved require rows.has_tile(out.size, tile, n)
+
+  (width, height) = (tile.right - tile.left, tile.bottom - tile.top)
 
   // The strokes to the right are coming soon.
-  for y in 0..min(height, n) { out.prefetch(start + y * stride + 4 * n) }
+  for y in tile.top..tile.bottom {
+    proof row_is_inside(y - rows.top, rows.bottom - rows.top, rows.stride)
+    out.prefetch((y - rows.top) * rows.stride + tile.left + 4 * n)
+  }
+
   if transposes {
-    var columns = [[blank; n]; n], rows = [[blank; n]; n]
-    for x in 0..min(width, n) { columns[x] = next() }
+    var columns = [[blank; n]; n], lines = [[blank; n]; n]
+    for x in 0..width { columns[x] = line(x) }
     for y in 0..n {
-      for x in 0..n { rows[y][x] = columns[x][y] }
+      for x in 0..n { lines[y][x] = columns[x][y] }
     }
 
-    for y in 0..min(height, n) {
-      store(edit out, at, rows[y], u8(min(width, n)))
-      at += stride
+    for y in 0..height {
+      store(edit out, rows, tile.left, tile.top + y, lines[y], u8(width))
     }
   } else {
-    for _ in 0..min(height, n) {
-      store(edit out, at, next(), u8(min(width, n)))
-      at += stride
+    for y in 0..height {
+      store(edit out, rows, tile.left, tile.top + y, line(y), u8(width))
     }
   }
+}
+
+spec fn Rows.has_tile(self, size: Int, tile: Area, n: Int) -> Bool {
+  @fit(size, tile.right, n)
+    and 0 <= tile.left < tile.right <= tile.left + n
+    and @top <= tile.top < tile.bottom <= min(tile.top + n, @bottom)
 }
 
 // A stroke's area in the half-size picture. An odd last row or column is left out, since no source
@@ -192,26 +345,54 @@ pub simd fn paint_shrunk<n>(
   rows: Rows,
   edit out: [Shade],
 ) {
+  proved require half.has_source(stroke, source, scale)
+  proved require rows.fit(out.size, shrunk_area(stroke, scale).right, n / 2)
+
   area = shrunk_area(stroke, scale)
-  from = average else half.average<n>(stroke, source, scale)
+  mapping = Mapping.new(stroke, source, average else half.average<n>(stroke, source, scale), scale)
+  proof area_is_within_side(stroke, scale)
   bottom = min(area.bottom, rows.bottom)
   for y in max(area.top, rows.top)..bottom by n / 2 {
     for x in area.left..area.right by n / 2 {
-      var reader =
-        Reader.new<n>(half, stroke, source, from, scale, 2 * (x - area.left), 2 * (y - area.top))
-      start = (y - rows.top) * rows.stride + x
-      write_tile<Shade, n / 2>(
-        edit out,
-        start,
-        rows.stride,
-        area.right - x,
-        bottom - y,
-        0,
-        source.turn.transposes,
-        () => reader.next_shrunk<n>(half),
-      )
+      tile = Area {
+        left: x,
+        top: y,
+        right: min(x + n / 2, area.right),
+        bottom: min(y + n / 2, bottom),
+      }
+
+      paint_shrunk_tile<n>(half, mapping, x - area.left, y - area.top, tile, rows, edit out)
     }
   }
+}
+
+// The tile is (x, y) from the stroke's top left pixel.
+inline fn paint_shrunk_tile<n>(
+  half: Plane,
+  mapping: Mapping,
+  x: Int,
+  y: Int,
+  tile: Area,
+  rows: Rows,
+  edit out: [Shade],
+) {
+  proved require mapping.is_in(half), rows.has_tile(out.size, tile, n / 2), 0 <= x, 0 <= y
+  proved require 2 * (x + tile.right - tile.left) <= mapping.side
+  proved require 2 * (y + tile.bottom - tile.top) <= mapping.side
+
+  transposes = mapping.source.turn.transposes
+  (across, down) = if transposes { (2 * y, 2 * x) } else { (2 * x, 2 * y) }
+  reader = Reader.new<n>(half, mapping, across, down)
+  spec count = if transposes { tile.right - tile.left } else { tile.bottom - tile.top }
+  proof reader_stays_inside(reader, half, n, across, down, 2 * count)
+  write_tile<Shade, n / 2>(
+    edit out,
+    rows,
+    tile,
+    0,
+    transposes,
+    pair => reader.shrunk<n>(half, pair),
+  )
 }
 
 // Paints a copy at full size.
@@ -224,35 +405,58 @@ pub simd fn paint_grays<n>(
   rows: Rows,
   edit out: [u8],
 ) {
+  proved require half.has_source(stroke, source, scale)
+  proved require rows.fit(out.size, stroke.area(scale).right, n)
+
   area = stroke.area(scale)
-  from = average else half.average<n>(stroke, source, scale)
+  mapping = Mapping.new(stroke, source, average else half.average<n>(stroke, source, scale), scale)
+  proof area_is_within_side(stroke, scale)
   bottom = min(area.bottom, rows.bottom)
   for y in max(area.top, rows.top)..bottom by n {
     for x in area.left..area.right by n {
-      var reader = Reader.new<n>(half, stroke, source, from, scale, x - area.left, y - area.top)
-      start = (y - rows.top) * rows.stride + x
-      write_tile<u8, n>(
-        edit out,
-        start,
-        rows.stride,
-        area.right - x,
-        bottom - y,
-        0,
-        source.turn.transposes,
-        () => reader.next_grays<n>(half),
-      )
+      tile = Area { left: x, top: y, right: min(x + n, area.right), bottom: min(y + n, bottom) }
+      paint_gray_tile<n>(half, mapping, x - area.left, y - area.top, tile, rows, edit out)
     }
   }
 }
 
+inline fn paint_gray_tile<n>(
+  half: Plane,
+  mapping: Mapping,
+  x: Int,
+  y: Int,
+  tile: Area,
+  rows: Rows,
+  edit out: [u8],
+) {
+  proved require mapping.is_in(half), rows.has_tile(out.size, tile, n), 0 <= x, 0 <= y
+  proved require x + tile.right - tile.left <= mapping.side
+  proved require y + tile.bottom - tile.top <= mapping.side
+
+  transposes = mapping.source.turn.transposes
+  (across, down) = if transposes { (y, x) } else { (x, y) }
+  reader = Reader.new<n>(half, mapping, across, down)
+  spec count = if transposes { tile.right - tile.left } else { tile.bottom - tile.top }
+  proof reader_stays_inside(reader, half, n, across, down, count)
+  write_tile<u8, n>(edit out, rows, tile, 0, transposes, line => reader.grays<n>(half, line))
+}
+
+proof fn area_is_within_side(stroke: Stroke, scale: Zoom) {
+  require stroke.width <= stroke.square.side(), stroke.height <= stroke.square.side()
+
+  spec side = stroke.square.side() * scale
+  claim stroke.width * scale <= side and stroke.height * scale <= side and side % 2 == 0
+
+  prove stroke.square.side() == 2 * (1 << (stroke.square.level - 1))
+}
+
 // Fills the part of an area that's in the rows.
 pub inline fn paint_flat<T: Plain, n>(area: Area, value: T, rows: Rows, edit out: [T]) {
-  top = max(area.top, rows.top)
+  proved require 0 <= area.left, rows.fit(out.size, area.right, n)
+
   for x in area.left..area.right by n {
-    var at = (top - rows.top) * rows.stride + x
-    for _ in top..min(area.bottom, rows.bottom) {
-      store(edit out, at, [value; n], u8(min(area.right - x, n)))
-      at += rows.stride
+    for y in max(area.top, rows.top)..min(area.bottom, rows.bottom) {
+      store(edit out, rows, x, y, [value; n], u8(min(area.right - x, n)))
     }
   }
 }
