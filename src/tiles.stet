@@ -4,6 +4,8 @@
 // transposed, that's done once it has been mapped and shrunk.
 must not panic
 
+part proofs/painted_pixels
+
 import ./collage { Shade, map_shade, shades_per_gray, white }
 import ./strokes { Area, Extent, Painting, Source, Stroke, Zoom, most_pixels }
 
@@ -103,26 +105,31 @@ pub inline fn Plane.prefetch(self, stroke: Stroke, scale: Zoom) {
 // The average shade of a stroke's source.
 pub inline fn Plane.average<n>(self, stroke: Stroke, source: Source, scale: Zoom) -> Shade {
   proved require @has_source(stroke, source, scale)
+  claim result == average_shade(self, source_area(stroke, source, scale))
 
   Area { left, top, right, bottom } = source_area(stroke, source, scale)
   proof product_grows(right - left, bottom - top, @width, @height)
   var total = 0, y = top
   while y < bottom {
-    invariant top <= y <= bottom and 0 <= total <= white * (right - left) * (y - top)
+    invariant top <= y <= bottom and total == block_total(self, left, top, right - left, y - top)
 
     height = min(bottom - y, 32)
     proof product_grows(right - left, y + height - top, @width, @height)
     var x = left
     while x < right {
       invariant left <= x <= right
-      invariant 0 <= total <= white * ((right - left) * (y - top) + (x - left) * height)
+      invariant total
+        == block_total(self, left, top, right - left, y - top)
+          + block_total(self, left, y, x - left, height)
 
       width = min(right - x, n)
       proof mul_monotonic(x + width - left, right - left, height)
+      proof blocks_join_across(self, left, y, x - left, width, height)
       total += @tile_total<n>(x, y, width, height)
       x += width
     }
 
+    proof blocks_join_down(self, left, top, right - left, y - top, height)
     y += height
   }
 
@@ -133,14 +140,18 @@ pub inline fn Plane.average<n>(self, stroke: Stroke, source: Source, scale: Zoom
 inline fn Plane.tile_total<n>(self, x: Int, y: Int, width: Int, height: Int) -> i32 {
   proved require 0 < width <= n, 0 < height <= 32
   proved require 0 <= x, x + width <= @width, 0 <= y, y + height <= @height
-  claim 0 <= result <= white * width * height
+  claim result == block_total(self, x, y, width, height)
 
   proof row_is_inside(y, @height, @stride)
   var weights = [i16(0); n], sums = [i32(0); n / 2], at = margin + y * @stride + x
   for k in 0..n { weights[k] = i16(i16(k) < i16(width)) }
   for done in 0..height {
     invariant at == margin + (y + done) * @stride + x
-    invariant every k in 0..n / 2 { 0 <= sums[k] <= pair_limit(k, width, white * done) }
+    invariant every k in 0..n / 2 {
+      sums[k]
+        == lane_total(self, x, y, 2 * k, width, done)
+          + lane_total(self, x, y, 2 * k + 1, width, done)
+    }
 
     proof row_is_inside(y + done, @height, @stride)
     row = @shades[at..][..n]
@@ -154,17 +165,12 @@ inline fn Plane.tile_total<n>(self, x: Int, y: Int, width: Int, height: Int) -> 
 
   var sum = i32(0)
   for k in 0..n / 2 {
-    invariant 0 <= sum <= white * height * min(2 * k, width)
+    invariant sum == block_total(self, x, y, min(2 * k, width), height)
 
     sum += sums[k]
   }
 
   sum
-}
-
-// The most that lanes 2k and 2k + 1 can add up to, if only those below `width` count.
-spec fn pair_limit(k: Int, width: Int, most: Int) -> Int {
-  if 2 * k + 1 < width { 2 * most } else if 2 * k < width { most } else { 0 }
 }
 
 pub proof fn row_is_inside(row: Int, count: Int, stride: Int) {
