@@ -11,7 +11,7 @@ import ./seams { Seams, soften }
 import ./strokes { Band, Extent, Painting, Scale, Source, Stroke, Zoom }
 import ./tiles {
   Plane, Rows, gray_of, margin, paint_flat, paint_grays, paint_shrunk, row_is_inside, rows_fit,
-  shrunk_area,
+  shrunk_area, source_average,
 }
 
 const max_rounds = 32
@@ -31,7 +31,7 @@ const least_batch = 4
 // A picture that has settled. Its last round is painted as it's handed over, so that it's never
 // all in memory. `averages` are those of the large strokes' sources.
 pub type Decoded { pub readonly painting: Painting, half: Plane, averages: List<Shade> }
-  claim @half.is_half_of(@painting) and @averages.size == @painting.large.size
+  claim @half.is_half_of(@painting) and are_averages(@averages, @half, @painting)
 
 pub fn decode(take picture: Collage, scale: Scale) -> Decoded {
   // There are at most 31 rounds before the last, and no other way to paint the half-size picture.
@@ -227,15 +227,25 @@ simd fn paint_averages(
 // The average of each large stroke's source. A flat one has none, and its entry is never read.
 fn large_averages(painting: Painting, half: Plane) -> List<Shade> {
   proved require half.is_half_of(painting)
-  claim result.size == painting.large.size
+  claim are_averages(result, half, painting)
 
   parallel.map(painting.large, stroke => large_average(half, stroke, painting.scale))
 }
 
 simd fn large_average(half: Plane, stroke: Stroke, scale: Zoom) -> Shade {
   proved require if stroke.source is some(source) { half.has_source(stroke, source, scale) }
+  claim is_average(result, half, stroke, scale)
 
   half.average<32>(stroke, stroke.source else return 0, scale)
+}
+
+spec fn is_average(shade: Shade, half: Plane, stroke: Stroke, scale: Zoom) -> Bool {
+  if stroke.source is some(source) { shade == source_average(half, stroke, source, scale) }
+}
+
+spec fn are_averages(averages: [Shade], half: Plane, painting: Painting) -> Bool {
+  averages.size == painting.large.size
+    and every i, stroke in painting.large { is_average(averages[i], half, stroke, painting.scale) }
 }
 
 fn paint_copies(
@@ -247,7 +257,7 @@ fn paint_copies(
   edit shades: [Shade],
 ) {
   proved require number < painting.bands.size, rows.fit(shades.size, painting.width / 2, margin / 2)
-  proved require half.is_half_of(painting), averages.size == painting.large.size
+  proved require half.is_half_of(painting), are_averages(averages, half, painting)
 
   (band, scale) = (painting.bands[number], painting.scale)
   for i, stroke in band.copies {
@@ -293,6 +303,7 @@ inline fn shrink_copy(
 ) {
   proved require if stroke.source is some(source) { half.has_source(stroke, source, scale) }
   proved require rows.fit(shades.size, shrunk_area(stroke, scale).right, margin / 2)
+  proved require if average is some(known) { is_average(known, half, stroke, scale) }
 
   source = stroke.source else return
   side = stroke.square.side() * scale
@@ -315,6 +326,7 @@ inline fn paint_stroke(
 ) {
   proved require if stroke.source is some(source) { half.has_source(stroke, source, scale) }
   proved require rows.fit(grays.size, stroke.area(scale).right, margin)
+  proved require if average is some(known) { is_average(known, half, stroke, scale) }
 
   source = stroke.source
     else return paint_flat<u8, 32>(stroke.area(scale), gray_of(stroke.shade), rows, edit grays)

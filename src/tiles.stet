@@ -105,7 +105,7 @@ pub inline fn Plane.prefetch(self, stroke: Stroke, scale: Zoom) {
 // The average shade of a stroke's source.
 pub inline fn Plane.average<n>(self, stroke: Stroke, source: Source, scale: Zoom) -> Shade {
   proved require @has_source(stroke, source, scale)
-  claim result == average_shade(self, source_area(stroke, source, scale))
+  claim result == source_average(self, stroke, source, scale)
 
   Area { left, top, right, bottom } = source_area(stroke, source, scale)
   proof product_grows(right - left, bottom - top, @width, @height)
@@ -192,7 +192,11 @@ spec fn Mapping.is_in(self, half: Plane) -> Bool {
 }
 
 // Reads and maps the rows of one tile's source, in the order that its turn wants them.
-data Reader { at: Int, step: Int, mapping: Mapping }
+data Reader { at: Size, step: Step, mapping: Mapping }
+
+type Step = Int where -most_pixels <= it <= most_pixels
+
+type Lanes = Int where 1 <= it <= margin
 
 // For the tile that's `across` and `down` from the corner of the flipped source.
 inline fn Reader.new<n>(half: Plane, mapping: Mapping, across: Int, down: Int) -> Reader {
@@ -213,37 +217,42 @@ spec fn Reader.starts_at(self, half: Plane, n: Int, across: Int, down: Int) -> B
     and @step == if @mapping.source.turn.flips_y { -half.stride } else { half.stride }
 }
 
-spec fn Mapping.column(self, across: Int) -> Int {
-  @left + if @source.turn.flips_x { @side - 1 - across } else { across }
-}
-
-spec fn Mapping.row(self, down: Int) -> Int {
-  @top + if @source.turn.flips_y { @side - 1 - down } else { down }
-}
-
 // Whether the first `count` rows are in the plane.
-spec fn Reader.can_read(self, half: Plane, n: Int, count: Int) -> Bool {
-  0 <= @at <= half.shades.size - n and 0 <= @at + (count - 1) * @step <= half.shades.size - n
+spec fn Reader.can_read(self, half: Plane, n: Lanes, count: Int) -> Bool {
+  every line in 0..count { @has_line(half, n, line) }
+}
+
+fn Reader.has_line(self, half: Plane, n: Lanes, line: Int) -> Bool {
+  0 <= line < n and 0 <= @at + line * @step <= half.shades.size - n
+}
+
+fn Reader.has_pair(self, half: Plane, n: Lanes, pair: Int) -> Bool {
+  0 <= pair < n / 2 and @has_line(half, n, 2 * pair) and @has_line(half, n, 2 * pair + 1)
 }
 
 proof fn reader_stays_inside(
   reader: Reader,
   half: Plane,
-  n: Int,
+  n: Lanes,
   across: Int,
   down: Int,
   count: Int,
 ) {
-  require reader.mapping.is_in(half), reader.starts_at(half, n, across, down), 0 < n <= margin
+  require reader.mapping.is_in(half), reader.starts_at(half, n, across, down), count <= n
   require 0 <= across < reader.mapping.side, 0 <= down, 0 < count <= reader.mapping.side - down
   claim reader.can_read(half, n, count)
 
-  row_is_inside(reader.mapping.row(down), half.height, half.stride)
-  row_is_inside(reader.mapping.row(down + count - 1), half.height, half.stride)
+  prove every line in 0..count { reader.has_line(half, n, line) } by {
+    row_is_inside(reader.mapping.row(down + line), half.height, half.stride)
+  }
 }
 
 // The row is not yet flipped.
 inline fn Reader.mapped<n>(self, half: Plane, line: Int) -> [Shade; n] {
+  require @has_line(half, n, line)
+  claim never panics
+  claim every k in 0..n { result[k] == @lane(half, line, k) }
+
   row = half.shades[@at + line * @step..][..n]
   var mapped: [Shade; n] = [0; n]
   for k in 0..n {
@@ -255,6 +264,10 @@ inline fn Reader.mapped<n>(self, half: Plane, line: Int) -> [Shade; n] {
 
 // Averages each 2 by 2 block of a pair of rows.
 inline fn Reader.shrunk<n>(self, half: Plane, pair: Int) -> [Shade; n / 2] {
+  require @has_pair(half, n, pair)
+  claim never panics
+  claim every k in 0..n / 2 { result[k] == @block(half, n, pair, k) }
+
   upper = @mapped<n>(half, 2 * pair)
   lower = @mapped<n>(half, 2 * pair + 1)
   var sums = [u16(0); n], shrunk: [Shade; n / 2] = [0; n / 2]
@@ -267,6 +280,10 @@ inline fn Reader.shrunk<n>(self, half: Plane, pair: Int) -> [Shade; n / 2] {
 }
 
 inline fn Reader.grays<n>(self, half: Plane, line: Int) -> [u8; n] {
+  require @has_line(half, n, line)
+  claim never panics
+  claim every k in 0..n { result[k] == gray_of(@turned(half, n, line, k)) }
+
   shades = @mapped<n>(half, line)
   var grays = [u8(0); n]
   for k in 0..n { grays[k] = gray_of(shades[k]) }
@@ -284,8 +301,16 @@ inline fn reversed<T: Plain, n>(row: [T; n]) -> [T; n] {
 // Writes the first `width` items of a row, from (x, y) on.
 inline fn store<T: Plain, n>(edit out: [T], rows: Rows, x: Int, y: Int, row: [T; n], width: u8) {
   proved require rows.fit(out.size, x + width, n), 0 <= x, rows.top <= y < rows.bottom
+  proved require width <= n
+  claim every i in 0..out.size {
+    identical(
+      out[i],
+      if rows.y(i) == y and x <= rows.x(i) < x + width { row[rows.x(i) - x] } else { (old out)[i] },
+    )
+  }
 
   proof row_is_inside(y - rows.top, rows.bottom - rows.top, rows.stride)
+  proof run_is_in_one_row(rows, x, y, width, out.size)
   edit part = out[(y - rows.top) * rows.stride + x..][..n]
   for k in 0..n {
     part[k] = if u8(k) < width { row[k] } else { part[k] }
@@ -302,6 +327,19 @@ inline fn write_tile<T: Plain, n>(
   line: pure fn(Int) -> [T; n],
 ) {
   proved require rows.has_tile(out.size, tile, n)
+  claim every i in 0..out.size {
+    (x, y) = (rows.x(i) - tile.left, rows.y(i) - tile.top)
+    identical(
+      out[i],
+      if not rows.shows(tile, i) {
+        (old out)[i]
+      } else if transposes {
+        line(x)[y]
+      } else {
+        line(y)[x]
+      },
+    )
+  }
 
   (width, height) = (tile.right - tile.left, tile.bottom - tile.top)
 
@@ -313,16 +351,44 @@ inline fn write_tile<T: Plain, n>(
 
   if transposes {
     var columns = [[blank; n]; n], lines = [[blank; n]; n]
-    for x in 0..width { columns[x] = line(x) }
+    for x in 0..width {
+      invariant every done in 0..x { identical(columns[done], line(done)) }
+
+      columns[x] = line(x)
+    }
+
     for y in 0..n {
       for x in 0..n { lines[y][x] = columns[x][y] }
     }
 
+    prove every y in 0..n, x in 0..n { identical(lines[y][x], columns[x][y]) }
     for y in 0..height {
+      invariant every i in 0..out.size {
+        identical(
+          out[i],
+          if rows.shows(tile, i) and rows.y(i) < tile.top + y {
+            columns[rows.x(i) - tile.left][rows.y(i) - tile.top]
+          } else {
+            (old out)[i]
+          },
+        )
+      }
+
       store(edit out, rows, tile.left, tile.top + y, lines[y], u8(width))
     }
   } else {
     for y in 0..height {
+      invariant every i in 0..out.size {
+        identical(
+          out[i],
+          if rows.shows(tile, i) and rows.y(i) < tile.top + y {
+            line(rows.y(i) - tile.top)[rows.x(i) - tile.left]
+          } else {
+            (old out)[i]
+          },
+        )
+      }
+
       store(edit out, rows, tile.left, tile.top + y, line(y), u8(width))
     }
   }
@@ -353,13 +419,40 @@ pub simd fn paint_shrunk<n>(
 ) {
   proved require half.has_source(stroke, source, scale)
   proved require rows.fit(out.size, shrunk_area(stroke, scale).right, n / 2)
+  proved require if average is some(known) { known == source_average(half, stroke, source, scale) }
+  claim every i in 0..out.size {
+    out[i]
+      == if rows.shows(shrunk_area(stroke, scale), i) {
+        copied_shrunk(half, stroke, source, scale, rows.x(i), rows.y(i))
+      } else {
+        (old out)[i]
+      }
+  }
 
   area = shrunk_area(stroke, scale)
   mapping = Mapping.new(stroke, source, average else half.average<n>(stroke, source, scale), scale)
   proof area_is_within_side(stroke, scale)
   bottom = min(area.bottom, rows.bottom)
   for y in max(area.top, rows.top)..bottom by n / 2 {
+    invariant every i in 0..out.size {
+      out[i]
+        == if rows.shows(area, i) and rows.y(i) < y {
+          mapping.shrunk(half, rows.x(i) - area.left, rows.y(i) - area.top)
+        } else {
+          (old out)[i]
+        }
+    }
+
     for x in area.left..area.right by n / 2 {
+      invariant every i in 0..out.size {
+        out[i]
+          == if rows.has_reached(area, x, y, n / 2, i) {
+            mapping.shrunk(half, rows.x(i) - area.left, rows.y(i) - area.top)
+          } else {
+            (old out)[i]
+          }
+      }
+
       tile = Area {
         left: x,
         top: y,
@@ -385,12 +478,22 @@ inline fn paint_shrunk_tile<n>(
   proved require mapping.is_in(half), rows.has_tile(out.size, tile, n / 2), 0 <= x, 0 <= y
   proved require 2 * (x + tile.right - tile.left) <= mapping.side
   proved require 2 * (y + tile.bottom - tile.top) <= mapping.side
+  claim every i in 0..out.size {
+    out[i]
+      == if rows.shows(tile, i) {
+        mapping.shrunk(half, x + rows.x(i) - tile.left, y + rows.y(i) - tile.top)
+      } else {
+        (old out)[i]
+      }
+  }
 
   transposes = mapping.source.turn.transposes
   (across, down) = if transposes { (2 * y, 2 * x) } else { (2 * x, 2 * y) }
   reader = Reader.new<n>(half, mapping, across, down)
   spec count = if transposes { tile.right - tile.left } else { tile.bottom - tile.top }
   proof reader_stays_inside(reader, half, n, across, down, 2 * count)
+  prove every pair in 0..count { reader.has_pair(half, n, pair) }
+
   write_tile<Shade, n / 2>(
     edit out,
     rows,
@@ -399,6 +502,18 @@ inline fn paint_shrunk_tile<n>(
     transposes,
     pair => reader.shrunk<n>(half, pair),
   )
+  prove every i in 0..out.size {
+    if rows.shows(tile, i) {
+      out[i] == mapping.shrunk(half, x + rows.x(i) - tile.left, y + rows.y(i) - tile.top)
+    }
+  } by {
+    spec pair = if transposes { rows.x(i) - tile.left } else { rows.y(i) - tile.top }
+    spec k = if transposes { rows.y(i) - tile.top } else { rows.x(i) - tile.left }
+    prove reader.has_pair(half, n, pair)
+    prove out[i] == reader.shrunk<n>(half, pair)[k]
+    prove out[i] == reader.block(half, n, pair, k)
+    block_follows_the_mapping(reader, half, n, x, y, pair, k)
+  }
 }
 
 // Paints a copy at full size.
@@ -413,13 +528,40 @@ pub simd fn paint_grays<n>(
 ) {
   proved require half.has_source(stroke, source, scale)
   proved require rows.fit(out.size, stroke.area(scale).right, n)
+  proved require if average is some(known) { known == source_average(half, stroke, source, scale) }
+  claim every i in 0..out.size {
+    out[i]
+      == if rows.shows(stroke.area(scale), i) {
+        gray_of(copied_shade(half, stroke, source, scale, rows.x(i), rows.y(i)))
+      } else {
+        (old out)[i]
+      }
+  }
 
   area = stroke.area(scale)
   mapping = Mapping.new(stroke, source, average else half.average<n>(stroke, source, scale), scale)
   proof area_is_within_side(stroke, scale)
   bottom = min(area.bottom, rows.bottom)
   for y in max(area.top, rows.top)..bottom by n {
+    invariant every i in 0..out.size {
+      out[i]
+        == if rows.shows(area, i) and rows.y(i) < y {
+          gray_of(mapping.shade(half, rows.x(i) - area.left, rows.y(i) - area.top))
+        } else {
+          (old out)[i]
+        }
+    }
+
     for x in area.left..area.right by n {
+      invariant every i in 0..out.size {
+        out[i]
+          == if rows.has_reached(area, x, y, n, i) {
+            gray_of(mapping.shade(half, rows.x(i) - area.left, rows.y(i) - area.top))
+          } else {
+            (old out)[i]
+          }
+      }
+
       tile = Area { left: x, top: y, right: min(x + n, area.right), bottom: min(y + n, bottom) }
       paint_gray_tile<n>(half, mapping, x - area.left, y - area.top, tile, rows, edit out)
     }
@@ -438,6 +580,14 @@ inline fn paint_gray_tile<n>(
   proved require mapping.is_in(half), rows.has_tile(out.size, tile, n), 0 <= x, 0 <= y
   proved require x + tile.right - tile.left <= mapping.side
   proved require y + tile.bottom - tile.top <= mapping.side
+  claim every i in 0..out.size {
+    out[i]
+      == if rows.shows(tile, i) {
+        gray_of(mapping.shade(half, x + rows.x(i) - tile.left, y + rows.y(i) - tile.top))
+      } else {
+        (old out)[i]
+      }
+  }
 
   transposes = mapping.source.turn.transposes
   (across, down) = if transposes { (y, x) } else { (x, y) }
@@ -445,6 +595,17 @@ inline fn paint_gray_tile<n>(
   spec count = if transposes { tile.right - tile.left } else { tile.bottom - tile.top }
   proof reader_stays_inside(reader, half, n, across, down, count)
   write_tile<u8, n>(edit out, rows, tile, 0, transposes, line => reader.grays<n>(half, line))
+  prove every i in 0..out.size {
+    if rows.shows(tile, i) {
+      out[i] == gray_of(mapping.shade(half, x + rows.x(i) - tile.left, y + rows.y(i) - tile.top))
+    }
+  } by {
+    spec line = if transposes { rows.x(i) - tile.left } else { rows.y(i) - tile.top }
+    spec k = if transposes { rows.y(i) - tile.top } else { rows.x(i) - tile.left }
+    prove out[i] == reader.grays<n>(half, line)[k]
+    prove out[i] == gray_of(reader.turned(half, n, line, k))
+    reader_follows_the_mapping(reader, half, n, across, down, line, k)
+  }
 }
 
 proof fn area_is_within_side(stroke: Stroke, scale: Zoom) {
@@ -459,9 +620,21 @@ proof fn area_is_within_side(stroke: Stroke, scale: Zoom) {
 // Fills the part of an area that's in the rows.
 pub inline fn paint_flat<T: Plain, n>(area: Area, value: T, rows: Rows, edit out: [T]) {
   proved require 0 <= area.left, rows.fit(out.size, area.right, n)
+  claim every i in 0..out.size {
+    identical(out[i], if rows.shows(area, i) { value } else { (old out)[i] })
+  }
 
   for x in area.left..area.right by n {
+    invariant every i in 0..out.size {
+      identical(out[i], if rows.shows(area, i) and rows.x(i) < x { value } else { (old out)[i] })
+    }
+
     for y in max(area.top, rows.top)..min(area.bottom, rows.bottom) {
+      invariant every i in 0..out.size {
+        is_done = rows.x(i) < x or (rows.x(i) < x + n and rows.y(i) < y)
+        identical(out[i], if rows.shows(area, i) and is_done { value } else { (old out)[i] })
+      }
+
       store(edit out, rows, x, y, [value; n], u8(min(area.right - x, n)))
     }
   }
