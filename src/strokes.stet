@@ -2,10 +2,10 @@
 // that the cores can share out.
 must not panic
 
-part proofs/stroke_places
+part proofs/stroke_places, proofs/stroke_lists
 
 import ./collage { Collage, Contrast, Piece, Precision, Shade, Turn }
-import ./squares { Coordinate, Frame, Square, frame_holds_source, max_side }
+import ./squares { Coordinate, Frame, Square, covers, frame_holds_source, max_side }
 
 pub type Scale = Int where it >= 1
 
@@ -44,7 +44,7 @@ pub spec fn Stroke.fits(self, width: Int, height: Int, scale: Zoom) -> Bool {
 
 // A band has `band_rows` rows of the enlarged picture, unless it's the last. A stroke that's higher
 // than `most_band_rows` is *large*, and begins and ends where bands do. Any other is *small*, and
-// lies in one band.
+// lies in one band. `strokes` has one for each of the collage's pieces.
 pub type Painting {
   pub readonly width: Extent,
   pub readonly height: Extent,
@@ -53,6 +53,7 @@ pub type Painting {
   pub readonly band_rows: Extent,
   pub readonly bands: List<Band>,
   pub readonly large: List<Stroke>,
+  pub readonly strokes: ProofOnly<List<Stroke>>,
 } where width > 0 and height > 0 and band_rows > 0 and band_rows % 2 == 0
   claim @width * @height <= most_pixels and @width * @band_rows <= 64 * most_pixels
   claim (@bands.size - 1) * @band_rows < @height <= @bands.size * @band_rows
@@ -61,6 +62,11 @@ pub type Painting {
   }
   claim every number, band in @bands {
     is_band(band, number, @width, @height, @scale, @band_rows, @large.size)
+  }
+  claim are_apart(@strokes, @scale)
+  claim every stroke in @large { @strokes.has(stroke) }
+  claim every number, band in @bands {
+    band.has_only(@strokes) and band.has_all(@strokes, number, @scale, @band_rows, @large)
   }
 
 // The small strokes are divided by whether they have a source. `large` has the numbers of the large
@@ -85,6 +91,44 @@ pub spec fn is_band(
     and every each in band.large { each < large_count }
 }
 
+pub spec fn Band.has_only(self, strokes: [Stroke]) -> Bool {
+  (every stroke in @flats { strokes.has(stroke) })
+    and every stroke in @copies { strokes.has(stroke) }
+}
+
+// Whether it has each of the strokes that cross it.
+pub spec fn Band.has_all(
+  self,
+  strokes: [Stroke],
+  number: Int,
+  scale: Zoom,
+  band_rows: Int,
+  large: [Stroke],
+) -> Bool {
+  every stroke in strokes {
+    if crosses(stroke.area(scale), number, band_rows) { @has(stroke, large) }
+  }
+}
+
+pub spec fn Band.has(self, stroke: Stroke, large: [Stroke]) -> Bool {
+  (@flats.has(stroke) and stroke.source is none)
+    or @copies.has(stroke)
+    or any each in @large { large.get(each) == stroke }
+}
+
+pub spec fn crosses(area: Area, band: Int, band_rows: Int) -> Bool {
+  area.top < (band + 1) * band_rows and band * band_rows < area.bottom
+}
+
+// Whether no two different strokes share a pixel.
+pub spec fn are_apart(strokes: [Stroke], scale: Zoom) -> Bool {
+  every a in strokes, b in strokes { a == b or not overlap(a.area(scale), b.area(scale)) }
+}
+
+pub spec fn overlap(a: Area, b: Area) -> Bool {
+  a.left < b.right and b.left < a.right and a.top < b.bottom and b.top < a.bottom
+}
+
 pub spec fn is_small(area: Area, band: Int, band_rows: Int) -> Bool {
   band_rows <= most_band_rows
     and band * band_rows <= area.top
@@ -98,7 +142,12 @@ pub spec fn is_large(area: Area, height: Int, band_rows: Int) -> Bool {
 }
 
 pub fn Painting.new(picture: Collage, wanted: Scale) -> Painting {
+  claim fails == (wanted * picture.frame.width * (wanted * picture.frame.height) > most_pixels)
+  claim if succeeds { result.shows(picture, wanted) }
+
   frame = picture.frame
+  proof product_grows(wanted, wanted, wanted * frame.width, wanted * frame.height)
+  proof product_grows(most_zoom + 1, most_zoom + 1, wanted, wanted)
   scale = Zoom.of(wanted) else fail TooLarge {}
   (width, height) = (scale * frame.width, scale * frame.height)
   if width > most_pixels / height { fail TooLarge {} }
@@ -107,43 +156,98 @@ pub fn Painting.new(picture: Collage, wanted: Scale) -> Painting {
   band_rows = scale << band_level
   var bands = List.filled(frame.height.ceil_div(1 << band_level), Band {}), large = List<Stroke>()
   spec band_count = bands.size
+  spec var strokes = List<Stroke>()
   proof bands_fill_the_picture(frame.height, scale, band_level)
   proof mul_monotonic(band_rows, 64 * height, width)
-  for piece in picture.pieces {
-    invariant bands.size == band_count
-    invariant every stroke in large {
-      stroke.fits(width, height, scale) and is_large(stroke.area(scale), height, band_rows)
-    }
-
-    invariant every number, band in bands {
-      is_band(band, number, width, height, scale, band_rows, large.size)
-    }
+  for done, piece in picture.pieces {
+    invariant bands.size == band_count and large.size <= done
+    invariant are_strokes_of(strokes, picture.pieces[..done], frame, picture.precision)
+    invariant are_sorted_into(bands, large, strokes, width, height, scale, band_rows)
 
     stroke = stroke_of(piece, frame, picture.precision)
     first = Int(piece.square.y) >> band_level
     proof stroke_fits(stroke, frame, scale)
+    spec (bands_before, large_before) = (bands, large)
     if piece.square.side() * scale > most_band_rows {
+      end = first + Int(stroke.height).ceil_div(1 << band_level)
       proof large_stroke_fills_bands(stroke, frame, scale)
+      add_to_bands(edit bands, first, end, large.size)
       large.push(stroke)
-      for crossed in first..first + Int(stroke.height).ceil_div(1 << band_level) {
-        invariant bands.size == band_count
-        invariant every number, band in bands {
-          is_band(band, number, width, height, scale, band_rows, large.size)
-        }
-
-        bands[crossed].large.push(large.size - 1)
-      }
+      proof large_stroke_is_sorted(
+        bands_before, bands, large_before, strokes, stroke, first, end, width, height, scale,
+        band_rows,
+      )
     } else {
       proof small_stroke_is_in_a_band(stroke, frame, scale)
-      if stroke.source is none {
-        bands[first].flats.push(stroke)
-      } else {
-        bands[first].copies.push(stroke)
-      }
+      bands[first].add(stroke)
+      proof small_stroke_is_sorted(
+        bands_before, bands, large, strokes, stroke, first, width, height, scale, band_rows,
+      )
     }
+
+    spec strokes = strokes + [stroke]
   }
 
-  Painting { width, height, scale, precision: picture.precision, band_rows, bands, large }
+  proof strokes_are_apart(strokes, picture, scale)
+  Painting {
+    width,
+    height,
+    scale,
+    precision: picture.precision,
+    band_rows,
+    bands,
+    large,
+    strokes: proof_only(strokes),
+  }
+}
+
+// Whether this is the collage at that scale.
+pub spec fn Painting.shows(self, picture: Collage, scale: Scale) -> Bool {
+  @scale == scale
+    and @width == scale * picture.frame.width
+    and @height == scale * picture.frame.height
+    and are_strokes_of(@strokes, picture.pieces, picture.frame, picture.precision)
+}
+
+spec fn are_strokes_of(
+  strokes: [Stroke],
+  pieces: [Piece],
+  frame: Frame,
+  precision: Precision,
+) -> Bool {
+  strokes.size == pieces.size
+    and every i in 0..pieces.size { is_stroke_of(strokes[i], pieces[i], frame, precision) }
+}
+
+// Whether the stroke has the piece's square, brightness, source, turn and contrast.
+spec fn is_stroke_of(stroke: Stroke, piece: Piece, frame: Frame, precision: Precision) -> Bool {
+  opaque
+  if not (piece.suits(frame, precision) and stroke.suits(frame)) { return false }
+  if stroke.square != piece.square or stroke.shade != piece.average(precision) { return false }
+  likeness = piece.likeness else return stroke.source is none
+  (x, y) = frame.sources(piece.square.level).corner(likeness.source)
+  stroke.source is some(source)
+    and source.x == x / 2
+    and source.y == y / 2
+    and source.turn == likeness.turn
+    and source.contrast == likeness.contrast
+}
+
+inline fn Band.add(edit self, stroke: Stroke) {
+  claim is_added(old self, self, stroke)
+
+  if stroke.source is none { @flats.push(stroke) } else { @copies.push(stroke) }
+}
+
+fn add_to_bands(edit bands: [Band], first: Size, end: Size, number: Size) {
+  require first <= end <= bands.size
+  claim are_marked(old bands, bands, first, end, number)
+
+  for crossed in first..end {
+    invariant are_marked(old bands, bands, first, crossed, number)
+
+    bands[crossed].large.push(number)
+  }
 }
 
 // A band is as high as a square of this level.
@@ -158,6 +262,7 @@ fn band_level_at(scale: Zoom) -> Int {
 fn stroke_of(piece: Piece, frame: Frame, precision: Precision) -> Stroke {
   proved require piece.suits(frame, precision)
   claim result.square == piece.square and result.suits(frame)
+  claim is_stroke_of(result, piece, frame, precision)
 
   (width, height) = frame.visible(piece.square)
   source = piece.likeness.map(likeness => {

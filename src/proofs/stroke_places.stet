@@ -59,6 +59,13 @@ proof fn large_stroke_fills_bands(stroke: Stroke, frame: Frame, scale: Zoom) {
   }
 
   claim is_large(stroke.area(scale), scale * frame.height, scale << level)
+  claim every band in 0..frame.height {
+    if crosses(stroke.area(scale), band, scale << level) {
+      first <= band < first + Int(stroke.height).ceil_div(1 << level)
+    }
+  } by {
+    crossed_band_is_in_range(stroke, scale, level, band)
+  }
 
   prove level <= stroke.square.level
   lines_up_with_smaller(stroke.square.y, stroke.square.level, level)
@@ -79,4 +86,23 @@ proof fn lines_up_with_smaller(at: Coordinate, level: Int, smaller: Int) {
 
   spec end = at + (1 << level)
   claim (at >> smaller) << smaller == at and (end >> smaller) << smaller == end by bits
+}
+
+proof fn crossed_band_is_in_range(stroke: Stroke, scale: Zoom, level: Int, band: Int) {
+  require 1 <= level <= 6, level <= stroke.square.level, stroke.square.is_on_grid()
+  require crosses(stroke.area(scale), band, scale << level)
+
+  spec first = Int(stroke.square.y) >> level
+  claim first <= band < first + Int(stroke.height).ceil_div(1 << level) by { cases level }
+
+  lines_up_with_smaller(stroke.square.y, stroke.square.level, level)
+  if stroke.square.y >= (band + 1) << level {
+    mul_monotonic((band + 1) << level, stroke.square.y, scale)
+  }
+
+  if band << level >= stroke.square.y + stroke.height {
+    mul_monotonic(stroke.square.y + stroke.height, band << level, scale)
+  }
+
+  prove stroke.square.y < (band + 1) << level and band << level < stroke.square.y + stroke.height
 }
