@@ -5,13 +5,17 @@
 // contrast.
 must not panic
 
+part proofs/painted_bands
+
 import parallel
 import ./collage { Collage, Shade, shades_per_gray }
 import ./seams { Seams, soften }
-import ./strokes { Band, Extent, Painting, Scale, Source, Stroke, Zoom }
+import ./strokes {
+  Band, Extent, Painting, Scale, Source, Stroke, Zoom, crosses, most_pixels, overlap,
+}
 import ./tiles {
-  Plane, Rows, gray_of, margin, paint_flat, paint_grays, paint_shrunk, row_is_inside, rows_fit,
-  shrunk_area, source_average,
+  Plane, Rows, copied_shade, copied_shrunk, gray_of, margin, paint_flat, paint_grays, paint_shrunk,
+  row_is_inside, rows_fit, shrunk_area, source_average,
 }
 
 const max_rounds = 32
@@ -39,6 +43,9 @@ pub fn decode(take picture: Collage, scale: Scale) -> Decoded {
   claim never uses each_band except [first_round, next_round]
   claim never uses paint_shrunk except [next_round]
   claim terminates
+  claim fails
+    == (scale * (old picture).frame.width * (scale * (old picture).frame.height) > most_pixels)
+  claim if succeeds { result.painting.shows(old picture, scale) }
 
   painting = Painting.new(picture, scale)
   _ = take picture
@@ -171,6 +178,7 @@ fn half_rows(painting: Painting, number: Size) -> Rows {
   spec size = min(band_rows * stride, stride * height - number * (band_rows * stride))
   claim number < painting.bands.size and size > 0
   claim result.fit(size, painting.width / 2, margin / 2)
+  claim is_in_band(2 * result.top, 2 * result.bottom, number, painting)
 
   top = number * (painting.band_rows / 2)
   bottom = min(top + painting.band_rows / 2, painting.height / 2)
@@ -239,15 +247,6 @@ simd fn large_average(half: Plane, stroke: Stroke, scale: Zoom) -> Shade {
   half.average<32>(stroke, stroke.source else return 0, scale)
 }
 
-spec fn is_average(shade: Shade, half: Plane, stroke: Stroke, scale: Zoom) -> Bool {
-  if stroke.source is some(source) { shade == source_average(half, stroke, source, scale) }
-}
-
-spec fn are_averages(averages: [Shade], half: Plane, painting: Painting) -> Bool {
-  averages.size == painting.large.size
-    and every i, stroke in painting.large { is_average(averages[i], half, stroke, painting.scale) }
-}
-
 fn paint_copies(
   painting: Painting,
   number: Size,
@@ -258,82 +257,139 @@ fn paint_copies(
 ) {
   proved require number < painting.bands.size, rows.fit(shades.size, painting.width / 2, margin / 2)
   proved require half.is_half_of(painting), are_averages(averages, half, painting)
+  proved require is_in_band(2 * rows.top, 2 * rows.bottom, number, painting)
+  claim every stroke in painting.strokes { is_shrunk(shades, rows, half, stroke, painting.scale) }
 
   (band, scale) = (painting.bands[number], painting.scale)
   for i, stroke in band.copies {
+    invariant every k in 0..i { is_shrunk(shades, rows, half, band.copies[k], scale) }
+
     if band.copies.get(i + 2) is some(later) { half.prefetch(later, scale) }
-    shrink_copy(half, stroke, none, scale, rows, edit shades)
+    shrink_copy(painting, half, stroke, none, rows, edit shades)
   }
 
-  for each in band.large {
-    shrink_copy(half, painting.large[each], averages[each], scale, rows, edit shades)
+  for i, each in band.large {
+    invariant every stroke in band.copies { is_shrunk(shades, rows, half, stroke, scale) }
+    invariant every k in 0..i {
+      is_shrunk(shades, rows, half, painting.large[band.large[k]], scale)
+    }
+
+    shrink_copy(painting, half, painting.large[each], averages[each], rows, edit shades)
   }
+
+  proof band_is_shrunk(painting, number, shades, rows, half)
 }
 
-// The rows have to be in one band.
+// Paints the last round. The rows have to be in one band.
 simd fn Decoded.paint_rows(self, rows: Rows, edit grays: [u8]) {
   proved require rows.fit(grays.size, @painting.width, margin)
   proved require rows.top / @painting.band_rows < @painting.bands.size
+  proved require is_in_band(rows.top, rows.bottom, rows.top / @painting.band_rows, @painting)
+  claim every stroke in @painting.strokes {
+    is_painted(grays, rows, @half, stroke, @painting.scale)
+  }
 
   (painting, half, scale) = (@painting, @half, @painting.scale)
-  band = painting.bands[rows.top / painting.band_rows]
-  for stroke in band.flats {
-    paint_flat<u8, 32>(stroke.area(scale), gray_of(stroke.shade), rows, edit grays)
+  number = rows.top / painting.band_rows
+  band = painting.bands[number]
+  for i, stroke in band.flats {
+    invariant every k in 0..i { is_painted(grays, rows, half, band.flats[k], scale) }
+
+    paint_stroke(painting, half, stroke, none, rows, edit grays)
   }
 
   copies = band.copies.filter(each => rows.meets(each.area(scale)))
   for i, stroke in copies {
+    invariant every flat in band.flats { is_painted(grays, rows, half, flat, scale) }
+    invariant every k in 0..i { is_painted(grays, rows, half, copies[k], scale) }
+
     if copies.get(i + 2) is some(later) { half.prefetch(later, scale) }
-    paint_stroke(half, stroke, none, scale, rows, edit grays)
+    paint_stroke(painting, half, stroke, none, rows, edit grays)
   }
 
-  for each in band.large {
-    paint_stroke(half, painting.large[each], @averages[each], scale, rows, edit grays)
+  prove every stroke in band.copies { is_painted(grays, rows, half, stroke, scale) } by {
+    if rows.meets(stroke.area(scale)) {
+      prove copies.has(stroke)
+    } else {
+      stroke_is_elsewhere(grays, rows, half, stroke, scale)
+    }
   }
+
+  for i, each in band.large {
+    invariant every flat in band.flats { is_painted(grays, rows, half, flat, scale) }
+    invariant every stroke in band.copies { is_painted(grays, rows, half, stroke, scale) }
+    invariant every k in 0..i {
+      is_painted(grays, rows, half, painting.large[band.large[k]], scale)
+    }
+
+    paint_stroke(painting, half, painting.large[each], @averages[each], rows, edit grays)
+  }
+
+  proof band_is_painted(painting, number, grays, rows, half)
 }
 
 // Paints a stroke at half size, unless it's flat. `average` is its source's, if that's known.
 inline fn shrink_copy(
+  painting: Painting,
   half: Plane,
   stroke: Stroke,
   average: Shade?,
-  scale: Zoom,
   rows: Rows,
   edit shades: [Shade],
 ) {
-  proved require if stroke.source is some(source) { half.has_source(stroke, source, scale) }
-  proved require rows.fit(shades.size, shrunk_area(stroke, scale).right, margin / 2)
-  proved require if average is some(known) { is_average(known, half, stroke, scale) }
+  spec scale = painting.scale
+  proved require can_paint(painting, half, stroke, average)
+  proved require rows.fit(shades.size, painting.width / 2, margin / 2)
+  claim is_shrunk(shades, rows, half, stroke, scale)
+  claim every other in painting.strokes {
+    if is_shrunk(old shades, rows, half, other, scale) {
+      is_shrunk(shades, rows, half, other, scale)
+    }
+  } by {
+    prove other == stroke or not overlap(other.area(scale), stroke.area(scale))
+  }
 
   source = stroke.source else return
-  side = stroke.square.side() * scale
+  side = stroke.square.side() * painting.scale
   if side <= 8 {
-    paint_shrunk<8>(half, stroke, source, average, scale, rows, edit shades)
+    paint_shrunk<8>(half, stroke, source, average, painting.scale, rows, edit shades)
   } else if side <= 16 {
-    paint_shrunk<16>(half, stroke, source, average, scale, rows, edit shades)
+    paint_shrunk<16>(half, stroke, source, average, painting.scale, rows, edit shades)
   } else {
-    paint_shrunk<32>(half, stroke, source, average, scale, rows, edit shades)
+    paint_shrunk<32>(half, stroke, source, average, painting.scale, rows, edit shades)
   }
 }
 
 inline fn paint_stroke(
+  painting: Painting,
   half: Plane,
   stroke: Stroke,
   average: Shade?,
-  scale: Zoom,
   rows: Rows,
   edit grays: [u8],
 ) {
-  proved require if stroke.source is some(source) { half.has_source(stroke, source, scale) }
-  proved require rows.fit(grays.size, stroke.area(scale).right, margin)
-  proved require if average is some(known) { is_average(known, half, stroke, scale) }
+  spec scale = painting.scale
+  proved require can_paint(painting, half, stroke, average)
+  proved require rows.fit(grays.size, painting.width, margin)
+  claim is_painted(grays, rows, half, stroke, scale)
+  claim every other in painting.strokes {
+    if is_painted(old grays, rows, half, other, scale) {
+      is_painted(grays, rows, half, other, scale)
+    }
+  } by {
+    prove other == stroke or not overlap(other.area(scale), stroke.area(scale))
+  }
 
-  source = stroke.source
-    else return paint_flat<u8, 32>(stroke.area(scale), gray_of(stroke.shade), rows, edit grays)
-  if stroke.square.side() * scale <= 16 {
-    paint_grays<16>(half, stroke, source, average, scale, rows, edit grays)
+  source = stroke.source else return paint_flat<u8, 32>(
+    stroke.area(painting.scale),
+    gray_of(stroke.shade),
+    rows,
+    edit grays,
+  )
+  if stroke.square.side() * painting.scale <= 16 {
+    paint_grays<16>(half, stroke, source, average, painting.scale, rows, edit grays)
   } else {
-    paint_grays<32>(half, stroke, source, average, scale, rows, edit grays)
+    paint_grays<32>(half, stroke, source, average, painting.scale, rows, edit grays)
   }
 }
 

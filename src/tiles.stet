@@ -6,7 +6,7 @@ must not panic
 
 part proofs/painted_pixels
 
-import ./collage { Shade, map_shade, shades_per_gray, white }
+import ./collage { Shade, map_shade, mappings_reduce_contrast, shades_per_gray, white }
 import ./strokes { Area, Extent, Painting, Source, Stroke, Zoom, most_pixels }
 
 // A vector may reach this far past either end of a picture, though what's there is never used or

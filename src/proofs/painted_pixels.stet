@@ -18,7 +18,47 @@ pub spec fn copied_shade(
   mapping_of(half, stroke, source, scale).shade(half, x - area.left, y - area.top)
 }
 
-// The same for a pixel of the half-size picture, which is the mean of four.
+// The pixel of the half-size picture that it's copied from.
+pub spec fn source_shade(
+  half: Plane,
+  stroke: Stroke,
+  source: Source,
+  scale: Zoom,
+  x: Int,
+  y: Int,
+) -> Shade {
+  (area, side) = (stroke.area(scale), stroke.square.side() * scale)
+  var (across, down) = (x - area.left, y - area.top)
+  if source.turn.transposes { (across, down) = (down, across) }
+  if source.turn.flips_x { across = side - 1 - across }
+  if source.turn.flips_y { down = side - 1 - down }
+  half.shade(source.x * scale + across, source.y * scale + down)
+}
+
+// Any two pixels of a copy are closer in brightness than those that they're copied from.
+pub proof fn copies_reduce_contrast(
+  half: Plane,
+  stroke: Stroke,
+  source: Source,
+  scale: Zoom,
+  a: (Int, Int),
+  b: (Int, Int),
+) {
+  spec from_a = source_shade(half, stroke, source, scale, a.0, a.1)
+  spec from_b = source_shade(half, stroke, source, scale, b.0, b.1)
+  spec to_a = copied_shade(half, stroke, source, scale, a.0, a.1)
+  spec to_b = copied_shade(half, stroke, source, scale, b.0, b.1)
+  spec average = source_average(half, stroke, source, scale)
+  claim to_a == map_shade(from_a, average, source.contrast, stroke.shade)
+  claim 16 * (Int(to_a) - to_b).abs() <= 15 * (Int(from_a) - from_b).abs() + 15
+  claim (Int(to_a) - to_b).abs() <= (Int(from_a) - from_b).abs()
+
+  prove to_a == map_shade(from_a, average, source.contrast, stroke.shade)
+  prove to_b == map_shade(from_b, average, source.contrast, stroke.shade)
+  mappings_reduce_contrast(from_a, from_b, average, source.contrast, stroke.shade)
+}
+
+// What a copy makes of a pixel of the half-size picture, which is the mean of four.
 pub spec fn copied_shrunk(
   half: Plane,
   stroke: Stroke,
