@@ -3,10 +3,10 @@ import ./collage { Precision }
 import ./fractal_file
 import ./pgm { Picture }
 import ./photos { Photo }
-import ./plan { Plan }
+import ./plan { Plan, ample_budget }
 import ./search { Effort, Search }
 import ./spending { Thrift, spend_budget }
-import ./squares { Frame, Side }
+import ./squares { Frame, Side, max_side }
 
 // By trial, a bit is worth about this many times less than the worst square's error. The lower
 // price has to come first, as the search skips what isn't worth the price that it's given.
@@ -17,6 +17,10 @@ pub type TooLarge {}
 
 pub fn encode(take picture: Picture, budget: Size, effort: Effort) -> List<u8> {
   claim if succeeds { result.size <= budget }
+  claim if max((old picture).width, (old picture).height) <= max_side and budget >= ample_budget {
+    succeeds
+  }
+
   claim if succeeds {
     fractal_file.read(result) returns back
       and back.frame.width == (old picture).width
@@ -37,6 +41,7 @@ pub fn encode(take picture: Picture, budget: Size, effort: Effort) -> List<u8> {
 // The right price is only known once the budget has been spent. So the first plan is made with
 // none, and the others with prices from the worst error that it left.
 fn best_plan(edit finder: Search, budget: Size) -> Plan {
+  claim if budget >= ample_budget { succeeds }
   claim if succeeds {
     result.budget == budget and result.frame == (old finder).photo.frame
   }

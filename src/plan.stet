@@ -20,6 +20,10 @@ pub type Plan {
   claim @bits == @fits.items().sum(fit => cost(@frame, @precision, fit.piece))
   claim file_size(@bits) <= @budget
   claim is_heap(@fits.items(), goes_before)
+  // No step ever takes away any square but the worst.
+  claim every method {
+    every fit in (old self).fits.items() { @fits.items().has(fit) or (old self).worst() == fit }
+  }
 
 // How many of the squares cover a pixel.
 spec fn layers(fits: [Fit], x: Int, y: Int) -> Int {
@@ -28,6 +32,9 @@ spec fn layers(fits: [Fit], x: Int, y: Int) -> Int {
 
 // Not even one square fits in the budget.
 pub data BudgetTooSmall { needed: Size }
+
+// This many bytes can hold one square of any picture.
+pub const ample_budget = 13
 
 fn goes_before(a: Fit, b: Fit) -> Bool { urgency(a) > urgency(b) }
 
@@ -39,6 +46,7 @@ fn urgency(fit: Fit) -> Int {
 pub fn Plan.new(frame: Frame, precision: Precision, budget: Size, root: Fit) -> Plan {
   require root.piece.square == frame.root(), root.piece.suits(frame, precision)
   claim fails == (file_size(cost(frame, precision, root.piece)) > budget)
+  claim if budget >= ample_budget { succeeds }
   claim if succeeds { result.frame == frame and result.budget == budget }
 
   bits = cost(frame, precision, root.piece)

@@ -6,7 +6,7 @@ import parallel
 import ./collage { Precision }
 import ./forecasts { Forecaster }
 import ./fractal_file { likeness_bits }
-import ./plan { Fit, Plan }
+import ./plan { Fit, Plan, ample_budget }
 import ./search { Finding, Search }
 import ./squares { Frame }
 
@@ -25,6 +25,7 @@ pub fn Thrift.pick(self, frame: Frame, finding: Finding) -> Fit {
 // Splits the worst square until that would go over the budget, or no split could mend anything.
 // The price can't be lower than one that `finder` has been used with.
 pub fn spend_budget(edit finder: Search, budget: Size, thrift: Thrift) -> Plan {
+  claim if budget >= ample_budget { succeeds }
   claim if succeeds {
     result.budget == budget and result.frame == (old finder).photo.frame
   }
