@@ -46,12 +46,15 @@ test "a refusal says why, and leaves the output alone" with scenarios {
     write_file("out", "earlier")
     write_file("cut.frac", "FC\x01 and so on")
     write_file("color.ppm", "P6 1 1 255 abc")
+    write_file("long.pgm", "P5 65536 1 255 " + "a".repeat(65_536))
     expect run_command("encode flat.pgm flat.frac -b 99") == CommandResult {}
 
     expect run_command("encode photo.pgm out -b 12")
       == refusal(1, "photo.pgm: it needs a budget of at least 13 bytes")
     expect run_command("encode color.ppm out -b 99")
       == refusal(1, "color.ppm: it's in color, so convert it to a gray PGM first")
+    expect run_command("encode long.pgm out -b 99")
+      == refusal(1, "long.pgm: a side of it is over 65535 pixels")
     expect run_command("decode photo.pgm out")
       == refusal(1, "photo.pgm: it isn't a fractal picture that this version can read")
     expect run_command("decode cut.frac out") == refusal(1, "cut.frac: it's damaged or incomplete")

@@ -31,6 +31,7 @@ test "a bad file is refused with the reason" {
   expect parse(
     each("P5 1 1 255", "P5 2 2 255 abc", "P5 1 2 256 \0\0\0", "P2 2 1 255 7  ")
   ) fails :cut_short
+  expect parse(each("P5 1 1 x", "P5 1 1 255xa", "P5 1 1 # white")) fails :bad_header
   expect parse("P5 9999999999999 9999999999999 255 a") fails :cut_short
   expect parse(each("P2 1 1 9 10", "P2 1 1 9 x", "P5 1 1 9 a")) fails :bad_pixel
 }
