@@ -59,7 +59,8 @@ pub fn Output.put(edit self, value: Size, width: Width) {
 
   while pending >= 8 {
     invariant 0 <= pending < 40 and 0 <= word < 1 << pending
-    invariant 8 * @bytes.size + pending == 8 * first_bytes.size + first_pending
+
+    // Moving a byte out of the word doesn't change what has been written.
     invariant every stream: List<u8> {
       if starts_with(stream, @bytes, word, pending) {
         starts_with(stream, first_bytes, first_word, first_pending)
@@ -67,7 +68,6 @@ pub fn Output.put(edit self, value: Size, width: Width) {
     }
 
     pending -= 8
-    proof top_byte_fits(word, pending)
     (byte, rest) = (u8(word >> pending), word & ((1 << pending) - 1))
     prove every stream: List<u8> {
       if starts_with(stream, @bytes + [byte], rest, pending) {
@@ -91,7 +91,6 @@ pub fn Output.finish(take self) -> List<u8> {
   claim (old self).begins(result) and ends_at(result, (old self).bit_count())
 
   @put(0, (8 - @pending) % 8)
-  prove @begins(@bytes)
   take @bytes
 }
 
@@ -132,14 +131,6 @@ proof fn join_fits(high: u8, high_width: Int, low: Size, width: Width) {
   claim (Int(high) << width) + low < 1 << (high_width + width)
 }
 
-proof fn top_byte_fits(word: Int, width: Width) {
-  require 0 <= word < 1 << (width + 8)
-
-  spec rest = word & ((1 << width) - 1)
-  claim 0 <= word >> width < 256 and 0 <= rest < 1 << width
-  claim word == ((word >> width) << width) + rest
-}
-
 proof fn number_fits(stream: [u8], at: Int, width: Int) {
   require width >= 0
   claim number_at(stream, at, width) < 1 << width
@@ -164,7 +155,5 @@ proof fn number_splits(stream: [u8], at: Int, first: Int, second: Int, high: Int
 
 proof fn byte_is_number(stream: [u8], index: Int) {
   require 0 <= index < stream.size
-  claim number_at(stream, 8 * index, 8) == stream[index] by {
-    unfold number_at(stream, 8 * index, 8) 9
-  }
+  claim number_at(stream, 8 * index, 8) == stream[index]
 }

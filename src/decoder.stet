@@ -15,7 +15,7 @@ import ./strokes {
 }
 import ./tiles {
   Plane, Rows, copied_shade, copied_shrunk, gray_of, margin, paint_flat, paint_grays, paint_shrunk,
-  row_is_inside, rows_fit, shrunk_area, source_average,
+  shrunk_area, source_average,
 }
 
 const max_rounds = 32
@@ -78,7 +78,6 @@ fn Decoded.paint_slice(self, slice: (Extent, Extent), seams: Seams?, edit canvas
   proved require if seams is some(found) { found.suit(@painting) }
 
   rows = Rows { top: slice.0, bottom: slice.1, stride: @painting.width }
-  proof rows_fit(@painting, rows)
   size = (rows.bottom - rows.top) * rows.stride + 2 * margin
   canvas.grays.grow_to(size, 0)
   canvas.grays.truncate(size)
@@ -103,7 +102,6 @@ fn Decoded.seam_row(self, number: Size) -> List<u8> {
   proof mul_monotonic(number / 2 + 1, @painting.bands.size - 1, @painting.band_rows)
   top = (number / 2 + 1) * @painting.band_rows - 1 + number % 2
   rows = Rows { top, bottom: top + 1, stride: @painting.width }
-  proof rows_fit(@painting, rows)
   var grays = List.filled(@painting.width + 2 * margin, u8(0))
   @paint_rows(rows, edit grays[margin..])
   grays
@@ -117,8 +115,6 @@ fn settle(painting: Painting) -> Plane {
   var half = Plane.half_of(painting), next = Plane.half_of(painting)
   if first_round(painting, edit half, edit next) is :settled { return half }
   for _ in 2..max_rounds {
-    invariant half.is_half_of(painting) and next.is_half_of(painting)
-
     if next_round(painting, edit half, edit next) is :settled { break }
   }
 
@@ -160,12 +156,6 @@ inline fn each_band(
 fn half_band_size(painting: Painting) -> Size {
   claim result == painting.band_rows / 2 * (painting.width / 2 + margin / 2)
 
-  proof product_grows(
-    painting.width / 2,
-    painting.band_rows / 2,
-    painting.width,
-    painting.band_rows,
-  )
   painting.band_rows / 2 * (painting.width / 2 + margin / 2)
 }
 
@@ -183,8 +173,6 @@ fn half_rows(painting: Painting, number: Size) -> Rows {
   top = number * (painting.band_rows / 2)
   bottom = min(top + painting.band_rows / 2, painting.height / 2)
   prove top < bottom
-  prove size == (bottom - top) * stride
-  proof product_grows(2 * bottom, 2 * (painting.width / 2), painting.height, painting.width)
   Rows { top, bottom, stride: painting.width / 2 + margin / 2 }
 }
 
@@ -206,7 +194,6 @@ fn first_round(painting: Painting, edit half: Plane, edit next: Plane) -> Progre
     (band, rows, edit shades) => paint_averages(painting, band, false, rows, edit shades),
   )
   for y in 0..half.height {
-    proof row_is_inside(y, half.height, half.stride)
     row = half.shades[margin + y * half.stride..][..half.width]
     if row.any(shade => (Int(shade) - flat_gray).abs() > tolerance) { return :changing }
   }

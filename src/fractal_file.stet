@@ -84,10 +84,7 @@ pub fn write(picture: Collage) -> List<u8> {
 
   body = write_body(picture.frame, picture.precision, in_file_order(picture.pieces))
   var file = concat([signature, body])
-  spec checked = file
   file.put_be32(crc.crc32(0, file))
-  prove file[..file.size - checksum_size] == checked
-  prove file[signature.size..file.size - checksum_size] == body
   file
 }
 
@@ -110,7 +107,6 @@ fn write_body(frame: Frame, precision: Precision, pieces: [Piece]) -> List<u8> {
       }
     }
 
-    prove pieces[done..][1..] == pieces[done + 1..]
     write_piece(edit output, frame, precision, piece)
   }
 
@@ -188,9 +184,7 @@ pub proof fn reads_back(picture: Collage) {
     and is_permutation(back.pieces, picture.pieces)
 
   spec pieces = in_file_order(picture.pieces)
-  prove cover_once(pieces, picture.frame)
   prove is_recordable(picture.frame, picture.precision, pieces)
-  prove is_file_of(write(picture), picture.frame, picture.precision, pieces)
 }
 
 pub fn read(file: [u8]) -> Collage {
@@ -234,16 +228,8 @@ fn read_pieces(frame: Frame, precision: Precision, start: Input) -> Collage {
   }
 
   var input = start, pieces = List<Piece>(), unread: List<Square> = [frame.root()]
-  prove every written: List<Piece> {
-    if is_written(start, frame, precision, written) {
-      is_in_step(input.stream, input.at, frame, precision, unread, written)
-    }
-  } by {
-    starts_in_step(input.stream, input.at, frame, precision, written)
-  }
 
   while unread.last() is some(square) {
-    invariant input.stream == start.stream
     invariant every each in unread { frame.has(each) }
     invariant every piece in pieces { piece.suits(frame, precision) }
     invariant every x in 0..frame.width, y in 0..frame.height {

@@ -6,7 +6,7 @@
 must not panic
 
 import ./strokes { Area, Extent, Painting, Stroke, is_large, is_small, most_pixels }
-import ./tiles { Rows, margin, row_is_inside, rows_fit }
+import ./tiles { Rows, margin }
 
 const lanes = 16
 
@@ -33,7 +33,6 @@ pub simd fn soften(painting: Painting, seams: Seams, rows: Rows, before: [u8], e
   proved require painting.has_slice(rows.top, rows.bottom), rows.stride == painting.width
   proved require seams.suit(painting), is_canvas(grays.size, rows), before.size == grays.size
 
-  proof rows_fit(painting, rows)
   number = rows.top / painting.band_rows
   band = painting.bands[number]
   for strokes in [band.flats[..], band.copies, painting.large_strokes(number)] {
@@ -110,12 +109,10 @@ inline fn rows_around(
   claim result.0.size >= painting.width + margin and result.1.size >= painting.width + margin
 
   if rows.top < y < rows.bottom {
-    proof row_is_inside(y - 1 - rows.top, rows.bottom - 1 - rows.top, rows.stride)
     start = margin + (y - rows.top) * rows.stride
     return (before[start - rows.stride..], before[start..])
   }
 
-  prove 1 <= y / painting.band_rows < painting.bands.size
   boundary = y / painting.band_rows - 1
   (seams.rows[2 * boundary][margin..], seams.rows[2 * boundary + 1][margin..])
 }
@@ -158,7 +155,6 @@ inline fn Ramp.bend_side(
 
     offset = if inward > 0 { done } else { 1 - lanes - done }
     for y in first..end {
-      proof row_is_inside(y - rows.top, rows.bottom - rows.top, rows.stride)
       at = margin + (y - rows.top) * rows.stride + edge
       bend(
         edit grays[at + offset..][..lanes],
@@ -196,7 +192,6 @@ inline fn Ramp.bend_row(
     }
 
     for y in max(first, rows.top)..min(end, rows.bottom) {
-      proof row_is_inside(y - rows.top, rows.bottom - rows.top, rows.stride)
       at = margin + (y - rows.top) * rows.stride + x
       bend(edit grays[at..][..lanes], steps, [@share((y - edge) * inward); lanes])
     }

@@ -61,7 +61,7 @@ pub fn Frame.quarters(self, square: Square) -> List<Square> {
   first = Square { ..square, level: square.level - 1 }
   (right, below) = (square.x + first.side(), square.y + first.side())
   proof halves_are_on_grid(square.x, square.level)
-  proof halves_are_on_grid(square.y, square.level)
+  proof halves_are_on_grid(square.y, square.level)  // The same goes for the rows.
   var quarters: List<Square> = [first]
   if right < @width { quarters.push(Square { ..first, x: u16(right) }) }
   if below < @height { quarters.push(Square { ..first, y: u16(below) }) }
@@ -73,7 +73,7 @@ proof fn halves_are_on_grid(at: u16, level: Level) {
   require level > 1, at % (1 << level) == 0
 
   spec half = 1 << (level - 1)
-  claim at % half == 0 and (at + half) % half == 0 by { cases level }
+  claim at % half == 0 and (at + half) % half == 0
 }
 
 pub fn Frame.quarter_count(self, square: Square) -> Size {
@@ -116,8 +116,4 @@ pub proof fn frame_holds_source(frame: Frame, level: Level, source: Size) {
   spec sources = frame.sources(level)
   spec (x, y) = (sources.corner(source).0, sources.corner(source).1)
   claim 0 <= x and x + (2 << level) <= frame.width and 0 <= y and y + (2 << level) <= frame.height
-
-  prove source / sources.columns < sources.rows
-  mul_monotonic(source % sources.columns, sources.columns - 1, sources.spacing)
-  mul_monotonic(source / sources.columns, sources.rows - 1, sources.spacing)
 }

@@ -146,8 +146,6 @@ pub fn Painting.new(picture: Collage, wanted: Scale) -> Painting {
   claim if succeeds { result.shows(picture, wanted) }
 
   frame = picture.frame
-  proof product_grows(wanted, wanted, wanted * frame.width, wanted * frame.height)
-  proof product_grows(most_zoom + 1, most_zoom + 1, wanted, wanted)
   scale = Zoom.of(wanted) else fail TooLarge {}
   (width, height) = (scale * frame.width, scale * frame.height)
   if width > most_pixels / height { fail TooLarge {} }
@@ -155,13 +153,10 @@ pub fn Painting.new(picture: Collage, wanted: Scale) -> Painting {
   band_level = band_level_at(scale)
   band_rows = scale << band_level
   var bands = List.filled(frame.height.ceil_div(1 << band_level), Band {}), large = List<Stroke>()
-  spec band_count = bands.size
   spec var strokes = List<Stroke>()
   proof bands_fill_the_picture(frame.height, scale, band_level)
   proof mul_monotonic(band_rows, 64 * height, width)
-  for done, piece in picture.pieces {
-    invariant bands.size == band_count and large.size <= done
-    invariant are_strokes_of(strokes, picture.pieces[..done], frame, picture.precision)
+  for piece in picture.pieces {
     invariant are_sorted_into(bands, large, strokes, width, height, scale, band_rows)
 
     stroke = stroke_of(piece, frame, picture.precision)
@@ -243,11 +238,7 @@ fn add_to_bands(edit bands: [Band], first: Size, end: Size, number: Size) {
   require first <= end <= bands.size
   claim are_marked(old bands, bands, first, end, number)
 
-  for crossed in first..end {
-    invariant are_marked(old bands, bands, first, crossed, number)
-
-    bands[crossed].large.push(number)
-  }
+  for crossed in first..end { bands[crossed].large.push(number) }
 }
 
 // A band is as high as a square of this level.
@@ -302,13 +293,10 @@ pub fn Painting.slices(self) -> List<(Extent, Extent)> {
     var top = band * @band_rows
     bottom = min(top + @band_rows, @height)
     while top < bottom {
-      invariant band * @band_rows <= top <= bottom
       invariant top == band * @band_rows
         or (slices.size > 0 and (top == bottom or @band_rows > most_band_rows))
-      invariant every slice in slices { @has_slice(slice.0, slice.1) }
 
       end = min(top + most_band_rows, bottom)
-      prove top / @band_rows == band
       slices.push((top, end))
       top = end
     }

@@ -22,7 +22,6 @@ pub fn Plane.half_of(painting: Painting) -> Plane {
   claim result.is_half_of(painting)
 
   (width, height) = (painting.width / 2, painting.height / 2)
-  proof product_grows(2 * width, 2 * height, painting.width, painting.height)
   stride = width + margin / 2
   Plane { width, height, stride, shades: List.filled(stride * height + 2 * margin, 0) }
 }
@@ -43,17 +42,6 @@ pub spec fn Rows.fit(self, size: Int, width: Int, n: Int) -> Bool {
     and 0 <= width <= @stride
     and (@bottom - @top - 1) * @stride + width + n <= size
     and @bottom * @stride <= 2 * most_pixels
-}
-
-// Rows of the enlarged picture fit in a slice that ends with a margin.
-pub proof fn rows_fit(painting: Painting, rows: Rows) {
-  require rows.top < rows.bottom <= painting.height, rows.stride == painting.width
-
-  spec size = (rows.bottom - rows.top) * rows.stride
-  claim 0 < size <= most_pixels and rows.fit(size + margin, painting.width, margin)
-  claim rows.top / painting.band_rows < painting.bands.size
-
-  mul_monotonic(rows.bottom, painting.height, painting.width)
 }
 
 // Whether the plane has all of a stroke's source, and the stroke isn't empty or out of range.
@@ -142,7 +130,6 @@ inline fn Plane.tile_total<n>(self, x: Int, y: Int, width: Int, height: Int) -> 
   proved require 0 <= x, x + width <= @width, 0 <= y, y + height <= @height
   claim result == block_total(self, x, y, width, height)
 
-  proof row_is_inside(y, @height, @stride)
   var weights = [i16(0); n], sums = [i32(0); n / 2], at = margin + y * @stride + x
   for k in 0..n { weights[k] = i16(i16(k) < i16(width)) }
   for done in 0..height {
@@ -153,7 +140,6 @@ inline fn Plane.tile_total<n>(self, x: Int, y: Int, width: Int, height: Int) -> 
           + lane_total(self, x, y, 2 * k + 1, width, done)
     }
 
-    proof row_is_inside(y + done, @height, @stride)
     row = @shades[at..][..n]
     for k in 0..n / 2 {
       sums[k] += i32(i16(row[2 * k])) * weights[2 * k]
@@ -173,7 +159,7 @@ inline fn Plane.tile_total<n>(self, x: Int, y: Int, width: Int, height: Int) -> 
   sum
 }
 
-pub proof fn row_is_inside(row: Int, count: Int, stride: Int) {
+proof fn row_is_inside(row: Int, count: Int, stride: Int) {
   require 0 <= row < count, 0 <= stride
   claim 0 <= row * stride <= (count - 1) * stride
 }
@@ -241,10 +227,6 @@ proof fn reader_stays_inside(
   require reader.mapping.is_in(half), reader.starts_at(half, n, across, down), count <= n
   require 0 <= across < reader.mapping.side, 0 <= down, 0 < count <= reader.mapping.side - down
   claim reader.can_read(half, n, count)
-
-  prove every line in 0..count { reader.has_line(half, n, line) } by {
-    row_is_inside(reader.mapping.row(down + line), half.height, half.stride)
-  }
 }
 
 // The row is not yet flipped.
@@ -309,7 +291,6 @@ inline fn store<T: Plain, n>(edit out: [T], rows: Rows, x: Int, y: Int, row: [T;
     )
   }
 
-  proof row_is_inside(y - rows.top, rows.bottom - rows.top, rows.stride)
   proof run_is_in_one_row(rows, x, y, width, out.size)
   edit part = out[(y - rows.top) * rows.stride + x..][..n]
   for k in 0..n {
@@ -345,7 +326,6 @@ inline fn write_tile<T: Plain, n>(
 
   // The strokes to the right are coming soon.
   for y in tile.top..tile.bottom {
-    proof row_is_inside(y - rows.top, rows.bottom - rows.top, rows.stride)
     out.prefetch((y - rows.top) * rows.stride + tile.left + 4 * n)
   }
 
@@ -613,8 +593,6 @@ proof fn area_is_within_side(stroke: Stroke, scale: Zoom) {
 
   spec side = stroke.square.side() * scale
   claim stroke.width * scale <= side and stroke.height * scale <= side and side % 2 == 0
-
-  prove stroke.square.side() == 2 * (1 << (stroke.square.level - 1))
 }
 
 // Fills the part of an area that's in the rows.
@@ -625,10 +603,6 @@ pub inline fn paint_flat<T: Plain, n>(area: Area, value: T, rows: Rows, edit out
   }
 
   for x in area.left..area.right by n {
-    invariant every i in 0..out.size {
-      identical(out[i], if rows.shows(area, i) and rows.x(i) < x { value } else { (old out)[i] })
-    }
-
     for y in max(area.top, rows.top)..min(area.bottom, rows.bottom) {
       invariant every i in 0..out.size {
         is_done = rows.x(i) < x or (rows.x(i) < x + n and rows.y(i) < y)

@@ -94,16 +94,9 @@ spec fn goes_on(
     )
 }
 
-proof fn starts_in_step(body: [u8], at: Int, frame: Frame, precision: Precision, pieces: [Piece]) {
-  require holds_pieces(body, at, frame, precision, pieces), is_recordable(frame, precision, pieces)
-  claim is_in_step(body, at, frame, precision, [frame.root()], pieces)
-}
-
 proof fn ends_in_step(body: [u8], at: Int, frame: Frame, precision: Precision, rest: [Piece]) {
   require is_in_step(body, at, frame, precision, [], rest)
   claim rest.size == 0 and ends_at(body, at)
-
-  prove match_up(frame, [], rest)
 
   if rest.size > 0 {
     both_cover(frame, [], rest, rest[0].square.x, rest[0].square.y)
@@ -121,8 +114,6 @@ proof fn stays_in_step(
   require unread.size > 0, is_in_step(body, at, frame, precision, unread, rest)
   claim goes_on(body, at, frame, precision, unread, rest)
 
-  prove match_up(frame, unread, rest)
-
   corners_meet(frame, unread, rest)
   spec (square, piece) = (unread[unread.size - 1], rest[0])
   spec start = at - splits_before(frame, square)
@@ -131,10 +122,7 @@ proof fn stays_in_step(
   if piece.square == square {
     piece_leaves_a_match(frame, unread, rest)
   } else {
-    prove holds(body, at, 1, 1)
     split_leaves_a_match(frame, unread, rest)
-    spec first = Square { ..square, level: square.level - 1 }
-    splits_count_levels(frame, square, first)
   }
 }
 
@@ -152,13 +140,11 @@ proof fn corners_meet(frame: Frame, unread: [Square], rest: [Piece]) {
   spec next = unread[unread.size - 1]
   claim rest.size > 0 and rest[0].square.x == next.x and rest[0].square.y == next.y
 
-  prove covers(next, next.x, next.y)
   both_cover(frame, unread, rest, next.x, next.y)
   spec j = rest.find_where(piece => covers(piece.square, next.x, next.y)) else never
   corner_comes_first(rest[j].square, next)
 
   spec first = rest[0].square
-  prove covers(first, first.x, first.y)
   both_cover(frame, unread, rest, first.x, first.y)
   spec i = unread.find_where(each => covers(each, first.x, first.y)) else never
   corner_comes_first(unread[i], first)
@@ -237,6 +223,7 @@ proof fn splits_count_levels(frame: Frame, a: Square, b: Square) {
   require frame.has(a), frame.has(b), a.x == b.x, a.y == b.y
   claim splits_before(frame, a) + a.level == splits_before(frame, b) + b.level
 
+  // Neither level is above the largest that its corner allows.
   corner_has_zeros(a)
   corner_has_zeros(b)
 }

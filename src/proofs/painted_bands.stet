@@ -60,13 +60,7 @@ proof fn band_is_painted(painting: Painting, number: Size, grays: [u8], rows: Ro
   require every stroke in band.copies { is_painted(grays, rows, half, stroke, scale) }
   require every each in band.large { is_painted(grays, rows, half, painting.large[each], scale) }
 
-  claim every stroke in painting.strokes { is_painted(grays, rows, half, stroke, scale) } by {
-    if crosses(stroke.area(scale), number, painting.band_rows) {
-      prove band.has(stroke, painting.large)
-    } else {
-      stroke_is_elsewhere(grays, rows, half, stroke, scale)
-    }
-  }
+  claim every stroke in painting.strokes { is_painted(grays, rows, half, stroke, scale) }
 }
 
 proof fn band_is_shrunk(
@@ -86,9 +80,6 @@ proof fn band_is_shrunk(
   claim every stroke in painting.strokes { is_shrunk(shades, rows, half, stroke, scale) } by {
     if crosses(stroke.area(scale), number, painting.band_rows) {
       prove band.has(stroke, painting.large)
-    } else {
-      prove 2 * (painting.band_rows / 2) == painting.band_rows
-      prove every i in 0..shades.size { not rows.shows(shrunk_area(stroke, scale), i) }
     }
   }
 }

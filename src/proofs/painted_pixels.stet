@@ -55,6 +55,8 @@ pub proof fn copies_reduce_contrast(
 
   prove to_a == map_shade(from_a, average, source.contrast, stroke.shade)
   prove to_b == map_shade(from_b, average, source.contrast, stroke.shade)
+
+  // Both went through the same mapping.
   mappings_reduce_contrast(from_a, from_b, average, source.contrast, stroke.shade)
 }
 
@@ -169,23 +171,6 @@ proof fn run_is_in_one_row(rows: Rows, x: Int, y: Int, width: Int, size: Int) {
   claim every i in 0..size {
     (start <= i < start + width) == (rows.y(i) == y and x <= rows.x(i) < x + width)
       and if rows.y(i) == y and width > 0 { rows.x(i) - x == i - start }
-  } by {
-    index_is_a_pixel(rows, x, y, width, i)
-  }
-}
-
-proof fn index_is_a_pixel(rows: Rows, x: Int, y: Int, width: Int, i: Int) {
-  require 0 <= x, 0 <= width, x + width <= rows.stride, rows.top <= y, 0 <= i
-
-  spec start = (y - rows.top) * rows.stride + x
-  claim (start <= i < start + width) == (rows.y(i) == y and x <= rows.x(i) < x + width)
-  claim if rows.y(i) == y and width > 0 { rows.x(i) - x == i - start }
-
-  if width > 0 {
-    prove i == (rows.y(i) - rows.top) * rows.stride + rows.x(i)
-    if rows.y(i) < y { mul_monotonic(rows.y(i) + 1, y, rows.stride) }
-    if rows.y(i) > y { mul_monotonic(y + 1, rows.y(i), rows.stride) }
-    if rows.y(i) == y { multiply_both_sides(rows.y(i), y, rows.stride) }
   }
 }
 

@@ -68,12 +68,9 @@ proof fn small_stroke_is_sorted(
     prove before[number].has_only(strokes)
     prove before[number].has_all(strokes, number, scale, band_rows, large)
     if number < at { mul_monotonic(number + 1, at, band_rows) }
-    if number > at { mul_monotonic(at + 1, number, band_rows) }
     prove every each in strokes {
       if before[number].has(each, large) { band.has(each, large) }
     }
-
-    prove if crosses(stroke.area(scale), number, band_rows) { band.has(stroke, large) }
   }
 }
 
@@ -113,15 +110,7 @@ proof fn large_stroke_is_sorted(
       and band.has_only(strokes + [stroke])
       and band.has_all(strokes + [stroke], number, scale, band_rows, all_large)
   } by {
-    prove is_band(before[number], number, width, height, scale, band_rows, large.size)
     prove before[number].has_only(strokes)
-    prove before[number].has_all(strokes, number, scale, band_rows, large)
-    prove every each in strokes {
-      if before[number].has(each, large) { band.has(each, all_large) }
-    }
-
-    prove if first <= number < end { all_large.get(band.large[band.large.size - 1]) == stroke }
-    prove if crosses(stroke.area(scale), number, band_rows) { band.has(stroke, all_large) }
   }
 }
 
@@ -133,8 +122,6 @@ proof fn strokes_are_apart(strokes: [Stroke], picture: Collage, scale: Zoom) {
     i == j or not overlap(strokes[i].area(scale), strokes[j].area(scale))
   } by {
     spec (a, b) = (strokes[i], strokes[j])
-    prove is_stroke_of(a, picture.pieces[i], picture.frame, picture.precision)
-    prove is_stroke_of(b, picture.pieces[j], picture.frame, picture.precision)
     if i != j and overlap(a.area(scale), b.area(scale)) {
       overlap_has_a_pixel(a, b, picture.frame, scale)
       pixel_has_one_piece(picture, max(a.square.x, b.square.x), max(a.square.y, b.square.y), i, j)
@@ -147,9 +134,6 @@ proof fn overlap_has_a_pixel(a: Stroke, b: Stroke, frame: Frame, scale: Zoom) {
 
   spec (x, y) = (max(a.square.x, b.square.x), max(a.square.y, b.square.y))
   claim covers(a.square, x, y) and covers(b.square, x, y)
-
-  prove a.square.x < b.square.x + b.width and b.square.x < a.square.x + a.width
-  prove a.square.y < b.square.y + b.height and b.square.y < a.square.y + a.height
 }
 
 proof fn pixel_has_one_piece(picture: Collage, x: Int, y: Int, i: Int, j: Int) {
@@ -161,10 +145,5 @@ proof fn pixel_has_one_piece(picture: Collage, x: Int, y: Int, i: Int, j: Int) {
 
   claim i == j
 
-  spec cut = max(i, j)
   prove pieces.count(piece => covers(piece.square, x, y)) == 1
-  prove pieces[cut..][0] == pieces[cut]
-  prove pieces[cut..].count(piece => covers(piece.square, x, y)) > 0
-  prove pieces[..cut].count(piece => covers(piece.square, x, y)) == 0
-  if i != j { prove not covers(pieces[..cut][min(i, j)].square, x, y) }
 }

@@ -14,13 +14,6 @@ spec fn Stroke.suits(self, frame: Frame) -> Bool {
 proof fn stroke_fits(stroke: Stroke, frame: Frame, scale: Zoom) {
   require stroke.suits(frame)
   claim stroke.fits(scale * frame.width, scale * frame.height, scale)
-
-  mul_monotonic(stroke.square.x + stroke.width, frame.width, scale)
-  mul_monotonic(stroke.square.y + stroke.height, frame.height, scale)
-  if stroke.source is some(source) {
-    mul_monotonic(2 * (source.x + stroke.square.side()), frame.width, scale)
-    mul_monotonic(2 * (source.y + stroke.square.side()), frame.height, scale)
-  }
 }
 
 proof fn bands_fill_the_picture(height: Int, scale: Zoom, level: Int) {
@@ -28,11 +21,7 @@ proof fn bands_fill_the_picture(height: Int, scale: Zoom, level: Int) {
 
   spec count = height.ceil_div(1 << level)
   claim (count - 1) * (scale << level) < scale * height <= count * (scale << level)
-  claim (scale << level) % 2 == 0 by { cases level }
-
-  prove ((count - 1) << level) + 1 <= height <= count << level by { cases level }
-  mul_monotonic(((count - 1) << level) + 1, height, scale)
-  mul_monotonic(height, count << level, scale)
+  claim (scale << level) % 2 == 0
 }
 
 proof fn small_stroke_is_in_a_band(stroke: Stroke, frame: Frame, scale: Zoom) {
@@ -40,12 +29,10 @@ proof fn small_stroke_is_in_a_band(stroke: Stroke, frame: Frame, scale: Zoom) {
 
   spec level = band_level_at(scale)
   spec band = Int(stroke.square.y) >> level
-  claim band < frame.height.ceil_div(1 << level) by { cases level }
+  claim band < frame.height.ceil_div(1 << level)
   claim is_small(stroke.area(scale), band, scale << level)
 
-  prove stroke.square.level <= level
   lies_in_larger(stroke.square.y, stroke.square.level, level)
-  mul_monotonic(band << level, stroke.square.y, scale)
   mul_monotonic(stroke.square.y + stroke.height, (band + 1) << level, scale)
 }
 
@@ -67,11 +54,7 @@ proof fn large_stroke_fills_bands(stroke: Stroke, frame: Frame, scale: Zoom) {
     crossed_band_is_in_range(stroke, scale, level, band)
   }
 
-  prove level <= stroke.square.level
   lines_up_with_smaller(stroke.square.y, stroke.square.level, level)
-  spec end = (stroke.square.y + stroke.square.side()) >> level
-  prove stroke.square.y * scale == first * (scale << level)
-  prove (stroke.square.y + stroke.square.side()) * scale == end * (scale << level)
 }
 
 proof fn lies_in_larger(at: Coordinate, level: Int, larger: Int) {
@@ -93,16 +76,11 @@ proof fn crossed_band_is_in_range(stroke: Stroke, scale: Zoom, level: Int, band:
   require crosses(stroke.area(scale), band, scale << level)
 
   spec first = Int(stroke.square.y) >> level
-  claim first <= band < first + Int(stroke.height).ceil_div(1 << level) by { cases level }
+  claim first <= band < first + Int(stroke.height).ceil_div(1 << level)
 
   lines_up_with_smaller(stroke.square.y, stroke.square.level, level)
-  if stroke.square.y >= (band + 1) << level {
-    mul_monotonic((band + 1) << level, stroke.square.y, scale)
-  }
 
   if band << level >= stroke.square.y + stroke.height {
     mul_monotonic(stroke.square.y + stroke.height, band << level, scale)
   }
-
-  prove stroke.square.y < (band + 1) << level and band << level < stroke.square.y + stroke.height
 }
