@@ -4,7 +4,7 @@
 // transposed, that's done once it has been mapped and shrunk.
 must not panic
 
-part proofs/painted_pixels
+part tile_averages, tile_readers, proofs/painted_pixels
 
 import ./collage { Shade, map_shade, mappings_reduce_contrast, shades_per_gray, white }
 import ./strokes { Area, Extent, Painting, Source, Stroke, Zoom, most_pixels }
@@ -55,24 +55,6 @@ pub spec fn Plane.has_source(self, stroke: Stroke, source: Source, scale: Zoom) 
 
 pub inline fn Rows.meets(self, area: Area) -> Bool { (area.top < @bottom) & (area.bottom > @top) }
 
-// The part of the half-size picture that lands on the visible part of a stroke.
-inline fn source_area(stroke: Stroke, source: Source, scale: Zoom) -> Area {
-  claim if 0 < stroke.width <= stroke.square.side() and 0 < stroke.height <= stroke.square.side() {
-    0 <= result.left < result.right <= (source.x + stroke.square.side()) * scale
-      and 0 <= result.top < result.bottom <= (source.y + stroke.square.side()) * scale
-  }
-
-  (across, down) = if source.turn.transposes {
-    (stroke.height, stroke.width)
-  } else {
-    (stroke.width, stroke.height)
-  }
-
-  x = Int(source.x) + if source.turn.flips_x { stroke.square.side() - across } else { 0 }
-  y = Int(source.y) + if source.turn.flips_y { stroke.square.side() - down } else { 0 }
-  Area { left: x * scale, top: y * scale, right: (x + across) * scale, bottom: (y + down) * scale }
-}
-
 pub inline fn Plane.prefetch(self, stroke: Stroke, scale: Zoom) {
   proved require if stroke.source is some(source) { @has_source(stroke, source, scale) }
 
@@ -90,194 +72,9 @@ pub inline fn Plane.prefetch(self, stroke: Stroke, scale: Zoom) {
   }
 }
 
-// The average shade of a stroke's source.
-pub inline fn Plane.average<n>(self, stroke: Stroke, source: Source, scale: Zoom) -> Shade {
-  proved require @has_source(stroke, source, scale)
-  claim result == source_average(self, stroke, source, scale)
-
-  Area { left, top, right, bottom } = source_area(stroke, source, scale)
-  proof product_grows(right - left, bottom - top, @width, @height)
-  var total = 0, y = top
-  while y < bottom {
-    invariant top <= y <= bottom and total == block_total(self, left, top, right - left, y - top)
-
-    height = min(bottom - y, 32)
-    proof product_grows(right - left, y + height - top, @width, @height)
-    var x = left
-    while x < right {
-      invariant left <= x <= right
-      invariant total
-        == block_total(self, left, top, right - left, y - top)
-          + block_total(self, left, y, x - left, height)
-
-      width = min(right - x, n)
-      proof mul_monotonic(x + width - left, right - left, height)
-      proof blocks_join_across(self, left, y, x - left, width, height)
-      total += @tile_total<n>(x, y, width, height)
-      x += width
-    }
-
-    proof blocks_join_down(self, left, top, right - left, y - top, height)
-    y += height
-  }
-
-  count = (right - left) * (bottom - top)
-  u16((u64(total) + u64(count) / 2) / u64(count))
-}
-
-inline fn Plane.tile_total<n>(self, x: Int, y: Int, width: Int, height: Int) -> i32 {
-  proved require 0 < width <= n, 0 < height <= 32
-  proved require 0 <= x, x + width <= @width, 0 <= y, y + height <= @height
-  claim result == block_total(self, x, y, width, height)
-
-  var weights = [i16(0); n], sums = [i32(0); n / 2], at = margin + y * @stride + x
-  for k in 0..n { weights[k] = i16(i16(k) < i16(width)) }
-  for done in 0..height {
-    invariant at == margin + (y + done) * @stride + x
-    invariant every k in 0..n / 2 {
-      sums[k]
-        == lane_total(self, x, y, 2 * k, width, done)
-          + lane_total(self, x, y, 2 * k + 1, width, done)
-    }
-
-    row = @shades[at..][..n]
-    for k in 0..n / 2 {
-      sums[k] += i32(i16(row[2 * k])) * weights[2 * k]
-        + i32(i16(row[2 * k + 1])) * weights[2 * k + 1]
-    }
-
-    at += @stride
-  }
-
-  var sum = i32(0)
-  for k in 0..n / 2 {
-    invariant sum == block_total(self, x, y, min(2 * k, width), height)
-
-    sum += sums[k]
-  }
-
-  sum
-}
-
 proof fn row_is_inside(row: Int, count: Int, stride: Int) {
   require 0 <= row < count, 0 <= stride
   claim 0 <= row * stride <= (count - 1) * stride
-}
-
-// A stroke's mapping, at the scale that's being painted. Its source has its top left pixel at
-// (left, top) in the half-size picture.
-data Mapping { left: Extent, top: Extent, side: Size, source: Source, from: Shade, to: Shade }
-
-inline fn Mapping.new(stroke: Stroke, source: Source, from: Shade, scale: Zoom) -> Mapping {
-  (left, top, side) = (source.x * scale, source.y * scale, stroke.square.side() * scale)
-  Mapping { left, top, side, source, from, to: stroke.shade }
-}
-
-spec fn Mapping.is_in(self, half: Plane) -> Bool {
-  @left + @side <= half.width and @top + @side <= half.height
-}
-
-// Reads and maps the rows of one tile's source, in the order that its turn wants them.
-data Reader { at: Size, step: Step, mapping: Mapping }
-
-type Step = Int where -most_pixels <= it <= most_pixels
-
-type Lanes = Int where 1 <= it <= margin
-
-// For the tile that's `across` and `down` from the corner of the flipped source.
-inline fn Reader.new<n>(half: Plane, mapping: Mapping, across: Int, down: Int) -> Reader {
-  proved require mapping.is_in(half), 0 <= across < mapping.side, 0 <= down < mapping.side
-  claim result.mapping == mapping and result.starts_at(half, n, across, down)
-
-  (side, turn) = (mapping.side, mapping.source.turn)
-  column = mapping.left + if turn.flips_x { side - n - across } else { across }
-  row = mapping.top + if turn.flips_y { side - 1 - down } else { down }
-  step = if turn.flips_y { -half.stride } else { half.stride }
-  proof row_is_inside(row, half.height, half.stride)
-  Reader { at: margin + row * half.stride + column, step, mapping }
-}
-
-spec fn Reader.starts_at(self, half: Plane, n: Int, across: Int, down: Int) -> Bool {
-  column = min(@mapping.column(across), @mapping.column(across + n - 1))
-  @at == margin + @mapping.row(down) * half.stride + column
-    and @step == if @mapping.source.turn.flips_y { -half.stride } else { half.stride }
-}
-
-// Whether the first `count` rows are in the plane.
-spec fn Reader.can_read(self, half: Plane, n: Lanes, count: Int) -> Bool {
-  every line in 0..count { @has_line(half, n, line) }
-}
-
-fn Reader.has_line(self, half: Plane, n: Lanes, line: Int) -> Bool {
-  0 <= line < n and 0 <= @at + line * @step <= half.shades.size - n
-}
-
-fn Reader.has_pair(self, half: Plane, n: Lanes, pair: Int) -> Bool {
-  0 <= pair < n / 2 and @has_line(half, n, 2 * pair) and @has_line(half, n, 2 * pair + 1)
-}
-
-proof fn reader_stays_inside(
-  reader: Reader,
-  half: Plane,
-  n: Lanes,
-  across: Int,
-  down: Int,
-  count: Int,
-) {
-  require reader.mapping.is_in(half), reader.starts_at(half, n, across, down), count <= n
-  require 0 <= across < reader.mapping.side, 0 <= down, 0 < count <= reader.mapping.side - down
-  claim reader.can_read(half, n, count)
-}
-
-// The row is not yet flipped.
-inline fn Reader.mapped<n>(self, half: Plane, line: Int) -> [Shade; n] {
-  require @has_line(half, n, line)
-  claim never panics
-  claim every k in 0..n { result[k] == @lane(half, line, k) }
-
-  row = half.shades[@at + line * @step..][..n]
-  var mapped: [Shade; n] = [0; n]
-  for k in 0..n {
-    mapped[k] = map_shade(row[k], @mapping.from, @mapping.source.contrast, @mapping.to)
-  }
-
-  mapped
-}
-
-// Averages each 2 by 2 block of a pair of rows.
-inline fn Reader.shrunk<n>(self, half: Plane, pair: Int) -> [Shade; n / 2] {
-  require @has_pair(half, n, pair)
-  claim never panics
-  claim every k in 0..n / 2 { result[k] == @block(half, n, pair, k) }
-
-  upper = @mapped<n>(half, 2 * pair)
-  lower = @mapped<n>(half, 2 * pair + 1)
-  var sums = [u16(0); n], shrunk: [Shade; n / 2] = [0; n / 2]
-  for k in 0..n { sums[k] = upper[k] + lower[k] }
-  for k in 0..n / 2 {
-    shrunk[k] = u16((u32(sums[2 * k]) + u32(sums[2 * k + 1]) + 2) / 4)
-  }
-
-  if @mapping.source.turn.flips_x { reversed(shrunk) } else { shrunk }
-}
-
-inline fn Reader.grays<n>(self, half: Plane, line: Int) -> [u8; n] {
-  require @has_line(half, n, line)
-  claim never panics
-  claim every k in 0..n { result[k] == gray_of(@turned(half, n, line, k)) }
-
-  shades = @mapped<n>(half, line)
-  var grays = [u8(0); n]
-  for k in 0..n { grays[k] = gray_of(shades[k]) }
-  if @mapping.source.turn.flips_x { reversed(grays) } else { grays }
-}
-
-pub inline fn gray_of(shade: Shade) -> u8 { u8((shade + shades_per_gray / 2) / shades_per_gray) }
-
-inline fn reversed<T: Plain, n>(row: [T; n]) -> [T; n] {
-  var flipped = row
-  for k in 0..n { flipped[k] = row[n - 1 - k] }
-  flipped
 }
 
 // Writes the first `width` items of a row, from (x, y) on.
