@@ -56,6 +56,8 @@ pub fn decode(take picture: Collage, scale: Scale) -> Decoded {
 
 // Passes the pixels to `add`, in order, some rows at a time.
 pub fn Decoded.hand_over<E>(self, is_smooth: Bool, add: fn([u8]) fails E) {
+  claim never uses each_band
+
   seams = if is_smooth { some(@seams()) } else { none }
   slices = @painting.slices()
   batch = max(batch_size / @painting.width / (slices[0].1 - slices[0].0), least_batch)
@@ -76,6 +78,7 @@ fn Canvas.pixels(self) -> [u8] { @grays[margin..@grays.size - margin] }
 fn Decoded.paint_slice(self, slice: (Extent, Extent), seams: Seams?, edit canvas: Canvas) {
   proved require @painting.has_slice(slice.0, slice.1)
   proved require if seams is some(found) { found.suit(@painting) }
+  claim terminates
 
   rows = Rows { top: slice.0, bottom: slice.1, stride: @painting.width }
   size = (rows.bottom - rows.top) * rows.stride + 2 * margin
@@ -91,6 +94,7 @@ fn Decoded.paint_slice(self, slice: (Extent, Extent), seams: Seams?, edit canvas
 
 fn Decoded.seams(self) -> Seams {
   claim result.suit(@painting)
+  claim terminates
 
   Seams { rows: parallel.filled_by(2 * (@painting.bands.size - 1), i => @seam_row(i)) }
 }

@@ -127,6 +127,7 @@ pub fn Plan.error(self) -> Int { @fits.unordered().sum(fit => fit.error) }
 
 pub fn Plan.collage(self) -> Collage {
   claim result.frame == @frame and result.precision == @precision
+  claim result.pieces == @fits.items().map(fit => fit.piece)
   claim file_size(result.pieces.sum(piece => cost(@frame, @precision, piece))) <= @budget
 
   Collage.new(@frame, @precision, @fits.unordered().map(fit => fit.piece))

@@ -284,6 +284,7 @@ pub fn Painting.large_strokes(self, band: Size) -> List<Stroke> {
 // The top and bottom of each *slice*, which is a band, or a part of one that's too high.
 pub fn Painting.slices(self) -> List<(Extent, Extent)> {
   claim result.size > 0 and every slice in result { @has_slice(slice.0, slice.1) }
+  claim terminates
 
   var slices = List<(Extent, Extent)>()
   for band in 0..@bands.size {
