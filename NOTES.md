@@ -31,4 +31,5 @@
 - The same picture and options give the same file, on any number of cores, and with or without
   AVX-512.
 - Decoding stops early, once a round moves no source by more than an eighth of a gray level.
+- A scale that would make more than 2^46 pixels is refused.
 - An output that would replace the input is refused. Any other existing output is replaced.

@@ -39,22 +39,42 @@ tiny file can describe a huge picture.
 
 ## What's proved
 - **The squares cover the picture exactly once,** after every split and in every file that's
-  accepted. That the search answers for the squares that it was asked about, with sources that
-  exist, is checked on every split.
-- **The file is never larger than the budget.** A split is refused only if it wouldn't fit.
+  accepted.
+- **The file is never larger than the budget.** A split is refused only if it wouldn't fit, and a
+  budget of 13 bytes is never refused. That the encoder goes on until then is only tested.
+- **The square that's split is the splittable one with the largest error,** and no step takes away
+  any other. Measuring the errors is only tested.
+- **A file reads back as it was written,** with the same size, squares and mappings. So whatever the
+  encoder writes is accepted.
 - **Every mapping reduces contrast.** Two pixels of a shrunken source end up at most 15/16 as far
   apart, before rounding to a 64th of a gray level, and never farther apart after it.
-- **Decoding repeats the mappings at most 31 times,** before a last round that paints the result.
-- **The square that's split is the splittable one with the largest error.** Measuring the errors is
-  only tested.
-- **No input can crash the readers** of PGM and fractal files, short of running out of memory.
+- **Every copied pixel is painted by its square's mapping,** with the file's source, turn, contrast
+  and brightness. That's proved for each band of rows, in each round after the first, which needs no
+  source. Putting the bands and rounds together, and `--smooth`, are only tested.
+- **Decoding ends,** and repeats the mappings at most 31 times before a last round that paints the
+  result.
+- **No fractal file can crash the reader or the decoder,** at any scale, and with or without
+  `--smooth`. Nor can any PGM file crash its reader. Both may run out of memory.
+
+The proofs cover neither the command line nor reading and saving files, which are in src/main.stet.
+The longer ones are in src/proofs/.
+
+## What's checked as it runs
+A check that failed would stop the encoder before it wrote anything.
+- On every split, that the search answered for the squares that it was asked about, with sources
+  that exist.
+- The search's indexes and sums. No proof says that a picture can't trip one, but
+  test/odd_pictures.py tries hundreds of odd shapes and extreme grays.
 
 ## What's only tested
-- A file reads back as it was written, and one with any changed bit or a missing end is refused.
-- The decoder paints each mapping in the right place, as a plain floating-point version does. Its
-  indexes and the search's are checked at run time.
+- A file with any changed bit or a missing end is refused.
+- A real encoding splits its squares in the order of the errors that are measured from their pixels.
+  NOTES.md says what an error is.
+- The whole decoded picture is within a gray level of a plain floating-point version's.
 - The encoder writes the same file, and the decoder the same pixels, as the plain versions in
   src/plain_*.tests, which work as the program did before it was tuned.
+- The files and pictures are the same on 1, 2, 3 and all cores (test/cores.py), and without AVX-512
+  (slow/without_avx512.sh, which `stet test --scripts` doesn't run).
 - The sorted search comes close to trying every source.
 - A budget that's half as large again gives a better picture, on the samples that were tried. A
   slightly larger one may not, and has been seen to lose 0.6 dB. The encoder judges its mappings on
