@@ -77,10 +77,18 @@ proof fn row_is_inside(row: Int, count: Int, stride: Int) {
   claim 0 <= row * stride <= (count - 1) * stride
 }
 
-// Writes the first `width` items of a row, from (x, y) on.
-inline fn store<T: Plain, n>(edit out: [T], rows: Rows, x: Int, y: Int, row: [T; n], width: u8) {
+// Writes the first `width` items of a row, from (x, y) on. That pixel is at index `at`.
+inline fn store<T: Plain, n>(
+  edit out: [T],
+  at: Int,
+  rows: Rows,
+  x: Int,
+  y: Int,
+  row: [T; n],
+  width: u8,
+) {
   proved require rows.fit(out.size, x + width, n), 0 <= x, rows.top <= y < rows.bottom
-  proved require width <= n
+  proved require width <= n, at == (y - rows.top) * rows.stride + x
   claim every i in 0..out.size {
     identical(
       out[i],
@@ -89,7 +97,7 @@ inline fn store<T: Plain, n>(edit out: [T], rows: Rows, x: Int, y: Int, row: [T;
   }
 
   proof run_is_in_one_row(rows, x, y, width, out.size)
-  edit part = out[(y - rows.top) * rows.stride + x..][..n]
+  edit part = out[at..][..n]
   for k in 0..n {
     part[k] = if u8(k) < width { row[k] } else { part[k] }
   }
@@ -121,11 +129,18 @@ inline fn write_tile<T: Plain, n>(
 
   (width, height) = (tile.right - tile.left, tile.bottom - tile.top)
 
+  start = (tile.top - rows.top) * rows.stride + tile.left
+
   // The strokes to the right are coming soon.
-  for y in tile.top..tile.bottom {
-    out.prefetch((y - rows.top) * rows.stride + tile.left + 4 * n)
+  var at = start
+  for y in 0..height {
+    invariant at == start + y * rows.stride
+
+    out.prefetch(at + 4 * n)
+    at += rows.stride
   }
 
+  at = start
   if transposes {
     var columns = [[blank; n]; n], lines = [[blank; n]; n]
     for x in 0..width {
@@ -140,6 +155,7 @@ inline fn write_tile<T: Plain, n>(
 
     prove every y in 0..n, x in 0..n { identical(lines[y][x], columns[x][y]) }
     for y in 0..height {
+      invariant at == start + y * rows.stride
       invariant every i in 0..out.size {
         identical(
           out[i],
@@ -151,10 +167,12 @@ inline fn write_tile<T: Plain, n>(
         )
       }
 
-      store(edit out, rows, tile.left, tile.top + y, lines[y], u8(width))
+      store(edit out, at, rows, tile.left, tile.top + y, lines[y], u8(width))
+      at += rows.stride
     }
   } else {
     for y in 0..height {
+      invariant at == start + y * rows.stride
       invariant every i in 0..out.size {
         identical(
           out[i],
@@ -166,7 +184,8 @@ inline fn write_tile<T: Plain, n>(
         )
       }
 
-      store(edit out, rows, tile.left, tile.top + y, line(y), u8(width))
+      store(edit out, at, rows, tile.left, tile.top + y, line(y), u8(width))
+      at += rows.stride
     }
   }
 }
@@ -406,7 +425,8 @@ pub inline fn paint_flat<T: Plain, n>(area: Area, value: T, rows: Rows, edit out
         identical(out[i], if rows.shows(area, i) and is_done { value } else { (old out)[i] })
       }
 
-      store(edit out, rows, x, y, [value; n], u8(min(area.right - x, n)))
+      at = (y - rows.top) * rows.stride + x
+      store(edit out, at, rows, x, y, [value; n], u8(min(area.right - x, n)))
     }
   }
 }
