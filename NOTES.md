@@ -32,4 +32,6 @@
   AVX-512.
 - Decoding stops early, once a round moves no source by more than an eighth of a gray level.
 - A scale that would make more than 2^46 pixels is refused.
-- An output that would replace the input is refused. Any other existing output is replaced.
+- An output that's the same file as the input is refused, even through a link or a redirection. Any
+  other existing output is replaced. The program can't see what feeds a pipe, or stop the shell's
+  `>` from emptying the input.

@@ -83,11 +83,7 @@ fn decode_file(input: cli.FileOrDash, out: cli.FileOrDash, options: Decode) {
 
 // Coding loses detail, so an output that would replace the input is refused before any work.
 fn read_input(input: cli.FileOrDash, out: cli.FileOrDash) -> List<u8> {
-  is_replaced = {
-    input.path() is some(from) and out.path() is some(to) and io.is_same_file(from, to)
-  } catch e {
-    fail Failure { exit_code: 2, message: "{e}" }
-  }
+  is_replaced = is_one_file(input, out) catch e { fail Failure { exit_code: 2, message: "{e}" } }
 
   if is_replaced {
     fail Failure { exit_code: 2, message: "the output would replace the input" }
@@ -96,6 +92,14 @@ fn read_input(input: cli.FileOrDash, out: cli.FileOrDash) -> List<u8> {
   io.reader_or_stdin(input.path()).read_all() catch e {
     fail Failure { exit_code: 2, message: "{e}" }
   }
+}
+
+// A dash may have been redirected to a file. A terminal or a socket can be both the input and the
+// output, since writing to it replaces nothing.
+fn is_one_file(input: cli.FileOrDash, out: cli.FileOrDash) -> Bool {
+  from = io.stat(input.path() else "/dev/stdin") else return false
+  to = io.stat(out.path() else "/dev/stdout") else return false
+  from.is_same_file(to) and from.kind is not :char_device | :socket
 }
 
 fn write_output(out: cli.FileOrDash, fill: fn(fn([u8]) fails io.Error) fails io.Error) {
