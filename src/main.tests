@@ -67,6 +67,12 @@ test "a refusal says why, and leaves the output alone" with scenarios {
   })
 }
 
+test "an output whose name is too long exits with 3" with scenarios {
+  with_tool(() => {
+    expect run_command("encode flat.pgm {"a".repeat(300)} -b 99").exit_code == 3
+  })
+}
+
 test "a wrong command line exits with 2" with scenarios {
   arguments = each(
     "",
