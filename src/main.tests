@@ -1,6 +1,7 @@
 // These tests run the real main on a simulated machine.
 import server/scenarios {
-  CommandResult, check_all_or_nothing, read_file, read_file_bytes, run_command, write_file,
+  CommandResult, check_all_or_nothing, main_host, read_file, read_file_bytes, run_command,
+  write_file,
 }
 import ./samples
 
@@ -70,6 +71,17 @@ test "a refusal says why, and leaves the output alone" with scenarios {
 test "an output whose name is too long exits with 3" with scenarios {
   with_tool(() => {
     expect run_command("encode flat.pgm {"a".repeat(300)} -b 99").exit_code == 3
+  })
+}
+
+test "a path that can't be used exits with 2 as the input, and 3 as the output" with scenarios {
+  path = each<Text>("nowhere/x", "flat.pgm/x", ".", "private", "a".repeat(300))
+  (command, input) = each(("encode -b 99", "flat.pgm"), ("decode", "flat.frac"))
+  with_tool(() => {
+    expect run_command("encode flat.pgm flat.frac -b 99") == CommandResult {}
+    main_host().edit_disk(disk => disk.denied.push("private"))
+    expect run_command("{command} {path} out").exit_code == 2
+    expect run_command("{command} {input} {path}").exit_code == 3
   })
 }
 
