@@ -53,6 +53,10 @@ fn refused(input: cli.FileOrDash, reason: Str) -> Failure {
   Failure { exit_code: 1, message: "{input.text()}: {reason}" }
 }
 
+fn unreadable(error: io.Error) -> Failure { Failure { exit_code: 2, message: "{error}" } }
+
+fn unwritable(error: io.Error) -> Failure { Failure { exit_code: 3, message: "{error}" } }
+
 fn encode_file(input: cli.FileOrDash, out: cli.FileOrDash, options: Encode) {
   bytes = read_input(input, out)
   picture = pgm.parse(bytes) catch problem { fail refused(input, problem.message) }
@@ -83,27 +87,23 @@ fn decode_file(input: cli.FileOrDash, out: cli.FileOrDash, options: Decode) {
 
 // Coding loses detail, so an output that would replace the input is refused before any work.
 fn read_input(input: cli.FileOrDash, out: cli.FileOrDash) -> List<u8> {
-  is_replaced = is_one_file(input, out) catch e { fail Failure { exit_code: 2, message: "{e}" } }
-
-  if is_replaced {
+  if is_one_file(input, out) {
     fail Failure { exit_code: 2, message: "the output would replace the input" }
   }
 
-  io.reader_or_stdin(input.path()).read_all() catch e {
-    fail Failure { exit_code: 2, message: "{e}" }
-  }
+  io.reader_or_stdin(input.path()).read_all() catch e { fail unreadable(e) }
 }
 
 // A dash may have been redirected to a file. A terminal or a socket can be both the input and the
 // output, since writing to it replaces nothing.
 fn is_one_file(input: cli.FileOrDash, out: cli.FileOrDash) -> Bool {
-  from = io.stat(input.path() else "/dev/stdin") else return false
-  to = io.stat(out.path() else "/dev/stdout") else return false
-  from.is_same_file(to) and from.kind is not :char_device | :socket
+  from = io.stat(input.path() else "/dev/stdin") catch e { fail unreadable(e) }
+  to = io.stat(out.path() else "/dev/stdout") catch e { fail unwritable(e) }
+  from is some(a) and to is some(b) and a.is_same_file(b) and a.kind is not :char_device | :socket
 }
 
 fn write_output(out: cli.FileOrDash, fill: fn(fn([u8]) fails io.Error) fails io.Error) {
-  io.save_or_print(out.path(), fill) catch e { fail Failure { exit_code: 3, message: "{e}" } }
+  io.save_or_print(out.path(), fill) catch e { fail unwritable(e) }
 }
 
 fn main() -> u8 {
