@@ -64,6 +64,13 @@ pub inline fn map_shade(shade: Shade, from: Shade, contrast: Contrast, to: Shade
   u16((i16(to) + moved).clamp(0, white))
 }
 
+// A pixel's distance from its source's average is scaled by the contrast, and added to the
+// brightness. The result is within half a shade of that, or of black or white if it's past them.
+pub proof fn mappings_scale_distances(shade: Shade, from: Shade, contrast: Contrast, to: Shade) {
+  spec sixteenths = (16 * Int(to) + Int(contrast) * (Int(shade) - from)).clamp(0, 16 * white)
+  claim (16 * Int(map_shade(shade, from, contrast, to)) - sixteenths).abs() <= 8
+}
+
 // Whatever the mapping, two pixels end up at most 15/16 as far apart as they were, before rounding
 // to a whole shade. Rounding never leaves them farther apart than they began.
 pub proof fn mappings_reduce_contrast(
