@@ -20,6 +20,8 @@ const digits = ascii_set("0123456789")
 // Reads a binary (P5) or plain (P2) PGM of any depth. A PGM may go on to more pictures, so whatever
 // follows the first is ignored.
 pub fn parse(file: [u8]) -> Picture {
+  claim terminates
+
   if file.starts_with("P3") or file.starts_with("P6") { fail Problem.in_color }
   is_plain = file.starts_with("P2")
   if not (is_plain or file.starts_with("P5")) { fail Problem.not_pgm }
