@@ -7,11 +7,18 @@
   applied to the photograph itself, so of two squares that look equally wrong, the larger is split
   first. It's measured before the mapping stops at black and white. A square whose mapping goes past
   either can therefore be split ahead of one that looks worse. Measuring it afterward would take
-  another pass over each square's pixels, and would change the files.
+  another pass over each square's pixels, and would change the files, though by no more than 0.04 dB
+  either way in a trial on four pictures.
 - **How do squares cover a picture of any shape?** Here a square may hang over the right or bottom
   edge, and only its part inside the picture counts.
 - **Is a square of one flat gray allowed?** Here it is, as a mapping that leaves no contrast at all.
   A picture that's too small to hold a larger square has no other choice.
+- **Should `--smooth` soften every file?** Here its strength comes from how coarse the file's
+  brightness is, and it does nothing if the smallest squares have 7 or 8 bits. That's usual with a
+  generous budget, but a plain sky gets it with a tight one too. A least strength of 3 gray levels
+  gained 0.1 dB there, and lost up to 1 dB with generous budgets.
+- **Should the decoder refuse a huge picture unless it's asked for?** Here it doesn't, so a file of
+  13 bytes can take 4 GB of memory, and as much of the disk.
 
 ## Rules that must always hold
 1. Every pixel of my picture is in exactly one square.

@@ -15,11 +15,12 @@ Build it with `stet release -o out/fractal`. Then, with a gray PGM picture in ph
 | `--budget BYTES` | The most that the file may take. `6k` is 6,000 and `6KiB` is 6,144. 13 is always enough for one square. |
 | `--effort N` | How hard to search, from 1 to 9. It's 5 by default, and each step compares twice the candidates. |
 | `--scale N` | Enlarges the picture N times. |
-| `--smooth` | Softens the seams between squares, which usually looks better. |
+| `--smooth` | Softens the seams between squares, which usually looks better. It does nothing to a finely coded file (see NOTES.md). |
 
 A file named `-` is standard input or output. The exit code is 1 if the input or the budget is
-refused, 2 for a wrong command line or an unreadable file, 3 if the output can't be written, and 102
-if memory is refused. The file's format is at the top of src/fractal_file.stet.
+refused, 2 for a wrong command line or an unreadable input, 3 if the output can't be written, 102 if
+memory is refused, and 141 if standard output is a pipe that's closed early. The file's format is at
+the top of src/fractal_file.stet.
 
 A 900 by 277 seascape was coded into 6,190 bytes at 32.1 dB, where a baseline JPEG of that size had
 29.7 dB.
@@ -49,12 +50,15 @@ tiny file can describe a huge picture.
 - **Every mapping reduces contrast.** Two pixels of a shrunken source end up at most 15/16 as far
   apart, before rounding to a 64th of a gray level, and never farther apart after it.
 - **Every copied pixel is painted by its square's mapping,** with the file's source, turn, contrast
-  and brightness. That's proved for each band of rows, in each round after the first, which needs no
-  source. Putting the bands and rounds together, and `--smooth`, are only tested.
-- **Decoding ends,** and repeats the mappings at most 31 times before a last round that paints the
-  result.
+  and brightness, to the nearest 64th of a gray level. That's proved for each band of rows, in each
+  round after the first. Only tests cover the first round, which place and gray a file's numbers
+  stand for, which part of a source is averaged, rounding to whole grays, putting the bands and
+  rounds together, and `--smooth`.
+- **Decoding repeats the mappings at most 31 times** before a last round that paints the result. The
+  repeating ends, and so does painting each slice of the result. The loop that writes those slices
+  is only tested, as it waits for the output.
 - **No fractal file can crash the reader or the decoder,** at any scale, and with or without
-  `--smooth`. Nor can any PGM file crash its reader. Both may run out of memory.
+  `--smooth`. Nor can any PGM file crash or hang its reader. Both may run out of memory.
 
 The proofs cover neither the command line nor reading and saving files, which are in src/main.stet.
 The longer ones are in src/proofs/.
@@ -76,7 +80,8 @@ A check that failed would stop the encoder before it wrote anything.
 - The files and pictures are the same on 1, 2, 3 and all cores (test/cores.py), and without AVX-512
   (slow/without_avx512.sh, which `stet test --scripts` doesn't run).
 - The sorted search comes close to trying every source.
-- A budget that's half as large again gives a better picture, on the samples that were tried. A
-  slightly larger one may not, and has been seen to lose 0.6 dB. The encoder judges its mappings on
-  the photograph and not on what's decoded, and splits the worst square even if that does harm.
+- A budget that's half as large again gives a better picture, on two samples. That isn't so of every
+  picture: a larger budget has lost 0.6 dB on a photograph, and 4 dB or more on checkerboards. The
+  encoder judges its mappings on the photograph and not on what's decoded, and splits the worst
+  square even if that does harm.
 - The output file is the old one or the new one, whatever fails while it's saved.

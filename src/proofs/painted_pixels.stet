@@ -35,7 +35,7 @@ pub spec fn source_shade(
   half.shade(source.x * scale + across, source.y * scale + down)
 }
 
-// Any two pixels of a copy are closer in brightness than those that they're copied from.
+// Any two pixels of a copy are no farther apart in brightness than those that they're copied from.
 pub proof fn copies_reduce_contrast(
   half: Plane,
   stroke: Stroke,
