@@ -11,7 +11,7 @@ import parallel
 import ./collage { Collage, Shade, shades_per_gray }
 import ./seams { Seams, soften }
 import ./strokes {
-  Band, Extent, Painting, Scale, Source, Stroke, Zoom, crosses, most_pixels, overlap,
+  Band, Extent, Painting, Scale, Source, Stroke, Zoom, accept_scale, crosses, most_pixels, overlap,
 }
 import ./tiles {
   Plane, Rows, copied_shade, copied_shrunk, gray_of, margin, paint_flat, paint_grays, paint_shrunk,
@@ -47,7 +47,8 @@ pub fn decode(take picture: Collage, scale: Scale) -> Decoded {
     == (scale * (old picture).frame.width * (scale * (old picture).frame.height) > most_pixels)
   claim if succeeds { result.painting.shows(old picture, scale) }
 
-  painting = Painting.new(picture, scale)
+  zoom = accept_scale(picture.frame, scale)
+  painting = Painting.new(picture, zoom)
   _ = take picture
   half = settle(painting)
   averages = large_averages(painting, half)

@@ -21,6 +21,22 @@ const most_zoom = 1 << 23
 pub type Zoom = Int where 1 <= it <= most_zoom
 pub type Extent = Int where 0 <= it <= most_zoom * max_side
 
+pub spec fn pixels_at(frame: Frame, scale: Int) -> Int {
+  scale * frame.width * (scale * frame.height)
+}
+
+// Refuses a scale at which the picture would have too many pixels.
+pub fn accept_scale(frame: Frame, wanted: Scale) -> Zoom {
+  claim never allocates
+  claim fails == (pixels_at(frame, wanted) > most_pixels)
+  claim if succeeds { result == wanted }
+
+  scale = Zoom.of(wanted) else fail TooLarge {}
+  (width, height) = (scale * frame.width, scale * frame.height)
+  if width > most_pixels / height { fail TooLarge {} }
+  scale
+}
+
 // A band has up to this many rows of the enlarged picture, unless the smallest square has more.
 const most_band_rows = 96
 
@@ -141,15 +157,12 @@ pub spec fn is_large(area: Area, height: Int, band_rows: Int) -> Bool {
     and (area.bottom == height or area.bottom % band_rows == 0)
 }
 
-pub fn Painting.new(picture: Collage, wanted: Scale) -> Painting {
-  claim fails == (wanted * picture.frame.width * (wanted * picture.frame.height) > most_pixels)
-  claim if succeeds { result.shows(picture, wanted) }
+pub fn Painting.new(picture: Collage, scale: Zoom) -> Painting {
+  proved require pixels_at(picture.frame, scale) <= most_pixels
+  claim result.shows(picture, scale)
 
   frame = picture.frame
-  scale = Zoom.of(wanted) else fail TooLarge {}
   (width, height) = (scale * frame.width, scale * frame.height)
-  if width > most_pixels / height { fail TooLarge {} }
-
   band_level = band_level_at(scale)
   band_rows = scale << band_level
   var bands = List.filled(frame.height.ceil_div(1 << band_level), Band {}), large = List<Stroke>()
