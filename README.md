@@ -16,6 +16,7 @@ Build it with `stet release -o out/fractal`. Then, with a gray PGM picture in ph
 | `--effort N` | How hard to search, from 1 to 9. It's 5 by default, and each step compares twice the candidates. |
 | `--scale N` | Enlarges the picture N times. |
 | `--smooth` | Softens the seams between squares, which usually looks better. It does nothing to a finely coded file (see NOTES.md). |
+| `--max-pixels N` | The most pixels that `decode` may make, after `--scale`. It's 250,000,000 by default, which lets a 12-megapixel photograph be enlarged four times. A larger picture is refused, with the least N that would allow it. No N allows more than 2^46. |
 
 A file named `-` is standard input or output. The exit code is 1 if the input or the budget is
 refused, 2 for a wrong command line or an unreadable input, 3 if the output can't be written, 102 if

@@ -11,7 +11,8 @@ import parallel
 import ./collage { Collage, Shade, shades_per_gray }
 import ./seams { Seams, soften }
 import ./strokes {
-  Band, Extent, Painting, Scale, Source, Stroke, Zoom, accept_scale, crosses, most_pixels, overlap,
+  Band, Extent, Painting, PixelLimit, Scale, Source, Stroke, Zoom, accept_scale, crosses,
+  most_pixels, overlap, pixels_at,
 }
 import ./tiles {
   Plane, Rows, copied_shade, copied_shrunk, gray_of, margin, paint_flat, paint_grays, paint_shrunk,
@@ -37,17 +38,16 @@ const least_batch = 4
 pub type Decoded { pub readonly painting: Painting, half: Plane, averages: List<Shade> }
   claim @half.is_half_of(@painting) and are_averages(@averages, @half, @painting)
 
-pub fn decode(take picture: Collage, scale: Scale) -> Decoded {
+pub fn decode(take picture: Collage, scale: Scale, max_pixels: PixelLimit) -> Decoded {
   // There are at most 31 rounds before the last, and no other way to paint the half-size picture.
   claim first_round.calls.size + next_round.calls.size <= 31
   claim never uses each_band except [first_round, next_round]
   claim never uses paint_shrunk except [next_round]
   claim terminates
-  claim fails
-    == (scale * (old picture).frame.width * (scale * (old picture).frame.height) > most_pixels)
+  claim fails == (pixels_at((old picture).frame, scale) > min(max_pixels, most_pixels))
   claim if succeeds { result.painting.shows(old picture, scale) }
 
-  zoom = accept_scale(picture.frame, scale)
+  zoom = accept_scale(picture.frame, scale, max_pixels)
   painting = Painting.new(picture, zoom)
   _ = take picture
   half = settle(painting)

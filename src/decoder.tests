@@ -3,7 +3,7 @@ import ./pgm { Picture }
 import ./plain_decoder
 import ./samples { SmallSide, picture_of, random_collage }
 import ./squares { Frame, Square }
-import ./strokes { TooLarge }
+import ./strokes { OverLimit, TooLarge }
 
 // The decoder in the plainest terms, a pixel at a time and in floating point.
 fn float_decode(picture: Collage, scale: Int) -> List<F64> {
@@ -57,9 +57,28 @@ test "a flat square is its brightness all over" {
   expect picture_of(picture, 5) == Picture { width: 15, height: 5, pixels: List.filled(75, u8(85)) }
 }
 
-test "an enlargement that no list could hold is refused" {
+test "an enlargement that no list could hold is refused, whatever the limit" {
   picture = random_collage(Frame { width: 9, height: 9 }, 0)
-  expect decode(picture, each(1 << 20, 1 << 40, Int.max_value())) fails TooLarge {}
+  scale = each(1 << 20, 1 << 40, Int.max_value())
+  expect decode(picture, scale, each(1, 1 << 46, Int.max_value())) fails TooLarge {}
+}
+
+test "a picture is decoded at exactly its limit, and refused below it" (
+  width: SmallSide,
+  height: SmallSide,
+  seed: u16,
+) {
+  picture = random_collage(Frame { width, height }, seed)
+  scale = 2 + seed % 3
+  plain = plain_decoder.decode(picture, scale)
+  expect decode(picture, scale, plain.pixels.size - 1) fails OverLimit {
+    width: plain.width,
+    height: plain.height,
+  }
+
+  var pixels = List<u8>()
+  decode(picture, scale, plain.pixels.size).hand_over(false, grays => pixels.extend(grays))
+  expect pixels == plain.pixels
 }
 
 // Three columns of squares, which all copy the middle of the picture. The outer ones are flipped,
@@ -84,7 +103,7 @@ fn slope_after(rounds: Int, step: u8) -> F64 {
 }
 
 fn final_slope(picture: Collage) -> F64 {
-  row = decode(picture, 1).half.shades[margin..]
+  row = decode(picture, 1, 12 * 8).half.shades[margin..]
   F64(row[3] - row[2]) / 2.0 / F64(shades_per_gray)
 }
 

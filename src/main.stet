@@ -11,7 +11,7 @@ import ./pgm
 import ./plan
 import ./search { Effort }
 import ./squares { max_side }
-import ./strokes { Scale }
+import ./strokes { OverLimit, PixelLimit, Scale, TooLarge }
 
 // Codes gray photographs as shrunken copies of their own parts. A file named - is standard input or
 // output.
@@ -25,8 +25,9 @@ data Encode {
 }
 
 data Decode {
-  scale: Scale = 1,  // enlarge the picture this many times
-  smooth: Bool,      // soften the seams between squares
+  scale: Scale = 1,                      // enlarge the picture this many times
+  smooth: Bool,                          // soften the seams between squares
+  max_pixels: PixelLimit = 250_000_000,  // refuse to make more pixels than this
 }
 
 Command is cli.Cli
@@ -75,8 +76,12 @@ fn decode_file(input: cli.FileOrDash, out: cli.FileOrDash, options: Decode) {
   cores.use_huge_pages()  // The sources are scattered all over the picture.
   bytes = read_input(input, out)
   coded = fractal_file.read(bytes) catch problem { fail refused(input, problem.message) }
-  decoded = decoder.decode(coded, options.scale) catch _ {
-    fail refused(input, "at that scale, the picture is too large to hold")
+  decoded = decoder.decode(coded, options.scale, options.max_pixels) catch e {
+    fail refused(input, match e {
+      TooLarge(_) => "at that scale, the picture is too large to hold"
+      OverLimit(size) => "the picture would be {size.width} by {size.height}, which is over the "
+        + "limit; to allow it, pass --max-pixels {size.width * size.height}"
+    })
   }
 
   write_output(out, add => {

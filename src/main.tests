@@ -1,4 +1,5 @@
 // These tests run the real main on a simulated machine.
+import crc
 import server/scenarios {
   CommandResult, check_all_or_nothing, main_host, read_file, read_file_bytes, run_command,
   write_file,
@@ -68,6 +69,92 @@ test "a refusal says why, and leaves the output alone" with scenarios {
   })
 }
 
+fn over_limit(name: Str, size: Str, least: Str) -> CommandResult {
+  advice = "to allow it, pass --max-pixels {least}"
+  refusal(1, "{name}: the picture would be {size}, which is over the limit; {advice}")
+}
+
+test "exactly --max-pixels are allowed, after --scale, with or without --smooth" with scenarios {
+  decode = each("decode flat.frac -", "decode flat.frac - --smooth")
+  with_tool(() => {
+    write_file("flat.pgm", "P2\n3 2\n255\n65 65 65\n65 65 65\n")
+    expect run_command("encode flat.pgm flat.frac --budget 13") == CommandResult {}
+
+    for limit in [6, 7, 250_000_001, Int.max_value()] {
+      expect run_command("{decode} --max-pixels {limit}")
+        == CommandResult { stdout: "P5\n3 2\n255\nAAAAAA" }
+    }
+
+    expect run_command("{decode} --max-pixels 1") == over_limit("flat.frac", "3 by 2", "6")
+    expect run_command("{decode} --scale 2 --max-pixels 24")
+      == CommandResult { stdout: "P5\n6 4\n255\n" + "A".repeat(24) }
+    expect run_command("{decode} --scale 2 --max-pixels 23")
+      == over_limit("flat.frac", "6 by 4", "24")
+    expect run_command("{decode} --scale 6455")
+      == over_limit("flat.frac", "19365 by 12910", "250002150")
+  })
+}
+
+// These 13 bytes describe a huge picture. With a bit of its width changed, they're damaged.
+const huge = "FC\x01~w~wCpa14w"
+const damaged = "FC\x01}w~wCpa14w"
+
+test "a picture over the limit writes nothing, wherever it's from or to" with scenarios {
+  (input, out) = (each("sent.frac", "-"), each("out", "new", "-"))
+  with_tool(() => {
+    write_file("sent.frac", huge)
+    write_file("out", "earlier")
+    expect run_command("decode {input} {out}", input: huge)
+      == over_limit(input, "32375 by 32375", "1048140625")
+    expect read_file("out") == "earlier" and read_file("new") is none
+  })
+}
+
+test "a damaged file is reported as damaged, whatever size it seems to describe" with scenarios {
+  options = each("", "--max-pixels 1", "--scale 99999999999")
+  with_tool(() => {
+    write_file("sent.frac", damaged)
+
+    // This has the right checksum, but its squares are missing.
+    body = concat(["FC\x01", [255, 255, 255, 255, 255]])
+    write_file("forged.frac", concat([body, crc.crc32(0, body).be_bytes()]))
+
+    for name in ["sent.frac", "forged.frac"] {
+      expect run_command("decode {name} - {options}")
+        == refusal(1, "{name}: it's damaged or incomplete")
+    }
+  })
+}
+
+test "a higher limit is suggested up to 2^46 pixels, and no further" with scenarios {
+  with_tool(() => {
+    expect run_command("encode - dot.frac -b 13", input: "P5 1 1 255 a") == CommandResult {}
+    expect run_command("decode dot.frac - -s {1 << 23} --max-pixels {(1 << 46) - 1}")
+      == over_limit("dot.frac", "8388608 by 8388608", "70368744177664")
+    for options in ["", "--max-pixels 1", "--max-pixels {Int.max_value()}"] {
+      expect run_command("decode dot.frac - -s {(1 << 23) + 1} {options}")
+        == refusal(1, "dot.frac: at that scale, the picture is too large to hold")
+    }
+  })
+}
+
+test "--max-pixels has to be a whole number, from 1 to the most that fits" with scenarios {
+  limit = each("0", "-1", "lots", "1.5", "6k", "9223372036854775808")
+  with_tool(() => {
+    expect run_command("encode flat.pgm flat.frac -b 99") == CommandResult {}
+    result = run_command("decode flat.frac - --max-pixels {limit}")
+    expect result.exit_code == 2 and result.stdout == ""
+    expect result.stderr.starts_with("fractal: --max-pixels ")
+  })
+}
+
+test "the help gives --max-pixels and its default" with scenarios {
+  with_tool(() => {
+    help = run_command("decode --help").stdout
+    expect help.contains("--max-pixels N") and help.contains("(250000000 by default)")
+  })
+}
+
 test "an output whose name is too long exits with 3" with scenarios {
   with_tool(() => {
     expect run_command("encode flat.pgm {"a".repeat(300)} -b 99").exit_code == 3
@@ -92,6 +179,7 @@ test "a wrong command line exits with 2" with scenarios {
     "encode photo.pgm out -b lots",
     "encode photo.pgm out -b -5",
     "encode photo.pgm out -b 99 -e 10",
+    "encode photo.pgm out -b 99 --max-pixels 999",
     "decode photo.pgm out -s 0",
     "decode photo.pgm out -s 1.5",
   )

@@ -78,7 +78,7 @@ pub fn tiling(width: Int, height: Int, seed: u16) -> Picture {
 
 // All of a collage's pixels, from the real decoder.
 pub fn picture_of(coded: Collage, scale: Int, is_smooth: Bool = false) -> Picture {
-  decoded = decoder.decode(coded, scale)
+  decoded = decoder.decode(coded, scale, Int.max_value())
   var pixels = List<u8>()
   decoded.hand_over(is_smooth, grays => pixels.extend(grays))
   Picture { width: decoded.painting.width, height: decoded.painting.height, pixels }

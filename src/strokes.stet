@@ -12,6 +12,12 @@ pub type Scale = Int where it >= 1
 // The enlarged picture has more pixels than a list can hold.
 pub type TooLarge {}
 
+// The most pixels that the user lets the decoder make.
+pub type PixelLimit = Int where it >= 1
+
+// The enlarged picture would have this size, which a higher limit would allow.
+pub data OverLimit { width: Extent, height: Extent }
+
 pub const most_pixels = 1 << 46
 
 // At any larger scale, even one pixel would be too large.
@@ -26,14 +32,22 @@ pub spec fn pixels_at(frame: Frame, scale: Int) -> Int {
 }
 
 // Refuses a scale at which the picture would have too many pixels.
-pub fn accept_scale(frame: Frame, wanted: Scale) -> Zoom {
+pub fn accept_scale(frame: Frame, wanted: Scale, max_pixels: PixelLimit) -> Zoom {
   claim never allocates
-  claim fails == (pixels_at(frame, wanted) > most_pixels)
-  claim if succeeds { result == wanted }
+  claim if pixels_at(frame, wanted) > most_pixels {
+    fails TooLarge
+  } else if pixels_at(frame, wanted) > max_pixels {
+    fails OverLimit(size)
+      and size.width == wanted * frame.width
+      and size.height == wanted * frame.height
+  } else {
+    succeeds and result == wanted
+  }
 
   scale = Zoom.of(wanted) else fail TooLarge {}
   (width, height) = (scale * frame.width, scale * frame.height)
   if width > most_pixels / height { fail TooLarge {} }
+  if width * height > max_pixels { fail OverLimit { width, height } }
   scale
 }
 
