@@ -47,6 +47,10 @@ pub fn decode(take picture: Collage, scale: Scale, max_pixels: PixelLimit) -> De
   claim fails == (pixels_at((old picture).frame, scale) > min(max_pixels, most_pixels))
   claim if succeeds { result.painting.shows(old picture, scale) }
 
+  // Memory is only taken for a picture that's within the limit.
+  claim if fails { Painting.new never called }
+  claim before Plane.half_of(whole) { whole.width * whole.height <= max_pixels }
+
   zoom = accept_scale(picture.frame, scale, max_pixels)
   painting = Painting.new(picture, zoom)
   _ = take picture

@@ -73,6 +73,12 @@ fn encode_file(input: cli.FileOrDash, out: cli.FileOrDash, options: Encode) {
 }
 
 fn decode_file(input: cli.FileOrDash, out: cli.FileOrDash, options: Decode) {
+  // Nothing is written unless decoding succeeded, and no picture over the user's limit is.
+  claim before write_output(_, _) { decoder.decode returned _ }
+  claim before decoder.Decoded.hand_over(sent, _, _) {
+    sent.painting.width * sent.painting.height <= options.max_pixels
+  }
+
   cores.use_huge_pages()  // The sources are scattered all over the picture.
   bytes = read_input(input, out)
   coded = fractal_file.read(bytes) catch problem { fail refused(input, problem.message) }
