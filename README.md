@@ -12,7 +12,7 @@ Build it with `stet release -o out/fractal`. Then, with a gray PGM picture in ph
 
 | Option | Meaning |
 |-|-|
-| `--budget BYTES` | The most that the file may take. `6k` is 6,000 and `6KiB` is 6,144. 13 is always enough for one square. |
+| `--budget BYTES` | The most that the file may take. `6k` is 6,000 and `6KiB` is 6,144. 13 is always enough for one square. A larger budget sometimes gives a worse picture. |
 | `--effort N` | How hard to search, from 1 to 9. It's 5 by default, and each step compares twice the candidates. |
 | `--scale N` | Enlarges the picture N times. |
 | `--smooth` | Softens the seams between squares, which usually looks better. It does nothing to a finely coded file (see NOTES.md). |
@@ -36,8 +36,12 @@ shared cores of an AMD EPYC with AVX-512. With only AVX2, the batch takes about 
 | 4,000 by 3,000, in 200 or 500 kB | 0.45 s, 235 MB | | 0.025 s, 21 MB | 0.11 s, 114 MB |
 
 A drawing that repeats itself exactly takes longer to encode, as its many equal matches have to be
-compared in order. Decoding takes about 1 byte of memory for each pixel that it makes, and even a
-tiny file can describe a huge picture.
+compared in order.
+
+Decoding takes about 1 byte of memory for each pixel that it makes, or up to 2.5 if the picture is a
+thin strip. Even a tiny file can describe a huge picture, which is why there's `--max-pixels`. That
+doesn't limit the memory for the file's own squares. A file of the smallest squares takes about 55
+times its length to read, even if it's then refused, and 120 times to decode.
 
 ## What's proved
 - **The squares cover the picture exactly once,** after every split and in every file that's
@@ -58,11 +62,15 @@ tiny file can describe a huge picture.
 - **Decoding repeats the mappings at most 31 times** before a last round that paints the result. The
   repeating ends, and so does painting each slice of the result. The loop that writes those slices
   is only tested, as it waits for the output.
+- **A picture over `--max-pixels` is never written,** and the decoder refuses it before it takes any
+  memory for the pixels. The decoder refuses no picture that's within both its limit and 2^46
+  pixels. Only tests cover the default, the message, and that the output has just as many pixels as
+  the picture's width times its height.
 - **No fractal file can crash the reader or the decoder,** at any scale, and with or without
   `--smooth`. Nor can any PGM file crash or hang its reader. Both may run out of memory.
 
-The proofs cover neither the command line nor reading and saving files, which are in src/main.stet.
-The longer ones are in src/proofs/.
+Apart from that limit, the proofs cover neither the command line nor reading and saving files, which
+are in src/main.stet. The longer ones are in src/proofs/.
 
 ## What's checked as it runs
 A check that failed would stop the encoder before it wrote anything.
