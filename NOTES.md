@@ -4,18 +4,31 @@
 None.
 
 ## Rules that must always hold
-1. Every pixel of my picture is in exactly one square.
-2. My file is never larger than the budget that I gave.
+1. Every pixel of my picture is in exactly one square of each layer.
+2. My file, with all its layers, is never larger than the budget that I gave.
 3. Every mapping reduces contrast.
 4. Decoding ends within a fixed number of rounds, whatever file I was sent.
-5. The next square to be split is always the splittable one with the largest error.
+5. The next square to be split is always the splittable one with the largest error in any layer.
 6. What my friend decodes is what I encoded, and a damaged file is refused without a crash.
 7. No file, at any scale, makes the decoder produce more pixels than my limit, or take the memory
    for them.
 8. An intact file that's within my limit, and within 2^46 pixels, is never refused for its size, and
    the limit makes no difference to its pixels.
+9. A picture with no color gives the same bytes as it did before there was color, and every file
+   from then decodes to the same pixels.
 
 ## Other rules
+- A gray picture has one layer. A color one has three, each at its full size: brightness,
+  Y = 0.299 R + 0.587 G + 0.114 B; blueness, 128 + (B - Y) / 1.772; and redness,
+  128 + (R - Y) / 1.402. A layer's squares copy only from that layer.
+- The layers are worked out exactly, from a Y that isn't rounded yet. Then they're rounded to whole
+  levels, halves up, and kept within 0 to 255. So are red, green and blue when the formulas are
+  undone, which is after each layer has been decoded, enlarged and smoothed as a gray picture is.
+- A PPM is gray if every pixel has equal red, green and blue at 8 bits. Any other is in color, even
+  if its blueness and redness round to 128 all over.
+- No layer has a set share of the budget, and errors count alike in all three.
+- A color file with any damage is refused whole, even if some layers are intact. The program from
+  before there was color says that it can't read a color file, and not that it's damaged.
 - Any square with a side above 2 pixels is splittable. If the worst of them can't be split within
   the budget, encoding stops, and doesn't go on to a cheaper one.
 - A square's error is the sum of its pixels' squared errors when its mapping is applied to the
@@ -28,17 +41,18 @@ None.
   brightness is, and it does nothing if the smallest squares have 7 or 8 bits. That's usual with a
   generous budget, but a plain sky gets it with a tight one too.
 - A side of a picture can be at most 65,535 pixels, which is all that a file can record.
-- A PGM may be binary or plain, and of any depth, which is rounded to 8 bits. Only the first picture
-  in a file is read. A color picture is refused.
-- Encoding stops short of the budget once no splittable square has any error.
+- A PGM or a PPM is known by its contents. It may be binary or plain, and of any depth, which is
+  first rounded to 8 bits. Only the first picture in a file is read.
+- Encoding stops short of the budget once no splittable square in any layer has any error.
 - The encoder spends the budget up to three times, with more or fewer flat squares and finer or
-  coarser brightness, and keeps the result with the least error. Rule 5 holds within each try.
+  coarser brightness, and keeps the result with the least error over all layers. Rule 5 holds within
+  each try.
 - The same picture and options give the same file, on any number of cores, and with or without
   AVX-512.
 - Decoding stops early, once a round moves no source by more than an eighth of a gray level.
 - `--max-pixels` limits the output's width times its height, after `--scale`, and exactly that many
   are allowed. It's a whole number from 1 to 2^63 - 1, and anything else is a wrong command line.
-  `encode` has no such limit.
+  `encode` has no such limit. A color pixel counts as one, here and for the limit of 2^46.
 - A picture over the limit is refused in one line, which gives its width, its height and the least
   limit that would allow it, in plain digits. Nothing is written. The refusal's time and memory may
   grow with the file's length, but not with the picture's size.
