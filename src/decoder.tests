@@ -1,5 +1,5 @@
 import ./collage { Likeness, Piece, Turn }
-import ./pgm { Picture }
+import ./pnm { Picture }
 import ./plain_decoder
 import ./samples { SmallSide, picture_of, random_collage }
 import ./squares { Frame, Square }

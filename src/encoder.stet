@@ -1,7 +1,7 @@
 // Turns a photograph into a file that fits a budget.
 import ./collage { Precision }
 import ./fractal_file
-import ./pgm { Picture }
+import ./pnm { Picture }
 import ./photos { Photo }
 import ./plan { Plan, ample_budget }
 import ./search { Effort, Search }

@@ -1,6 +1,6 @@
 import random
 import ./grids { Spot }
-import ./pgm { Picture }
+import ./pnm { Picture }
 import ./plain_search
 import ./samples { SmallSide, plain_error, scene }
 import ./squares { Frame }

@@ -7,7 +7,7 @@ import system
 import ./decoder
 import ./encoder
 import ./fractal_file
-import ./pgm
+import ./pnm
 import ./plan
 import ./search { Effort }
 import ./squares { max_side }
@@ -60,7 +60,7 @@ fn unwritable(error: io.Error) -> Failure { Failure { exit_code: 3, message: "{e
 
 fn encode_file(input: cli.FileOrDash, out: cli.FileOrDash, options: Encode) {
   bytes = read_input(input, out)
-  picture = pgm.parse(bytes) catch problem { fail refused(input, problem.message) }
+  picture = pnm.parse(bytes) catch problem { fail refused(input, problem.message) }
   _ = take bytes
   file = encoder.encode(picture, options.budget.bytes, options.effort) catch e {
     fail refused(input, match e {
@@ -91,7 +91,7 @@ fn decode_file(input: cli.FileOrDash, out: cli.FileOrDash, options: Decode) {
   }
 
   write_output(out, add => {
-    add(pgm.header(decoded.painting.width, decoded.painting.height))
+    add(pnm.header(decoded.painting.width, decoded.painting.height))
     decoded.hand_over(options.smooth, add)
   })
 }

@@ -10,7 +10,7 @@ import ./samples
 fn with_tool(steps: fn()) {
   scenarios.run(main, autostart: false, files: [("flat.pgm", "P5 2 1 255 aa")], () => {
     photo = samples.scene(24, 18, 1)
-    write_file("photo.pgm", concat([pgm.header(photo.width, photo.height), photo.pixels]))
+    write_file("photo.pgm", concat([pnm.header(photo.width, photo.height), photo.pixels]))
     steps()
   })
 }
@@ -28,7 +28,7 @@ test "a photograph is coded within its budget, and decoded at any scale" with sc
     expect run_command("decode photo.frac back.pgm") == CommandResult {}
     expect saved("back.pgm").starts_with("P5\n24 18\n255\n")
     expect run_command("decode photo.frac large.pgm --scale 3") == CommandResult {}
-    expect pgm.parse(saved("large.pgm")).pixels.size == 72 * 54
+    expect pnm.parse(saved("large.pgm")).pixels.size == 72 * 54
     expect run_command("decode photo.frac soft.pgm --scale 3 --smooth") == CommandResult {}
     expect saved("soft.pgm").size == saved("large.pgm").size
       and saved("soft.pgm") != saved("large.pgm")

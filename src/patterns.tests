@@ -1,5 +1,5 @@
 import ./collage { Piece }
-import ./pgm { Picture }
+import ./pnm { Picture }
 import ./plain_search
 import ./samples { SmallSide, photo_of, random_collage, scene }
 

@@ -1,6 +1,6 @@
 // The photograph that's being encoded, at full and at half size.
 import parallel
-import ./pgm { Picture }
+import ./pnm { Picture }
 import ./squares { Frame, Square }
 
 // The sum of a 2 by 2 block of grays.

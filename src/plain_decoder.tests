@@ -1,7 +1,7 @@
 // The decoder in plain terms, as it was before it was tuned. The real one has to make the same
 // pixels.
 import ./collage { Collage, shades_per_gray, white }
-import ./pgm { Picture }
+import ./pnm { Picture }
 import ./plain_planes { Plane, source_patch }
 
 pub fn decode(picture: Collage, scale: Int) -> Picture {

@@ -3,7 +3,7 @@
 import ./collage { Piece, Precision, nearest_brightness, shades_per_gray, white }
 import ./fitting { Match }
 import ./fractal_file { cost }
-import ./pgm { Picture }
+import ./pnm { Picture }
 import ./plain_search { Catalog, Photo, Target }
 import ./plan { Fit, Plan }
 import ./squares { Frame, Square }

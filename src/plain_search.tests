@@ -2,7 +2,7 @@
 // for every square, even among equally good ones.
 import ./collage { Contrast, Likeness, Shade, Turn, shades_per_gray }
 import ./fitting { Match }
-import ./pgm { Picture }
+import ./pnm { Picture }
 import ./plain_planes { Patch, Plane, source_patch }
 import ./squares { Frame, Sources, Square }
 

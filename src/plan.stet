@@ -15,7 +15,9 @@ pub type Plan {
   pub readonly bits: Size,
 }
   // Every pixel is in exactly one square.
-  claim every x in 0..@frame.width, y in 0..@frame.height { layers(@fits.items(), x, y) == 1 }
+  claim every x in 0..@frame.width, y in 0..@frame.height {
+    times_covered(@fits.items(), x, y) == 1
+  }
   claim every fit in @fits.items() { fit.piece.suits(@frame, @precision) }
   claim @bits == @fits.items().sum(fit => cost(@frame, @precision, fit.piece))
   claim file_size(@bits) <= @budget
@@ -26,7 +28,7 @@ pub type Plan {
   }
 
 // How many of the squares cover a pixel.
-spec fn layers(fits: [Fit], x: Int, y: Int) -> Int {
+spec fn times_covered(fits: [Fit], x: Int, y: Int) -> Int {
   fits.count(fit => covers(fit.piece.square, x, y))
 }
 
@@ -108,13 +110,15 @@ pub fn Plan.split_worst(edit self, quarters: [Fit]) -> Bool {
   }
 
   @bits = bits
-  prove every x in 0..@frame.width, y in 0..@frame.height { layers(@fits.items(), x, y) == 1 } by {
-    prove layers(before, x, y) == 1
-    prove layers(others, x, y) == 1 - Int(covers(worst.piece.square, x, y))
-    prove layers(quarters, x, y)
+  prove every x in 0..@frame.width, y in 0..@frame.height {
+    times_covered(@fits.items(), x, y) == 1
+  } by {
+    prove times_covered(before, x, y) == 1
+    prove times_covered(others, x, y) == 1 - Int(covers(worst.piece.square, x, y))
+    prove times_covered(quarters, x, y)
       == quarters.map(fit => fit.piece.square).count(square => covers(square, x, y))
-    prove layers(quarters, x, y) == Int(covers(worst.piece.square, x, y))
-    prove layers(@fits.items(), x, y) == layers(others + quarters, x, y)
+    prove times_covered(quarters, x, y) == Int(covers(worst.piece.square, x, y))
+    prove times_covered(@fits.items(), x, y) == times_covered(others + quarters, x, y)
   }
 
   true

@@ -2,7 +2,7 @@
 import random
 import ./collage { Collage, Likeness, Piece, Precision, Turn, brightness_bits }
 import ./decoder
-import ./pgm { Picture }
+import ./pnm { Picture }
 import ./photos { Photo }
 import ./squares { Frame, Square }
 

@@ -23,25 +23,31 @@ pub data Finding { target: Target, best: Match }
 pub type Search {
   pub readonly photo: Photo,
   effort: Effort,
-  layers: List<Layer>,
+  levels: List<LevelState>,
   pub readonly findings: List<Finding>,
 }
 
 // What's kept for one level. Nothing is made until it's needed. For each square in reading
 // order, `first_quarters` has where its quarters are in `findings`, or 0 if they aren't. `found`
 // counts the level's squares that have findings.
-type Layer { catalog: Catalog? = none, first_quarters: List<u32> = [], found: Size = 0 }
+type LevelState { catalog: Catalog? = none, first_quarters: List<u32> = [], found: Size = 0 }
 
 pub fn Search.new(take photo: Photo, effort: Effort) -> Search {
   root = photo.frame.root()
-  var search = Search { photo, effort, layers: List.filled(root.level + 1, Layer {}), findings: [] }
+  var search = Search {
+    photo,
+    effort,
+    levels: List.filled(root.level + 1, LevelState {}),
+    findings: [],
+  }
+
   search.find([root], 0.0)
   search
 }
 
 // Where a square's quarters begin and end in `findings`, if they've been found.
 pub fn Search.quarters_of(self, square: Square) -> (Int, Int)? {
-  first = try @layers[square.level].first_quarters.get(@number_of(square))
+  first = try @levels[square.level].first_quarters.get(@number_of(square))
   if first == 0 { none } else { (Int(first), first + @photo.frame.quarter_count(square)) }
 }
 
@@ -54,7 +60,7 @@ fn Search.square_count(self, level: Level) -> Size {
   @photo.frame.width.ceil_div(1 << level) * @photo.frame.height.ceil_div(1 << level)
 }
 
-pub fn Search.has_catalog(self, level: Level) -> Bool { @layers[level].catalog is not none }
+pub fn Search.has_catalog(self, level: Level) -> Bool { @levels[level].catalog is not none }
 
 // Finds the quarters of each square. What's found for one never depends on the others.
 //
@@ -65,19 +71,19 @@ pub fn Search.find_quarters(edit self, take parents: List<Square>, price: F64) {
   parents.sort_by_int(parent => @number_of(parent) * 32 + parent.level)
   var squares = List<Square>()
   for parent in parents {
-    if @layers[parent.level].first_quarters.is_empty() {
-      @layers[parent.level].first_quarters = List.filled(@square_count(parent.level), 0)
+    if @levels[parent.level].first_quarters.is_empty() {
+      @levels[parent.level].first_quarters = List.filled(@square_count(parent.level), 0)
     }
 
     number = @number_of(parent)
-    @layers[parent.level].first_quarters[number] = u32(@findings.size + squares.size)
-    @layers[parent.level - 1].found += @photo.frame.quarter_count(parent)
+    @levels[parent.level].first_quarters[number] = u32(@findings.size + squares.size)
+    @levels[parent.level - 1].found += @photo.frame.quarter_count(parent)
     squares.append(@photo.frame.quarters(parent))
   }
 
   @find(squares, price)
-  for level in 1..@layers.size {
-    if @layers[level].found == @square_count(level) { @layers[level].catalog = none }
+  for level in 1..@levels.size {
+    if @levels[level].found == @square_count(level) { @levels[level].catalog = none }
   }
 }
 
@@ -122,13 +128,13 @@ fn Search.query(self, target: Target, at: Int, price: F64) -> Query? {
 
 fn Search.make_catalog(edit self, level: Level) {
   if @has_catalog(level) { return }
-  @layers[level].catalog = Catalog.new(@photo, @photo.frame.sources(level), 64 << @effort)
+  @levels[level].catalog = Catalog.new(@photo, @photo.frame.sources(level), 64 << @effort)
 }
 
 // The queries are all of one level.
 fn Search.best_matches(self, queries: [Query]) -> List<Match> {
   level = queries[0].level
-  catalog = @layers[level].catalog else panic("the catalog is made before the search")
+  catalog = @levels[level].catalog else panic("the catalog is made before the search")
 
   // A small square's pattern holds all of its pixels, so the scores are nearly right already.
   length: Length = if level <= 2 { 4 } else { 8 * @effort }

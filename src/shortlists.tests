@@ -1,7 +1,7 @@
 import random
 import ./collage { Turn }
 import ./patterns { pattern_of }
-import ./pgm { Picture }
+import ./pnm { Picture }
 import ./plain_search
 import ./plain_planes { Patch }
 import ./samples { photo_of, scene, tiling }

@@ -1,6 +1,6 @@
 import ./collage { Piece }
 import ./fractal_file
-import ./pgm { Picture }
+import ./pnm { Picture }
 import ./samples { SmallSide, photo_of, plain_error, scene, tiling }
 
 // A splittable piece, and bounds on the error that's measured from the photograph's pixels.

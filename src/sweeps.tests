@@ -1,5 +1,5 @@
 import ./patterns { pattern_of }
-import ./pgm { Picture }
+import ./pnm { Picture }
 import ./samples { photo_of, scene, tiling }
 import ./shortlists { shortlist }
 import ./squares { Square }
