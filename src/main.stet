@@ -4,6 +4,7 @@ import cores
 import io
 import settings
 import system
+import ./colors
 import ./decoder
 import ./encoder
 import ./fractal_file
@@ -16,12 +17,13 @@ import ./strokes { OverLimit, PixelLimit, Scale, TooLarge }
 // Codes gray photographs as shrunken copies of their own parts. A file named - is standard input or
 // output.
 type Command =
-  | encode(photo: cli.FileOrDash, out: cli.FileOrDash, Encode)  // code a gray PGM picture
+  | encode(photo: cli.FileOrDash, out: cli.FileOrDash, Encode)  // code a PGM or PPM picture
   | decode(file: cli.FileOrDash, out: cli.FileOrDash, Decode)   // make a PGM picture from a file
 
 data Encode {
   budget: Budget,      // the most that the file may take, such as 5000, 8k or 8KiB
   effort: Effort = 5,  // how hard to search
+  gray: Bool,          // leave out the color, and spend everything on brightness
 }
 
 data Decode {
@@ -60,9 +62,11 @@ fn unwritable(error: io.Error) -> Failure { Failure { exit_code: 3, message: "{e
 
 fn encode_file(input: cli.FileOrDash, out: cli.FileOrDash, options: Encode) {
   bytes = read_input(input, out)
-  picture = pnm.parse(bytes) catch problem { fail refused(input, problem.message) }
+  image = pnm.parse(bytes) catch problem { fail refused(input, problem.message) }
   _ = take bytes
-  file = encoder.encode(picture, options.budget.bytes, options.effort) catch e {
+  layers = colors.layers_of(image, options.gray)
+  if layers.size > 1 { fail refused(input, "it's in color, so pass --gray") }
+  file = encoder.encode(layers[0], options.budget.bytes, options.effort) catch e {
     fail refused(input, match e {
       encoder.TooLarge(_) => "a side of it is over {max_side} pixels"
       plan.BudgetTooSmall(small) => "it needs a budget of at least {small.needed} bytes"

@@ -28,10 +28,52 @@ test "a photograph is coded within its budget, and decoded at any scale" with sc
     expect run_command("decode photo.frac back.pgm") == CommandResult {}
     expect saved("back.pgm").starts_with("P5\n24 18\n255\n")
     expect run_command("decode photo.frac large.pgm --scale 3") == CommandResult {}
-    expect pnm.parse(saved("large.pgm")).pixels.size == 72 * 54
+    expect pnm.parse(saved("large.pgm")) is :gray(large) and large.pixels.size == 72 * 54
     expect run_command("decode photo.frac soft.pgm --scale 3 --smooth") == CommandResult {}
     expect saved("soft.pgm").size == saved("large.pgm").size
       and saved("soft.pgm") != saved("large.pgm")
+  })
+}
+
+const two_colors = "P3\n# two colors of the same brightness\n4 2\n255\n"
+  + "105 111 73  105 111 73  67 121 121  67 121 121\n".repeat(2)
+
+test "a PPM with no color gives the file that its PGM does, and --gray changes neither"
+    with scenarios {
+  with_tool(() => {
+    grays = samples.scene(24, 18, 1).pixels
+    write_file("photo.ppm", concat(["P6 24 18 255 ", grays.flat_map(gray => List.filled(3, gray))]))
+    expect run_command("encode photo.pgm photo.frac -b 99") == CommandResult {}
+    for input in ["photo.ppm", "photo.ppm --gray", "photo.pgm --gray"] {
+      expect run_command("encode {input} other.frac -b 99") == CommandResult {}
+      expect saved("other.frac") == saved("photo.frac")
+    }
+  })
+}
+
+test "a PPM is gray if its samples are equal once they're rounded to 8 bits" with scenarios {
+  with_tool(() => {
+    write_file("deep.ppm", "P3\n3 1\n1000\n253 255 256  254 254 254  256 253 255\n")
+    expect run_command("encode deep.ppm deep.frac --budget 13") == CommandResult {}
+    expect run_command("decode deep.frac -") == CommandResult { stdout: "P5\n3 1\n255\nAAA" }
+  })
+}
+
+test "--gray gives the file that a PGM of the brightness does" with scenarios {
+  with_tool(() => {
+    write_file("two.ppm", two_colors)
+    expect run_command("encode two.ppm gray.frac --budget 13 --gray") == CommandResult {}
+    expect run_command("decode gray.frac -") == CommandResult { stdout: "P5\n4 2\n255\niiiiiiii" }
+    expect run_command("encode - other.frac -b 13", input: "P5 4 2 255 iiiiiiii")
+      == CommandResult {}
+    expect saved("other.frac") == saved("gray.frac")
+  })
+}
+
+test "a short PPM is refused" with scenarios {
+  with_tool(() => {
+    expect run_command("encode - - --budget 99", input: "P6\n2 2\n255\nioICyyioICy")
+      == refusal(1, "-: it ends before its last pixel")
   })
 }
 
@@ -54,7 +96,7 @@ test "a refusal says why, and leaves the output alone" with scenarios {
     expect run_command("encode photo.pgm out -b 12")
       == refusal(1, "photo.pgm: it needs a budget of at least 13 bytes")
     expect run_command("encode color.ppm out -b 99")
-      == refusal(1, "color.ppm: it's in color, so convert it to a gray PGM first")
+      == refusal(1, "color.ppm: it's in color, so pass --gray")
     expect run_command("encode long.pgm out -b 99")
       == refusal(1, "long.pgm: a side of it is over 65535 pixels")
     expect run_command("decode photo.pgm out")

@@ -1,13 +1,18 @@
-// Gray pictures, and the PGM files that hold them.
+// Gray and color pictures, and the PGM and PPM files that hold them.
 must not panic
 
 // The pixels go row by row from the top left. 0 is black and 255 is white.
 pub data Picture { width: Size, height: Size, pixels: List<u8> }
   where width > 0 and height > 0 and pixels.size == width * height
 
+// Each pixel has three samples: its red, green and blue.
+pub data ColorPicture { width: Size, height: Size, samples: List<u8> }
+  where width > 0 and height > 0 and samples.size == 3 * (width * height)
+
+pub type Image = gray(Picture) | color(ColorPicture)
+
 pub table Problem | message: LogLine {
-  not_pgm         | "it isn't a PGM picture"
-  in_color        | "it's in color, so convert it to a gray PGM first"
+  other_format    | "it isn't a PGM or PPM picture"
   bad_header      | "its width, height or white level is missing or out of range"
   cut_short       | "it ends before its last pixel"
   bad_pixel       | "a pixel isn't a number from 0 to the white level"
@@ -17,14 +22,14 @@ type White = Int where 1 <= it <= 65_535
 
 const digits = ascii_set("0123456789")
 
-// Reads a binary (P5) or plain (P2) PGM of any depth. A PGM may go on to more pictures, so whatever
-// follows the first is ignored.
-pub fn parse(file: [u8]) -> Picture {
+// Reads a binary (P5) or plain (P2) PGM, or a binary (P6) or plain (P3) PPM, of any depth. A file
+// may go on to more pictures, so whatever follows the first is ignored.
+pub fn parse(file: [u8]) -> Image {
   claim terminates
 
-  if file.starts_with("P3") or file.starts_with("P6") { fail Problem.in_color }
-  is_plain = file.starts_with("P2")
-  if not (is_plain or file.starts_with("P5")) { fail Problem.not_pgm }
+  is_color = file.starts_with("P3") or file.starts_with("P6")
+  is_plain = file.starts_with("P2") or file.starts_with("P3")
+  if not (is_color or is_plain or file.starts_with("P5")) { fail Problem.other_format }
 
   var input = Input { rest: file[2..] }
   width = input.number() else fail Problem.bad_header
@@ -39,37 +44,42 @@ pub fn parse(file: [u8]) -> Picture {
   raster = input.rest[1..]
 
   // This comes before any memory is set aside, since a header can ask for any amount.
-  count = width.checked_mul(height) else fail Problem.cut_short
+  pixel_count = width.checked_mul(height) else fail Problem.cut_short
+  count = pixel_count.checked_mul(if is_color { 3 } else { 1 }) else fail Problem.cut_short
   if count > raster.size { fail Problem.cut_short }
 
-  var pixels = List.filled(count, u8(0))
+  var samples = List.filled(count, u8(0))
   if is_plain {
-    for edit pixel in pixels {
+    for edit level in samples {
       sample = input.number()
         else fail if input.rest.is_empty() { Problem.cut_short } else { Problem.bad_pixel }
-      pixel = to_gray(sample, white)
+      level = to_8_bits(sample, white)
     }
   } else if white == 255 {
-    pixels.copy_from(raster[..count])
+    samples.copy_from(raster[..count])
   } else {
-    for i, edit pixel in pixels {
+    for i, edit level in samples {
       sample = if white < 255 {
         u16(raster[i])
       } else {
         raster.be16(2 * i) else fail Problem.cut_short
       }
 
-      pixel = to_gray(sample, white)
+      level = to_8_bits(sample, white)
     }
   }
 
-  Picture { width, height, pixels }
+  if is_color {
+    :color(ColorPicture { width, height, samples })
+  } else {
+    :gray(Picture { width, height, pixels: samples })
+  }
 }
 
 // A binary PGM is this header and then the pixels.
 pub fn header(width: Size, height: Size) -> Text { "P5\n{width} {height}\n255\n" }
 
-fn to_gray(sample: Size, white: White) -> u8 {
+fn to_8_bits(sample: Size, white: White) -> u8 {
   if sample > white { fail Problem.bad_pixel }
   u8((sample * 255 + white / 2) / white)
 }

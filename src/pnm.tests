@@ -1,7 +1,14 @@
+fn samples_in(file: [u8]) -> List<u8> {
+  match parse(file) {
+    :gray(picture) => picture.pixels
+    :color(picture) => picture.samples
+  }
+}
+
 test "a picture that's written reads back the same" (first: u8, others: List<u8>) {
   pixels = [first] + others + others + [first]
   picture = Picture { width: others.size + 1, height: 2, pixels }
-  expect parse(concat([header(picture.width, picture.height), pixels])) == picture
+  expect parse(concat([header(picture.width, picture.height), pixels])) == :gray(picture)
 }
 
 test "comments and blanks may come anywhere in a header" {
@@ -13,18 +20,20 @@ test "comments and blanks may come anywhere in a header" {
     "P5 2 1 255 #aP5 1 1 255 b",
   )
 
-  expect parse(file) == Picture { width: 2, height: 1, pixels: [35, 97] }
+  expect parse(file) == :gray(Picture { width: 2, height: 1, pixels: [35, 97] })
 }
 
 test "other depths are scaled to 8 bits" {
-  expect parse("P2 3 1 2 0 1 2").pixels == [0, 128, 255]
-  expect parse(concat(["P5 3 1 15 ", [0, 1, 15]])).pixels == [0, 17, 255]
-  expect parse(concat(["P5 3 1 65535 ", [0, 0, 1, 1, 255, 255]])).pixels == [0, 1, 255]
+  expect samples_in("P2 3 1 2 0 1 2") == [0, 128, 255]
+  expect samples_in(concat(["P5 3 1 15 ", [0, 1, 15]])) == [0, 17, 255]
+  expect samples_in(concat(["P5 3 1 65535 ", [0, 0, 1, 1, 255, 255]])) == [0, 1, 255]
+  expect samples_in("P3 1 1 2 0 1 2") == [0, 128, 255]
+  expect samples_in(concat(["P6 1 1 15 ", [0, 1, 15]])) == [0, 17, 255]
+  expect samples_in(concat(["P6 1 1 65535 ", [0, 0, 1, 1, 255, 255]])) == [0, 1, 255]
 }
 
 test "a bad file is refused with the reason" {
-  expect parse(each("", "P", "GIF89a")) fails :not_pgm
-  expect parse("P6 1 1 255 abc") fails :in_color
+  expect parse(each("", "P", "GIF89a", "P4 1 1 a", "P7 1 1 255 abc")) fails :other_format
   expect parse(
     each("P5", "P5 0 1 255 ", "P5 1 -1 255 a", "P5 1 1 0 a", "P5 1 1 65536 aa")
   ) fails :bad_header
@@ -34,4 +43,21 @@ test "a bad file is refused with the reason" {
   expect parse(each("P5 1 1 x", "P5 1 1 255xa", "P5 1 1 # white")) fails :bad_header
   expect parse("P5 9999999999999 9999999999999 255 a") fails :cut_short
   expect parse(each("P2 1 1 9 10", "P2 1 1 9 x", "P5 1 1 9 a")) fails :bad_pixel
+}
+
+test "a PPM may be binary or plain, and only its first picture is read" {
+  file = each(
+    "P6 1 2 255 abc#ef",
+    "P6\n# made by hand\n1 2\n255\nabc#efP6 1 1 255 xyz",
+    "P3 1 2 255 97 98 99 # one row\n35 101 102 7 7 7",
+  )
+
+  expect parse(file) == :color(ColorPicture { width: 1, height: 2, samples: copy "abc#ef".bytes })
+}
+
+test "a bad PPM is refused as a bad PGM is" {
+  expect parse(each("P6", "P3 1 0 255 ", "P6 1 1 65536 aabbcc")) fails :bad_header
+  expect parse(each("P6 2 1 255 abcde", "P6 1 1 256 \0\0\0\0\0", "P3 1 1 255 7 7")) fails :cut_short
+  expect parse("P6 2147483648 2147483648 255 abc") fails :cut_short
+  expect parse(each("P3 1 1 9 1 1 10", "P3 1 1 9 1 x 1", "P6 1 1 98 abc")) fails :bad_pixel
 }

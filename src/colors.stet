@@ -1,0 +1,80 @@
+// Separates a color picture into JPEG's layers of brightness, blueness and redness. Each of those
+// is then coded as a gray picture is.
+must not panic
+
+import ./pnm { ColorPicture, Image, Picture }
+
+// A gray picture's brightness, or a color one's brightness, blueness and redness.
+pub type Layers = List<Picture>
+  where (it.size == 1 or it.size == 3)
+    and it.all(layer => layer.width == it[0].width and layer.height == it[0].height)
+
+// A picture that has no color is gray, even if it came from a PPM.
+pub fn layers_of(take image: Image, drops_color: Bool) -> Layers {
+  match take image {
+    :gray(picture) => [picture]
+    :color(picture) => if drops_color or not has_color(picture) {
+      [layer_of(picture, brightness)]
+    } else {
+      [layer_of(picture, brightness), layer_of(picture, blueness), layer_of(picture, redness)]
+    }
+  }
+}
+
+fn has_color(picture: ColorPicture) -> Bool {
+  samples = picture.samples
+  for i in 0..samples.size / 3 {
+    if samples[3 * i] != samples[3 * i + 1] or samples[3 * i] != samples[3 * i + 2] { return true }
+  }
+
+  false
+}
+
+fn layer_of(picture: ColorPicture, level_of: pure fn(u8, u8, u8) -> u8) -> Picture {
+  claim result.width == picture.width and result.height == picture.height
+
+  var pixels = List.filled(picture.samples.size / 3, u8(0))
+  pixels.parallel_chunks(1 << 16, (first, edit levels) => {
+    samples = picture.samples[3 * first..][..3 * levels.size]
+    for i, edit level in levels {
+      level = level_of(samples[3 * i], samples[3 * i + 1], samples[3 * i + 2])
+    }
+  })
+
+  Picture { width: picture.width, height: picture.height, pixels }
+}
+
+// Whether a level is the fraction, rounded with halves up and then kept within 0 to 255.
+spec fn is_rounded(level: u8, numerator: Int, denominator: Int) -> Bool {
+  (level == 0 or (2 * Int(level) - 1) * denominator <= 2 * numerator)
+    and (level == 255 or 2 * numerator < (2 * Int(level) + 1) * denominator)
+}
+
+inline fn brightness(red: u8, green: u8, blue: u8) -> u8 {
+  claim is_rounded(result, 299 * Int(red) + 587 * Int(green) + 114 * Int(blue), 1000)
+  claim if red == green and green == blue { result == red }
+
+  nearest_level(brightness_in_thousandths(red, green, blue), 1000)
+}
+
+inline fn blueness(red: u8, green: u8, blue: u8) -> u8 {
+  claim is_rounded(result, 128 * 1772 - 299 * Int(red) - 587 * Int(green) + 886 * Int(blue), 1772)
+
+  nearest_level(128 * 1772 + 1000 * i32(blue) - brightness_in_thousandths(red, green, blue), 1772)
+}
+
+inline fn redness(red: u8, green: u8, blue: u8) -> u8 {
+  claim is_rounded(result, 128 * 1402 + 701 * Int(red) - 587 * Int(green) - 114 * Int(blue), 1402)
+
+  nearest_level(128 * 1402 + 1000 * i32(red) - brightness_in_thousandths(red, green, blue), 1402)
+}
+
+inline fn brightness_in_thousandths(red: u8, green: u8, blue: u8) -> i32 {
+  299 * i32(red) + 587 * i32(green) + 114 * i32(blue)
+}
+
+inline fn nearest_level(numerator: i32, denominator: i32) -> u8 {
+  require -1 << 30 <= numerator <= 1 << 30, denominator > 0
+
+  u8(((numerator + denominator / 2) / denominator).clamp(0, 255))
+}
