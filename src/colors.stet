@@ -1,5 +1,5 @@
-// Separates a color picture into JPEG's layers of brightness, blueness and redness. Each of those
-// is then coded as a gray picture is.
+// Separates a color picture into JPEG's layers of brightness, blueness and redness, and mixes them
+// again. In between, each is coded as a gray picture is.
 must not panic
 
 import ./pnm { ColorPicture, Image, Picture }
@@ -71,6 +71,44 @@ inline fn redness(red: u8, green: u8, blue: u8) -> u8 {
 
 inline fn brightness_in_thousandths(red: u8, green: u8, blue: u8) -> i32 {
   299 * i32(red) + 587 * i32(green) + 114 * i32(blue)
+}
+
+// Makes each pixel's three samples from its levels in the three layers.
+pub simd fn mix(brights: [u8], blues: [u8], reds: [u8], edit samples: [u8]) {
+  require blues.size == brights.size, reds.size == brights.size, samples.size == 3 * brights.size
+
+  for i in 0..brights.size {
+    (red, green, blue) = color_of(brights[i], blues[i], reds[i])
+    samples[3 * i] = red
+    samples[3 * i + 1] = green
+    samples[3 * i + 2] = blue
+  }
+}
+
+// Undoes the three formulas. Green makes up for what red and blue add to the brightness, before
+// they're rounded or kept within range.
+inline fn color_of(bright: u8, blue: u8, red: u8) -> (u8, u8, u8) {
+  spec exact_red = 1000 * Int(bright) + 1402 * (Int(red) - 128)
+  spec exact_blue = 1000 * Int(bright) + 1772 * (Int(blue) - 128)
+  claim is_rounded(result.0, exact_red, 1000) and is_rounded(result.2, exact_blue, 1000)
+  claim is_rounded(result.1, 1_000_000 * Int(bright) - 299 * exact_red - 114 * exact_blue, 587_000)
+
+  (more_red, more_blue) = (1402 * (i32(red) - 128), 1772 * (i32(blue) - 128))
+  (
+    nearest_level(1000 * i32(bright) + more_red, 1000),
+    nearest_level(587_000 * i32(bright) - 299 * more_red - 114 * more_blue, 587_000),
+    nearest_level(1000 * i32(bright) + more_blue, 1000),
+  )
+}
+
+// Going to layers and back moves no sample of any color by more than a level, and tints no gray.
+pub proof fn colors_come_back(red: u8, green: u8, blue: u8) {
+  spec back =
+    color_of(brightness(red, green, blue), blueness(red, green, blue), redness(red, green, blue))
+  spec most = if red == green and green == blue { 0 } else { 1 }
+  claim (Int(back.0) - red).abs() <= most
+  claim (Int(back.1) - green).abs() <= most
+  claim (Int(back.2) - blue).abs() <= most
 }
 
 inline fn nearest_level(numerator: i32, denominator: i32) -> u8 {

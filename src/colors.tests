@@ -34,3 +34,9 @@ test "each pixel of a large picture keeps its place in every layer" {
     expect layers[1][i] == blueness(red, green, blue) and layers[2][i] == redness(red, green, blue)
   }
 }
+
+test "mixing rounds halves up, and a sample that's out of range doesn't disturb the others" {
+  var samples = [u8(0); 12]
+  mix([0, 255, 0, 105], [253, 255, 0, 110], [128, 255, 0, 128], edit samples)
+  expect samples == [0, 0, 222, 255, 121, 255, 0, 135, 0, 105, 111, 73]
+}

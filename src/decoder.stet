@@ -1,4 +1,4 @@
-// Turns a collage into a picture, by starting from flat gray and repeating the mappings.
+// Turns each layer's collage into pixels, by starting from flat gray and repeating the mappings.
 //
 // The first round gives each square its average, and each later one doubles the detail. Squares
 // that are copied from each other take longer, as what's left to change only fades with their
@@ -8,11 +8,12 @@ must not panic
 part proofs/painted_bands
 
 import parallel
-import ./collage { Collage, Shade, shades_per_gray }
+import ./collage { Coded, Collage, Shade, shades_per_gray }
+import ./colors
 import ./seams { Seams, soften }
 import ./strokes {
-  Band, Extent, Painting, PixelLimit, Scale, Source, Stroke, Zoom, accept_scale, crosses,
-  most_pixels, overlap, pixels_at,
+  Band, Extent, Painting, PixelLimit, Scale, Source, Stroke, Zoom, accept_scale, band_rows_at,
+  crosses, most_pixels, overlap, pixels_at,
 }
 import ./tiles {
   Plane, Rows, copied_shade, copied_shrunk, gray_of, margin, paint_flat, paint_grays, paint_shrunk,
@@ -34,44 +35,107 @@ const batch_size = 1 << 20
 const least_batch = 4
 
 // A picture that has settled. Its last round is painted as it's handed over, so that it's never
-// all in memory. `averages` are those of the large strokes' sources.
-pub type Decoded { pub readonly painting: Painting, half: Plane, averages: List<Shade> }
+// all in memory.
+pub type Decoded { pub readonly width: Extent, pub readonly height: Extent, layers: List<Layer> }
+  claim @layers.size == 1 or @layers.size == 3
+  claim every layer in @layers {
+    layer.painting.width == @width
+      and layer.painting.height == @height
+      and layer.painting.band_rows == @layers[0].painting.band_rows
+  }
+
+// `averages` are those of the large strokes' sources.
+type Layer { painting: Painting, half: Plane, averages: List<Shade> }
   claim @half.is_half_of(@painting) and are_averages(@averages, @half, @painting)
 
-pub fn decode(take picture: Collage, scale: Scale, max_pixels: PixelLimit) -> Decoded {
-  // There are at most 31 rounds before the last, and no other way to paint the half-size picture.
-  claim first_round.calls.size + next_round.calls.size <= 31
-  claim never uses each_band except [first_round, next_round]
-  claim never uses paint_shrunk except [next_round]
+pub fn decode(take picture: Coded, scale: Scale, max_pixels: PixelLimit) -> Decoded {
+  // Each layer is decoded once, and there's no other way to paint one.
+  claim decode_layer.calls.size <= (old picture).layers.size
+  claim never uses each_band except [decode_layer]
+  claim never uses paint_shrunk except [decode_layer]
   claim terminates
   claim fails == (pixels_at((old picture).frame, scale) > min(max_pixels, most_pixels))
-  claim if succeeds { result.painting.shows(old picture, scale) }
+  claim if succeeds {
+    result.layers.size == (old picture).layers.size
+      and every i, layer in result.layers { layer.painting.shows((old picture).layers[i], scale) }
+  }
 
   // Memory is only taken for a picture that's within the limit.
   claim if fails { Painting.new never called }
   claim before Plane.half_of(whole) { whole.width * whole.height <= max_pixels }
 
-  zoom = accept_scale(picture.frame, scale, max_pixels)
-  painting = Painting.new(picture, zoom)
-  _ = take picture
-  half = settle(painting)
-  averages = large_averages(painting, half)
-  Decoded { painting, half, averages }
+  frame = picture.frame
+  zoom = accept_scale(frame, scale, max_pixels)
+  var layers = List<Layer>()
+  for coded in take picture.layers { layers.push(decode_layer(coded, zoom)) }
+  Decoded { width: zoom * frame.width, height: zoom * frame.height, layers }
 }
 
-// Passes the pixels to `add`, in order, some rows at a time.
+fn decode_layer(take coded: Collage, scale: Zoom) -> Layer {
+  proved require pixels_at(coded.frame, scale) <= most_pixels
+
+  // There are at most 31 rounds before the last, and no other way to paint the half-size picture.
+  claim first_round.calls.size + next_round.calls.size <= 31
+  claim never uses each_band except [first_round, next_round]
+  claim never uses paint_shrunk except [next_round]
+  claim result.painting.shows(old coded, scale) and result.painting.band_rows == band_rows_at(scale)
+
+  painting = Painting.new(coded, scale)
+  _ = take coded
+  half = settle(painting)
+  averages = large_averages(painting, half)
+  Layer { painting, half, averages }
+}
+
+pub fn Decoded.is_color(self) -> Bool { @layers.size == 3 }
+
+// Passes the pixels to `add`, in order, some rows at a time. A color pixel is its red, green and
+// blue.
 pub fn Decoded.hand_over<E>(self, is_smooth: Bool, add: fn([u8]) fails E) {
   claim never uses each_band
 
-  seams = if is_smooth { some(@seams()) } else { none }
-  slices = @painting.slices()
-  batch = max(batch_size / @painting.width / (slices[0].1 - slices[0].0), least_batch)
-  var canvases = List.filled(min(batch, slices.size), Canvas {})
+  seams = @layers.map(layer => if is_smooth { some(layer.seams()) } else { none })
+  slices = @layers[0].painting.slices()
+  batch = max(batch_size / @width / (slices[0].1 - slices[0].0), least_batch)
+  var easels = List.filled(min(batch, slices.size), Easel {})
   for first in 0..slices.size by batch {
-    canvases.truncate(slices.size - first)
-    canvases.parallel_each((i, edit canvas) => @paint_slice(slices[first + i], seams, edit canvas))
-    for canvas in canvases { add(canvas.pixels()) }
+    easels.truncate(slices.size - first)
+    easels.parallel_each((i, edit easel) => @paint_slice(slices[first + i], seams, edit easel))
+    for easel in easels {
+      add(if @is_color() { easel.mixed[..] } else { easel.brightness.pixels() })
+    }
   }
+}
+
+// A slice in each layer, and the colors that they mix to. A gray picture only uses `brightness`.
+type Easel {
+  brightness: Canvas = Canvas {},
+  blueness: Canvas = Canvas {},
+  redness: Canvas = Canvas {},
+  mixed: List<u8> = [],
+}
+
+fn Decoded.paint_slice(self, slice: (Extent, Extent), seams: [Seams?], edit easel: Easel) {
+  proved require @layers[0].painting.has_slice(slice.0, slice.1), seams.size == @layers.size
+  proved require every i, layer in @layers {
+    if seams[i] is some(found) { found.suit(layer.painting) }
+  }
+
+  claim terminates
+
+  @layers[0].paint_slice(slice, seams[0], edit easel.brightness)
+  if not @is_color() { return }
+  @layers[1].paint_slice(slice, seams[1], edit easel.blueness)
+  @layers[2].paint_slice(slice, seams[2], edit easel.redness)
+  size = 3 * easel.brightness.pixels().size
+  easel.mixed.grow_to(size, 0)
+  easel.mixed.truncate(size)
+  colors.mix(
+    easel.brightness.pixels(),
+    easel.blueness.pixels(),
+    easel.redness.pixels(),
+    edit easel.mixed,
+  )
 }
 
 // A slice's pixels, with a margin at each end, and room for them as they were before softening.
@@ -80,9 +144,10 @@ type Canvas { grays: List<u8> = List.filled(2 * margin, 0), before: List<u8> = [
 
 fn Canvas.pixels(self) -> [u8] { @grays[margin..@grays.size - margin] }
 
-fn Decoded.paint_slice(self, slice: (Extent, Extent), seams: Seams?, edit canvas: Canvas) {
+fn Layer.paint_slice(self, slice: (Extent, Extent), seams: Seams?, edit canvas: Canvas) {
   proved require @painting.has_slice(slice.0, slice.1)
   proved require if seams is some(found) { found.suit(@painting) }
+  claim canvas.grays.size == (slice.1 - slice.0) * @painting.width + 2 * margin
   claim terminates
 
   rows = Rows { top: slice.0, bottom: slice.1, stride: @painting.width }
@@ -97,14 +162,14 @@ fn Decoded.paint_slice(self, slice: (Extent, Extent), seams: Seams?, edit canvas
   }
 }
 
-fn Decoded.seams(self) -> Seams {
+fn Layer.seams(self) -> Seams {
   claim result.suit(@painting)
   claim terminates
 
   Seams { rows: parallel.filled_by(2 * (@painting.bands.size - 1), i => @seam_row(i)) }
 }
 
-fn Decoded.seam_row(self, number: Size) -> List<u8> {
+fn Layer.seam_row(self, number: Size) -> List<u8> {
   proved require number < 2 * (@painting.bands.size - 1)
   claim result.size == @painting.width + 2 * margin
 
@@ -277,7 +342,7 @@ fn paint_copies(
 }
 
 // Paints the last round. The rows have to be in one band.
-simd fn Decoded.paint_rows(self, rows: Rows, edit grays: [u8]) {
+simd fn Layer.paint_rows(self, rows: Rows, edit grays: [u8]) {
   proved require rows.fit(grays.size, @painting.width, margin)
   proved require rows.top / @painting.band_rows < @painting.bands.size
   proved require is_in_band(rows.top, rows.bottom, rows.top / @painting.band_rows, @painting)

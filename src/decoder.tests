@@ -1,7 +1,7 @@
 import ./collage { Likeness, Piece, Turn }
 import ./pnm { Picture }
 import ./plain_decoder
-import ./samples { SmallSide, picture_of, random_collage }
+import ./samples { SmallSide, in_gray, picture_of, random_collage, random_color }
 import ./squares { Frame, Square }
 import ./strokes { OverLimit, TooLarge }
 
@@ -50,6 +50,30 @@ test "a picture of several batches is handed over whole, and in order" {
   expect picture_of(picture, 50) == plain_decoder.decode(picture, 50)
 }
 
+fn expect_plain_colors(picture: Coded, scale: Int, is_smooth: Bool) {
+  (width, height) = (picture.frame.width * scale, picture.frame.height * scale)
+  expect decode(picture, scale + 1, width * height) fails OverLimit { .. }
+
+  var mixed = List<u8>()
+  decode(picture, scale, width * height).hand_over(is_smooth, rows => mixed.extend(rows))
+  expect mixed == plain_decoder.decode_color(picture, scale, is_smooth)
+}
+
+test "a color picture matches the plain decoder, and each pixel counts as one" (
+  width: SmallSide,
+  height: SmallSide,
+  seed: u16,
+  is_smooth: Bool,
+) {
+  expect_plain_colors(random_color(Frame { width, height }, seed), 1 + seed % 2, is_smooth)
+}
+
+test "a color picture of several bands or batches is mixed whole, and in order" {
+  (width, height, scale, is_smooth) =
+    each((70, 67, 3, true), (5, 6, 101, true), (23, 41, 35, false))
+  expect_plain_colors(random_color(Frame { width, height }, 2), scale, is_smooth)
+}
+
 test "a flat square is its brightness all over" {
   piece = Piece { square: Square { x: 0, y: 0, level: 2 }, brightness: 21, likeness: none }
   picture = Collage.new(Frame { width: 3, height: 1 }, 5, [piece])
@@ -58,7 +82,8 @@ test "a flat square is its brightness all over" {
 }
 
 test "an enlargement that no list could hold is refused, whatever the limit" {
-  picture = random_collage(Frame { width: 9, height: 9 }, 0)
+  frame = Frame { width: 9, height: 9 }
+  picture = each(in_gray(random_collage(frame, 0)), random_color(frame, 0))
   scale = each(1 << 20, 1 << 40, Int.max_value())
   expect decode(picture, scale, each(1, 1 << 46, Int.max_value())) fails TooLarge {}
 }
@@ -71,13 +96,13 @@ test "a picture is decoded at exactly its limit, and refused below it" (
   picture = random_collage(Frame { width, height }, seed)
   scale = 2 + seed % 3
   plain = plain_decoder.decode(picture, scale)
-  expect decode(picture, scale, plain.pixels.size - 1) fails OverLimit {
+  expect decode(in_gray(picture), scale, plain.pixels.size - 1) fails OverLimit {
     width: plain.width,
     height: plain.height,
   }
 
   var pixels = List<u8>()
-  decode(picture, scale, plain.pixels.size).hand_over(false, grays => pixels.extend(grays))
+  decode(in_gray(picture), scale, plain.pixels.size).hand_over(false, grays => pixels.extend(grays))
   expect pixels == plain.pixels
 }
 
@@ -103,7 +128,7 @@ fn slope_after(rounds: Int, step: u8) -> F64 {
 }
 
 fn final_slope(picture: Collage) -> F64 {
-  row = decode(picture, 1, 12 * 8).half.shades[margin..]
+  row = decode_layer(picture, 1).half.shades[margin..]
   F64(row[3] - row[2]) / 2.0 / F64(shades_per_gray)
 }
 

@@ -4,6 +4,7 @@ import cores
 import io
 import settings
 import system
+import ./collage { Coded }
 import ./colors
 import ./decoder
 import ./encoder
@@ -80,12 +81,13 @@ fn decode_file(input: cli.FileOrDash, out: cli.FileOrDash, options: Decode) {
   // Nothing is written unless decoding succeeded, and no picture over the user's limit is.
   claim before write_output(_, _) { decoder.decode returned _ }
   claim before decoder.Decoded.hand_over(sent, _, _) {
-    sent.painting.width * sent.painting.height <= options.max_pixels
+    sent.width * sent.height <= options.max_pixels
   }
 
   cores.use_huge_pages()  // The sources are scattered all over the picture.
   bytes = read_input(input, out)
-  coded = fractal_file.read(bytes) catch problem { fail refused(input, problem.message) }
+  layer = fractal_file.read(bytes) catch problem { fail refused(input, problem.message) }
+  coded = Coded { frame: layer.frame, layers: [layer] }
   decoded = decoder.decode(coded, options.scale, options.max_pixels) catch e {
     fail refused(input, match e {
       TooLarge(_) => "at that scale, the picture is too large to hold"
@@ -95,7 +97,7 @@ fn decode_file(input: cli.FileOrDash, out: cli.FileOrDash, options: Decode) {
   }
 
   write_output(out, add => {
-    add(pnm.header(decoded.painting.width, decoded.painting.height))
+    add(pnm.header(decoded.width, decoded.height, decoded.is_color()))
     decoded.hand_over(options.smooth, add)
   })
 }

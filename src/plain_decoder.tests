@@ -1,6 +1,6 @@
 // The decoder in plain terms, as it was before it was tuned. The real one has to make the same
 // pixels.
-import ./collage { Collage, shades_per_gray, white }
+import ./collage { Coded, Collage, shades_per_gray, white }
 import ./pnm { Picture }
 import ./plain_planes { Plane, source_patch }
 
@@ -21,6 +21,28 @@ pub fn decode(picture: Collage, scale: Int) -> Picture {
     height,
     pixels: shades.map(shade => u8((shade + shades_per_gray / 2) / shades_per_gray)),
   }
+}
+
+// Each pixel's red, green and blue.
+pub fn decode_color(picture: Coded, scale: Int, is_smooth: Bool) -> List<u8> {
+  levels = picture.layers.map(layer => {
+    decoded = decode(layer, scale)
+    if is_smooth { soften(decoded, layer, scale).pixels } else { decoded.pixels }
+  })
+
+  var samples = List<u8>()
+  for i, level in levels[0] {
+    blue = F64(level) + 1.772 * (F64(levels[1][i]) - 128.0)
+    red = F64(level) + 1.402 * (F64(levels[2][i]) - 128.0)
+    green = (F64(level) - 0.299 * red - 0.114 * blue) / 0.587
+
+    // A float may fall just short of an exact half.
+    for exact in [red, green, blue] {
+      samples.push(u8((exact + 0.500000001).to_int_clamped(0, 255)))
+    }
+  }
+
+  samples
 }
 
 fn paint(picture: Collage, scale: Int, half: Plane) -> Plane {

@@ -76,8 +76,10 @@ pub fn parse(file: [u8]) -> Image {
   }
 }
 
-// A binary PGM is this header and then the pixels.
-pub fn header(width: Size, height: Size) -> Text { "P5\n{width} {height}\n255\n" }
+// A binary PGM or PPM is this header and then the pixels.
+pub fn header(width: Size, height: Size, is_color: Bool = false) -> Text {
+  "{if is_color { "P6" } else { "P5" }}\n{width} {height}\n255\n"
+}
 
 fn to_8_bits(sample: Size, white: White) -> u8 {
   if sample > white { fail Problem.bad_pixel }

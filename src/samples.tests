@@ -1,6 +1,6 @@
 // Made-up inputs, and a plain version of a mapping, which several modules' tests share.
 import random
-import ./collage { Collage, Likeness, Piece, Precision, Turn, brightness_bits }
+import ./collage { Coded, Collage, Likeness, Piece, Precision, Turn, brightness_bits }
 import ./decoder
 import ./pnm { Picture }
 import ./photos { Photo }
@@ -14,6 +14,12 @@ pub fn random_collage(frame: Frame, seed: u16) -> Collage {
   precision = 1 + rng.below(8)
   add_pieces(edit pieces, frame, precision, frame.root(), edit rng)
   Collage.new(frame, precision, pieces)
+}
+
+pub fn in_gray(layer: Collage) -> Coded { Coded { frame: layer.frame, layers: [layer] } }
+
+pub fn random_color(frame: Frame, seed: u16) -> Coded {
+  Coded { frame, layers: List.filled_by(3, i => random_collage(frame, seed +% u16(1000 * i))) }
 }
 
 fn add_pieces(
@@ -78,10 +84,10 @@ pub fn tiling(width: Int, height: Int, seed: u16) -> Picture {
 
 // All of a collage's pixels, from the real decoder.
 pub fn picture_of(coded: Collage, scale: Int, is_smooth: Bool = false) -> Picture {
-  decoded = decoder.decode(coded, scale, Int.max_value())
+  decoded = decoder.decode(in_gray(coded), scale, Int.max_value())
   var pixels = List<u8>()
   decoded.hand_over(is_smooth, grays => pixels.extend(grays))
-  Picture { width: decoded.painting.width, height: decoded.painting.height, pixels }
+  Picture { width: decoded.width, height: decoded.height, pixels }
 }
 
 pub fn photo_of(picture: Picture) -> Photo {

@@ -173,7 +173,7 @@ pub spec fn is_large(area: Area, height: Int, band_rows: Int) -> Bool {
 
 pub fn Painting.new(picture: Collage, scale: Zoom) -> Painting {
   proved require pixels_at(picture.frame, scale) <= most_pixels
-  claim result.shows(picture, scale)
+  claim result.shows(picture, scale) and result.band_rows == band_rows_at(scale)
 
   frame = picture.frame
   (width, height) = (scale * frame.width, scale * frame.height)
@@ -222,6 +222,9 @@ pub fn Painting.new(picture: Collage, scale: Zoom) -> Painting {
     strokes: proof_only(strokes),
   }
 }
+
+// Bands depend only on the scale, so a color picture's layers all have the same ones.
+pub spec fn band_rows_at(scale: Zoom) -> Int { scale << band_level_at(scale) }
 
 // Whether this is the collage at that scale.
 pub spec fn Painting.shows(self, picture: Collage, scale: Scale) -> Bool {
