@@ -34,7 +34,7 @@ pub data Likeness { source: u32, turn: Turn, contrast: Contrast }
 // does around its own.
 pub data Piece { square: Square, brightness: u8, likeness: Likeness? }
 
-// How many bits the smallest squares have for their brightness. Each file has its own.
+// How many bits the smallest squares have for their brightness. Each layer has its own.
 pub type Precision = Int where 1 <= it <= 8
 
 // Each larger level gets one bit more, because a wrong brightness spoils four times the pixels.

@@ -33,7 +33,7 @@ pub fn encode(take picture: Picture, budget: Size, effort: Effort) -> List<u8> {
   var finder = Search.new(Photo.new(frame, picture), effort)
   best = best_plan(edit finder, budget)
   _ = take finder
-  coded = best.collage()
+  coded = best.coded()
   proof fractal_file.reads_back(coded)
   fractal_file.write(coded)
 }

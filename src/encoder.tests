@@ -2,7 +2,7 @@ import ./plain_encoder
 import ./samples { SmallSide, picture_of, scene, tiling }
 
 fn round_trip(picture: Picture, budget: Int) -> Picture {
-  picture_of(fractal_file.read(encode(picture, budget, 5)), 1)
+  picture_of(fractal_file.read(encode(picture, budget, 5)).layers[0], 1)
 }
 
 fn mean_squared_error(a: Picture, b: Picture) -> F64 {
@@ -22,7 +22,7 @@ test "any picture is coded within its budget, and decodes to its own size" (
   file = encode(Picture { width, height, pixels }, budget, 1)
   expect file.size <= budget
 
-  decoded = picture_of(fractal_file.read(file), 1)
+  decoded = picture_of(fractal_file.read(file).layers[0], 1)
   expect decoded.width == width and decoded.height == height
 }
 

@@ -1,11 +1,16 @@
-// The file that holds a collage. Every number is written with its highest bit first.
+// The file that holds a coded picture. Every number is written with its highest bit first.
 //
-//   3 bytes    "FC", and the version, which is 1
+//   3 bytes    "FC", and the version, which is 1 for gray and 2 for color
 //   2 bytes    the width
 //   2 bytes    the height
-//   3 bits     the precision, less 1
-//   some bits  the root square, and then zeros up to a whole byte
+//   some bits  the brightness layer, and for color the blueness and the redness, with no gaps
+//   0-7 bits   zeros, up to a whole byte
 //   4 bytes    the CRC-32 of all that came before
+//
+// A layer is written as:
+//
+//   3 bits     the precision, less 1
+//   some bits  the root square
 //
 // A square is written as:
 //
@@ -22,13 +27,16 @@ part proofs/file_layout, proofs/file_order
 
 import crc
 import ./bit_fields { Input, Output, ends_at, holds }
-import ./collage { Collage, Likeness, Piece, Precision, Turn, brightness_bits, cover_once }
+import ./collage { Coded, Collage, Likeness, Piece, Precision, Turn, brightness_bits, cover_once }
 import ./squares { Frame, Level, Side, Square, Sources, covers }
 
-const signature = "FC\x01"
+// A program from before there was color says that it can't read any version but 1.
+const gray_signature = "FC\x01"
+const color_signature = "FC\x02"
+const signature_size = 3
 const side_bits = 16
-const precision_bits = 3
-const header_bits = 2 * side_bits + precision_bits
+pub const precision_bits = 3
+const header_bits = 2 * side_bits
 const checksum_size = 4
 const turn_bits = 3
 const contrast_bits = 4
@@ -38,9 +46,13 @@ pub table Problem | message: LogLine {
   damaged         | "it's damaged or incomplete"
 }
 
-// The size of a file whose pieces take this many bits in all.
-pub fn file_size(piece_bits: Size) -> Size {
-  signature.size + (header_bits + piece_bits + 7) / 8 + checksum_size
+// The size of a file whose layers take this many bits in all.
+pub fn file_size(bits: Size) -> Size {
+  signature_size + (header_bits + bits + 7) / 8 + checksum_size
+}
+
+pub spec fn layer_bits(layer: Collage) -> Int {
+  precision_bits + layer.pieces.sum(piece => cost(layer.frame, layer.precision, piece))
 }
 
 // How many bits a piece adds to a file. That doesn't depend on the other pieces, because the bit
@@ -77,48 +89,87 @@ fn source_bits(sources: Sources) -> Size {
   max(sources.count() - 1, 0).bit_width()
 }
 
-pub fn write(picture: Collage) -> List<u8> {
-  claim result.size
-    == file_size(picture.pieces.sum(piece => cost(picture.frame, picture.precision, piece)))
-  claim is_file_of(result, picture.frame, picture.precision, in_file_order(picture.pieces))
+pub fn write(picture: Coded) -> List<u8> {
+  claim result.size == file_size(picture.layers.sum(layer => layer_bits(layer)))
+  claim is_file_of(result, in_file_order(picture))
 
-  body = write_body(picture.frame, picture.precision, in_file_order(picture.pieces))
-  var file = concat([signature, body])
+  body = write_body(in_file_order(picture))
+  var file = concat([if picture.layers.size == 1 { gray_signature } else { color_signature }, body])
   file.put_be32(crc.crc32(0, file))
   file
 }
 
-fn write_body(frame: Frame, precision: Precision, pieces: [Piece]) -> List<u8> {
-  proved require every piece in pieces { piece.suits(frame, precision) }
-  claim result.size == (header_bits + pieces.sum(piece => cost(frame, precision, piece)) + 7) / 8
-  claim is_body_of(result, frame, precision, pieces)
+fn write_body(picture: Coded) -> List<u8> {
+  claim result.size == (header_bits + picture.layers.sum(layer => layer_bits(layer)) + 7) / 8
+  claim is_body_of(result, picture)
 
   var output = Output.new()
-  output.put(frame.width, side_bits)
-  output.put(frame.height, side_bits)
-  output.put(precision - 1, precision_bits)
-  for done, piece in pieces {
+  output.put(picture.frame.width, side_bits)
+  output.put(picture.frame.height, side_bits)
+  for done, layer in picture.layers {
     invariant output.bit_count()
-      == header_bits + pieces[..done].sum(each => cost(frame, precision, each))
+      == header_bits + picture.layers[..done].sum(each => layer_bits(each))
     invariant every body: List<u8> {
-      if output.begins(body)
-          and holds_pieces(body, output.bit_count(), frame, precision, pieces[done..]) {
-        is_body_of(body, frame, precision, pieces)
+      if output.begins(body) and holds_layers(body, output.bit_count(), picture.layers[done..]) {
+        is_body_of(body, picture)
       }
     }
 
-    write_piece(edit output, frame, precision, piece)
+    write_layer(edit output, layer)
   }
 
   output.finish()
 }
 
-pub fn in_file_order(pieces: [Piece]) -> List<Piece> {
-  claim is_permutation(result, pieces) and is_in_file_order(result)
+fn write_layer(edit output: Output, layer: Collage) {
+  claim output.bit_count() == (old output).bit_count() + layer_bits(layer)
+  claim every body: List<u8> {
+    if output.begins(body) {
+      (old output).begins(body) and holds_layer(body, (old output).bit_count(), layer)
+    }
+  }
 
-  var sorted = copy pieces
+  (frame, precision, pieces) = (layer.frame, layer.precision, layer.pieces[..])
+  spec start = output.bit_count()
+  spec end = start + layer_bits(layer)
+  output.put(precision - 1, precision_bits)
+  for done, piece in pieces {
+    invariant output.bit_count()
+      == start + precision_bits + pieces[..done].sum(each => cost(frame, precision, each))
+    invariant every body: List<u8> {
+      if output.begins(body)
+          and holds_pieces(body, output.bit_count(), end, frame, precision, pieces[done..]) {
+        (old output).begins(body) and holds_layer(body, start, layer)
+      }
+    }
+
+    write_piece(edit output, frame, precision, piece)
+  }
+}
+
+fn in_file_order(picture: Coded) -> Coded {
+  claim result.frame == picture.frame
+    and result.layers.size == picture.layers.size
+    and is_sorted(result)
+  claim every i, layer in picture.layers {
+    result.layers[i].precision == layer.precision
+      and is_permutation(result.layers[i].pieces, layer.pieces)
+  }
+
+  claim result.layers.sum(layer => layer_bits(layer))
+    == picture.layers.sum(layer => layer_bits(layer))
+
+  Coded { frame: picture.frame, layers: picture.layers.map(layer => sorted_layer(layer)) }
+}
+
+fn sorted_layer(layer: Collage) -> Collage {
+  claim result.frame == layer.frame and result.precision == layer.precision
+  claim is_permutation(result.pieces, layer.pieces) and is_in_file_order(result.pieces)
+  claim layer_bits(result) == layer_bits(layer)
+
+  var sorted = copy layer.pieces
   sorted.sort_by_int(piece => place_in_file(piece.square))
-  sorted
+  Collage.new(layer.frame, layer.precision, sorted)
 }
 
 // Interleaves the bits of y and x, which puts all of each quarter before any of the next.
@@ -176,60 +227,82 @@ fn write_mapping(edit output: Output, frame: Frame, precision: Precision, piece:
   }
 }
 
-// Whatever is written reads back, with the same pieces in the file's order.
-pub proof fn reads_back(picture: Collage) {
+// Whatever is written reads back, with the same pieces in each layer, in the file's order.
+pub proof fn reads_back(picture: Coded) {
   claim read(write(picture)) returns back
     and back.frame == picture.frame
-    and back.precision == picture.precision
-    and is_permutation(back.pieces, picture.pieces)
+    and back.layers.size == picture.layers.size
+    and every i, layer in picture.layers {
+      back.layers[i].precision == layer.precision
+        and is_permutation(back.layers[i].pieces, layer.pieces)
+    }
 
-  spec pieces = in_file_order(picture.pieces)
-  prove is_recordable(picture.frame, picture.precision, pieces)
+  prove is_sorted(in_file_order(picture))
 }
 
-pub fn read(file: [u8]) -> Collage {
+pub fn read(file: [u8]) -> Coded {
   claim terminates
-  claim every frame: Frame, precision: Precision, pieces: List<Piece> {
-    if is_file_of(file, frame, precision, pieces) and is_recordable(frame, precision, pieces) {
-      succeeds
-        and result.frame == frame
-        and result.precision == precision
-        and result.pieces == pieces
-    }
+  claim every written: Coded {
+    if is_file_of(file, written) and is_sorted(written) { succeeds and result == written }
   }
 
-  if not file.starts_with(signature) { fail Problem.other_format }
+  is_color = file.starts_with(color_signature)
+  if not (is_color or file.starts_with(gray_signature)) { fail Problem.other_format }
   end = file.size - checksum_size
-  if end < signature.size or file.be32(end) != crc.crc32(0, file[..end]) { fail Problem.damaged }
-  read_body(file[signature.size..end]) catch _ { fail Problem.damaged }
+  if end < signature_size or file.be32(end) != crc.crc32(0, file[..end]) { fail Problem.damaged }
+  read_body(file[signature_size..end], is_color) catch _ { fail Problem.damaged }
 }
 
-fn read_body(body: [u8]) -> Collage {
-  claim every frame: Frame, precision: Precision, pieces: List<Piece> {
-    if is_body_of(body, frame, precision, pieces) and is_recordable(frame, precision, pieces) {
-      succeeds
-        and result.frame == frame
-        and result.precision == precision
-        and result.pieces == pieces
+fn read_body(body: [u8], is_color: Bool) -> Coded {
+  claim every written: Coded {
+    if is_body_of(body, written) and is_sorted(written) and is_color == (written.layers.size == 3) {
+      succeeds and result == written
     }
   }
 
   var input = Input.new(body)
   width = Side.of(input.next(side_bits)) else fail Problem.damaged
   height = Side.of(input.next(side_bits)) else fail Problem.damaged
-  precision = input.next(precision_bits) + 1
-  read_pieces(Frame { width, height }, precision, input)
-}
-
-fn read_pieces(frame: Frame, precision: Precision, start: Input) -> Collage {
-  claim if succeeds { result.frame == frame and result.precision == precision }
-  claim every written: List<Piece> {
-    if is_written(start, frame, precision, written) { succeeds and result.pieces == written }
+  frame = Frame { width, height }
+  var layers: List<Collage> = [read_layer(edit input, frame)]
+  if is_color {
+    layers.push(read_layer(edit input, frame))
+    layers.push(read_layer(edit input, frame))
   }
 
-  var input = start, pieces = List<Piece>(), unread: List<Square> = [frame.root()]
+  if not input.is_finished() { fail Problem.damaged }
+  Coded { frame, layers }
+}
+
+fn read_layer(edit input: Input, frame: Frame) -> Collage {
+  claim input.stream == old input.stream
+  claim if succeeds { result.frame == frame }
+  claim every written: Collage {
+    if written.frame == frame
+        and is_in_file_order(written.pieces)
+        and holds_layer(input.stream, old input.at, written) {
+      succeeds and result == written and input.at == old input.at + layer_bits(written)
+    }
+  }
+
+  precision = input.next(precision_bits) + 1
+  read_pieces(edit input, frame, precision)
+}
+
+fn read_pieces(edit input: Input, frame: Frame, precision: Precision) -> Collage {
+  claim input.stream == old input.stream
+  claim if succeeds { result.frame == frame and result.precision == precision }
+  claim every written: List<Piece>, end: Int {
+    if is_written(old input, end, frame, precision, written) {
+      succeeds and result.pieces == written and input.at == end
+    }
+  }
+
+  spec start = input
+  var pieces = List<Piece>(), unread: List<Square> = [frame.root()]
 
   while unread.last() is some(square) {
+    invariant input.stream == start.stream
     invariant every each in unread { frame.has(each) }
     invariant every piece in pieces { piece.suits(frame, precision) }
     invariant every x in 0..frame.width, y in 0..frame.height {
@@ -237,19 +310,27 @@ fn read_pieces(frame: Frame, precision: Precision, start: Input) -> Collage {
         == 1
     }
 
-    invariant every written: List<Piece> {
-      if is_written(start, frame, precision, written) {
+    invariant every written: List<Piece>, end: Int {
+      if is_written(start, end, frame, precision, written) {
         pieces.is_prefix_of(written)
-          and is_in_step(input.stream, input.at, frame, precision, unread, written[pieces.size..])
+          and is_in_step(
+            input.stream,
+            input.at,
+            end,
+            frame,
+            precision,
+            unread,
+            written[pieces.size..],
+          )
       }
     }
 
-    prove every written: List<Piece> {
-      if is_written(start, frame, precision, written) {
-        goes_on(input.stream, input.at, frame, precision, unread, written[pieces.size..])
+    prove every written: List<Piece>, end: Int {
+      if is_written(start, end, frame, precision, written) {
+        goes_on(input.stream, input.at, end, frame, precision, unread, written[pieces.size..])
       }
     } by {
-      stays_in_step(input.stream, input.at, frame, precision, unread, written[pieces.size..])
+      stays_in_step(input.stream, input.at, end, frame, precision, unread, written[pieces.size..])
     }
 
     unread.pop()
@@ -260,15 +341,12 @@ fn read_pieces(frame: Frame, precision: Precision, start: Input) -> Collage {
     }
   }
 
-  prove every written: List<Piece> {
-    if is_written(start, frame, precision, written) {
-      pieces == written and ends_at(input.stream, input.at)
-    }
+  prove every written: List<Piece>, end: Int {
+    if is_written(start, end, frame, precision, written) { pieces == written and input.at == end }
   } by {
-    ends_in_step(input.stream, input.at, frame, precision, written[pieces.size..])
+    ends_in_step(input.stream, input.at, end, frame, precision, written[pieces.size..])
   }
 
-  if not input.is_finished() { fail Problem.damaged }
   Collage.new(frame, precision, pieces)
 }
 

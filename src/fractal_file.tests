@@ -1,4 +1,4 @@
-import ./samples { SmallSide, random_collage }
+import ./samples { SmallSide, in_gray, random_collage, random_color }
 
 fn with_checksum(body: [u8]) -> List<u8> { concat([body, crc.crc32(0, body).be_bytes()]) }
 
@@ -13,28 +13,39 @@ test "the format, worked by hand" {
 
   body: [u8] = [0b101_1_1111, 0b11_1_101_11, 0b10_000001, 0b0_000010_0, 0b000011_0_0]
   file = with_checksum(concat(["FC", [1, 0, 4, 0, 4], body]))
-  expect write(Collage.new(Frame { width: 4, height: 4 }, 6, pieces.reversed())) == file
-  expect read(file).pieces == pieces
+  expect write(in_gray(Collage.new(Frame { width: 4, height: 4 }, 6, pieces.reversed()))) == file
+  expect read(file).layers[0].pieces == pieces
 }
 
-fn expect_round_trip(picture: Collage) {
-  back = read(write(picture))
-  expect back.frame == picture.frame and back.precision == picture.precision
-  expect back.pieces == picture.pieces
+test "a color file, worked by hand" {
+  frame = Frame { width: 2, height: 1 }
+  layers = [(8, u8(255)), (2, 1), (5, 17)].map(((precision, brightness)) => {
+    Collage.new(frame, precision, [Piece { square: frame.root(), brightness, likeness: none }])
+  })
+
+  file = with_checksum(concat(["FC", [2, 0, 2, 0, 1, 0b111_11111, 0b111_001_01, 0b100_10001]]))
+  expect write(Coded { frame, layers }) == file
+  expect read(file) == Coded { frame, layers }
 }
+
+fn gray_or_color(frame: Frame, seed: u16) -> Coded {
+  if each(false, true) { random_color(frame, seed) } else { in_gray(random_collage(frame, seed)) }
+}
+
+fn expect_round_trip(picture: Coded) { expect read(write(picture)) == picture }
 
 test "a small collage reads back the same" (width: SmallSide, height: SmallSide, seed: u16) {
-  picture = random_collage(Frame { width, height }, seed)
+  picture = gray_or_color(Frame { width, height }, seed)
   expect_round_trip(picture)
 }
 
 test "a collage of any size reads back the same" (frame: Frame, seed: u16) {
-  picture = random_collage(frame, seed)
+  picture = gray_or_color(frame, seed)
   expect_round_trip(picture)
 }
 
 test "a file that's changed in any bit, or cut short anywhere, is refused" {
-  file = write(random_collage(Frame { width: 21, height: 13 }, 1))
+  file = write(gray_or_color(Frame { width: 21, height: 13 }, 1))
   for at in 0..file.size {
     reason = if at < 3 { Problem.other_format } else { Problem.damaged }
     expect refusal(file[..at]) == reason
@@ -53,7 +64,7 @@ fn refusal(file: [u8]) -> Problem? {
 
 // A forger can mend the checksum. What's accepted then has to be a file that `write` could make.
 test "a forged file is refused, or is written back the same" (seed: u16, position: u16, byte: u8) {
-  file = write(random_collage(Frame { width: 21, height: 13 }, seed))
+  file = write(gray_or_color(Frame { width: 21, height: 13 }, seed))
   var body = copy file[..file.size - checksum_size]
   body[Int(position) % body.size] = byte
   picture = read(with_checksum(body)) catch _ { return }
@@ -61,7 +72,16 @@ test "a forged file is refused, or is written back the same" (seed: u16, positio
 }
 
 test "an empty picture, missing bits and spare bits are refused" {
-  expect read(with_checksum(concat([signature, [0, 1, 0, 1, 0]]))).pieces.size == 1
+  expect read(with_checksum(concat([gray_signature, [0, 1, 0, 1, 0]]))).layers[0].pieces.size == 1
   tail = each<List<u8>>([0, 0, 0, 1, 0], [0, 1, 0, 1], [0, 1, 0, 1, 1], [0, 1, 0, 1, 0, 0])
-  expect read(with_checksum(concat([signature, tail]))) fails :damaged
+  expect read(with_checksum(concat([gray_signature, tail]))) fails :damaged
+}
+
+test "a file with the wrong number of layers for its version is refused" {
+  (signature, wanted) = each((gray_signature, 1), (color_signature, 3))
+  for count in 0..=4 {
+    // Each layer of this one pixel takes a byte.
+    file = with_checksum(concat([signature, [0, 1, 0, 1], List.filled(count, u8(0b100_10001))]))
+    expect refusal(file) == if count == wanted { none } else { some(Problem.damaged) }
+  }
 }

@@ -4,7 +4,6 @@ import cores
 import io
 import settings
 import system
-import ./collage { Coded }
 import ./colors
 import ./decoder
 import ./encoder
@@ -19,7 +18,7 @@ import ./strokes { OverLimit, PixelLimit, Scale, TooLarge }
 // output.
 type Command =
   | encode(photo: cli.FileOrDash, out: cli.FileOrDash, Encode)  // code a PGM or PPM picture
-  | decode(file: cli.FileOrDash, out: cli.FileOrDash, Decode)   // make a PGM picture from a file
+  | decode(file: cli.FileOrDash, out: cli.FileOrDash, Decode)   // make a PGM, or a PPM if in color
 
 data Encode {
   budget: Budget,      // the most that the file may take, such as 5000, 8k or 8KiB
@@ -86,8 +85,7 @@ fn decode_file(input: cli.FileOrDash, out: cli.FileOrDash, options: Decode) {
 
   cores.use_huge_pages()  // The sources are scattered all over the picture.
   bytes = read_input(input, out)
-  layer = fractal_file.read(bytes) catch problem { fail refused(input, problem.message) }
-  coded = Coded { frame: layer.frame, layers: [layer] }
+  coded = fractal_file.read(bytes) catch problem { fail refused(input, problem.message) }
   decoded = decoder.decode(coded, options.scale, options.max_pixels) catch e {
     fail refused(input, match e {
       TooLarge(_) => "at that scale, the picture is too large to hold"

@@ -27,7 +27,7 @@ pub fn encode(picture: Picture, budget: Size, effort: Int) -> List<u8> {
     }
   }
 
-  fractal_file.write(best.collage())
+  fractal_file.write(best.coded())
 }
 
 fn Encoder.spend(edit self, budget: Size, price: F64, precision: Precision) -> Plan {

@@ -1,6 +1,6 @@
 // The squares chosen so far, and the one step that changes them: splitting the worst.
-import ./collage { Collage, Piece, Precision }
-import ./fractal_file { cost, file_size }
+import ./collage { Coded, Collage, Piece, Precision }
+import ./fractal_file { cost, file_size, layer_bits, precision_bits }
 import ./squares { Frame, Square, covers }
 
 // A piece, and how far it is from the photograph: the sum of its pixels' squared errors, in gray
@@ -19,7 +19,7 @@ pub type Plan {
     times_covered(@fits.items(), x, y) == 1
   }
   claim every fit in @fits.items() { fit.piece.suits(@frame, @precision) }
-  claim @bits == @fits.items().sum(fit => cost(@frame, @precision, fit.piece))
+  claim @bits == precision_bits + @fits.items().sum(fit => cost(@frame, @precision, fit.piece))
   claim file_size(@bits) <= @budget
   claim is_heap(@fits.items(), goes_before)
   // No step ever takes away any square but the worst.
@@ -47,11 +47,11 @@ fn urgency(fit: Fit) -> Int {
 // Starts with one square, which covers the whole picture.
 pub fn Plan.new(frame: Frame, precision: Precision, budget: Size, root: Fit) -> Plan {
   require root.piece.square == frame.root(), root.piece.suits(frame, precision)
-  claim fails == (file_size(cost(frame, precision, root.piece)) > budget)
+  claim fails == (file_size(precision_bits + cost(frame, precision, root.piece)) > budget)
   claim if budget >= ample_budget { succeeds }
   claim if succeeds { result.frame == frame and result.budget == budget }
 
-  bits = cost(frame, precision, root.piece)
+  bits = precision_bits + cost(frame, precision, root.piece)
   if file_size(bits) > budget { fail BudgetTooSmall { needed: file_size(bits) } }
   var fits = Heap<Fit>()
   fits.push(root, goes_before)
@@ -129,10 +129,11 @@ pub fn Plan.bits_left(self) -> Int { 8 * (@budget - file_size(@bits)) }
 
 pub fn Plan.error(self) -> Int { @fits.unordered().sum(fit => fit.error) }
 
-pub fn Plan.collage(self) -> Collage {
-  claim result.frame == @frame and result.precision == @precision
-  claim result.pieces == @fits.items().map(fit => fit.piece)
-  claim file_size(result.pieces.sum(piece => cost(@frame, @precision, piece))) <= @budget
+pub fn Plan.coded(self) -> Coded {
+  claim result.frame == @frame and result.layers[0].precision == @precision
+  claim result.layers[0].pieces == @fits.items().map(fit => fit.piece)
+  claim file_size(result.layers.sum(layer => layer_bits(layer))) <= @budget
 
-  Collage.new(@frame, @precision, @fits.unordered().map(fit => fit.piece))
+  layer = Collage.new(@frame, @precision, @fits.unordered().map(fit => fit.piece))
+  Coded { frame: @frame, layers: [layer] }
 }

@@ -25,7 +25,7 @@ test "each split is of the worst square, and keeps the cover and the budget" (
   }
 
   var painted = List.filled(width * height, 0)
-  for piece in plan.collage().pieces {
+  for piece in plan.coded().layers[0].pieces {
     Square { x, y, .. } = piece.square
     for row in y..min(y + piece.square.side(), height) {
       for column in x..min(x + piece.square.side(), width) { painted[row * width + column] += 1 }
@@ -33,7 +33,7 @@ test "each split is of the worst square, and keeps the cover and the budget" (
   }
 
   expect painted.all(times => times == 1)
-  expect fractal_file.write(plan.collage()).size <= budget
+  expect fractal_file.write(plan.coded()).size <= budget
 }
 
 test "a split may use the budget's last byte, and no more" {

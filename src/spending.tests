@@ -21,8 +21,8 @@ fn expect_worst_first(picture: Picture, thrift: Thrift, last_budget: Int) -> Int
   photo = photo_of(picture)
   var finder = Search.new(photo, 2), waiting = List<Measured>(), splits = 0
   for budget in 13..=last_budget {
-    file = fractal_file.write(spend_budget(edit finder, budget, thrift).collage())
-    pieces = fractal_file.read(file).pieces.filter(piece => piece.square.is_splittable())
+    file = fractal_file.write(spend_budget(edit finder, budget, thrift).coded())
+    pieces = fractal_file.read(file).layers[0].pieces.filter(piece => piece.square.is_splittable())
     kept = waiting.filter(each => pieces.has(each.piece))
     for split in waiting.filter(each => not pieces.has(each.piece)) {
       expect kept.all(other => other.least <= split.most)

@@ -2,35 +2,50 @@
 // lies between its signature and its checksum.
 part of fractal_file
 
-spec fn is_file_of(file: [u8], frame: Frame, precision: Precision, pieces: [Piece]) -> Bool {
+spec fn is_file_of(file: [u8], picture: Coded) -> Bool {
   end = file.size - checksum_size
-  signature.size <= end
+  signature_size <= end
     and file.size <= 1 << 48
-    and file.starts_with(signature)
+    and file.starts_with(if picture.layers.size == 1 { gray_signature } else { color_signature })
     and file.be32(end) == crc.crc32(0, file[..end])
-    and is_body_of(file[signature.size..end], frame, precision, pieces)
+    and is_body_of(file[signature_size..end], picture)
 }
 
-spec fn is_body_of(body: [u8], frame: Frame, precision: Precision, pieces: [Piece]) -> Bool {
-  holds(body, 0, side_bits, frame.width)
-    and holds(body, side_bits, side_bits, frame.height)
-    and holds(body, 2 * side_bits, precision_bits, precision - 1)
-    and holds_pieces(body, header_bits, frame, precision, pieces)
+spec fn is_body_of(body: [u8], picture: Coded) -> Bool {
+  holds(body, 0, side_bits, picture.frame.width)
+    and holds(body, side_bits, side_bits, picture.frame.height)
+    and holds_layers(body, header_bits, picture.layers)
 }
 
-// Whether the rest of the body is these pieces.
+// Whether the rest of the body is these layers.
+spec fn holds_layers(body: [u8], at: Int, layers: [Collage]) -> Bool {
+  decreases layers.size
+
+  if layers.size == 0 { return ends_at(body, at) }
+  holds_layer(body, at, layers[0]) and holds_layers(body, at + layer_bits(layers[0]), layers[1..])
+}
+
+spec fn holds_layer(body: [u8], at: Int, layer: Collage) -> Bool {
+  (start, end) = (at + precision_bits, at + layer_bits(layer))
+  holds(body, at, precision_bits, layer.precision - 1)
+    and holds_pieces(body, start, end, layer.frame, layer.precision, layer.pieces)
+}
+
+// Whether the bits from `at` up to `end` are these pieces.
 spec fn holds_pieces(
   body: [u8],
   at: Int,
+  end: Int,
   frame: Frame,
   precision: Precision,
   pieces: [Piece],
 ) -> Bool {
   decreases pieces.size
 
-  if pieces.size == 0 { return ends_at(body, at) }
+  if pieces.size == 0 { return at == end }
+  next = at + cost(frame, precision, pieces[0])
   holds_piece(body, at, frame, precision, pieces[0])
-    and holds_pieces(body, at + cost(frame, precision, pieces[0]), frame, precision, pieces[1..])
+    and holds_pieces(body, next, end, frame, precision, pieces[1..])
 }
 
 spec fn holds_piece(body: [u8], at: Int, frame: Frame, precision: Precision, piece: Piece) -> Bool {
@@ -75,4 +90,8 @@ spec fn is_in_file_order(pieces: [Piece]) -> Bool {
       place_in_file(pieces[i].square) <= place_in_file(pieces[j].square)
     }
   }
+}
+
+spec fn is_sorted(picture: Coded) -> Bool {
+  every layer in picture.layers { is_in_file_order(layer.pieces) }
 }

@@ -9,8 +9,14 @@ spec fn is_recordable(frame: Frame, precision: Precision, pieces: [Piece]) -> Bo
     and every piece in pieces { piece.suits(frame, precision) }
 }
 
-spec fn is_written(input: Input, frame: Frame, precision: Precision, pieces: [Piece]) -> Bool {
-  holds_pieces(input.stream, input.at, frame, precision, pieces)
+spec fn is_written(
+  input: Input,
+  end: Int,
+  frame: Frame,
+  precision: Precision,
+  pieces: [Piece],
+) -> Bool {
+  holds_pieces(input.stream, input.at, end, frame, precision, pieces)
     and is_recordable(frame, precision, pieces)
 }
 
@@ -40,6 +46,7 @@ spec fn match_up(frame: Frame, unread: [Square], rest: [Piece]) -> Bool {
 spec fn is_in_step(
   body: [u8],
   at: Int,
+  end: Int,
   frame: Frame,
   precision: Precision,
   unread: [Square],
@@ -50,7 +57,7 @@ spec fn is_in_step(
   match_up(frame, unread, rest)
     and (every piece in rest { piece.suits(frame, precision) })
     and (rest.size == 0 or passed <= splits_before(frame, rest[0].square))
-    and holds_pieces(body, at - passed, frame, precision, rest)
+    and holds_pieces(body, at - passed, end, frame, precision, rest)
 }
 
 // The next square is either split or the next piece, its bit says which, and the reader is then in
@@ -58,6 +65,7 @@ spec fn is_in_step(
 spec fn goes_on(
   body: [u8],
   at: Int,
+  end: Int,
   frame: Frame,
   precision: Precision,
   unread: [Square],
@@ -73,6 +81,7 @@ spec fn goes_on(
       and is_in_step(
         body,
         at + 1,
+        end,
         frame,
         precision,
         others + frame.quarters(square).reversed(),
@@ -87,6 +96,7 @@ spec fn goes_on(
     and is_in_step(
       body,
       start + mapping_bits(frame, precision, piece),
+      end,
       frame,
       precision,
       others,
@@ -94,9 +104,16 @@ spec fn goes_on(
     )
 }
 
-proof fn ends_in_step(body: [u8], at: Int, frame: Frame, precision: Precision, rest: [Piece]) {
-  require is_in_step(body, at, frame, precision, [], rest)
-  claim rest.size == 0 and ends_at(body, at)
+proof fn ends_in_step(
+  body: [u8],
+  at: Int,
+  end: Int,
+  frame: Frame,
+  precision: Precision,
+  rest: [Piece],
+) {
+  require is_in_step(body, at, end, frame, precision, [], rest)
+  claim rest.size == 0 and at == end
 
   if rest.size > 0 {
     both_cover(frame, [], rest, rest[0].square.x, rest[0].square.y)
@@ -106,13 +123,14 @@ proof fn ends_in_step(body: [u8], at: Int, frame: Frame, precision: Precision, r
 proof fn stays_in_step(
   body: [u8],
   at: Int,
+  end: Int,
   frame: Frame,
   precision: Precision,
   unread: [Square],
   rest: [Piece],
 ) {
-  require unread.size > 0, is_in_step(body, at, frame, precision, unread, rest)
-  claim goes_on(body, at, frame, precision, unread, rest)
+  require unread.size > 0, is_in_step(body, at, end, frame, precision, unread, rest)
+  claim goes_on(body, at, end, frame, precision, unread, rest)
 
   corners_meet(frame, unread, rest)
   spec (square, piece) = (unread[unread.size - 1], rest[0])
