@@ -17,7 +17,8 @@ pub type TooLarge {}
 
 pub fn encode(take picture: Picture, budget: Size, effort: Effort) -> List<u8> {
   claim if succeeds { result.size <= budget }
-  claim if max((old picture).width, (old picture).height) <= max_side and budget >= ample_budget {
+  claim if max((old picture).width, (old picture).height) <= max_side
+      and budget >= ample_budget(1) {
     succeeds
   }
 
@@ -41,13 +42,13 @@ pub fn encode(take picture: Picture, budget: Size, effort: Effort) -> List<u8> {
 // The right price is only known once the budget has been spent. So the first plan is made with
 // none, and the others with prices from the worst error that it left.
 fn best_plan(edit finder: Search, budget: Size) -> Plan {
-  claim if budget >= ample_budget { succeeds }
+  claim if budget >= ample_budget(1) { succeeds }
   claim if succeeds {
     result.budget == budget and result.frame == (old finder).photo.frame
   }
 
   var best = spend_budget(edit finder, budget, Thrift { price: 0.0, precision: 8 })
-  left = best.worst()?.error else 0
+  left = best.worst()?.fit.error else 0
   if left == 0 { return best }
   for divisor in price_divisors {
     price = F64(left) / divisor

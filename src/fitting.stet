@@ -2,9 +2,9 @@
 import ./collage {
   Contrast, Likeness, Piece, Precision, Shade, Turn, nearest_brightness, shades_per_gray, white,
 }
+import ./drafts { Fit }
 import ./overlays { Candidate, Overlay, overlay }
 import ./photos { Photo, shades_per_sum }
-import ./plan { Fit }
 import ./squares { Square }
 
 // A square to find a mapping for. `variation` is the sum of the squared distances of its shades

@@ -1,7 +1,8 @@
 // Forecasts which squares a plan will split, so that their quarters can be found in large batches.
 // A forecast changes when an answer is found, but never what it is.
+import ./drafts { Fit }
 import ./fractal_file { cost }
-import ./plan { Fit, Plan }
+import ./plan { Plan }
 import ./search { Search }
 import ./squares { Square }
 
@@ -31,9 +32,9 @@ pub fn Forecaster.next(
   worst: Fit,
 ) -> List<Square> {
   // Later pieces are smaller, and more often flat, so the latest are the best guide.
-  if chosen.fits.size >= @pieces + least_size or @pieces == 0 {
-    @bits_per_piece = max((chosen.bits - @bits) / (chosen.fits.size - @pieces), 1)
-    (@bits, @pieces) = (chosen.bits, chosen.fits.size)
+  if chosen.piece_count() >= @pieces + least_size or @pieces == 0 {
+    @bits_per_piece = max((chosen.bits - @bits) / (chosen.piece_count() - @pieces), 1)
+    (@bits, @pieces) = (chosen.bits, chosen.piece_count())
   }
 
   least = max(max(worst.error / depth, min(@cutoff, worst.error) * 7 / 8), 1)
@@ -45,7 +46,7 @@ pub fn Forecaster.next(
     shift: ((depth - 1) * least / bin_count).bit_width(),
   }
 
-  for fit in chosen.fits.unordered()[1..] {
+  for fit in chosen.layers[0].fits.unordered()[1..] {
     if fit.error >= least { tally.add(fit, fit.error) }
   }
 

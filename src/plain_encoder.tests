@@ -1,11 +1,12 @@
 // The encoder in plain terms: it searches for every square that it meets, one at a time. The real
 // one has to write the same file.
 import ./collage { Piece, Precision, nearest_brightness, shades_per_gray, white }
+import ./drafts { Fit }
 import ./fitting { Match }
 import ./fractal_file { cost }
 import ./pnm { Picture }
 import ./plain_search { Catalog, Photo, Target }
-import ./plan { Fit, Plan }
+import ./plan { Plan }
 import ./squares { Frame, Square }
 
 type Encoder { photo: Photo, effort: Int, catalogs: List<Catalog>, found: Map<Square, Match> }
@@ -17,7 +18,7 @@ pub fn encode(picture: Picture, budget: Size, effort: Int) -> List<u8> {
   var encoder = Encoder { photo, effort, catalogs, found: Map() }
 
   var best = encoder.spend(budget, 0.0, 8)
-  left = best.worst()?.error else 0
+  left = best.worst()?.fit.error else 0
   if left > 0 {
     for divisor in [240.0, 160.0] {
       price = F64(left) / divisor
@@ -32,8 +33,8 @@ pub fn encode(picture: Picture, budget: Size, effort: Int) -> List<u8> {
 
 fn Encoder.spend(edit self, budget: Size, price: F64, precision: Precision) -> Plan {
   frame = @photo.frame
-  var chosen = Plan.new(frame, precision, budget, @pick(frame.root(), price, precision))
-  while chosen.worst() is some(worst) and worst.error > 0 {
+  var chosen = Plan.new(frame, precision, budget, [@pick(frame.root(), price, precision)])
+  while chosen.worst()?.fit is some(worst) and worst.error > 0 {
     var quarters = List<Fit>()
     for square in frame.quarters(worst.piece.square) {
       quarters.push(@pick(square, price, precision))

@@ -1,139 +1,130 @@
-// The squares chosen so far, and the one step that changes them: splitting the worst.
-import ./collage { Coded, Collage, Piece, Precision }
+// The squares chosen so far for all of a picture's layers, which share one budget.
+import ./collage { Coded, Precision }
+import ./drafts { Draft, Fit }
 import ./fractal_file { cost, file_size, layer_bits, precision_bits }
-import ./squares { Frame, Square, covers }
-
-// A piece, and how far it is from the photograph: the sum of its pixels' squared errors, in gray
-// levels.
-pub data Fit { piece: Piece, error: Size }
+import ./squares { Frame }
 
 pub type Plan {
   pub readonly frame: Frame,
   pub readonly precision: Precision,
   pub readonly budget: Size,
-  pub readonly fits: Heap<Fit>,
+  pub readonly layers: List<Draft>,
   pub readonly bits: Size,
 }
-  // Every pixel is in exactly one square.
-  claim every x in 0..@frame.width, y in 0..@frame.height {
-    times_covered(@fits.items(), x, y) == 1
-  }
-  claim every fit in @fits.items() { fit.piece.suits(@frame, @precision) }
-  claim @bits == precision_bits + @fits.items().sum(fit => cost(@frame, @precision, fit.piece))
+  claim @layers.size == 1 or @layers.size == 3
+  claim every layer in @layers { layer.frame == @frame and layer.precision == @precision }
+  claim @bits == @layers.sum(layer => layer.bits())
   claim file_size(@bits) <= @budget
-  claim is_heap(@fits.items(), goes_before)
-  // No step ever takes away any square but the worst.
+  // No step ever takes away any square but the worst of all the layers.
   claim every method {
-    every fit in (old self).fits.items() { @fits.items().has(fit) or (old self).worst() == fit }
+    @layers.size == (old self).layers.size and every layer, before in (old self).layers {
+      every fit in before.fits.items() {
+        @layers[layer].fits.items().has(fit) or (old self).worst() == Worst { layer, fit }
+      }
+    }
   }
 
-// How many of the squares cover a pixel.
-spec fn times_covered(fits: [Fit], x: Int, y: Int) -> Int {
-  fits.count(fit => covers(fit.piece.square, x, y))
-}
+// The next square to be split, and the number of its layer.
+pub data Worst { layer: Size, fit: Fit }
 
-// Not even one square fits in the budget.
+// Not even one square for each layer fits in the budget.
 pub data BudgetTooSmall { needed: Size }
 
-// This many bytes can hold one square of any picture.
-pub const ample_budget = 13
-
-fn goes_before(a: Fit, b: Fit) -> Bool { urgency(a) > urgency(b) }
-
-fn urgency(fit: Fit) -> Int {
-  if fit.piece.square.is_splittable() { fit.error } else { -1 }
+// This many bytes can hold one square for each layer of any picture.
+pub spec fn ample_budget(layer_count: Int) -> Int {
+  if layer_count == 1 { 13 } else { 16 }
 }
 
-// Starts with one square, which covers the whole picture.
-pub fn Plan.new(frame: Frame, precision: Precision, budget: Size, root: Fit) -> Plan {
-  require root.piece.square == frame.root(), root.piece.suits(frame, precision)
-  claim fails == (file_size(precision_bits + cost(frame, precision, root.piece)) > budget)
-  claim if budget >= ample_budget { succeeds }
-  claim if succeeds { result.frame == frame and result.budget == budget }
+// Starts each layer with one square, which covers the whole picture.
+pub fn Plan.new(frame: Frame, precision: Precision, budget: Size, roots: [Fit]) -> Plan {
+  require roots.size == 1 or roots.size == 3
+  require every root in roots {
+    root.piece.square == frame.root() and root.piece.suits(frame, precision)
+  }
 
-  bits = precision_bits + cost(frame, precision, root.piece)
+  spec least = file_size(roots.sum(root => precision_bits + cost(frame, precision, root.piece)))
+  claim if budget < least {
+    fails BudgetTooSmall(small) and small.needed == least
+  } else {
+    succeeds
+  }
+
+  claim if budget >= ample_budget(roots.size) { succeeds }
+  claim if succeeds {
+    result.frame == frame and result.budget == budget and result.layers.size == roots.size
+  }
+
+  bits = roots.sum(root => precision_bits + cost(frame, precision, root.piece))
   if file_size(bits) > budget { fail BudgetTooSmall { needed: file_size(bits) } }
-  var fits = Heap<Fit>()
-  fits.push(root, goes_before)
-  Plan { frame, precision, budget, fits, bits }
+  layers = roots.map(root => Draft.new(frame, precision, root))
+  Plan { frame, precision, budget, layers, bits }
 }
 
-// The splittable square with the largest error.
-pub fn Plan.worst(self) -> Fit? {
-  claim (result is none) == every fit in @fits.items() { not fit.piece.square.is_splittable() }
+// The splittable square with the largest error in any layer. A tie goes to the earlier layer.
+pub fn Plan.worst(self) -> Worst? {
+  claim (result is none) == every layer in @layers { layer.worst() is none }
   claim if result is some(worst) {
-    worst == @fits.items()[0]
-      and worst.piece.square.is_splittable()
-      and every fit in @fits.items() {
-        if fit.piece.square.is_splittable() { fit.error <= worst.error }
+    worst.layer < @layers.size
+      and @layers[worst.layer].worst() == worst.fit
+      and every layer in @layers {
+        every fit in layer.fits.items() {
+          if fit.piece.square.is_splittable() { fit.error <= worst.fit.error }
+        }
       }
   }
 
-  // The heap puts splittable squares first, and among them the largest error.
-  proof heap_root_is_minimum(@fits.items(), goes_before)
-  first = try @fits.peek()
-  if first.piece.square.is_splittable() { first } else { none }
+  var worst: Worst? = none
+  for layer, draft in @layers {
+    fit = draft.worst() else continue
+    if fit.error > (worst?.fit.error else -1) { worst = Worst { layer, fit } }
+  }
+
+  worst
 }
 
 // Replaces the worst square with its quarters. If the file would then be over its budget, it
 // changes nothing and returns false.
 pub fn Plan.split_worst(edit self, quarters: [Fit]) -> Bool {
   require @worst() is some(worst)
-    and quarters.map(fit => fit.piece.square) == @frame.quarters(worst.piece.square)
+    and quarters.map(fit => fit.piece.square) == @frame.quarters(worst.fit.piece.square)
   require every fit in quarters { fit.piece.suits(@frame, @precision) }
   claim @frame == old @frame and @precision == old @precision and @budget == old @budget
-  claim if result and (old self).worst() is some(worst) {
-    is_permutation(@fits.items() + [worst], old @fits.items() + quarters)
+  claim @layers.size == old @layers.size
+  claim if result and (old self).worst() is some(Worst { layer, fit }) {
+    is_permutation(
+      @layers[layer].fits.items() + [fit],
+      (old self).layers[layer].fits.items() + quarters,
+    ) and every i, other in @layers { i == layer or identical(other, (old self).layers[i]) }
   }
 
   claim if not result { identical(self, old self) }
   claim if (old self).worst() is some(worst) {
     added = quarters.sum(fit => cost(@frame, @precision, fit.piece))
-      - cost(@frame, @precision, worst.piece)
+      - cost(@frame, @precision, worst.fit.piece)
     result == (file_size(old @bits + added) <= @budget)
   }
 
   worst = @worst() else panic("it's required")
   bits = @bits
-    - cost(@frame, @precision, worst.piece)
+    - cost(@frame, @precision, worst.fit.piece)
     + quarters.sum(fit => cost(@frame, @precision, fit.piece))
   if file_size(bits) > @budget { return false }
 
-  spec before = @fits.items()
-  @fits.pop(goes_before)
-  spec others = @fits.items()
-  for done, fit in quarters {
-    invariant is_heap(@fits.items(), goes_before)
-    invariant is_permutation(@fits.items(), others + quarters[..done])
-
-    @fits.push(fit, goes_before)
-  }
-
+  @layers[worst.layer].split_worst(quarters)
   @bits = bits
-  prove every x in 0..@frame.width, y in 0..@frame.height {
-    times_covered(@fits.items(), x, y) == 1
-  } by {
-    prove times_covered(before, x, y) == 1
-    prove times_covered(others, x, y) == 1 - Int(covers(worst.piece.square, x, y))
-    prove times_covered(quarters, x, y)
-      == quarters.map(fit => fit.piece.square).count(square => covers(square, x, y))
-    prove times_covered(quarters, x, y) == Int(covers(worst.piece.square, x, y))
-    prove times_covered(@fits.items(), x, y) == times_covered(others + quarters, x, y)
-  }
-
   true
 }
 
 // About how many more bits the pieces may take.
 pub fn Plan.bits_left(self) -> Int { 8 * (@budget - file_size(@bits)) }
 
-pub fn Plan.error(self) -> Int { @fits.unordered().sum(fit => fit.error) }
+pub fn Plan.piece_count(self) -> Int { @layers.sum(layer => layer.fits.size) }
+
+pub fn Plan.error(self) -> Int { @layers.sum(layer => layer.error()) }
 
 pub fn Plan.coded(self) -> Coded {
-  claim result.frame == @frame and result.layers[0].precision == @precision
-  claim result.layers[0].pieces == @fits.items().map(fit => fit.piece)
+  claim result.frame == @frame and result.layers == @layers.map(layer => layer.collage())
   claim file_size(result.layers.sum(layer => layer_bits(layer))) <= @budget
 
-  layer = Collage.new(@frame, @precision, @fits.unordered().map(fit => fit.piece))
-  Coded { frame: @frame, layers: [layer] }
+  Coded { frame: @frame, layers: @layers.map(layer => layer.collage()) }
 }

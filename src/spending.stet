@@ -4,9 +4,10 @@
 // So whenever it has to wait for some, those of the squares in a forecast are found too.
 import parallel
 import ./collage { Precision }
+import ./drafts { Fit }
 import ./forecasts { Forecaster }
 import ./fractal_file { likeness_bits }
-import ./plan { Fit, Plan, ample_budget }
+import ./plan { Plan, ample_budget }
 import ./search { Finding, Search }
 import ./squares { Frame }
 
@@ -25,7 +26,7 @@ pub fn Thrift.pick(self, frame: Frame, finding: Finding) -> Fit {
 // Splits the worst square until that would go over the budget, or no split could mend anything.
 // The price can't be lower than one that `finder` has been used with.
 pub fn spend_budget(edit finder: Search, budget: Size, thrift: Thrift) -> Plan {
-  claim if budget >= ample_budget { succeeds }
+  claim if budget >= ample_budget(1) { succeeds }
   claim if succeeds {
     result.budget == budget and result.frame == (old finder).photo.frame
   }
@@ -34,9 +35,9 @@ pub fn spend_budget(edit finder: Search, budget: Size, thrift: Thrift) -> Plan {
 
   frame = finder.photo.frame
   var picks = parallel.map(finder.findings, finding => thrift.pick(frame, finding))
-  var chosen = Plan.new(frame, thrift.precision, budget, picks[0])
+  var chosen = Plan.new(frame, thrift.precision, budget, picks[..1])
   var forecaster = Forecaster.new()
-  while chosen.worst() is some(worst) and worst.error > 0 {
+  while chosen.worst()?.fit is some(worst) and worst.error > 0 {
     if finder.quarters_of(worst.piece.square) is some((first, end)) {
       if not chosen.split_worst(picks[first..end]) { break }
     } else {
