@@ -1,7 +1,7 @@
 // Turns a photograph into a file that fits a budget.
 import ./collage { Precision }
+import ./colors { Layers }
 import ./fractal_file
-import ./pnm { Picture }
 import ./photos { Photo }
 import ./plan { Plan, ample_budget }
 import ./search { Effort, Search }
@@ -15,25 +15,28 @@ const price_divisors = [240.0, 160.0]
 // A side of the picture is more than a file can record.
 pub type TooLarge {}
 
-pub fn encode(take picture: Picture, budget: Size, effort: Effort) -> List<u8> {
+pub fn encode(take layers: Layers, budget: Size, effort: Effort) -> List<u8> {
+  spec first = (old layers)[0]
+  spec layer_count = (old layers).size
   claim if succeeds { result.size <= budget }
-  claim if max((old picture).width, (old picture).height) <= max_side
-      and budget >= ample_budget(1) {
+  claim if max(first.width, first.height) <= max_side and budget >= ample_budget(layer_count) {
     succeeds
   }
 
   claim if succeeds {
     fractal_file.read(result) returns back
-      and back.frame.width == (old picture).width
-      and back.frame.height == (old picture).height
+      and back.frame.width == first.width
+      and back.frame.height == first.height
+      and back.layers.size == layer_count
   }
 
-  width = Side.of(picture.width) else fail TooLarge {}
-  height = Side.of(picture.height) else fail TooLarge {}
+  width = Side.of(layers[0].width) else fail TooLarge {}
+  height = Side.of(layers[0].height) else fail TooLarge {}
   frame = Frame { width, height }
-  var finder = Search.new(Photo.new(frame, picture), effort)
-  best = best_plan(edit finder, budget)
-  _ = take finder
+  var finders = List<Search>()
+  for layer in take layers { finders.push(Search.new(Photo.new(frame, layer), effort)) }
+  best = best_plan(edit finders, frame, budget)
+  _ = take finders
   coded = best.coded()
   proof fractal_file.reads_back(coded)
   fractal_file.write(coded)
@@ -41,18 +44,19 @@ pub fn encode(take picture: Picture, budget: Size, effort: Effort) -> List<u8> {
 
 // The right price is only known once the budget has been spent. So the first plan is made with
 // none, and the others with prices from the worst error that it left.
-fn best_plan(edit finder: Search, budget: Size) -> Plan {
-  claim if budget >= ample_budget(1) { succeeds }
+fn best_plan(edit finders: [Search], frame: Frame, budget: Size) -> Plan {
+  claim if budget >= ample_budget(finders.size) { succeeds }
   claim if succeeds {
-    result.budget == budget and result.frame == (old finder).photo.frame
+    result.budget == budget and result.frame == frame and result.layers.size == finders.size
   }
 
-  var best = spend_budget(edit finder, budget, Thrift { price: 0.0, precision: 8 })
+  var best = spend_budget(edit finders, frame, budget, Thrift { price: 0.0, precision: 8 })
   left = best.worst()?.fit.error else 0
   if left == 0 { return best }
   for divisor in price_divisors {
     price = F64(left) / divisor
-    other = spend_budget(edit finder, budget, Thrift { price, precision: precision_at(price) })
+    other =
+      spend_budget(edit finders, frame, budget, Thrift { price, precision: precision_at(price) })
     if other.error() < best.error() { best = other }
   }
 

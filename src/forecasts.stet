@@ -2,7 +2,7 @@
 // A forecast changes when an answer is found, but never what it is.
 import ./drafts { Fit }
 import ./fractal_file { cost }
-import ./plan { Plan }
+import ./plan { Plan, Worst }
 import ./search { Search }
 import ./squares { Square }
 
@@ -22,32 +22,35 @@ pub type Forecaster { cutoff: Size = 0, bits: Size = 0, pieces: Size = 0, bits_p
 
 pub fn Forecaster.new() -> Forecaster { Forecaster {} }
 
-// The worst square, and others that are likely to be split, whose quarters haven't been found.
-// `picks` has a fit for each of the search's findings.
+// The worst square, and others that are likely to be split, whose quarters haven't been found. Each
+// layer has a list of them, a finder, and in `picks` a fit for each of that finder's findings.
 pub fn Forecaster.next(
   edit self,
-  finder: Search,
-  picks: [Fit],
+  finders: [Search],
+  picks: [List<Fit>],
   chosen: Plan,
-  worst: Fit,
-) -> List<Square> {
+  worst: Worst,
+) -> List<List<Square>> {
   // Later pieces are smaller, and more often flat, so the latest are the best guide.
   if chosen.piece_count() >= @pieces + least_size or @pieces == 0 {
     @bits_per_piece = max((chosen.bits - @bits) / (chosen.piece_count() - @pieces), 1)
     (@bits, @pieces) = (chosen.bits, chosen.piece_count())
   }
 
-  least = max(max(worst.error / depth, min(@cutoff, worst.error) * 7 / 8), 1)
+  least = max(max(worst.fit.error / depth, min(@cutoff, worst.fit.error) * 7 / 8), 1)
   var tally = Tally {
-    finder,
+    finders,
     picks,
     chosen,
     least,
     shift: ((depth - 1) * least / bin_count).bit_width(),
+    unknown: List.filled(finders.size, List<(u16, Square)>()),
   }
 
-  for fit in chosen.layers[0].fits.unordered()[1..] {
-    if fit.error >= least { tally.add(fit, fit.error) }
+  for layer, draft in chosen.layers {
+    for fit in draft.fits.unordered()[Int(layer == worst.layer)..] {
+      if fit.error >= least { tally.add(layer, fit, fit.error) }
+    }
   }
 
   // A split adds three pieces, and some of those will be split in turn.
@@ -60,44 +63,48 @@ pub fn Forecaster.next(
   }
 
   @cutoff = if bits_left < 0 { least + (last_bin << tally.shift) } else { 0 }
-  var squares: List<Square> = [worst.piece.square]
-  for (bin, square) in tally.unknown {
-    // A catalog is too costly to make on a guess.
-    has_catalog = square.level == worst.piece.square.level or finder.has_catalog(square.level - 1)
-    if bin >= last_bin and has_catalog { squares.push(square) }
+  var squares = List.filled(finders.size, List<Square>())
+  squares[worst.layer].push(worst.fit.piece.square)
+  for layer, unknown in tally.unknown {
+    for (bin, square) in unknown {
+      // A catalog is too costly to make on a guess.
+      has_catalog = (layer == worst.layer and square.level == worst.fit.piece.square.level)
+        or finders[layer].has_catalog(square.level - 1)
+      if bin >= last_bin and has_catalog { squares[layer].push(square) }
+    }
   }
 
   squares
 }
 
 // The splits that may come, in bins by their errors from `least` up. Those whose quarters have been
-// found add a known number of bits.
+// found add a known number of bits, and the others are listed by layer.
 type Tally {
-  finder: read Search,
-  picks: [Fit],
+  finders: [Search],
+  picks: [List<Fit>],
   chosen: read Plan,
   least: Size,
   shift: Size,
   known_bits: [Int; bin_count] = [0; bin_count],
   unknown_counts: [Int; bin_count] = [0; bin_count],
-  unknown: List<(u16, Square)> = [],
+  unknown: List<List<(u16, Square)>>,
 }
 
 // A split can't come before its parent's, so `error` is the least on the way down to it.
-fn Tally.add(edit self, fit: Fit, error: Size) {
+fn Tally.add(edit self, layer: Size, fit: Fit, error: Size) {
   square = fit.piece.square
   if not square.is_splittable() { return }
   bin = min((error - @least) >> @shift, bin_count - 1)
-  (first, end) = @finder.quarters_of(square) else {
+  (first, end) = @finders[layer].quarters_of(square) else {
     @unknown_counts[bin] += 1
-    @unknown.push((u16(bin), square))
+    @unknown[layer].push((u16(bin), square))
     return
   }
 
   @known_bits[bin] -= cost(@chosen.frame, @chosen.precision, fit.piece)
   for at in first..end {
-    quarter = @picks[at]
+    quarter = @picks[layer][at]
     @known_bits[bin] += cost(@chosen.frame, @chosen.precision, quarter.piece)
-    if quarter.error >= @least { @add(quarter, min(quarter.error, error)) }
+    if quarter.error >= @least { @add(layer, quarter, min(quarter.error, error)) }
   }
 }

@@ -14,11 +14,12 @@ import ./search { Effort }
 import ./squares { max_side }
 import ./strokes { OverLimit, PixelLimit, Scale, TooLarge }
 
-// Codes gray photographs as shrunken copies of their own parts. A file named - is standard input or
-// output.
+// Codes gray or color photographs as shrunken copies of their own parts. A file named - is standard
+// input or output.
 type Command =
-  | encode(photo: cli.FileOrDash, out: cli.FileOrDash, Encode)  // code a PGM or PPM picture
-  | decode(file: cli.FileOrDash, out: cli.FileOrDash, Decode)   // make a PGM, or a PPM if in color
+  // code a PGM or PPM, in color or --gray
+  | encode(photo: cli.FileOrDash, out: cli.FileOrDash, Encode)
+  | decode(file: cli.FileOrDash, out: cli.FileOrDash, Decode)  // make a PGM, or a PPM if in color
 
 data Encode {
   budget: Budget,      // the most that the file may take, such as 5000, 8k or 8KiB
@@ -65,8 +66,7 @@ fn encode_file(input: cli.FileOrDash, out: cli.FileOrDash, options: Encode) {
   image = pnm.parse(bytes) catch problem { fail refused(input, problem.message) }
   _ = take bytes
   layers = colors.layers_of(image, options.gray)
-  if layers.size > 1 { fail refused(input, "it's in color, so pass --gray") }
-  file = encoder.encode(layers[0], options.budget.bytes, options.effort) catch e {
+  file = encoder.encode(layers, options.budget.bytes, options.effort) catch e {
     fail refused(input, match e {
       encoder.TooLarge(_) => "a side of it is over {max_side} pixels"
       plan.BudgetTooSmall(small) => "it needs a budget of at least {small.needed} bytes"

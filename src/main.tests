@@ -70,6 +70,51 @@ test "--gray gives the file that a PGM of the brightness does" with scenarios {
   })
 }
 
+test "a color file decodes to a PPM, whatever it's named, and a pixel counts as one"
+    with scenarios {
+  with_tool(() => {
+    write_file("two.ppm", two_colors)
+    expect run_command("encode two.ppm two.frac --budget 99") == CommandResult {}
+    expect run_command("decode two.frac - --scale 2 --max-pixels 32")
+      == CommandResult { stdout: "P6\n8 4\n255\n" + "ioIioIioIioICyyCyyCyyCyy".repeat(4) }
+    expect run_command("decode two.frac - --scale 2 --max-pixels 31")
+      == over_limit("two.frac", "8 by 4", "32")
+    expect run_command("decode two.frac two.pgm") == CommandResult {}
+    expect read_file("two.pgm") == "P6\n4 2\n255\n" + "ioIioICyyCyy".repeat(2)
+  })
+}
+
+test "16 bytes are enough for a color picture" with scenarios {
+  with_tool(() => {
+    input = "P6\n5 3\n255\n" + "ioICyy".repeat(7) + "ioI"
+    expect run_command("encode - least.frac --budget 16", input: input) == CommandResult {}
+    expect saved("least.frac").size == 16
+  })
+}
+
+test "a color file whose last layer is damaged or missing writes nothing" with scenarios {
+  with_tool(() => {
+    expect run_command("encode - two.frac -b 99", input: two_colors) == CommandResult {}
+    var file = saved("two.frac")
+    if each(true, false) { file[file.size - 6] ^= 1 } else { file.truncate(file.size - 6) }
+    write_file("two.frac", file)
+    for out in ["-", "new"] {
+      expect run_command("decode two.frac {out}")
+        == refusal(1, "two.frac: it's damaged or incomplete")
+    }
+
+    expect read_file("new") is none
+  })
+}
+
+test "the help covers color and --gray" with scenarios {
+  with_tool(() => {
+    help = run_command("--help").stdout
+    expect help.contains("color") and help.contains("PPM")
+    expect run_command("encode --help").stdout.contains("--gray")
+  })
+}
+
 test "a short PPM is refused" with scenarios {
   with_tool(() => {
     expect run_command("encode - - --budget 99", input: "P6\n2 2\n255\nioICyyioICy")
@@ -95,8 +140,8 @@ test "a refusal says why, and leaves the output alone" with scenarios {
 
     expect run_command("encode photo.pgm out -b 12")
       == refusal(1, "photo.pgm: it needs a budget of at least 13 bytes")
-    expect run_command("encode color.ppm out -b 99")
-      == refusal(1, "color.ppm: it's in color, so pass --gray")
+    expect run_command("encode color.ppm out -b 15")
+      == refusal(1, "color.ppm: it needs a budget of at least 16 bytes")
     expect run_command("encode long.pgm out -b 99")
       == refusal(1, "long.pgm: a side of it is over 65535 pixels")
     expect run_command("decode photo.pgm out")

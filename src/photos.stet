@@ -1,4 +1,4 @@
-// The photograph that's being encoded, at full and at half size.
+// One layer of the photograph that's being encoded, at full and at half size.
 import parallel
 import ./pnm { Picture }
 import ./squares { Frame, Square }

@@ -9,35 +9,45 @@ import ./plain_search { Catalog, Photo, Target }
 import ./plan { Plan }
 import ./squares { Frame, Square }
 
+// Each layer has its own.
 type Encoder { photo: Photo, effort: Int, catalogs: List<Catalog>, found: Map<Square, Match> }
 
-pub fn encode(picture: Picture, budget: Size, effort: Int) -> List<u8> {
-  frame = Frame { width: picture.width, height: picture.height }
-  photo = Photo.new(frame, picture)
-  catalogs = List.filled_by(frame.root().level, i => Catalog.new(photo.half, frame.sources(i + 1)))
-  var encoder = Encoder { photo, effort, catalogs, found: Map() }
+pub fn encode(layers: [Picture], budget: Size, effort: Int) -> List<u8> {
+  frame = Frame { width: layers[0].width, height: layers[0].height }
+  var encoders = layers.map(layer => {
+    photo = Photo.new(frame, layer)
+    catalogs =
+      List.filled_by(frame.root().level, i => Catalog.new(photo.half, frame.sources(i + 1)))
+    Encoder { photo, effort, catalogs, found: Map() }
+  })
 
-  var best = encoder.spend(budget, 0.0, 8)
+  var best = spend(edit encoders, budget, 0.0, 8)
   left = best.worst()?.fit.error else 0
   if left > 0 {
     for divisor in [240.0, 160.0] {
       price = F64(left) / divisor
       precision = (255.0 / (4.0 * price).sqrt()).log2().ceil().to_int_clamped(1, 8)
-      other = encoder.spend(budget, price, precision)
-      if other.error() < best.error() { best = other }
+      other = spend(edit encoders, budget, price, precision)
+      if total_error(other) < total_error(best) { best = other }
     }
   }
 
   fractal_file.write(best.coded())
 }
 
-fn Encoder.spend(edit self, budget: Size, price: F64, precision: Precision) -> Plan {
-  frame = @photo.frame
-  var chosen = Plan.new(frame, precision, budget, [@pick(frame.root(), price, precision)])
-  while chosen.worst()?.fit is some(worst) and worst.error > 0 {
+fn total_error(chosen: Plan) -> Int {
+  chosen.layers.flat_map(layer => layer.fits.unordered().map(each => Int(each.error))).sum()
+}
+
+fn spend(edit encoders: [Encoder], budget: Size, price: F64, precision: Precision) -> Plan {
+  frame = encoders[0].photo.frame
+  var roots = List<Fit>()
+  for edit encoder in encoders { roots.push(encoder.pick(frame.root(), price, precision)) }
+  var chosen = Plan.new(frame, precision, budget, roots)
+  while chosen.worst() is some(worst) and worst.fit.error > 0 {
     var quarters = List<Fit>()
-    for square in frame.quarters(worst.piece.square) {
-      quarters.push(@pick(square, price, precision))
+    for square in frame.quarters(worst.fit.piece.square) {
+      quarters.push(encoders[worst.layer].pick(square, price, precision))
     }
 
     if not chosen.split_worst(quarters) { break }

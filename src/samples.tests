@@ -82,6 +82,11 @@ pub fn tiling(width: Int, height: Int, seed: u16) -> Picture {
   Picture { width, height, pixels }
 }
 
+// A color picture's layers. They have nothing in common, so that none can pass for another.
+pub fn color_scene(width: Int, height: Int, seed: u16) -> List<Picture> {
+  List.filled_by(3, i => scene(width, height, seed +% u16(1000 * i)))
+}
+
 // All of a collage's pixels, from the real decoder.
 pub fn picture_of(coded: Collage, scale: Int, is_smooth: Bool = false) -> Picture {
   decoded = decoder.decode(in_gray(coded), scale, Int.max_value())

@@ -23,26 +23,30 @@ pub fn Thrift.pick(self, frame: Frame, finding: Finding) -> Fit {
   if F64(flat.error - best.error) > @price * F64(extra_bits) { best } else { flat }
 }
 
+fn Thrift.pick_all(self, frame: Frame, findings: [Finding]) -> List<Fit> {
+  parallel.map(findings, finding => @pick(frame, finding))
+}
+
 // Splits the worst square until that would go over the budget, or no split could mend anything.
-// The price can't be lower than one that `finder` has been used with.
-pub fn spend_budget(edit finder: Search, budget: Size, thrift: Thrift) -> Plan {
-  claim if budget >= ample_budget(1) { succeeds }
+// Each layer has a finder, and the price can't be lower than one that they've been used with.
+pub fn spend_budget(edit finders: [Search], frame: Frame, budget: Size, thrift: Thrift) -> Plan {
+  require every finder in finders { finder.photo.frame == frame }
+  claim if budget >= ample_budget(finders.size) { succeeds }
   claim if succeeds {
-    result.budget == budget and result.frame == (old finder).photo.frame
+    result.budget == budget and result.frame == frame and result.layers.size == finders.size
   }
 
-  claim finder.photo.frame == (old finder).photo.frame
-
-  frame = finder.photo.frame
-  var picks = parallel.map(finder.findings, finding => thrift.pick(frame, finding))
-  var chosen = Plan.new(frame, thrift.precision, budget, picks[..1])
+  var picks = finders.map(finder => thrift.pick_all(frame, finder.findings))
+  var chosen = Plan.new(frame, thrift.precision, budget, picks.map(fits => fits[0]))
   var forecaster = Forecaster.new()
-  while chosen.worst()?.fit is some(worst) and worst.error > 0 {
-    if finder.quarters_of(worst.piece.square) is some((first, end)) {
-      if not chosen.split_worst(picks[first..end]) { break }
+  while chosen.worst() is some(worst) and worst.fit.error > 0 {
+    if finders[worst.layer].quarters_of(worst.fit.piece.square) is some((first, end)) {
+      if not chosen.split_worst(picks[worst.layer][first..end]) { break }
     } else {
-      finder.find_quarters(forecaster.next(finder, picks, chosen, worst), thrift.price)
-      picks.append(parallel.map(finder.findings[picks.size..], each => thrift.pick(frame, each)))
+      for layer, squares in take forecaster.next(finders, picks, chosen, worst) {
+        finders[layer].find_quarters(squares, thrift.price)
+        picks[layer].append(thrift.pick_all(frame, finders[layer].findings[picks[layer].size..]))
+      }
     }
   }
 
