@@ -1,5 +1,5 @@
 #!/usr/bin/env python3
-# Times TICKET.md's load, and prints a digest of all that it wrote, for comparing two builds:
+# Times a batch of photographs, and prints a digest of all that it wrote, for comparing two builds:
 #
 #   stet build bench/photograph.stet -o tmp/photograph && stet build
 #   python3 bench/load.py tmp/photograph tmp/main tmp/load
@@ -12,6 +12,7 @@ import time
 generator, program, folder = sys.argv[1:]
 photos = [("camera", 4000, 3000, budget, 5) for budget in (200, 500)]
 photos += [("small", 1024, 768, 20 + 40 * (n // 2) // 9, 5 + n % 2 * 4) for n in range(20)]
+photos += [("color", 4000, 3000, budget, 5) for budget in (200, 500)]
 totals, digest = {}, hashlib.sha256()
 
 
@@ -29,10 +30,11 @@ def run(kind, command, source, output, options):
 
 os.makedirs(folder, exist_ok=True)
 for seed, (kind, width, height, budget, effort) in enumerate(photos):
-    photo, coded, decoded = (f"{folder}/{seed}.{ending}" for ending in ("pgm", "frac", "out"))
+    photo, coded, decoded = (f"{folder}/{seed}.{ending}" for ending in ("pnm", "frac", "out"))
     if not os.path.exists(photo):
         with open(photo, "wb") as file:
-            subprocess.run([generator, str(width), str(height), str(seed)], stdout=file, check=True)
+            numbers = width, height, seed, 3 if kind == "color" else 1
+            subprocess.run([generator, *map(str, numbers)], stdout=file, check=True)
     run(f"{kind}, encode at effort {effort}", "encode", photo, coded, f"-b {budget}k -e {effort}")
     for name, options in [("decode", ""), ("decode at scale 3", "--scale 3 --smooth")]:
         run(f"{kind}, {name}", "decode", coded, decoded, options)

@@ -1,5 +1,6 @@
-// Prints a made-up gray photograph as a PGM, for `photograph WIDTH HEIGHT SEED`. It has a smooth
-// sky, buildings with sharp edges, ground with fine texture, and grain all over.
+// Prints a made-up photograph, for `photograph WIDTH HEIGHT SEED CHANNELS`. It's a PGM with 1
+// channel, and a PPM with 3. It has a smooth sky, buildings with sharp edges, ground with fine
+// texture, and grain all over.
 import io
 import random
 
@@ -79,16 +80,32 @@ fn gray_at(x: F64, y: F64, width: F64, buildings: [Building], seed: Int) -> F64 
     + roughness * texture(x, y, 30.0, 1.4, 0.8, seed + 100)
 }
 
+// How much of a gray one of red, green and blue gets. It changes with the place, and with the gray,
+// so that an edge has different colors on its two sides.
+fn tint(x: F64, y: F64, gray: F64, seed: Int) -> F64 {
+  1.0 + 0.3 * noise(5.0 * x + gray / 60.0, 5.0 * y, seed)
+}
+
 fn main() -> u8 {
-  [width, height, seed] = Env.args().filter_map(word => word.to_int())
-    else return io.report(2, "usage: photograph WIDTH HEIGHT SEED")
-  var rng = random.new(seed), file = copy "P5\n{width} {height}\n255\n".bytes
+  [width, height, seed, channels] = Env.args().filter_map(word => word.to_int())
+    else return io.report(2, "usage: photograph WIDTH HEIGHT SEED CHANNELS")
+  kind = if channels == 1 { "P5" } else { "P6" }
+  var rng = random.new(seed), file = copy "{kind}\n{width} {height}\n255\n".bytes
   buildings = List.filled_by(14, _ => any_building(edit rng))
   for y in 0..height {
     for x in 0..width {
-      grain = 4.0 * (rng.float() + rng.float() + rng.float() - 1.5)
-      gray = gray_at(F64(x), F64(y), F64(width), buildings, 1000 * seed) + grain
-      file.push(u8(gray.to_int_clamped(0, 255)))
+      gray = gray_at(F64(x), F64(y), F64(width), buildings, 1000 * seed)
+      (across, down) = (F64(x) / F64(width), F64(y) / F64(width))
+      for channel in 0..channels {
+        share = if channels == 1 {
+          1.0
+        } else {
+          tint(across, down, gray, 1000 * seed + 200 + channel)
+        }
+
+        grain = 4.0 * (rng.float() + rng.float() + rng.float() - 1.5)
+        file.push(u8((share * gray + grain).to_int_clamped(0, 255)))
+      }
     }
   }
 
