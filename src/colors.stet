@@ -2,6 +2,7 @@
 // again. In between, each is coded as a gray picture is.
 must not panic
 
+import parallel
 import ./pnm { ColorPicture, Image, Picture }
 
 // A gray picture's brightness, or a color one's brightness, blueness and redness.
@@ -11,6 +12,18 @@ pub type Layers = List<Picture>
 
 // A picture that has no color is gray, even if it came from a PPM.
 pub fn layers_of(take image: Image, drops_color: Bool) -> Layers {
+  claim if (old image) is :gray(picture) { result == [picture] }
+  claim if (old image) is :color(picture) {
+    result[0].width == picture.width
+      and result[0].height == picture.height
+      and (result.size == 1) == (drops_color or is_gray(picture.samples))
+      and is_layer(result[0].pixels, picture.samples, brightness)
+      and if result.size == 3 {
+        is_layer(result[1].pixels, picture.samples, blueness)
+          and is_layer(result[2].pixels, picture.samples, redness)
+      }
+  }
+
   match take image {
     :gray(picture) => [picture]
     :color(picture) => if drops_color or not has_color(picture) {
@@ -21,7 +34,15 @@ pub fn layers_of(take image: Image, drops_color: Bool) -> Layers {
   }
 }
 
+spec fn is_gray(samples: [u8]) -> Bool {
+  every i in 0..samples.size / 3 {
+    samples[3 * i] == samples[3 * i + 1] and samples[3 * i + 1] == samples[3 * i + 2]
+  }
+}
+
 fn has_color(picture: ColorPicture) -> Bool {
+  claim result == not is_gray(picture.samples)
+
   samples = picture.samples
   for i in 0..samples.size / 3 {
     if samples[3 * i] != samples[3 * i + 1] or samples[3 * i] != samples[3 * i + 2] { return true }
@@ -30,15 +51,19 @@ fn has_color(picture: ColorPicture) -> Bool {
   false
 }
 
+spec fn is_layer(levels: [u8], samples: [u8], level_of: fn(u8, u8, u8) -> u8) -> Bool {
+  samples.size == 3 * levels.size and every i, level in levels {
+    level == level_of(samples[3 * i], samples[3 * i + 1], samples[3 * i + 2])
+  }
+}
+
 fn layer_of(picture: ColorPicture, level_of: pure fn(u8, u8, u8) -> u8) -> Picture {
   claim result.width == picture.width and result.height == picture.height
+  claim is_layer(result.pixels, picture.samples, level_of)
 
-  var pixels = List.filled(picture.samples.size / 3, u8(0))
-  pixels.parallel_chunks(1 << 16, (first, edit levels) => {
-    samples = picture.samples[3 * first..][..3 * levels.size]
-    for i, edit level in levels {
-      level = level_of(samples[3 * i], samples[3 * i + 1], samples[3 * i + 2])
-    }
+  samples = picture.samples
+  pixels = parallel.filled_by(samples.size / 3, i => {
+    level_of(samples[3 * i], samples[3 * i + 1], samples[3 * i + 2])
   })
 
   Picture { width: picture.width, height: picture.height, pixels }
@@ -76,6 +101,10 @@ inline fn brightness_in_thousandths(red: u8, green: u8, blue: u8) -> i32 {
 // Makes each pixel's three samples from its levels in the three layers.
 pub simd fn mix(brights: [u8], blues: [u8], reds: [u8], edit samples: [u8]) {
   require blues.size == brights.size, reds.size == brights.size, samples.size == 3 * brights.size
+  claim every i in 0..brights.size {
+    (samples[3 * i], samples[3 * i + 1], samples[3 * i + 2])
+      == color_of(brights[i], blues[i], reds[i])
+  }
 
   for i in 0..brights.size {
     (red, green, blue) = color_of(brights[i], blues[i], reds[i])
