@@ -45,6 +45,12 @@ def drawing(width, height):
     return pgm(width, height, pixels)
 
 
+def in_color(width, height):
+    """Its red and green are landscapes, and its blue is a drawing."""
+    planes = [make(width, height)[-width * height :] for make in (landscape, landscape, drawing)]
+    return b"P6\n%d %d\n255\n" % (width, height) + b"".join(map(bytes, zip(*planes)))
+
+
 def check(picture, options, digest):
     for cores in sorted({1, 2, 3, os.cpu_count()}):
         file = run(cores, f"encode - - {options}", picture)
@@ -60,3 +66,5 @@ check(landscape(1101, 803), "--budget 12k --effort 9", "7b7b195b2715b152")
 # This has many of the smallest squares.
 check(landscape(333, 251), "--budget 30k", "fae2ad8aa2c5be44")
 check(drawing(301, 215), "--budget 6k --effort 7", "d324208ec7902a2d")
+
+check(in_color(333, 251), "--budget 12k", "8b532573c40993f7")

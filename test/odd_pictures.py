@@ -1,7 +1,7 @@
 #!/usr/bin/env python3
 # Sends pictures of odd shapes and extreme grays through $PROGRAM. The search's indexes and sums
 # aren't proved, so this looks for a picture that trips one of their checks. To try more, pass a
-# number of pictures.
+# number of gray pictures. A third as many color ones follow them.
 import os
 import random
 import subprocess
@@ -43,7 +43,8 @@ def any_design(rng, width, height):
     )
 
 
-for seed in range(int(sys.argv[1]) if len(sys.argv) > 1 else 600):
+gray_count = int(sys.argv[1]) if len(sys.argv) > 1 else 600
+for seed in range(gray_count * 4 // 3):
     rng = random.Random(seed)
     width, height = any_side(rng), any_side(rng)
     gray = any_design(rng, width, height)
@@ -52,6 +53,14 @@ for seed in range(int(sys.argv[1]) if len(sys.argv) > 1 else 600):
     budget, effort = rng.choice([13, 14, 40, 500, 9000, 2**56]), rng.randint(1, 9)
     if width * height > 40_000:
         budget = min(budget, 9000)
+
+    if seed >= gray_count:
+        designs = [gray, *(rng.choice([gray, any_design(rng, width, height)]) for _ in range(2))]
+        pixels = bytes(each(x, y) for y in range(height) for x in range(width) for each in designs)
+
+        # The first pixel isn't gray, so the picture has to come back in color.
+        pixels = bytes([pixels[1] ^ 1]) + pixels[1:]
+        header, budget = b"P6" + header[2:], max(budget, 16)
 
     try:
         file = run(f"encode - - --budget {budget} --effort {effort}", header + pixels)

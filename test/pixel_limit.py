@@ -9,20 +9,21 @@ from pathlib import Path
 program = os.environ["PROGRAM"]
 
 
-def black(width, height):
-    """A file of one flat square, with no light in it."""
-    body = b"FC\x01" + struct.pack(">HH", width, height) + bytes(2)
+def black(width, height, is_color=False):
+    """A file whose layers are each one flat square, at level 0."""
+    signature, layers = (b"FC\x02", bytes(5)) if is_color else (b"FC\x01", bytes(2))
+    body = signature + struct.pack(">HH", width, height) + layers
     return body + struct.pack(">I", zlib.crc32(body))
 
 
-def expect_decoded(file, options, width, height):
+def expect_decoded(file, options, width, height, is_color=False):
     Path("sent.frac").write_bytes(file)
     command = [program, "decode", "sent.frac", "-", *options.split()]
     with subprocess.Popen(command, stdout=subprocess.PIPE) as decoder:
-        header = b"P5\n%d %d\n255\n" % (width, height)
+        header = b"P%d\n%d %d\n255\n" % (6 if is_color else 5, width, height)
         assert decoder.stdout.read(len(header)) == header, options
-        pixels = sum(len(piece) for piece in iter(lambda: decoder.stdout.read(1 << 20), b""))
-    assert (decoder.returncode, pixels) == (0, width * height), options
+        samples = sum(len(piece) for piece in iter(lambda: decoder.stdout.read(1 << 20), b""))
+    assert (decoder.returncode, samples) == (0, width * height * (3 if is_color else 1)), options
 
 
 def expect_refused(file, options, width, height):
@@ -48,3 +49,8 @@ expect_refused(black(20_000, 12_501), "", 20_000, 12_501)
 
 # The limit that a refusal suggests is enough.
 expect_decoded(black(20_000, 12_501), "--max-pixels 250020000", 20_000, 12_501)
+
+# A color pixel counts as one, for the default and for 2^46.
+expect_decoded(black(20_000, 12_500, is_color=True), "", 20_000, 12_500, is_color=True)
+expect_refused(black(20_000, 12_501, is_color=True), "", 20_000, 12_501)
+expect_refused(black(65_535, 65_535, is_color=True), "--scale 128", 8_388_480, 8_388_480)
