@@ -38,7 +38,7 @@ pub fn encode(take layers: Layers, budget: Size, effort: Effort) -> List<u8> {
   best = best_plan(edit finders, frame, budget)
   _ = take finders
   coded = best.coded()
-  proof fractal_file.reads_back(coded)
+  proof fractal_file.reads_back(coded)  // So the file has the plan's size and layers.
   fractal_file.write(coded)
 }
 

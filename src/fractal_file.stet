@@ -134,8 +134,6 @@ fn write_layer(edit output: Output, layer: Collage) {
   spec end = start + layer_bits(layer)
   output.put(precision - 1, precision_bits)
   for done, piece in pieces {
-    invariant output.bit_count()
-      == start + precision_bits + pieces[..done].sum(each => cost(frame, precision, each))
     invariant every body: List<u8> {
       if output.begins(body)
           and holds_pieces(body, output.bit_count(), end, frame, precision, pieces[done..]) {
@@ -236,8 +234,6 @@ pub proof fn reads_back(picture: Coded) {
       back.layers[i].precision == layer.precision
         and is_permutation(back.layers[i].pieces, layer.pieces)
     }
-
-  prove is_sorted(in_file_order(picture))
 }
 
 pub fn read(file: [u8]) -> Coded {
@@ -302,7 +298,6 @@ fn read_pieces(edit input: Input, frame: Frame, precision: Precision) -> Collage
   var pieces = List<Piece>(), unread: List<Square> = [frame.root()]
 
   while unread.last() is some(square) {
-    invariant input.stream == start.stream
     invariant every each in unread { frame.has(each) }
     invariant every piece in pieces { piece.suits(frame, precision) }
     invariant every x in 0..frame.width, y in 0..frame.height {

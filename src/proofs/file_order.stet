@@ -138,7 +138,7 @@ proof fn stays_in_step(
   splits_count_levels(frame, square, piece.square)
   prove holds_piece(body, start, frame, precision, piece)
   if piece.square == square {
-    piece_leaves_a_match(frame, unread, rest)
+    piece_leaves_a_match(frame, unread, rest)  // Both lose the same pixels.
   } else {
     split_leaves_a_match(frame, unread, rest)
   }
