@@ -36,6 +36,8 @@ pub fn spend_budget(edit finders: [Search], frame: Frame, budget: Size, thrift: 
     result.budget == budget and result.frame == frame and result.layers.size == finders.size
   }
 
+  claim every finder in finders { finder.photo.frame == frame }
+
   var picks = finders.map(finder => thrift.pick_all(frame, finder.findings))
   var chosen = Plan.new(frame, thrift.precision, budget, picks.map(fits => fits[0]))
   var forecaster = Forecaster.new()
