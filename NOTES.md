@@ -1,7 +1,8 @@
 # Notes
 
 ## Open questions about the spec
-None.
+- The ticket rounds decoded red, green and blue "to the nearest level", and doesn't say where an
+  exact half goes. It goes up, as it does for the layers. Is that what's wanted?
 
 ## Rules that must always hold
 1. Every pixel of my picture is in exactly one square of each layer.
@@ -46,7 +47,7 @@ None.
 - Encoding stops short of the budget once no splittable square in any layer has any error.
 - The encoder spends the budget up to three times, with more or fewer flat squares and finer or
   coarser brightness, and keeps the result with the least error over all layers. Rule 5 holds within
-  each try.
+  each try, and a try's brightness is equally fine in all layers.
 - The same picture and options give the same file, on any number of cores, and with or without
   AVX-512.
 - Decoding stops early, once a round moves no source by more than an eighth of a gray level.

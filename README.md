@@ -1,30 +1,41 @@
 # fractal
-Codes a gray photograph as shrunken copies of its own parts, in a file no larger than you ask for.
+Codes a photograph as shrunken copies of its own parts, in a file no larger than you ask for.
 Each square of the picture is described as a square of twice the side, shrunk, turned and adjusted
 in brightness, and the worst squares are split until the budget is spent. The decoder starts from
 flat gray and repeats those mappings, at any whole-number enlargement.
 
-Build it with `stet release -o out/fractal`. Then, with a gray PGM picture in photo.pgm:
+Build it with `stet release -o out/fractal`. Then, with a gray PGM or a color PPM:
 
-    out/fractal encode photo.pgm photo.frac --budget 6k
-    out/fractal decode photo.frac back.pgm
-    out/fractal decode photo.frac poster.pgm --scale 4 --smooth
+    out/fractal encode photo.ppm photo.frac --budget 6k
+    out/fractal decode photo.frac back.ppm
+    out/fractal decode photo.frac poster.ppm --scale 4 --smooth
 
 | Option | Meaning |
 |-|-|
-| `--budget BYTES` | The most that the file may take. `6k` is 6,000 and `6KiB` is 6,144. 13 is always enough for one square. A larger budget sometimes gives a worse picture. |
+| `--budget BYTES` | The most that the file may take. `6k` is 6,000 and `6KiB` is 6,144. 13 is always enough for gray, and 16 for color. A larger budget sometimes gives a worse picture. |
 | `--effort N` | How hard to search, from 1 to 9. It's 5 by default, and each step compares twice the candidates. |
+| `--gray` | Leaves out the color, and spends the whole budget on brightness. It changes nothing for a PGM. |
 | `--scale N` | Enlarges the picture N times. |
 | `--smooth` | Softens the seams between squares, which usually looks better. It does nothing to a finely coded file (see NOTES.md). |
-| `--max-pixels N` | The most pixels that `decode` may make, after `--scale`. It's 250,000,000 by default, which lets a 12-megapixel photograph be enlarged four times. A larger picture is refused, with the least N that would allow it. No N allows more than 2^46. |
+| `--max-pixels N` | The most pixels that `decode` may make, after `--scale`. A color pixel counts as one. It's 250,000,000 by default, which lets a 12-megapixel photograph be enlarged four times. A larger picture is refused, with the least N that would allow it. No N allows more than 2^46. |
 
 A file named `-` is standard input or output. The exit code is 1 if the input or the budget is
 refused, 2 for a wrong command line or an unreadable input, 3 if the output can't be written, 102 if
 memory is refused, and 141 if standard output is a pipe that's closed early. The file's format is at
 the top of src/fractal_file.stet.
 
-A 900 by 277 seascape was coded into 6,190 bytes at 32.1 dB, where a baseline JPEG of that size had
-29.7 dB.
+A gray 900 by 277 seascape was coded into 6,190 bytes at 32.1 dB, where a baseline JPEG of that size
+had 29.7 dB.
+
+## Color
+A color picture is coded as JPEG's three layers of brightness, blueness and redness, each at full
+size and with its own squares. No layer has a set share of the budget: the next square to be split
+is the worst in any of them.
+
+A color file decodes to a binary PPM, and a gray one to a binary PGM, whatever the output is named.
+A PPM that has no color, or is coded with `--gray`, gives exactly the file that a PGM of its
+brightness does. The program from before there was color still reads gray files, and says of a color
+one that this version can't read it.
 
 ## Speed
 bench/load.py times a batch of made-up photographs. These are its times for each picture, on four
@@ -35,23 +46,39 @@ shared cores of an AMD EPYC with AVX-512. With only AVX2, the batch takes about 
 | 1,024 by 768, in 20 to 60 kB | 0.04 s, 28 MB | 0.11 s, 30 MB | 0.005 s | 0.013 s |
 | 4,000 by 3,000, in 200 or 500 kB | 0.45 s, 235 MB | | 0.025 s, 21 MB | 0.11 s, 114 MB |
 
+Color was timed on a slower machine, with four shared cores of an Intel Xeon, so gray is given again
+to compare. Both are 12 megapixels, in 200 or 500 kB.
+
+| Picture | Encode | Decode | At `--scale 3 --smooth` |
+|-|-|-|-|
+| 4,000 by 3,000, in color | 1.4 s, 620 MB | 0.085 s, 34 MB | 0.9 s, 228 MB |
+| 4,000 by 3,000, in gray | 0.95 s, 238 MB | 0.045 s, 21 MB | 0.28 s, 114 MB |
+
 A drawing that repeats itself exactly takes longer to encode, as its many equal matches have to be
 compared in order.
 
-Decoding takes about 1 byte of memory for each pixel that it makes, or up to 2.5 if the picture is a
-thin strip. Even a tiny file can describe a huge picture, which is why there's `--max-pixels`. That
-doesn't limit the memory for the file's own squares. A file of the smallest squares takes about 55
-times its length to read, even if it's then refused, and 120 times to decode.
+Decoding takes about 1 byte of memory for each gray pixel that it makes, or up to 2.5 if the picture
+is a thin strip. A color pixel takes about 2 bytes, or up to 10.5. Even a tiny file can describe a
+huge picture, which is why there's `--max-pixels`. That doesn't limit the memory for the file's own
+squares. A file of the smallest squares takes about 55 times its length to read, even if it's then
+refused, and 120 times to decode.
 
 ## What's proved
-- **The squares cover the picture exactly once,** after every split and in every file that's
-  accepted.
-- **The file is never larger than the budget.** A split is refused only if it wouldn't fit, and a
-  budget of 13 bytes is never refused. That the encoder goes on until then is only tested.
-- **The square that's split is the splittable one with the largest error,** and no step takes away
-  any other. Measuring the errors is only tested.
-- **A file reads back as it was written,** with the same size, squares and mappings. So whatever the
-  encoder writes is accepted.
+These hold for gray pictures, and for every layer of a color one.
+- **A layer's squares cover it exactly once,** after every split and in every file that's accepted.
+- **The file, with all its layers, is never larger than the budget.** A split is refused only if it
+  wouldn't fit, and a budget of 13 bytes for gray or 16 for color is never refused. That the encoder
+  goes on until then is only tested.
+- **The square that's split is the splittable one with the largest error in any layer,** and no step
+  takes away any other. Measuring the errors is only tested.
+- **A file reads back as it was written,** with the same size, layers, squares and mappings. So
+  whatever the encoder writes is accepted.
+- **Every pixel's brightness, blueness and redness are the exact formulas', correctly rounded,** and
+  so are the red, green and blue that are made from them. Going there and back moves none by more
+  than a level, and leaves a gray as it was. Only tests cover reading the right samples from a PPM,
+  and giving the right rows of each decoded layer to be mixed.
+- **A PPM has one layer just when it has no color or its color is left out,** and that's its
+  brightness. That the command then writes a PGM's file is only tested.
 - **Every mapping reduces contrast.** Two pixels of a shrunken source end up at most 15/16 as far
   apart, before rounding to a 64th of a gray level, and never farther apart after it.
 - **Every copied pixel is painted by its square's mapping,** with the file's source, turn, contrast
@@ -67,7 +94,8 @@ times its length to read, even if it's then refused, and 120 times to decode.
   pixels. Only tests cover the default, the message, and that the output has just as many pixels as
   the picture's width times its height.
 - **No fractal file can crash the reader or the decoder,** at any scale, and with or without
-  `--smooth`. Nor can any PGM file crash or hang its reader. Both may run out of memory.
+  `--smooth`. Nor can any PGM or PPM file crash or hang its reader, or crash its separation into
+  layers. All of them may run out of memory.
 
 Apart from that limit, the proofs cover neither the command line nor reading and saving files, which
 are in src/main.stet. The longer ones are in src/proofs/.
@@ -77,13 +105,16 @@ A check that failed would stop the encoder before it wrote anything.
 - On every split, that the search answered for the squares that it was asked about, with sources
   that exist.
 - The search's indexes and sums. No proof says that a picture can't trip one, but
-  test/odd_pictures.py tries hundreds of odd shapes and extreme grays.
+  test/odd_pictures.py tries hundreds of odd shapes, in extreme grays and colors.
 
 ## What's only tested
 - A file with any changed bit or a missing end is refused.
 - A real encoding splits its squares in the order of the errors that are measured from their pixels.
   NOTES.md says what an error is.
-- The whole decoded picture is within a gray level of a plain floating-point version's.
+- The try that's kept has the least error over all layers.
+- A whole decoded layer is within a level of a plain floating-point version's.
+- Gray files and their pixels are what they were before there was color, by the digests in
+  test/cores.py and test/large.py. A color file has another version number.
 - The encoder writes the same file, and the decoder the same pixels, as the plain versions in
   src/plain_*.tests, which work as the program did before it was tuned.
 - The files and pictures are the same on 1, 2, 3 and all cores (test/cores.py), and without AVX-512
