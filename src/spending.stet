@@ -43,6 +43,7 @@ pub fn spend_budget(edit finders: [Search], frame: Frame, budget: Size, thrift: 
   var forecaster = Forecaster.new()
   while chosen.worst() is some(worst) and worst.fit.error > 0 {
     if finders[worst.layer].quarters_of(worst.fit.piece.square) is some((first, end)) {
+      // allow(slow-guard): it only checks the search's answers for these four quarters.
       if not chosen.split_worst(picks[worst.layer][first..end]) { break }
     } else {
       for layer, squares in take forecaster.next(finders, picks, chosen, worst) {
