@@ -1,12 +1,11 @@
 # Notes
 
 ## Open questions about the spec
-- The ticket rounds decoded red, green and blue "to the nearest level", and doesn't say where an
-  exact half goes. It goes up, as it does for the layers. Is that what's wanted?
+None.
 
 ## Rules that must always hold
 1. Every pixel of my picture is in exactly one square of each layer.
-2. My file, with all its layers, is never larger than the budget that I gave.
+2. My file, with all its layers and its caption, is never larger than the budget that I gave.
 3. Every mapping reduces contrast.
 4. Decoding ends within a fixed number of rounds, whatever file I was sent.
 5. The next square to be split is always the splittable one with the largest error in any layer.
@@ -17,6 +16,11 @@
    the limit makes no difference to its pixels.
 9. A picture with no color gives the same bytes as it did before there was color, and every file
    from then decodes to the same pixels.
+10. My friend gets my whole caption, byte for byte, with its spaces. It's never cut short or
+    dropped.
+11. Without a caption, a picture gives the same file as it did before there were captions, and every
+    file from then decodes to the same bytes.
+12. An exact half in decoded red, green or blue goes up.
 
 ## Other rules
 - A gray picture has one layer. A color one has three, each at its full size: brightness,
@@ -30,6 +34,12 @@
 - No layer has a set share of the budget, and errors count alike in all three.
 - A color file with any damage is refused whole, even if some layers are intact. The program from
   before there was color says that it can't read a color file, and not that it's damaged.
+- A caption is paid for out of the budget, and the picture is coded as it would be with what's left.
+  If that's too little, the budget is refused, with the least that would hold both.
+- Whatever follows `--caption` is the caption, even if it starts with a dash. One that's all spaces
+  is kept too.
+- A file is damaged if it holds a caption that `encode` would refuse, or if its version says that it
+  has a caption and that's empty.
 - Any square with a side above 2 pixels is splittable. If the worst of them can't be split within
   the budget, encoding stops, and doesn't go on to a cheaper one.
 - A square's error is the sum of its pixels' squared errors when its mapping is applied to the
