@@ -1,6 +1,7 @@
 // A picture described in terms of itself: squares that cover it, and a mapping for each.
 must not panic
 
+import ./captions { Caption }
 import ./squares { Frame, Level, Square, covers }
 
 // While it's being worked on, a pixel is held in 64ths of a gray level, as a shade.
@@ -117,5 +118,5 @@ pub fn Collage.new(frame: Frame, precision: Precision, take pieces: List<Piece>)
 }
 
 // A whole picture: a gray one's brightness, or a color one's brightness, blueness and redness.
-pub data Coded { frame: Frame, layers: List<Collage> }
+pub data Coded { frame: Frame, layers: List<Collage>, caption: Caption = "" }
   where (layers.size == 1 or layers.size == 3) and every layer in layers { layer.frame == frame }

@@ -1,6 +1,7 @@
 // The file that holds a coded picture. Every number is written with its highest bit first.
 //
-//   3 bytes    "FC", and the version, which is 1 for gray and 2 for color
+//   3 bytes    "FC", and the version, which is 1 for gray and 2 for color, or with a caption 4 and 8
+//   some bytes the caption, if there is one: a byte for its size, from 1 to 200, and then its UTF-8
 //   2 bytes    the width
 //   2 bytes    the height
 //   some bits  the brightness layer, and for color the blueness and the redness, with no gaps
@@ -27,12 +28,16 @@ part proofs/file_layout, proofs/file_order
 
 import crc
 import ./bit_fields { Input, Output, ends_at, holds }
+import ./captions { Caption }
 import ./collage { Coded, Collage, Likeness, Piece, Precision, Turn, brightness_bits, cover_once }
 import ./squares { Frame, Level, Side, Square, Sources, covers }
 
-// A program from before there was color says that it can't read any version but 1.
+// An older program says that it can't read a version that it doesn't know. No two versions are one
+// bit apart.
 const gray_signature = "FC\x01"
 const color_signature = "FC\x02"
+const captioned_gray_signature = "FC\x04"
+const captioned_color_signature = "FC\x08"
 const signature_size = 3
 const side_bits = 16
 pub const precision_bits = 3
@@ -47,8 +52,13 @@ pub table Problem | message: LogLine {
 }
 
 // The size of a file whose layers take this many bits in all.
-pub fn file_size(bits: Size) -> Size {
-  signature_size + (header_bits + bits + 7) / 8 + checksum_size
+pub fn file_size(bits: Size, caption: Caption = "") -> Size {
+  signature_size + caption_cost(caption) + (header_bits + bits + 7) / 8 + checksum_size
+}
+
+// How many bytes a caption adds to a file.
+fn caption_cost(caption: Caption) -> Size {
+  if caption.is_empty() { 0 } else { 1 + caption.size }
 }
 
 pub spec fn layer_bits(layer: Collage) -> Int {
@@ -90,13 +100,26 @@ fn source_bits(sources: Sources) -> Size {
 }
 
 pub fn write(picture: Coded) -> List<u8> {
-  claim result.size == file_size(picture.layers.sum(layer => layer_bits(layer)))
+  claim result.size == file_size(picture.layers.sum(layer => layer_bits(layer)), picture.caption)
   claim is_file_of(result, in_file_order(picture))
 
   body = write_body(in_file_order(picture))
-  var file = concat([if picture.layers.size == 1 { gray_signature } else { color_signature }, body])
+  var file = concat([signature_of(picture), write_caption(picture.caption), body])
   file.put_be32(crc.crc32(0, file))
   file
+}
+
+fn signature_of(picture: Coded) -> Str {
+  is_gray = picture.layers.size == 1
+  if picture.caption.is_empty() {
+    return if is_gray { gray_signature } else { color_signature }
+  }
+
+  if is_gray { captioned_gray_signature } else { captioned_color_signature }
+}
+
+fn write_caption(caption: Caption) -> List<u8> {
+  if caption.is_empty() { [] } else { concat([[u8(caption.size)], caption]) }
 }
 
 fn write_body(picture: Coded) -> List<u8> {
@@ -147,6 +170,7 @@ fn write_layer(edit output: Output, layer: Collage) {
 
 fn in_file_order(picture: Coded) -> Coded {
   claim result.frame == picture.frame
+    and result.caption == picture.caption
     and result.layers.size == picture.layers.size
     and is_sorted(result)
   claim every i, layer in picture.layers {
@@ -157,7 +181,8 @@ fn in_file_order(picture: Coded) -> Coded {
   claim result.layers.sum(layer => layer_bits(layer))
     == picture.layers.sum(layer => layer_bits(layer))
 
-  Coded { frame: picture.frame, layers: picture.layers.map(layer => sorted_layer(layer)) }
+  layers = picture.layers.map(layer => sorted_layer(layer))
+  Coded { frame: picture.frame, layers, caption: picture.caption }
 }
 
 fn sorted_layer(layer: Collage) -> Collage {
@@ -225,10 +250,11 @@ fn write_mapping(edit output: Output, frame: Frame, precision: Precision, piece:
   }
 }
 
-// Whatever is written reads back, with the same pieces in each layer, in the file's order.
+// Whatever is written reads back, with its caption and each layer's pieces, in the file's order.
 pub proof fn reads_back(picture: Coded) {
   claim read(write(picture)) returns back
     and back.frame == picture.frame
+    and back.caption == picture.caption
     and back.layers.size == picture.layers.size
     and every i, layer in picture.layers {
       back.layers[i].precision == layer.precision
@@ -242,16 +268,34 @@ pub fn read(file: [u8]) -> Coded {
     if is_file_of(file, written) and is_sorted(written) { succeeds and result == written }
   }
 
-  is_color = file.starts_with(color_signature)
-  if not (is_color or file.starts_with(gray_signature)) { fail Problem.other_format }
+  is_color = file.starts_with(color_signature) or file.starts_with(captioned_color_signature)
+  has_caption =
+    file.starts_with(captioned_gray_signature) or file.starts_with(captioned_color_signature)
+  if not (is_color or has_caption or file.starts_with(gray_signature)) { fail Problem.other_format }
   end = file.size - checksum_size
   if end < signature_size or file.be32(end) != crc.crc32(0, file[..end]) { fail Problem.damaged }
-  read_body(file[signature_size..end], is_color) catch _ { fail Problem.damaged }
+  contents = file[signature_size..end]
+  caption: Caption = if has_caption { read_caption(contents) } else { "" }
+  read_body(contents[caption_cost(caption)..], is_color, caption) catch _ { fail Problem.damaged }
 }
 
-fn read_body(body: [u8], is_color: Bool) -> Coded {
+fn read_caption(contents: [u8]) -> Caption {
+  claim if succeeds { caption_cost(result) <= contents.size }
+  claim every written: Caption {
+    if holds_caption(contents, written) { succeeds and result == written }
+  }
+
+  size = contents.first() else fail Problem.damaged
+  if not (0 < size < contents.size) { fail Problem.damaged }
+  captions.parse(contents[1..1 + Int(size)]) else fail Problem.damaged
+}
+
+fn read_body(body: [u8], is_color: Bool, caption: Caption) -> Coded {
   claim every written: Coded {
-    if is_body_of(body, written) and is_sorted(written) and is_color == (written.layers.size == 3) {
+    if is_body_of(body, written)
+        and is_sorted(written)
+        and is_color == (written.layers.size == 3)
+        and caption == written.caption {
       succeeds and result == written
     }
   }
@@ -267,7 +311,7 @@ fn read_body(body: [u8], is_color: Bool) -> Coded {
   }
 
   if not input.is_finished() { fail Problem.damaged }
-  Coded { frame, layers }
+  Coded { frame, layers, caption }
 }
 
 fn read_layer(edit input: Input, frame: Frame) -> Collage {

@@ -28,24 +28,65 @@ test "a color file, worked by hand" {
   expect read(file) == Coded { frame, layers }
 }
 
-fn gray_or_color(frame: Frame, seed: u16) -> Coded {
-  if each(false, true) { random_color(frame, seed) } else { in_gray(random_collage(frame, seed)) }
+// A file of one pixel in gray or in color, with these bytes in the place of its caption.
+fn captioned_dot(field: [u8]) -> List<u8> {
+  (version, count) = each((u8(4), 1), (8, 3))
+  with_checksum(concat(["FC", [version], field, [0, 1, 0, 1], List.filled(count, u8(0b100_10001))]))
+}
+
+test "a file with a caption, worked by hand" {
+  file = captioned_dot([4, ' ', 0xC3, 0xB1, ' '])
+  expect read(file).caption == " ñ " and read(file).layers[0].pieces[0].brightness == 17
+  expect write(read(file)) == file
+}
+
+test "a file whose caption is empty, too long, not UTF-8 or has a control character is damaged" {
+  text = each<List<u8>>([], List.filled(201, 'a'), [0xF1], ['a', '\n'], [0], [0x7F], [0xC2, 0x9F])
+  expect read(captioned_dot([u8(text.size)] + text)) fails :damaged
+}
+
+test "a file that ends before its caption does, or with it, is damaged" {
+  signature = each(captioned_gray_signature, captioned_color_signature)
+  expect read(with_checksum(concat([
+    signature,
+    each("", "\x02", "\x02a", "\x02ab"),
+  ]))) fails :damaged
+}
+
+// It's gray or in color, and has a caption or none.
+fn any_kind(frame: Frame, seed: u16) -> Coded {
+  picture = if each(false, true) {
+    random_color(frame, seed)
+  } else {
+    in_gray(random_collage(frame, seed))
+  }
+
+  Coded { ..picture, caption: each("", " El Malecón ") }
 }
 
 fn expect_round_trip(picture: Coded) { expect read(write(picture)) == picture }
 
 test "a small collage reads back the same" (width: SmallSide, height: SmallSide, seed: u16) {
-  picture = gray_or_color(Frame { width, height }, seed)
+  picture = any_kind(Frame { width, height }, seed)
   expect_round_trip(picture)
 }
 
 test "a collage of any size reads back the same" (frame: Frame, seed: u16) {
-  picture = gray_or_color(frame, seed)
+  picture = any_kind(frame, seed)
   expect_round_trip(picture)
 }
 
+test "a caption of any size reads back, and takes one byte more than its own" {
+  bare = in_gray(random_collage(Frame { width: 5, height: 3 }, 1))
+  for size in 1..=200 {
+    picture = Coded { ..bare, caption: "ñ".repeat(size / 2) + " ".repeat(size % 2) }
+    expect_round_trip(picture)
+    expect write(picture).size == write(bare).size + size + 1
+  }
+}
+
 test "a file that's changed in any bit, or cut short anywhere, is refused" {
-  file = write(gray_or_color(Frame { width: 21, height: 13 }, 1))
+  file = write(any_kind(Frame { width: 21, height: 13 }, 1))
   for at in 0..file.size {
     reason = if at < 3 { Problem.other_format } else { Problem.damaged }
     expect refusal(file[..at]) == reason
@@ -64,7 +105,7 @@ fn refusal(file: [u8]) -> Problem? {
 
 // A forger can mend the checksum. What's accepted then has to be a file that `write` could make.
 test "a forged file is refused, or is written back the same" (seed: u16, position: u16, byte: u8) {
-  file = write(gray_or_color(Frame { width: 21, height: 13 }, seed))
+  file = write(any_kind(Frame { width: 21, height: 13 }, seed))
   var body = copy file[..file.size - checksum_size]
   body[Int(position) % body.size] = byte
   picture = read(with_checksum(body)) catch _ { return }

@@ -1,14 +1,21 @@
 // The format, in the words that the writer's and the reader's claims share. A file's *body* is what
-// lies between its signature and its checksum.
+// lies after its signature and any caption, and before its checksum.
 part of fractal_file
 
 spec fn is_file_of(file: [u8], picture: Coded) -> Bool {
-  end = file.size - checksum_size
-  signature_size <= end
+  (start, end) = (signature_size + caption_cost(picture.caption), file.size - checksum_size)
+  start <= end
     and file.size <= 1 << 48
-    and file.starts_with(if picture.layers.size == 1 { gray_signature } else { color_signature })
+    and file.starts_with(signature_of(picture))
     and file.be32(end) == crc.crc32(0, file[..end])
-    and is_body_of(file[signature_size..end], picture)
+    and (picture.caption.is_empty() or holds_caption(file[signature_size..end], picture.caption))
+    and is_body_of(file[start..end], picture)
+}
+
+spec fn holds_caption(contents: [u8], caption: Caption) -> Bool {
+  0 < caption.size < contents.size
+    and contents[0] == caption.size
+    and contents[1..1 + caption.size] == caption.bytes
 }
 
 spec fn is_body_of(body: [u8], picture: Coded) -> Bool {
