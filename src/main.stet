@@ -86,6 +86,7 @@ fn decode_file(input: cli.FileOrDash, out: cli.FileOrDash, options: Decode) {
   cores.use_huge_pages()  // The sources are scattered all over the picture.
   bytes = read_input(input, out)
   coded = fractal_file.read(bytes) catch problem { fail refused(input, problem.message) }
+  caption = copy coded.caption
   decoded = decoder.decode(coded, options.scale, options.max_pixels) catch e {
     fail refused(input, match e {
       TooLarge(_) => "at that scale, the picture is too large to hold"
@@ -95,7 +96,7 @@ fn decode_file(input: cli.FileOrDash, out: cli.FileOrDash, options: Decode) {
   }
 
   write_output(out, add => {
-    add(pnm.header(decoded.width, decoded.height, decoded.is_color()))
+    add(pnm.header(decoded.width, decoded.height, decoded.is_color(), caption))
     decoded.hand_over(options.smooth, add)
   })
 }

@@ -115,6 +115,19 @@ test "the help covers color and --gray" with scenarios {
   })
 }
 
+fn with_checksum(body: [u8]) -> List<u8> { concat([body, crc.crc32(0, body).be_bytes()]) }
+
+test "a file's caption becomes a comment, unless it's one that could change the header"
+    with scenarios {
+  with_tool(() => {
+    dot: [u8] = [0, 1, 0, 1, 0b111_01000, 0b001_00000]
+    expect run_command("decode - -", input: with_checksum(concat(["FC\x04\x05a 9 9", dot])))
+      == CommandResult { stdout: "P5\n# a 9 9\n1 1\n255\nA" }
+    expect run_command("decode - -", input: with_checksum(concat(["FC\x04\x05a\n9 9", dot])))
+      == refusal(1, "-: it's damaged or incomplete")
+  })
+}
+
 test "a short PPM is refused" with scenarios {
   with_tool(() => {
     expect run_command("encode - - --budget 99", input: "P6\n2 2\n255\nioICyyioICy")
@@ -204,7 +217,7 @@ test "a damaged file is reported as damaged, whatever size it seems to describe"
 
     // This has the right checksum, but its squares are missing.
     body = concat(["FC\x01", [255, 255, 255, 255, 255]])
-    write_file("forged.frac", concat([body, crc.crc32(0, body).be_bytes()]))
+    write_file("forged.frac", with_checksum(body))
 
     for name in ["sent.frac", "forged.frac"] {
       expect run_command("decode {name} - {options}")

@@ -1,6 +1,8 @@
 // Gray and color pictures, and the PGM and PPM files that hold them.
 must not panic
 
+import ./captions { Caption }
+
 // The pixels go row by row from the top left. 0 is black and 255 is white.
 pub data Picture { width: Size, height: Size, pixels: List<u8> }
   where width > 0 and height > 0 and pixels.size == width * height
@@ -77,8 +79,9 @@ pub fn parse(file: [u8]) -> Image {
 }
 
 // A binary PGM or PPM is this header and then the pixels.
-pub fn header(width: Size, height: Size, is_color: Bool = false) -> Text {
-  "{if is_color { "P6" } else { "P5" }}\n{width} {height}\n255\n"
+pub fn header(width: Size, height: Size, is_color: Bool = false, caption: Caption = "") -> Text {
+  comment: Text = if caption.is_empty() { "" } else { "# {caption}\n" }
+  "{if is_color { "P6" } else { "P5" }}\n{comment}{width} {height}\n255\n"
 }
 
 fn to_8_bits(sample: Size, white: White) -> u8 {
