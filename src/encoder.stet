@@ -1,4 +1,5 @@
 // Turns a photograph into a file that fits a budget.
+import ./captions { Caption }
 import ./collage { Precision }
 import ./colors { Layers }
 import ./fractal_file
@@ -15,11 +16,17 @@ const price_divisors = [240.0, 160.0]
 // A side of the picture is more than a file can record.
 pub type TooLarge {}
 
-pub fn encode(take layers: Layers, budget: Size, effort: Effort) -> List<u8> {
+pub fn encode(
+  take layers: Layers,
+  budget: Size,
+  effort: Effort,
+  caption: Caption = "",
+) -> List<u8> {
   spec first = (old layers)[0]
   spec layer_count = (old layers).size
   claim if succeeds { result.size <= budget }
-  claim if max(first.width, first.height) <= max_side and budget >= ample_budget(layer_count) {
+  claim if max(first.width, first.height) <= max_side
+      and budget >= ample_budget(layer_count, caption) {
     succeeds
   }
 
@@ -28,6 +35,7 @@ pub fn encode(take layers: Layers, budget: Size, effort: Effort) -> List<u8> {
       and back.frame.width == first.width
       and back.frame.height == first.height
       and back.layers.size == layer_count
+      and back.caption == caption
   }
 
   width = Side.of(layers[0].width) else fail TooLarge {}
@@ -35,28 +43,31 @@ pub fn encode(take layers: Layers, budget: Size, effort: Effort) -> List<u8> {
   frame = Frame { width, height }
   var finders = List<Search>()
   for layer in take layers { finders.push(Search.new(Photo.new(frame, layer), effort)) }
-  best = best_plan(edit finders, frame, budget)
+  best = best_plan(edit finders, frame, budget, caption)
   _ = take finders
   coded = best.coded()
-  proof fractal_file.reads_back(coded)  // So the file has the plan's size and layers.
+  proof fractal_file.reads_back(coded)  // So the file has the plan's size, layers and caption.
   fractal_file.write(coded)
 }
 
 // The right price is only known once the budget has been spent. So the first plan is made with
 // none, and the others with prices from the worst error that it left.
-fn best_plan(edit finders: [Search], frame: Frame, budget: Size) -> Plan {
-  claim if budget >= ample_budget(finders.size) { succeeds }
+fn best_plan(edit finders: [Search], frame: Frame, budget: Size, caption: Caption) -> Plan {
+  claim if budget >= ample_budget(finders.size, caption) { succeeds }
   claim if succeeds {
-    result.budget == budget and result.frame == frame and result.layers.size == finders.size
+    result.budget == budget
+      and result.frame == frame
+      and result.layers.size == finders.size
+      and result.caption == caption
   }
 
-  var best = spend_budget(edit finders, frame, budget, Thrift { price: 0.0, precision: 8 })
+  var best = spend_budget(edit finders, frame, budget, Thrift { price: 0.0, precision: 8 }, caption)
   left = best.worst()?.fit.error else 0
   if left == 0 { return best }
   for divisor in price_divisors {
     price = F64(left) / divisor
-    other =
-      spend_budget(edit finders, frame, budget, Thrift { price, precision: precision_at(price) })
+    thrift = Thrift { price, precision: precision_at(price) }
+    other = spend_budget(edit finders, frame, budget, thrift, caption)
     if other.error() < best.error() { best = other }
   }
 

@@ -1,3 +1,4 @@
+import ./collage { Coded }
 import ./plain_encoder
 import ./pnm { Picture }
 import ./samples { SmallSide, color_scene, picture_of, scene, tiling }
@@ -76,7 +77,7 @@ test "putting a price on bits leaves less error than always taking the best fit"
   frame = Frame { width: 64, height: 50 }
   var finders = [Search.new(Photo.new(frame, scene(64, 50, 1)), 5)]
   free = spend_budget(edit finders, frame, 400, Thrift { price: 0.0, precision: 8 })
-  expect best_plan(edit finders, frame, 400).error() < free.error()
+  expect best_plan(edit finders, frame, 400, "").error() < free.error()
 }
 
 test "with bits to spare, no gray is rounded" {
@@ -144,4 +145,31 @@ test "a layer with nothing left to split doesn't stop the others" {
   for i, layer in fractal_file.read(encode(layers, 9999, 5)).layers {
     expect if i == noisy { layer.pieces.size == 16 } else { picture_of(layer, 1) == faint }
   }
+}
+
+test "a caption is kept whole, and the picture is the plain encoder's for what's left" (
+  width: SmallSide,
+  height: SmallSide,
+  seed: u16,
+  is_color: Bool,
+  spare_bytes: u8,
+  caption: Caption,
+) {
+  layers = color_scene(width, height, seed)[..if is_color { 3 } else { 1 }]
+  left = Int(spare_bytes) + if is_color { 16 } else { 13 }
+  budget = if caption == "" { left } else { left + caption.size + 1 }
+  file = encode(layers, budget, 1, caption)
+  bare = fractal_file.read(plain_encoder.encode(layers, left, 1))
+  expect file.size <= budget and fractal_file.read(file) == Coded { ..bare, caption }
+}
+
+test "a budget with no room for the caption is refused, with the least that has" {
+  (count, needed) = each((1, 214), (3, 217))
+  (layers, caption) = (List.filled(count, scene(9, 9, 1)), "ñ".repeat(100))
+  for budget in [0, 16, 200, 201, needed - 1] {
+    expect encode(layers, budget, 1, caption) fails plan.BudgetTooSmall(small)
+      and small.needed == needed
+  }
+
+  expect encode(layers, needed, 1, caption).size == needed
 }

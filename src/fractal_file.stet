@@ -52,7 +52,7 @@ pub table Problem | message: LogLine {
 }
 
 // The size of a file whose layers take this many bits in all.
-pub fn file_size(bits: Size, caption: Caption = "") -> Size {
+pub fn file_size(bits: Size, caption: Caption) -> Size {
   signature_size + caption_cost(caption) + (header_bits + bits + 7) / 8 + checksum_size
 }
 

@@ -3,6 +3,7 @@
 // That wants one square's quarters at a time, but the search is far quicker on thousands at once.
 // So whenever it has to wait for some, those of the squares in a forecast are found too.
 import parallel
+import ./captions { Caption }
 import ./collage { Precision }
 import ./drafts { Fit }
 import ./forecasts { Forecaster }
@@ -29,17 +30,26 @@ fn Thrift.pick_all(self, frame: Frame, findings: [Finding]) -> List<Fit> {
 
 // Splits the worst square until that would go over the budget, or no split could mend anything.
 // Each layer has a finder, and the price can't be lower than one that they've been used with.
-pub fn spend_budget(edit finders: [Search], frame: Frame, budget: Size, thrift: Thrift) -> Plan {
+pub fn spend_budget(
+  edit finders: [Search],
+  frame: Frame,
+  budget: Size,
+  thrift: Thrift,
+  caption: Caption = "",
+) -> Plan {
   require every finder in finders { finder.photo.frame == frame }
-  claim if budget >= ample_budget(finders.size) { succeeds }
+  claim if budget >= ample_budget(finders.size, caption) { succeeds }
   claim if succeeds {
-    result.budget == budget and result.frame == frame and result.layers.size == finders.size
+    result.budget == budget
+      and result.frame == frame
+      and result.layers.size == finders.size
+      and result.caption == caption
   }
 
   claim every finder in finders { finder.photo.frame == frame }
 
   var picks = finders.map(finder => thrift.pick_all(frame, finder.findings))
-  var chosen = Plan.new(frame, thrift.precision, budget, picks.map(fits => fits[0]))
+  var chosen = Plan.new(frame, thrift.precision, budget, picks.map(fits => fits[0]), caption)
   var forecaster = Forecaster.new()
   while chosen.worst() is some(worst) and worst.fit.error > 0 {
     if finders[worst.layer].quarters_of(worst.fit.piece.square) is some((first, end)) {
