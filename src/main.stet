@@ -4,6 +4,7 @@ import cores
 import io
 import settings
 import system
+import ./captions { Caption, max_caption_size }
 import ./colors
 import ./decoder
 import ./encoder
@@ -17,14 +18,15 @@ import ./strokes { OverLimit, PixelLimit, Scale, TooLarge }
 // Codes gray or color photographs as shrunken copies of their own parts. A file named - is standard
 // input or output.
 type Command =
-  // code a PGM or PPM, in color or --gray
+  // code a PGM or PPM, in color or --gray, with any --caption
   | encode(photo: cli.FileOrDash, out: cli.FileOrDash, Encode)
   | decode(file: cli.FileOrDash, out: cli.FileOrDash, Decode)  // make a PGM, or a PPM if in color
 
 data Encode {
-  budget: Budget,      // the most that the file may take, such as 5000, 8k or 8KiB
-  effort: Effort = 5,  // how hard to search
-  gray: Bool,          // leave out the color, and spend everything on brightness
+  budget: Budget,         // the most that the file may take, such as 5000, 8k or 8KiB
+  effort: Effort = 5,     // how hard to search
+  gray: Bool,             // leave out the color, and spend everything on brightness
+  caption: cli.AnyText?,  // a line of up to 200 bytes to keep in the file, out of its budget
 }
 
 data Decode {
@@ -34,7 +36,11 @@ data Decode {
 }
 
 Command is cli.Cli
-Encode is cli.Cli { budget as "-b --budget BYTES", effort as "-e --effort" }
+
+Encode is cli.Cli {
+  budget as "-b --budget BYTES", effort as "-e --effort", caption as "--caption TEXT"
+}
+
 Decode is cli.Cli { scale as "-s --scale" }
 
 data Budget { bytes: Size }
@@ -61,12 +67,23 @@ fn unreadable(error: io.Error) -> Failure { Failure { exit_code: 2, message: "{e
 
 fn unwritable(error: io.Error) -> Failure { Failure { exit_code: 3, message: "{error}" } }
 
+// An argument that isn't UTF-8 arrives escaped, so this goes by the bytes that were typed.
+fn caption_of(options: Encode) -> Caption {
+  argument = options.caption else return ""
+  captions.parse(system.raw_name_bytes(argument.text())) else fail Failure {
+    exit_code: 2,
+    message: "--caption must be at most {max_caption_size} bytes of UTF-8, with no control "
+      + "characters (see --help)",
+  }
+}
+
 fn encode_file(input: cli.FileOrDash, out: cli.FileOrDash, options: Encode) {
+  caption = caption_of(options)
   bytes = read_input(input, out)
   image = pnm.parse(bytes) catch problem { fail refused(input, problem.message) }
   _ = take bytes
   layers = colors.layers_of(image, options.gray)
-  file = encoder.encode(layers, options.budget.bytes, options.effort) catch e {
+  file = encoder.encode(layers, options.budget.bytes, options.effort, caption) catch e {
     fail refused(input, match e {
       encoder.TooLarge(_) => "a side of it is over {max_side} pixels"
       plan.BudgetTooSmall(small) => "it needs a budget of at least {small.needed} bytes"

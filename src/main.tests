@@ -4,6 +4,7 @@ import server/scenarios {
   CommandResult, check_all_or_nothing, main_host, read_file, read_file_bytes, run_command,
   write_file,
 }
+import shlex
 import ./samples
 
 // Runs a test's commands on a machine that has a photograph, and a picture that's all one gray.
@@ -112,6 +113,80 @@ test "the help covers color and --gray" with scenarios {
     help = run_command("--help").stdout
     expect help.contains("color") and help.contains("PPM")
     expect run_command("encode --help").stdout.contains("--gray")
+  })
+}
+
+const sea = "P2\n# not a caption\n2 2\n255\n65 65 65 65\n"
+
+fn encode_captioned(input: Str, caption: Str, budget: Int = 1000) -> CommandResult {
+  run_command("encode - out -b {budget} {shlex.join(["--caption", caption])}", input: input)
+}
+
+test "a caption comes back byte for byte" with scenarios {
+  with_tool(() => {
+    for caption in [" El Malecón,  #2 ", " ", "-Havana-", "--help", "--", "n\u{303} 'a' \\n"] {
+      expect encode_captioned(sea, caption) == CommandResult {}
+      expect run_command("decode out -")
+        == CommandResult { stdout: "P5\n# {caption}\n2 2\n255\nAAAA" }
+    }
+  })
+}
+
+test "an empty caption is the same as none" with scenarios {
+  with_tool(() => {
+    expect encode_captioned(sea, "", 13) == CommandResult {}
+    expect run_command("decode out -") == CommandResult { stdout: "P5\n2 2\n255\nAAAA" }
+    expect run_command("encode - bare -b 13", input: sea) == CommandResult {}
+    expect saved("out") == saved("bare")
+  })
+}
+
+test "the longest caption comes back with a color picture, enlarged and smoothed" with scenarios {
+  with_tool(() => {
+    caption = "ñ".repeat(100)
+    expect encode_captioned("P6\n2 1\n255\nioIioI", caption) == CommandResult {}
+    expect run_command("decode out - --scale 2 --smooth")
+      == CommandResult { stdout: "P6\n# {caption}\n4 2\n255\n" + "ioI".repeat(8) }
+  })
+}
+
+test "a bad caption is a wrong command line, whatever the input" with scenarios {
+  caption = each<Text>(
+    "ñ".repeat(100) + "a",
+    "Havana\n1 1",
+    "a\tb",
+    "\u{85}",
+    system.decode_file_name([0xF1]),
+  )
+  with_tool(() => {
+    for input in [sea, "not a picture"] {
+      expect encode_captioned(input, caption) == refusal(
+        2,
+        "--caption must be at most 200 bytes of UTF-8, with no control characters (see --help)",
+      )
+    }
+
+    expect read_file_bytes("out") is none
+  })
+}
+
+test "a caption isn't cut or dropped to fit the budget" with scenarios {
+  with_tool(() => {
+    for budget in [0, 13, 19] {
+      expect encode_captioned(sea, "Havana", budget)
+        == refusal(1, "-: it needs a budget of at least 20 bytes")
+    }
+
+    expect read_file_bytes("out") is none
+    expect encode_captioned(sea, "Havana", 20) == CommandResult {}
+    expect saved("out").size == 20
+  })
+}
+
+test "the help covers --caption" with scenarios {
+  with_tool(() => {
+    expect run_command("--help").stdout.contains("--caption")
+    expect run_command("encode --help").stdout.contains("--caption TEXT")
   })
 }
 
@@ -280,6 +355,8 @@ test "a wrong command line exits with 2" with scenarios {
     "encode photo.pgm out -b -5",
     "encode photo.pgm out -b 99 -e 10",
     "encode photo.pgm out -b 99 --max-pixels 999",
+    "encode photo.pgm out -b 99 --caption",
+    "decode photo.pgm out --caption Havana",
     "decode photo.pgm out -s 0",
     "decode photo.pgm out -s 1.5",
   )
