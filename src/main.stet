@@ -69,6 +69,10 @@ fn unwritable(error: io.Error) -> Failure { Failure { exit_code: 3, message: "{e
 
 // An argument that isn't UTF-8 arrives escaped, so this goes by the bytes that were typed.
 fn caption_of(options: Encode) -> Caption {
+  claim if succeeds and options.caption is some(given) {
+    result.bytes == system.raw_name_bytes(given.text())
+  }
+
   argument = options.caption else return ""
   captions.parse(system.raw_name_bytes(argument.text())) else fail Failure {
     exit_code: 2,
@@ -78,6 +82,13 @@ fn caption_of(options: Encode) -> Caption {
 }
 
 fn encode_file(input: cli.FileOrDash, out: cli.FileOrDash, options: Encode) {
+  // Nothing is written unless the picture was coded with the user's caption and budget.
+  claim before write_output(_, _) {
+    any encoder.encode(_, budget, _, kept) returned _ {
+      budget == options.budget.bytes and caption_of(options) returns given and kept == given
+    }
+  }
+
   caption = caption_of(options)
   bytes = read_input(input, out)
   image = pnm.parse(bytes) catch problem { fail refused(input, problem.message) }
@@ -98,6 +109,10 @@ fn decode_file(input: cli.FileOrDash, out: cli.FileOrDash, options: Decode) {
   claim before write_output(_, _) { decoder.decode returned _ }
   claim before decoder.Decoded.hand_over(sent, _, _) {
     sent.width * sent.height <= options.max_pixels
+  }
+
+  claim before pnm.header(_, _, _, shown) {
+    last fractal_file.read returned sent and sent.caption == shown
   }
 
   cores.use_huge_pages()  // The sources are scattered all over the picture.

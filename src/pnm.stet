@@ -80,6 +80,8 @@ pub fn parse(file: [u8]) -> Image {
 
 // A binary PGM or PPM is this header and then the pixels.
 pub fn header(width: Size, height: Size, is_color: Bool = false, caption: Caption = "") -> Text {
+  claim if not caption.is_empty() { result.bytes[2..].starts_with("\n# {caption}\n") }
+
   comment: Text = if caption.is_empty() { "" } else { "# {caption}\n" }
   "{if is_color { "P6" } else { "P5" }}\n{comment}{width} {height}\n255\n"
 }
