@@ -40,3 +40,7 @@ test "mixing rounds halves up, and a sample that's out of range doesn't disturb 
   mix([0, 255, 0, 105], [253, 255, 0, 110], [128, 255, 0, 128], edit samples)
   expect samples == [0, 0, 222, 255, 121, 255, 0, 135, 0, 105, 111, 73]
 }
+
+test "an exact half in green goes up, whether it's below the brightness or above" {
+  expect color_of(100, 78, 178).1 == 82 and color_of(100, 178, 78).1 == 119
+}
