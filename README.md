@@ -12,9 +12,10 @@ Build it with `stet release -o out/fractal`. Then, with a gray PGM or a color PP
 
 | Option | Meaning |
 |-|-|
-| `--budget BYTES` | The most that the file may take. `6k` is 6,000 and `6KiB` is 6,144. 13 is always enough for gray, and 16 for color. A larger budget sometimes gives a worse picture. |
+| `--budget BYTES` | The most that the file may take. `6k` is 6,000 and `6KiB` is 6,144. 13 is always enough for gray, and 16 for color, plus what a caption takes. A larger budget sometimes gives a worse picture. |
 | `--effort N` | How hard to search, from 1 to 9. It's 5 by default, and each step compares twice the candidates. |
 | `--gray` | Leaves out the color, and spends the whole budget on brightness. It changes nothing for a PGM. |
+| `--caption TEXT` | Keeps a line of text in the file: up to 200 bytes of UTF-8, with no control characters (U+0000 to U+001F and U+007F to U+009F). Any other text is a wrong command line. An empty one is the same as none. |
 | `--scale N` | Enlarges the picture N times. |
 | `--smooth` | Softens the seams between squares, which usually looks better. It does nothing to a finely coded file (see NOTES.md). |
 | `--max-pixels N` | The most pixels that `decode` may make, after `--scale`. A color pixel counts as one. It's 250,000,000 by default, which lets a 12-megapixel photograph be enlarged four times. A larger picture is refused, with the least N that would allow it. No N allows more than 2^46. |
@@ -34,7 +35,18 @@ is the worst in any of them.
 
 A color file decodes to a binary PPM, and a gray one to a binary PGM, whatever the output is named.
 A PPM that has no color, or is coded with `--gray`, gives exactly the file that a PGM of its
-brightness does. The program from before there was color still reads gray files, and says of a color
+brightness does. The program from before there was color still reads gray files that have no
+caption, and says of a color one that this version can't read it.
+
+## Captions
+    out/fractal encode photo.ppm photo.frac --budget 6k --caption "El Malecón, by Ana"
+
+A caption takes its own bytes and one more out of the budget. It's never cut short or dropped to
+make room: a budget that can't hold both it and the picture is refused, with the least that would.
+
+`decode` writes it as the second line of the picture, straight after `P5` or `P6`: a `#`, one space
+and the caption. Comments in `encode`'s input are ignored, so to keep a caption when you code a
+decoded picture again, give it again. A program from before there were captions says of a file with
 one that this version can't read it.
 
 ## Speed
@@ -66,13 +78,17 @@ refused, and 120 times to decode.
 ## What's proved
 These hold for gray pictures, and for every layer of a color one.
 - **A layer's squares cover it exactly once,** after every split and in every file that's accepted.
-- **The file, with all its layers, is never larger than the budget.** A split is refused only if it
-  wouldn't fit, and a budget of 13 bytes for gray or 16 for color is never refused. That the encoder
-  goes on until then is only tested.
+- **The file, with all its layers and its caption, is never larger than the budget.** A budget of 13
+  bytes for gray or 16 for color, plus what the caption takes, is never refused. A split is refused
+  only if it wouldn't fit. That the encoder goes on until then is only tested.
 - **The square that's split is the splittable one with the largest error in any layer,** and no step
   takes away any other. Measuring the errors is only tested.
 - **A file reads back as it was written,** with the same size, layers, squares and mappings. So
   whatever the encoder writes is accepted.
+- **A caption comes back byte for byte,** from the encoder's file and in the second line of the
+  header that's made for it. Just the texts that the table allows are captions, so none holds a line
+  feed or a carriage return. Only tests cover finding it on the command line, and saving that file
+  and that header.
 - **Every pixel's brightness, blueness and redness are the exact formulas', correctly rounded,** and
   so are the red, green and blue that are made from them. Going there and back moves none by more
   than a level, and leaves a gray as it was. Only tests cover reading the right samples from a PPM,
@@ -97,8 +113,8 @@ These hold for gray pictures, and for every layer of a color one.
   `--smooth`. Nor can any PGM or PPM file crash or hang its reader, or crash its separation into
   layers. All of them may run out of memory.
 
-Apart from that limit, the proofs cover neither the command line nor reading and saving files, which
-are in src/main.stet. The longer ones are in src/proofs/.
+Apart from that limit and passing the caption on, the proofs cover neither the command line nor
+reading and saving files, which are in src/main.stet. The longer ones are in src/proofs/.
 
 ## What's checked as it runs
 A check that failed would stop the encoder before it wrote anything.
@@ -108,13 +124,16 @@ A check that failed would stop the encoder before it wrote anything.
   test/odd_pictures.py tries hundreds of odd shapes, in extreme grays and colors.
 
 ## What's only tested
-- A file with any changed bit or a missing end is refused.
+- A file with any changed bit or a missing end is refused, and one with a bad caption is called
+  damaged.
 - A real encoding splits its squares in the order of the errors that are measured from their pixels.
   NOTES.md says what an error is.
 - The try that's kept has the least error over all layers.
 - A whole decoded layer is within a level of a plain floating-point version's.
 - Gray files and their pixels are what they were before there was color, by the digests in
-  test/cores.py and test/large.py. A color file has another version number.
+  test/cores.py and test/large.py. A color file has another version number, and so does one with a
+  caption.
+- A picture with a caption is coded as it would be without one, in what's left of the budget.
 - The encoder writes the same file, and the decoder the same pixels, as the plain versions in
   src/plain_*.tests, which work as the program did before it was tuned.
 - The files and pictures are the same on 1, 2, 3 and all cores (test/cores.py), and without AVX-512
