@@ -182,7 +182,6 @@ pub fn Painting.new(picture: Collage, scale: Zoom) -> Painting {
   var bands = List.filled(frame.height.ceil_div(1 << band_level), Band {}), large = List<Stroke>()
   spec var strokes = List<Stroke>()
   proof bands_fill_the_picture(frame.height, scale, band_level)
-  proof mul_monotonic(band_rows, 64 * height, width)
   for piece in picture.pieces {
     invariant are_sorted_into(bands, large, strokes, width, height, scale, band_rows)
 

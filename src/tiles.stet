@@ -155,7 +155,7 @@ inline fn write_tile<T: Plain, n>(
 
     prove every y in 0..n, x in 0..n { identical(lines[y][x], columns[x][y]) }
     for y in 0..height {
-      invariant at == start + y * rows.stride
+      invariant at == start + y * rows.stride  // It's where row y starts.
       invariant every i in 0..out.size {
         identical(
           out[i],
@@ -172,7 +172,7 @@ inline fn write_tile<T: Plain, n>(
     }
   } else {
     for y in 0..height {
-      invariant at == start + y * rows.stride
+      invariant at == start + y * rows.stride  // It's where row y starts.
       invariant every i in 0..out.size {
         identical(
           out[i],

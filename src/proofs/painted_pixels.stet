@@ -53,6 +53,7 @@ pub proof fn copies_reduce_contrast(
   claim 16 * (Int(to_a) - to_b).abs() <= 15 * (Int(from_a) - from_b).abs() + 15
   claim (Int(to_a) - to_b).abs() <= (Int(from_a) - from_b).abs()
 
+  // Each pixel is what the mapping makes of its own part of the source.
   prove to_a == map_shade(from_a, average, source.contrast, stroke.shade)
   prove to_b == map_shade(from_b, average, source.contrast, stroke.shade)
 

@@ -79,8 +79,4 @@ proof fn crossed_band_is_in_range(stroke: Stroke, scale: Zoom, level: Int, band:
   claim first <= band < first + Int(stroke.height).ceil_div(1 << level)
 
   lines_up_with_smaller(stroke.square.y, stroke.square.level, level)
-
-  if band << level >= stroke.square.y + stroke.height {
-    mul_monotonic(stroke.square.y + stroke.height, band << level, scale)
-  }
 }
