@@ -76,45 +76,45 @@ squares. A file of the smallest squares takes about 55 times its length to read,
 refused, and 120 times to decode.
 
 ## What's proved
-These hold for gray pictures, and for every layer of a color one.
+These hold for gray pictures, and for every layer of a color one. They have three gaps in common.
+No proof says that the decoded picture looks like your photograph. Reading the command line, and
+reading and saving files, are only tested. And any step may run out of memory.
+
 - **A layer's squares cover it exactly once,** after every split and in every file that's accepted.
 - **The file, with all its layers and its caption, is never larger than the budget.** A budget of 13
-  bytes for gray or 16 for color, plus what the caption takes, is never refused. A split is refused
-  only if it wouldn't fit. That the encoder goes on until then is only tested.
-- **The square that's split is the splittable one with the largest error in any layer,** and no step
-  takes away any other. Measuring the errors is only tested.
-- **A file reads back as it was written,** with the same size, layers, squares and mappings. So
-  whatever the encoder writes is accepted.
-- **A caption comes back byte for byte,** from the encoder's file and in the second line of the
-  header that's made for it. Just the texts that the table allows are captions, so none holds a line
-  feed or a carriage return. Only tests cover finding it on the command line, and saving that file
-  and that header.
-- **Every pixel's brightness, blueness and redness are the exact formulas', correctly rounded,** and
-  so are the red, green and blue that are made from them. Going there and back moves none by more
-  than a level, and leaves a gray as it was. Only tests cover reading the right samples from a PPM,
-  and giving the right rows of each decoded layer to be mixed.
-- **A PPM has one layer just when it has no color or its color is left out,** and that's its
-  brightness. That the command then writes a PGM's file is only tested.
+  bytes for gray or 16 for color, plus what the caption takes, is never too small. A split is
+  refused only if it wouldn't fit. That the encoder keeps splitting until then is only tested.
+- **The square that's split is the splittable one with the largest error in any layer,** and the
+  other squares stay as they are. Measuring the errors is only tested.
+- **A file reads back as it was written,** with the same size, layers, squares and mappings. So a
+  file that the encoder made is never called damaged, though it may be over `--max-pixels`.
+- **A caption comes back byte for byte,** as the second line of the decoded picture's header. The
+  rule for captions is exactly the one given for `--caption` above, so none can spill onto another
+  line.
+- **Colors are turned into layers, and back, by the exact formulas, correctly rounded.** Those two
+  steps alone move red, green and blue by at most a level, and tint no gray. Coding the layers in
+  between loses more, and can tint a gray that's beside a color. Only tests cover reading a PPM's
+  samples, the encoder keeping the layers in order, and lining up their decoded rows.
+- **A PPM that has no color, or whose color is left out, has brightness as its only layer.** Any
+  other has all three. That it then gives the same file as a PGM is only tested.
 - **Every mapping reduces contrast.** Two pixels of a shrunken source end up at most 15/16 as far
   apart, before rounding to a 64th of a gray level, and never farther apart after it.
 - **Every copied pixel is painted by its square's mapping,** with the file's source, turn, contrast
-  and brightness, to the nearest 64th of a gray level. That's proved for each band of rows, in each
-  round after the first. Only tests cover the first round, which place and gray a file's numbers
-  stand for, which part of a source is averaged, rounding to whole grays, putting the bands and
-  rounds together, and `--smooth`.
-- **Decoding repeats the mappings at most 31 times** before a last round that paints the result. The
-  repeating ends, and so does painting each slice of the result. The loop that writes those slices
-  is only tested, as it waits for the output.
+  and brightness, to the nearest 64th of a gray level. That's proved for one band of rows in one
+  round, from the second round on. The rest of decoding is only tested: the first round, which place
+  and gray a file's numbers stand for, which part of a source is averaged, rounding to whole grays,
+  putting the bands and rounds together, and `--smooth`.
+- **Decoding repeats the mappings at most 31 times,** and then paints the result in one last round.
+  Every round's painting ends. That writing the result ends is only tested.
 - **A picture over `--max-pixels` is never written,** and the decoder refuses it before it takes any
   memory for the pixels. The decoder refuses no picture that's within both its limit and 2^46
-  pixels. Only tests cover the default, the message, and that the output has just as many pixels as
-  the picture's width times its height.
+  pixels. Only tests cover the default, the message, and that exactly width times height pixels are
+  written.
 - **No fractal file can crash the reader or the decoder,** at any scale, and with or without
-  `--smooth`. Nor can any PGM or PPM file crash or hang its reader, or crash its separation into
-  layers. All of them may run out of memory.
+  `--smooth`. No PGM or PPM can crash or hang its reader, or crash its separation into layers. The
+  encoder's search has no such proof (see the next section).
 
-Apart from that limit and passing the caption on, the proofs cover neither the command line nor
-reading and saving files, which are in src/main.stet. The longer ones are in src/proofs/.
+The longer proofs are in src/proofs/.
 
 ## What's checked as it runs
 A check that failed would stop the encoder before it wrote anything.
