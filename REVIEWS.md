@@ -56,3 +56,46 @@ These follow README.md and NOTES.md, or the format's own rules, but could hurt a
 - Gray pictures of 65,535 by 65,535, which took up to 202 s and 10 GB to encode, and came back at
   70 dB or better. The largest color picture wasn't tried, as it needs more memory than there was.
 - All pictures were made up, but for one real one of 150 by 103.
+
+## 2027-01-08, a second review, at 5f27ab5
+One small bug, in the search. No panic, hang or file over its budget was found. The code hasn't
+changed since the review above, whose bug wasn't tried again.
+
+### Bug (small): on a repeated gradient, the search misses every good source of the smallest squares
+- **Input:** this picture, and `fractal encode saw.pgm saw.frac --budget 1M`, at effort 1, 5 or 9.
+
+      python3 -c "open('saw.pgm', 'wb').write(
+          b'P5\n640 480\n255\n' + bytes(x * 4 % 256 for x in range(640)) * 480)"
+
+- **Right answer:** squares with almost no error. README.md says that the sorted search comes close
+  to trying every source. The very first source, unturned and at 7/16, leaves each 2 by 2 square
+  an error of 0.25, and the budget has room for that.
+- **What it did:** it left all 76,800 squares flat, each with an error of 16, in 89,613 bytes. Every
+  pixel came back 2 levels off, at 42.1 dB, where `--budget 80k` gives 50.8 dB. That's hard to see
+  by eye. Ramps of the same slope that go up and then down, with no jump, come back exactly.
+
+### For the owner to decide
+1. **`--budget 20.000` means 20 bytes.** Someone who writes thousands with a point gets a picture of
+   seven grays, with exit code 0 and no warning. `20,000` is refused. Should a point need a unit?
+2. **`--smooth` can spoil a black and white drawing that was coded exactly.** A 640 by 480
+   checkerboard of 4-pixel squares comes back exactly with `--budget 20k`, and `--smooth` then moves
+   pixels by up to 64 levels. A page of blocky letters went from exact to 28.8 dB.
+3. **A larger budget can buy a larger file of the very same pixels.** That checkerboard takes 10,413
+   bytes with `20k`, and 24,813 with `30k`. The page took 157 kB with `200k`, and 555 kB with `800k`.
+4. **`decode` has the same slip as item 1 of the review above.** With just a.frac and b.frac,
+   `fractal decode *.frac` replaces b.frac with a.frac's picture, and exits with 0.
+
+### Tried, with nothing found
+- Older programs, built from the history. 1,500 pictures gave the same files and pixels as before
+  captions, and the 989 gray ones the same as before color and before tuning. A captioned file, and
+  a color one, each got "that this version can read" from the program before it.
+- Errors measured from those gray files, by a reader written for the review. The 356 that stopped
+  short of the budget had no splittable error left. In 308 others, 16 more bytes split the worst.
+- The encoder's time on 1,200 repeating designs, on 18 others such as halftones and barcodes, on a
+  picture that holds its own thumbnail, and on its own decoded output. None was out of line. Color
+  took 21 s at 12 megapixels with `1G`, and 3 s at 50 megapixels with `1M`.
+- README's memory for each decoded pixel, on 22 strips and squares at the default pixel limit.
+- Limits on memory, stack, file size and open files, slow pipes that don't block, an output that's
+  private or has a hard link, and odd spellings of numbers.
+- All pictures were made up. bench/photograph.stet draws a garbled one at 8,160 by 6,120, so don't
+  judge quality by it at that size.
