@@ -66,6 +66,14 @@ proof fn reader_stays_inside(
   claim reader.can_read(half, n, count)
 }
 
+proof fn pair_is_inside(reader: Reader, half: Plane, n: Lanes, across: Int, down: Int, pair: Int) {
+  require reader.mapping.is_in(half), reader.starts_at(half, n, across, down), 0 <= pair < n / 2
+  require 0 <= across < reader.mapping.side, 0 <= down, 2 * pair + 2 <= reader.mapping.side - down
+  claim reader.has_pair(half, n, pair)
+
+  reader_stays_inside(reader, half, n, across, down, 2 * pair + 2)
+}
+
 // The row is not yet flipped.
 inline fn Reader.mapped<n>(self, half: Plane, line: Int) -> [Shade; n] {
   require @has_line(half, n, line)

@@ -286,18 +286,12 @@ inline fn paint_shrunk_tile<n>(
   transposes = mapping.source.turn.transposes
   (across, down) = if transposes { (2 * y, 2 * x) } else { (2 * x, 2 * y) }
   reader = Reader.new<n>(half, mapping, across, down)
-  spec count = if transposes { tile.right - tile.left } else { tile.bottom - tile.top }
-  proof reader_stays_inside(reader, half, n, across, down, 2 * count)
-  prove every pair in 0..count { reader.has_pair(half, n, pair) }
+  write_tile<Shade, n / 2>(edit out, rows, tile, 0, transposes, pair => {
+    // Without this step the proof takes a longer search than a release makes on a new machine.
+    proof pair_is_inside(reader, half, n, across, down, pair)
+    reader.shrunk<n>(half, pair)
+  })
 
-  write_tile<Shade, n / 2>(
-    edit out,
-    rows,
-    tile,
-    0,
-    transposes,
-    pair => reader.shrunk<n>(half, pair),
-  )
   prove every i in 0..out.size {
     if rows.shows(tile, i) {
       out[i] == mapping.shrunk(half, x + rows.x(i) - tile.left, y + rows.y(i) - tile.top)
@@ -305,7 +299,7 @@ inline fn paint_shrunk_tile<n>(
   } by {
     spec pair = if transposes { rows.x(i) - tile.left } else { rows.y(i) - tile.top }
     spec k = if transposes { rows.y(i) - tile.top } else { rows.x(i) - tile.left }
-    prove reader.has_pair(half, n, pair)
+    pair_is_inside(reader, half, n, across, down, pair)
     prove out[i] == reader.shrunk<n>(half, pair)[k]
     prove out[i] == reader.block(half, n, pair, k)
     block_follows_the_mapping(reader, half, n, x, y, pair, k)
