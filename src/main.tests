@@ -244,6 +244,17 @@ test "a refusal says why, and leaves the output alone" with scenarios {
   })
 }
 
+test "a photograph that's named as the output by a slip is kept" with scenarios {
+  slip = each("encode flat.pgm b.pgm -b 99", "encode - b.pgm -b 99", "decode flat.frac b.pgm")
+  with_tool(() => {
+    write_file("b.pgm", sea)
+    expect run_command("encode flat.pgm flat.frac -b 99") == CommandResult {}
+    result = run_command(slip, input: sea)
+    expect read_file("b.pgm") == sea
+    expect result == refusal(2, "b.pgm: it already exists; to replace it, pass --force")
+  })
+}
+
 fn over_limit(name: Str, size: Str, least: Str) -> CommandResult {
   advice = "to allow it, pass --max-pixels {least}"
   refusal(1, "{name}: the picture would be {size}, which is over the limit; {advice}")
