@@ -15,6 +15,19 @@ import ./search { Effort }
 import ./squares { max_side }
 import ./strokes { OverLimit, PixelLimit, Scale, TooLarge }
 
+// Without --force, a named output is only written if it was seen not to be a regular file with
+// anything in it. The program has no other way to change a file.
+claim before io.save_or_print(out, _) {
+  if out is some(path) {
+    any cli.read<Command>(_, _, _, _, _) returned command { command.is_forced() }
+      or any io.stat(seen) returned found {
+        identical(seen, path) and not (found is some(file) and file.kind is :file and file.size > 0)
+      }
+  }
+}
+
+claim never uses files except [files.read, io.save_or_print]
+
 // Codes gray or color photographs as shrunken copies of their own parts. A file named - is standard
 // input or output.
 type Command =
@@ -27,12 +40,21 @@ data Encode {
   effort: Effort = 5,     // how hard to search
   gray: Bool,             // leave out the color, and spend everything on brightness
   caption: cli.AnyText?,  // a line of up to 200 bytes to keep in the file, out of its budget
+  force: Bool,            // replace the output, even if it has something in it
 }
 
 data Decode {
   scale: Scale = 1,                      // enlarge the picture this many times
   smooth: Bool,                          // soften the seams between squares
   max_pixels: PixelLimit = 250_000_000,  // refuse to make more pixels than this
+  force: Bool,                           // replace the output, even if it has something in it
+}
+
+spec fn Command.is_forced(self) -> Bool {
+  match self {
+    :encode(_, _, options) => options.force
+    :decode(_, _, options) => options.force
+  }
 }
 
 Command is cli.Cli
