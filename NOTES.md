@@ -21,6 +21,9 @@ None.
 11. Without a caption, a picture gives the same file as it did before there were captions, and every
     file from then decodes to the same bytes.
 12. An exact half in decoded red, green or blue goes up.
+13. Unless I give `--force`, a file that I name is never replaced if it had anything in it when the
+    command started.
+14. A command that's refused leaves every file as it was.
 
 ## Other rules
 - A gray picture has one layer. A color one has three, each at its full size: brightness,
@@ -69,6 +72,12 @@ None.
   grow with the file's length, but not with the picture's size.
 - A damaged file is reported as damaged, whatever size it seems to describe.
 - A picture of more than 2^46 pixels is refused as too large to hold, whatever the limit.
-- An output that's the same file as the input is refused, even through a link or a redirection. Any
-  other existing output is replaced. The program can't see what feeds a pipe, or stop the shell's
-  `>` from emptying the input.
+- An output that's the same file as the input is refused, even through a link or a redirection, and
+  even with `--force`. The program can't see what feeds a pipe, so `--force` can replace that. Nor
+  can it stop the shell's `>` from emptying a file.
+- The output is only looked at when the command starts, so a file that's put there later is
+  replaced.
+- `/dev/stdout` counts as a link, so it needs `--force` if it leads to a regular file with anything
+  in it. `-` never does.
+- Some devices can't be written, with or without `--force`, such as `/dev/zero` or a link to
+  `/dev/null`. The exit code is 3.

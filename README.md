@@ -16,14 +16,15 @@ Build it with `stet release -o out/fractal`. Then, with a gray PGM or a color PP
 | `--effort N` | How hard to search, from 1 to 9. It's 5 by default, and each step compares twice the candidates. |
 | `--gray` | Leaves out the color, and spends the whole budget on brightness. It changes nothing for a PGM. |
 | `--caption TEXT` | Keeps a line of text in the file: up to 200 bytes of UTF-8, with no control characters (U+0000 to U+001F and U+007F to U+009F). Any other text is a wrong command line. An empty one is the same as none. |
+| `--force` | Lets either command replace an output file that has anything in it, which is otherwise refused, even through a link. Empty files, devices, named pipes and `-` don't need it. An output that's the input is still refused. |
 | `--scale N` | Enlarges the picture N times. |
 | `--smooth` | Softens the seams between squares, which usually looks better. It does nothing to a finely coded file (see NOTES.md). |
 | `--max-pixels N` | The most pixels that `decode` may make, after `--scale`. A color pixel counts as one. It's 250,000,000 by default, which lets a 12-megapixel photograph be enlarged four times. A larger picture is refused, with the least N that would allow it. No N allows more than 2^46. |
 
 A file named `-` is standard input or output. The exit code is 1 if the input or the budget is
-refused, 2 for a wrong command line or an unreadable input, 3 if the output can't be written, 102 if
-memory is refused, and 141 if standard output is a pipe that's closed early. The file's format is at
-the top of src/fractal_file.stet.
+refused, 2 for a wrong command line, an unreadable input or an output that mustn't be replaced, 3 if
+the output can't be written, 102 if memory is refused, and 141 if standard output is a pipe that's
+closed early. The file's format is at the top of src/fractal_file.stet.
 
 A gray 900 by 277 seascape was coded into 6,190 bytes at 32.1 dB, where a baseline JPEG of that size
 had 29.7 dB.
@@ -110,6 +111,8 @@ reading and saving files, are only tested. And any step may run out of memory.
   memory for the pixels. The decoder refuses no picture that's within both its limit and 2^46
   pixels. Only tests cover the default, the message, and that exactly width times height pixels are
   written.
+- **Without `--force`, a named output is only written after the program has looked,** and found no
+  regular file with anything in it. That it looks first, before it reads the input, is only tested.
 - **No fractal file can crash the reader or the decoder,** at any scale, and with or without
   `--smooth`. No PGM or PPM can crash or hang its reader, or crash its separation into layers. The
   encoder's search has no such proof (see the next section).

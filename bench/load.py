@@ -18,7 +18,7 @@ totals, digest = {}, hashlib.sha256()
 
 def run(kind, command, source, output, options):
     start = time.monotonic()
-    child = subprocess.Popen([program, command, source, output, *options.split()])
+    child = subprocess.Popen([program, command, source, output, "--force", *options.split()])
     _, status, usage = os.wait4(child.pid, 0)
     assert status == 0
     seconds, megabytes = totals.get(kind, (0, 0))

@@ -29,7 +29,7 @@ claim before io.save_or_print(out, _) {
 claim never uses files except [files.read, io.save_or_print]
 
 // Codes gray or color photographs as shrunken copies of their own parts. A file named - is standard
-// input or output.
+// input or output. An output file that has anything in it is only replaced with --force.
 type Command =
   // code a PGM or PPM, in color or --gray, with any --caption
   | encode(photo: cli.FileOrDash, out: cli.FileOrDash, Encode)
@@ -85,6 +85,10 @@ fn refused(input: cli.FileOrDash, reason: Str) -> Failure {
   Failure { exit_code: 1, message: "{input.text()}: {reason}" }
 }
 
+fn protected(out: cli.FileOrDash, reason: Str) -> Failure {
+  Failure { exit_code: 2, message: "{out.text()}: {reason}" }
+}
+
 fn unreadable(error: io.Error) -> Failure { Failure { exit_code: 2, message: "{error}" } }
 
 fn unwritable(error: io.Error) -> Failure { Failure { exit_code: 3, message: "{error}" } }
@@ -112,7 +116,8 @@ fn encode_file(input: cli.FileOrDash, out: cli.FileOrDash, options: Encode) {
   }
 
   caption = caption_of(options)
-  bytes = read_input(input, out)
+  check_output(input, out, options.force)
+  bytes = read_input(input)
   image = pnm.parse(bytes) catch problem { fail refused(input, problem.message) }
   _ = take bytes
   layers = colors.layers_of(image, options.gray)
@@ -138,7 +143,8 @@ fn decode_file(input: cli.FileOrDash, out: cli.FileOrDash, options: Decode) {
   }
 
   cores.use_huge_pages()  // The sources are scattered all over the picture.
-  bytes = read_input(input, out)
+  check_output(input, out, options.force)
+  bytes = read_input(input)
   coded = fractal_file.read(bytes) catch problem { fail refused(input, problem.message) }
   caption = copy coded.caption
   decoded = decoder.decode(coded, options.scale, options.max_pixels) catch e {
@@ -155,13 +161,22 @@ fn decode_file(input: cli.FileOrDash, out: cli.FileOrDash, options: Decode) {
   })
 }
 
-// Coding loses detail, so an output that would replace the input is refused before any work.
-fn read_input(input: cli.FileOrDash, out: cli.FileOrDash) -> List<u8> {
+// This comes before the input is read, as a pipe can take any time. Coding loses detail, so not
+// even --force lets the output replace the input.
+fn check_output(input: cli.FileOrDash, out: cli.FileOrDash, is_forced: Bool) {
   if is_one_file(input, out) {
-    fail Failure { exit_code: 2, message: "the output would replace the input" }
+    fail protected(out, "the output would replace the input, which not even --force allows")
   }
 
-  io.reader_or_stdin(input.path()).read_all() catch e { fail unreadable(e) }
+  if not is_forced and has_contents(out) {
+    fail protected(out, "it already exists; to replace it, pass --force")
+  }
+}
+
+fn has_contents(out: cli.FileOrDash) -> Bool {
+  path = out.path() else return false
+  found = io.stat(path) catch e { fail unwritable(e) }
+  found is some(file) and file.kind is :file and file.size > 0
 }
 
 // A dash may have been redirected to a file. A terminal or a socket can be both the input and the
@@ -170,6 +185,10 @@ fn is_one_file(input: cli.FileOrDash, out: cli.FileOrDash) -> Bool {
   from = io.stat(input.path() else "/dev/stdin") catch e { fail unreadable(e) }
   to = io.stat(out.path() else "/dev/stdout") catch e { fail unwritable(e) }
   from is some(a) and to is some(b) and a.is_same_file(b) and a.kind is not :char_device | :socket
+}
+
+fn read_input(input: cli.FileOrDash) -> List<u8> {
+  io.reader_or_stdin(input.path()).read_all() catch e { fail unreadable(e) }
 }
 
 fn write_output(out: cli.FileOrDash, fill: fn(fn([u8]) fails io.Error) fails io.Error) {

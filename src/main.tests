@@ -46,7 +46,7 @@ test "a PPM with no color gives the file that its PGM does, and --gray changes n
     write_file("photo.ppm", concat(["P6 24 18 255 ", grays.flat_map(gray => List.filled(3, gray))]))
     expect run_command("encode photo.pgm photo.frac -b 99") == CommandResult {}
     for input in ["photo.ppm", "photo.ppm --gray", "photo.pgm --gray"] {
-      expect run_command("encode {input} other.frac -b 99") == CommandResult {}
+      expect run_command("encode {input} other.frac -b 99 --force") == CommandResult {}
       expect saved("other.frac") == saved("photo.frac")
     }
   })
@@ -119,7 +119,7 @@ test "the help covers color and --gray" with scenarios {
 const sea = "P2\n# not a caption\n2 2\n255\n65 65 65 65\n"
 
 fn encode_captioned(input: Str, caption: Str, budget: Int = 1000) -> CommandResult {
-  run_command("encode - out -b {budget} {shlex.join(["--caption", caption])}", input: input)
+  run_command("encode - out --force -b {budget} {shlex.join(["--caption", caption])}", input: input)
 }
 
 test "a caption comes back byte for byte" with scenarios {
@@ -226,19 +226,21 @@ test "a refusal says why, and leaves the output alone" with scenarios {
     write_file("long.pgm", "P5 65536 1 255 " + "a".repeat(65_536))
     expect run_command("encode flat.pgm flat.frac -b 99") == CommandResult {}
 
-    expect run_command("encode photo.pgm out -b 12")
+    expect run_command("encode photo.pgm out -b 12 --force")
       == refusal(1, "photo.pgm: it needs a budget of at least 13 bytes")
-    expect run_command("encode color.ppm out -b 15")
+    expect run_command("encode color.ppm out -b 15 --force")
       == refusal(1, "color.ppm: it needs a budget of at least 16 bytes")
-    expect run_command("encode long.pgm out -b 99")
+    expect run_command("encode long.pgm out -b 99 --force")
       == refusal(1, "long.pgm: a side of it is over 65535 pixels")
-    expect run_command("decode photo.pgm out")
+    expect run_command("decode photo.pgm out --force")
       == refusal(1, "photo.pgm: it isn't a fractal picture that this version can read")
-    expect run_command("decode cut.frac out") == refusal(1, "cut.frac: it's damaged or incomplete")
-    expect run_command("decode flat.frac out -s 99999999999")
+    expect run_command("decode cut.frac out --force")
+      == refusal(1, "cut.frac: it's damaged or incomplete")
+    expect run_command("decode flat.frac out -s 99999999999 --force")
       == refusal(1, "flat.frac: at that scale, the picture is too large to hold")
-    expect run_command("decode x out") == refusal(2, "\"x\": no such file or folder")
-    expect run_command("decode out ./out") == refusal(2, "the output would replace the input")
+    expect run_command("decode x out --force") == refusal(2, "\"x\": no such file or folder")
+    expect run_command("decode out ./out --force")
+      == refusal(2, "./out: the output would replace the input, which not even --force allows")
     expect run_command("decode flat.frac nowhere/out").exit_code == 3
     expect read_file("out") == "earlier"
   })
@@ -252,6 +254,33 @@ test "a photograph that's named as the output by a slip is kept" with scenarios 
     result = run_command(slip, input: sea)
     expect read_file("b.pgm") == sea
     expect result == refusal(2, "b.pgm: it already exists; to replace it, pass --force")
+  })
+}
+
+test "an output is refused before the input is looked at" with scenarios {
+  command = each("encode -b 0", "decode")
+  with_tool(() => {
+    write_file("out", "\n")
+    expect run_command("{command} - out", input: "neither a picture nor a fractal file")
+      == refusal(2, "out: it already exists; to replace it, pass --force")
+  })
+}
+
+test "an empty file is replaced, and with --force so is any other" with scenarios {
+  (earlier, option) = each(("", ""), ("", "--force"), ("earlier", "--force"))
+  with_tool(() => {
+    for name in ["out.frac", "back.pgm"] { write_file(name, earlier) }
+    expect run_command("encode {option} - out.frac -b 1.5k", input: sea) == CommandResult {}
+    expect run_command("decode out.frac back.pgm {option}") == CommandResult {}
+    expect read_file("back.pgm") == "P5\n2 2\n255\nAAAA"
+  })
+}
+
+test "the help covers --force" with scenarios {
+  with_tool(() => {
+    for command in ["", "encode", "decode"] {
+      expect run_command("{command} --help").stdout.contains("--force")
+    }
   })
 }
 
@@ -290,7 +319,7 @@ test "a picture over the limit writes nothing, wherever it's from or to" with sc
   with_tool(() => {
     write_file("sent.frac", huge)
     write_file("out", "earlier")
-    expect run_command("decode {input} {out}", input: huge)
+    expect run_command("decode {input} {out} --force", input: huge)
       == over_limit(input, "32375 by 32375", "1048140625")
     expect read_file("out") == "earlier" and read_file("new") is none
   })
@@ -381,6 +410,6 @@ test "a wrong command line exits with 2" with scenarios {
 test "whatever fails, the output is the old one or the new one" with scenarios {
   with_tool(() => {
     write_file("out", "earlier")
-    check_all_or_nothing("encode flat.pgm out -b 99")
+    check_all_or_nothing("encode flat.pgm out -b 99 --force")
   })
 }

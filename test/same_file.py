@@ -1,6 +1,6 @@
 #!/usr/bin/env python3
-# Checks that $PROGRAM never writes to its own input, however the two are named, and that it refuses
-# nothing else.
+# Checks that $PROGRAM never writes to its own input, however the two are named, with or without
+# --force, and that it takes no other file for its input.
 import itertools
 import os
 import socket
@@ -11,7 +11,7 @@ from pathlib import Path
 names = ["{}", "./{}", "{}.soft", "{}.hard"]
 inputs = names + ["- < {}", "- <> {}", "/dev/stdin < {}"]
 outputs = names + ["- >> {}", "- 1<> {}", "/dev/stdout >> {}"]
-refusal = "fractal: the output would replace the input\n"
+refusal = "fractal: {}: the output would replace the input, which not even --force allows\n"
 
 
 def through_socket(command, data):
@@ -41,9 +41,10 @@ def expect(line, data, code, message, written):
 
 def check(command, data):
     made = through_socket(command, data)
-    for source, out in itertools.product(inputs, outputs):
-        line = f'"$PROGRAM" {command} {source} {out}'
-        expect(line.format("a", "a"), data, 2, refusal, b"")
+    for force, source, out in itertools.product(["", "--force"], inputs, outputs):
+        line = f'"$PROGRAM" {command} {force} {source} {out}'
+        name = out.format("a").split()[0]
+        expect(line.format("a", "a"), data, 2, refusal.format(name), b"")
         if out != "{}.hard":  # Only a has a hard link.
             expect(line.format("a", "b"), data, 0, "", made)
     return made
