@@ -70,3 +70,7 @@ test "a bad PPM is refused as a bad PGM is" {
   expect parse("P6 2147483648 2147483648 255 abc") fails :cut_short
   expect parse(each("P3 1 1 9 1 1 10", "P3 1 1 9 1 x 1", "P6 1 1 98 abc")) fails :bad_pixel
 }
+
+test "the LF of a header's last CR LF isn't taken for a sample" {
+  expect parse("P6\r\n2 1\r\n255\r\nioIioI") fails _
+}
