@@ -16,6 +16,7 @@ pub type Image = gray(Picture) | color(ColorPicture)
 pub table Problem | message: LogLine {
   other_format    | "it isn't a PGM or PPM picture"
   bad_header      | "its width, height or white level is missing or out of range"
+  cr_lf_header    | "its header's lines end in CR LF, and a binary PGM or PPM needs just LF"
   cut_short       | "it ends before its last pixel"
   bad_pixel       | "a pixel isn't a number from 0 to the white level"
 }

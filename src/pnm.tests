@@ -72,5 +72,30 @@ test "a bad PPM is refused as a bad PGM is" {
 }
 
 test "the LF of a header's last CR LF isn't taken for a sample" {
-  expect parse("P6\r\n2 1\r\n255\r\nioIioI") fails _
+  expect parse("P6\r\n2 1\r\n255\r\nioIioI") fails :cr_lf_header
+}
+
+// These are the bytes that could pass for part of a header's end.
+type Blank = u8 where 9 <= it <= 13
+
+test "a binary picture is read as its plain twin is, unless its samples could start after a CR LF" (
+  first: Blank,
+  others: [u8; 5],
+  following: List<Blank>,
+) {
+  (binary, plain, count) = each(("P5", "P2", 2), ("P6", "P3", 6))
+  (white, ending) = (each(9, 255, 256, 65_535), each(" ", "\n", "\r", "\r\n", "#\r", "#\r\n"))
+  samples = concat([[first], others])[..count].map(byte => Int(byte) * 257 % (white + 1))
+  raster = samples.flat_map(sample => copy u16(sample).be_bytes()[Int(white < 256)..])
+  fields = "{ending}2 1{ending}{white}{ending}"
+  twin = parse(plain + fields + samples.map(sample => "{sample}").join(ending))
+  for rest in [[], following] {
+    file = concat([binary, fields, raster, rest])
+    if ending.ends_with("\r\n")
+        or (ending.ends_with("\r") and raster[0] == '\n' and rest.size > 0) {
+      expect parse(file) fails :cr_lf_header
+    } else {
+      expect parse(file) == twin
+    }
+  }
 }
