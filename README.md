@@ -26,6 +26,10 @@ refused, 2 for a wrong command line, an unreadable input or an output that mustn
 the output can't be written, 102 if memory is refused, and 141 if standard output is a pipe that's
 closed early. The file's format is at the top of src/fractal_file.stet.
 
+A binary PGM or PPM whose header's lines end in CR LF is refused, as the LF would be read as a
+sample. That's whenever the blank that ends the header is a CR, the next byte is an LF, and any byte
+is left after the last sample, counting that LF as the samples' first byte. Plain ones may use CR LF.
+
 A gray 900 by 277 seascape was coded into 6,190 bytes at 32.1 dB, where a baseline JPEG of that size
 had 29.7 dB.
 

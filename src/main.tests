@@ -210,6 +210,13 @@ test "a short PPM is refused" with scenarios {
   })
 }
 
+test "a binary PPM whose header's lines end in CR LF is refused" with scenarios {
+  with_tool(() => {
+    expect run_command("encode - - --budget 99", input: "P6\r\n2 1\r\n255\r\nioIioI")
+      == refusal(1, "-: its header's lines end in CR LF, and a binary PGM or PPM needs just LF")
+  })
+}
+
 test "a dash is standard input or output" with scenarios {
   with_tool(() => {
     expect run_command("encode - flat.frac -b 99", input: "P2 2 1 255 85 85") == CommandResult {}

@@ -51,6 +51,12 @@ pub fn parse(file: [u8]) -> Image {
   count = pixel_count.checked_mul(if is_color { 3 } else { 1 }) else fail Problem.cut_short
   if count > raster.size { fail Problem.cut_short }
 
+  // An LF after the header's last CR is only sure to be a sample if no byte is left over.
+  size = if white > 255 { 2 * count } else { count }
+  if not is_plain and input.rest.starts_with("\r\n") and raster.size > size {
+    fail Problem.cr_lf_header
+  }
+
   var samples = List.filled(count, u8(0))
   if is_plain {
     for edit level in samples {

@@ -75,6 +75,12 @@ test "the LF of a header's last CR LF isn't taken for a sample" {
   expect parse("P6\r\n2 1\r\n255\r\nioIioI") fails :cr_lf_header
 }
 
+test "an LF after a header's last CR is a sample if no byte is left over" {
+  expect samples_in("P5\r2 1\r255\r\n\n") == [10, 10]
+  expect samples_in("P5 1 1 65535\r\n\n") == [10]
+  expect parse(each("P5 3 1 255\r\na", "P5 2 1 65535\r\nab")) fails :cut_short
+}
+
 // These are the bytes that could pass for part of a header's end.
 type Blank = u8 where 9 <= it <= 13
 
