@@ -394,6 +394,15 @@ test "a path that can't be used exits with 2 as the input, and 3 as the output" 
   })
 }
 
+test "a point between a budget's thousands is a wrong command line" with scenarios {
+  budget = each("20.000", "20.", "20.000B")
+  with_tool(() => {
+    result = run_command("encode - out --budget {budget}", input: sea)
+    expect result.exit_code == 2 and result.stderr.starts_with("fractal: --budget ")
+    expect read_file_bytes("out") is none
+  })
+}
+
 test "a wrong command line exits with 2" with scenarios {
   arguments = each(
     "",
