@@ -43,6 +43,7 @@ None.
   is kept too.
 - A file is damaged if it holds a caption that `encode` would refuse, or if its version says that it
   has a caption and that's empty.
+- An exponent isn't a unit, so `--budget 1.5e3` is a wrong command line, though `15e2` is 1,500.
 - Any square with a side above 2 pixels is splittable. If the worst of them can't be split within
   the budget, encoding stops, and doesn't go on to a cheaper one.
 - A square's error is the sum of its pixels' squared errors when its mapping is applied to the

@@ -12,7 +12,7 @@ Build it with `stet release -o out/fractal`. Then, with a gray PGM or a color PP
 
 | Option | Meaning |
 |-|-|
-| `--budget BYTES` | The most that the file may take. `6k` is 6,000 and `6KiB` is 6,144. 13 is always enough for gray, and 16 for color, plus what a caption takes. A larger budget sometimes gives a worse picture. |
+| `--budget BYTES` | The most that the file may take. `6k` is 6,000 and `6KiB` is 6,144. A point needs a unit larger than a byte, as in `1.5k`, so `20.000` is a wrong command line. 13 is always enough for gray, and 16 for color, plus what a caption takes. A larger budget sometimes gives a worse picture. |
 | `--effort N` | How hard to search, from 1 to 9. It's 5 by default, and each step compares twice the candidates. |
 | `--gray` | Leaves out the color, and spends the whole budget on brightness. It changes nothing for a PGM. |
 | `--caption TEXT` | Keeps a line of text in the file: up to 200 bytes of UTF-8, with no control characters (U+0000 to U+001F and U+007F to U+009F). Any other text is a wrong command line. An empty one is the same as none. |

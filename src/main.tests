@@ -435,6 +435,7 @@ test "a wrong command line exits with 2" with scenarios {
     "encode photo.pgm out",
     "encode photo.pgm out -b lots",
     "encode photo.pgm out -b -5",
+    "encode photo.pgm out -b 1.5ñ",
     "encode photo.pgm out -b 99 -e 10",
     "encode photo.pgm out -b 99 --max-pixels 999",
     "encode photo.pgm out -b 99 --caption",
