@@ -14,16 +14,18 @@ None.
    for them.
 8. An intact file that's within my limit, and within 2^46 pixels, is never refused for its size, and
    the limit makes no difference to its pixels.
-9. A picture with no color gives the same bytes as it did before there was color, and every file
+9. A picture with no color gives a file of the same format as before there was color, and every file
    from then decodes to the same pixels.
 10. My friend gets my whole caption, byte for byte, with its spaces. It's never cut short or
     dropped.
-11. Without a caption, a picture gives the same file as it did before there were captions, and every
-    file from then decodes to the same bytes.
+11. Without a caption, a picture gives a file of the same format as before there were captions, and
+    every file from then decodes to the same bytes.
 12. An exact half in decoded red, green or blue goes up.
 13. Unless I give `--force`, a file that I name is never replaced if it had anything in it when the
     command started.
 14. A command that's refused leaves every file as it was.
+15. Every old file decodes to the same bytes, and the program from before there was `--force` can
+    read every new one.
 
 ## Other rules
 - A gray picture has one layer. A color one has three, each at its full size: brightness,

@@ -137,15 +137,17 @@ A check that failed would stop the encoder before it wrote anything.
   NOTES.md says what an error is.
 - The try that's kept has the least error over all layers.
 - A whole decoded layer is within a level of a plain floating-point version's.
-- Gray files and their pixels are what they were before there was color, by the digests in
-  test/cores.py and test/large.py. A color file has another version number, and so does one with a
-  caption.
+- Files from earlier versions decode to the same bytes (test/old_files.py). A picture is coded in
+  the same format as it was then, but not always in the same bytes. A color file has another version
+  number, and so does one with a caption.
 - A picture with a caption is coded as it would be without one, in what's left of the budget.
 - The encoder writes the same file, and the decoder the same pixels, as the plain versions in
-  src/plain_*.tests, which work as the program did before it was tuned.
+  src/plain_*.tests.
 - The files and pictures are the same on 1, 2, 3 and all cores (test/cores.py), and without AVX-512
   (slow/without_avx512.sh, which `stet test --scripts` doesn't run).
-- The sorted search comes close to trying every source.
+- The sorted search comes close to trying every source, on a small photograph and on small repeated
+  gradients. It doesn't allow for contrast coming in steps, so a square can miss a quarter of what
+  its best source would gain. Two larger gradients come back at 50 dB or better (test/gradients.py).
 - A budget that's half as large again gives a better picture, on two samples. That isn't so of every
   picture: a larger budget has lost 0.6 dB on a photograph, and 4 dB or more on checkerboards. The
   encoder judges its mappings on the photograph and not on what's decoded, and splits the worst

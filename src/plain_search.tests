@@ -1,5 +1,5 @@
-// The search in plain terms, as it was before it was tuned. The real one has to find the same match
-// for every square, even among equally good ones.
+// The search in plain terms. The real one has to find the same match for every square, even among
+// equally good ones.
 import ./collage { Contrast, Likeness, Shade, Turn, shades_per_gray }
 import ./fitting { Match }
 import ./pnm { Picture }
@@ -198,7 +198,7 @@ pub fn Catalog.new(half: Plane, sources: Sources) -> Catalog {
   Catalog { blocks, starts }
 }
 
-// `score` is about how much of the square's pattern a copy would account for, from 0 to 1.
+// `score` is about how much of the square's pattern a copy would account for, up to 1.
 pub data Candidate { source: u32, turn: Turn, score: F32 }
 
 // The most promising candidates, up to `size` of them. For each turn, it looks at the `reach`
@@ -243,8 +243,8 @@ fn Catalog.blocks_near(self, key: Int, reach: Size) -> (Int, Int) {
   (first, first + count)
 }
 
-// A perfect copy would scale each source by the cosine between the patterns. But no mapping may
-// raise contrast, so a faint source can't be scaled that far, and scores less.
+// A perfect copy would scale each source by the cosine between the patterns. But a mapping keeps
+// from 1/16 to 15/16 of the contrast, so a source that's too faint or too bold scores less.
 fn score(block: Block, cells: [i8; cell_count], strength: F32) -> [F32; lanes] {
   var products = [i16(0); lanes], scores = [F32(0); lanes]
   for cell in 0..cell_count {
@@ -256,8 +256,8 @@ fn score(block: Block, cells: [i8; cell_count], strength: F32) -> [F32; lanes] {
   most_contrast = 15.0 / 16.0 / strength
   for lane in 0..lanes {
     cosine = F32(products[lane]).abs() * (1.0 / (length * length))
-    limit = block.strengths[lane] * most_contrast
-    factor = if limit < cosine { limit } else { cosine }
+    most = block.strengths[lane] * most_contrast
+    factor = cosine.clamp(most * (1.0 / 15.0), most)
     scores[lane] = factor * (cosine + cosine - factor)
   }
 

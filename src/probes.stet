@@ -1,5 +1,5 @@
 // Scores a catalog's sources against one pattern at one turn. A score is about how much of the
-// pattern a copy would account for, from 0 to 1.
+// pattern a copy would account for, up to 1. It's negative if a flat square would do better.
 //
 // Functions here take `rows`, the catalog's `depth`, as a constant.
 import ./catalogs { Tier, depth, kept_cells }
@@ -57,15 +57,18 @@ inline fn Probe.products<rows>(self, strips: [Strip], block: Int, start: i32) ->
 // The scores of a block's sources, or 0 for those outside the window.
 //
 // A perfect copy would scale each source by the cosine between the patterns. But no mapping may
-// raise contrast, so a faint source can't be scaled that far, and scores less.
+// raise contrast, so a faint source can't be scaled that far, and scores less. Nor can a mapping
+// keep under 1/16 of the contrast, so a bold source overshoots. It scores less too.
 pub inline fn Probe.scores<rows>(self, tier: Tier, block: Int, window: Span) -> [F32; lanes] {
   (products, strengths) = (@products<rows>(tier.strips, block, @offset), tier.strengths[block])
   (first, size) = (u32(block * lanes) -% window.start, window.end - window.start)
   var scores = [F32(0); lanes]
   for k in 0..lanes {
     cosine = F32(products[k] * i32(4 / rows)).abs() * (1.0 / (length * length))
-    limit = strengths[k] * @most_contrast
-    factor = if limit < cosine { limit } else { cosine }
+    most = strengths[k] * @most_contrast
+    least = most * (1.0 / 15.0)
+    raised = if least > cosine { least } else { cosine }
+    factor = if most < raised { most } else { raised }
     score = factor * (cosine + cosine - factor)
     scores[k] = if first +% u32(k) < size { score } else { 0.0 }
   }

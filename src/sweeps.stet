@@ -53,7 +53,7 @@ type Sweep {
   has_given_up: Bool = false,
 }
 
-// A score of 0 doesn't count, and no other is nearly as low as this.
+// A score of 0 or less doesn't count, and no other is nearly as low as this.
 const least_score: F32 = 1e-20
 
 data Block { number: u32, tier: u8, turn: u8 }
@@ -250,7 +250,7 @@ inline fn Sweep.raise_floor(edit self) {
     }
   }
 
-  // No score is negative, so their bits are in the same order as they are.
+  // No score in `tops` is negative, so their bits are in the same order as they are.
   var floor = @floor.bits()
   for k in 0..lanes {
     floor = max(floor, if even[k] + odd[k] >= i32(@length) { tried[k].bits() } else { 0 })

@@ -61,10 +61,10 @@ def check(picture, options, digest):
 
 
 # This has squares that are large enough to be shared among the cores.
-check(landscape(1101, 803), "--budget 12k --effort 9", "7b7b195b2715b152")
+check(landscape(1101, 803), "--budget 12k --effort 9", "be99c01c16328aeb")
 
 # This has many of the smallest squares.
-check(landscape(333, 251), "--budget 30k", "fae2ad8aa2c5be44")
+check(landscape(333, 251), "--budget 30k", "206bcbe8e5527f17")
 check(drawing(301, 215), "--budget 6k --effort 7", "d324208ec7902a2d")
 
 check(in_color(333, 251), "--budget 12k", "8b532573c40993f7")

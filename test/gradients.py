@@ -1,9 +1,11 @@
 #!/usr/bin/env python3
 # Sends repeated gradients through $PROGRAM. The jump from white to black has the same pattern as
-# the slope, but is far too bold to copy from.
+# the slope, but is far too bold to copy from. Effort 9 takes many minutes in a build that isn't
+# optimized, so it gets few rows unless you pass a number, as slow/gradients.sh does.
 import math
 import os
 import subprocess
+import sys
 
 
 def run(arguments, data):
@@ -11,10 +13,11 @@ def run(arguments, data):
     return subprocess.run(command, input=data, stdout=subprocess.PIPE, check=True).stdout
 
 
-header = b"P5\n640 480\n255\n"
+rows_at_9 = int(sys.argv[1]) if len(sys.argv) > 1 else 16
 for slope in [4, 2]:
-    pixels = bytes(x * slope % 256 for x in range(640)) * 480
-    for effort in [1, 5, 9]:
+    for effort, height in [(1, 480), (5, 480), (9, rows_at_9)]:
+        header = b"P5\n640 %d\n255\n" % height
+        pixels = bytes(x * slope % 256 for x in range(640)) * height
         file = run(f"encode - - --budget 1M --effort {effort}", header + pixels)
         decoded = run("decode - -", file)
         assert decoded.startswith(header) and len(decoded) == len(header) + len(pixels)
