@@ -1,8 +1,8 @@
 // One level's sorted sources, with their patterns laid out for a search.
 //
-// No mapping may raise contrast, so a faint source is little use to a bold square. The sources are
-// therefore dealt into *tiers* by their strength, and a search can pass over a whole tier. Each
-// tier keeps them in their sorted order.
+// No mapping may raise contrast, so a faint source is little use to a bold square. Nor is a very
+// bold one to a faint square. The sources are therefore dealt into *tiers* by their strength, and a
+// search can pass over a whole tier. Each tier keeps them in their sorted order.
 import parallel
 import ./grids { Grid, Spot }
 import ./patterns { Averages, Cells, Patterns, Strip, bias, cell_count, lanes }
@@ -28,6 +28,7 @@ pub data Tier {
   strengths: List<[F32; lanes]>,
   spots: List<Spot>,
   windows: List<Span>,
+  least_strength: F32,
   most_strength: F32,
 }
 
@@ -109,10 +110,10 @@ fn Tier.new(grid: Grid, level: Level, take spots: List<Spot>, take windows: List
   blocks = spots.size / lanes
   var strips = List.filled(blocks * depth(level), [u8(0); 4 * lanes])
   var strengths = List.filled(blocks, [F32(0); lanes])
-  var most = List.filled(blocks.ceil_div(fill_blocks), F32(0))
+  var ranges = List.filled(blocks.ceil_div(fill_blocks), (F32(0), F32(0)))
   strips_at_once = fill_blocks * depth(level)
-  parallel.each_index(most.size, part => {
-    most[part] = fill(
+  parallel.each_index(ranges.size, part => {
+    ranges[part] = fill(
       grid.cells_at(spots.chunk_up_to(part, fill_blocks * lanes)),
       level,
       edit strips.chunk_up_to(part, strips_at_once),
@@ -120,23 +121,27 @@ fn Tier.new(grid: Grid, level: Level, take spots: List<Spot>, take windows: List
     )
   })
 
-  var most_strength = F32(0)
-  for each in most { most_strength = max(most_strength, each) }
-  Tier { strips, strengths, spots, windows, most_strength }
+  var least_strength = F32.max_value(), most_strength = F32(0)
+  for (least, most) in ranges {
+    (least_strength, most_strength) = (min(least_strength, least), max(most_strength, most))
+  }
+
+  Tier { strips, strengths, spots, windows, least_strength, most_strength }
 }
 
-// Returns the greatest strength.
+// Returns the least and the greatest strength.
 simd fn fill(
   averages: [Averages],
   level: Level,
   edit strips: [Strip],
   edit strengths: [[F32; lanes]],
-) -> F32 {
-  var most = [F32(0); lanes]
+) -> (F32, F32) {
+  var least = [F32.max_value(); lanes], most = [F32(0); lanes]
   for block in 0..strengths.size {
     found = Patterns.new(averages[block])
     strengths[block] = found.strengths
     for k in 0..lanes {
+      least[k] = if found.strengths[k] < least[k] { found.strengths[k] } else { least[k] }
       most[k] = if found.strengths[k] > most[k] { found.strengths[k] } else { most[k] }
     }
 
@@ -152,9 +157,9 @@ simd fn fill(
     }
   }
 
-  var greatest = F32(0)
-  for each in most { greatest = max(greatest, each) }
-  greatest
+  var range = (least[0], most[0])
+  for k in 1..lanes { range = (min(range.0, least[k]), max(range.1, most[k])) }
+  range
 }
 
 // The pattern of one of a tier's sources.

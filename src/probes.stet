@@ -79,16 +79,13 @@ pub inline fn Probe.scores<rows>(self, tier: Tier, block: Int, window: Span) -> 
 // The least product that a source must have with a probe, by either sign, to score enough.
 pub data Bar { product: i32 } where 1 <= product <= most_product
 
-// The bar for scoring `floor` or more, or none if all of the tier is too faint to. It's a little
-// low, to allow for rounding.
+// The bar for scoring `floor` or more, or none if all of the tier is too faint or too bold to. It's
+// a little low, to allow for rounding.
 pub inline fn Probe.bar<rows>(self, tier: Tier, floor: F32) -> Bar? {
-  limit = tier.most_strength * @most_contrast
-  cosine = if limit * limit >= floor {
-    floor.sqrt()
-  } else {
-    (floor + limit * limit) / (limit + limit)
-  }
-
+  // The nearer a factor is to the floor's square root, the lower the cosine that it needs.
+  least = tier.least_strength * @most_contrast * (1.0 / 15.0)
+  factor = min(max(floor.sqrt(), least), tier.most_strength * @most_contrast)
+  cosine = (floor + factor * factor) / (factor + factor)
   product = (cosine * (length * length) - 2.0).to_int_clamped(4 / rows, most_product + 1)
   if product > most_product { none } else { Bar { product: i32(product / (4 / rows)) } }
 }
