@@ -4,7 +4,8 @@ Each square of the picture is described as a square of twice the side, shrunk, t
 in brightness, and the worst squares are split until the budget is spent. The decoder starts from
 flat gray and repeats those mappings, at any whole-number enlargement.
 
-Build it with `stet release -o out/fractal`. Then, with a gray PGM or a color PPM:
+Build it with `stet release -o out/fractal`. The first build proves everything, which takes about ten
+minutes on four cores. Then, with a gray PGM or a color PPM:
 
     out/fractal encode photo.ppm photo.frac --budget 6k
     out/fractal decode photo.frac back.ppm
@@ -28,7 +29,8 @@ closed early. The file's format is at the top of src/fractal_file.stet.
 
 A binary PGM or PPM whose header's lines end in CR LF is refused, as the LF would be read as a
 sample. That's whenever the blank that ends the header is a CR, the next byte is an LF, and any byte
-is left after the last sample, counting that LF as the samples' first byte. Plain ones may use CR LF.
+is left after the last sample, counting that LF as the samples' first byte. A plain PGM or PPM may
+use CR LF.
 
 A gray 900 by 277 seascape was coded into 6,190 bytes at 32.1 dB, where a baseline JPEG of that size
 had 29.7 dB.
@@ -153,3 +155,6 @@ A check that failed would stop the encoder before it wrote anything.
   encoder judges its mappings on the photograph and not on what's decoded, and splits the worst
   square even if that does harm.
 - The output file is the old one or the new one, whatever fails while it's saved.
+- Which pictures are refused for CR LF, and which budgets for a point.
+- The build command works in a new clone with an empty cache (slow/first_build.sh). No other check
+  shows that, so run it after a change to proved code.
