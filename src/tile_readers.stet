@@ -30,7 +30,7 @@ inline fn Reader.new<n>(half: Plane, mapping: Mapping, across: Int, down: Int) -
   column = mapping.left + if turn.flips_x { side - n - across } else { across }
   row = mapping.top + if turn.flips_y { side - 1 - down } else { down }
   step = if turn.flips_y { -half.stride } else { half.stride }
-  proof row_is_inside(row, half.height, half.stride)
+  proof row_is_inside(row, half.height, half.stride)  // So the row's start can't overflow.
   Reader { at: margin + row * half.stride + column, step, mapping }
 }
 
