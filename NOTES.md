@@ -14,73 +14,68 @@ None.
    for them.
 8. An intact file that's within my limit, and within 2^46 pixels, is never refused for its size, and
    the limit makes no difference to its pixels.
-9. A picture with no color gives a file of the same format as before there was color, and every file
-   from then decodes to the same pixels.
+9. Every old file decodes to the same bytes, and my new file is in the oldest format that can hold
+   it. So the program from before there was color can read it if it's gray and has no caption, the
+   one from before captions can if it has no caption, and the one from before `--force` always can.
 10. My friend gets my whole caption, byte for byte, with its spaces. It's never cut short or
     dropped.
-11. Without a caption, a picture gives a file of the same format as before there were captions, and
-    every file from then decodes to the same bytes.
-12. An exact half in decoded red, green or blue goes up.
-13. Unless I give `--force`, a file that I name is never replaced if it had anything in it when the
+11. My picture's layers, and its decoded red, green and blue, are worked out exactly. Then they're
+    rounded to whole levels, with halves going up, and kept within 0 to 255.
+12. Unless I give `--force`, a file that I name is never replaced if it had anything in it when the
     command started.
-14. A command that's refused leaves every file as it was.
-15. Every old file decodes to the same bytes, and the program from before there was `--force` can
-    read every new one.
+13. A command that's refused leaves every file as it was.
 
 ## Other rules
-- A gray picture has one layer. A color one has three, each at its full size: brightness,
-  Y = 0.299 R + 0.587 G + 0.114 B; blueness, 128 + (B - Y) / 1.772; and redness,
-  128 + (R - Y) / 1.402. A layer's squares copy only from that layer.
-- The layers are worked out exactly, from a Y that isn't rounded yet. Then they're rounded to whole
-  levels, halves up, and kept within 0 to 255. So are red, green and blue when the formulas are
-  undone, which is after each layer has been decoded, enlarged and smoothed as a gray picture is.
-- A PPM is gray if every pixel has equal red, green and blue at 8 bits. Any other is in color, even
-  if its blueness and redness round to 128 all over.
-- No layer has a set share of the budget, and errors count alike in all three.
-- A color file with any damage is refused whole, even if some layers are intact. The program from
-  before there was color says that it can't read a color file, and not that it's damaged.
-- A caption is paid for out of the budget, and the picture is coded as it would be with what's left.
-  If that's too little, the budget is refused, with the least that would hold both.
-- Whatever follows `--caption` is the caption, even if it starts with a dash. One that's all spaces
-  is kept too.
-- A file is damaged if it holds a caption that `encode` would refuse, or if its version says that it
-  has a caption and that's empty.
-- An exponent isn't a unit, so `--budget 1.5e3` is a wrong command line, though `15e2` is 1,500.
-- Any square with a side above 2 pixels is splittable. If the worst of them can't be split within
-  the budget, encoding stops, and doesn't go on to a cheaper one.
-- A square's error is the sum of its pixels' squared errors when its mapping is applied to the
-  photograph itself, so of two squares that look equally wrong, the larger is split first. It's
-  measured before the mapping stops at black and white, so a square whose mapping goes past either
-  can be split ahead of one that looks worse.
-- A square may hang over the right or bottom edge, and only its part inside the picture counts.
-- A square may be one flat gray, as a mapping that leaves no contrast at all.
-- `--smooth` may leave a finely coded file as it is. Its strength comes from how coarse the file's
-  brightness is, and it does nothing if the smallest squares have 7 or 8 bits. That's usual with a
-  generous budget, but a plain sky gets it with a tight one too.
+### Pictures and colors
 - A side of a picture can be at most 65,535 pixels, which is all that a file can record.
 - A PGM or a PPM is known by its contents. It may be binary or plain, and of any depth, which is
   first rounded to 8 bits. Only the first picture in a file is read.
+- A PPM is gray if every pixel has equal red, green and blue at 8 bits. Any other is in color, even
+  if its blueness and redness round to 128 all over.
+- Brightness is Y = 0.299 R + 0.587 G + 0.114 B. Blueness is 128 + (B - Y) / 1.772, and redness is
+  128 + (R - Y) / 1.402, from a Y that isn't rounded yet.
+- Those formulas are undone after each layer has been decoded, enlarged and smoothed as a gray
+  picture is.
+
+### Encoding
+- A square may hang over the right or bottom edge, and only its part inside the picture counts.
+- A square copies only from its own layer. It may instead be one flat gray, as a mapping that leaves
+  no contrast at all.
+- A square's error is the sum of its pixels' squared errors when its mapping is applied to the
+  photograph itself, so of two squares that look equally wrong, the larger is split first. It's
+  measured before the mapping stops at black and white, so a square whose mapping goes past either
+  can be split ahead of one that looks worse. Errors count alike in all three layers.
+- Any square with a side above 2 pixels is splittable. If the worst of them can't be split within
+  the budget, encoding stops, and doesn't go on to a cheaper one.
 - Encoding stops short of the budget once no splittable square in any layer has any error.
-- The encoder spends the budget up to three times, with more or fewer flat squares and finer or
-  coarser brightness, and keeps the result with the least error over all layers. Rule 5 holds within
-  each try, and a try's brightness is equally fine in all layers.
-- The same picture and options give the same file, on any number of cores, and with or without
-  AVX-512.
+- The encoder makes up to three tries at spending the budget, with more or fewer flat squares and
+  finer or coarser brightness. Rule 5 holds within each try, and a try's brightness is equally fine
+  in all layers.
+
+### Decoding
 - Decoding stops early, once a round moves no source by more than an eighth of a gray level.
-- `--max-pixels` limits the output's width times its height, after `--scale`, and exactly that many
-  are allowed. It's a whole number from 1 to 2^63 - 1, and anything else is a wrong command line.
-  `encode` has no such limit. A color pixel counts as one, here and for the limit of 2^46.
-- A picture over the limit is refused in one line, which gives its width, its height and the least
-  limit that would allow it, in plain digits. Nothing is written. The refusal's time and memory may
-  grow with the file's length, but not with the picture's size.
-- A damaged file is reported as damaged, whatever size it seems to describe.
-- A picture of more than 2^46 pixels is refused as too large to hold, whatever the limit.
-- An output that's the same file as the input is refused, even through a link or a redirection, and
-  even with `--force`. The program can't see what feeds a pipe, so `--force` can replace that. Nor
-  can it stop the shell's `>` from emptying a file.
+- The strength of `--smooth` comes from how coarse the file's brightness is, and it does nothing if
+  the smallest squares have 7 or 8 bits. That's usual with a generous budget, but a plain sky gets
+  it with a tight one too.
+- A damaged file is reported as damaged, whatever size it seems to describe. It's refused whole,
+  even if some of its layers are intact.
+- A file is damaged if it holds a caption that `encode` would refuse, or if its version says that it
+  has a caption and that's empty.
+- A picture over `--max-pixels` is refused in one line, which gives its width, its height and the
+  least limit that would allow it, in plain digits. One of more than 2^46 pixels is refused as too
+  large to hold instead. A refusal's time and memory may grow with the file's length, but not with
+  the picture's size.
+
+### The command line and the output
+- An exponent isn't a unit, so `--budget 1.5e3` is a wrong command line, though `15e2` is 1,500.
+- Whatever follows `--caption` is the caption, even if it starts with a dash. One that's all spaces
+  is kept too.
+- `--max-pixels` is a whole number from 1 to 2^63 - 1, and anything else is a wrong command line.
+- An output counts as the input even through a link or a redirection. The program can't see what
+  feeds a pipe, so `--force` can replace that. Nor can it stop the shell's `>` from emptying a file.
 - The output is only looked at when the command starts, so a file that's put there later is
   replaced.
 - `/dev/stdout` counts as a link, so it needs `--force` if it leads to a regular file with anything
-  in it. `-` never does.
+  in it.
 - Some devices can't be written, with or without `--force`, such as `/dev/zero` or a link to
   `/dev/null`. The exit code is 3.
