@@ -21,8 +21,8 @@ const fill_blocks = 64
 // The strongest tier is first.
 pub type Catalog { pub readonly level: Level, pub readonly tiers: List<Tier> }
 
-// Its sources are in blocks of sixteen, one for each lane. A block has `depth(level)` strips, and
-// an item of `strengths`. `windows` has the part of each key's window that's in this tier.
+// Its sources are in blocks of sixteen, one for each lane. A block has `strips_per_block` strips,
+// and an item of `strengths`. `windows` has the part of each key's window that's in this tier.
 pub data Tier {
   strips: List<Strip>,
   strengths: List<[F32; lanes]>,
@@ -33,7 +33,7 @@ pub data Tier {
 }
 
 // The smallest squares have only four different cells, which fit in one strip.
-pub inline fn depth(level: Level) -> Int {
+pub inline fn strips_per_block(level: Level) -> Int {
   if level == 1 { 1 } else { 4 }
 }
 
@@ -108,10 +108,10 @@ fn deal(sorted: Sorted, low: u8, high: u8) -> (List<Spot>, List<Span>) {
 
 fn Tier.new(grid: Grid, level: Level, take spots: List<Spot>, take windows: List<Span>) -> Tier {
   blocks = spots.size / lanes
-  var strips = List.filled(blocks * depth(level), [u8(0); 4 * lanes])
+  var strips = List.filled(blocks * strips_per_block(level), [u8(0); 4 * lanes])
   var strengths = List.filled(blocks, [F32(0); lanes])
   var ranges = List.filled(blocks.ceil_div(fill_blocks), (F32(0), F32(0)))
-  strips_at_once = fill_blocks * depth(level)
+  strips_at_once = fill_blocks * strips_per_block(level)
   parallel.each_index(ranges.size, part => {
     ranges[part] = fill(
       grid.cells_at(spots.chunk_up_to(part, fill_blocks * lanes)),

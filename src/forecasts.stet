@@ -8,7 +8,7 @@ import ./squares { Square }
 
 // A forecast only looks at errors down to this many times less than the worst. The quarters that
 // haven't been found yet will mostly have less than that.
-const depth = 4
+const error_ratio = 4
 
 // The errors that it looks at are sorted into this many bins.
 const bin_count = 512
@@ -37,13 +37,13 @@ pub fn Forecaster.next(
     (@bits, @pieces) = (chosen.bits, chosen.piece_count())
   }
 
-  least = max(max(worst.fit.error / depth, min(@cutoff, worst.fit.error) * 7 / 8), 1)
+  least = max(max(worst.fit.error / error_ratio, min(@cutoff, worst.fit.error) * 7 / 8), 1)
   var tally = Tally {
     finders,
     picks,
     chosen,
     least,
-    shift: ((depth - 1) * least / bin_count).bit_width(),
+    shift: ((error_ratio - 1) * least / bin_count).bit_width(),
     unknown: List.filled(finders.size, List<(u16, Square)>()),
   }
 

@@ -9,7 +9,7 @@ pub const cell_count = cells_across * cells_across
 pub const lanes = 16
 
 // Patterns are scaled to this length, so that a cell fits in a byte.
-pub const length: F32 = 127.0
+pub const pattern_length: F32 = 127.0
 
 // How much lighter each cell of a 4 by 4 grid is than their average.
 pub type Cells = [i8; cell_count]
@@ -49,7 +49,7 @@ pub inline fn Patterns.new(shades: Averages) -> Patterns {
 
   for k in 0..lanes { strengths[k] = strengths[k].sqrt() }
   for k in 0..lanes {
-    factors[k] = if strengths[k] > 0.0 { length / strengths[k] } else { 0.0 }
+    factors[k] = if strengths[k] > 0.0 { pattern_length / strengths[k] } else { 0.0 }
   }
 
   var strips = [[u8(0); 4 * lanes]; cells_across]

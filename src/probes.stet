@@ -1,12 +1,12 @@
 // Scores a catalog's sources against one pattern at one turn. A score is about how much of the
 // pattern a copy would account for, up to 1. It's negative if a flat square would do better.
 //
-// Functions here take `rows`, the catalog's `depth`, as a constant.
-import ./catalogs { Tier, depth, kept_cells }
+// Functions here take `rows`, the catalog's `strips_per_block`, as a constant.
+import ./catalogs { Tier, strips_per_block, kept_cells }
 import ./collage { Turn, TurnCode }
 import ./patterns {
   Cells, Key, Offset, Pattern, Strip, add_products, before_turning, cell_count, key_count, key_of,
-  lanes, length, without_bias,
+  lanes, pattern_length, without_bias,
 }
 import ./sorting { Span }
 import ./squares { Level }
@@ -22,7 +22,7 @@ pub inline fn Probe.new(wanted: Pattern, level: Level, code: TurnCode) -> Probe 
   turned = before_turning(wanted.cells, Turn.of(code))
   key = key_of(turned)
   var cells = turned
-  if depth(level) == 1 {
+  if strips_per_block(level) == 1 {
     cells = [0; cell_count]
     for i, cell in kept_cells { cells[i] = turned[cell] }
   }
@@ -64,7 +64,7 @@ pub inline fn Probe.scores<rows>(self, tier: Tier, block: Int, window: Span) -> 
   (first, size) = (u32(block * lanes) -% window.start, window.end - window.start)
   var scores = [F32(0); lanes]
   for k in 0..lanes {
-    cosine = F32(products[k] * i32(4 / rows)).abs() * (1.0 / (length * length))
+    cosine = F32(products[k] * i32(4 / rows)).abs() * (1.0 / (pattern_length * pattern_length))
     most = strengths[k] * @most_contrast
     least = most * (1.0 / 15.0)
     raised = if least > cosine { least } else { cosine }
@@ -86,7 +86,8 @@ pub inline fn Probe.bar<rows>(self, tier: Tier, floor: F32) -> Bar? {
   least = tier.least_strength * @most_contrast * (1.0 / 15.0)
   factor = min(max(floor.sqrt(), least), tier.most_strength * @most_contrast)
   cosine = (floor + factor * factor) / (factor + factor)
-  product = (cosine * (length * length) - 2.0).to_int_clamped(4 / rows, most_product + 1)
+  product =
+    (cosine * (pattern_length * pattern_length) - 2.0).to_int_clamped(4 / rows, most_product + 1)
   if product > most_product { none } else { Bar { product: i32(product / (4 / rows)) } }
 }
 

@@ -7,7 +7,7 @@ import ./patterns { Pattern, pattern_of }
 import ./photos { Photo }
 import ./shortlists { shortlist }
 import ./squares { Level, Square }
-import ./sweeps { Contenders, Length, family_of, sweep }
+import ./sweeps { Contenders, ShortlistSize, family_of, sweep }
 
 // Each step of effort doubles the number of sources that a square is compared with.
 pub type Effort = Int where 1 <= it <= 9
@@ -137,13 +137,13 @@ fn Search.best_matches(self, queries: [Query]) -> List<Match> {
   catalog = @levels[level].catalog else panic("the catalog is made before the search")
 
   // A small square's pattern holds all of its pixels, so the scores are nearly right already.
-  length: Length = if level <= 2 { 4 } else { 8 * @effort }
+  shortlist_size: ShortlistSize = if level <= 2 { 4 } else { 8 * @effort }
 
   // The smallest squares have so few patterns that a sweep would seldom be clear of ties.
   swept = if level == 1 {
     List<Contenders?>()
   } else {
-    sweep(catalog, queries.map(query => query.pattern), length)
+    sweep(catalog, queries.map(query => query.pattern), shortlist_size)
   }
 
   for query in queries { @findings.prefetch(query.at) }
@@ -153,7 +153,7 @@ fn Search.best_matches(self, queries: [Query]) -> List<Match> {
       return best
     }
 
-    target.choose(@photo, shortlist(catalog, queries[i].pattern, length)).best
+    target.choose(@photo, shortlist(catalog, queries[i].pattern, shortlist_size)).best
   })
 }
 

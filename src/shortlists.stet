@@ -3,7 +3,7 @@
 //
 // This is the search that decides ties. It takes the sources in the catalog's order, and that fixes
 // which of equal scores stay on the shortlist, and where.
-import ./catalogs { Catalog, Tier, depth, max_tiers }
+import ./catalogs { Catalog, Tier, max_tiers, strips_per_block }
 import ./overlays { Candidate }
 import ./patterns { Pattern, key_of, lanes }
 import ./probes { Probe }
@@ -11,15 +11,15 @@ import ./sorting { Span }
 
 data Scored { candidate: Candidate, score: F32 }
 
-// The most promising candidates, up to `size` of them.
-pub fn shortlist(catalog: Catalog, wanted: Pattern, size: Size) -> List<Candidate> {
-  require size > 0
+// The most promising candidates, up to `shortlist_size` of them.
+pub fn shortlist(catalog: Catalog, wanted: Pattern, shortlist_size: Size) -> List<Candidate> {
+  require shortlist_size > 0
 
   if wanted.strength == 0.0 { return [] }
-  best = if depth(catalog.level) == 1 {
-    best_in_order<1>(catalog, wanted, size)
+  best = if strips_per_block(catalog.level) == 1 {
+    best_in_order<1>(catalog, wanted, shortlist_size)
   } else {
-    best_in_order<4>(catalog, wanted, size)
+    best_in_order<4>(catalog, wanted, shortlist_size)
   }
 
   best.unordered().map(each => each.candidate)
@@ -30,7 +30,11 @@ data Cursor { index: Int = 0, score: F32 = 0.0, order: Int = at_end }
 
 const at_end = Int.max_value()
 
-simd fn best_in_order<rows>(catalog: Catalog, wanted: Pattern, size: Size) -> Heap<Scored> {
+simd fn best_in_order<rows>(
+  catalog: Catalog,
+  wanted: Pattern,
+  shortlist_size: Size,
+) -> Heap<Scored> {
   var best = Heap<Scored>(), floor = F32(0)
   for code in 0..8 {
     probe = Probe.new(wanted, catalog.level, code)
@@ -45,7 +49,7 @@ simd fn best_in_order<rows>(catalog: Catalog, wanted: Pattern, size: Size) -> He
           and cursors[i].order != at_end {
         (tier, Cursor { index, score, .. }) = (catalog.tiers[i], cursors[i])
         candidate = Candidate { spot: tier.spots[index], turn: probe.turn }
-        floor = admit(edit best, Scored { candidate, score }, size, floor)
+        floor = admit(edit best, Scored { candidate, score }, shortlist_size, floor)
         rest = Span { start: u32(index + 1), end: probe.window(tier, is_second).end }
         cursors[i] = next_above<rows>(tier, probe, rest, floor)
       }
@@ -81,13 +85,13 @@ inline fn next_above<rows>(tier: Tier, probe: Probe, span: Span, floor: F32) -> 
 }
 
 // Adds a candidate if it beats `floor`, and returns the score that the next one has to beat.
-inline fn admit(edit best: Heap<Scored>, next: Scored, size: Size, floor: F32) -> F32 {
+inline fn admit(edit best: Heap<Scored>, next: Scored, shortlist_size: Size, floor: F32) -> F32 {
   if next.score <= floor { return floor }
-  if best.size < size {
+  if best.size < shortlist_size {
     best.push(next, (a, b) => a.score < b.score)
   } else {
     best.replace_first(next, (a, b) => a.score < b.score)
   }
 
-  if best.size == size and best.peek() is some(weakest) { weakest.score } else { floor }
+  if best.size == shortlist_size and best.peek() is some(weakest) { weakest.score } else { floor }
 }

@@ -12,16 +12,16 @@ import ./sorting { Span }
 import ./squares { Level }
 
 // The longest shortlist that a sweep can find.
-pub const longest = 72
+pub const max_shortlist_size = 72
 
-pub type Length = Int where 1 <= it <= longest
+pub type ShortlistSize = Int where 1 <= it <= max_shortlist_size
 
 // This many blocks fit easily in the fastest cache.
 const stretch = 64
 
 type BlockCount = Int where 0 <= it <= stretch
 
-// How many of each lane's best scores are remembered. It's more than `longest / lanes`.
+// How many of each lane's best scores are remembered. It's more than `max_shortlist_size / lanes`.
 const top_rows = 6
 
 // A sweep gives up if ties leave it more than this many blocks or sources in the running.
@@ -37,13 +37,13 @@ pub simd fn family_of(wanted: Pattern) -> Int {
   least
 }
 
-// One pattern's search so far. At least `length` sources score `floor` or more, unless that's its
-// starting value, and `blocks` has each block with such a source, beside its `scores`. `fresh`
-// counts the blocks that have been added since the floor was raised. `bar` is for the tier
+// One pattern's search so far. At least `shortlist_size` sources score `floor` or more, unless
+// that's its starting value, and `blocks` has each block with such a source, beside its `scores`.
+// `fresh` counts the blocks that have been added since the floor was raised. `bar` is for the tier
 // that's being swept, and is none if there's no point in going on with it.
 type Sweep {
   probes: [Probe; 8],
-  length: Length,
+  shortlist_size: ShortlistSize,
   floor: F32 = least_score,
   bar: Bar? = none,
   tops: [[F32; lanes]; top_rows] = [[0.0; lanes]; top_rows],
@@ -59,10 +59,14 @@ const least_score: F32 = 1e-20
 data Block { number: u32, tier: u8, turn: u8 }
 
 // The contenders for each pattern's shortlist, or none if there are too many ties.
-pub fn sweep(catalog: Catalog, wanted: [Pattern], length: Length) -> List<Contenders?> {
+pub fn sweep(
+  catalog: Catalog,
+  wanted: [Pattern],
+  shortlist_size: ShortlistSize,
+) -> List<Contenders?> {
   require catalog.level > 1
 
-  var sweeps = wanted.map(pattern => Sweep.new(catalog.level, pattern, length))
+  var sweeps = wanted.map(pattern => Sweep.new(catalog.level, pattern, shortlist_size))
   var spans = List.filled(wanted.size, finished)
   for number, tier in catalog.tiers {
     for edit each in sweeps { each.set_bar(tier) }
@@ -79,7 +83,7 @@ pub fn sweep(catalog: Catalog, wanted: [Pattern], length: Length) -> List<Conten
 }
 
 // The probes are put in the order of their keys, so that a family's sweeps keep in step.
-simd fn Sweep.new(level: Level, wanted: Pattern, length: Length) -> Sweep {
+simd fn Sweep.new(level: Level, wanted: Pattern, shortlist_size: ShortlistSize) -> Sweep {
   require wanted.strength > 0.0
 
   var by_turn = [Probe.new(wanted, level, 0); 8], ranks = [u16(0); 8]
@@ -88,7 +92,7 @@ simd fn Sweep.new(level: Level, wanted: Pattern, length: Length) -> Sweep {
     ranks[code] = by_turn[code].key * 8 + u16(code)
   }
 
-  var made = Sweep { probes: by_turn, length }
+  var made = Sweep { probes: by_turn, shortlist_size }
   for code in 0..8 {
     made.probes[ranks.count(rank => rank < ranks[code])] = by_turn[code]
   }
@@ -208,7 +212,7 @@ inline fn Sweep.keep(
 
   @tops = tops
   @fresh += reached.count_ones()
-  if @fresh >= @length {
+  if @fresh >= @shortlist_size {
     @raise_floor()
     if @blocks.size > most_contenders + stretch { @drop_beaten() }
     @set_bar(tier)
@@ -240,7 +244,7 @@ inline fn insert(edit tops: [[F32; lanes]; top_rows], scores: [F32; lanes]) {
 
 // Tries each score in the row that a shortlist would reach if all lanes did equally well.
 inline fn Sweep.raise_floor(edit self) {
-  row = (@length - 1) / lanes
+  row = (@shortlist_size - 1) / lanes
   tried = @tops[row]
   var even = [i32(0); lanes], odd = [i32(0); lanes]
   for held in @tops[..row + 2] {
@@ -253,7 +257,7 @@ inline fn Sweep.raise_floor(edit self) {
   // No score in `tops` is negative, so their bits are in the same order as they are.
   var floor = @floor.bits()
   for k in 0..lanes {
-    floor = max(floor, if even[k] + odd[k] >= i32(@length) { tried[k].bits() } else { 0 })
+    floor = max(floor, if even[k] + odd[k] >= i32(@shortlist_size) { tried[k].bits() } else { 0 })
   }
 
   (@floor, @fresh) = (F32.from_bits(floor), 0)
@@ -299,7 +303,7 @@ simd fn Sweep.contenders(self, catalog: Catalog) -> Contenders? {
     if count > most_contenders { return none }
   }
 
-  last = last_score(scores, count, @length)
+  last = last_score(scores, count, @shortlist_size)
   var ranked = [u16(0); most_contenders + 1], size = 0
   for i in 0..count {
     ranked[size] = places[i]
@@ -317,11 +321,15 @@ simd fn Sweep.contenders(self, catalog: Catalog) -> Contenders? {
     Candidate { spot: catalog.tiers[tier].spots[Int(number) * lanes + place % lanes], turn }
   })
 
-  Contenders { candidates, sure: if size <= @length { size } else { above_last } }
+  Contenders { candidates, sure: if size <= @shortlist_size { size } else { above_last } }
 }
 
 // The score in a shortlist's last place, or 0 if the first `count` scores wouldn't fill it.
-inline fn last_score(scores: [F32; most_contenders + lanes], count: Size, length: Length) -> F32 {
+inline fn last_score(
+  scores: [F32; most_contenders + lanes],
+  count: Size,
+  shortlist_size: ShortlistSize,
+) -> F32 {
   var last = u32(0)
   for start in 0..count by lanes {
     var tried = [F32(0); lanes], places = [i32(0); lanes]
@@ -331,7 +339,7 @@ inline fn last_score(scores: [F32; most_contenders + lanes], count: Size, length
     }
 
     for k in 0..lanes {
-      last = max(last, if places[k] >= i32(length) { tried[k].bits() } else { 0 })
+      last = max(last, if places[k] >= i32(shortlist_size) { tried[k].bits() } else { 0 })
     }
   }
 

@@ -7,15 +7,16 @@ import ./squares { Square }
 test "the contenders include the shortlist, and the sure ones are on it" {
   has_ties = each(false, true)
   photo = photo_of(if has_ties { tiling(131, 94, 5) } else { scene(131, 94, 5) })
-  (level, (reach, length)) = (each(2, 3, 5), each((32, 4), (512, 24), (2048, 40), (4096, longest)))
+  (level, (reach, shortlist_size)) =
+    (each(2, 3, 5), each((32, 4), (512, 24), (2048, 40), (4096, max_shortlist_size)))
   catalog = Catalog.new(photo, photo.frame.sources(level), reach)
   patterns = [(0, 0), (64, 32), (64, 32), (0, 0), (128, 64)].map(
     ((x, y)) => pattern_of(photo, Square(x, y, level))
   )
-  for i, found in sweep(catalog, patterns, length) {
+  for i, found in sweep(catalog, patterns, shortlist_size) {
     expect found is not none or has_ties
     Contenders { candidates, sure } = found else continue
-    listed = shortlist(catalog, patterns[i], length)
+    listed = shortlist(catalog, patterns[i], shortlist_size)
     expect listed.all(each => candidates.has(each))
     expect candidates[..sure].all(each => listed.has(each))
     expect has_ties or sure >= listed.size - 2
