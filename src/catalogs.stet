@@ -32,13 +32,31 @@ pub data Tier {
   most_strength: F32,
 }
 
-// The smallest squares have only four different cells, which fit in one strip.
+// The smallest squares have only four pixels, and each fills four cells of a pattern. So a block
+// keeps just one cell for each pixel, and those fit in one strip.
 pub inline fn strips_per_block(level: Level) -> Int {
   if level == 1 { 1 } else { 4 }
 }
 
-// Which of a pattern's cells the smallest squares keep.
-pub const kept_cells = [0, 2, 8, 10]
+// Which of a smallest square's pixels fills this cell. That's the cell's place in the one strip.
+inline fn pixel_in(cell: Int) -> Int { cell / 8 * 2 + cell % 4 / 2 }
+
+// The cell that's kept for each of those pixels.
+const kept_cells = cell_for_each_pixel()
+
+fn cell_for_each_pixel() -> [Int; 4] {
+  var cells = [0; 4]
+  for cell in reverse 0..cell_count { cells[pixel_in(cell)] = cell }
+  cells
+}
+
+// A pattern's cells in the order that this level's blocks keep them, and then zeros.
+pub inline fn in_strip_order(cells: Cells, level: Level) -> Cells {
+  if strips_per_block(level) > 1 { return cells }
+  var kept = [i8(0); cell_count]
+  for pixel, cell in kept_cells { kept[pixel] = cells[cell] }
+  kept
+}
 
 // Each window has `reach` sources, or all of them if there aren't that many.
 pub fn Catalog.new(photo: Photo, sources: Sources, reach: Size) -> Catalog {
@@ -145,10 +163,11 @@ simd fn fill(
       most[k] = if found.strengths[k] > most[k] { found.strengths[k] } else { most[k] }
     }
 
-    if level == 1 {
+    if strips_per_block(level) == 1 {
       var strip = [u8(0); 4 * lanes]
       for k in 0..4 * lanes {
-        strip[k] = found.strips[k % 4 / 2 * 2][k / 4 * 4 + k % 2 * 2]
+        (lane, cell) = (k / 4, kept_cells[k % 4])
+        strip[k] = found.strips[cell / 4][4 * lane + cell % 4]
       }
 
       strips[block] = strip
@@ -167,13 +186,8 @@ pub inline fn Tier.cells<rows>(self, index: Int) -> Cells {
   var cells = [i8(0); cell_count]
   (strips, lane) = (@strips[index / lanes * rows..][..rows], index % lanes)
   for cell in 0..cell_count {
-    stored = if rows == 1 {
-      strips[0][4 * lane + cell / 8 * 2 + cell % 4 / 2]
-    } else {
-      strips[cell / 4][4 * lane + cell % 4]
-    }
-
-    cells[cell] = i8(i16(stored) - bias)
+    place = if rows == 1 { pixel_in(cell) } else { cell }
+    cells[cell] = i8(i16(strips[place / 4][4 * lane + place % 4]) - bias)
   }
 
   cells

@@ -2,11 +2,11 @@
 // pattern a copy would account for, up to 1. It's negative if a flat square would do better.
 //
 // Functions here take `rows`, the catalog's `strips_per_block`, as a constant.
-import ./catalogs { Tier, strips_per_block, kept_cells }
+import ./catalogs { Tier, in_strip_order }
 import ./collage { Turn, TurnCode }
 import ./patterns {
-  Cells, Key, Offset, Pattern, Strip, add_products, before_turning, cell_count, key_count, key_of,
-  lanes, pattern_length, without_bias,
+  Cells, Key, Offset, Pattern, Strip, add_products, before_turning, key_count, key_of, lanes,
+  pattern_length, without_bias,
 }
 import ./sorting { Span }
 import ./squares { Level }
@@ -21,12 +21,7 @@ pub data Probe { cells: Cells, offset: Offset, most_contrast: F32, key: u16, tur
 pub inline fn Probe.new(wanted: Pattern, level: Level, code: TurnCode) -> Probe {
   turned = before_turning(wanted.cells, Turn.of(code))
   key = key_of(turned)
-  var cells = turned
-  if strips_per_block(level) == 1 {
-    cells = [0; cell_count]
-    for i, cell in kept_cells { cells[i] = turned[cell] }
-  }
-
+  cells = in_strip_order(turned, level)
   Probe {
     cells,
     offset: without_bias(cells),
