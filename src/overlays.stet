@@ -6,7 +6,7 @@ import parallel
 import ./collage { Turn, TurnCode }
 import ./grids { Spot }
 import ./photos { BlockSum, Photo }
-import ./squares { Square }
+import ./squares { Square, source_spacing }
 
 // A source, and the code of a turn.
 pub data Candidate { spot: Spot, turn: u8 } where turn < 8
@@ -71,7 +71,7 @@ inline fn tile_start(
 ) -> Int {
   turn = Turn.of(candidate.turn)
   (across, down) = if turn.transposes { (y, x) } else { (x, y) }
-  (last, step) = (square.side() - side, 1 << max(Int(square.level) - 3, 0))
+  (last, step) = (square.side() - side, source_spacing(square.level) / 2)
   left = candidate.spot.column * step + if turn.flips_x { last - across } else { across }
   top = candidate.spot.row * step + if turn.flips_y { last - down } else { down }
   top * (photo.frame.width / 2) + left

@@ -91,10 +91,12 @@ pub fn Frame.visible(self, square: Square) -> (Int, Int) {
 // down, and they're numbered in reading order.
 pub data Sources { level: Level, spacing: Side, columns: Coordinate, rows: Coordinate }
 
+// A quarter of the side, but even, so that a source lines up with the pixels of the half-size
+// picture.
+pub inline fn source_spacing(level: Level) -> Side { 1 << max(level - 2, 1) }
+
 pub fn Frame.sources(self, level: Level) -> Sources {
-  // A quarter of the side, but even, so that a source lines up with the pixels of the half-size
-  // picture.
-  spacing = 1 << max(level - 2, 1)
+  spacing = source_spacing(level)
   (across, down) = (@width - (2 << level), @height - (2 << level))
   if across < 0 or down < 0 { return Sources { level, spacing, columns: 0, rows: 0 } }
   Sources { level, spacing, columns: across / spacing + 1, rows: down / spacing + 1 }
