@@ -25,7 +25,12 @@ pub fn Turn.code(self) -> TurnCode { Int(@flips_x) + 2 * Int(@flips_y) + 4 * Int
 
 // How much of its source's contrast a copy keeps, in sixteenths. A negative one swaps light and
 // dark.
-pub type Contrast = i8 where -15 <= it <= 15 and it % 2 != 0
+pub type Contrast = i8 where -max_contrast <= it <= max_contrast and it % 2 != 0
+
+// By either sign, a copy keeps from 1 to 15 sixteenths. The least is 1 because a contrast is odd.
+pub const min_contrast = 1
+pub const max_contrast = 15
+pub const full_contrast = 16
 
 // `source` is a number among the `Frame.sources` of the square's level.
 pub data Likeness { source: u32, turn: Turn, contrast: Contrast }

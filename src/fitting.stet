@@ -1,6 +1,7 @@
 // Works out the best brightness and contrast for a square, and the error that they leave.
 import ./collage {
-  Contrast, Likeness, Piece, Precision, Shade, Turn, nearest_brightness, shades_per_gray, white,
+  Contrast, Likeness, Piece, Precision, Shade, Turn, full_contrast, max_contrast,
+  nearest_brightness, shades_per_gray, white,
 }
 import ./drafts { Fit }
 import ./overlays { Candidate, Overlay, overlay }
@@ -78,13 +79,13 @@ inline fn Target.copied(self, sums: Overlay) -> (Contrast, F64) {
   variation = sum_of_squares - sum * sum / F64(@pixel_count)
   agreement = sum_of_products - sum * @average
   contrast = nearest_contrast(if variation > 0.0 { agreement / variation } else { 0.0 })
-  factor = F64(contrast) / 16.0
+  factor = F64(contrast) / F64(full_contrast)
   (contrast, @variation - factor * (2.0 * agreement - factor * variation))
 }
 
 // A source that's too faint gets the most contrast that a mapping may have.
 fn nearest_contrast(factor: F64) -> Contrast {
-  i8(2 * (8.0 * factor + 8.0).to_int_clamped(0, 15) - 15)
+  i8(2 * (8.0 * factor + 8.0).to_int_clamped(0, max_contrast) - max_contrast)
 }
 
 // Completes a match with the nearest brightness, whose rounding adds to the error.

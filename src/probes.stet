@@ -3,7 +3,7 @@
 //
 // Functions here take `rows`, the catalog's `strips_per_block`, as a constant.
 import ./catalogs { Tier, in_strip_order }
-import ./collage { Turn, TurnCode }
+import ./collage { Turn, TurnCode, full_contrast, max_contrast, min_contrast }
 import ./patterns {
   Cells, Key, Offset, Pattern, Strip, add_products, before_turning, key_count, key_of, lanes,
   pattern_length, without_bias,
@@ -13,6 +13,10 @@ import ./squares { Level }
 
 // Rounding can make a pattern longer by 2, so no product of two is more than this.
 const most_product = 129 * 129
+
+// The most that a mapping can scale its source by, and the least as a share of that.
+const most_factor = F32(max_contrast) / F32(full_contrast)
+const least_share = F32(min_contrast) / F32(max_contrast)
 
 // `cells` are those that a source should have, in the order of the catalog's strips. `key` is the
 // lower of their key and their negative's.
@@ -25,7 +29,7 @@ pub inline fn Probe.new(wanted: Pattern, level: Level, code: TurnCode) -> Probe 
   Probe {
     cells,
     offset: without_bias(cells),
-    most_contrast: 15.0 / 16.0 / wanted.strength,
+    most_contrast: most_factor / wanted.strength,
     key: u16(min(key, key_count - 1 - key)),
     turn: u8(code),
   }
@@ -61,7 +65,7 @@ pub inline fn Probe.scores<rows>(self, tier: Tier, block: Int, window: Span) -> 
   for k in 0..lanes {
     cosine = F32(products[k] * i32(4 / rows)).abs() * (1.0 / (pattern_length * pattern_length))
     most = strengths[k] * @most_contrast
-    least = most * (1.0 / 15.0)
+    least = most * least_share
     raised = if least > cosine { least } else { cosine }
     factor = if most < raised { most } else { raised }
     score = factor * (cosine + cosine - factor)
@@ -78,7 +82,7 @@ pub data Bar { product: i32 } where 1 <= product <= most_product
 // a little low, to allow for rounding.
 pub inline fn Probe.bar<rows>(self, tier: Tier, floor: F32) -> Bar? {
   // The nearer a factor is to the floor's square root, the lower the cosine that it needs.
-  least = tier.least_strength * @most_contrast * (1.0 / 15.0)
+  least = tier.least_strength * @most_contrast * least_share
   factor = min(max(floor.sqrt(), least), tier.most_strength * @most_contrast)
   cosine = (floor + factor * factor) / (factor + factor)
   product =
