@@ -32,12 +32,15 @@ import ./captions { Caption }
 import ./collage { Coded, Collage, Likeness, Piece, Precision, Turn, brightness_bits, cover_once }
 import ./squares { Frame, Level, Side, Square, Sources, covers }
 
-// An older program says that it can't read a version that it doesn't know. No two versions are one
-// bit apart.
-const gray_signature = "FC\x01"
-const color_signature = "FC\x02"
-const captioned_gray_signature = "FC\x04"
-const captioned_color_signature = "FC\x08"
+// The writer and the reader both go by this table. An older program says that it can't read a
+// version that it doesn't know. No two versions are one bit apart.
+table Version     | signature: Str | is_color: Bool | has_caption: Bool {
+  gray            | "FC\x01"       | false          | false
+  color           | "FC\x02"       | true           | false
+  captioned_gray  | "FC\x04"       | false          | true
+  captioned_color | "FC\x08"       | true           | true
+}
+
 const signature_size = 3
 const side_bits = 16
 pub const precision_bits = 3
@@ -104,18 +107,15 @@ pub fn write(picture: Coded) -> List<u8> {
   claim is_file_of(result, in_file_order(picture))
 
   body = write_body(in_file_order(picture))
-  var file = concat([signature_of(picture), write_caption(picture.caption), body])
+  var file = concat([version_for(picture).signature, write_caption(picture.caption), body])
   file.put_be32(crc.crc32(0, file))
   file
 }
 
-fn signature_of(picture: Coded) -> Str {
-  is_gray = picture.layers.size == 1
-  if picture.caption.is_empty() {
-    return if is_gray { gray_signature } else { color_signature }
-  }
-
-  if is_gray { captioned_gray_signature } else { captioned_color_signature }
+fn version_for(picture: Coded) -> Version {
+  (is_color, has_caption) = (picture.layers.size == 3, not picture.caption.is_empty())
+  Version.all.first_where(each => each.is_color == is_color and each.has_caption == has_caption)
+    else panic("every kind of picture has a version")
 }
 
 fn write_caption(caption: Caption) -> List<u8> {
@@ -268,15 +268,15 @@ pub fn read(file: [u8]) -> Coded {
     if is_file_of(file, written) and is_sorted(written) { succeeds and result == written }
   }
 
-  is_color = file.starts_with(color_signature) or file.starts_with(captioned_color_signature)
-  has_caption =
-    file.starts_with(captioned_gray_signature) or file.starts_with(captioned_color_signature)
-  if not (is_color or has_caption or file.starts_with(gray_signature)) { fail Problem.other_format }
+  version =
+    Version.all.first_where(each => file.starts_with(each.signature)) else fail Problem.other_format
   end = file.size - checksum_size
   if end < signature_size or file.be32(end) != crc.crc32(0, file[..end]) { fail Problem.damaged }
   contents = file[signature_size..end]
-  caption: Caption = if has_caption { read_caption(contents) } else { "" }
-  read_body(contents[caption_cost(caption)..], is_color, caption) catch _ { fail Problem.damaged }
+  caption: Caption = if version.has_caption { read_caption(contents) } else { "" }
+  read_body(contents[caption_cost(caption)..], version.is_color, caption) catch _ {
+    fail Problem.damaged
+  }
 }
 
 fn read_caption(contents: [u8]) -> Caption {

@@ -46,11 +46,9 @@ test "a file whose caption is empty, too long, not UTF-8 or has a control charac
 }
 
 test "a file that ends before its caption does, or with it, is damaged" {
-  signature = each(captioned_gray_signature, captioned_color_signature)
-  expect read(with_checksum(concat([
-    signature,
-    each("", "\x02", "\x02a", "\x02ab"),
-  ]))) fails :damaged
+  version = each(Version.captioned_gray, Version.captioned_color)
+  field = each("", "\x02", "\x02a", "\x02ab")
+  expect read(with_checksum(concat([version.signature, field]))) fails :damaged
 }
 
 // It's gray or in color, and has a caption or none.
@@ -113,13 +111,14 @@ test "a forged file is refused, or is written back the same" (seed: u16, positio
 }
 
 test "an empty picture, missing bits and spare bits are refused" {
-  expect read(with_checksum(concat([gray_signature, [0, 1, 0, 1, 0]]))).layers[0].pieces.size == 1
+  signature = Version.gray.signature
+  expect read(with_checksum(concat([signature, [0, 1, 0, 1, 0]]))).layers[0].pieces.size == 1
   tail = each<List<u8>>([0, 0, 0, 1, 0], [0, 1, 0, 1], [0, 1, 0, 1, 1], [0, 1, 0, 1, 0, 0])
-  expect read(with_checksum(concat([gray_signature, tail]))) fails :damaged
+  expect read(with_checksum(concat([signature, tail]))) fails :damaged
 }
 
 test "a file with the wrong number of layers for its version is refused" {
-  (signature, wanted) = each((gray_signature, 1), (color_signature, 3))
+  (signature, wanted) = each((Version.gray.signature, 1), (Version.color.signature, 3))
   for count in 0..=4 {
     // Each layer of this one pixel takes a byte.
     file = with_checksum(concat([signature, [0, 1, 0, 1], List.filled(count, u8(0b100_10001))]))

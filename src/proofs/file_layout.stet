@@ -6,7 +6,7 @@ spec fn is_file_of(file: [u8], picture: Coded) -> Bool {
   (start, end) = (signature_size + caption_cost(picture.caption), file.size - checksum_size)
   start <= end
     and file.size <= 1 << 48
-    and file.starts_with(signature_of(picture))
+    and file.starts_with(version_for(picture).signature)
     and file.be32(end) == crc.crc32(0, file[..end])
     and (picture.caption.is_empty() or holds_caption(file[signature_size..end], picture.caption))
     and is_body_of(file[start..end], picture)
