@@ -123,5 +123,5 @@ pub fn Collage.new(frame: Frame, precision: Precision, take pieces: List<Piece>)
 }
 
 // A whole picture: a gray one's brightness, or a color one's brightness, blueness and redness.
-pub data Coded { frame: Frame, layers: List<Collage>, caption: Caption = "" }
+pub data Coded { frame: Frame, layers: List<Collage>, caption: Caption }
   where (layers.size == 1 or layers.size == 3) and every layer in layers { layer.frame == frame }

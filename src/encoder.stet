@@ -16,12 +16,7 @@ const price_divisors = [240.0, 160.0]
 // A side of the picture is more than a file can record.
 pub type TooLarge {}
 
-pub fn encode(
-  take layers: Layers,
-  budget: Size,
-  effort: Effort,
-  caption: Caption = "",
-) -> List<u8> {
+pub fn encode(take layers: Layers, budget: Size, effort: Effort, caption: Caption) -> List<u8> {
   spec first = (old layers)[0]
   spec layer_count = (old layers).size
   claim if succeeds { result.size <= budget }

@@ -4,7 +4,7 @@ import ./pnm { Picture }
 import ./samples { SmallSide, color_scene, picture_of, scene, tiling }
 
 fn round_trip(picture: Picture, budget: Int) -> Picture {
-  picture_of(fractal_file.read(encode([picture], budget, 5)).layers[0], 1)
+  picture_of(fractal_file.read(encode([picture], budget, 5, "")).layers[0], 1)
 }
 
 fn mean_squared_error(a: Picture, b: Picture) -> F64 {
@@ -21,7 +21,7 @@ test "any picture is coded within its budget, and decodes to its own size" (
 ) {
   pixels = List.filled_by(width * height, i => grays.get(i % (grays.size + 1)) else 255)
   budget = 13 + Int(spare_bytes)
-  file = encode([Picture { width, height, pixels }], budget, 1)
+  file = encode([Picture { width, height, pixels }], budget, 1, "")
   expect file.size <= budget
 
   decoded = picture_of(fractal_file.read(file).layers[0], 1)
@@ -38,18 +38,18 @@ test "it writes the same file as the plain encoder" (
 ) {
   picture = if has_ties { tiling(width, height, seed) } else { scene(width, height, seed) }
   budget = 13 + 2 * Int(spare_bytes)
-  expect encode([picture], budget, effort) == plain_encoder.encode([picture], budget, effort)
+  expect encode([picture], budget, effort, "") == plain_encoder.encode([picture], budget, effort)
 }
 
 test "it writes the same file as the plain encoder for a larger picture" {
   picture = each(scene(101, 70, 4), tiling(101, 70, 4))
   (budget, effort) = each((150, 9), (400, 4), (1500, 1))
-  expect encode([picture], budget, effort) == plain_encoder.encode([picture], budget, effort)
+  expect encode([picture], budget, effort, "") == plain_encoder.encode([picture], budget, effort)
 }
 
 test "the budget is spent, to within one split" {
   budget = each(13, 50, 200, 700)
-  expect budget - 12 <= encode([scene(64, 50, 1)], budget, 5).size <= budget
+  expect budget - 12 <= encode([scene(64, 50, 1)], budget, 5, "").size <= budget
 }
 
 test "a much larger budget gives a far better picture" {
@@ -76,7 +76,7 @@ test "a budget that's half as large again gives a better picture" {
 test "putting a price on bits leaves less error than always taking the best fit" {
   frame = Frame { width: 64, height: 50 }
   var finders = [Search.new(Photo.new(frame, scene(64, 50, 1)), 5)]
-  free = spend_budget(edit finders, frame, 400, Thrift { price: 0.0, precision: 8 })
+  free = spend_budget(edit finders, frame, 400, Thrift { price: 0.0, precision: 8 }, "")
   expect best_plan(edit finders, frame, 400, "").error() < free.error()
 }
 
@@ -88,7 +88,7 @@ test "with bits to spare, no gray is rounded" {
 
 test "a flat picture takes one square, whatever the budget" {
   picture = Picture { width: 40, height: 30, pixels: List.filled(1200, u8(77)) }
-  expect encode([picture], 9999, 5).size == 13
+  expect encode([picture], 9999, 5, "").size == 13
   expect round_trip(picture, 9999) == picture
 }
 
@@ -98,7 +98,7 @@ test "the longest side that a file can record is accepted, and no longer" {
 
   (width, height) = each((65_536, 1), (1, 65_536))
   too_long = Picture { width, height, pixels: List.filled(65_536, u8(9)) }
-  expect encode([too_long], 99, 5) fails TooLarge {}
+  expect encode([too_long], 99, 5, "") fails TooLarge {}
 }
 
 test "any color picture fits its budget, in the plain encoder's file" (
@@ -116,13 +116,13 @@ test "any color picture fits its budget, in the plain encoder's file" (
   }
 
   budget = 16 + 2 * Int(spare_bytes)
-  file = encode(layers, budget, effort)
+  file = encode(layers, budget, effort, "")
   expect file.size <= budget and file == plain_encoder.encode(layers, budget, effort)
 }
 
 test "a larger color picture spends its budget as the plain encoder does, to within one split" {
   (layers, budget) = (color_scene(101, 70, 4), each(16, 400, 2500))
-  file = encode(layers, budget, 2)
+  file = encode(layers, budget, 2, "")
   expect budget - 12 <= file.size <= budget and file == plain_encoder.encode(layers, budget, 2)
 }
 
@@ -131,7 +131,7 @@ test "the whole budget goes to whichever layer has the errors" {
   var layers = List.filled(3, flat)
   busy = each(0..3)
   layers[busy] = scene(64, 50, 1)
-  file = encode(layers, 400, 5)
+  file = encode(layers, 400, 5, "")
   expect file.size >= 388
   for i, layer in fractal_file.read(file).layers { expect (layer.pieces.size > 1) == (i == busy) }
 }
@@ -142,7 +142,7 @@ test "a layer with nothing left to split doesn't stop the others" {
   var layers = List.filled(3, faint)
   noisy = each(0..3)
   layers[noisy] = noise
-  for i, layer in fractal_file.read(encode(layers, 9999, 5)).layers {
+  for i, layer in fractal_file.read(encode(layers, 9999, 5, "")).layers {
     expect if i == noisy { layer.pieces.size == 16 } else { picture_of(layer, 1) == faint }
   }
 }

@@ -24,8 +24,8 @@ test "a color file, worked by hand" {
   })
 
   file = with_checksum(concat(["FC", [2, 0, 2, 0, 1, 0b111_11111, 0b111_001_01, 0b100_10001]]))
-  expect write(Coded { frame, layers }) == file
-  expect read(file) == Coded { frame, layers }
+  expect write(Coded { frame, layers, caption: "" }) == file
+  expect read(file) == Coded { frame, layers, caption: "" }
 }
 
 // A file of one pixel in gray or in color, with these bytes in the place of its caption.

@@ -11,7 +11,8 @@ import ./samples
 fn with_tool(steps: fn()) {
   scenarios.run(main, autostart: false, files: [("flat.pgm", "P5 2 1 255 aa")], () => {
     photo = samples.scene(24, 18, 1)
-    write_file("photo.pgm", concat([pnm.header(photo.width, photo.height), photo.pixels]))
+    header = pnm.header(photo.width, photo.height, false, "")
+    write_file("photo.pgm", concat([header, photo.pixels]))
     steps()
   })
 }

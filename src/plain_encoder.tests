@@ -43,7 +43,7 @@ fn spend(edit encoders: [Encoder], budget: Size, price: F64, precision: Precisio
   frame = encoders[0].photo.frame
   var roots = List<Fit>()
   for edit encoder in encoders { roots.push(encoder.pick(frame.root(), price, precision)) }
-  var chosen = Plan.new(frame, precision, budget, roots)
+  var chosen = Plan.new(frame, precision, budget, roots, "")
   while chosen.worst() is some(worst) and worst.fit.error > 0 {
     var quarters = List<Fit>()
     for square in frame.quarters(worst.fit.piece.square) {

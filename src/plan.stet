@@ -44,7 +44,7 @@ pub fn Plan.new(
   precision: Precision,
   budget: Size,
   roots: [Fit],
-  caption: Caption = "",
+  caption: Caption,
 ) -> Plan {
   require roots.size == 1 or roots.size == 3
   require every root in roots {

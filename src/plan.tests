@@ -17,7 +17,7 @@ test "each split is of the worst square in any layer, and keeps the covers and t
   (layer_count, least_budget) = each((1, 13), (3, 16))
   (frame, budget) = (Frame { width, height }, least_budget + spare_bytes)
   roots = seeds[..layer_count].map(seed => made_up_fit(frame.root(), seed))
-  var plan = Plan.new(frame, 6, budget, roots)
+  var plan = Plan.new(frame, 6, budget, roots, "")
   while plan.worst() is some(Worst { layer, fit: worst }) {
     for draft in plan.layers {
       for fit in draft.fits.unordered() {
@@ -51,17 +51,18 @@ test "a split may use the budget's last byte, and no more" {
 
   // The precision's 3 bits, the split's 1 and each quarter's 7 fill 4 bytes. A file has 11 more.
   budget = each(14, 15)
-  var plan = Plan.new(frame, 6, budget, [made_up_fit(frame.root(), 1)])
+  var plan = Plan.new(frame, 6, budget, [made_up_fit(frame.root(), 1)], "")
   expect plan.split_worst(quarters) == (budget == 15)
 }
 
 test "a budget that can't hold one square is refused" {
   frame = Frame { width: 640, height: 480 }
-  expect Plan.new(frame, 6, 12, [made_up_fit(frame.root(), 1)]) fails BudgetTooSmall { needed: 13 }
+  root = made_up_fit(frame.root(), 1)
+  expect Plan.new(frame, 6, 12, [root], "") fails BudgetTooSmall { needed: 13 }
 }
 
 test "three layers need 16 bytes, whatever their size" (frame: Frame) {
   roots = List.filled(3, made_up_fit(frame.root(), 1))
-  expect Plan.new(frame, 8, 15, roots) fails BudgetTooSmall { needed: 16 }
-  expect fractal_file.write(Plan.new(frame, 8, 16, roots).coded()).size == 16
+  expect Plan.new(frame, 8, 15, roots, "") fails BudgetTooSmall { needed: 16 }
+  expect fractal_file.write(Plan.new(frame, 8, 16, roots, "").coded()).size == 16
 }

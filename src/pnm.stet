@@ -86,7 +86,7 @@ pub fn parse(file: [u8]) -> Image {
 }
 
 // A binary PGM or PPM is this header and then the pixels.
-pub fn header(width: Size, height: Size, is_color: Bool = false, caption: Caption = "") -> Text {
+pub fn header(width: Size, height: Size, is_color: Bool, caption: Caption) -> Text {
   claim if not caption.is_empty() { result.bytes[2..].starts_with("\n# {caption}\n") }
 
   comment: Text = if caption.is_empty() { "" } else { "# {caption}\n" }

@@ -8,16 +8,16 @@ fn samples_in(file: [u8]) -> List<u8> {
 test "a picture that's written reads back the same" (first: u8, others: List<u8>) {
   pixels = [first] + others + others + [first]
   picture = Picture { width: others.size + 1, height: 2, pixels }
-  expect parse(concat([header(picture.width, picture.height), pixels])) == :gray(picture)
+  expect parse(concat([header(picture.width, picture.height, false, ""), pixels])) == :gray(picture)
 }
 
 test "a caption is the header's second line" {
-  expect header(2, 1, caption: " ñ ") == "P5\n#  ñ \n2 1\n255\n"
+  expect header(2, 1, false, " ñ ") == "P5\n#  ñ \n2 1\n255\n"
   expect header(2, 1, true, "9 9") == "P6\n# 9 9\n2 1\n255\n"
 }
 
 test "no caption changes the picture that's read" (caption: Caption) {
-  expect parse(header(2, 1, caption: caption) + "#a") == parse("P5 2 1 255 #a")
+  expect parse(header(2, 1, false, caption) + "#a") == parse("P5 2 1 255 #a")
 }
 
 test "comments and blanks may come anywhere in a header" {

@@ -16,10 +16,13 @@ pub fn random_collage(frame: Frame, seed: u16) -> Collage {
   Collage.new(frame, precision, pieces)
 }
 
-pub fn in_gray(layer: Collage) -> Coded { Coded { frame: layer.frame, layers: [layer] } }
+pub fn in_gray(layer: Collage) -> Coded {
+  Coded { frame: layer.frame, layers: [layer], caption: "" }
+}
 
 pub fn random_color(frame: Frame, seed: u16) -> Coded {
-  Coded { frame, layers: List.filled_by(3, i => random_collage(frame, seed +% u16(1000 * i))) }
+  layers = List.filled_by(3, i => random_collage(frame, seed +% u16(1000 * i)))
+  Coded { frame, layers, caption: "" }
 }
 
 fn add_pieces(

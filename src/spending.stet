@@ -35,7 +35,7 @@ pub fn spend_budget(
   frame: Frame,
   budget: Size,
   thrift: Thrift,
-  caption: Caption = "",
+  caption: Caption,
 ) -> Plan {
   require every finder in finders { finder.photo.frame == frame }
   claim if budget >= ample_budget(finders.size, caption) { succeeds }

@@ -30,7 +30,7 @@ fn expect_worst_first(layers: [Picture], thrift: Thrift, last_budget: Int) -> In
   var waiting = List<Measured>(), splits = 0
   first_budget = if layers.size == 1 { 13 } else { 16 }
   for budget in first_budget..=last_budget {
-    file = fractal_file.write(spend_budget(edit finders, frame, budget, thrift).coded())
+    file = fractal_file.write(spend_budget(edit finders, frame, budget, thrift, "").coded())
     coded = fractal_file.read(file).layers
     kept = waiting.filter(each => coded[each.layer].pieces.has(each.piece))
     for split in waiting.filter(each => not coded[each.layer].pieces.has(each.piece)) {
