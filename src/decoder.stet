@@ -10,11 +10,9 @@ part proofs/painted_bands
 import parallel
 import ./collage { Coded, Collage, Shade, shades_per_gray }
 import ./colors
+import ./scales { Extent, PixelLimit, Scale, Zoom, accept_scale, most_pixels, pixels_at }
 import ./seams { Seams, soften }
-import ./strokes {
-  Band, Extent, Painting, PixelLimit, Scale, Source, Stroke, Zoom, accept_scale, band_rows_at,
-  crosses, most_pixels, overlap, pixels_at,
-}
+import ./strokes { Band, Painting, Source, Stroke, band_rows_at, crosses, overlap }
 import ./tiles {
   Plane, Rows, copied_shade, copied_shrunk, gray_of, margin, paint_flat, paint_grays, paint_shrunk,
   shrunk_area, source_average,

@@ -2,8 +2,8 @@ import ./collage { Likeness, Piece, Turn }
 import ./pnm { Picture }
 import ./plain_decoder
 import ./samples { SmallSide, in_gray, picture_of, random_collage, random_color }
+import ./scales { OverLimit, TooLarge }
 import ./squares { Frame, Square }
-import ./strokes { OverLimit, TooLarge }
 
 // The decoder in the plainest terms, a pixel at a time and in floating point.
 fn float_decode(picture: Collage, scale: Int) -> List<F64> {

@@ -11,9 +11,9 @@ import ./encoder
 import ./fractal_file
 import ./pnm
 import ./plan
+import ./scales { OverLimit, PixelLimit, Scale, TooLarge }
 import ./search { Effort }
 import ./squares { max_side }
-import ./strokes { OverLimit, PixelLimit, Scale, TooLarge }
 
 // Without --force, a named output is only written if it was seen not to be a regular file with
 // anything in it. The program has no other way to change a file.

@@ -5,7 +5,8 @@
 // of a ramp. Each bend is rounded, so they have to go in order: left, right, top and bottom.
 must not panic
 
-import ./strokes { Area, Extent, Painting, Stroke, is_large, is_small, most_pixels }
+import ./scales { Extent, most_pixels }
+import ./strokes { Area, Painting, Stroke, is_large, is_small }
 import ./tiles { Rows, margin }
 
 const lanes = 16

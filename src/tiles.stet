@@ -7,7 +7,8 @@ must not panic
 part tile_averages, tile_readers, proofs/painted_pixels
 
 import ./collage { Shade, map_shade, mappings_reduce_contrast, shades_per_gray, white }
-import ./strokes { Area, Extent, Painting, Source, Stroke, Zoom, most_pixels }
+import ./scales { Extent, Zoom, most_pixels }
+import ./strokes { Area, Painting, Source, Stroke }
 
 // A vector may reach this far past either end of a picture, though what's there is never used or
 // changed.
