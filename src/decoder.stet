@@ -65,21 +65,21 @@ pub fn decode(take picture: Coded, scale: Scale, max_pixels: PixelLimit) -> Deco
   frame = picture.frame
   zoom = accept_scale(frame, scale, max_pixels)
   var layers = List<Layer>()
-  for coded in take picture.layers { layers.push(decode_layer(coded, zoom)) }
+  for layer in take picture.layers { layers.push(decode_layer(layer, zoom)) }
   Decoded { width: zoom * frame.width, height: zoom * frame.height, layers }
 }
 
-fn decode_layer(take coded: Collage, scale: Zoom) -> Layer {
-  proved require pixels_at(coded.frame, scale) <= most_pixels
+fn decode_layer(take layer: Collage, scale: Zoom) -> Layer {
+  proved require pixels_at(layer.frame, scale) <= most_pixels
 
   // There are at most 31 rounds before the last, and no other way to paint the half-size picture.
   claim first_round.calls.size + next_round.calls.size <= 31
   claim never uses each_band except [first_round, next_round]
   claim never uses paint_shrunk except [next_round]
-  claim result.painting.shows(old coded, scale) and result.painting.band_rows == band_rows_at(scale)
+  claim result.painting.shows(old layer, scale) and result.painting.band_rows == band_rows_at(scale)
 
-  painting = Painting.new(coded, scale)
-  _ = take coded
+  painting = Painting.new(layer, scale)
+  _ = take layer
   half = settle(painting)
   averages = large_averages(painting, half)
   Layer { painting, half, averages }

@@ -2,18 +2,18 @@ import ./collage { Likeness, Piece, Turn }
 import ./pnm { Picture }
 import ./plain_decoder
 import ./samples { SmallSide, in_gray, picture_of, random_collage, random_color }
-import ./scales { OverLimit, TooLarge }
+import ./scales { OverLimit, TooLargeToHold }
 import ./squares { Frame, Square }
 
 // The decoder in the plainest terms, a pixel at a time and in floating point.
-fn float_decode(picture: Collage, scale: Int) -> List<F64> {
-  (width, height) = (picture.frame.width * scale, picture.frame.height * scale)
+fn float_decode(layer: Collage, scale: Int) -> List<F64> {
+  (width, height) = (layer.frame.width * scale, layer.frame.height * scale)
   var grays = List.filled(width * height, 128.0)
   for _ in 0..32 {
     before = copy grays
-    for piece in picture.pieces {
+    for piece in layer.pieces {
       for (at, gray) in samples.plain_mapping(
-        before, width, height, piece, picture.precision, scale,
+        before, width, height, piece, layer.precision, scale,
       ) {
         grays[at] = gray.clamp(0.0, 255.0)
       }
@@ -23,12 +23,12 @@ fn float_decode(picture: Collage, scale: Int) -> List<F64> {
   grays
 }
 
-fn expect_plain_result(picture: Collage, scale: Int) {
-  decoded = picture_of(picture, scale)
-  expect decoded == plain_decoder.decode(picture, scale)
-  expect decoded.width == picture.frame.width * scale
-  expect decoded.height == picture.frame.height * scale
-  for i, gray in float_decode(picture, scale) { expect (F64(decoded.pixels[i]) - gray).abs() < 1.0 }
+fn expect_plain_result(layer: Collage, scale: Int) {
+  decoded = picture_of(layer, scale)
+  expect decoded == plain_decoder.decode(layer, scale)
+  expect decoded.width == layer.frame.width * scale
+  expect decoded.height == layer.frame.height * scale
+  for i, gray in float_decode(layer, scale) { expect (F64(decoded.pixels[i]) - gray).abs() < 1.0 }
 }
 
 test "it matches the plain decoder" (width: SmallSide, height: SmallSide, seed: u16) {
@@ -41,13 +41,13 @@ test "it matches the plain decoder when enlarging, over several bands" {
 
 test "it makes the plain decoder's pixels, with squares of several tiles and bands" {
   (width, height, scale) = each((261, 277, 1), (133, 141, 2), (70, 67, 3), (9, 11, 37))
-  picture = random_collage(Frame { width, height }, u16(each(0..3)))
-  expect picture_of(picture, scale) == plain_decoder.decode(picture, scale)
+  layer = random_collage(Frame { width, height }, u16(each(0..3)))
+  expect picture_of(layer, scale) == plain_decoder.decode(layer, scale)
 }
 
 test "a picture of several batches is handed over whole, and in order" {
-  picture = random_collage(Frame { width: 23, height: 41 }, 2)
-  expect picture_of(picture, 50) == plain_decoder.decode(picture, 50)
+  layer = random_collage(Frame { width: 23, height: 41 }, 2)
+  expect picture_of(layer, 50) == plain_decoder.decode(layer, 50)
 }
 
 fn expect_plain_colors(picture: Coded, scale: Int, is_smooth: Bool) {
@@ -76,16 +76,16 @@ test "a color picture of several bands or batches is mixed whole, and in order" 
 
 test "a flat square is its brightness all over" {
   piece = Piece { square: Square { x: 0, y: 0, level: 2 }, brightness: 21, likeness: none }
-  picture = Collage.new(Frame { width: 3, height: 1 }, 5, [piece])
-  expect picture_of(picture, 1).pixels == [85, 85, 85]
-  expect picture_of(picture, 5) == Picture { width: 15, height: 5, pixels: List.filled(75, u8(85)) }
+  layer = Collage.new(Frame { width: 3, height: 1 }, 5, [piece])
+  expect picture_of(layer, 1).pixels == [85, 85, 85]
+  expect picture_of(layer, 5) == Picture { width: 15, height: 5, pixels: List.filled(75, u8(85)) }
 }
 
 test "an enlargement that no list could hold is refused, whatever the limit" {
   frame = Frame { width: 9, height: 9 }
   picture = each(in_gray(random_collage(frame, 0)), random_color(frame, 0))
   scale = each(1 << 20, 1 << 40, Int.max_value())
-  expect decode(picture, scale, each(1, 1 << 46, Int.max_value())) fails TooLarge {}
+  expect decode(picture, scale, each(1, 1 << 46, Int.max_value())) fails TooLargeToHold {}
 }
 
 test "a picture is decoded at exactly its limit, and refused below it" (
@@ -93,16 +93,16 @@ test "a picture is decoded at exactly its limit, and refused below it" (
   height: SmallSide,
   seed: u16,
 ) {
-  picture = random_collage(Frame { width, height }, seed)
+  layer = random_collage(Frame { width, height }, seed)
   scale = 2 + seed % 3
-  plain = plain_decoder.decode(picture, scale)
-  expect decode(in_gray(picture), scale, plain.pixels.size - 1) fails OverLimit {
+  plain = plain_decoder.decode(layer, scale)
+  expect decode(in_gray(layer), scale, plain.pixels.size - 1) fails OverLimit {
     width: plain.width,
     height: plain.height,
   }
 
   var pixels = List<u8>()
-  decode(in_gray(picture), scale, plain.pixels.size).hand_over(false, grays => pixels.extend(grays))
+  decode(in_gray(layer), scale, plain.pixels.size).hand_over(false, grays => pixels.extend(grays))
   expect pixels == plain.pixels
 }
 
@@ -127,17 +127,17 @@ fn slope_after(rounds: Int, step: u8) -> F64 {
   slope
 }
 
-fn final_slope(picture: Collage) -> F64 {
-  row = decode_layer(picture, 1).half.shades[margin..]
+fn final_slope(layer: Collage) -> F64 {
+  row = decode_layer(layer, 1).half.shades[margin..]
   F64(row[3] - row[2]) / 2.0 / F64(shades_per_gray)
 }
 
 test "decoding stops after 31 rounds and the last, even if the picture hasn't settled" {
-  picture = slow_to_settle(24)
+  layer = slow_to_settle(24)
 
   // One round more or less would move it by 0.8.
-  expect (final_slope(picture) - slope_after(31, 24)).abs() < 0.2
-  expect picture_of(picture, 1) == plain_decoder.decode(picture, 1)
+  expect (final_slope(layer) - slope_after(31, 24)).abs() < 0.2
+  expect picture_of(layer, 1) == plain_decoder.decode(layer, 1)
 }
 
 test "decoding stops early, at the first round that moves nothing by over an eighth of a gray" {

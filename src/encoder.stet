@@ -14,7 +14,7 @@ import ./squares { Frame, Side, max_side }
 const price_divisors = [240.0, 160.0]
 
 // A side of the picture is more than a file can record.
-pub type TooLarge {}
+pub type SideTooLong {}
 
 pub fn encode(take layers: Layers, budget: Size, effort: Effort, caption: Caption) -> List<u8> {
   spec first = (old layers)[0]
@@ -33,8 +33,8 @@ pub fn encode(take layers: Layers, budget: Size, effort: Effort, caption: Captio
       and back.caption == caption
   }
 
-  width = Side.of(layers[0].width) else fail TooLarge {}
-  height = Side.of(layers[0].height) else fail TooLarge {}
+  width = Side.of(layers[0].width) else fail SideTooLong {}
+  height = Side.of(layers[0].height) else fail SideTooLong {}
   frame = Frame { width, height }
   var finders = List<Search>()
   for layer in take layers { finders.push(Search.new(Photo.new(frame, layer), effort)) }

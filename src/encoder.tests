@@ -98,7 +98,7 @@ test "the longest side that a file can record is accepted, and no longer" {
 
   (width, height) = each((65_536, 1), (1, 65_536))
   too_long = Picture { width, height, pixels: List.filled(65_536, u8(9)) }
-  expect encode([too_long], 99, 5, "") fails TooLarge {}
+  expect encode([too_long], 99, 5, "") fails SideTooLong {}
 }
 
 test "any color picture fits its budget, in the plain encoder's file" (

@@ -11,7 +11,7 @@ import ./encoder
 import ./fractal_file
 import ./pnm
 import ./plan
-import ./scales { OverLimit, PixelLimit, Scale, TooLarge }
+import ./scales { OverLimit, PixelLimit, Scale, TooLargeToHold }
 import ./search { Effort }
 import ./squares { max_side }
 
@@ -132,7 +132,7 @@ fn encode_file(input: cli.FileOrDash, out: cli.FileOrDash, options: Encode) {
   layers = colors.layers_of(image, options.gray)
   file = encoder.encode(layers, options.budget.bytes, options.effort, caption) catch e {
     fail refused(input, match e {
-      encoder.TooLarge(_) => "a side of it is over {max_side} pixels"
+      encoder.SideTooLong(_) => "a side of it is over {max_side} pixels"
       plan.BudgetTooSmall(small) => "it needs a budget of at least {small.needed} bytes"
     })
   }
@@ -158,7 +158,7 @@ fn decode_file(input: cli.FileOrDash, out: cli.FileOrDash, options: Decode) {
   caption = copy coded.caption
   decoded = decoder.decode(coded, options.scale, options.max_pixels) catch e {
     fail refused(input, match e {
-      TooLarge(_) => "at that scale, the picture is too large to hold"
+      TooLargeToHold(_) => "at that scale, the picture is too large to hold"
       OverLimit(size) => "the picture would be {size.width} by {size.height}, which is over the "
         + "limit; to allow it, pass --max-pixels {size.width * size.height}"
     })

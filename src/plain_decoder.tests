@@ -4,18 +4,18 @@ import ./collage { Coded, Collage, shades_per_gray, white }
 import ./pnm { Picture }
 import ./plain_planes { Plane, source_patch }
 
-pub fn decode(picture: Collage, scale: Int) -> Picture {
-  (width, height) = (picture.frame.width * scale, picture.frame.height * scale)
+pub fn decode(layer: Collage, scale: Int) -> Picture {
+  (width, height) = (layer.frame.width * scale, layer.frame.height * scale)
   var half = Plane.filled(width / 2, height / 2, 128 * shades_per_gray)
   for _ in 1..32 {
     before = copy half
-    paint(picture, scale, before).shrink_into(edit half.shades)
+    paint(layer, scale, before).shrink_into(edit half.shades)
     var change = 0
     for i, shade in half.shades { change = max(change, (Int(shade) - before.shades[i]).abs()) }
     if change <= shades_per_gray / 8 { break }
   }
 
-  shades = paint(picture, scale, half).shades
+  shades = paint(layer, scale, half).shades
   Picture {
     width,
     height,
@@ -45,13 +45,13 @@ pub fn decode_color(picture: Coded, scale: Int, is_smooth: Bool) -> List<u8> {
   samples
 }
 
-fn paint(picture: Collage, scale: Int, half: Plane) -> Plane {
-  frame = picture.frame
+fn paint(layer: Collage, scale: Int, half: Plane) -> Plane {
+  frame = layer.frame
   var full = Plane.filled(frame.width * scale, frame.height * scale, 0)
-  for piece in picture.pieces {
+  for piece in layer.pieces {
     (across, down) = frame.visible(piece.square)
     (left, top, to) =
-      (piece.square.x * scale, piece.square.y * scale, piece.average(picture.precision))
+      (piece.square.x * scale, piece.square.y * scale, piece.average(layer.precision))
     for y in 0..down * scale {
       full.shades[(top + y) * full.width + left..][..across * scale].fill(to)
     }

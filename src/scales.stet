@@ -7,7 +7,7 @@ import ./squares { Frame, max_side }
 pub type Scale = Int where it >= 1
 
 // The enlarged picture has more pixels than a list can hold.
-pub type TooLarge {}
+pub type TooLargeToHold {}
 
 // The most pixels that the user lets the decoder make.
 pub type PixelLimit = Int where it >= 1
@@ -32,7 +32,7 @@ pub spec fn pixels_at(frame: Frame, scale: Int) -> Int {
 pub fn accept_scale(frame: Frame, wanted: Scale, max_pixels: PixelLimit) -> Zoom {
   claim never allocates
   claim if pixels_at(frame, wanted) > most_pixels {
-    fails TooLarge
+    fails TooLargeToHold
   } else if pixels_at(frame, wanted) > max_pixels {
     fails OverLimit(size)
       and size.width == wanted * frame.width
@@ -41,9 +41,9 @@ pub fn accept_scale(frame: Frame, wanted: Scale, max_pixels: PixelLimit) -> Zoom
     succeeds and result == wanted
   }
 
-  scale = Zoom.of(wanted) else fail TooLarge {}
+  scale = Zoom.of(wanted) else fail TooLargeToHold {}
   (width, height) = (scale * frame.width, scale * frame.height)
-  if width > most_pixels / height { fail TooLarge {} }
+  if width > most_pixels / height { fail TooLargeToHold {} }
   if width * height > max_pixels { fail OverLimit { width, height } }
   scale
 }

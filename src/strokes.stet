@@ -128,21 +128,21 @@ pub spec fn is_large(area: Area, height: Int, band_rows: Int) -> Bool {
     and (area.bottom == height or area.bottom % band_rows == 0)
 }
 
-pub fn Painting.new(picture: Collage, scale: Zoom) -> Painting {
-  proved require pixels_at(picture.frame, scale) <= most_pixels
-  claim result.shows(picture, scale) and result.band_rows == band_rows_at(scale)
+pub fn Painting.new(layer: Collage, scale: Zoom) -> Painting {
+  proved require pixels_at(layer.frame, scale) <= most_pixels
+  claim result.shows(layer, scale) and result.band_rows == band_rows_at(scale)
 
-  frame = picture.frame
+  frame = layer.frame
   (width, height) = (scale * frame.width, scale * frame.height)
   band_level = band_level_at(scale)
   band_rows = scale << band_level
   var bands = List.filled(frame.height.ceil_div(1 << band_level), Band {}), large = List<Stroke>()
   spec var strokes = List<Stroke>()
   proof bands_fill_the_picture(frame.height, scale, band_level)
-  for piece in picture.pieces {
+  for piece in layer.pieces {
     invariant are_sorted_into(bands, large, strokes, width, height, scale, band_rows)
 
-    stroke = stroke_of(piece, frame, picture.precision)
+    stroke = stroke_of(piece, frame, layer.precision)
     first = Int(piece.square.y) >> band_level
     proof stroke_fits(stroke, frame, scale)
     spec (bands_before, large_before) = (bands, large)
@@ -166,12 +166,12 @@ pub fn Painting.new(picture: Collage, scale: Zoom) -> Painting {
     spec strokes = strokes + [stroke]
   }
 
-  proof strokes_are_apart(strokes, picture, scale)
+  proof strokes_are_apart(strokes, layer, scale)
   Painting {
     width,
     height,
     scale,
-    precision: picture.precision,
+    precision: layer.precision,
     band_rows,
     bands,
     large,
@@ -183,11 +183,11 @@ pub fn Painting.new(picture: Collage, scale: Zoom) -> Painting {
 pub spec fn band_rows_at(scale: Zoom) -> Int { scale << band_level_at(scale) }
 
 // Whether this is the collage at that scale.
-pub spec fn Painting.shows(self, picture: Collage, scale: Scale) -> Bool {
+pub spec fn Painting.shows(self, layer: Collage, scale: Scale) -> Bool {
   @scale == scale
-    and @width == scale * picture.frame.width
-    and @height == scale * picture.frame.height
-    and are_strokes_of(@strokes, picture.pieces, picture.frame, picture.precision)
+    and @width == scale * layer.frame.width
+    and @height == scale * layer.frame.height
+    and are_strokes_of(@strokes, layer.pieces, layer.frame, layer.precision)
 }
 
 spec fn are_strokes_of(

@@ -114,8 +114,8 @@ proof fn large_stroke_is_sorted(
   }
 }
 
-proof fn strokes_are_apart(strokes: [Stroke], picture: Collage, scale: Zoom) {
-  require are_strokes_of(strokes, picture.pieces, picture.frame, picture.precision)
+proof fn strokes_are_apart(strokes: [Stroke], layer: Collage, scale: Zoom) {
+  require are_strokes_of(strokes, layer.pieces, layer.frame, layer.precision)
   claim are_apart(strokes, scale)
 
   prove every i in 0..strokes.size, j in 0..strokes.size {
@@ -123,8 +123,8 @@ proof fn strokes_are_apart(strokes: [Stroke], picture: Collage, scale: Zoom) {
   } by {
     spec (a, b) = (strokes[i], strokes[j])
     if i != j and overlap(a.area(scale), b.area(scale)) {
-      overlap_has_a_pixel(a, b, picture.frame, scale)
-      pixel_has_one_piece(picture, max(a.square.x, b.square.x), max(a.square.y, b.square.y), i, j)
+      overlap_has_a_pixel(a, b, layer.frame, scale)
+      pixel_has_one_piece(layer, max(a.square.x, b.square.x), max(a.square.y, b.square.y), i, j)
     }
   }
 }
@@ -136,10 +136,10 @@ proof fn overlap_has_a_pixel(a: Stroke, b: Stroke, frame: Frame, scale: Zoom) {
   claim covers(a.square, x, y) and covers(b.square, x, y)
 }
 
-proof fn pixel_has_one_piece(picture: Collage, x: Int, y: Int, i: Int, j: Int) {
-  spec pieces = picture.pieces
+proof fn pixel_has_one_piece(layer: Collage, x: Int, y: Int, i: Int, j: Int) {
+  spec pieces = layer.pieces
 
-  require 0 <= x < picture.frame.width, 0 <= y < picture.frame.height
+  require 0 <= x < layer.frame.width, 0 <= y < layer.frame.height
   require 0 <= i < pieces.size, 0 <= j < pieces.size
   require covers(pieces[i].square, x, y), covers(pieces[j].square, x, y)
 
