@@ -1,7 +1,11 @@
 // Turns each layer's collage into pixels, by starting from flat gray and repeating the mappings.
+//
+// `decode` accepts the scale (scales.stet) and settles each layer (decoding/rounds.stet), and every
+// round is painted a band at a time (decoding/bands.stet). Then `hand_over` passes on the result
+// (decoding/handover.stet), as each slice of it is painted and softened (decoding/slices.stet).
 must not panic
 
-part decoding/rounds, decoding/bands, proofs/painted_bands
+part decoding/rounds, decoding/bands, decoding/slices, decoding/handover, proofs/painted_bands
 
 import parallel
 import ./collage { Coded, Collage, Shade, shades_per_gray }
@@ -13,11 +17,6 @@ import ./tiles {
   Plane, Rows, copied_shade, copied_shrunk, gray_of, margin, paint_flat, paint_grays, paint_shrunk,
   shrunk_area, source_average,
 }
-
-// The result is handed over in batches of about this many pixels, but of at least `least_batch`
-// slices, so that each core has one.
-const batch_size = 1 << 20
-const least_batch = 4
 
 // A picture that has settled. Its last round is painted as it's handed over, so that it's never
 // all in memory.
@@ -73,95 +72,3 @@ fn decode_layer(take layer: Collage, scale: Zoom) -> Layer {
 }
 
 pub fn Decoded.is_color(self) -> Bool { @layers.size == 3 }
-
-// Passes the pixels to `add`, in order, some rows at a time. A color pixel is its red, green and
-// blue.
-pub fn Decoded.hand_over<E>(self, is_smooth: Bool, add: fn([u8]) fails E) {
-  claim never uses each_band
-
-  seams = @layers.map(layer => if is_smooth { some(layer.seams()) } else { none })
-  slices = @layers[0].painting.slices()
-  batch = max(batch_size / @width / (slices[0].1 - slices[0].0), least_batch)
-  var easels = List.filled(min(batch, slices.size), Easel {})
-  for first in 0..slices.size by batch {
-    easels.truncate(slices.size - first)
-    easels.parallel_each((i, edit easel) => @paint_slice(slices[first + i], seams, edit easel))
-    for easel in easels {
-      add(if @is_color() { easel.mixed[..] } else { easel.brightness.pixels() })
-    }
-  }
-}
-
-// A slice in each layer, and the colors that they mix to. A gray picture only uses `brightness`.
-type Easel {
-  brightness: Canvas = Canvas {},
-  blueness: Canvas = Canvas {},
-  redness: Canvas = Canvas {},
-  mixed: List<u8> = [],
-}
-
-fn Decoded.paint_slice(self, slice: (Extent, Extent), seams: [Seams?], edit easel: Easel) {
-  proved require @layers[0].painting.has_slice(slice.0, slice.1), seams.size == @layers.size
-  proved require every i, layer in @layers {
-    if seams[i] is some(found) { found.suit(layer.painting) }
-  }
-
-  claim terminates
-
-  @layers[0].paint_slice(slice, seams[0], edit easel.brightness)
-  if not @is_color() { return }
-  @layers[1].paint_slice(slice, seams[1], edit easel.blueness)
-  @layers[2].paint_slice(slice, seams[2], edit easel.redness)
-  size = 3 * easel.brightness.pixels().size
-  easel.mixed.grow_to(size, 0)
-  easel.mixed.truncate(size)
-  colors.mix(
-    easel.brightness.pixels(),
-    easel.blueness.pixels(),
-    easel.redness.pixels(),
-    edit easel.mixed,
-  )
-}
-
-// A slice's pixels, with a margin at each end, and room for them as they were before softening.
-type Canvas { grays: List<u8> = List.filled(2 * margin, 0), before: List<u8> = [] }
-  claim @grays.size >= 2 * margin
-
-fn Canvas.pixels(self) -> [u8] { @grays[margin..@grays.size - margin] }
-
-fn Layer.paint_slice(self, slice: (Extent, Extent), seams: Seams?, edit canvas: Canvas) {
-  proved require @painting.has_slice(slice.0, slice.1)
-  proved require if seams is some(found) { found.suit(@painting) }
-  claim canvas.grays.size == (slice.1 - slice.0) * @painting.width + 2 * margin
-  claim terminates
-
-  rows = Rows { top: slice.0, bottom: slice.1, stride: @painting.width }
-  size = (rows.bottom - rows.top) * rows.stride + 2 * margin
-  canvas.grays.grow_to(size, 0)
-  canvas.grays.truncate(size)
-  @paint_rows(rows, edit canvas.grays[margin..])
-  if seams is some(found) {
-    canvas.before.clear()
-    canvas.before.extend(canvas.grays)
-    soften(@painting, found, rows, canvas.before, edit canvas.grays)
-  }
-}
-
-fn Layer.seams(self) -> Seams {
-  claim result.suit(@painting)
-  claim terminates
-
-  Seams { rows: parallel.filled_by(2 * (@painting.bands.size - 1), i => @seam_row(i)) }
-}
-
-fn Layer.seam_row(self, number: Size) -> List<u8> {
-  proved require number < 2 * (@painting.bands.size - 1)
-  claim result.size == @painting.width + 2 * margin
-
-  proof mul_monotonic(number / 2 + 1, @painting.bands.size - 1, @painting.band_rows)
-  top = (number / 2 + 1) * @painting.band_rows - 1 + number % 2
-  rows = Rows { top, bottom: top + 1, stride: @painting.width }
-  var grays = List.filled(@painting.width + 2 * margin, u8(0))
-  @paint_rows(rows, edit grays[margin..])
-  grays
-}
