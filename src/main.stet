@@ -2,8 +2,8 @@
 import cli
 import cores
 import io
-import settings
 import system
+import ./budgets { Budget }
 import ./captions { Caption, max_caption_size }
 import ./colors
 import ./decoder
@@ -64,29 +64,6 @@ Encode is cli.Cli {
 }
 
 Decode is cli.Cli { scale as "-s --scale" }
-
-data Budget { bytes: Size }
-
-Budget is Shown {
-  fn text(self) -> Text { "{@bytes}" }
-}
-
-Budget is FromText {
-  misfit = "must be a number of bytes, such as 5000 or 1.5k, with no point unless it has a "
-    + "larger unit"
-
-  fn read(text: Str) -> Budget? {
-    // Some people write twenty thousand as 20.000.
-    if text.has('.') and unit_size(text) == 1 { return none }
-    Budget { bytes: try Size.of(try settings.SizeBase.decimal.parse_size(text)) }
-  }
-}
-
-// The bytes in the unit that a size ends with, which is 1 if it names no unit.
-fn unit_size(text: Str) -> Int? {
-  last = try text.bytes.find_last_where(byte => byte is '0'..='9' | '.')
-  settings.SizeBase.decimal.parse_size("1{text[last + 1..]}")
-}
 
 data Failure { exit_code: u8, message: Text }
 
