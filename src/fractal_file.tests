@@ -1,6 +1,4 @@
-import ./samples { SmallSide, in_gray, random_collage, random_color }
-
-fn with_checksum(body: [u8]) -> List<u8> { concat([body, crc.crc32(0, body).be_bytes()]) }
+import ./samples { SmallSide, in_gray, random_collage, random_color, with_checksum }
 
 test "the format, worked by hand" {
   likeness = Likeness { source: 0, turn: Turn.of(5), contrast: 13 }

@@ -1,11 +1,10 @@
 // These tests run the real main on a simulated machine.
-import crc
 import server/scenarios {
   CommandResult, check_all_or_nothing, main_host, read_file, read_file_bytes, run_command,
   write_file,
 }
 import shlex
-import ./samples
+import ./samples { with_checksum }
 
 // Runs a test's commands on a machine that has a photograph, and a picture that's all one gray.
 fn with_tool(steps: fn()) {
@@ -109,15 +108,8 @@ test "a color file whose last layer is damaged or missing writes nothing" with s
   })
 }
 
-test "the help covers color and --gray" with scenarios {
-  with_tool(() => {
-    help = run_command("--help").stdout
-    expect help.contains("color") and help.contains("PPM")
-    expect run_command("encode --help").stdout.contains("--gray")
-  })
-}
-
-const sea = "P2\n# not a caption\n2 2\n255\n65 65 65 65\n"
+// A plain PGM of 2 by 2 pixels that are all one gray. That gray is an A in a binary PGM.
+const flat_square = "P2\n# not a caption\n2 2\n255\n65 65 65 65\n"
 
 fn encode_captioned(input: Str, caption: Str, budget: Int = 1000) -> CommandResult {
   run_command("encode - out --force -b {budget} {shlex.join(["--caption", caption])}", input: input)
@@ -126,7 +118,7 @@ fn encode_captioned(input: Str, caption: Str, budget: Int = 1000) -> CommandResu
 test "a caption comes back byte for byte" with scenarios {
   with_tool(() => {
     for caption in [" El Malecón,  #2 ", " ", "-Havana-", "--help", "--", "n\u{303} 'a' \\n"] {
-      expect encode_captioned(sea, caption) == CommandResult {}
+      expect encode_captioned(flat_square, caption) == CommandResult {}
       expect run_command("decode out -")
         == CommandResult { stdout: "P5\n# {caption}\n2 2\n255\nAAAA" }
     }
@@ -135,9 +127,9 @@ test "a caption comes back byte for byte" with scenarios {
 
 test "an empty caption is the same as none" with scenarios {
   with_tool(() => {
-    expect encode_captioned(sea, "", 13) == CommandResult {}
+    expect encode_captioned(flat_square, "", 13) == CommandResult {}
     expect run_command("decode out -") == CommandResult { stdout: "P5\n2 2\n255\nAAAA" }
-    expect run_command("encode - bare -b 13", input: sea) == CommandResult {}
+    expect run_command("encode - bare -b 13", input: flat_square) == CommandResult {}
     expect saved("out") == saved("bare")
   })
 }
@@ -160,7 +152,7 @@ test "a bad caption is a wrong command line, whatever the input" with scenarios 
     system.decode_file_name([0xF1]),
   )
   with_tool(() => {
-    for input in [sea, "not a picture"] {
+    for input in [flat_square, "not a picture"] {
       expect encode_captioned(input, caption) == refusal(
         2,
         "--caption must be at most 200 bytes of UTF-8, with no control characters (see --help)",
@@ -174,24 +166,15 @@ test "a bad caption is a wrong command line, whatever the input" with scenarios 
 test "a caption isn't cut or dropped to fit the budget" with scenarios {
   with_tool(() => {
     for budget in [0, 13, 19] {
-      expect encode_captioned(sea, "Havana", budget)
+      expect encode_captioned(flat_square, "Havana", budget)
         == refusal(1, "-: it needs a budget of at least 20 bytes")
     }
 
     expect read_file_bytes("out") is none
-    expect encode_captioned(sea, "Havana", 20) == CommandResult {}
+    expect encode_captioned(flat_square, "Havana", 20) == CommandResult {}
     expect saved("out").size == 20
   })
 }
-
-test "the help covers --caption" with scenarios {
-  with_tool(() => {
-    expect run_command("--help").stdout.contains("--caption")
-    expect run_command("encode --help").stdout.contains("--caption TEXT")
-  })
-}
-
-fn with_checksum(body: [u8]) -> List<u8> { concat([body, crc.crc32(0, body).be_bytes()]) }
 
 test "a file's caption becomes a comment, unless it's one that could change the header"
     with scenarios {
@@ -257,10 +240,10 @@ test "a refusal says why, and leaves the output alone" with scenarios {
 test "a photograph that's named as the output by a slip is kept" with scenarios {
   slip = each("encode flat.pgm b.pgm -b 99", "encode - b.pgm -b 99", "decode flat.frac b.pgm")
   with_tool(() => {
-    write_file("b.pgm", sea)
+    write_file("b.pgm", flat_square)
     expect run_command("encode flat.pgm flat.frac -b 99") == CommandResult {}
-    result = run_command(slip, input: sea)
-    expect read_file("b.pgm") == sea
+    result = run_command(slip, input: flat_square)
+    expect read_file("b.pgm") == flat_square
     expect result == refusal(2, "b.pgm: it already exists; to replace it, pass --force")
   })
 }
@@ -278,17 +261,9 @@ test "an empty file is replaced, and with --force so is any other" with scenario
   (earlier, option) = each(("", ""), ("", "--force"), ("earlier", "--force"))
   with_tool(() => {
     for name in ["out.frac", "back.pgm"] { write_file(name, earlier) }
-    expect run_command("encode {option} - out.frac -b 1.5k", input: sea) == CommandResult {}
+    expect run_command("encode {option} - out.frac -b 1.5k", input: flat_square) == CommandResult {}
     expect run_command("decode out.frac back.pgm {option}") == CommandResult {}
     expect read_file("back.pgm") == "P5\n2 2\n255\nAAAA"
-  })
-}
-
-test "the help covers --force" with scenarios {
-  with_tool(() => {
-    for command in ["", "encode", "decode"] {
-      expect run_command("{command} --help").stdout.contains("--force")
-    }
   })
 }
 
@@ -371,10 +346,16 @@ test "--max-pixels has to be a whole number, from 1 to the most that fits" with 
   })
 }
 
-test "the help gives --max-pixels and its default" with scenarios {
+test "the help covers color, captions, --force and the limit on pixels" with scenarios {
+  (command, topics) = each<(Str, List<Str>)>(
+    ("", ["color", "PPM", "--caption", "--force"]),
+    ("encode", ["--gray", "--caption TEXT", "--force"]),
+    ("decode", ["--force", "--max-pixels N", "(250000000 by default)"]),
+  )
+
   with_tool(() => {
-    help = run_command("decode --help").stdout
-    expect help.contains("--max-pixels N") and help.contains("(250000000 by default)")
+    help = run_command("{command} --help").stdout
+    for topic in topics { expect help.contains(topic) }
   })
 }
 
@@ -398,7 +379,7 @@ test "a path that can't be used exits with 2 as the input, and 3 as the output" 
 test "a point between a budget's thousands is a wrong command line" with scenarios {
   budget = each("20.000", "20.", "20.000B")
   with_tool(() => {
-    result = run_command("encode - out --budget {budget}", input: sea)
+    result = run_command("encode - out --budget {budget}", input: flat_square)
     expect result.exit_code == 2 and result.stderr.starts_with("fractal: --budget ")
     expect read_file_bytes("out") is none
   })

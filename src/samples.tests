@@ -1,4 +1,5 @@
 // Made-up inputs, and a plain version of a mapping, which several modules' tests share.
+import crc
 import random
 import ./collage { Coded, Collage, Likeness, Piece, Precision, Turn, brightness_bits }
 import ./decoder
@@ -54,6 +55,9 @@ fn add_pieces(
   brightness = u8(rng.below(1 << brightness_bits(square.level, precision)))
   pieces.push(Piece { square, brightness, likeness })
 }
+
+// A file of these bytes, whose checksum is right whatever they are.
+pub fn with_checksum(body: [u8]) -> List<u8> { concat([body, crc.crc32(0, body).be_bytes()]) }
 
 // Something like a photograph: discs of several grays on a graded sky, with a little grain.
 pub fn scene(width: Int, height: Int, seed: u16) -> Picture {
