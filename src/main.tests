@@ -22,6 +22,19 @@ fn refusal(exit_code: u8, message: Str) -> CommandResult {
   CommandResult { exit_code, stderr: "fractal: {message}\n" }
 }
 
+fn over_limit(name: Str, size: Str, least: Str) -> CommandResult {
+  advice = "to allow it, pass --max-pixels {least}"
+  refusal(1, "{name}: the picture would be {size}, which is over the limit; {advice}")
+}
+
+// A plain PGM of 2 by 2 pixels that are all one gray. That gray is an A in a binary PGM.
+const flat_square = "P2\n# not a caption\n2 2\n255\n65 65 65 65\n"
+
+const two_colors = "P3\n# two colors of the same brightness\n4 2\n255\n"
+  + "105 111 73  105 111 73  67 121 121  67 121 121\n".repeat(2)
+
+// ---- Coding and decoding ----
+
 test "a photograph is coded within its budget, and decoded at any scale" with scenarios {
   with_tool(() => {
     expect run_command("encode photo.pgm photo.frac --budget 0.1k") == CommandResult {}
@@ -36,8 +49,129 @@ test "a photograph is coded within its budget, and decoded at any scale" with sc
   })
 }
 
-const two_colors = "P3\n# two colors of the same brightness\n4 2\n255\n"
-  + "105 111 73  105 111 73  67 121 121  67 121 121\n".repeat(2)
+test "a dash is standard input or output" with scenarios {
+  with_tool(() => {
+    expect run_command("encode - flat.frac -b 99", input: "P2 2 1 255 85 85") == CommandResult {}
+    expect run_command("decode flat.frac - -s 2")
+      == CommandResult { stdout: "P5\n4 2\n255\nUUUUUUUU" }
+  })
+}
+
+// ---- The command line ----
+
+test "the help covers color, captions, --force and the limit on pixels" with scenarios {
+  (command, topics) = each<(Str, List<Str>)>(
+    ("", ["color", "PPM", "--caption", "--force"]),
+    ("encode", ["--gray", "--caption TEXT", "--force"]),
+    ("decode", ["--force", "--max-pixels N", "(250000000 by default)"]),
+  )
+
+  with_tool(() => {
+    help = run_command("{command} --help").stdout
+    for topic in topics { expect help.contains(topic) }
+  })
+}
+
+test "a wrong command line exits with 2" with scenarios {
+  arguments = each(
+    "",
+    "encode photo.pgm out",
+    "encode photo.pgm out -b lots",
+    "encode photo.pgm out -b -5",
+    "encode photo.pgm out -b 1.5ñ",
+    "encode photo.pgm out -b 99 -e 10",
+    "encode photo.pgm out -b 99 --max-pixels 999",
+    "encode photo.pgm out -b 99 --caption",
+    "decode photo.pgm out --caption Havana",
+    "decode photo.pgm out -s 0",
+    "decode photo.pgm out -s 1.5",
+  )
+
+  with_tool(() => {
+    result = run_command(arguments)
+    expect result.exit_code == 2 and result.stderr.contains("see --help")
+  })
+}
+
+test "a point between a budget's thousands is a wrong command line" with scenarios {
+  budget = each("20.000", "20.", "20.000B")
+  with_tool(() => {
+    result = run_command("encode - out --budget {budget}", input: flat_square)
+    expect result.exit_code == 2 and result.stderr.starts_with("fractal: --budget ")
+    expect read_file_bytes("out") is none
+  })
+}
+
+test "--max-pixels has to be a whole number, from 1 to the most that fits" with scenarios {
+  limit = each("0", "-1", "lots", "1.5", "6k", "9223372036854775808")
+  with_tool(() => {
+    expect run_command("encode flat.pgm flat.frac -b 99") == CommandResult {}
+    result = run_command("decode flat.frac - --max-pixels {limit}")
+    expect result.exit_code == 2 and result.stdout == ""
+    expect result.stderr.starts_with("fractal: --max-pixels ")
+  })
+}
+
+// ---- Refused inputs ----
+
+test "a refusal says why, and leaves the output alone" with scenarios {
+  with_tool(() => {
+    write_file("out", "earlier")
+    write_file("cut.frac", "FC\x01 and so on")
+    write_file("color.ppm", "P6 1 1 255 abc")
+    write_file("long.pgm", "P5 65536 1 255 " + "a".repeat(65_536))
+    expect run_command("encode flat.pgm flat.frac -b 99") == CommandResult {}
+
+    expect run_command("encode photo.pgm out -b 12 --force")
+      == refusal(1, "photo.pgm: it needs a budget of at least 13 bytes")
+    expect run_command("encode color.ppm out -b 15 --force")
+      == refusal(1, "color.ppm: it needs a budget of at least 16 bytes")
+    expect run_command("encode long.pgm out -b 99 --force")
+      == refusal(1, "long.pgm: a side of it is over 65535 pixels")
+    expect run_command("decode photo.pgm out --force")
+      == refusal(1, "photo.pgm: it isn't a fractal picture that this version can read")
+    expect run_command("decode cut.frac out --force")
+      == refusal(1, "cut.frac: it's damaged or incomplete")
+    expect run_command("decode flat.frac out -s 99999999999 --force")
+      == refusal(1, "flat.frac: at that scale, the picture is too large to hold")
+    expect run_command("decode x out --force") == refusal(2, "\"x\": no such file or folder")
+    expect run_command("decode out ./out --force")
+      == refusal(2, "./out: the output would replace the input, which not even --force allows")
+    expect run_command("decode flat.frac nowhere/out").exit_code == 3
+    expect read_file("out") == "earlier"
+  })
+}
+
+test "a short PPM is refused" with scenarios {
+  with_tool(() => {
+    expect run_command("encode - - --budget 99", input: "P6\n2 2\n255\nioICyyioICy")
+      == refusal(1, "-: it ends before its last pixel")
+  })
+}
+
+test "a binary PPM whose header's lines end in CR LF is refused" with scenarios {
+  with_tool(() => {
+    expect run_command("encode - - --budget 99", input: "P6\r\n2 1\r\n255\r\nioIioI")
+      == refusal(1, "-: its header's lines end in CR LF, and a binary PGM or PPM needs just LF")
+  })
+}
+
+test "a color file whose last layer is damaged or missing writes nothing" with scenarios {
+  with_tool(() => {
+    expect run_command("encode - two.frac -b 99", input: two_colors) == CommandResult {}
+    var file = saved("two.frac")
+    if each(true, false) { file[file.size - 6] ^= 1 } else { file.truncate(file.size - 6) }
+    write_file("two.frac", file)
+    for out in ["-", "new"] {
+      expect run_command("decode two.frac {out}")
+        == refusal(1, "two.frac: it's damaged or incomplete")
+    }
+
+    expect read_file("new") is none
+  })
+}
+
+// ---- Color ----
 
 test "a PPM with no color gives the file that its PGM does, and --gray changes neither"
     with scenarios {
@@ -93,23 +227,7 @@ test "16 bytes are enough for a color picture" with scenarios {
   })
 }
 
-test "a color file whose last layer is damaged or missing writes nothing" with scenarios {
-  with_tool(() => {
-    expect run_command("encode - two.frac -b 99", input: two_colors) == CommandResult {}
-    var file = saved("two.frac")
-    if each(true, false) { file[file.size - 6] ^= 1 } else { file.truncate(file.size - 6) }
-    write_file("two.frac", file)
-    for out in ["-", "new"] {
-      expect run_command("decode two.frac {out}")
-        == refusal(1, "two.frac: it's damaged or incomplete")
-    }
-
-    expect read_file("new") is none
-  })
-}
-
-// A plain PGM of 2 by 2 pixels that are all one gray. That gray is an A in a binary PGM.
-const flat_square = "P2\n# not a caption\n2 2\n255\n65 65 65 65\n"
+// ---- Captions ----
 
 fn encode_captioned(input: Str, caption: Str, budget: Int = 1000) -> CommandResult {
   run_command("encode - out --force -b {budget} {shlex.join(["--caption", caption])}", input: input)
@@ -187,90 +305,11 @@ test "a file's caption becomes a comment, unless it's one that could change the 
   })
 }
 
-test "a short PPM is refused" with scenarios {
-  with_tool(() => {
-    expect run_command("encode - - --budget 99", input: "P6\n2 2\n255\nioICyyioICy")
-      == refusal(1, "-: it ends before its last pixel")
-  })
-}
+// ---- The limit on pixels ----
 
-test "a binary PPM whose header's lines end in CR LF is refused" with scenarios {
-  with_tool(() => {
-    expect run_command("encode - - --budget 99", input: "P6\r\n2 1\r\n255\r\nioIioI")
-      == refusal(1, "-: its header's lines end in CR LF, and a binary PGM or PPM needs just LF")
-  })
-}
-
-test "a dash is standard input or output" with scenarios {
-  with_tool(() => {
-    expect run_command("encode - flat.frac -b 99", input: "P2 2 1 255 85 85") == CommandResult {}
-    expect run_command("decode flat.frac - -s 2")
-      == CommandResult { stdout: "P5\n4 2\n255\nUUUUUUUU" }
-  })
-}
-
-test "a refusal says why, and leaves the output alone" with scenarios {
-  with_tool(() => {
-    write_file("out", "earlier")
-    write_file("cut.frac", "FC\x01 and so on")
-    write_file("color.ppm", "P6 1 1 255 abc")
-    write_file("long.pgm", "P5 65536 1 255 " + "a".repeat(65_536))
-    expect run_command("encode flat.pgm flat.frac -b 99") == CommandResult {}
-
-    expect run_command("encode photo.pgm out -b 12 --force")
-      == refusal(1, "photo.pgm: it needs a budget of at least 13 bytes")
-    expect run_command("encode color.ppm out -b 15 --force")
-      == refusal(1, "color.ppm: it needs a budget of at least 16 bytes")
-    expect run_command("encode long.pgm out -b 99 --force")
-      == refusal(1, "long.pgm: a side of it is over 65535 pixels")
-    expect run_command("decode photo.pgm out --force")
-      == refusal(1, "photo.pgm: it isn't a fractal picture that this version can read")
-    expect run_command("decode cut.frac out --force")
-      == refusal(1, "cut.frac: it's damaged or incomplete")
-    expect run_command("decode flat.frac out -s 99999999999 --force")
-      == refusal(1, "flat.frac: at that scale, the picture is too large to hold")
-    expect run_command("decode x out --force") == refusal(2, "\"x\": no such file or folder")
-    expect run_command("decode out ./out --force")
-      == refusal(2, "./out: the output would replace the input, which not even --force allows")
-    expect run_command("decode flat.frac nowhere/out").exit_code == 3
-    expect read_file("out") == "earlier"
-  })
-}
-
-test "a photograph that's named as the output by a slip is kept" with scenarios {
-  slip = each("encode flat.pgm b.pgm -b 99", "encode - b.pgm -b 99", "decode flat.frac b.pgm")
-  with_tool(() => {
-    write_file("b.pgm", flat_square)
-    expect run_command("encode flat.pgm flat.frac -b 99") == CommandResult {}
-    result = run_command(slip, input: flat_square)
-    expect read_file("b.pgm") == flat_square
-    expect result == refusal(2, "b.pgm: it already exists; to replace it, pass --force")
-  })
-}
-
-test "an output is refused before the input is looked at" with scenarios {
-  command = each("encode -b 0", "decode")
-  with_tool(() => {
-    write_file("out", "\n")
-    expect run_command("{command} - out", input: "neither a picture nor a fractal file")
-      == refusal(2, "out: it already exists; to replace it, pass --force")
-  })
-}
-
-test "an empty file is replaced, and with --force so is any other" with scenarios {
-  (earlier, option) = each(("", ""), ("", "--force"), ("earlier", "--force"))
-  with_tool(() => {
-    for name in ["out.frac", "back.pgm"] { write_file(name, earlier) }
-    expect run_command("encode {option} - out.frac -b 1.5k", input: flat_square) == CommandResult {}
-    expect run_command("decode out.frac back.pgm {option}") == CommandResult {}
-    expect read_file("back.pgm") == "P5\n2 2\n255\nAAAA"
-  })
-}
-
-fn over_limit(name: Str, size: Str, least: Str) -> CommandResult {
-  advice = "to allow it, pass --max-pixels {least}"
-  refusal(1, "{name}: the picture would be {size}, which is over the limit; {advice}")
-}
+// These 13 bytes describe a huge picture. With a bit of its width changed, they're damaged.
+const huge = "FC\x01~w~wCpa14w"
+const damaged = "FC\x01}w~wCpa14w"
 
 test "exactly --max-pixels are allowed, after --scale, with or without --smooth" with scenarios {
   decode = each("decode flat.frac -", "decode flat.frac - --smooth")
@@ -292,10 +331,6 @@ test "exactly --max-pixels are allowed, after --scale, with or without --smooth"
       == over_limit("flat.frac", "19365 by 12910", "250002150")
   })
 }
-
-// These 13 bytes describe a huge picture. With a bit of its width changed, they're damaged.
-const huge = "FC\x01~w~wCpa14w"
-const damaged = "FC\x01}w~wCpa14w"
 
 test "a picture over the limit writes nothing, wherever it's from or to" with scenarios {
   (input, out) = (each("sent.frac", "-"), each("out", "new", "-"))
@@ -336,26 +371,35 @@ test "a higher limit is suggested up to 2^46 pixels, and no further" with scenar
   })
 }
 
-test "--max-pixels has to be a whole number, from 1 to the most that fits" with scenarios {
-  limit = each("0", "-1", "lots", "1.5", "6k", "9223372036854775808")
+// ---- The output ----
+
+test "a photograph that's named as the output by a slip is kept" with scenarios {
+  slip = each("encode flat.pgm b.pgm -b 99", "encode - b.pgm -b 99", "decode flat.frac b.pgm")
   with_tool(() => {
+    write_file("b.pgm", flat_square)
     expect run_command("encode flat.pgm flat.frac -b 99") == CommandResult {}
-    result = run_command("decode flat.frac - --max-pixels {limit}")
-    expect result.exit_code == 2 and result.stdout == ""
-    expect result.stderr.starts_with("fractal: --max-pixels ")
+    result = run_command(slip, input: flat_square)
+    expect read_file("b.pgm") == flat_square
+    expect result == refusal(2, "b.pgm: it already exists; to replace it, pass --force")
   })
 }
 
-test "the help covers color, captions, --force and the limit on pixels" with scenarios {
-  (command, topics) = each<(Str, List<Str>)>(
-    ("", ["color", "PPM", "--caption", "--force"]),
-    ("encode", ["--gray", "--caption TEXT", "--force"]),
-    ("decode", ["--force", "--max-pixels N", "(250000000 by default)"]),
-  )
-
+test "an output is refused before the input is looked at" with scenarios {
+  command = each("encode -b 0", "decode")
   with_tool(() => {
-    help = run_command("{command} --help").stdout
-    for topic in topics { expect help.contains(topic) }
+    write_file("out", "\n")
+    expect run_command("{command} - out", input: "neither a picture nor a fractal file")
+      == refusal(2, "out: it already exists; to replace it, pass --force")
+  })
+}
+
+test "an empty file is replaced, and with --force so is any other" with scenarios {
+  (earlier, option) = each(("", ""), ("", "--force"), ("earlier", "--force"))
+  with_tool(() => {
+    for name in ["out.frac", "back.pgm"] { write_file(name, earlier) }
+    expect run_command("encode {option} - out.frac -b 1.5k", input: flat_square) == CommandResult {}
+    expect run_command("decode out.frac back.pgm {option}") == CommandResult {}
+    expect read_file("back.pgm") == "P5\n2 2\n255\nAAAA"
   })
 }
 
@@ -373,36 +417,6 @@ test "a path that can't be used exits with 2 as the input, and 3 as the output" 
     main_host().edit_disk(disk => disk.denied.push("private"))
     expect run_command("{command} {path} out").exit_code == 2
     expect run_command("{command} {input} {path}").exit_code == 3
-  })
-}
-
-test "a point between a budget's thousands is a wrong command line" with scenarios {
-  budget = each("20.000", "20.", "20.000B")
-  with_tool(() => {
-    result = run_command("encode - out --budget {budget}", input: flat_square)
-    expect result.exit_code == 2 and result.stderr.starts_with("fractal: --budget ")
-    expect read_file_bytes("out") is none
-  })
-}
-
-test "a wrong command line exits with 2" with scenarios {
-  arguments = each(
-    "",
-    "encode photo.pgm out",
-    "encode photo.pgm out -b lots",
-    "encode photo.pgm out -b -5",
-    "encode photo.pgm out -b 1.5ñ",
-    "encode photo.pgm out -b 99 -e 10",
-    "encode photo.pgm out -b 99 --max-pixels 999",
-    "encode photo.pgm out -b 99 --caption",
-    "decode photo.pgm out --caption Havana",
-    "decode photo.pgm out -s 0",
-    "decode photo.pgm out -s 1.5",
-  )
-
-  with_tool(() => {
-    result = run_command(arguments)
-    expect result.exit_code == 2 and result.stderr.contains("see --help")
   })
 }
 
