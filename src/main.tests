@@ -57,6 +57,20 @@ test "a dash is standard input or output" with scenarios {
   })
 }
 
+test "a file that was sent decodes to exactly these pixels, enlarged or smoothed" with scenarios {
+  with_tool(() => {
+    copies = "FC\x01\0\x04\0\x04U<\{\x15!\0/\x12X\r"
+    pixels =
+      "BBdL**&&22dL3377" + "::^Q\x1a\x1a\x14 ".repeat(2) + "D=QQ$$$$".repeat(2) + "G:UU$$$$G:LL$$$$"
+    expect run_command("decode - - --scale 2", input: copies)
+      == CommandResult { stdout: "P5\n8 8\n255\n{pixels}" }
+
+    step = "FC\x01\0\x0f\0\x013\x1c)\x1cd\0"
+    expect run_command("decode - - --smooth", input: step)
+      == CommandResult { stdout: "P5\n15 1\n255\nffffffilqtwwwww" }
+  })
+}
+
 // ---- The command line ----
 
 test "the help covers color, captions, --force and the limit on pixels" with scenarios {
@@ -139,6 +153,13 @@ test "a refusal says why, and leaves the output alone" with scenarios {
       == refusal(2, "./out: the output would replace the input, which not even --force allows")
     expect run_command("decode flat.frac nowhere/out").exit_code == 3
     expect read_file("out") == "earlier"
+  })
+}
+
+test "a file of an unknown version isn't read, even if its checksum is right" with scenarios {
+  with_tool(() => {
+    expect run_command("decode - -", input: "FC\x03\0\x01\0\x01nr\n\x132")
+      == refusal(1, "-: it isn't a fractal picture that this version can read")
   })
 }
 
@@ -240,6 +261,14 @@ test "a caption comes back byte for byte" with scenarios {
       expect run_command("decode out -")
         == CommandResult { stdout: "P5\n# {caption}\n2 2\n255\nAAAA" }
     }
+  })
+}
+
+test "of two captions, the last is kept, and only it is paid for" with scenarios {
+  with_tool(() => {
+    both = "--caption Cienfuegos --caption Havana"
+    expect run_command("encode - out --budget 20 {both}", input: flat_square) == CommandResult {}
+    expect run_command("decode out -") == CommandResult { stdout: "P5\n# Havana\n2 2\n255\nAAAA" }
   })
 }
 
@@ -368,6 +397,14 @@ test "a higher limit is suggested up to 2^46 pixels, and no further" with scenar
       expect run_command("decode dot.frac - -s {(1 << 23) + 1} {options}")
         == refusal(1, "dot.frac: at that scale, the picture is too large to hold")
     }
+  })
+}
+
+test "the limit of 2^46 counts the pixels, and not just the scale" with scenarios {
+  with_tool(() => {
+    expect run_command("encode - out -b 13", input: flat_square) == CommandResult {}
+    expect run_command("decode out - --scale {(1 << 22) + 1} --max-pixels {Int.max_value()}")
+      == refusal(1, "out: at that scale, the picture is too large to hold")
   })
 }
 
