@@ -2,7 +2,7 @@ import random
 import ./grids { Spot }
 import ./pnm { Picture }
 import ./plain_search
-import ./samples { SmallSide, plain_error, scene }
+import ./samples { SmallSide, error_tolerance, plain_error, scene }
 import ./squares { Frame }
 
 // The match that copies one source with one turn, even if a flat square would be better.
@@ -35,11 +35,8 @@ test "a fit's error is the real one, and no other contrast does better" (
         <= plain_error(picture, other, precision) + 0.001
     }
 
-    // An average is held to a 64th of a gray level. That can move each pixel's error by a 64th of
-    // a step of brightness.
-    step = 255.0 / F64((1 << collage.brightness_bits(piece.square.level, precision)) - 1)
     expect (F64(fit.error) - plain_error(picture, fit.piece, precision)).abs()
-      <= 0.5 + F64(target.pixel_count) * step / 64.0
+      <= error_tolerance(frame, piece.square, precision)
   }
 }
 

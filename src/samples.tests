@@ -89,6 +89,10 @@ pub fn tiling(width: Int, height: Int, seed: u16) -> Picture {
   Picture { width, height, pixels }
 }
 
+pub fn scene_or_tiling(width: Int, height: Int, seed: u16, has_ties: Bool) -> Picture {
+  if has_ties { tiling(width, height, seed) } else { scene(width, height, seed) }
+}
+
 // A color picture's layers. They have nothing in common, so that none can pass for another.
 pub fn color_scene(width: Int, height: Int, seed: u16) -> List<Picture> {
   List.filled_by(3, i => scene(width, height, seed +% u16(1000 * i)))
@@ -135,6 +139,15 @@ pub fn plain_error(picture: Picture, piece: Piece, precision: Precision) -> F64 
   grays = picture.pixels.map(gray => F64(gray))
   painted = plain_mapping(grays, picture.width, picture.height, piece, precision, 1)
   painted.sum(((at, gray)) => (gray - grays[at]).powi(2))
+}
+
+// How far the encoder's error for a square may be from `plain_error`. It rounds the error, and
+// holds an average to a 64th of a gray level, which can move each pixel's error by a 64th of a step
+// of brightness.
+pub fn error_tolerance(frame: Frame, square: Square, precision: Precision) -> F64 {
+  (width, height) = frame.visible(square)
+  step = 255.0 / F64((1 << brightness_bits(square.level, precision)) - 1)
+  0.5 + F64(width * height) * step / 64.0
 }
 
 // The shrunk and turned source's gray, at (x, y) within a square of this side.

@@ -4,7 +4,7 @@ import ./patterns { pattern_of }
 import ./pnm { Picture }
 import ./plain_search
 import ./plain_planes { Patch }
-import ./samples { photo_of, scene, tiling }
+import ./samples { photo_of, scene, scene_or_tiling }
 import ./squares { Square }
 
 test "a flat picture has no candidates" {
@@ -47,7 +47,7 @@ test "a hidden source is found, however it was turned, and even as a negative" {
 
 // The shortest reach leaves some sources in no window, and the longest has several tiers.
 test "a shortlist is the plain search's, in the same order" {
-  picture = each(scene(131, 94, 2), tiling(131, 94, 2))
+  picture = scene_or_tiling(131, 94, 2, each(false, true))
   (photo, level, reach) = (photo_of(picture), each(1..=5), each(32, 2048))
   (plain, sources) = (plain_search.Photo.new(photo.frame, picture), photo.frame.sources(level))
   (catalog, plain_catalog) =

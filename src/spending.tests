@@ -1,13 +1,13 @@
 import ./collage { Piece }
 import ./fractal_file
 import ./pnm { Picture }
-import ./samples { SmallSide, color_scene, photo_of, plain_error, scene, tiling }
+import ./samples {
+  SmallSide, color_scene, error_tolerance, photo_of, plain_error, scene, scene_or_tiling, tiling,
+}
 
 // A splittable piece, and bounds on the error that's measured from the photograph's pixels.
 data Measured { layer: Size, piece: Piece, least: F64, most: F64 }
 
-// The encoder rounds an error, and holds an average to a 64th of a gray level. That can move each
-// pixel's error by a 64th of a step of brightness.
 fn measured(
   layers: [Picture],
   layer: Size,
@@ -15,11 +15,9 @@ fn measured(
   precision: Precision,
   piece: Piece,
 ) -> Measured {
-  (width, height) = frame.visible(piece.square)
-  step = 255.0 / F64((1 << collage.brightness_bits(piece.square.level, precision)) - 1)
-  (error, doubt) =
-    (plain_error(layers[layer], piece, precision), 0.5 + F64(width * height) * step / 64.0)
-  Measured { layer, piece, least: error - doubt, most: error + doubt }
+  error = plain_error(layers[layer], piece, precision)
+  tolerance = error_tolerance(frame, piece.square, precision)
+  Measured { layer, piece, least: error - tolerance, most: error + tolerance }
 }
 
 // Each byte more of budget lets the encoder go a split or two further, so the files show the order
@@ -66,8 +64,7 @@ test "any picture's squares are split in that order" (
   price: u8,
   precision: Precision,
 ) {
-  picture = if has_ties { tiling(width, height, seed) } else { scene(width, height, seed) }
-  var layers: List<Picture> = [picture]
+  var layers: List<Picture> = [scene_or_tiling(width, height, seed, has_ties)]
   if is_color { layers.extend(color_scene(width, height, seed)[1..]) }
   _ = expect_worst_first(layers, Thrift { price: F64(price), precision }, 60)
 }

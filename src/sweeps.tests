@@ -1,12 +1,12 @@
 import ./patterns { pattern_of }
 import ./pnm { Picture }
-import ./samples { photo_of, scene, tiling }
+import ./samples { photo_of, scene_or_tiling }
 import ./shortlists { shortlist }
 import ./squares { Square }
 
 test "the contenders include the shortlist, and the sure ones are on it" {
   has_ties = each(false, true)
-  photo = photo_of(if has_ties { tiling(131, 94, 5) } else { scene(131, 94, 5) })
+  photo = photo_of(scene_or_tiling(131, 94, 5, has_ties))
   (level, (reach, shortlist_size)) =
     (each(2, 3, 5), each((32, 4), (512, 24), (2048, 40), (4096, max_shortlist_size)))
   catalog = Catalog.new(photo, photo.frame.sources(level), reach)
