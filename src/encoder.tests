@@ -28,7 +28,13 @@ test "any picture is coded within its budget, and decodes to its own size" (
   expect decoded.width == width and decoded.height == height
 }
 
-test "it writes the same file as the plain encoder" (
+// One layer or three. A tiling's are all the same, so that errors tie across the layers too.
+fn sample_layers(count: Int, width: Int, height: Int, seed: u16, has_ties: Bool) -> List<Picture> {
+  if has_ties { return List.filled(count, tiling(width, height, seed)) }
+  color_scene(width, height, seed)[..count]
+}
+
+test "any gray or color picture fits its budget, in the plain encoder's file" (
   width: SmallSide,
   height: SmallSide,
   seed: u16,
@@ -36,15 +42,24 @@ test "it writes the same file as the plain encoder" (
   spare_bytes: u8,
   effort: Effort,
 ) {
-  picture = if has_ties { tiling(width, height, seed) } else { scene(width, height, seed) }
-  budget = 13 + 2 * Int(spare_bytes)
-  expect encode([picture], budget, effort, "") == plain_encoder.encode([picture], budget, effort)
+  (count, least_budget) = each((1, 13), (3, 16))
+  layers = sample_layers(count, width, height, seed, has_ties)
+  budget = least_budget + 2 * Int(spare_bytes)
+  file = encode(layers, budget, effort, "")
+  expect file.size <= budget and file == plain_encoder.encode(layers, budget, effort)
 }
 
-test "it writes the same file as the plain encoder for a larger picture" {
-  picture = each(scene(101, 70, 4), tiling(101, 70, 4))
-  (budget, effort) = each((150, 9), (400, 4), (1500, 1))
-  expect encode([picture], budget, effort, "") == plain_encoder.encode([picture], budget, effort)
+test "a larger picture spends its budget as the plain encoder does, to within one split" {
+  (count, has_ties) = each((1, false), (1, true), (3, false))
+  (budget, effort) = if count == 1 {
+    each((150, 9), (400, 4), (1500, 1))
+  } else {
+    (each(16, 400, 2500), 2)
+  }
+
+  layers = sample_layers(count, 101, 70, 4, has_ties)
+  file = encode(layers, budget, effort, "")
+  expect budget - 12 <= file.size <= budget and file == plain_encoder.encode(layers, budget, effort)
 }
 
 test "the budget is spent, to within one split" {
@@ -99,31 +114,6 @@ test "the longest side that a file can record is accepted, and no longer" {
   (width, height) = each((65_536, 1), (1, 65_536))
   too_long = Picture { width, height, pixels: List.filled(65_536, u8(9)) }
   expect encode([too_long], 99, 5, "") fails SideTooLong {}
-}
-
-test "any color picture fits its budget, in the plain encoder's file" (
-  width: SmallSide,
-  height: SmallSide,
-  seed: u16,
-  has_ties: Bool,
-  spare_bytes: u8,
-  effort: Effort,
-) {
-  layers = if has_ties {
-    List.filled(3, tiling(width, height, seed))
-  } else {
-    color_scene(width, height, seed)
-  }
-
-  budget = 16 + 2 * Int(spare_bytes)
-  file = encode(layers, budget, effort, "")
-  expect file.size <= budget and file == plain_encoder.encode(layers, budget, effort)
-}
-
-test "a larger color picture spends its budget as the plain encoder does, to within one split" {
-  (layers, budget) = (color_scene(101, 70, 4), each(16, 400, 2500))
-  file = encode(layers, budget, 2, "")
-  expect budget - 12 <= file.size <= budget and file == plain_encoder.encode(layers, budget, 2)
 }
 
 test "the whole budget goes to whichever layer has the errors" {
