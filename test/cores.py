@@ -5,23 +5,14 @@ import hashlib
 import math
 import os
 import random
-import subprocess
+
+from helpers import header, run
 
 rng = random.Random(1)
 
 
-def run(cores, arguments, data=b""):
-    return subprocess.run(
-        [os.environ["PROGRAM"], *arguments.split()],
-        input=data,
-        stdout=subprocess.PIPE,
-        env={**os.environ, "STET_CORES": str(cores)},
-        check=True,
-    ).stdout
-
-
 def pgm(width, height, pixels):
-    return b"P5\n%d %d\n255\n" % (width, height) + bytes(pixels)
+    return header(width, height) + bytes(pixels)
 
 
 def landscape(width, height):
@@ -48,14 +39,14 @@ def drawing(width, height):
 def in_color(width, height):
     """Its red and green are landscapes, and its blue is a drawing."""
     planes = [make(width, height)[-width * height :] for make in (landscape, landscape, drawing)]
-    return b"P6\n%d %d\n255\n" % (width, height) + b"".join(map(bytes, zip(*planes)))
+    return header(width, height, is_color=True) + b"".join(map(bytes, zip(*planes)))
 
 
 def check(picture, options, digest):
     for cores in sorted({1, 2, 3, os.cpu_count()}):
-        file = run(cores, f"encode - - {options}", picture)
+        file = run(f"encode - - {options}", picture, cores)
         ways = ["", "--smooth", "--scale 3 --smooth"]
-        decoded = b"".join(run(cores, f"decode - - {way}", file) for way in ways)
+        decoded = b"".join(run(f"decode - - {way}", file, cores) for way in ways)
         found = hashlib.sha256(file + decoded).hexdigest()[:16]
         assert found == digest, (options, cores, found)
 

@@ -2,15 +2,10 @@
 # Sends pictures of odd shapes and extreme grays through $PROGRAM. The search's indexes and sums
 # aren't proved, so this looks for a picture that trips one of their checks. To try more, pass a
 # number of gray pictures. A third as many color ones follow them.
-import os
 import random
-import subprocess
 import sys
 
-
-def run(arguments, data):
-    command = [os.environ["PROGRAM"], *arguments.split()]
-    return subprocess.run(command, input=data, stdout=subprocess.PIPE, check=True).stdout
+from helpers import checked_samples, header, run
 
 
 def any_side(rng):
@@ -48,25 +43,25 @@ for seed in range(gray_count * 4 // 3):
     rng = random.Random(seed)
     width, height = any_side(rng), any_side(rng)
     gray = any_design(rng, width, height)
-    header = b"P5\n%d %d\n255\n" % (width, height)
     pixels = bytes(gray(x, y) for y in range(height) for x in range(width))
     budget, effort = rng.choice([13, 14, 40, 500, 9000, 2**56]), rng.randint(1, 9)
     if width * height > 40_000:
         budget = min(budget, 9000)
 
-    if seed >= gray_count:
+    is_color = seed >= gray_count
+    if is_color:
         designs = [gray, *(rng.choice([gray, any_design(rng, width, height)]) for _ in range(2))]
         pixels = bytes(each(x, y) for y in range(height) for x in range(width) for each in designs)
 
         # The first pixel isn't gray, so the picture has to come back in color.
         pixels = bytes([pixels[1] ^ 1]) + pixels[1:]
-        header, budget = b"P6" + header[2:], max(budget, 16)
+        budget = max(budget, 16)
 
+    picture = header(width, height, is_color) + pixels
     try:
-        file = run(f"encode - - --budget {budget} --effort {effort}", header + pixels)
+        file = run(f"encode - - --budget {budget} --effort {effort}", picture)
         assert len(file) <= budget
-        decoded = run("decode - - --smooth", file)
-        assert decoded.startswith(header) and len(decoded) == len(header) + len(pixels)
+        checked_samples(run("decode - - --smooth", file), width, height, is_color)
     except Exception:
         print(f"seed {seed}: {width} by {height}, with budget {budget} and effort {effort}")
         raise

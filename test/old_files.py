@@ -2,17 +2,16 @@
 # Checks that files from earlier versions decode to the same bytes as they did then. No change to the
 # encoder affects these digests, so they must never change.
 import hashlib
-import os
-import subprocess
 from pathlib import Path
+
+from helpers import run
 
 
 def check(name, digest):
     file = (Path(__file__).parent / "old" / name).read_bytes()
     found = hashlib.sha256(file)
     for way in ["", "--smooth", "--scale 3 --smooth"]:
-        command = [os.environ["PROGRAM"], "decode", "-", "-", *way.split()]
-        found.update(subprocess.run(command, input=file, stdout=subprocess.PIPE, check=True).stdout)
+        found.update(run(f"decode - - {way}", file))
     assert found.hexdigest()[:16] == digest, name
 
 

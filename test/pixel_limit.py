@@ -6,6 +6,8 @@ import subprocess
 import zlib
 from pathlib import Path
 
+from helpers import header
+
 program = os.environ["PROGRAM"]
 
 
@@ -20,8 +22,8 @@ def expect_decoded(file, options, width, height, is_color=False):
     Path("sent.frac").write_bytes(file)
     command = [program, "decode", "sent.frac", "-", *options.split()]
     with subprocess.Popen(command, stdout=subprocess.PIPE) as decoder:
-        header = b"P%d\n%d %d\n255\n" % (6 if is_color else 5, width, height)
-        assert decoder.stdout.read(len(header)) == header, options
+        start = header(width, height, is_color)
+        assert decoder.stdout.read(len(start)) == start, options
         samples = sum(len(piece) for piece in iter(lambda: decoder.stdout.read(1 << 20), b""))
     assert (decoder.returncode, samples) == (0, width * height * (3 if is_color else 1)), options
 
