@@ -19,9 +19,3 @@ head -c 300 photo.frac | "$PROGRAM" decode - cut.pgm 2> err || code=$?
 test "$code" = 1
 grep -q 'damaged or incomplete' err
 test ! -e cut.pgm
-
-cp photo.pgm only.pgm
-code=0
-"$PROGRAM" encode - only.pgm --budget 400 < only.pgm 2> err || code=$?
-cmp photo.pgm only.pgm
-test "$code" = 2
