@@ -17,6 +17,7 @@ None.
 9. Every old file decodes to the same bytes, and my new file is in the oldest format that can hold
    it. So the program from before there was color can read it if it's gray and has no caption, the
    one from before captions can if it has no caption, and the one from before `--force` always can.
+   A program that's too old for a file says that it can't read it, and not that it's damaged.
 10. My friend gets my whole caption, byte for byte, with its spaces. It's never cut short or
     dropped.
 11. My picture's layers, and its decoded red, green and blue, are worked out exactly. Then they're
@@ -27,9 +28,6 @@ None.
 
 ## Other rules
 ### Pictures and colors
-- A side of a picture can be at most 65,535 pixels, which is all that a file can record.
-- A PGM or a PPM is known by its contents. It may be binary or plain, and of any depth, which is
-  first rounded to 8 bits. Only the first picture in a file is read.
 - A PPM is gray if every pixel has equal red, green and blue at 8 bits. Any other is in color, even
   if its blueness and redness round to 128 all over.
 - Brightness is Y = 0.299 R + 0.587 G + 0.114 B. Blueness is 128 + (B - Y) / 1.772, and redness is
@@ -48,9 +46,8 @@ None.
 - Any square with a side above 2 pixels is splittable. If the worst of them can't be split within
   the budget, encoding stops, and doesn't go on to a cheaper one.
 - Encoding stops short of the budget once no splittable square in any layer has any error.
-- The encoder makes up to three tries at spending the budget, with more or fewer flat squares and
-  finer or coarser brightness. Rule 5 holds within each try, and a try's brightness is equally fine
-  in all layers.
+- The encoder's tries at spending the budget have more or fewer flat squares, and finer or coarser
+  brightness. Rule 5 holds within each try, and a try's brightness is equally fine in all layers.
 
 ### Decoding
 - Decoding stops early, once a round moves no source by more than an eighth of a gray level.

@@ -1,60 +1,92 @@
 # fractal
-Codes a photograph as shrunken copies of its own parts, in a file no larger than you ask for.
-Each square of the picture is described as a square of twice the side, shrunk, turned and adjusted
-in brightness, and the worst squares are split until the budget is spent. The decoder starts from
-flat gray and repeats those mappings, at any whole-number enlargement.
+This command makes a photograph small enough to send over a slow connection. You say how many bytes
+the file may take, and it's never larger. The price is some detail, and some time spent encoding. In
+one trial, a gray 900 by 277 seascape was coded into 6,190 bytes at 32.1 dB, where a baseline JPEG
+of that size had 29.7 dB. More decibels (dB) mean a closer copy.
 
-Build it with `stet release -o out/fractal`. The first build proves everything, which takes about ten
-minutes on four cores. Then, with a gray PGM or a color PPM:
+It works by describing the photograph as shrunken copies of its own parts. Each square of the
+picture has a *mapping*, which names a square of twice the side, to be shrunk, turned and adjusted
+in brightness. The worst squares are split until the budget is spent. The decoder starts from flat
+gray and repeats those mappings, at any whole-number enlargement.
 
-    out/fractal encode photo.ppm photo.frac --budget 6k
-    out/fractal decode photo.frac back.ppm
-    out/fractal decode photo.frac poster.ppm --scale 4 --smooth
+## Getting started
+Build it with `stet release -o out/fractal`. The first build proves everything, which takes about
+ten minutes on four cores. Then run these commands from the project's top:
 
-| Option | Meaning |
-|-|-|
-| `--budget BYTES` | The most that the file may take. `6k` is 6,000 and `6KiB` is 6,144. A point needs a unit larger than a byte, as in `1.5k`, so `20.000` is a wrong command line. 13 is always enough for gray, and 16 for color, plus what a caption takes. A larger budget sometimes gives a worse picture. |
-| `--effort N` | How hard to search, from 1 to 9. It's 5 by default, and each step compares twice the candidates. |
-| `--gray` | Leaves out the color, and spends the whole budget on brightness. It changes nothing for a PGM. |
-| `--caption TEXT` | Keeps a line of text in the file: up to 200 bytes of UTF-8, with no control characters (U+0000 to U+001F and U+007F to U+009F). Any other text is a wrong command line. An empty one is the same as none. |
-| `--force` | Lets either command replace an output file that has anything in it, which is otherwise refused, even through a link. Empty files, devices, named pipes and `-` don't need it. An output that's the input is still refused. |
-| `--scale N` | Enlarges the picture N times. |
-| `--smooth` | Softens the seams between squares, which usually looks better. It does nothing to a finely coded file (see NOTES.md). |
-| `--max-pixels N` | The most pixels that `decode` may make, after `--scale`. A color pixel counts as one. It's 250,000,000 by default, which lets a 12-megapixel photograph be enlarged four times. A larger picture is refused, with the least N that would allow it. No N allows more than 2^46. |
+    stet run bench/photograph.stet -- 640 480 1 3 > sample.ppm
+    out/fractal encode sample.ppm sample.frac --budget 6k
+    out/fractal decode sample.frac back.ppm
+    out/fractal decode sample.frac poster.ppm --scale 4 --smooth
+
+The first line draws a made-up color photograph, so that you have one to try. The second codes it
+into at most 6,000 bytes, and sample.frac is the file that you'd send. The last two turn that file
+back into a picture, at its own size and then four times as wide and high. To run them again, add
+`--force` to each `encode` and `decode`, since their outputs now exist.
+
+## Options
+| Option | Command | Meaning |
+|-|-|-|
+| `--budget BYTES` | encode | The file may take at most this many bytes. `6k` is 6,000 and `6KiB` is 6,144. A point needs a unit larger than a byte, as in `1.5k`, so `20.000` is a wrong command line. 13 is always enough for gray, and 16 for color, plus what a caption takes. |
+| `--effort N` | encode | This sets how hard it searches, from 1 to 9. It's 5 by default, and each step compares twice the candidates. |
+| `--gray` | encode | The color is left out, and the whole budget is spent on brightness. This changes nothing for a PGM. |
+| `--caption TEXT` | encode | The file keeps this line of text. It may have up to 200 bytes of UTF-8, with no control characters (U+0000 to U+001F and U+007F to U+009F). Any other text is a wrong command line. An empty one is the same as none. |
+| `--scale N` | decode | The picture is enlarged N times. |
+| `--smooth` | decode | The seams between squares are softened, which usually looks better. This does nothing to a finely coded file (see NOTES.md). |
+| `--max-pixels N` | decode | The picture may have at most N pixels, after `--scale`, where a color pixel counts as one. N is 250,000,000 by default, which lets a 12-megapixel photograph be enlarged four times. A larger picture is refused, with the least N that would allow it. No N allows more than 2^46. |
+| `--force` | both | The output may replace a file that has anything in it, which is otherwise refused, even through a link. Empty files, devices, named pipes and `-` don't need this. An output that's the input is still refused. |
 
 A file named `-` is standard input or output. The exit code is 1 if the input or the budget is
 refused, 2 for a wrong command line, an unreadable input or an output that mustn't be replaced, 3 if
 the output can't be written, 102 if memory is refused, and 141 if standard output is a pipe that's
-closed early. The file's format is at the top of src/fractal_file.stet.
+closed early.
+
+## Which files are read
+`encode` reads a gray PGM or a color PPM, which it knows by its contents and not by its name. The
+picture may be binary or plain, and of any depth, which is first rounded to 8 bits. Each side can be
+up to 65,535 pixels. Only the first picture in a file is read. Convert a JPEG or a PNG with another
+program first.
 
 A binary PGM or PPM whose header's lines end in CR LF is refused, as the LF would be read as a
 sample. That's whenever the blank that ends the header is a CR, the next byte is an LF, and any byte
 is left after the last sample, counting that LF as the samples' first byte. A plain PGM or PPM may
 use CR LF.
 
-A gray 900 by 277 seascape was coded into 6,190 bytes at 32.1 dB, where a baseline JPEG of that size
-had 29.7 dB.
+`decode` reads the files that `encode` writes, in gray or in color, and with or without a caption.
+It refuses a damaged file, and says of any other kind that it can't read it. It writes a binary PPM
+for a color file, and a binary PGM for a gray one, whatever the output is named. The coded file's
+format is at the top of src/fractal_file.stet.
 
 ## Color
-A color picture is coded as JPEG's three layers of brightness, blueness and redness, each at full
-size and with its own squares. No layer has a set share of the budget: the next square to be split
-is the worst in any of them.
+A gray picture has one layer. A color picture is coded as JPEG's three layers of brightness,
+blueness and redness, each at full size and with its own squares. No layer has a set share of the
+budget: the next square to be split is the worst in any of them.
 
-A color file decodes to a binary PPM, and a gray one to a binary PGM, whatever the output is named.
 A PPM that has no color, or is coded with `--gray`, gives exactly the file that a PGM of its
-brightness does. The program from before there was color still reads gray files that have no
-caption, and says of a color one that this version can't read it.
+brightness does.
 
 ## Captions
-    out/fractal encode photo.ppm photo.frac --budget 6k --caption "El Malecón, by Ana"
+This codes the same photograph with a caption:
+
+    out/fractal encode sample.ppm captioned.frac --budget 6k --caption "El Malecón, by Ana"
 
 A caption takes its own bytes and one more out of the budget. It's never cut short or dropped to
 make room: a budget that can't hold both it and the picture is refused, with the least that would.
 
 `decode` writes it as the second line of the picture, straight after `P5` or `P6`: a `#`, one space
 and the caption. Comments in `encode`'s input are ignored, so to keep a caption when you code a
-decoded picture again, give it again. A program from before there were captions says of a file with
-one that this version can't read it.
+decoded picture again, give it again.
+
+## Known limits
+- **A larger budget can give a worse picture.** It has lost 0.6 dB on a photograph, and 4 dB or more
+  on checkerboards. It can lose much more on text: a page of blocky letters fell from 21.4 dB at
+  `18k` to 8.7 dB at `22k`. The encoder judges its mappings on the photograph and not on what's
+  decoded, and splits the worst square even if that does harm.
+- **A larger budget can also buy a larger file of the same pixels.**
+- **No budget is sure to keep detail that's one pixel wide,** such as dithering or graph paper.
+- **`--smooth` can spoil a black and white drawing that was coded exactly.**
+- **Ctrl-C during a save can leave a hidden file** beside the output, with a name that ends in
+  `.saving~`. The old output is intact.
+- **If you give two captions, the last is kept.**
 
 ## Speed
 bench/load.py times a batch of made-up photographs. These are its times for each picture, on four
@@ -83,9 +115,10 @@ squares. A file of the smallest squares takes about 55 times its length to read,
 refused, and 120 times to decode.
 
 ## What's proved
-These hold for gray pictures, and for every layer of a color one. They have three gaps in common.
-No proof says that the decoded picture looks like your photograph. Reading the command line, and
-reading and saving files, are only tested. And any step may run out of memory.
+Stet's prover has shown that these hold for every input, both for gray pictures and for every layer
+of a color one. They have three gaps in common. No proof says that the decoded picture looks like
+your photograph. Reading the command line, and reading and saving files, are only tested. And any
+step may run out of memory.
 
 - **A layer's squares cover it exactly once,** after every split and in every file that's accepted.
 - **The file, with all its layers and its caption, is never larger than the budget.** A budget of 13
@@ -126,35 +159,34 @@ reading and saving files, are only tested. And any step may run out of memory.
 The longer proofs are in src/proofs/.
 
 ## What's checked as it runs
-A check that failed would stop the encoder before it wrote anything.
-- On every split, that the search answered for the squares that it was asked about, with sources
-  that exist.
-- The search's indexes and sums. No proof says that a picture can't trip one, but
+These aren't proved, but a check that failed would stop the encoder before it wrote anything.
+- On every split, the encoder checks that the search answered for the squares that it was asked
+  about, with sources that exist.
+- The search's indexes and sums are checked. No proof says that a picture can't trip one, but
   test/odd_pictures.py tries hundreds of odd shapes, in extreme grays and colors.
 
 ## What's only tested
+These held on the inputs that the tests try. `stet test --thorough --scripts` runs the tests, apart
+from the scripts in slow/, which you run by hand.
 - A file with any changed bit or a missing end is refused, and one with a bad caption is called
   damaged.
 - A real encoding splits its squares in the order of the errors that are measured from their pixels.
   NOTES.md says what an error is.
-- The try that's kept has the least error over all layers.
+- The encoder makes up to three tries, and keeps the one with the least error over all layers.
 - A whole decoded layer is within a level of a plain floating-point version's.
-- Files from earlier versions decode to the same bytes (test/old_files.py). A picture is coded in
-  the same format as it was then, but not always in the same bytes. A color file has another version
-  number, and so does one with a caption.
+- The saved files in test/old/ always decode to the same bytes (test/old_files.py).
 - A picture with a caption is coded as it would be without one, in what's left of the budget.
 - The encoder writes the same file, and the decoder the same pixels, as the plain versions in
   src/plain_*.tests.
-- The files and pictures are the same on 1, 2, 3 and all cores (test/cores.py), and without AVX-512
-  (slow/without_avx512.sh, which `stet test --scripts` doesn't run).
+- The same picture and options give the same file and pixels on any number of cores, and with or
+  without AVX-512. test/cores.py tries 1, 2, 3 and all cores, and slow/without_avx512.sh both
+  builds.
 - The sorted search comes close to trying every source, on a small photograph and on small repeated
   gradients. It doesn't allow for contrast coming in steps, so a square can miss a quarter of what
   its best source would gain. Two larger gradients come back at 50 dB or better (test/gradients.py).
 - A budget that's half as large again gives a better picture, on two samples. That isn't so of every
-  picture: a larger budget has lost 0.6 dB on a photograph, and 4 dB or more on checkerboards. The
-  encoder judges its mappings on the photograph and not on what's decoded, and splits the worst
-  square even if that does harm.
+  picture (see Known limits).
 - The output file is the old one or the new one, whatever fails while it's saved.
-- Which pictures are refused for CR LF, and which budgets for a point.
-- The build command works in a new clone with an empty cache (slow/first_build.sh). No other check
-  shows that, so run it after a change to proved code.
+- A picture is refused for CR LF, and a budget for a point, just as described above.
+- The build command and the examples above work in a new clone with an empty cache
+  (slow/first_build.sh). No other check shows that, so run it after a change to proved code.

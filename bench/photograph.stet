@@ -1,6 +1,8 @@
 // Prints a made-up photograph, for `photograph WIDTH HEIGHT SEED CHANNELS`. It's a PGM with 1
 // channel, and a PPM with 3. It has a smooth sky, buildings with sharp edges, ground with fine
 // texture, and grain all over.
+//
+// Its picture is garbled at 8,160 by 6,120, so don't judge quality by it at that size.
 import io
 import random
 
